@@ -1,0 +1,16 @@
+# Notes
+
+## Open questions about the spec
+- **What is "the steady load" that a strip has to carry alone?** We take the stricter reading. Each strip's feed has to cover the whole rack, even machines that have no cord in that strip. Each of its breakers also has to cover the full draw of every machine that's switched on under it. The looser reading would count only the machines that are plugged into the strip.
+- **How does a breaker get overloaded, if no outlet may overload it?** By a startup surge, or by a machine that draws more than it's listed for. We added drills, which are off by default, to cause that and to fail a feed.
+- **Can a protected machine ever be shut down?** Not by a caller, since the spec gives no override.
+- **Should switches survive a restart, and should callers sign in?** The spec asks for neither. Every outlet starts off, and anyone who can connect may switch it.
+
+## Rules that must always hold
+1. An outlet stays off if turning it on would leave either strip unable to carry the steady load alone.
+2. Nobody can switch off a protected machine's last live cord.
+3. Each breaker's reported milliamps equal the sum of its outlets.
+4. Two machines never surge at once, even when power comes back.
+5. A breaker trips under sustained overload, and never within its rating.
+6. What the strips say that losing a feed would do is what happens when it's lost.
+7. A refused command changes nothing.
