@@ -1,0 +1,33 @@
+// strips --rack FILE --listen HOST:PORT
+//
+// Plays a pair of switched power strips over TCP. README.md describes the file and the protocol.
+import cli
+import net
+import settings
+import shared_state
+import tasks
+import server/listener
+import ./rack_file { RackFile }
+import ./talk { SharedRack }
+
+data Options is cli.Cli {
+  rack: cli.File,       // the JSON file that lists the strips and the machines
+  listen: net.Address,  // where callers connect
+}
+
+// The exit code is 2 for a bad option or rack file, and 1 for any other failure.
+fn main() {
+  Options { rack: file, listen: address } = cli.read<Options>("strips")
+  rack = settings.json_file<RackFile>(file.path()).to_rack()
+  with SharedRack = shared_state.new(rack) {
+    has_listened = listener.serve(
+      address.host,
+      address.port,
+      talk.options,
+      port => Console.line("listening on {address.line_with_port(port)}"),
+      connection => talk.handle_connection(edit connection),
+      talk.send_goodbye,
+    )
+    if not has_listened { tasks.quit(1) }
+  }
+}

@@ -1,0 +1,38 @@
+// Parses a line into a request. README.md lists the commands.
+import ./ids { BreakerId, OutletId, Side }
+
+pub type Target = rack | strip(Side) | breaker(BreakerId) | outlet(OutletId)
+
+pub type Query = status(Target)
+
+pub type Request = query(Query) | quit
+
+// `:usage` is a known command with the wrong arguments, and says what they should be.
+pub type BadRequest = unknown_command | usage(Text)
+
+table Verb | usage: Str {
+  status   | "status [STRIP|BREAKER|OUTLET]"
+  quit     | "quit"
+}
+
+pub fn parse(line: [u8]) -> Request fails BadRequest {
+  words = (line.utf8() else fail BadRequest.unknown_command).words().list()
+  first = words.first() else fail BadRequest.unknown_command
+  verb = Verb.from_name(first.lower_ascii()) else fail BadRequest.unknown_command
+  parse_arguments(verb, words[1..]) else fail BadRequest.usage(verb.usage)
+}
+
+fn parse_arguments(verb: Verb, arguments: [Str]) -> Request? {
+  match (verb, arguments) {
+    (:status, []) => :query(:status(:rack))
+    (:status, [target]) => :query(:status(try parse_target(target)))
+    (:quit, []) => :quit
+    else => none
+  }
+}
+
+fn parse_target(text: Str) -> Target? {
+  if Side.from_name(text) is some(side) { return :strip(side) }
+  if ids.parse_breaker(text) is some(id) { return :breaker(id) }
+  :outlet(try ids.parse_outlet(text))
+}

@@ -1,0 +1,66 @@
+// Handles one connection: it reads each line, runs it on the shared rack, and sends the reply.
+import net
+import shared_state { SharedState }
+import tasks
+import server/listener
+import ./protocol { BadRequest, Query }
+import ./queries
+import ./rack { Rack, Refusal }
+
+const max_line_size = 256
+
+pub shared port SharedRack = SharedState<Rack>
+
+pub const options: listener.Options = listener.Options {
+  shutdown_timeout: 4s,
+  files_per_connection: 0,
+  limits: tasks.Limits { cpu: :per_slice(10s), memory: 8 << 20 },
+}
+
+pub fn handle_connection(edit connection: listener.Connection) {
+  loop {
+    connection.mark_idle()  // A shutdown doesn't wait for a connection that is between requests.
+    line = connection.read_line(max_line_size)
+    if line.trim().is_empty() { continue }
+
+    request = protocol.parse(line) catch problem {
+      match problem {
+        // This closes the connection, since the client may be speaking some other protocol.
+        :unknown_command => return connection.send("ERR unknown_command\n")
+        :usage(usage) => connection.send("ERR usage {usage}\n")
+      }
+
+      continue
+    }
+
+    match request {
+      :query(query) => connection.send(answer(query))
+      :quit => return connection.send("OK\n")
+    }
+  }
+}
+
+// The whole reply comes from one read, so its numbers are all from the same moment.
+fn answer(query: Query) -> Text {
+  lines = shared_state.read(SharedRack, rack => queries.run(rack, query)) catch refusal {
+    return "ERR {describe(refusal)}\n"
+  }
+
+  lines + "OK\n"
+}
+
+fn describe(refusal: Refusal) -> Text {
+  match refusal {
+    :no_such_breaker => "no_such_breaker"
+    :no_such_outlet => "no_such_outlet"
+  }
+}
+
+// The listener calls this whenever a connection ends, unless handle_connection returned normally.
+pub fn send_goodbye(socket: net.Conn, reason: listener.EndReason) {
+  match reason {
+    :full => _ = Net.write(socket, "ERR server_full\n")
+    :too_long => _ = Net.write(socket, "ERR line_too_long\n")
+    :draining | :idle | :stopped(_) | :closed | :aborted => {}
+  }
+}

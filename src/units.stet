@@ -1,0 +1,5 @@
+// The units that the rack is measured in.
+
+// A current that's listed for a feed, a breaker or a machine. No rack comes near 1,000 amps.
+pub type Milliamps = Int where 0 <= it <= 1_000_000
+pub type Rating = Int where 1 <= it <= 1_000_000
