@@ -7,7 +7,7 @@ import settings
 import shared_state
 import tasks
 import server/listener
-import ./rack_file { RackFile }
+import ./rack_file { BadMachine, RackFile }
 import ./talk { SharedRack }
 
 data Options is cli.Cli {
@@ -18,7 +18,10 @@ data Options is cli.Cli {
 // The exit code is 2 for a bad option or rack file, and 1 for any other failure.
 fn main() {
   Options { rack: file, listen: address } = cli.read<Options>("strips")
-  rack = settings.json_file<RackFile>(file.path()).to_rack()
+  rack = settings.json_file<RackFile>(file.path()).to_rack() catch BadMachine(problem) {
+    fail settings.invalid("--rack", "{problem}")
+  }
+
   with SharedRack = shared_state.new(rack) {
     has_listened = listener.serve(
       address.host,

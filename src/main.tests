@@ -6,12 +6,7 @@ with scenarios
 
 const arguments: List<Str> = ["--rack", "rack.json", "--listen", "127.0.0.1:8090"]
 
-const small_rack = """
-  \{
-    "a": \{"feed_ma": 12000, "breakers": [\{"rating_ma": 8000, "outlets": 3}, \{"rating_ma": 8000, "outlets": 2}]},
-    "b": \{"feed_ma": 11000, "breakers": [\{"rating_ma": 6000, "outlets": 4}]}
-  }
-  """
+const small_rack: [u8] = embed "small_rack.json"
 
 fn with_server(scenario: fn()) {
   scenarios.run(main, settings: arguments, files: [("rack.json", small_rack)], scenario)
@@ -28,9 +23,22 @@ fn send(request: Str) -> Text { send_on("script", request) }
 test "status lists the rack, a strip, a breaker or an outlet" {
   with_server(() => {
     expect send("status a2.2") == "outlet a2.2\nOK"
-    expect send("status a2") == "breaker a2 rating_ma=8000\noutlet a2.1\noutlet a2.2\nOK"
+    expect send("status a2")
+      == "breaker a2 rating_ma=8000\noutlet a2.1 machine=batch\noutlet a2.2\nOK"
     expect send("status b").starts_with("strip b capacity_ma=11000\nbreaker b1 rating_ma=6000\n")
     expect send("status") == send("status a").trim_suffix("OK") + send("status b")
+  })
+}
+
+test "machines lists each machine with its cords" {
+  with_server(() => {
+    expect send("machines") == """
+      machine db steady_ma=3001 protected=yes cords=a1.1,b1.1
+      machine web steady_ma=2000 protected=no cords=a1.2,b1.2
+      machine cache steady_ma=1000 protected=no cords=a1.3,b1.3
+      machine batch steady_ma=5500 protected=no cords=a2.1
+      OK
+      """
   })
 }
 
@@ -57,11 +65,16 @@ test "quit, an unknown command or a long line closes the connection, and later l
 }
 
 test "a bad rack file stops the server from starting" {
-  bad_rack = small_rack.replace("8000", "0")
+  (from, to, message) = each(
+    ("8000", "0", "rating_ma must be 1 to 1000000"),
+    ("protected", "protect", "protect"),
+    ("a2.1", "a2.9", `"batch" has a cord in a2.9, which isn't an outlet`),
+  )
+  bad_rack = small_rack.replace(from, to)
   scenarios.run(main, autostart: false, files: [("rack.json", bad_rack)], () => {
     result = run_command(arguments.join(" "))
     expect result.exit_code == 2
-    expect result.stderr.contains("rating_ma must be 1 to 1000000")
+    expect result.stderr.contains(message)
   })
 }
 

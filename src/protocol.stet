@@ -3,7 +3,7 @@ import ./ids { BreakerId, OutletId, Side }
 
 pub type Target = rack | strip(Side) | breaker(BreakerId) | outlet(OutletId)
 
-pub type Query = status(Target)
+pub type Query = status(Target) | machines
 
 pub type Request = query(Query) | quit
 
@@ -12,6 +12,7 @@ pub type BadRequest = unknown_command | usage(Text)
 
 table Verb | usage: Str {
   status   | "status [STRIP|BREAKER|OUTLET]"
+  machines | "machines"
   quit     | "quit"
 }
 
@@ -26,6 +27,7 @@ fn parse_arguments(verb: Verb, arguments: [Str]) -> Request? {
   match (verb, arguments) {
     (:status, []) => :query(:status(:rack))
     (:status, [target]) => :query(:status(try parse_target(target)))
+    (:machines, []) => :query(:machines)
     (:quit, []) => :quit
     else => none
   }

@@ -1,24 +1,93 @@
 // The JSON file in which the user describes the rack. README.md explains its fields.
 import json { Json }
 import ./breaker { Breaker, OutletCount }
-import ./ids { BreakerId, Side }
+import ./ids { BreakerId, OutletId, Side }
+import ./machine { Listing, Machine, Name }
 import ./rack { Rack }
 import ./supply { Feed, Supply }
-import ./units { Rating }
+import ./units { Milliamps, Milliseconds, Rating }
 
-pub data RackFile is Json { a: StripEntry, b: StripEntry }
+pub data RackFile is Json { a: StripEntry, b: StripEntry, machines: List<MachineEntry> }
 
 pub data StripEntry { feed_ma: Rating, breakers: BreakerEntries }
 pub data BreakerEntry { rating_ma: Rating, outlets: OutletCount }
 pub type BreakerEntries = List<BreakerEntry> where 1 <= it.size <= 16
 
+pub data MachineEntry {
+  name: Name,
+  steady_ma: Milliamps,
+  surge_ma: Milliamps,
+  surge_ms: Milliseconds,
+  cords: List<Text>,
+  protected: Bool = false,
+}
+
+pub data BadMachine { name: Text, mistake: Mistake }
+
+pub type Mistake =
+  | name_is_taken
+  | surge_below_steady
+  | no_cord
+  | two_cords_in_one_strip
+  | no_such_outlet(Text)
+  | outlet_is_taken(Text)
+
+pub BadMachine is Shown {
+  fn text(self) -> LogLine {
+    match @mistake {
+      :name_is_taken => "two machines are named {@name}"
+      :surge_below_steady => "the surge_ma of {@name} is less than its steady_ma"
+      :no_cord => "{@name} has no cord"
+      :two_cords_in_one_strip => "{@name} has two cords in one strip"
+      :no_such_outlet(cord) => "{@name} has a cord in {cord}, which isn't an outlet"
+      :outlet_is_taken(cord) => "{@name} has a cord in {cord}, and so does another machine"
+    }
+  }
+}
+
 // Returns the rack with every outlet off.
 pub fn RackFile.to_rack(self) -> Rack {
-  Rack(Supply {
+  supply = Supply {
     feed_a: Feed { capacity_ma: @a.feed_ma },
     feed_b: Feed { capacity_ma: @b.feed_ma },
     breakers: @a.to_breakers(:a) + @b.to_breakers(:b),
-  })
+  }
+
+  var machines = List<Machine>()
+  for entry in @machines {
+    machine = entry.to_machine(supply, machines) catch mistake {
+      fail BadMachine { name: entry.name, mistake }
+    }
+
+    machines.push(machine)
+  }
+
+  Rack(supply, machines)
+}
+
+fn MachineEntry.to_machine(self, supply: Supply, others: [Machine]) -> Machine fails Mistake {
+  if others.any(other => other.listing.name == @name) { fail Mistake.name_is_taken }
+  if @surge_ma < @steady_ma { fail Mistake.surge_below_steady }
+  if @cords.is_empty() { fail Mistake.no_cord }
+
+  var outlets = Map<Side, OutletId>()
+  for cord in @cords {
+    outlet = ids.parse_outlet(cord) else fail Mistake.no_such_outlet(cord)
+    if not supply.has_outlet(outlet) { fail Mistake.no_such_outlet(cord) }
+    if others.any(other => other.is_plugged_into(outlet)) { fail Mistake.outlet_is_taken(cord) }
+    if outlets.has(outlet.breaker.side) { fail Mistake.two_cords_in_one_strip }
+    outlets[outlet.breaker.side] = outlet
+  }
+
+  listing = Listing {
+    name: @name,
+    steady_ma: @steady_ma,
+    surge_ma: @surge_ma,
+    surge_ms: @surge_ms,
+    is_protected: @protected,
+  }
+
+  Machine(listing, outlets.get(:a), outlets.get(:b))
 }
 
 fn StripEntry.to_breakers(self, side: Side) -> List<Breaker> {

@@ -3,3 +3,6 @@
 // A current that's listed for a feed, a breaker or a machine. No rack comes near 1,000 amps.
 pub type Milliamps = Int where 0 <= it <= 1_000_000
 pub type Rating = Int where 1 <= it <= 1_000_000
+
+// How long a surge, or a pause between two starts, can last.
+pub type Milliseconds = Int where 0 <= it <= 3_600_000

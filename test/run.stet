@@ -8,7 +8,7 @@ fn main() {
   program = Env.get("PROGRAM") else panic("PROGRAM isn't set")
   port = settings.port("PORT") else panic("PORT isn't set")
   strip = `{"feed_ma": 16000, "breakers": [{"rating_ma": 10000, "outlets": 8}]}`
-  io.save("rack.json", "\{\"a\": {strip}, \"b\": {strip}}")
+  io.save("rack.json", "\{\"a\": {strip}, \"b\": {strip}, \"machines\": []}")
 
   command = exec.any_program(program, ["--rack", "rack.json", "--listen", "127.0.0.1:{port}"])
   :started(server) = exec.start(command, exec.Start { output: :pipe, error: :inherit })
