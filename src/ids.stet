@@ -3,6 +3,10 @@
 
 pub type Side = a | b
 
+pub fn Side.twin(self) -> Side {
+  if self is :a { :b } else { :a }
+}
+
 pub data BreakerId { side: Side, number: Int }
 pub data OutletId { breaker: BreakerId, number: Int }
 

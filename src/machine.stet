@@ -1,5 +1,5 @@
 // One machine in the rack, and its cords.
-import ./ids { OutletId, Side }
+import ./ids { BreakerId, OutletId, Side }
 import ./units { Milliamps, Milliseconds }
 
 // A name is one word of the protocol.
@@ -21,7 +21,9 @@ pub data Listing {
   is_protected: Bool,
 } where surge_ma >= steady_ma
 
-pub data Cord { outlet: OutletId }
+pub type CordState = off | live
+
+pub data Cord { outlet: OutletId, state: CordState = :off }
 
 pub type Machine { pub readonly listing: Listing, pub readonly a: Cord?, pub readonly b: Cord? }
 
@@ -29,10 +31,52 @@ pub fn Machine.new(take listing: Listing, a: OutletId?, b: OutletId?) -> Machine
   Machine { listing, a: a.map(outlet => Cord { outlet }), b: b.map(outlet => Cord { outlet }) }
 }
 
+// ## Cords
+
 pub fn Machine.cord(self, side: Side) -> Cord? {
   if side is :a { @a } else { @b }
 }
 
+pub fn Machine.cord_under(self, breaker: BreakerId) -> Cord? {
+  cord = try @cord(breaker.side)
+  if cord.outlet.breaker == breaker { cord } else { none }
+}
+
 pub fn Machine.is_plugged_into(self, outlet: OutletId) -> Bool {
   @cord(outlet.breaker.side)?.outlet == outlet
+}
+
+// A side that has no cord counts as off.
+pub fn Machine.state(self, side: Side) -> CordState { @cord(side)?.state else :off }
+
+pub fn Machine.is_running(self) -> Bool { @state(:a) is :live or @state(:b) is :live }
+
+pub fn Machine.set_state(edit self, side: Side, state: CordState) {
+  edit slot = if side is :a { @a } else { @b }
+  if edit slot is some(cord) { cord.state = state }
+}
+
+// ## Current
+
+pub fn Machine.draw_ma(self) -> Milliamps {
+  if @is_running() { @listing.steady_ma } else { 0 }
+}
+
+// Two live cords share the draw equally, and strip a gives the odd milliamp.
+pub fn Machine.ma_from(self, side: Side) -> Milliamps {
+  claim if @state(side) is not :live { result == 0 }
+
+  if @state(side) is not :live { return 0 }
+  if @state(side.twin()) is not :live { return @draw_ma() }
+  half = @draw_ma() / 2
+  if side is :a { @draw_ma() - half } else { half }
+}
+
+// No milliamp is lost or counted twice in sharing a machine between its cords.
+pub proof fn cords_add_up(machine: Machine) {
+  claim machine.ma_from(:a) + machine.ma_from(:b) == machine.draw_ma()
+}
+
+pub fn Machine.ma_through(self, breaker: BreakerId) -> Milliamps {
+  if @cord_under(breaker) is none { 0 } else { @ma_from(breaker.side) }
 }

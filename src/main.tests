@@ -20,25 +20,58 @@ fn send_on(connection: Str, request: Str) -> Text {
 
 fn send(request: Str) -> Text { send_on("script", request) }
 
+// Sends commands that have to be accepted.
+fn run(commands: [Str]) {
+  for command in commands { expect send(command).ends_with("OK") }
+}
+
+// Returns one value from the first line of a part's status.
+fn field(part: Str, name: Str) -> Text {
+  reply = send("status {part}")
+  reply.words().filter_map(word => word.strip_prefix("{name}=")).first() else panic("{reply}")
+}
+
 test "status lists the rack, a strip, a breaker or an outlet" {
   with_server(() => {
-    expect send("status a2.2") == "outlet a2.2\nOK"
-    expect send("status a2")
-      == "breaker a2 rating_ma=8000\noutlet a2.1 machine=batch\noutlet a2.2\nOK"
-    expect send("status b").starts_with("strip b capacity_ma=11000\nbreaker b1 rating_ma=6000\n")
+    run(["on a2.1"])
+    expect send("status a2.2") == "outlet a2.2 state=off ma=0\nOK"
+    expect send("status a2") == """
+      breaker a2 ma=5500 rating_ma=8000
+      outlet a2.1 state=on ma=5500 machine=batch
+      outlet a2.2 state=off ma=0
+      OK
+      """
+    expect send("status a").starts_with("strip a ma=5500 capacity_ma=12000\nbreaker a1 ma=0 ")
     expect send("status") == send("status a").trim_suffix("OK") + send("status b")
   })
 }
 
 test "machines lists each machine with its cords" {
   with_server(() => {
+    run(["on b1.2"])
     expect send("machines") == """
-      machine db steady_ma=3001 protected=yes cords=a1.1,b1.1
-      machine web steady_ma=2000 protected=no cords=a1.2,b1.2
-      machine cache steady_ma=1000 protected=no cords=a1.3,b1.3
-      machine batch steady_ma=5500 protected=no cords=a2.1
+      machine db state=off ma=0 protected=yes cords=a1.1,b1.1
+      machine web state=running ma=2000 protected=no cords=a1.2,b1.2
+      machine cache state=off ma=0 protected=no cords=a1.3,b1.3
+      machine batch state=off ma=0 protected=no cords=a2.1
       OK
       """
+  })
+}
+
+test "two live cords share a machine's draw, and one takes all of it" {
+  with_server(() => {
+    run(["on a1.1", "on b1.1", "on a1.2"])
+    expect [field("a1.1", "ma"), field("b1.1", "ma"), field("a1", "ma")] == ["1501", "1500", "3501"]
+    expect send("off a1.1") == "outlet a1.1 state=off ma=0 machine=db\nOK"
+    expect [field("b1.1", "ma"), field("b1", "ma"), field("a1", "ma")] == ["3001", "3001", "2000"]
+  })
+}
+
+test "an empty outlet can be switched, and switching twice is harmless" {
+  with_server(() => {
+    for _ in 0..2 { expect send("on b1.4") == "outlet b1.4 state=on ma=0\nOK" }
+    for _ in 0..2 { expect send("off b1.4") == "outlet b1.4 state=off ma=0\nOK" }
   })
 }
 
@@ -46,6 +79,9 @@ test "a mistaken request is told why, and the connection stays open" {
   with_server(() => {
     expect send("status a3") == "ERR no_such_breaker"
     expect send("status a2.3") == "ERR no_such_outlet"
+    expect send("on b1.5") == "ERR no_such_outlet"
+    expect send("off b2.1") == "ERR no_such_outlet"
+    expect send("on a1") == "ERR usage on OUTLET"
     expect send("status c") == "ERR usage status [STRIP|BREAKER|OUTLET]"
     expect send("\r\n  STATUS  a1.1 \r") == send("status a1.1")
   })

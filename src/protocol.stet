@@ -5,7 +5,9 @@ pub type Target = rack | strip(Side) | breaker(BreakerId) | outlet(OutletId)
 
 pub type Query = status(Target) | machines
 
-pub type Request = query(Query) | quit
+pub type Command = switch_on(OutletId) | switch_off(OutletId)
+
+pub type Request = query(Query) | command(Command) | quit
 
 // `:usage` is a known command with the wrong arguments, and says what they should be.
 pub type BadRequest = unknown_command | usage(Text)
@@ -13,6 +15,8 @@ pub type BadRequest = unknown_command | usage(Text)
 table Verb | usage: Str {
   status   | "status [STRIP|BREAKER|OUTLET]"
   machines | "machines"
+  on       | "on OUTLET"
+  off      | "off OUTLET"
   quit     | "quit"
 }
 
@@ -28,6 +32,8 @@ fn parse_arguments(verb: Verb, arguments: [Str]) -> Request? {
     (:status, []) => :query(:status(:rack))
     (:status, [target]) => :query(:status(try parse_target(target)))
     (:machines, []) => :query(:machines)
+    (:on, [outlet]) => :command(:switch_on(try ids.parse_outlet(outlet)))
+    (:off, [outlet]) => :command(:switch_off(try ids.parse_outlet(outlet)))
     (:quit, []) => :quit
     else => none
   }

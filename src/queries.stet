@@ -1,9 +1,10 @@
 // The commands that only read. Each returns the lines that come before its `OK`.
 import ./breaker { Breaker }
-import ./ids { BreakerId, OutletId, Side }
+import ./ids { Side }
 import ./machine { Machine }
 import ./protocol { Query, Target }
 import ./rack { Rack, Refusal }
+import ./readings { OutletReading }
 
 pub fn run(rack: Rack, query: Query) -> Text fails Refusal {
   match query {
@@ -12,20 +13,18 @@ pub fn run(rack: Rack, query: Query) -> Text fails Refusal {
   }
 }
 
-fn status(rack: Rack, target: Target) -> Text {
+pub fn status(rack: Rack, target: Target) -> Text {
   match target {
     :rack => strip_lines(rack, :a) + strip_lines(rack, :b)
     :strip(side) => strip_lines(rack, side)
     :breaker(id) => breaker_lines(rack, rack.supply.breaker(id) else fail Refusal.no_such_breaker)
-    :outlet(id) => {
-      if not rack.supply.has_outlet(id) { fail Refusal.no_such_outlet }
-      outlet_line(rack, id)
-    }
+    :outlet(id) => outlet_line(readings.read_outlet(rack, id))
   }
 }
 
 fn strip_lines(rack: Rack, side: Side) -> Text {
-  var lines = "strip {side.name} capacity_ma={rack.supply.feed(side).capacity_ma}\n"
+  feed = rack.supply.feed(side)
+  var lines = "strip {side.name} ma={rack.strip_ma(side)} capacity_ma={feed.capacity_ma}\n"
   for breaker in rack.supply.breakers {
     if breaker.id.side == side { lines += breaker_lines(rack, breaker) }
   }
@@ -34,24 +33,22 @@ fn strip_lines(rack: Rack, side: Side) -> Text {
 }
 
 fn breaker_lines(rack: Rack, breaker: Breaker) -> Text {
-  var lines = "breaker {breaker.id} rating_ma={breaker.rating_ma}\n"
-  for number in 1..=breaker.outlet_count {
-    lines += outlet_line(rack, OutletId { breaker: breaker.id, number })
-  }
-
-  lines
+  reading = readings.read_breaker(rack, breaker)
+  "breaker {breaker.id} ma={reading.ma} rating_ma={breaker.rating_ma}\n"
+    + reading.outlets.map(outlet_line).join("")
 }
 
-fn outlet_line(rack: Rack, id: OutletId) -> Text {
-  machine = rack.machine_at(id) else return "outlet {id}\n"
-  "outlet {id} machine={machine.listing.name}\n"
+fn outlet_line(outlet: OutletReading) -> Text {
+  machine = outlet.machine.map(name => " machine={name}") else ""
+  "outlet {outlet.id} state={outlet.state.name} ma={outlet.ma}{machine}\n"
 }
 
 fn machine_line(machine: Machine) -> Text {
   listing = machine.listing
+  state = if machine.is_running() { "running" } else { "off" }
   cords = Side.all.filter_map(side => machine.cord(side).map(cord => "{cord.outlet}"))
-  "machine {listing.name} steady_ma={listing.steady_ma} protected={yes_or_no(listing.is_protected)}"
-    + " cords={cords.join(",")}\n"
+  "machine {listing.name} state={state} ma={machine.draw_ma()}"
+    + " protected={yes_or_no(listing.is_protected)} cords={cords.join(",")}\n"
 }
 
 fn yes_or_no(is_so: Bool) -> Str {

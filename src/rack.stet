@@ -1,9 +1,14 @@
 // The rack, and the rules for changing it. Nothing here waits or reads a clock.
-import ./ids { OutletId }
+import ./ids { BreakerId, OutletId, Side }
 import ./machine { Machine }
 import ./supply { Supply }
 
-pub type Rack { pub readonly supply: Supply, pub readonly machines: List<Machine> }
+pub type Rack {
+  pub readonly supply: Supply,
+  pub readonly machines: List<Machine>,
+  // The outlets that are switched on with nothing plugged in. A machine's cord has its own state.
+  pub readonly empty_outlets_on: Set<OutletId> = Set(),
+}
 
 // Why a command was refused.
 pub type Refusal = no_such_breaker | no_such_outlet
@@ -14,4 +19,34 @@ pub fn Rack.new(take supply: Supply, take machines: List<Machine>) -> Rack {
 
 pub fn Rack.machine_at(self, outlet: OutletId) -> read Machine? {
   @machines.first_where(machine => machine.is_plugged_into(outlet))
+}
+
+// ## Current
+
+pub fn Rack.breaker_ma(self, id: BreakerId) -> Int {
+  @machines.sum(machine => machine.ma_through(id))
+}
+
+pub fn Rack.strip_ma(self, side: Side) -> Int { @machines.sum(machine => machine.ma_from(side)) }
+
+// ## Switching
+
+pub fn Rack.switch_on(edit self, outlet: OutletId) fails Refusal {
+  if not @supply.has_outlet(outlet) { fail Refusal.no_such_outlet }
+  index = @machines.find_where(machine => machine.is_plugged_into(outlet)) else {
+    @empty_outlets_on.add(outlet)
+    return
+  }
+
+  @machines[index].set_state(outlet.breaker.side, :live)
+}
+
+pub fn Rack.switch_off(edit self, outlet: OutletId) fails Refusal {
+  if not @supply.has_outlet(outlet) { fail Refusal.no_such_outlet }
+  index = @machines.find_where(machine => machine.is_plugged_into(outlet)) else {
+    @empty_outlets_on.swap_remove(outlet)
+    return
+  }
+
+  @machines[index].set_state(outlet.breaker.side, :off)
 }

@@ -3,7 +3,8 @@ import net
 import shared_state { SharedState }
 import tasks
 import server/listener
-import ./protocol { BadRequest, Query }
+import ./commands
+import ./protocol { Command, Query }
 import ./queries
 import ./rack { Rack, Refusal }
 
@@ -35,6 +36,7 @@ pub fn handle_connection(edit connection: listener.Connection) {
 
     match request {
       :query(query) => connection.send(answer(query))
+      :command(command) => connection.send(carry_out(command))
       :quit => return connection.send("OK\n")
     }
   }
@@ -43,6 +45,18 @@ pub fn handle_connection(edit connection: listener.Connection) {
 // The whole reply comes from one read, so its numbers are all from the same moment.
 fn answer(query: Query) -> Text {
   lines = shared_state.read(SharedRack, rack => queries.run(rack, query)) catch refusal {
+    return "ERR {describe(refusal)}\n"
+  }
+
+  lines + "OK\n"
+}
+
+// The check and the switch are in one change, so no other caller can act between them.
+fn carry_out(command: Command) -> Text {
+  lines = shared_state.change(
+    SharedRack,
+    (rack, _) => commands.run(edit rack, command),
+  ) catch refusal {
     return "ERR {describe(refusal)}\n"
   }
 
