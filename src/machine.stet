@@ -51,6 +51,10 @@ pub fn Machine.state(self, side: Side) -> CordState { @cord(side)?.state else :o
 
 pub fn Machine.is_running(self) -> Bool { @state(:a) is :live or @state(:b) is :live }
 
+pub fn Machine.is_last_live_cord(self, side: Side) -> Bool {
+  @state(side) is :live and @state(side.twin()) is not :live
+}
+
 pub fn Machine.set_state(edit self, side: Side, state: CordState) {
   edit slot = if side is :a { @a } else { @b }
   if edit slot is some(cord) { cord.state = state }

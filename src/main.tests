@@ -1,5 +1,6 @@
 // These tests run the real main on a simulated network and clock, so a wait takes no time and a
 // race can be repeated.
+import tasks
 import server/scenarios { checkpoint, run_command, send_sigterm, write_bytes }
 
 with scenarios
@@ -72,6 +73,29 @@ test "an empty outlet can be switched, and switching twice is harmless" {
   with_server(() => {
     for _ in 0..2 { expect send("on b1.4") == "outlet b1.4 state=on ma=0\nOK" }
     for _ in 0..2 { expect send("off b1.4") == "outlet b1.4 state=off ma=0\nOK" }
+  })
+}
+
+test "a protected machine's last live cord can't be cut, and another machine's can" {
+  with_server(() => {
+    run(["off a1.1", "on a1.1", "on a1.2"])
+    expect send("off a1.1") == "ERR last_live_cord machine=db"
+    expect field("a1.1", "state") == "on"
+    run(["off b1.1", "off a1.2"])
+
+    run(["on b1.1", "off a1.1"])
+    expect send("off b1.1") == "ERR last_live_cord machine=db"
+  })
+}
+
+// `simulate` runs this many times. With `only: []` just the order of the server's tasks changes.
+test "when two callers each cut one cord of a protected machine, one is refused" {
+  with_server(() => {
+    run(["on a1.1", "on b1.1"])
+    replies = simulate(only: [], () => tasks.map(["a1.1", "b1.1"], id => send_on(id, "off {id}")))
+    expect replies.count(reply => reply.ends_with("OK")) == 1
+    expect replies.has("ERR last_live_cord machine=db")
+    expect [field("a1.1", "state"), field("b1.1", "state")].sorted() == ["off", "on"]
   })
 }
 

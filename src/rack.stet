@@ -1,6 +1,6 @@
 // The rack, and the rules for changing it. Nothing here waits or reads a clock.
 import ./ids { BreakerId, OutletId, Side }
-import ./machine { Machine }
+import ./machine { Machine, Name }
 import ./supply { Supply }
 
 pub type Rack {
@@ -9,9 +9,18 @@ pub type Rack {
   // The outlets that are switched on with nothing plugged in. A machine's cord has its own state.
   pub readonly empty_outlets_on: Set<OutletId> = Set(),
 }
+  // **Protection.** No command stops a protected machine.
+  claim every method { keeps_protected_running(old @machines, @machines) }
+
+spec fn keeps_protected_running(before: [Machine], after: [Machine]) -> Bool {
+  after.size == before.size and every at, was in before {
+    after[at].listing == was.listing
+      and if was.listing.is_protected and was.is_running() { after[at].is_running() }
+  }
+}
 
 // Why a command was refused.
-pub type Refusal = no_such_breaker | no_such_outlet
+pub type Refusal = no_such_breaker | no_such_outlet | last_live_cord(machine: Name)
 
 pub fn Rack.new(take supply: Supply, take machines: List<Machine>) -> Rack {
   Rack { supply, machines }
@@ -42,11 +51,28 @@ pub fn Rack.switch_on(edit self, outlet: OutletId) fails Refusal {
 }
 
 pub fn Rack.switch_off(edit self, outlet: OutletId) fails Refusal {
+  claim if fails { identical(self, old self) }
+
+  // Any other outlet can always be switched off.
+  claim if old @supply.has_outlet(outlet) and fails {
+    any machine in old @machines {
+      machine.is_plugged_into(outlet)
+        and machine.listing.is_protected
+        and machine.state(outlet.breaker.side) is :live
+        and machine.state(outlet.breaker.side.twin()) is not :live
+    }
+  }
+
   if not @supply.has_outlet(outlet) { fail Refusal.no_such_outlet }
   index = @machines.find_where(machine => machine.is_plugged_into(outlet)) else {
     @empty_outlets_on.swap_remove(outlet)
     return
   }
 
-  @machines[index].set_state(outlet.breaker.side, :off)
+  edit machine = @machines[index]
+  if machine.listing.is_protected and machine.is_last_live_cord(outlet.breaker.side) {
+    fail Refusal.last_live_cord(machine.listing.name)
+  }
+
+  machine.set_state(outlet.breaker.side, :off)
 }

@@ -67,6 +67,7 @@ fn describe(refusal: Refusal) -> Text {
   match refusal {
     :no_such_breaker => "no_such_breaker"
     :no_such_outlet => "no_such_outlet"
+    :last_live_cord(machine) => "last_live_cord machine={machine}"
   }
 }
 
