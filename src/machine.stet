@@ -51,6 +51,8 @@ pub fn Machine.state(self, side: Side) -> CordState { @cord(side)?.state else :o
 
 pub fn Machine.is_running(self) -> Bool { @state(:a) is :live or @state(:b) is :live }
 
+pub fn Machine.is_switched_on(self) -> Bool { @state(:a) is not :off or @state(:b) is not :off }
+
 pub fn Machine.is_last_live_cord(self, side: Side) -> Bool {
   @state(side) is :live and @state(side.twin()) is not :live
 }
@@ -62,8 +64,10 @@ pub fn Machine.set_state(edit self, side: Side, state: CordState) {
 
 // ## Current
 
+pub fn Machine.steady_ma(self) -> Milliamps { @listing.steady_ma }
+
 pub fn Machine.draw_ma(self) -> Milliamps {
-  if @is_running() { @listing.steady_ma } else { 0 }
+  if @is_running() { @steady_ma() } else { 0 }
 }
 
 // Two live cords share the draw equally, and strip a gives the odd milliamp.

@@ -37,12 +37,13 @@ test "status lists the rack, a strip, a breaker or an outlet" {
     run(["on a2.1"])
     expect send("status a2.2") == "outlet a2.2 state=off ma=0\nOK"
     expect send("status a2") == """
-      breaker a2 ma=5500 rating_ma=8000
+      breaker a2 ma=5500 alone_ma=5500 rating_ma=8000
       outlet a2.1 state=on ma=5500 machine=batch
       outlet a2.2 state=off ma=0
       OK
       """
-    expect send("status a").starts_with("strip a ma=5500 capacity_ma=12000\nbreaker a1 ma=0 ")
+    expect send("status a")
+      .starts_with("strip a ma=5500 alone_ma=5500 capacity_ma=12000\nbreaker a1 ma=0 ")
     expect send("status") == send("status a").trim_suffix("OK") + send("status b")
   })
 }
@@ -96,6 +97,36 @@ test "when two callers each cut one cord of a protected machine, one is refused"
     expect replies.count(reply => reply.ends_with("OK")) == 1
     expect replies.has("ERR last_live_cord machine=db")
     expect [field("a1.1", "state"), field("b1.1", "state")].sorted() == ["off", "on"]
+  })
+}
+
+test "an outlet stays off if the smaller feed couldn't carry the rack" {
+  with_server(() => {
+    run(["on a1.1", "on a1.2", "on a2.1"])
+    before = send("status")
+    expect send("on a1.3") == "ERR over_capacity strip=b load_ma=11501 limit_ma=11000"
+    expect send("status") == before
+
+    // A second cord adds nothing to the rack's load, and a machine that's off makes room.
+    run(["on b1.1", "off a1.2", "on a1.3"])
+  })
+}
+
+test "an outlet stays off if its breaker couldn't carry its machines without the other strip" {
+  with_server(() => {
+    run(["on a1.1", "on a1.2", "on a1.3", "on b1.1", "on b1.2"])
+    expect [field("b1", "ma"), field("b1", "alone_ma")] == ["2500", "5001"]
+    expect send("on b1.3") == "ERR over_capacity breaker=b1 load_ma=6001 limit_ma=6000"
+    expect field("b1.3", "state") == "off"
+  })
+}
+
+test "when two callers want the last of the capacity, one gets it" {
+  with_server(() => {
+    run(["on a1.1", "on a2.1"])
+    replies = simulate(only: [], () => tasks.map(["a1.2", "b1.3"], id => send_on(id, "on {id}")))
+    expect replies.count(reply => reply.ends_with("OK")) == 1
+    expect replies.has("ERR over_capacity strip=b load_ma=11501 limit_ma=11000")
   })
 }
 

@@ -1,5 +1,6 @@
 // The commands that only read. Each returns the lines that come before its `OK`.
 import ./breaker { Breaker }
+import ./capacity
 import ./ids { Side }
 import ./machine { Machine }
 import ./protocol { Query, Target }
@@ -24,7 +25,9 @@ pub fn status(rack: Rack, target: Target) -> Text {
 
 fn strip_lines(rack: Rack, side: Side) -> Text {
   feed = rack.supply.feed(side)
-  var lines = "strip {side.name} ma={rack.strip_ma(side)} capacity_ma={feed.capacity_ma}\n"
+  alone_ma = capacity.rack_load_ma(rack.machines)
+  var lines = "strip {side.name} ma={rack.strip_ma(side)} alone_ma={alone_ma}"
+    + " capacity_ma={feed.capacity_ma}\n"
   for breaker in rack.supply.breakers {
     if breaker.id.side == side { lines += breaker_lines(rack, breaker) }
   }
@@ -34,7 +37,8 @@ fn strip_lines(rack: Rack, side: Side) -> Text {
 
 fn breaker_lines(rack: Rack, breaker: Breaker) -> Text {
   reading = readings.read_breaker(rack, breaker)
-  "breaker {breaker.id} ma={reading.ma} rating_ma={breaker.rating_ma}\n"
+  alone_ma = capacity.breaker_load_ma(rack.machines, breaker.id)
+  "breaker {breaker.id} ma={reading.ma} alone_ma={alone_ma} rating_ma={breaker.rating_ma}\n"
     + reading.outlets.map(outlet_line).join("")
 }
 

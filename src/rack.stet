@@ -1,4 +1,5 @@
 // The rack, and the rules for changing it. Nothing here waits or reads a clock.
+import ./capacity { Shortfall, either_strip_can_carry }
 import ./ids { BreakerId, OutletId, Side }
 import ./machine { Machine, Name }
 import ./supply { Supply }
@@ -9,6 +10,8 @@ pub type Rack {
   // The outlets that are switched on with nothing plugged in. A machine's cord has its own state.
   pub readonly empty_outlets_on: Set<OutletId> = Set(),
 }
+  // **Capacity.** Either strip could carry the steady load alone.
+  claim either_strip_can_carry(@supply, @machines)
   // **Protection.** No command stops a protected machine.
   claim every method { keeps_protected_running(old @machines, @machines) }
 
@@ -20,9 +23,15 @@ spec fn keeps_protected_running(before: [Machine], after: [Machine]) -> Bool {
 }
 
 // Why a command was refused.
-pub type Refusal = no_such_breaker | no_such_outlet | last_live_cord(machine: Name)
+pub type Refusal =
+  | no_such_breaker
+  | no_such_outlet
+  | last_live_cord(machine: Name)
+  | over_capacity(Shortfall)
 
 pub fn Rack.new(take supply: Supply, take machines: List<Machine>) -> Rack {
+  require machines.all(machine => not machine.is_switched_on())
+
   Rack { supply, machines }
 }
 
@@ -41,13 +50,21 @@ pub fn Rack.strip_ma(self, side: Side) -> Int { @machines.sum(machine => machine
 // ## Switching
 
 pub fn Rack.switch_on(edit self, outlet: OutletId) fails Refusal {
+  claim if fails { identical(self, old self) }
+
   if not @supply.has_outlet(outlet) { fail Refusal.no_such_outlet }
   index = @machines.find_where(machine => machine.is_plugged_into(outlet)) else {
     @empty_outlets_on.add(outlet)
     return
   }
 
-  @machines[index].set_state(outlet.breaker.side, :live)
+  var proposed = copy @machines
+  proposed[index].set_state(outlet.breaker.side, :live)
+  if capacity.find_shortfall(@supply, proposed) is some(shortfall) {
+    fail Refusal.over_capacity(shortfall)
+  }
+
+  @machines = proposed
 }
 
 pub fn Rack.switch_off(edit self, outlet: OutletId) fails Refusal {

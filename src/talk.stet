@@ -3,6 +3,7 @@ import net
 import shared_state { SharedState }
 import tasks
 import server/listener
+import ./capacity { Shortfall }
 import ./commands
 import ./protocol { Command, Query }
 import ./queries
@@ -68,6 +69,14 @@ fn describe(refusal: Refusal) -> Text {
     :no_such_breaker => "no_such_breaker"
     :no_such_outlet => "no_such_outlet"
     :last_live_cord(machine) => "last_live_cord machine={machine}"
+    :over_capacity(Shortfall { part, load_ma, limit_ma }) => {
+      place = match part {
+        :feed(side) => "strip={side.name}"
+        :breaker(id) => "breaker={id}"
+      }
+
+      "over_capacity {place} load_ma={load_ma} limit_ma={limit_ma}"
+    }
   }
 }
 

@@ -1,0 +1,68 @@
+// Whether each strip could carry the steady load alone.
+import ./ids { BreakerId, Side }
+import ./machine { Machine }
+import ./supply { Supply }
+
+pub type Part = feed(Side) | breaker(BreakerId)
+
+// A part of a strip that would be overloaded if the other strip failed.
+pub data Shortfall { part: Part, load_ma: Int, limit_ma: Int }
+
+// Each feed covers every machine that's switched on, and each breaker covers the whole draw of
+// every machine that's switched on under it.
+pub spec fn either_strip_can_carry(supply: Supply, machines: [Machine]) -> Bool {
+  machines.sum(machine => load_on_a_feed(machine))
+      <= min(supply.feed_a.capacity_ma, supply.feed_b.capacity_ma)
+    and every breaker in supply.breakers {
+      machines.sum(machine => load_on_breaker(machine, breaker.id)) <= breaker.rating_ma
+    }
+}
+
+pub spec fn load_on_a_feed(machine: Machine) -> Int {
+  is_on =
+    (machine.a is some(a) and a.state is not :off) or (machine.b is some(b) and b.state is not :off)
+  if is_on { machine.listing.steady_ma } else { 0 }
+}
+
+pub spec fn load_on_breaker(machine: Machine, breaker: BreakerId) -> Int {
+  slot = if breaker.side is :a { machine.a } else { machine.b }
+  is_on = slot is some(cord) and cord.outlet.breaker == breaker and cord.state is not :off
+  if is_on { machine.listing.steady_ma } else { 0 }
+}
+
+pub fn find_shortfall(supply: Supply, machines: [Machine]) -> Shortfall? {
+  claim (result is none) == either_strip_can_carry(supply, machines)
+
+  rack_ma = rack_load_ma(machines)
+  side: Side = if supply.feed_a.capacity_ma <= supply.feed_b.capacity_ma { :a } else { :b }
+  capacity_ma = supply.feed(side).capacity_ma
+  if rack_ma > capacity_ma {
+    return Shortfall { part: :feed(side), load_ma: rack_ma, limit_ma: capacity_ma }
+  }
+
+  for breaker in supply.breakers {
+    load_ma = breaker_load_ma(machines, breaker.id)
+    if load_ma > breaker.rating_ma {
+      return Shortfall { part: :breaker(breaker.id), load_ma, limit_ma: breaker.rating_ma }
+    }
+  }
+
+  none
+}
+
+// What either feed has to be able to carry.
+pub fn rack_load_ma(machines: [Machine]) -> Int {
+  claim result == machines.sum(machine => load_on_a_feed(machine))
+
+  machines.sum(machine => if machine.is_switched_on() { Int(machine.steady_ma()) } else { 0 })
+}
+
+// What a breaker has to be able to carry.
+pub fn breaker_load_ma(machines: [Machine], breaker: BreakerId) -> Int {
+  claim result == machines.sum(machine => load_on_breaker(machine, breaker))
+
+  machines.sum(machine => {
+    is_on = machine.cord_under(breaker) is some(cord) and cord.state is not :off
+    if is_on { Int(machine.steady_ma()) } else { 0 }
+  })
+}
