@@ -1,6 +1,6 @@
 // One machine in the rack, and its cords.
 import ./ids { BreakerId, OutletId, Side }
-import ./units { Milliamps, Milliseconds }
+import ./units { Milliamps, Milliseconds, Ticks }
 
 // A name is one word of the protocol.
 pub type Name = Text
@@ -21,11 +21,19 @@ pub data Listing {
   is_protected: Bool,
 } where surge_ma >= steady_ma
 
-pub type CordState = off | live
+// A waiting cord has been switched on, but has no power yet.
+pub type CordState = off | waiting | live
 
 pub data Cord { outlet: OutletId, state: CordState = :off }
 
-pub type Machine { pub readonly listing: Listing, pub readonly a: Cord?, pub readonly b: Cord? }
+pub type Machine {
+  pub readonly listing: Listing,
+  pub readonly a: Cord?,
+  pub readonly b: Cord?,
+  pub readonly surge_left: Ticks = 0,
+  // Of the machines that are waiting, the lowest starts first.
+  pub readonly place_in_line: Int = 0,
+}
 
 pub fn Machine.new(take listing: Listing, a: OutletId?, b: OutletId?) -> Machine {
   Machine { listing, a: a.map(outlet => Cord { outlet }), b: b.map(outlet => Cord { outlet }) }
@@ -57,9 +65,37 @@ pub fn Machine.is_last_live_cord(self, side: Side) -> Bool {
   @state(side) is :live and @state(side.twin()) is not :live
 }
 
-pub fn Machine.set_state(edit self, side: Side, state: CordState) {
+fn Machine.set_state(edit self, side: Side, state: CordState) {
   edit slot = if side is :a { @a } else { @b }
   if edit slot is some(cord) { cord.state = state }
+}
+
+// ## Starting and stopping
+
+// The cord waits until `connect`. A machine that was already switched on keeps its place in line.
+pub fn Machine.switch_on(edit self, side: Side, place_in_line: Int) {
+  if not @is_switched_on() { @place_in_line = place_in_line }
+  if @state(side) is :off { @set_state(side, :waiting) }
+}
+
+pub fn Machine.switch_off(edit self, side: Side) {
+  @set_state(side, :off)
+  if not @is_running() { @surge_left = 0 }
+}
+
+pub fn Machine.is_ready_to_start(self) -> Bool { @is_switched_on() and not @is_running() }
+
+// Makes the waiting cords live. If that starts the machine, its surge begins.
+pub fn Machine.connect(edit self) {
+  if @is_ready_to_start() { @surge_left = units.to_ticks(@listing.surge_ms) }
+  if @state(:a) is :waiting { @set_state(:a, :live) }
+  if @state(:b) is :waiting { @set_state(:b, :live) }
+}
+
+pub fn Machine.is_surging(self) -> Bool { @surge_left > 0 }
+
+pub fn Machine.tick(edit self) {
+  if @is_surging() { @surge_left -= 1 }
 }
 
 // ## Current
@@ -67,7 +103,7 @@ pub fn Machine.set_state(edit self, side: Side, state: CordState) {
 pub fn Machine.steady_ma(self) -> Milliamps { @listing.steady_ma }
 
 pub fn Machine.draw_ma(self) -> Milliamps {
-  if @is_running() { @steady_ma() } else { 0 }
+  if not @is_running() { 0 } else if @is_surging() { @listing.surge_ma } else { @steady_ma() }
 }
 
 // Two live cords share the draw equally, and strip a gives the odd milliamp.

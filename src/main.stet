@@ -9,10 +9,24 @@ import tasks
 import server/listener
 import ./rack_file { BadMachine, RackFile }
 import ./talk { SharedRack }
+import ./units
 
 data Options is cli.Cli {
   rack: cli.File,       // the JSON file that lists the strips and the machines
   listen: net.Address,  // where callers connect
+}
+
+// Ticks the rack in step with the clock. After a late wake it runs all the ticks that it missed.
+fn keep_time() {
+  tick = Duration.from_ms(units.tick_ms)
+  var next = Clock.monotonic() + tick
+  while tasks.sleep(next - Clock.monotonic()) is :woke {
+    now = Clock.monotonic()
+    while next <= now {
+      shared_state.change(SharedRack, (rack, _) => rack.tick())
+      next += tick
+    }
+  }
 }
 
 // The exit code is 2 for a bad option or rack file, and 1 for any other failure.
@@ -30,6 +44,7 @@ fn main() {
       port => Console.line("listening on {address.line_with_port(port)}"),
       connection => talk.handle_connection(edit connection),
       talk.send_goodbye,
+      background: keep_time,
     )
     if not has_listened { tasks.quit(1) }
   }

@@ -1,7 +1,7 @@
 // These tests run the real main on a simulated network and clock, so a wait takes no time and a
 // race can be repeated.
 import tasks
-import server/scenarios { checkpoint, run_command, send_sigterm, write_bytes }
+import server/scenarios { checkpoint, run_command, send_sigterm, wait, write_bytes }
 
 with scenarios
 
@@ -21,9 +21,10 @@ fn send_on(connection: Str, request: Str) -> Text {
 
 fn send(request: Str) -> Text { send_on("script", request) }
 
-// Sends commands that have to be accepted.
+// Sends commands that have to be accepted, and waits for the machines to start.
 fn run(commands: [Str]) {
   for command in commands { expect send(command).ends_with("OK") }
+  wait(10s)
 }
 
 // Returns one value from the first line of a part's status.
@@ -67,6 +68,24 @@ test "two live cords share a machine's draw, and one takes all of it" {
     expect [field("a1.1", "ma"), field("b1.1", "ma"), field("a1", "ma")] == ["1501", "1500", "3501"]
     expect send("off a1.1") == "outlet a1.1 state=off ma=0 machine=db\nOK"
     expect [field("b1.1", "ma"), field("b1", "ma"), field("a1", "ma")] == ["3001", "3001", "2000"]
+  })
+}
+
+test "machines that are switched on together start one at a time" {
+  with_server(() => {
+    expect send("on a1.1\non a1.2") == """
+      outlet a1.1 state=waiting ma=0 machine=db
+      OK
+      outlet a1.2 state=waiting ma=0 machine=web
+      OK
+      """
+    wait(1s)
+    expect send("machines").contains("db state=starting ma=6000 ")
+    expect send("machines").contains("web state=waiting ma=0 ")
+    wait(1.6s)
+    expect [field("a1.1", "ma"), field("a1.2", "ma")] == ["3001", "3000"]
+    wait(1s)
+    expect field("a1", "ma") == "5001"
   })
 }
 

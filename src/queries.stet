@@ -49,10 +49,20 @@ fn outlet_line(outlet: OutletReading) -> Text {
 
 fn machine_line(machine: Machine) -> Text {
   listing = machine.listing
-  state = if machine.is_running() { "running" } else { "off" }
   cords = Side.all.filter_map(side => machine.cord(side).map(cord => "{cord.outlet}"))
-  "machine {listing.name} state={state} ma={machine.draw_ma()}"
+  "machine {listing.name} state={machine_state(machine)} ma={machine.draw_ma()}"
     + " protected={yes_or_no(listing.is_protected)} cords={cords.join(",")}\n"
+}
+
+fn machine_state(machine: Machine) -> Str {
+  if machine.is_surging() { return "starting" }
+  if machine.is_running() {
+    "running"
+  } else if machine.is_switched_on() {
+    "waiting"
+  } else {
+    "off"
+  }
 }
 
 fn yes_or_no(is_so: Bool) -> Str {

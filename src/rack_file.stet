@@ -7,7 +7,12 @@ import ./rack { Rack }
 import ./supply { Feed, Supply }
 import ./units { Milliamps, Milliseconds, Rating }
 
-pub data RackFile is Json { a: StripEntry, b: StripEntry, machines: List<MachineEntry> }
+pub data RackFile is Json {
+  a: StripEntry,
+  b: StripEntry,
+  machines: List<MachineEntry>,
+  start_gap_ms: Milliseconds = 500,
+}
 
 pub data StripEntry { feed_ma: Rating, breakers: BreakerEntries }
 pub data BreakerEntry { rating_ma: Rating, outlets: OutletCount }
@@ -62,7 +67,7 @@ pub fn RackFile.to_rack(self) -> Rack {
     machines.push(machine)
   }
 
-  Rack(supply, machines)
+  Rack(supply, machines, units.to_ticks(@start_gap_ms))
 }
 
 fn MachineEntry.to_machine(self, supply: Supply, others: [Machine]) -> Machine fails Mistake {

@@ -4,7 +4,7 @@ import ./ids { OutletId }
 import ./machine { Machine, Name }
 import ./rack { Rack, Refusal }
 
-pub type OutletState = off | on
+pub type OutletState = off | waiting | on
 
 pub data OutletReading { id: OutletId, state: OutletState, ma: Int, machine: Name? }
 
@@ -48,6 +48,7 @@ fn read_cord(machine: Machine, id: OutletId) -> OutletReading {
   side = id.breaker.side
   state: OutletState = match machine.state(side) {
     :off => :off
+    :waiting => :waiting
     :live => :on
   }
 

@@ -6,3 +6,10 @@ pub type Rating = Int where 1 <= it <= 1_000_000
 
 // How long a surge, or a pause between two starts, can last.
 pub type Milliseconds = Int where 0 <= it <= 3_600_000
+
+// The rack's time moves in ticks.
+pub const tick_ms = 100
+
+pub type Ticks = Int where it >= 0
+
+pub fn to_ticks(ms: Milliseconds) -> Ticks { ms.ceil_div(tick_ms) }

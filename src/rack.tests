@@ -1,0 +1,79 @@
+import json
+import ./rack_file { RackFile }
+
+const small_rack: [u8] = embed "small_rack.json"
+
+fn outlet(name: Str) -> OutletId { ids.parse_outlet(name) else panic("a misspelled outlet") }
+
+fn rack_with(outlets_on: [Str], file: [u8] = small_rack) -> Rack {
+  var rack = json.decode_strict<RackFile>(file).to_rack()
+  for name in outlets_on { rack.switch_on(outlet(name)) }
+
+  rack
+}
+
+fn Rack.run_for(edit self, ticks: Int) {
+  for _ in 0..ticks { @tick() }
+}
+
+// Runs for some ticks, and returns each change in what a machine draws, as "tick machine ma".
+fn Rack.record(edit self, ticks: Int) -> List<Text> {
+  var changes = List<Text>()
+  for tick in 1..=ticks {
+    before = @machines.map(machine => machine.draw_ma())
+    @tick()
+    for at, machine in @machines {
+      if machine.draw_ma() != before[at] {
+        changes.push("{tick} {machine.listing.name} {machine.draw_ma()}")
+      }
+    }
+  }
+
+  changes
+}
+
+test "machines start in the order they were switched on, each after the last surge and a gap" {
+  var rack = rack_with(["a1.3", "b1.1", "a1.2", "a1.1"])
+  expect rack.record(100)
+    == ["1 cache 2000", "11 cache 1000", "16 db 6000", "36 db 3001", "41 web 3000", "51 web 2000"]
+}
+
+test "a machine's waiting cords go live together, and a later one doesn't wait or surge" {
+  var rack = rack_with(["a1.2", "b1.2", "a1.1"])
+  rack.run_for(1)
+  expect (rack.strip_ma(:a), rack.strip_ma(:b)) == (1500, 1500)
+
+  rack.run_for(19)
+  rack.switch_off(outlet("b1.2"))
+  rack.switch_on(outlet("b1.2"))
+  expect (rack.strip_ma(:a), rack.strip_ma(:b)) == (7000, 1000)
+}
+
+test "switching a waiting machine off takes it out of the line, even if it's protected" {
+  var rack = rack_with(["a1.1", "a1.2", "a1.3"])
+  rack.switch_off(outlet("a1.1"))
+  rack.switch_off(outlet("a1.2"))
+  rack.switch_on(outlet("a1.2"))
+  rack.switch_on(outlet("a1.3"))
+  expect rack.record(100) == ["1 cache 2000", "11 cache 1000", "16 web 3000", "26 web 2000"]
+}
+
+test "a waiting machine's load is already counted" {
+  var rack = rack_with(["a1.1", "a1.2", "a2.1"])
+  expect rack.switch_on(outlet("a1.3")) fails :over_capacity(_)
+}
+
+test "cycling a machine during its surge doesn't get it around the wait" {
+  var rack = rack_with(["a1.2"])
+  rack.run_for(1)
+  rack.switch_off(outlet("a1.2"))
+  expect rack.strip_ma(:a) == 0
+  rack.switch_on(outlet("a1.2"))
+  expect rack.record(100) == ["15 web 3000", "25 web 2000"]
+}
+
+test "a surge is rounded up to whole ticks, and may take no time" {
+  file = small_rack.replace(`"surge_ms": 2000`, `"surge_ms": 1`).replace(`ms": 1000`, `ms": 0`)
+  var rack = rack_with(["a1.1", "a1.2", "a1.3"], file)
+  expect rack.record(100) == ["1 db 6000", "2 db 3001", "7 web 2000", "12 cache 1000"]
+}
