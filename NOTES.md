@@ -14,3 +14,6 @@
 5. A breaker trips under sustained overload, and never within its rating.
 6. What the strips say that losing a feed would do is what happens when it's lost.
 7. A refused command changes nothing.
+
+## Other rules
+- A trip can stop a protected machine. Protection only refuses commands.

@@ -1,6 +1,12 @@
-// A circuit breaker, which a group of outlets shares.
+// A thermal circuit breaker, which a group of outlets shares.
+//
+// In each tick its heat changes by the square of its current, less the square of its rating. So it
+// warms above its rating and cools below it.
 import ./ids { BreakerId }
 import ./units { Rating }
+
+// From cold, this trips it after 10 s at twice its rating. With no load it then cools in 30 s.
+const trip_heat_factor = 300
 
 pub type OutletCount = Int where 1 <= it <= 64
 
@@ -8,8 +14,48 @@ pub type Breaker {
   pub readonly id: BreakerId,
   pub readonly rating_ma: Rating,
   pub readonly outlet_count: OutletCount,
+  pub readonly heat: Int = 0,
+  pub readonly is_tripped: Bool = false,
 }
+  claim 0 <= @heat <= trip_heat(@rating_ma)
+  claim @is_tripped or @heat < trip_heat(@rating_ma)
+
+fn trip_heat(rating_ma: Rating) -> Int { trip_heat_factor * rating_ma * rating_ma }
 
 pub fn Breaker.new(id: BreakerId, rating_ma: Rating, outlet_count: OutletCount) -> Breaker {
   Breaker { id, rating_ma, outlet_count }
+}
+
+// It trips at 100.
+pub fn Breaker.heat_percent(self) -> Int { @heat * 100 / trip_heat(@rating_ma) }
+
+fn Breaker.heat_per_tick(self, ma: Size) -> Int { ma * ma - @rating_ma * @rating_ma }
+
+// Within its rating a breaker never trips, and above it, it gets hotter until it does.
+pub spec fn has_carried(was: Breaker, now: Breaker, ma: Int) -> Bool {
+  now.id == was.id
+    and now.rating_ma == was.rating_ma
+    and if ma <= was.rating_ma {
+      now.heat <= was.heat and now.is_tripped == was.is_tripped
+    } else {
+      now.is_tripped or (now.heat > was.heat and not was.is_tripped)
+    }
+}
+
+// Carries a current for one tick.
+pub fn Breaker.carry(edit self, ma: Size) {
+  claim has_carried(old self, self, ma)
+
+  @heat = (@heat + @heat_per_tick(ma)).clamp(0, trip_heat(@rating_ma))
+  if @heat == trip_heat(@rating_ma) { @is_tripped = true }
+}
+
+pub fn Breaker.is_too_hot_to_reset(self) -> Bool {
+  @is_tripped and 2 * @heat > trip_heat(@rating_ma)
+}
+
+pub fn Breaker.reset(edit self) {
+  require not @is_too_hot_to_reset()
+
+  @is_tripped = false
 }

@@ -13,5 +13,9 @@ pub fn run(edit rack: Rack, command: Command) -> Text fails Refusal {
       rack.switch_off(outlet)
       queries.status(rack, :outlet(outlet))
     }
+    :reset(breaker) => {
+      rack.reset(breaker)
+      queries.status(rack, :breaker(breaker))
+    }
   }
 }

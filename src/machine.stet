@@ -1,5 +1,6 @@
 // One machine in the rack, and its cords.
 import ./ids { BreakerId, OutletId, Side }
+import ./supply { Supply }
 import ./units { Milliamps, Milliseconds, Ticks }
 
 // A name is one word of the protocol.
@@ -21,7 +22,7 @@ pub data Listing {
   is_protected: Bool,
 } where surge_ma >= steady_ma
 
-// A waiting cord has been switched on, but has no power yet.
+// A waiting cord has been switched on, but its turn to start or its power has yet to come.
 pub type CordState = off | waiting | live
 
 pub data Cord { outlet: OutletId, state: CordState = :off }
@@ -83,20 +84,36 @@ pub fn Machine.switch_off(edit self, side: Side) {
   if not @is_running() { @surge_left = 0 }
 }
 
-pub fn Machine.is_ready_to_start(self) -> Bool { @is_switched_on() and not @is_running() }
+fn Machine.has_power(self, side: Side, supply: Supply) -> Bool {
+  @cord(side) is some(cord) and supply.has_power(cord.outlet.breaker)
+}
 
-// Makes the waiting cords live. If that starts the machine, its surge begins.
-pub fn Machine.connect(edit self) {
-  if @is_ready_to_start() { @surge_left = units.to_ticks(@listing.surge_ms) }
-  if @state(:a) is :waiting { @set_state(:a, :live) }
-  if @state(:b) is :waiting { @set_state(:b, :live) }
+fn Machine.can_connect(self, side: Side, supply: Supply) -> Bool {
+  @state(side) is :waiting and @has_power(side, supply)
+}
+
+pub fn Machine.is_ready_to_start(self, supply: Supply) -> Bool {
+  not @is_running() and (@can_connect(:a, supply) or @can_connect(:b, supply))
+}
+
+// Makes each waiting cord live, if power reaches it. If that starts the machine, its surge begins.
+pub fn Machine.connect(edit self, supply: Supply) {
+  if @is_ready_to_start(supply) { @surge_left = units.to_ticks(@listing.surge_ms) }
+  if @can_connect(:a, supply) { @set_state(:a, :live) }
+  if @can_connect(:b, supply) { @set_state(:b, :live) }
+}
+
+// A cord that has lost power goes back to waiting, so that its machine restarts in its turn. A cord
+// that has got it back goes live at once if its machine is running, since that causes no surge.
+pub fn Machine.follow_power(edit self, supply: Supply) {
+  if @state(:a) is :live and not @has_power(:a, supply) { @set_state(:a, :waiting) }
+  if @state(:b) is :live and not @has_power(:b, supply) { @set_state(:b, :waiting) }
+  if @is_running() { @connect(supply) } else { @surge_left = 0 }
 }
 
 pub fn Machine.is_surging(self) -> Bool { @surge_left > 0 }
 
-pub fn Machine.tick(edit self) {
-  if @is_surging() { @surge_left -= 1 }
-}
+pub fn Machine.pass_time(edit self, elapsed: Ticks) { @surge_left = max(@surge_left - elapsed, 0) }
 
 // ## Current
 

@@ -9,8 +9,8 @@ const arguments: List<Str> = ["--rack", "rack.json", "--listen", "127.0.0.1:8090
 
 const small_rack: [u8] = embed "small_rack.json"
 
-fn with_server(scenario: fn()) {
-  scenarios.run(main, settings: arguments, files: [("rack.json", small_rack)], scenario)
+fn with_server(file: [u8] = small_rack, scenario: fn()) {
+  scenarios.run(main, settings: arguments, files: [("rack.json", file)], scenario)
 }
 
 // Sends a request on the named connection, which stays open, and returns the reply. This takes
@@ -38,13 +38,13 @@ test "status lists the rack, a strip, a breaker or an outlet" {
     run(["on a2.1"])
     expect send("status a2.2") == "outlet a2.2 state=off ma=0\nOK"
     expect send("status a2") == """
-      breaker a2 ma=5500 alone_ma=5500 rating_ma=8000
+      breaker a2 state=on ma=5500 alone_ma=5500 rating_ma=8000 heat_percent=0
       outlet a2.1 state=on ma=5500 machine=batch
       outlet a2.2 state=off ma=0
       OK
       """
     expect send("status a")
-      .starts_with("strip a ma=5500 alone_ma=5500 capacity_ma=12000\nbreaker a1 ma=0 ")
+      .starts_with("strip a ma=5500 alone_ma=5500 capacity_ma=12000\nbreaker a1 ")
     expect send("status") == send("status a").trim_suffix("OK") + send("status b")
   })
 }
@@ -146,6 +146,25 @@ test "when two callers want the last of the capacity, one gets it" {
     replies = simulate(only: [], () => tasks.map(["a1.2", "b1.3"], id => send_on(id, "on {id}")))
     expect replies.count(reply => reply.ends_with("OK")) == 1
     expect replies.has("ERR over_capacity strip=b load_ma=11501 limit_ma=11000")
+  })
+}
+
+test "a long surge trips its breaker, which can be reset once it has cooled" {
+  file = small_rack.replace(`7000, "surge_ms": 1000`, `16000, "surge_ms": 60000`)
+  with_server(file, () => {
+    expect send("on a2.1\non a2.2").ends_with("OK")
+    wait(5s)
+    expect field("a2", "heat_percent").to_int() is some(percent) and 48 <= percent <= 52
+    wait(5s)
+    expect [field("a2", "state"), field("a2", "ma")] == ["tripped", "0"]
+    expect [field("a2.1", "state"), field("a2.2", "state")] == ["unpowered", "unpowered"]
+    expect send("reset a2").starts_with("ERR too_hot heat_percent=9")
+
+    run(["off a2.1"])
+    wait(5s)
+    expect send("reset a2").starts_with("breaker a2 state=on ma=0 ")
+    expect [field("a2.1", "state"), field("a2.2", "state")] == ["off", "on"]
+    expect send("reset a3") == "ERR no_such_breaker"
   })
 }
 

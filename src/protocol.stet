@@ -5,7 +5,7 @@ pub type Target = rack | strip(Side) | breaker(BreakerId) | outlet(OutletId)
 
 pub type Query = status(Target) | machines
 
-pub type Command = switch_on(OutletId) | switch_off(OutletId)
+pub type Command = switch_on(OutletId) | switch_off(OutletId) | reset(BreakerId)
 
 pub type Request = query(Query) | command(Command) | quit
 
@@ -17,6 +17,7 @@ table Verb | usage: Str {
   machines | "machines"
   on       | "on OUTLET"
   off      | "off OUTLET"
+  reset    | "reset BREAKER"
   quit     | "quit"
 }
 
@@ -34,6 +35,7 @@ fn parse_arguments(verb: Verb, arguments: [Str]) -> Request? {
     (:machines, []) => :query(:machines)
     (:on, [outlet]) => :command(:switch_on(try ids.parse_outlet(outlet)))
     (:off, [outlet]) => :command(:switch_off(try ids.parse_outlet(outlet)))
+    (:reset, [breaker]) => :command(:reset(try ids.parse_breaker(breaker)))
     (:quit, []) => :quit
     else => none
   }

@@ -38,7 +38,9 @@ fn strip_lines(rack: Rack, side: Side) -> Text {
 fn breaker_lines(rack: Rack, breaker: Breaker) -> Text {
   reading = readings.read_breaker(rack, breaker)
   alone_ma = capacity.breaker_load_ma(rack.machines, breaker.id)
-  "breaker {breaker.id} ma={reading.ma} alone_ma={alone_ma} rating_ma={breaker.rating_ma}\n"
+  state = if breaker.is_tripped { "tripped" } else { "on" }
+  "breaker {breaker.id} state={state} ma={reading.ma} alone_ma={alone_ma}"
+    + " rating_ma={breaker.rating_ma} heat_percent={breaker.heat_percent()}\n"
     + reading.outlets.map(outlet_line).join("")
 }
 

@@ -1,7 +1,8 @@
 // The rack, and the rules for changing it. Nothing here waits or reads a clock.
+import ./breaker { has_carried }
 import ./capacity { Shortfall, either_strip_can_carry }
 import ./ids { BreakerId, OutletId, Side }
-import ./machine { Machine, Name }
+import ./machine { Cord, Machine, Name }
 import ./supply { Supply }
 import ./units { Ticks }
 
@@ -16,8 +17,10 @@ pub type Rack {
 }
   // **Capacity.** Either strip could carry the steady load alone.
   claim either_strip_can_carry(@supply, @machines)
-  // **Protection.** No command stops a protected machine.
-  claim every method { keeps_protected_running(old @machines, @machines) }
+  // A cord that counts as live really has power.
+  claim every machine in @machines { live_cords_have_power(machine, @supply) }
+  // **Protection.** No command stops a protected machine. Only a trip can, which `tick` covers.
+  claim every method except [tick] { keeps_protected_running(old @machines, @machines) }
   // **Surges.** No two machines surge at once.
   claim every at, machine in @machines {
     every other in 0..at { not (machine.is_surging() and @machines[other].is_surging()) }
@@ -27,6 +30,18 @@ pub type Rack {
   claim every method except [tick] {
     @until_next_start == old @until_next_start and starts_nothing(old @machines, @machines)
   }
+
+spec fn live_cords_have_power(machine: Machine, supply: Supply) -> Bool {
+  (if machine.a is some(a) and a.state is :live { supply.has_power(a.outlet.breaker) })
+    and (if machine.b is some(b) and b.state is :live { supply.has_power(b.outlet.breaker) })
+}
+
+// Whether a cord that was live still is, unless its power has gone.
+spec fn stays_live_with_power(was: Cord?, now: Cord?, supply: Supply) -> Bool {
+  if was is some(cord) and cord.state is :live and supply.has_power(cord.outlet.breaker) {
+    now == was
+  }
+}
 
 spec fn starts_nothing(before: [Machine], after: [Machine]) -> Bool {
   after.size == before.size and every at, was in before {
@@ -47,6 +62,7 @@ pub type Refusal =
   | no_such_outlet
   | last_live_cord(machine: Name)
   | over_capacity(Shortfall)
+  | too_hot(heat_percent: Int)
 
 pub fn Rack.new(take supply: Supply, take machines: List<Machine>, start_gap: Ticks) -> Rack {
   require machines.all(machine => not machine.is_switched_on() and not machine.is_surging())
@@ -60,7 +76,7 @@ pub fn Rack.machine_at(self, outlet: OutletId) -> read Machine? {
 
 // ## Current
 
-pub fn Rack.breaker_ma(self, id: BreakerId) -> Int {
+pub fn Rack.breaker_ma(self, id: BreakerId) -> Size {
   @machines.sum(machine => machine.ma_through(id))
 }
 
@@ -80,7 +96,7 @@ pub fn Rack.switch_on(edit self, outlet: OutletId) fails Refusal {
   var proposed = copy @machines
   edit machine = proposed[index]
   machine.switch_on(outlet.breaker.side, @next_place_in_line)
-  if machine.is_running() { machine.connect() }  // A second cord causes no surge.
+  machine.follow_power(@supply)
 
   if capacity.find_shortfall(@supply, proposed) is some(shortfall) {
     fail Refusal.over_capacity(shortfall)
@@ -117,6 +133,17 @@ pub fn Rack.switch_off(edit self, outlet: OutletId) fails Refusal {
   machine.switch_off(outlet.breaker.side)
 }
 
+// Resetting a breaker that hasn't tripped does nothing.
+pub fn Rack.reset(edit self, id: BreakerId) fails Refusal {
+  claim if fails { identical(self, old self) }
+
+  index = @supply.breakers.find_where(breaker => breaker.id == id) else fail Refusal.no_such_breaker
+  edit breaker = @supply.breakers[index]
+  if breaker.is_too_hot_to_reset() { fail Refusal.too_hot(breaker.heat_percent()) }
+  breaker.reset()
+  update_machines(edit @machines, @supply, elapsed: 0)
+}
+
 // ## Time
 
 // Moves the rack on by one tick.
@@ -130,17 +157,53 @@ pub fn Rack.tick(edit self) {
     }
   }
 
-  for edit machine in @machines { machine.tick() }
+  // **Trips.** Each breaker is heated by the current that its meter shows.
+  claim every at, was in old @supply.breakers {
+    has_carried(was, @supply.breakers[at], old @breaker_ma(was.id))
+  }
+
+  // Time only cuts a cord whose breaker has tripped.
+  claim every at, was in old @machines {
+    stays_live_with_power(was.a, @machines[at].a, @supply)
+      and stays_live_with_power(was.b, @machines[at].b, @supply)
+  }
+
+  currents = @supply.breakers.map(breaker => @breaker_ma(breaker.id))
+  @supply.carry(currents)
+  update_machines(edit @machines, @supply, elapsed: 1)
   if @until_next_start > 0 { @until_next_start -= 1 }
 
-  if @until_next_start == 0 and first_in_line(@machines) is some(index) {
-    @machines[index].connect()
+  if @until_next_start == 0 and first_in_line(@machines, @supply) is some(index) {
+    @machines[index].connect(@supply)
     @until_next_start = @machines[index].surge_left + @start_gap
   }
 }
 
-fn first_in_line(machines: [Machine]) -> Size? {
-  index =
-    try machines.find_min_by(machine => (not machine.is_ready_to_start(), machine.place_in_line))
-  if machines[index].is_ready_to_start() { index } else { none }
+// Brings the machines up to date with the time and the supply. It starts none of them.
+fn update_machines(edit machines: List<Machine>, supply: Supply, elapsed: Ticks) {
+  claim machines.size == old machines.size
+  claim every at, was in old machines {
+    machines[at].listing == was.listing
+      and machines[at].surge_left <= max(was.surge_left - elapsed, 0)
+      and live_cords_have_power(machines[at], supply)
+      and stays_live_with_power(was.a, machines[at].a, supply)
+      and stays_live_with_power(was.b, machines[at].b, supply)
+      and if machines[at].is_running() { was.is_running() }
+  }
+
+  claim if either_strip_can_carry(supply, old machines) { either_strip_can_carry(supply, machines) }
+
+  for edit machine in machines {
+    machine.follow_power(supply)
+    machine.pass_time(elapsed)
+  }
+}
+
+// A machine that no power reaches doesn't hold up the line.
+fn first_in_line(machines: [Machine], supply: Supply) -> Size? {
+  index = try machines.find_min_by(machine => {
+    (not machine.is_ready_to_start(supply), machine.place_in_line)
+  })
+
+  if machines[index].is_ready_to_start(supply) { index } else { none }
 }

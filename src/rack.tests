@@ -77,3 +77,35 @@ test "a surge is rounded up to whole ticks, and may take no time" {
   var rack = rack_with(["a1.1", "a1.2", "a1.3"], file)
   expect rack.record(100) == ["1 db 6000", "2 db 3001", "7 web 2000", "12 cache 1000"]
 }
+
+// In this rack, cache's surge trips a1 in 4 ticks.
+fn rack_with_heavy_cache(outlets_on: [Str]) -> Rack {
+  rack_with(outlets_on, small_rack.replace(`"surge_ma": 2000`, `"surge_ma": 70000`))
+}
+
+const a1 = BreakerId { side: :a, number: 1 }
+
+test "a trip moves a machine to its other cord, and a reset shares it out again" {
+  var rack = rack_with_heavy_cache(["a1.1", "b1.1", "a1.3"])
+  rack.run_for(30)
+  expect (rack.strip_ma(:a), rack.strip_ma(:b)) == (0, 3001)
+  expect rack.switch_off(outlet("b1.1")) fails :last_live_cord("db")
+
+  rack.switch_off(outlet("a1.3"))
+  rack.run_for(149)
+  expect rack.reset(a1) fails :too_hot(50)
+  rack.run_for(1)
+  rack.reset(a1)
+  expect (rack.strip_ma(:a), rack.strip_ma(:b)) == (1501, 1500)
+}
+
+test "the machines that a trip stopped restart one at a time, and don't hold up others till then" {
+  var rack = rack_with_heavy_cache(["a1.2", "a1.1", "a1.3"])
+  rack.run_for(50)
+  rack.switch_off(outlet("a1.3"))
+  rack.switch_on(outlet("a2.1"))
+  expect rack.record(200) == ["6 batch 7000", "16 batch 5500"]
+
+  rack.reset(a1)
+  expect rack.record(100) == ["1 web 3000", "11 web 2000", "16 db 6000", "36 db 3001"]
+}

@@ -1,10 +1,10 @@
 // What the strips' meters show.
 import ./breaker { Breaker }
 import ./ids { OutletId }
-import ./machine { Machine, Name }
+import ./machine { CordState, Machine, Name }
 import ./rack { Rack, Refusal }
 
-pub type OutletState = off | waiting | on
+pub type OutletState = off | waiting | on | unpowered
 
 pub data OutletReading { id: OutletId, state: OutletState, ma: Int, machine: Name? }
 
@@ -15,7 +15,7 @@ pub type BreakerReading { pub readonly ma: Int, pub readonly outlets: List<Outle
 pub fn read_outlet(rack: Rack, id: OutletId) -> OutletReading fails Refusal {
   if not rack.supply.has_outlet(id) { fail Refusal.no_such_outlet }
   machine = rack.machine_at(id) else return read_empty_outlet(rack, id)
-  read_cord(machine, id)
+  read_cord(rack, machine, id)
 }
 
 // The breaker has a meter of its own, which doesn't add up the outlets' readings.
@@ -29,7 +29,7 @@ pub fn read_breaker(rack: Rack, breaker: Breaker) -> BreakerReading {
       == rack.machines[..at].sum(each => each.ma_through(breaker.id))
 
     if machine.cord_under(breaker.id) is some(cord) {
-      outlets.push(read_cord(machine, cord.outlet))
+      outlets.push(read_cord(rack, machine, cord.outlet))
     }
   }
 
@@ -44,18 +44,21 @@ pub fn read_breaker(rack: Rack, breaker: Breaker) -> BreakerReading {
   BreakerReading { ma, outlets }
 }
 
-fn read_cord(machine: Machine, id: OutletId) -> OutletReading {
+fn read_cord(rack: Rack, machine: Machine, id: OutletId) -> OutletReading {
   side = id.breaker.side
-  state: OutletState = match machine.state(side) {
-    :off => :off
-    :waiting => :waiting
-    :live => :on
-  }
-
+  state = outlet_state(machine.state(side), rack.supply.has_power(id.breaker))
   OutletReading { id, state, ma: machine.ma_from(side), machine: machine.listing.name }
 }
 
 fn read_empty_outlet(rack: Rack, id: OutletId) -> OutletReading {
-  state: OutletState = if rack.empty_outlets_on.has(id) { :on } else { :off }
+  switch: CordState = if rack.empty_outlets_on.has(id) { :live } else { :off }
+  state = outlet_state(switch, rack.supply.has_power(id.breaker))
   OutletReading { id, state, ma: 0, machine: none }
+}
+
+table outlet_state(switch: CordState, has_power: Bool) -> OutletState {
+  :off     | _     => :off
+  _        | false => :unpowered
+  :waiting | true  => :waiting
+  :live    | true  => :on
 }

@@ -1,5 +1,5 @@
 // The two strips, as far as their outlets: the feed of each, and the breakers under it.
-import ./breaker { Breaker }
+import ./breaker { Breaker, has_carried }
 import ./ids { BreakerId, OutletId, Side }
 import ./units { Rating }
 
@@ -17,4 +17,18 @@ pub fn Supply.breaker(self, id: BreakerId) -> Breaker? {
 
 pub fn Supply.has_outlet(self, id: OutletId) -> Bool {
   @breaker(id.breaker) is some(breaker) and 1 <= id.number <= breaker.outlet_count
+}
+
+// Whether power reaches the outlets under a breaker.
+pub fn Supply.has_power(self, id: BreakerId) -> Bool {
+  not @breakers.any(breaker => breaker.id == id and breaker.is_tripped)
+}
+
+// Has each breaker carry its current for one tick.
+pub fn Supply.carry(edit self, currents: [Size]) {
+  require currents.size == @breakers.size
+  claim @feed_a == old @feed_a and @feed_b == old @feed_b and @breakers.size == old @breakers.size
+  claim every at, was in old @breakers { has_carried(was, @breakers[at], currents[at]) }
+
+  for at, edit breaker in @breakers { breaker.carry(currents[at]) }
 }

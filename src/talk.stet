@@ -69,6 +69,7 @@ fn describe(refusal: Refusal) -> Text {
     :no_such_breaker => "no_such_breaker"
     :no_such_outlet => "no_such_outlet"
     :last_live_cord(machine) => "last_live_cord machine={machine}"
+    :too_hot(heat_percent) => "too_hot heat_percent={heat_percent}"
     :over_capacity(Shortfall { part, load_ma, limit_ma }) => {
       place = match part {
         :feed(side) => "strip={side.name}"
