@@ -50,6 +50,12 @@ pub fn Breaker.carry(edit self, ma: Size) {
   if @heat == trip_heat(@rating_ma) { @is_tripped = true }
 }
 
+// How long a constant current would take to trip it, or none if it never would.
+pub fn Breaker.ticks_to_trip(self, ma: Size) -> Int? {
+  if @is_tripped or ma <= @rating_ma { return none }
+  (trip_heat(@rating_ma) - @heat).ceil_div(@heat_per_tick(ma))
+}
+
 pub fn Breaker.is_too_hot_to_reset(self) -> Bool {
   @is_tripped and 2 * @heat > trip_heat(@rating_ma)
 }

@@ -13,6 +13,7 @@ fn Breaker.run_until_trip(edit self, ma: Size, limit: Int) -> Int? {
 test "the larger the overload, the sooner it trips" {
   (ma, ticks) = each((11_000, 1429), (15_000, 240), (20_000, 100), (30_000, 38), (128_000_000, 1))
   var breaker = ten_amp_breaker()
+  expect breaker.ticks_to_trip(ma) == ticks
   expect breaker.run_until_trip(ma, 10_000) == ticks
   expect breaker.heat_percent() == 100
 }
@@ -21,6 +22,7 @@ test "it carries its rating for ever, and not a milliamp more" {
   var breaker = ten_amp_breaker()
   expect breaker.run_until_trip(10_000, 100_000) is none
   expect breaker.heat == 0
+  expect breaker.ticks_to_trip(10_000) is none
   expect breaker.run_until_trip(10_001, 2_000_000) is not none
 }
 
@@ -29,5 +31,6 @@ test "overloads add up unless it cools in between" {
   var breaker = ten_amp_breaker()
   expect breaker.run_until_trip(20_000, 60) is none
   expect breaker.run_until_trip(0, rest) is none
+  expect breaker.ticks_to_trip(20_000) == ticks
   expect breaker.run_until_trip(20_000, 1000) == ticks
 }

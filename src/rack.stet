@@ -173,7 +173,7 @@ pub fn Rack.tick(edit self) {
   update_machines(edit @machines, @supply, elapsed: 1)
   if @until_next_start > 0 { @until_next_start -= 1 }
 
-  if @until_next_start == 0 and first_in_line(@machines, @supply) is some(index) {
+  if @until_next_start == 0 and @next_to_start() is some(index) {
     @machines[index].connect(@supply)
     @until_next_start = @machines[index].surge_left + @start_gap
   }
@@ -199,11 +199,25 @@ fn update_machines(edit machines: List<Machine>, supply: Supply, elapsed: Ticks)
   }
 }
 
-// A machine that no power reaches doesn't hold up the line.
-fn first_in_line(machines: [Machine], supply: Supply) -> Size? {
-  index = try machines.find_min_by(machine => {
-    (not machine.is_ready_to_start(supply), machine.place_in_line)
+fn Rack.next_to_start(self) -> Size? {
+  claim if result is some(index) { index < @machines.size and not @machines[index].is_running() }
+
+  // A machine that no power reaches doesn't hold up the line.
+  index = try @machines.find_min_by(machine => {
+    (not machine.is_ready_to_start(@supply), machine.place_in_line)
   })
 
-  if machines[index].is_ready_to_start(supply) { index } else { none }
+  first = @machines[index]
+  if first.is_ready_to_start(@supply) and not @should_cool_before(first) { index } else { none }
+}
+
+// Whether this machine's surge would trip a breaker that is still warm. Otherwise a run of starts
+// could trip a breaker that would stand any one of them.
+fn Rack.should_cool_before(self, machine: Machine) -> Bool {
+  var started = copy machine
+  started.connect(@supply)
+  @supply.breakers.any(breaker => {
+    ma = @breaker_ma(breaker.id) + started.ma_through(breaker.id)
+    breaker.heat > 0 and breaker.ticks_to_trip(ma) is some(ticks) and ticks <= started.surge_left
+  })
 }

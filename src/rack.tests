@@ -109,3 +109,14 @@ test "the machines that a trip stopped restart one at a time, and don't hold up 
   rack.reset(a1)
   expect rack.record(100) == ["1 web 3000", "11 web 2000", "16 db 6000", "36 db 3001"]
 }
+
+test "a start waits for its breaker to cool, if two surges in a row would trip it" {
+  file = small_rack
+    .replace(`"surge_ma": 3000`, `"surge_ma": 40000`)
+    .replace(`"surge_ma": 2000`, `"surge_ma": 30000`)
+  var rack = rack_with(["a1.2", "a1.3"], file)
+
+  // Web takes a1 to 80%, and cache would add 50%. At 2 A, a1 loses 1% in every 3.2 ticks.
+  expect rack.record(200) == ["1 web 40000", "11 web 2000", "108 cache 30000", "118 cache 1000"]
+  expect rack.supply.has_power(a1)
+}
