@@ -17,3 +17,4 @@
 
 ## Other rules
 - A trip can stop a protected machine. Protection only refuses commands.
+- Capacity is judged by the ratings, so a failed feed or a tripped breaker doesn't stop an outlet from being switched on.

@@ -17,5 +17,9 @@ pub fn run(edit rack: Rack, command: Command) -> Text fails Refusal {
       rack.reset(breaker)
       queries.status(rack, :breaker(breaker))
     }
+    :drill(:set_feed(side, is_up)) => {
+      rack.set_feed(side, is_up)
+      queries.status(rack, :strip(side))
+    }
   }
 }

@@ -1,4 +1,4 @@
-// strips --rack FILE --listen HOST:PORT
+// strips --rack FILE --listen HOST:PORT [--drills]
 //
 // Plays a pair of switched power strips over TCP. README.md describes the file and the protocol.
 import cli
@@ -12,8 +12,9 @@ import ./talk { SharedRack }
 import ./units
 
 data Options is cli.Cli {
-  rack: cli.File,       // the JSON file that lists the strips and the machines
-  listen: net.Address,  // where callers connect
+  rack: cli.File,        // the JSON file that lists the strips and the machines
+  listen: net.Address,   // where callers connect
+  drills: Bool = false,  // let callers stage faults
 }
 
 // Ticks the rack in step with the clock. After a late wake it runs all the ticks that it missed.
@@ -31,7 +32,7 @@ fn keep_time() {
 
 // The exit code is 2 for a bad option or rack file, and 1 for any other failure.
 fn main() {
-  Options { rack: file, listen: address } = cli.read<Options>("strips")
+  Options { rack: file, listen: address, drills } = cli.read<Options>("strips")
   rack = settings.json_file<RackFile>(file.path()).to_rack() catch BadMachine(problem) {
     fail settings.invalid("--rack", "{problem}")
   }
@@ -42,7 +43,7 @@ fn main() {
       address.port,
       talk.options,
       port => Console.line("listening on {address.line_with_port(port)}"),
-      connection => talk.handle_connection(edit connection),
+      connection => talk.handle_connection(edit connection, drills),
       talk.send_goodbye,
       background: keep_time,
     )

@@ -13,6 +13,11 @@ fn with_server(file: [u8] = small_rack, scenario: fn()) {
   scenarios.run(main, settings: arguments, files: [("rack.json", file)], scenario)
 }
 
+fn with_drills(scenario: fn()) {
+  settings = arguments + ["--drills"]
+  scenarios.run(main, settings: settings, files: [("rack.json", small_rack)], scenario)
+}
+
 // Sends a request on the named connection, which stays open, and returns the reply. This takes
 // 100 ms on the simulated clock.
 fn send_on(connection: Str, request: Str) -> Text {
@@ -44,7 +49,7 @@ test "status lists the rack, a strip, a breaker or an outlet" {
       OK
       """
     expect send("status a")
-      .starts_with("strip a ma=5500 alone_ma=5500 capacity_ma=12000\nbreaker a1 ")
+      .starts_with("strip a feed=up ma=5500 alone_ma=5500 capacity_ma=12000\nbreaker a1 ")
     expect send("status") == send("status a").trim_suffix("OK") + send("status b")
   })
 }
@@ -165,6 +170,31 @@ test "a long surge trips its breaker, which can be reset once it has cooled" {
     expect send("reset a2").starts_with("breaker a2 state=on ma=0 ")
     expect [field("a2.1", "state"), field("a2.2", "state")] == ["off", "on"]
     expect send("reset a3") == "ERR no_such_breaker"
+  })
+}
+
+test "a failed feed moves its load to the other strip, and its machines restart when it's back" {
+  with_drills(() => {
+    run(["on a1.1", "on b1.1", "on a2.1"])
+    expect send("fail a").starts_with("strip a feed=down ma=0 ")
+    expect [field("b", "ma"), field("a1.1", "state")] == ["3001", "unpowered"]
+    expect send("off b1.1") == "ERR last_live_cord machine=db"
+    expect send("on a1.2") == "outlet a1.2 state=unpowered ma=0 machine=web\nOK"
+
+    expect send("restore a").starts_with("strip a feed=up ma=1501 ")
+    wait(200ms)
+    expect [field("a2.1", "ma"), field("a1.2", "state")] == ["7000", "waiting"]
+    wait(5s)
+    expect [field("a", "ma"), field("b", "ma")] == ["9001", "1500"]
+  })
+}
+
+test "drills are refused unless the server was started with them" {
+  with_server(() => {
+    run(["on a1.1"])
+    before = send("status")
+    expect send(each("fail a", "restore a")) == "ERR drills_disabled"
+    expect send("status") == before
   })
 }
 

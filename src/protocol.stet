@@ -5,7 +5,10 @@ pub type Target = rack | strip(Side) | breaker(BreakerId) | outlet(OutletId)
 
 pub type Query = status(Target) | machines
 
-pub type Command = switch_on(OutletId) | switch_off(OutletId) | reset(BreakerId)
+// A fault that a caller stages, to see how a script copes with it.
+pub type Drill = set_feed(Side, is_up: Bool)
+
+pub type Command = switch_on(OutletId) | switch_off(OutletId) | reset(BreakerId) | drill(Drill)
 
 pub type Request = query(Query) | command(Command) | quit
 
@@ -18,6 +21,8 @@ table Verb | usage: Str {
   on       | "on OUTLET"
   off      | "off OUTLET"
   reset    | "reset BREAKER"
+  fail     | "fail STRIP"
+  restore  | "restore STRIP"
   quit     | "quit"
 }
 
@@ -36,6 +41,8 @@ fn parse_arguments(verb: Verb, arguments: [Str]) -> Request? {
     (:on, [outlet]) => :command(:switch_on(try ids.parse_outlet(outlet)))
     (:off, [outlet]) => :command(:switch_off(try ids.parse_outlet(outlet)))
     (:reset, [breaker]) => :command(:reset(try ids.parse_breaker(breaker)))
+    (:fail, [strip]) => :command(:drill(:set_feed(try Side.from_name(strip), false)))
+    (:restore, [strip]) => :command(:drill(:set_feed(try Side.from_name(strip), true)))
     (:quit, []) => :quit
     else => none
   }

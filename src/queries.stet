@@ -26,7 +26,8 @@ pub fn status(rack: Rack, target: Target) -> Text {
 fn strip_lines(rack: Rack, side: Side) -> Text {
   feed = rack.supply.feed(side)
   alone_ma = capacity.rack_load_ma(rack.machines)
-  var lines = "strip {side.name} ma={rack.strip_ma(side)} alone_ma={alone_ma}"
+  state = if feed.is_up { "up" } else { "down" }
+  var lines = "strip {side.name} feed={state} ma={rack.strip_ma(side)} alone_ma={alone_ma}"
     + " capacity_ma={feed.capacity_ma}\n"
   for breaker in rack.supply.breakers {
     if breaker.id.side == side { lines += breaker_lines(rack, breaker) }

@@ -19,8 +19,8 @@ pub type Rack {
   claim either_strip_can_carry(@supply, @machines)
   // A cord that counts as live really has power.
   claim every machine in @machines { live_cords_have_power(machine, @supply) }
-  // **Protection.** No command stops a protected machine. Only a trip can, which `tick` covers.
-  claim every method except [tick] { keeps_protected_running(old @machines, @machines) }
+  // **Protection.** No command stops a protected machine. Only a trip or a lost feed can.
+  claim every method except [tick, set_feed] { keeps_protected_running(old @machines, @machines) }
   // **Surges.** No two machines surge at once.
   claim every at, machine in @machines {
     every other in 0..at { not (machine.is_surging() and @machines[other].is_surging()) }
@@ -141,6 +141,20 @@ pub fn Rack.reset(edit self, id: BreakerId) fails Refusal {
   edit breaker = @supply.breakers[index]
   if breaker.is_too_hot_to_reset() { fail Refusal.too_hot(breaker.heat_percent()) }
   breaker.reset()
+  update_machines(edit @machines, @supply, elapsed: 0)
+}
+
+// ## Drills
+
+pub fn Rack.set_feed(edit self, side: Side, is_up: Bool) {
+  // It only cuts the cords that it leaves without power.
+  claim every at, was in old @machines {
+    stays_live_with_power(was.a, @machines[at].a, @supply)
+      and stays_live_with_power(was.b, @machines[at].b, @supply)
+  }
+
+  edit feed = if side is :a { @supply.feed_a } else { @supply.feed_b }
+  feed.is_up = is_up
   update_machines(edit @machines, @supply, elapsed: 0)
 }
 

@@ -3,7 +3,7 @@ import ./breaker { Breaker, has_carried }
 import ./ids { BreakerId, OutletId, Side }
 import ./units { Rating }
 
-pub data Feed { capacity_ma: Rating }
+pub data Feed { capacity_ma: Rating, is_up: Bool = true }
 
 pub data Supply { feed_a: Feed, feed_b: Feed, breakers: List<Breaker> }
 
@@ -21,7 +21,7 @@ pub fn Supply.has_outlet(self, id: OutletId) -> Bool {
 
 // Whether power reaches the outlets under a breaker.
 pub fn Supply.has_power(self, id: BreakerId) -> Bool {
-  not @breakers.any(breaker => breaker.id == id and breaker.is_tripped)
+  @feed(id.side).is_up and not @breakers.any(breaker => breaker.id == id and breaker.is_tripped)
 }
 
 // Has each breaker carry its current for one tick.

@@ -19,7 +19,7 @@ pub const options: listener.Options = listener.Options {
   limits: tasks.Limits { cpu: :per_slice(10s), memory: 8 << 20 },
 }
 
-pub fn handle_connection(edit connection: listener.Connection) {
+pub fn handle_connection(edit connection: listener.Connection, allows_drills: Bool) {
   loop {
     connection.mark_idle()  // A shutdown doesn't wait for a connection that is between requests.
     line = connection.read_line(max_line_size)
@@ -37,6 +37,7 @@ pub fn handle_connection(edit connection: listener.Connection) {
 
     match request {
       :query(query) => connection.send(answer(query))
+      :command(:drill(_)) if not allows_drills => connection.send("ERR drills_disabled\n")
       :command(command) => connection.send(carry_out(command))
       :quit => return connection.send("OK\n")
     }
