@@ -1,5 +1,5 @@
 // Whether each strip could carry the steady load alone.
-import ./ids { BreakerId, Side }
+import ./ids { BreakerId, OutletId, Side }
 import ./machine { Machine }
 import ./supply { Supply }
 
@@ -21,13 +21,29 @@ pub spec fn either_strip_can_carry(supply: Supply, machines: [Machine]) -> Bool 
 pub spec fn load_on_a_feed(machine: Machine) -> Int {
   is_on =
     (machine.a is some(a) and a.state is not :off) or (machine.b is some(b) and b.state is not :off)
-  if is_on { machine.listing.steady_ma } else { 0 }
+  if is_on { machine.listing.steady_ma + machine.extra_ma } else { 0 }
 }
 
 pub spec fn load_on_breaker(machine: Machine, breaker: BreakerId) -> Int {
   slot = if breaker.side is :a { machine.a } else { machine.b }
   is_on = slot is some(cord) and cord.outlet.breaker == breaker and cord.state is not :off
-  if is_on { machine.listing.steady_ma } else { 0 }
+  if is_on { machine.listing.steady_ma + machine.extra_ma } else { 0 }
+}
+
+// Whether there's room to switch on an outlet that's off, and that this machine is plugged into.
+pub spec fn has_room_for(
+  supply: Supply,
+  machines: [Machine],
+  machine: Machine,
+  outlet: OutletId,
+) -> Bool {
+  steady_ma = machine.listing.steady_ma + machine.extra_ma
+  rack_ma = machines.sum(each => load_on_a_feed(each)) - load_on_a_feed(machine) + steady_ma
+  rack_ma <= min(supply.feed_a.capacity_ma, supply.feed_b.capacity_ma)
+    and every breaker in supply.breakers {
+      added_ma = if breaker.id == outlet.breaker { steady_ma } else { 0 }
+      machines.sum(each => load_on_breaker(each, breaker.id)) + added_ma <= breaker.rating_ma
+    }
 }
 
 pub fn find_shortfall(supply: Supply, machines: [Machine]) -> Shortfall? {

@@ -21,5 +21,9 @@ pub fn run(edit rack: Rack, command: Command) -> Text fails Refusal {
       rack.set_feed(side, is_up)
       queries.status(rack, :strip(side))
     }
+    :drill(:overload(machine, extra_ma)) => {
+      index = rack.overload(machine, extra_ma)
+      queries.machine_line(rack.machines[index])
+    }
   }
 }

@@ -1,7 +1,7 @@
 // One machine in the rack, and its cords.
 import ./ids { BreakerId, OutletId, Side }
 import ./supply { Supply }
-import ./units { Milliamps, Milliseconds, Ticks }
+import ./units { Draw, Milliamps, Milliseconds, Ticks }
 
 // A name is one word of the protocol.
 pub type Name = Text
@@ -31,6 +31,7 @@ pub type Machine {
   pub readonly listing: Listing,
   pub readonly a: Cord?,
   pub readonly b: Cord?,
+  pub readonly extra_ma: Milliamps = 0,  // What a drill makes it draw on top of its listing.
   pub readonly surge_left: Ticks = 0,
   // Of the machines that are waiting, the lowest starts first.
   pub readonly place_in_line: Int = 0,
@@ -117,14 +118,17 @@ pub fn Machine.pass_time(edit self, elapsed: Ticks) { @surge_left = max(@surge_l
 
 // ## Current
 
-pub fn Machine.steady_ma(self) -> Milliamps { @listing.steady_ma }
+pub fn Machine.set_extra_ma(edit self, extra_ma: Milliamps) { @extra_ma = extra_ma }
 
-pub fn Machine.draw_ma(self) -> Milliamps {
-  if not @is_running() { 0 } else if @is_surging() { @listing.surge_ma } else { @steady_ma() }
+pub fn Machine.steady_ma(self) -> Draw { @listing.steady_ma + @extra_ma }
+
+pub fn Machine.draw_ma(self) -> Draw {
+  if not @is_running() { return 0 }
+  if @is_surging() { @listing.surge_ma + @extra_ma } else { @steady_ma() }
 }
 
 // Two live cords share the draw equally, and strip a gives the odd milliamp.
-pub fn Machine.ma_from(self, side: Side) -> Milliamps {
+pub fn Machine.ma_from(self, side: Side) -> Draw {
   claim if @state(side) is not :live { result == 0 }
 
   if @state(side) is not :live { return 0 }
@@ -138,6 +142,6 @@ pub proof fn cords_add_up(machine: Machine) {
   claim machine.ma_from(:a) + machine.ma_from(:b) == machine.draw_ma()
 }
 
-pub fn Machine.ma_through(self, breaker: BreakerId) -> Milliamps {
+pub fn Machine.ma_through(self, breaker: BreakerId) -> Draw {
   if @cord_under(breaker) is none { 0 } else { @ma_from(breaker.side) }
 }

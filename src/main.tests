@@ -189,11 +189,27 @@ test "a failed feed moves its load to the other strip, and its machines restart 
   })
 }
 
+test "a machine that draws too much trips one breaker and then the other" {
+  with_drills(() => {
+    run(["on a1.1", "on b1.1"])
+    expect send("overload db 20999").starts_with("machine db state=running ma=24000 ")
+    wait(9s)
+    expect [field("a1", "state"), field("b1", "state")] == ["on", "on"]
+    wait(1s)
+    expect [field("a1", "ma"), field("b1", "state")] == ["24000", "tripped"]
+    wait(3s)
+    expect send("machines").starts_with("machine db state=waiting ma=0 ")
+
+    expect send("overload mail 1") == "ERR no_such_machine"
+    expect send("overload db 1000001") == "ERR usage overload MACHINE MILLIAMPS"
+  })
+}
+
 test "drills are refused unless the server was started with them" {
   with_server(() => {
     run(["on a1.1"])
     before = send("status")
-    expect send(each("fail a", "restore a")) == "ERR drills_disabled"
+    expect send(each("fail a", "restore a", "overload db 1")) == "ERR drills_disabled"
     expect send("status") == before
   })
 }

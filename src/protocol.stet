@@ -1,12 +1,13 @@
 // Parses a line into a request. README.md lists the commands.
 import ./ids { BreakerId, OutletId, Side }
+import ./units { Milliamps }
 
 pub type Target = rack | strip(Side) | breaker(BreakerId) | outlet(OutletId)
 
 pub type Query = status(Target) | machines
 
 // A fault that a caller stages, to see how a script copes with it.
-pub type Drill = set_feed(Side, is_up: Bool)
+pub type Drill = set_feed(Side, is_up: Bool) | overload(machine: Text, extra_ma: Milliamps)
 
 pub type Command = switch_on(OutletId) | switch_off(OutletId) | reset(BreakerId) | drill(Drill)
 
@@ -23,6 +24,7 @@ table Verb | usage: Str {
   reset    | "reset BREAKER"
   fail     | "fail STRIP"
   restore  | "restore STRIP"
+  overload | "overload MACHINE MILLIAMPS"
   quit     | "quit"
 }
 
@@ -43,6 +45,9 @@ fn parse_arguments(verb: Verb, arguments: [Str]) -> Request? {
     (:reset, [breaker]) => :command(:reset(try ids.parse_breaker(breaker)))
     (:fail, [strip]) => :command(:drill(:set_feed(try Side.from_name(strip), false)))
     (:restore, [strip]) => :command(:drill(:set_feed(try Side.from_name(strip), true)))
+    (:overload, [machine, ma]) => {
+      :command(:drill(:overload(machine, try Milliamps.of(try ma.to_u64()))))
+    }
     (:quit, []) => :quit
     else => none
   }

@@ -50,7 +50,7 @@ fn outlet_line(outlet: OutletReading) -> Text {
   "outlet {outlet.id} state={outlet.state.name} ma={outlet.ma}{machine}\n"
 }
 
-fn machine_line(machine: Machine) -> Text {
+pub fn machine_line(machine: Machine) -> Text {
   listing = machine.listing
   cords = Side.all.filter_map(side => machine.cord(side).map(cord => "{cord.outlet}"))
   "machine {listing.name} state={machine_state(machine)} ma={machine.draw_ma()}"

@@ -1,10 +1,10 @@
 // The rack, and the rules for changing it. Nothing here waits or reads a clock.
 import ./breaker { has_carried }
-import ./capacity { Shortfall, either_strip_can_carry }
+import ./capacity { Shortfall, either_strip_can_carry, has_room_for }
 import ./ids { BreakerId, OutletId, Side }
 import ./machine { Cord, Machine, Name }
 import ./supply { Supply }
-import ./units { Ticks }
+import ./units { Milliamps, Ticks }
 
 pub type Rack {
   pub readonly supply: Supply,
@@ -15,8 +15,12 @@ pub type Rack {
   pub readonly until_next_start: Ticks = 0,
   next_place_in_line: Int = 0,
 }
-  // **Capacity.** Either strip could carry the steady load alone.
-  claim either_strip_can_carry(@supply, @machines)
+  // **Capacity.** Either strip can carry the steady load alone, unless a drill overloads it.
+  claim every method except [overload] {
+    if either_strip_can_carry(old @supply, old @machines) {
+      either_strip_can_carry(@supply, @machines)
+    }
+  }
   // A cord that counts as live really has power.
   claim every machine in @machines { live_cords_have_power(machine, @supply) }
   // **Protection.** No command stops a protected machine. Only a trip or a lost feed can.
@@ -60,18 +64,21 @@ spec fn keeps_protected_running(before: [Machine], after: [Machine]) -> Bool {
 pub type Refusal =
   | no_such_breaker
   | no_such_outlet
+  | no_such_machine
   | last_live_cord(machine: Name)
   | over_capacity(Shortfall)
   | too_hot(heat_percent: Int)
 
 pub fn Rack.new(take supply: Supply, take machines: List<Machine>, start_gap: Ticks) -> Rack {
   require machines.all(machine => not machine.is_switched_on() and not machine.is_surging())
+  claim either_strip_can_carry(result.supply, result.machines)
 
   Rack { supply, machines, start_gap }
 }
 
-pub fn Rack.machine_at(self, outlet: OutletId) -> read Machine? {
-  @machines.first_where(machine => machine.is_plugged_into(outlet))
+// Finds the machine that's plugged into an outlet.
+pub fn Rack.index_at(self, outlet: OutletId) -> Size? {
+  @machines.find_where(machine => machine.is_plugged_into(outlet))
 }
 
 // ## Current
@@ -87,11 +94,21 @@ pub fn Rack.strip_ma(self, side: Side) -> Int { @machines.sum(machine => machine
 pub fn Rack.switch_on(edit self, outlet: OutletId) fails Refusal {
   claim if fails { identical(self, old self) }
 
+  // Even in a drill, a machine's outlet is switched on exactly when there's room for it.
+  claim if old @supply.has_outlet(outlet) and old @index_at(outlet) is some(at) {
+    succeeds
+        == (old @machines[at].state(outlet.breaker.side) is not :off
+          or has_room_for(old @supply, old @machines, old @machines[at], outlet))
+      and (@machines[at].state(outlet.breaker.side) is not :off) == succeeds
+  }
+
   if not @supply.has_outlet(outlet) { fail Refusal.no_such_outlet }
-  index = @machines.find_where(machine => machine.is_plugged_into(outlet)) else {
+  index = @index_at(outlet) else {
     @empty_outlets_on.add(outlet)
     return
   }
+
+  if @machines[index].state(outlet.breaker.side) is not :off { return }
 
   var proposed = copy @machines
   edit machine = proposed[index]
@@ -120,7 +137,7 @@ pub fn Rack.switch_off(edit self, outlet: OutletId) fails Refusal {
   }
 
   if not @supply.has_outlet(outlet) { fail Refusal.no_such_outlet }
-  index = @machines.find_where(machine => machine.is_plugged_into(outlet)) else {
+  index = @index_at(outlet) else {
     @empty_outlets_on.swap_remove(outlet)
     return
   }
@@ -158,15 +175,27 @@ pub fn Rack.set_feed(edit self, side: Side, is_up: Bool) {
   update_machines(edit @machines, @supply, elapsed: 0)
 }
 
+// Makes a machine draw this much more than it's listed for, and returns its index.
+pub fn Rack.overload(edit self, name: Str, extra_ma: Milliamps) -> Size fails Refusal {
+  claim if fails { identical(self, old self) }
+
+  index =
+    @machines.find_where(machine => machine.listing.name == name) else fail Refusal.no_such_machine
+  @machines[index].set_extra_ma(extra_ma)
+  index
+}
+
 // ## Time
 
 // Moves the rack on by one tick.
 pub fn Rack.tick(edit self) {
-  // A machine only starts once the wait is over, and the next then waits for its surge and the gap.
+  // A machine only starts if there's room and the wait is over. The next then waits for its surge
+  // and the gap.
   claim @until_next_start >= old @until_next_start - 1
   claim every at, was in old @machines {
     if @machines[at].is_running() and not was.is_running() {
-      old @until_next_start <= 1
+      either_strip_can_carry(@supply, @machines)
+        and old @until_next_start <= 1
         and @until_next_start * 100 >= was.listing.surge_ms + old @start_gap * 100
     }
   }
@@ -215,6 +244,7 @@ fn update_machines(edit machines: List<Machine>, supply: Supply, elapsed: Ticks)
 
 fn Rack.next_to_start(self) -> Size? {
   claim if result is some(index) { index < @machines.size and not @machines[index].is_running() }
+  claim if result is not none { either_strip_can_carry(@supply, @machines) }
 
   // A machine that no power reaches doesn't hold up the line.
   index = try @machines.find_min_by(machine => {
@@ -222,7 +252,10 @@ fn Rack.next_to_start(self) -> Size? {
   })
 
   first = @machines[index]
-  if first.is_ready_to_start(@supply) and not @should_cool_before(first) { index } else { none }
+  if not first.is_ready_to_start(@supply) or @should_cool_before(first) { return none }
+
+  // A drill may have taken the room that it had when it was switched on.
+  if capacity.find_shortfall(@supply, @machines) is none { index } else { none }
 }
 
 // Whether this machine's surge would trip a breaker that is still warm. Otherwise a run of starts

@@ -120,3 +120,15 @@ test "a start waits for its breaker to cool, if two surges in a row would trip i
   expect rack.record(200) == ["1 web 40000", "11 web 2000", "108 cache 30000", "118 cache 1000"]
   expect rack.supply.has_power(a1)
 }
+
+test "nothing is switched on or started while an overload leaves a strip short" {
+  var rack = rack_with(["a1.1", "a1.2"])
+  rack.run_for(21)
+  _ = rack.overload("db", 3000)
+  expect rack.switch_on(outlet("a2.1")) fails :over_capacity(_)
+  rack.switch_on(outlet("a1.1"))  // It's already on.
+  expect rack.record(100).is_empty()
+
+  _ = rack.overload("db", 2999)
+  expect rack.record(100) == ["1 web 3000", "11 web 2000"]
+}

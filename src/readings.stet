@@ -14,8 +14,8 @@ pub type BreakerReading { pub readonly ma: Int, pub readonly outlets: List<Outle
 
 pub fn read_outlet(rack: Rack, id: OutletId) -> OutletReading fails Refusal {
   if not rack.supply.has_outlet(id) { fail Refusal.no_such_outlet }
-  machine = rack.machine_at(id) else return read_empty_outlet(rack, id)
-  read_cord(rack, machine, id)
+  index = rack.index_at(id) else return read_empty_outlet(rack, id)
+  read_cord(rack, rack.machines[index], id)
 }
 
 // The breaker has a meter of its own, which doesn't add up the outlets' readings.

@@ -69,6 +69,7 @@ fn describe(refusal: Refusal) -> Text {
   match refusal {
     :no_such_breaker => "no_such_breaker"
     :no_such_outlet => "no_such_outlet"
+    :no_such_machine => "no_such_machine"
     :last_live_cord(machine) => "last_live_cord machine={machine}"
     :too_hot(heat_percent) => "too_hot heat_percent={heat_percent}"
     :over_capacity(Shortfall { part, load_ma, limit_ma }) => {

@@ -4,6 +4,9 @@
 pub type Milliamps = Int where 0 <= it <= 1_000_000
 pub type Rating = Int where 1 <= it <= 1_000_000
 
+// What a machine really draws: its listed current, and what a drill adds.
+pub type Draw = Int where 0 <= it <= 2_000_000
+
 // How long a surge, or a pause between two starts, can last.
 pub type Milliseconds = Int where 0 <= it <= 3_600_000
 
