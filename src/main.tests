@@ -205,6 +205,53 @@ test "a machine that draws too much trips one breaker and then the other" {
   })
 }
 
+test "whatif says what the other strip would carry and which machines would stop" {
+  with_server(() => {
+    run(["on a1.1", "on b1.1", "on b1.2", "on a2.1"])
+    before = send("status")
+    expect send("whatif a") == """
+      strip b can_carry=yes steady_ma=5001 capacity_ma=11000 waiting=0
+      breaker b1 steady_ma=5001 rating_ma=6000 trips_in_ms=never
+      machine batch stops_in_ms=0 protected=no
+      OK
+      """
+    expect send("whatif b") == """
+      strip a can_carry=yes steady_ma=8501 capacity_ma=12000 waiting=0
+      breaker a1 steady_ma=3001 rating_ma=8000 trips_in_ms=never
+      breaker a2 steady_ma=5500 rating_ma=8000 trips_in_ms=never
+      machine web stops_in_ms=0 protected=no
+      OK
+      """
+    expect send("status") == before
+  })
+}
+
+test "whatif foresees a trip that only the loss of a feed would cause" {
+  with_drills(() => {
+    run(["on a1.1", "on b1.1"])
+    run(["overload db 8999"])
+    expect field("b1", "heat_percent") == "0"
+    expect send("whatif a") == """
+      strip b can_carry=no steady_ma=12000 capacity_ma=11000 waiting=0
+      breaker b1 steady_ma=12000 rating_ma=6000 trips_in_ms=10000
+      machine db stops_in_ms=10000 protected=yes
+      OK
+      """
+  })
+}
+
+test "a strip can't carry the rack without its feed, or with more than its feed is good for" {
+  with_drills(() => {
+    run(["on a1.1", "on a2.1"])
+    run(["overload db 3499"])
+    expect send("whatif b").starts_with("strip a can_carry=yes steady_ma=12000 ")
+    run(["overload db 3500"])
+    expect send("whatif b").starts_with("strip a can_carry=no steady_ma=12001 ")
+    run(["overload db 0", "fail a"])
+    expect send("whatif b").starts_with("strip a can_carry=no steady_ma=0 ")
+  })
+}
+
 test "drills are refused unless the server was started with them" {
   with_server(() => {
     run(["on a1.1"])

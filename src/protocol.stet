@@ -4,7 +4,7 @@ import ./units { Milliamps }
 
 pub type Target = rack | strip(Side) | breaker(BreakerId) | outlet(OutletId)
 
-pub type Query = status(Target) | machines
+pub type Query = status(Target) | machines | what_if(lost: Side)
 
 // A fault that a caller stages, to see how a script copes with it.
 pub type Drill = set_feed(Side, is_up: Bool) | overload(machine: Text, extra_ma: Milliamps)
@@ -19,6 +19,7 @@ pub type BadRequest = unknown_command | usage(Text)
 table Verb | usage: Str {
   status   | "status [STRIP|BREAKER|OUTLET]"
   machines | "machines"
+  whatif   | "whatif STRIP"
   on       | "on OUTLET"
   off      | "off OUTLET"
   reset    | "reset BREAKER"
@@ -40,6 +41,7 @@ fn parse_arguments(verb: Verb, arguments: [Str]) -> Request? {
     (:status, []) => :query(:status(:rack))
     (:status, [target]) => :query(:status(try parse_target(target)))
     (:machines, []) => :query(:machines)
+    (:whatif, [strip]) => :query(:what_if(try Side.from_name(strip)))
     (:on, [outlet]) => :command(:switch_on(try ids.parse_outlet(outlet)))
     (:off, [outlet]) => :command(:switch_off(try ids.parse_outlet(outlet)))
     (:reset, [breaker]) => :command(:reset(try ids.parse_breaker(breaker)))

@@ -1,16 +1,19 @@
 // The commands that only read. Each returns the lines that come before its `OK`.
 import ./breaker { Breaker }
 import ./capacity
+import ./forecast
 import ./ids { Side }
 import ./machine { Machine }
 import ./protocol { Query, Target }
 import ./rack { Rack, Refusal }
 import ./readings { OutletReading }
+import ./units { tick_ms }
 
 pub fn run(rack: Rack, query: Query) -> Text fails Refusal {
   match query {
     :status(target) => status(rack, target)
     :machines => rack.machines.map(machine_line).join("")
+    :what_if(lost) => forecast_lines(rack, lost)
   }
 }
 
@@ -66,6 +69,26 @@ fn machine_state(machine: Machine) -> Str {
   } else {
     "off"
   }
+}
+
+fn forecast_lines(rack: Rack, lost: Side) -> Text {
+  outcome = forecast.forecast(rack, lost)
+  capacity_ma = rack.supply.feed(outcome.survivor).capacity_ma
+  var lines = "strip {outcome.survivor.name} can_carry={yes_or_no(outcome.can_carry)}"
+    + " steady_ma={outcome.steady_ma} capacity_ma={capacity_ma} waiting={outcome.waiting_count}\n"
+
+  for each in outcome.breakers {
+    trips_in = each.trips_in.map(ticks => "{ticks * tick_ms}") else "never"
+    lines += "breaker {each.breaker.id} steady_ma={each.steady_ma}"
+      + " rating_ma={each.breaker.rating_ma} trips_in_ms={trips_in}\n"
+  }
+
+  for stop in outcome.stops {
+    lines += "machine {stop.listing.name} stops_in_ms={stop.stops_in * tick_ms}"
+      + " protected={yes_or_no(stop.listing.is_protected)}\n"
+  }
+
+  lines
 }
 
 fn yes_or_no(is_so: Bool) -> Str {

@@ -1,4 +1,5 @@
 import json
+import ./forecast
 import ./rack_file { RackFile }
 
 const small_rack: [u8] = embed "small_rack.json"
@@ -131,4 +132,16 @@ test "nothing is switched on or started while an overload leaves a strip short" 
 
   _ = rack.overload("db", 2999)
   expect rack.record(100) == ["1 web 3000", "11 web 2000"]
+}
+
+test "a forecast counts the surge that's under way, and says how many machines are waiting" {
+  file = small_rack.replace(`6000, "surge_ms": 2000`, `12000, "surge_ms": 20000`)
+  var rack = rack_with(["a1.1", "b1.1", "b1.2"], file)
+  rack.run_for(101)
+  expect forecast.forecast(rack, :a).breakers[0].trips_in == 100
+  expect forecast.forecast(rack, :a).waiting_count == 1
+  expect forecast.forecast(rack, :b).waiting_count == 0
+
+  rack.run_for(1)
+  expect forecast.forecast(rack, :a).can_carry
 }
