@@ -16,6 +16,7 @@ pub shared port SharedRack = SharedState<Rack>
 pub const options: listener.Options = listener.Options {
   shutdown_timeout: 4s,
   files_per_connection: 0,
+  memory_per_connection: 512 << 10,  // The status of the largest rack is about half of this.
   limits: tasks.Limits { cpu: :per_slice(10s), memory: 8 << 20 },
 }
 
