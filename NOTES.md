@@ -18,3 +18,11 @@
 ## Other rules
 - A trip can stop a protected machine. Protection only refuses commands.
 - Capacity is judged by the ratings, so a failed feed or a tripped breaker doesn't stop an outlet from being switched on.
+- A machine whose surge would trip even a cold breaker is started anyway, and trips it.
+- A protected machine that's still waiting has no live cord, so it can be switched off.
+- A feed never trips. Its limit only decides what may be switched on, and what `whatif` says.
+- An empty outlet can always be switched, and never waits.
+- A machine that's switched off during its surge doesn't bring the next start forward.
+- A machine that no power reaches doesn't hold up the line, and keeps its place in it.
+- A machine's name is 1 to 64 letters, digits, dots, dashes or underscores.
+- A command's first word may be in any case, but names are exact. A blank line gets no reply.

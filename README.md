@@ -1,3 +1,90 @@
 # Switched rack power strips
 
-A TCP server that plays a pair of switched power strips. SPEC.md has the brief.
+A TCP server that plays a rack's two power strips, for trying out scripts that power servers on and off. It spaces out the machines' starts, heats and trips its breakers, and says what losing either feed would do.
+
+    stet build
+    tmp/main --rack rack.json --listen 127.0.0.1:9000 --drills
+
+Every outlet starts off, and nothing is saved. There's no sign-in, so listen only where you trust the callers. Leave out `--drills` if they mustn't stage faults.
+
+Here is a session with the sample rack.json, as typed into `nc 127.0.0.1 9000` with a few seconds between commands:
+
+    > on a1.1
+    outlet a1.1 state=waiting ma=0 machine=db
+    OK
+    > off a1.1
+    ERR last_live_cord machine=db
+    > on b1.1
+    outlet b1.1 state=on ma=2000 machine=db
+    OK
+    > on a1.2
+    outlet a1.2 state=waiting ma=0 machine=web
+    OK
+    > on a2.2
+    outlet a2.2 state=waiting ma=0 machine=console
+    OK
+    > on b2.2
+    ERR over_capacity strip=a load_ma=16500 limit_ma=16000
+    > status a1
+    breaker a1 state=on ma=4500 alone_ma=6500 rating_ma=10000 heat_percent=0
+    outlet a1.1 state=on ma=2000 machine=db
+    outlet a1.2 state=on ma=2500 machine=web
+    outlet a1.3 state=off ma=0
+    OK
+    > whatif a
+    strip b can_carry=yes steady_ma=4000 capacity_ma=16000 waiting=0
+    breaker b1 steady_ma=4000 rating_ma=10000 trips_in_ms=never
+    breaker b2 steady_ma=0 rating_ma=10000 trips_in_ms=never
+    machine web stops_in_ms=0 protected=no
+    machine console stops_in_ms=0 protected=no
+    OK
+
+## The rack file
+The strips are `a` and `b`. `a2` is the second breaker of `a`, and `a2.3` is the third outlet under it. Currents are in milliamps, up to 1,000,000, and times are in milliseconds, up to an hour. A mistake in the file stops the server with exit code 2.
+
+| Field | Meaning |
+|-|-|
+| `a`, `b` | Each has `feed_ma`, the most that its feed may carry, and 1 to 16 `breakers`. A breaker has a `rating_ma` and 1 to 64 `outlets`. |
+| `machines` | Each has a `name` and `cords`, which are one outlet or one in each strip. It draws `surge_ma` in all for its first `surge_ms`, and then `steady_ma`. It may be `protected`. |
+| `start_gap_ms` | The pause between the end of one surge and the next start. It's 500 by default. |
+
+## The protocol
+A request is one line. A reply is some lines of the form `kind name key=value …` and then `OK`, or else one line that begins with `ERR`. A command that changes a part replies with that part's status.
+
+| Request | What it does |
+|-|-|
+| `on OUTLET`, `off OUTLET` | Switches an outlet. It's safe to repeat. `on` doesn't wait for the machine to start, so poll for that. |
+| `status [STRIP\|BREAKER\|OUTLET]` | Lists a part and all that's under it, at one moment. `ma` is the current now, and `alone_ma` is the steady load that it has to have room for. |
+| `machines` | Lists each machine as `off`, `waiting`, `starting` or `running`, with its current and its cords. |
+| `whatif STRIP` | Says what losing that strip's feed would do: the other strip's load, when its breakers would trip, and which machines would stop. `can_carry` is `yes` if its feed is up and has room, and all its breakers would hold. It leaves out machines that would start later, which `waiting` counts. |
+| `reset BREAKER` | Closes a tripped breaker, once it has lost half its heat. That takes 15 s. |
+| `fail STRIP`, `restore STRIP` | A drill that cuts a feed, or brings it back. |
+| `overload MACHINE MILLIAMPS` | A drill that makes a machine draw that much more than it's listed for. 0 ends it. |
+| `quit` | Closes the connection. So does a minute of silence. |
+
+An outlet is `off`, `waiting` for its turn to start, `on`, or `unpowered` if it's switched on but its feed is down or its breaker has tripped.
+
+The errors are `over_capacity`, `last_live_cord`, `too_hot`, `no_such_outlet`, `no_such_breaker`, `no_such_machine`, `drills_disabled` and `usage`. The server closes the connection after `unknown_command`, `line_too_long` (over 256 bytes) and `server_full`.
+
+## How the strips behave
+- **Capacity.** An outlet is only switched on if each feed could then carry the whole rack, and each breaker the full draw of its own machines. Machines that are waiting count too. While a drill leaves a strip short, no machine's outlet is switched on and no machine starts.
+- **Current.** Two live cords share a machine's draw equally, and `a` gives the odd milliamp.
+- **Starts.** Machines start one at a time across both strips, in the order they were switched on. A start also waits while its surge would trip a breaker that's still warm. A running machine's second cord goes live at once.
+- **Breakers.** Heat changes with the square of the current, less the square of the rating. From cold, a breaker trips after 143 s at 1.1 times its rating, 24 s at 1.5 times and 10 s at twice. With no load it cools in 30 s.
+- **Outages.** Outlets stay switched on when they lose power. When it's back, their machines restart one at a time.
+- **Time** moves in ticks of 100 ms. Surges and gaps are rounded up to those.
+
+## What's proved
+These hold for every rack, and any order of commands and ticks.
+- Either strip can carry the steady load alone, unless the `overload` drill has changed that. Even then, a machine's outlet is switched on exactly when there's room, and no machine starts without it.
+- No command but the `fail` and `restore` drills stops a protected machine. Those, and the passing of time, only cut a cord whose feed is down or whose breaker has tripped. `off` isn't refused for any outlet but a protected machine's last live cord.
+- A breaker's reading equals the sum of its outlets' readings, and is the current that heats it. A machine's cords add up to what it draws.
+- No two machines surge at once, and each start waits out the last one's surge and the gap, counted in ticks.
+- A breaker never trips within its rating. Above it, it gets hotter on every tick until it does.
+- A command that the rack refuses changes nothing.
+
+## What's only tested
+- That `whatif` is right. On random racks, its forecasts are compared with what happens when the feed is failed.
+- That outlets do go on and off, the order of starts, what a machine draws, how long a trip takes, and resets. Random racks are compared with a plain model.
+- Reading the rack file, parsing requests, writing the readings into replies, callers that act at once, and keeping the ticks in step with the clock.
+- The largest rack, of 2,048 machines, which test/run.stet runs through the built server.
