@@ -1,5 +1,5 @@
 // The rack, and the rules for changing it. Nothing here waits or reads a clock.
-import ./breaker { has_carried }
+import ./breaker { Breaker, has_carried }
 import ./capacity { Shortfall, either_strip_can_carry, has_room_for }
 import ./ids { BreakerId, OutletId, Side }
 import ./machine { Cord, Machine, Name }
@@ -34,6 +34,9 @@ pub type Rack {
   claim every method except [tick] {
     @until_next_start == old @until_next_start and starts_nothing(old @machines, @machines)
   }
+  claim every method { @start_gap == old @start_gap }
+  // No command trips a breaker, or changes its heat or its rating.
+  claim every method except [tick] { heats_nothing(old @supply.breakers, @supply.breakers) }
 
 spec fn live_cords_have_power(machine: Machine, supply: Supply) -> Bool {
   (if machine.a is some(a) and a.state is :live { supply.has_power(a.outlet.breaker) })
@@ -50,6 +53,14 @@ spec fn stays_live_with_power(was: Cord?, now: Cord?, supply: Supply) -> Bool {
 spec fn starts_nothing(before: [Machine], after: [Machine]) -> Bool {
   after.size == before.size and every at, was in before {
     if after[at].is_running() { was.is_running() }
+  }
+}
+
+spec fn heats_nothing(before: [Breaker], after: [Breaker]) -> Bool {
+  after.size == before.size and every at, was in before {
+    after[at].heat == was.heat
+      and after[at].rating_ma == was.rating_ma
+      and if after[at].is_tripped { was.is_tripped }
   }
 }
 

@@ -21,6 +21,12 @@ pub fn Supply.has_outlet(self, id: OutletId) -> Bool {
 
 // Whether power reaches the outlets under a breaker.
 pub fn Supply.has_power(self, id: BreakerId) -> Bool {
+  spec is_fed = if id.side is :a { @feed_a.is_up } else { @feed_b.is_up }
+  claim result
+    == (is_fed and every breaker in @breakers {
+      if breaker.id == id { not breaker.is_tripped }
+    })
+
   @feed(id.side).is_up and not @breakers.any(breaker => breaker.id == id and breaker.is_tripped)
 }
 
