@@ -1,37 +1,39 @@
 // Runs random racks through random commands, and checks what a caller would read.
 import json
 import random
-import ./model { Model, breaker_names }
+import ./model { Model, strip_names }
 import ./rack_file { RackFile }
+import ./talk
 
-// Handles a request as talk.stet does. Returns none if it's refused, which has to change nothing.
-fn send(edit rack: Rack, line: Str) -> Text? {
-  before = queries.status(rack, :rack)
+// Handles a request as talk.stet does, but leaves out the `OK`. A refusal has to change nothing.
+fn send(edit rack: Rack, line: Str) -> Text {
   match protocol.parse(line) {
     :query(query) => queries.run(rack, query)
-    :command(command) => run(edit rack, command) catch _ {
-      expect queries.status(rack, :rack) == before
-      return none
+    :command(command) => {
+      before = copy rack
+      run(edit rack, command) catch refusal {
+        expect queries.status(rack, :rack) == queries.status(before, :rack)
+        "ERR {talk.describe(refusal)}"
+      }
     }
     :quit => panic("no test quits")
   }
 }
 
 fn take_random_step(edit rng: random.Rng, edit rack: Rack, edit plain: Model) {
-  (p, b, side) = (rng.below(plain.plugs.size), rng.below(4), rng.below(2))
-  (line, is_accepted): (Text, Bool) = match rng.below(16) {
+  (p, b, strip) = (rng.below(plain.plugs.size), rng.below(plain.breakers.size), rng.below(2))
+  (line, reply): (Text, Text) = match rng.below(16) {
     0..=5 => ("on {plain.plugs[p].name}", plain.switch_on(p))
     6..=7 => ("off {plain.plugs[p].name}", plain.switch_off(p))
-    8..=9 => ("reset {breaker_names[b]}", plain.reset(b))
+    8..=9 => ("reset {plain.breakers[b].name}", plain.reset(b))
     10 => {
-      plain.feeds_up[side] = rng.below(3) > 0
-      plain.settle()
-      ("{if plain.feeds_up[side] { "restore" } else { "fail" }} {["a", "b"][side]}", true)
+      is_up = rng.below(3) > 0
+      verb = if is_up { "restore" } else { "fail" }
+      ("{verb} {strip_names[strip]}", plain.set_feed(strip, is_up))
     }
     11 => {
-      m = rng.below(plain.servers.size)
-      plain.servers[m].extra = [0, 0, 0, 0, 2000, 15_000][rng.below(6)]
-      ("overload m{m} {plain.servers[m].extra}", true)
+      (m, extra) = (rng.below(plain.servers.size), [0, 0, 0, 0, 2000, 15_000][rng.below(6)])
+      ("overload m{m} {extra}", plain.overload(m, extra))
     }
     else => {
       for _ in 0..[1, 2, 10, 80][rng.below(4)] {
@@ -43,7 +45,7 @@ fn take_random_step(edit rng: random.Rng, edit rack: Rack, edit plain: Model) {
     }
   }
 
-  expect (send(edit rack, line) is not none) == is_accepted
+  expect send(edit rack, line) == reply
 }
 
 // Returns a value from the line of a reply that's about this part, if there is one.
@@ -52,30 +54,29 @@ fn field(reply: Str, part: Str, name: Str) -> Text? {
   Text(try line.words().filter_map(word => word.strip_prefix("{name}=")).first())
 }
 
-test "the rack agrees with a plain model" (seed: u64) {
+test "every reply is the same as a plain model's" (seed: u64) {
   var rng = random.new(seed)
   var plain = model.random_model(edit rng)
   var rack = json.decode_strict<RackFile>(plain.rack_file()).to_rack()
   for _ in 0..80 {
     take_random_step(edit rng, edit rack, edit plain)
-    status = queries.status(rack, :rack)
-    for plug in plain.plugs {
-      expect field(status, plug.name, "state") == plain.plug_state(plug)
-      expect field(status, plug.name, "ma") == "{plain.plug_ma(plug)}"
-    }
+    expect send(edit rack, "status") == plain.strip_lines(0) + plain.strip_lines(1)
+    expect send(edit rack, "machines")
+      == List.filled_by(plain.servers.size, m => plain.machine_line(m)).join("")
 
-    for b, name in breaker_names {
-      expect field(status, name, "state") == if plain.tripped[b] { "tripped" } else { "on" }
-      expect field(status, name, "ma") == "{plain.breaker_ma(b)}"
-      expect field(status, name, "heat_percent") == "{100 * plain.heats[b] / plain.trip_heat(b)}"
-    }
+    plug = plain.plugs[rng.below(plain.plugs.size)]
+    breaker = plain.breakers[plug.breaker]
+    expect send(edit rack, "status {plug.name}") == plain.outlet_line(plug)
+    expect send(edit rack, "status {breaker.name}") == plain.breaker_lines(plug.breaker)
+    expect send(edit rack, "status {strip_names[breaker.strip]}")
+      == plain.strip_lines(breaker.strip)
   }
 }
 
 // Fails the feed in a copy of the rack, and watches it for 30 s.
 fn check_forecast(rack: Rack, lost: Str) {
   var after = copy rack
-  forecast = send(edit after, "whatif {lost}") else panic("whatif was refused")
+  forecast = send(edit after, "whatif {lost}")
   if not forecast.contains(" waiting=0\n") { return }
 
   _ = send(edit after, "fail {lost}")
@@ -99,7 +100,8 @@ fn check_forecast(rack: Rack, lost: Str) {
     expect within_30_seconds(field(forecast, name, "stops_in_ms")) == stopped.get(name)
   }
 
-  for name in breaker_names.filter(each => not each.starts_with(lost)) {
+  for breaker in rack.supply.breakers.filter(each => each.id.side.name != lost) {
+    name = "{breaker.id}"
     expect within_30_seconds(field(forecast, name, "trips_in_ms")) == tripped.get(name)
   }
 }
@@ -115,7 +117,7 @@ test "what whatif says is what happens when the feed fails" (seed: u64) {
   var rack = json.decode_strict<RackFile>(plain.rack_file()).to_rack()
   for step in 0..80 {
     take_random_step(edit rng, edit rack, edit plain)
-    if step % 8 == 7 { check_forecast(rack, ["a", "b"][rng.below(2)]) }
+    if step % 8 == 7 { check_forecast(rack, strip_names[rng.below(2)]) }
   }
 }
 

@@ -1,14 +1,17 @@
-// A plain model of the rack, written from README.md. It calls none of the real code.
+// A plain model of the rack, written from README.md and NOTES.md. It calls none of the real code.
 //
-// Both strips have two breakers with two outlets each. Breakers 0 and 1 are in strip a.
+// Strips, breakers, outlets and servers are named by their positions. Strip 0 is a.
 import random
 
-pub const breaker_names: List<Str> = ["a1", "a2", "b1", "b2"]
+pub const strip_names: List<Str> = ["a", "b"]
 
+pub data Circuit { name: Text, strip: Int, rating: Int, heat: Int = 0, is_tripped: Bool = false }
+
+// An outlet. If it's empty, it's never live.
 pub data Plug {
   name: Text,
   breaker: Int,
-  machine: Int,
+  machine: Int? = none,
   is_switched_on: Bool = false,
   is_live: Bool = false,
 }
@@ -16,7 +19,7 @@ pub data Plug {
 pub data Server {
   steady: Int,
   surge: Int,
-  surge_ticks: Int,
+  surge_ms: Int,
   is_protected: Bool,
   extra: Int = 0,
   surge_ends: Int = 0,
@@ -24,96 +27,245 @@ pub data Server {
 
 pub data Model {
   capacities: List<Int>,
-  ratings: List<Int>,
-  gap: Int,
-  servers: List<Server>,
-  plugs: List<Plug>,
+  gap_ms: Int,
+  breakers: List<Circuit> = [],
+  plugs: List<Plug> = [],
+  servers: List<Server> = [],
   feeds_up: List<Bool> = [true, true],
-  heats: List<Int> = [0, 0, 0, 0],
-  tripped: List<Bool> = [false, false, false, false],
   line: List<Int> = [],  // The servers that are switched on, earliest first.
   now: Int = 0,
   next_start: Int = 0,
 }
 
+// ## Random racks
+
 // The numbers are round, so that loads often meet a limit exactly.
 pub fn random_model(edit rng: random.Rng) -> Model {
-  servers = List.filled_by(5, _ => {
-    steady = 1000 * rng.below(4) + rng.below(2)
-    surge = steady + 1000 * rng.below(4).pow(3)
-    Server { steady, surge, surge_ticks: rng.below(25), is_protected: rng.below(3) == 0 }
-  })
+  capacities = List.filled_by(2, _ => 1000 * (5 + rng.below(8)))
+  var model = Model { capacities, gap_ms: 50 * rng.below(8) }
+  for strip, strip_name in strip_names {
+    for number in 1..=1 + rng.below(3) {
+      name = "{strip_name}{number}"
+      for outlet in 1..=1 + rng.below(4) {
+        model.plugs.push(Plug { name: "{name}.{outlet}", breaker: model.breakers.size })
+      }
 
-  wiring: List<(Str, Int, Int)> = [("a1.1", 0, 0), ("a1.2", 0, 1), ("a2.1", 1, 2), ("a2.2", 1, 3)]
-    + [("b1.1", 2, 0), ("b1.2", 2, 2), ("b2.1", 3, 1), ("b2.2", 3, 4)]
-  Model {
-    capacities: List.filled_by(2, _ => 1000 * (5 + rng.below(8))),
-    ratings: List.filled_by(4, _ => 1000 * (2 + rng.below(5))),
-    gap: rng.below(4),
-    servers,
-    plugs: wiring.map(((name, breaker, machine)) => Plug { name, breaker, machine }),
+      model.breakers.push(Circuit { name, strip, rating: 1000 * (2 + rng.below(5)) })
+    }
   }
+
+  for _ in 0..3 + rng.below(5) { model.add_random_server(edit rng) }
+
+  model
+}
+
+// It gets a cord in either strip or in both, as far as they have empty outlets.
+fn Model.add_random_server(edit self, edit rng: random.Rng) {
+  m = @servers.size
+  unused_strip = rng.below(4)
+  for strip in 0..2 {
+    empty = List
+      .filled_by(@plugs.size, p => p)
+      .filter(p => @plugs[p].machine is none and @strip_of(@plugs[p]) == strip)
+    if strip != unused_strip and rng.choice(empty) is some(p) { @plugs[p].machine = m }
+  }
+
+  if @cords(m).is_empty() { return }
+  steady = 1000 * rng.below(4) + rng.below(2)
+  surge = steady + 1000 * rng.below(4).pow(3)
+  @servers.push(Server {
+    steady,
+    surge,
+    surge_ms: 50 * rng.below(50),
+    is_protected: rng.below(3) == 0,
+  })
 }
 
 pub fn Model.rack_file(self) -> Text {
-  strips = [0, 1].map(side => {
-    breakers = [0, 1].map(n => "\{'rating_ma': {@ratings[2 * side + n]}, 'outlets': 2}")
-    "\{'feed_ma': {@capacities[side]}, 'breakers': [{breakers.join(",")}]}"
+  strips = [0, 1].map(strip => {
+    breakers = @breakers_in(strip)
+      .map(b => "\{'rating_ma': {@breakers[b].rating}, 'outlets': {@plugs_under(b).size}}")
+    "\{'feed_ma': {@capacities[strip]}, 'breakers': [{breakers.join(",")}]}"
   })
 
   machines = List.filled_by(@servers.size, m => {
     server = @servers[m]
-    cords = @plugs.filter(plug => plug.machine == m).map(plug => "'{plug.name}'").join(",")
+    cords = @cords(m).map(plug => "'{plug.name}'").join(",")
     "\{'name': 'm{m}', 'steady_ma': {server.steady}, 'surge_ma': {server.surge}, 'cords': [{cords}],"
-      + "'surge_ms': {server.surge_ticks * 100}, 'protected': {server.is_protected}}"
+      + "'surge_ms': {server.surge_ms}, 'protected': {server.is_protected}}"
   })
 
-  "\{'a': {strips[0]}, 'b': {strips[1]}, 'start_gap_ms': {@gap * 100}, 'machines': [{machines.join(",")}]}".replace(
+  "\{'a': {strips[0]}, 'b': {strips[1]}, 'start_gap_ms': {@gap_ms}, 'machines': [{machines.join(",")}]}".replace(
     "'",
     `"`,
   )
 }
+
+// ## Wiring and current
+
+fn Model.strip_of(self, plug: Plug) -> Int { @breakers[plug.breaker].strip }
+
+pub fn Model.breakers_in(self, strip: Int) -> List<Int> {
+  List.filled_by(@breakers.size, b => b).filter(b => @breakers[b].strip == strip)
+}
+
+fn Model.plugs_under(self, b: Int) -> List<Plug> { @plugs.filter(plug => plug.breaker == b) }
+
+pub fn Model.cords(self, m: Int) -> List<Plug> { @plugs.filter(plug => plug.machine == m) }
 
 fn Model.live_count(self, m: Int) -> Int {
   @plugs.count(plug => plug.machine == m and plug.is_live)
 }
 
 fn Model.is_powered(self, plug: Plug) -> Bool {
-  @feeds_up[plug.breaker / 2] and not @tripped[plug.breaker]
+  @feeds_up[@strip_of(plug)] and not @breakers[plug.breaker].is_tripped
 }
 
 fn Model.steady(self, m: Int) -> Int { @servers[m].steady + @servers[m].extra }
 
-pub fn Model.plug_ma(self, plug: Plug) -> Int {
+fn Model.plug_ma(self, plug: Plug) -> Int {
+  m = plug.machine else return 0
   if not plug.is_live { return 0 }
-  server = @servers[plug.machine]
+  server = @servers[m]
   draw = server.extra + if @now < server.surge_ends { server.surge } else { server.steady }
-  if @live_count(plug.machine) == 1 {
-    draw
-  } else if plug.breaker < 2 {
-    (draw + 1) / 2
-  } else {
-    draw / 2
-  }
+  if @live_count(m) == 1 { draw } else if @strip_of(plug) == 0 { (draw + 1) / 2 } else { draw / 2 }
 }
 
-pub fn Model.plug_state(self, plug: Plug) -> Str {
-  if not plug.is_switched_on { return "off" }
-  if plug.is_live { "on" } else if @is_powered(plug) { "waiting" } else { "unpowered" }
+fn Model.breaker_ma(self, b: Int) -> Int {
+  @plugs.sum(plug => if plug.breaker == b { @plug_ma(plug) } else { 0 })
 }
 
-pub fn Model.breaker_ma(self, b: Int) -> Int {
-  @plugs.filter(plug => plug.breaker == b).sum(plug => @plug_ma(plug))
-}
+fn Model.rack_alone_ma(self) -> Int { @line.sum(m => @steady(m)) }
 
-pub fn Model.trip_heat(self, b: Int) -> Int { 300 * @ratings[b].pow(2) }
-
-fn Model.has_room(self) -> Bool {
-  @capacities.all(capacity => @line.sum(m => @steady(m)) <= capacity) and [0, 1, 2, 3].all(b => {
-    plugs = @plugs.filter(plug => plug.breaker == b and plug.is_switched_on)
-    plugs.sum(plug => @steady(plug.machine)) <= @ratings[b]
+fn Model.breaker_alone_ma(self, b: Int) -> Int {
+  @plugs.sum(plug => {
+    if plug.breaker == b and plug.is_switched_on and plug.machine is some(m) {
+      @steady(m)
+    } else {
+      0
+    }
   })
 }
+
+// Names the first part that couldn't carry its load alone, as a refusal does.
+fn Model.shortfall(self) -> Text? {
+  smaller = if @capacities[1] < @capacities[0] { 1 } else { 0 }
+  if @rack_alone_ma() > @capacities[smaller] {
+    return "strip={strip_names[smaller]} load_ma={@rack_alone_ma()} limit_ma={@capacities[smaller]}"
+  }
+
+  for b, breaker in @breakers {
+    if @breaker_alone_ma(b) > breaker.rating {
+      return "breaker={breaker.name} load_ma={@breaker_alone_ma(b)} limit_ma={breaker.rating}"
+    }
+  }
+
+  none
+}
+
+fn Circuit.trip_heat(self) -> Int { 300 * @rating.pow(2) }
+
+fn Circuit.heat_percent(self) -> Int { 100 * @heat / @trip_heat() }
+
+// ## Replies
+
+pub fn Model.outlet_line(self, plug: Plug) -> Text {
+  state = if not plug.is_switched_on {
+    "off"
+  } else if not @is_powered(plug) {
+    "unpowered"
+  } else if plug.is_live or plug.machine is none {
+    "on"
+  } else {
+    "waiting"
+  }
+
+  machine = plug.machine.map(m => " machine=m{m}") else ""
+  "outlet {plug.name} state={state} ma={@plug_ma(plug)}{machine}\n"
+}
+
+pub fn Model.breaker_lines(self, b: Int) -> Text {
+  breaker = @breakers[b]
+  state = if breaker.is_tripped { "tripped" } else { "on" }
+  "breaker {breaker.name} state={state} ma={@breaker_ma(b)} alone_ma={@breaker_alone_ma(b)}"
+    + " rating_ma={breaker.rating} heat_percent={breaker.heat_percent()}\n"
+    + @plugs_under(b).map(plug => @outlet_line(plug)).join("")
+}
+
+pub fn Model.strip_lines(self, strip: Int) -> Text {
+  feed = if @feeds_up[strip] { "up" } else { "down" }
+  ma = @breakers_in(strip).sum(b => @breaker_ma(b))
+  "strip {strip_names[strip]} feed={feed} ma={ma} alone_ma={@rack_alone_ma()}"
+    + " capacity_ma={@capacities[strip]}\n"
+    + @breakers_in(strip).map(b => @breaker_lines(b)).join("")
+}
+
+pub fn Model.machine_line(self, m: Int) -> Text {
+  server = @servers[m]
+  state = if @live_count(m) == 0 {
+    if @line.has(m) { "waiting" } else { "off" }
+  } else if @now < server.surge_ends {
+    "starting"
+  } else {
+    "running"
+  }
+
+  "machine m{m} state={state} ma={@cords(m).sum(plug => @plug_ma(plug))}"
+    + " protected={if server.is_protected { "yes" } else { "no" }}"
+    + " cords={@cords(m).map(plug => plug.name).join(",")}\n"
+}
+
+// ## Commands, each of which returns its reply without the `OK`
+
+pub fn Model.switch_on(edit self, p: Int) -> Text {
+  var next = copy self
+  next.plugs[p].is_switched_on = true
+  if not @plugs[p].is_switched_on and @plugs[p].machine is some(m) {
+    next.line.push_unique(m)
+    if next.shortfall() is some(part) { return "ERR over_capacity {part}" }
+  }
+
+  self = next
+  @settle()
+  @outlet_line(@plugs[p])
+}
+
+pub fn Model.switch_off(edit self, p: Int) -> Text {
+  if @plugs[p].machine is some(m) {
+    if @servers[m].is_protected and @plugs[p].is_live and @live_count(m) == 1 {
+      return "ERR last_live_cord machine=m{m}"
+    }
+  }
+
+  @plugs[p].is_switched_on = false
+  @plugs[p].is_live = false
+  @line = @line.filter(m => @cords(m).any(plug => plug.is_switched_on))
+  @outlet_line(@plugs[p])
+}
+
+pub fn Model.reset(edit self, b: Int) -> Text {
+  edit breaker = @breakers[b]
+  if breaker.is_tripped and breaker.heat > breaker.trip_heat() / 2 {
+    return "ERR too_hot heat_percent={breaker.heat_percent()}"
+  }
+
+  breaker.is_tripped = false
+  @settle()
+  @breaker_lines(b)
+}
+
+pub fn Model.set_feed(edit self, strip: Int, is_up: Bool) -> Text {
+  @feeds_up[strip] = is_up
+  @settle()
+  @strip_lines(strip)
+}
+
+pub fn Model.overload(edit self, m: Int, extra: Int) -> Text {
+  @servers[m].extra = extra
+  @machine_line(m)
+}
+
+// ## Time
 
 fn Model.energize(edit self, m: Int) {
   for p in 0..@plugs.size {
@@ -125,7 +277,7 @@ fn Model.energize(edit self, m: Int) {
 }
 
 // A running server keeps going if any cord that was live still has power.
-pub fn Model.settle(edit self) {
+fn Model.settle(edit self) {
   for m in 0..@servers.size {
     if @plugs.any(plug => plug.machine == m and plug.is_live and @is_powered(plug)) {
       @energize(m)
@@ -137,57 +289,35 @@ pub fn Model.settle(edit self) {
   }
 }
 
-// These three return whether the command is accepted.
-pub fn Model.switch_on(edit self, p: Int) -> Bool {
-  if @plugs[p].is_switched_on { return true }
-  var next = copy self
-  next.plugs[p].is_switched_on = true
-  next.line.push_unique(@plugs[p].machine)
-  if not next.has_room() { return false }
-  self = next
-  @settle()
-  true
-}
-
-pub fn Model.switch_off(edit self, p: Int) -> Bool {
-  m = @plugs[p].machine
-  if @servers[m].is_protected and @plugs[p].is_live and @live_count(m) == 1 { return false }
-  @plugs[p].is_switched_on = false
-  @plugs[p].is_live = false
-  if not @plugs.any(plug => plug.machine == m and plug.is_switched_on) { @line.retain(n => n != m) }
-  true
-}
-
-pub fn Model.reset(edit self, b: Int) -> Bool {
-  if @tripped[b] and @heats[b] > @trip_heat(b) / 2 { return false }
-  @tripped[b] = false
-  @settle()
-  true
+// Whether a server is waiting to start, and power reaches it.
+pub fn Model.is_ready(self, m: Int) -> Bool {
+  @live_count(m) == 0
+    and @plugs.any(plug => plug.machine == m and plug.is_switched_on and @is_powered(plug))
 }
 
 pub fn Model.tick(edit self) {
-  for b in 0..4 {
-    heat = @heats[b] + @breaker_ma(b).pow(2) - @ratings[b].pow(2)
-    @heats[b] = heat.clamp(0, @trip_heat(b))
-    if heat >= @trip_heat(b) { @tripped[b] = true }
+  for b in 0..@breakers.size {
+    ma = @breaker_ma(b)
+    edit breaker = @breakers[b]
+    heat = breaker.heat + ma.pow(2) - breaker.rating.pow(2)
+    breaker.heat = heat.clamp(0, breaker.trip_heat())
+    if heat >= breaker.trip_heat() { breaker.is_tripped = true }
   }
 
   @now += 1
   @settle()
-  if @now < @next_start or not @has_room() { return }
+  if @now < @next_start or @shortfall() is not none { return }
 
-  m = @line.first_where(m => {
-    @live_count(m) == 0 and @plugs.any(plug => plug.machine == m and @plug_state(plug) == "waiting")
-  }) else return
-
-  ticks = @servers[m].surge_ticks
+  m = @line.first_where(m => @is_ready(m)) else return
+  ticks = (@servers[m].surge_ms + 99) / 100
   var next = copy self
   next.energize(m)
   next.servers[m].surge_ends = @now + ticks
-  next.next_start = @now + ticks + @gap
-  for b in 0..4 {
-    added = ticks * (next.breaker_ma(b).pow(2) - @ratings[b].pow(2))
-    if not @tripped[b] and @heats[b] > 0 and @heats[b] + added >= @trip_heat(b) { return }
+  next.next_start = @now + ticks + (@gap_ms + 99) / 100
+  for b, breaker in @breakers {
+    added = ticks * (next.breaker_ma(b).pow(2) - breaker.rating.pow(2))
+    is_warm = not breaker.is_tripped and breaker.heat > 0
+    if is_warm and breaker.heat + added >= breaker.trip_heat() { return }
   }
 
   self = next

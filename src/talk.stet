@@ -66,7 +66,7 @@ fn carry_out(command: Command) -> Text {
   lines + "OK\n"
 }
 
-fn describe(refusal: Refusal) -> Text {
+pub fn describe(refusal: Refusal) -> Text {
   match refusal {
     :no_such_breaker => "no_such_breaker"
     :no_such_outlet => "no_such_outlet"
