@@ -1,7 +1,8 @@
 // Runs random racks through random commands, and checks what a caller would read.
 import json
 import random
-import ./model { Model, strip_names }
+import ./ids { Side }
+import ./model { Circuit, Model, strip_names }
 import ./rack_file { RackFile }
 import ./talk
 
@@ -73,42 +74,107 @@ test "every reply is the same as a plain model's" (seed: u64) {
   }
 }
 
-// Fails the feed in a copy of the rack, and watches it for 30 s.
-fn check_forecast(rack: Rack, lost: Str) {
-  var after = copy rack
-  forecast = send(edit after, "whatif {lost}")
-  if not forecast.contains(" waiting=0\n") { return }
+// ## Forecasts
 
+const watch_ms = 30_000
+
+// What was seen after a feed failed, and how many milliseconds after.
+data Aftermath {
+  stops: Map<Text, Int> = Map(),
+  trips: Map<Text, Int> = Map(),
+  first_start: Int? = none,
+}
+
+fn watch_failure(rack: Rack, lost: Str) -> Aftermath {
+  var after = copy rack, seen = Aftermath {}
   _ = send(edit after, "fail {lost}")
-  var stopped = Map<Text, Int>(), tripped = Map<Text, Int>()
-  for ms in 0..30_000 by 100 {
+  for ms in 0..watch_ms by 100 {
     for at, machine in after.machines {
-      if rack.machines[at].is_running() and not machine.is_running() {
-        _ = stopped.get_or_insert(machine.listing.name, ms)
-      }
+      name = machine.listing.name
+      was_running = rack.machines[at].is_running() and not seen.stops.has(name)
+      if was_running and not machine.is_running() { seen.stops[name] = ms }
+      if machine.is_running() and not was_running { seen.first_start = seen.first_start else ms }
     }
 
     for breaker in after.supply.breakers {
-      if breaker.is_tripped { _ = tripped.get_or_insert("{breaker.id}", ms) }
+      if breaker.is_tripped { _ = seen.trips.get_or_insert("{breaker.id}", ms) }
     }
 
     after.tick()
   }
 
+  seen
+}
+
+// A forecast leaves out later starts. So it's exact until the first of those, and since they only
+// add load, what it foresees never comes late.
+fn check_time(forecast_ms: Text?, seen_ms: Int?, first_start: Int?) {
+  foreseen = min(forecast_ms?.to_int() else watch_ms, watch_ms)
+  seen = seen_ms else watch_ms
+  if seen <= (first_start else watch_ms) {
+    expect seen == foreseen
+  } else {
+    expect seen <= foreseen
+  }
+}
+
+fn check_times(rack: Rack, lost: Str, forecast: Str) -> Aftermath {
+  seen = watch_failure(rack, lost)
   for machine in rack.machines {
     name = machine.listing.name
-    expect within_30_seconds(field(forecast, name, "stops_in_ms")) == stopped.get(name)
+    stops_in_ms = field(forecast, name, "stops_in_ms")
+    check_time(stops_in_ms, seen.stops.get(name), seen.first_start)
+    if stops_in_ms is not none {
+      expect (field(forecast, name, "protected") == "yes") == machine.listing.is_protected
+    }
   }
 
   for breaker in rack.supply.breakers.filter(each => each.id.side.name != lost) {
     name = "{breaker.id}"
-    expect within_30_seconds(field(forecast, name, "trips_in_ms")) == tripped.get(name)
+    check_time(field(forecast, name, "trips_in_ms"), seen.trips.get(name), seen.first_start)
   }
+
+  seen
 }
 
-fn within_30_seconds(ms: Text?) -> Int? {
-  number = try (try ms).to_int()
-  if number < 30_000 { number } else { none }
+fn check_forecast(rack: Rack, plain: Model, lost: Int) {
+  forecast = queries.run(rack, :what_if(Side.all[lost]))
+  var after = copy plain
+  _ = after.set_feed(lost, false)
+  waiting = List.filled_by(after.servers.size, m => m).filter(m => after.is_ready(m))
+
+  first_start = check_times(rack, strip_names[lost], forecast).first_start
+  if waiting.is_empty() { expect first_start is none }
+
+  // Without the machines that are waiting, the same forecast has to be exact throughout.
+  var calm = copy rack
+  for m in waiting {
+    for plug in after.cords(m).filter(each => after.breakers[each.breaker].strip != lost) {
+      expect not send(edit calm, "off {plug.name}").starts_with("ERR")
+    }
+  }
+
+  seen = check_times(calm, strip_names[lost], forecast)
+  expect seen.first_start is none
+
+  // A breaker that outlasts the watch still trips in the end, if it's over its rating.
+  survivor = 1 - lost
+  var steady_ma = 0, do_breakers_hold = true
+  for b in after.breakers_in(survivor) {
+    Circuit { name, rating, .. } = after.breakers[b]
+    does_hold = not seen.trips.has(name) and after.steady_ma_through(b) <= rating
+    expect field(forecast, name, "steady_ma") == "{after.steady_ma_through(b)}"
+    expect field(forecast, name, "rating_ma") == "{rating}"
+    expect (field(forecast, name, "trips_in_ms") == "never") == does_hold
+    steady_ma += after.steady_ma_through(b)
+    do_breakers_hold = do_breakers_hold and does_hold
+  }
+
+  capacity_ma = after.capacities[survivor]
+  can_carry = after.feeds_up[survivor] and steady_ma <= capacity_ma and do_breakers_hold
+  expect forecast.lines()[0]
+    == "strip {strip_names[survivor]} can_carry={if can_carry { "yes" } else { "no" }}"
+      + " steady_ma={steady_ma} capacity_ma={capacity_ma} waiting={waiting.size}"
 }
 
 test "what whatif says is what happens when the feed fails" (seed: u64) {
@@ -117,7 +183,7 @@ test "what whatif says is what happens when the feed fails" (seed: u64) {
   var rack = json.decode_strict<RackFile>(plain.rack_file()).to_rack()
   for step in 0..80 {
     take_random_step(edit rng, edit rack, edit plain)
-    if step % 8 == 7 { check_forecast(rack, strip_names[rng.below(2)]) }
+    if step % 8 == 7 { check_forecast(rack, plain, rng.below(2)) }
   }
 }
 

@@ -135,6 +135,11 @@ fn Model.breaker_ma(self, b: Int) -> Int {
   @plugs.sum(plug => if plug.breaker == b { @plug_ma(plug) } else { 0 })
 }
 
+// What the servers that are live under a breaker draw, once any surge is over.
+pub fn Model.steady_ma_through(self, b: Int) -> Int {
+  @plugs_under(b).filter(plug => plug.is_live).filter_map(plug => plug.machine).sum(m => @steady(m))
+}
+
 fn Model.rack_alone_ma(self) -> Int { @line.sum(m => @steady(m)) }
 
 fn Model.breaker_alone_ma(self, b: Int) -> Int {
