@@ -24,5 +24,7 @@
 - An empty outlet can always be switched, and never waits.
 - A machine that's switched off during its surge doesn't bring the next start forward.
 - A machine that no power reaches doesn't hold up the line, and keeps its place in it.
+- Nor does one that waits for a warm breaker which carries exactly its rating, and so never cools. It starts once that breaker's load has dropped. Only a machine with no steady load can be in that spot.
+- `over_capacity` names the smaller feed (`a` if they're equal) if that's short, and otherwise the first breaker that is.
 - A machine's name is 1 to 64 letters, digits, dots, dashes or underscores.
 - A command's first word may be in any case, but names are exact. A blank line gets no reply.

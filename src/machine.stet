@@ -104,6 +104,13 @@ pub fn Machine.connect(edit self, supply: Supply) {
   if @can_connect(:b, supply) { @set_state(:b, :live) }
 }
 
+// The machine as it would be just after `connect`.
+pub fn Machine.started(self, supply: Supply) -> Machine {
+  var started = copy self
+  started.connect(supply)
+  started
+}
+
 // A cord that has lost power goes back to waiting, so that its machine restarts in its turn. A cord
 // that has got it back goes live at once if its machine is running, since that causes no surge.
 pub fn Machine.follow_power(edit self, supply: Supply) {

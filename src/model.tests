@@ -313,17 +313,20 @@ pub fn Model.tick(edit self) {
   @settle()
   if @now < @next_start or @shortfall() is not none { return }
 
-  m = @line.first_where(m => @is_ready(m)) else return
-  ticks = (@servers[m].surge_ms + 99) / 100
-  var next = copy self
-  next.energize(m)
-  next.servers[m].surge_ends = @now + ticks
-  next.next_start = @now + ticks + (@gap_ms + 99) / 100
-  for b, breaker in @breakers {
-    added = ticks * (next.breaker_ma(b).pow(2) - breaker.rating.pow(2))
-    is_warm = not breaker.is_tripped and breaker.heat > 0
-    if is_warm and breaker.heat + added >= breaker.trip_heat() { return }
-  }
+  for m in @line.filter(m => @is_ready(m)) {
+    ticks = (@servers[m].surge_ms + 99) / 100
+    var next = copy self
+    next.energize(m)
+    next.servers[m].surge_ends = @now + ticks
+    next.next_start = @now + ticks + (@gap_ms + 99) / 100
+    too_warm = List.filled_by(@breakers.size, b => b).filter(b => {
+      breaker = @breakers[b]
+      added = ticks * (next.breaker_ma(b).pow(2) - breaker.rating.pow(2))
+      not breaker.is_tripped and breaker.heat > 0 and breaker.heat + added >= breaker.trip_heat()
+    })
 
-  self = next
+    if too_warm.any(b => @breaker_ma(b) == @breakers[b].rating) { continue }
+    if too_warm.is_empty() { self = next }
+    return
+  }
 }

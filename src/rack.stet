@@ -257,9 +257,13 @@ fn Rack.next_to_start(self) -> Size? {
   claim if result is some(index) { index < @machines.size and not @machines[index].is_running() }
   claim if result is not none { either_strip_can_carry(@supply, @machines) }
 
-  // A machine that no power reaches doesn't hold up the line.
+  // A breaker that carries exactly its rating never cools.
+  staying_warm = @supply.breakers.filter(breaker => {
+    breaker.heat > 0 and @breaker_ma(breaker.id) == breaker.rating_ma
+  })
+
   index = try @machines.find_min_by(machine => {
-    (not machine.is_ready_to_start(@supply), machine.place_in_line)
+    (not is_in_line(machine, @supply, staying_warm), machine.place_in_line)
   })
 
   first = @machines[index]
@@ -269,13 +273,25 @@ fn Rack.next_to_start(self) -> Size? {
   if capacity.find_shortfall(@supply, @machines) is none { index } else { none }
 }
 
+// The line passes over a machine that time alone wouldn't start: one that no power reaches, or
+// whose surge would trip a breaker that's staying warm.
+fn is_in_line(machine: Machine, supply: Supply, staying_warm: [Breaker]) -> Bool {
+  machine.is_ready_to_start(supply) and not staying_warm.any(breaker => {
+    would_trip(machine.started(supply), breaker, breaker.rating_ma)
+  })
+}
+
 // Whether this machine's surge would trip a breaker that is still warm. Otherwise a run of starts
 // could trip a breaker that would stand any one of them.
 fn Rack.should_cool_before(self, machine: Machine) -> Bool {
-  var started = copy machine
-  started.connect(@supply)
+  started = machine.started(@supply)
   @supply.breakers.any(breaker => {
-    ma = @breaker_ma(breaker.id) + started.ma_through(breaker.id)
-    breaker.heat > 0 and breaker.ticks_to_trip(ma) is some(ticks) and ticks <= started.surge_left
+    breaker.heat > 0 and would_trip(started, breaker, @breaker_ma(breaker.id))
   })
+}
+
+// Whether a machine's surge would trip a breaker that carries `others_ma` besides.
+fn would_trip(started: Machine, breaker: Breaker, others_ma: Size) -> Bool {
+  ma = others_ma + started.ma_through(breaker.id)
+  breaker.ticks_to_trip(ma) is some(ticks) and ticks <= started.surge_left
 }

@@ -145,3 +145,23 @@ test "a forecast counts the surge that's under way, and says how many machines a
   rack.run_for(1)
   expect forecast.forecast(rack, :a).can_carry
 }
+
+// Batch fills a2 exactly and leaves it warm, so it never cools. Fan adds no steady load, so there's
+// room for it, but its surge would trip a2.
+fn rack_with_stuck_fan() -> Rack {
+  fan = `{"name": "fan", "steady_ma": 0, "surge_ma": 30000, "surge_ms": 1000, "cords": ["a2.2"]}`
+  file = small_rack
+    .replace(`5500, "surge_ma": 7000`, `8000, "surge_ma": 32000`)
+    .replace(`["a2.1"]}`, `["a2.1"]}, ` + fan)
+  rack_with(["a2.1", "a2.2", "a1.2"], file)
+}
+
+test "a machine that waits for a breaker which can't cool doesn't hold up the line" {
+  var rack = rack_with_stuck_fan()
+  expect rack.record(5000) == ["1 batch 32000", "11 batch 8000", "16 web 3000", "26 web 2000"]
+
+  // It keeps its place, and starts once the breaker has a lighter load.
+  rack.switch_off(outlet("a2.1"))
+  rack.switch_on(outlet("a1.3"))
+  expect rack.record(100) == ["1 fan 30000", "11 fan 0", "16 cache 2000", "26 cache 1000"]
+}
