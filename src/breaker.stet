@@ -35,6 +35,7 @@ fn Breaker.heat_per_tick(self, ma: Size) -> Int { ma * ma - @rating_ma * @rating
 pub spec fn has_carried(was: Breaker, now: Breaker, ma: Int) -> Bool {
   now.id == was.id
     and now.rating_ma == was.rating_ma
+    and now.outlet_count == was.outlet_count
     and if ma <= was.rating_ma {
       now.heat <= was.heat and now.is_tripped == was.is_tripped
     } else {

@@ -5,6 +5,7 @@ import ./ids { BreakerId, OutletId, Side }
 import ./machine { Cord, Machine, Name }
 import ./supply { Supply }
 import ./units { Milliamps, Ticks }
+import ./wiring { is_well_wired, keeps_breakers, keeps_machines }
 
 pub type Rack {
   pub readonly supply: Supply,
@@ -15,6 +16,14 @@ pub type Rack {
   pub readonly until_next_start: Ticks = 0,
   next_place_in_line: Int = 0,
 }
+  // **Wiring.** It's sound, and neither it nor a limit ever changes.
+  claim is_well_wired(@supply.breakers, @machines)
+  claim every method {
+    keeps_machines(old @machines, @machines)
+      and keeps_breakers(old @supply.breakers, @supply.breakers)
+      and @supply.feed_a.capacity_ma == old @supply.feed_a.capacity_ma
+      and @supply.feed_b.capacity_ma == old @supply.feed_b.capacity_ma
+  }
   // **Capacity.** Either strip can carry the steady load alone, unless a drill overloads it.
   claim every method except [overload] {
     if either_strip_can_carry(old @supply, old @machines) {
@@ -82,6 +91,7 @@ pub type Refusal =
 
 pub fn Rack.new(take supply: Supply, take machines: List<Machine>, start_gap: Ticks) -> Rack {
   require machines.all(machine => not machine.is_switched_on() and not machine.is_surging())
+  proved require is_well_wired(supply.breakers, machines)
   claim either_strip_can_carry(result.supply, result.machines)
 
   Rack { supply, machines, start_gap }
@@ -235,10 +245,9 @@ pub fn Rack.tick(edit self) {
 
 // Brings the machines up to date with the time and the supply. It starts none of them.
 fn update_machines(edit machines: List<Machine>, supply: Supply, elapsed: Ticks) {
-  claim machines.size == old machines.size
+  claim keeps_machines(old machines, machines)
   claim every at, was in old machines {
-    machines[at].listing == was.listing
-      and machines[at].surge_left <= max(was.surge_left - elapsed, 0)
+    machines[at].surge_left <= max(was.surge_left - elapsed, 0)
       and live_cords_have_power(machines[at], supply)
       and stays_live_with_power(was.a, machines[at].a, supply)
       and stays_live_with_power(was.b, machines[at].b, supply)

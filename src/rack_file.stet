@@ -6,6 +6,7 @@ import ./machine { Listing, Machine, Name }
 import ./rack { Rack }
 import ./supply { Feed, Supply }
 import ./units { Milliamps, Milliseconds, Rating }
+import ./wiring { has_real_outlets, is_outlet, is_well_wired, share_an_outlet }
 
 pub data RackFile is Json {
   a: StripEntry,
@@ -60,6 +61,8 @@ pub fn RackFile.to_rack(self) -> Rack {
 
   var machines = List<Machine>()
   for entry in @machines {
+    invariant is_well_wired(supply.breakers, machines)
+
     machine = entry.to_machine(supply, machines) catch mistake {
       fail BadMachine { name: entry.name, mistake }
     }
@@ -71,12 +74,23 @@ pub fn RackFile.to_rack(self) -> Rack {
 }
 
 fn MachineEntry.to_machine(self, supply: Supply, others: [Machine]) -> Machine fails Mistake {
+  claim if succeeds {
+    has_real_outlets(result, supply.breakers)
+      and every other in others { not share_an_outlet(result, other) }
+  }
+
   if others.any(other => other.listing.name == @name) { fail Mistake.name_is_taken }
   if @surge_ma < @steady_ma { fail Mistake.surge_below_steady }
   if @cords.is_empty() { fail Mistake.no_cord }
 
   var outlets = Map<Side, OutletId>()
   for cord in @cords {
+    invariant every side, id in outlets {
+      id.breaker.side == side
+        and is_outlet(id, supply.breakers)
+        and every other in others { not other.is_plugged_into(id) }
+    }
+
     outlet = ids.parse_outlet(cord) else fail Mistake.no_such_outlet(cord)
     if not supply.has_outlet(outlet) { fail Mistake.no_such_outlet(cord) }
     if others.any(other => other.is_plugged_into(outlet)) { fail Mistake.outlet_is_taken(cord) }
