@@ -4,6 +4,7 @@ import ./capacity { Shortfall, either_strip_can_carry, has_room_for }
 import ./ids { BreakerId, OutletId, Side }
 import ./machine { Cord, Machine, Name }
 import ./supply { Supply }
+import ./switches { has_same_switches, is_on, only_switches, switches_nothing }
 import ./units { Milliamps, Ticks }
 import ./wiring { is_well_wired, keeps_breakers, keeps_machines }
 
@@ -24,6 +25,11 @@ pub type Rack {
       and @supply.feed_a.capacity_ma == old @supply.feed_a.capacity_ma
       and @supply.feed_b.capacity_ma == old @supply.feed_b.capacity_ma
   }
+  // **Switches.** Only `on` and `off` move one, and each outlet has just one.
+  claim every method except [switch_on, switch_off] { switches_nothing(old self, self) }
+  claim every outlet in @empty_outlets_on {
+    every machine in @machines { not machine.is_plugged_into(outlet) }
+  }
   // **Capacity.** Either strip can carry the steady load alone, unless a drill overloads it.
   claim every method except [overload] {
     if either_strip_can_carry(old @supply, old @machines) {
@@ -32,6 +38,8 @@ pub type Rack {
   }
   // A cord that counts as live really has power.
   claim every machine in @machines { live_cords_have_power(machine, @supply) }
+  // A running machine uses every cord that's switched on and has power.
+  claim every machine in @machines { uses_every_cord(machine, @supply) }
   // **Protection.** No command stops a protected machine. Only a trip or a lost feed can.
   claim every method except [tick, set_feed] { keeps_protected_running(old @machines, @machines) }
   // **Surges.** No two machines surge at once.
@@ -50,6 +58,15 @@ pub type Rack {
 spec fn live_cords_have_power(machine: Machine, supply: Supply) -> Bool {
   (if machine.a is some(a) and a.state is :live { supply.has_power(a.outlet.breaker) })
     and (if machine.b is some(b) and b.state is :live { supply.has_power(b.outlet.breaker) })
+}
+
+spec fn uses_every_cord(machine: Machine, supply: Supply) -> Bool {
+  if machine.is_running() {
+    (if machine.a is some(a) and a.state is :waiting { not supply.has_power(a.outlet.breaker) })
+      and (if machine.b is some(b) and b.state is :waiting {
+        not supply.has_power(b.outlet.breaker)
+      })
+  }
 }
 
 // Whether a cord that was live still is, unless its power has gone.
@@ -114,6 +131,11 @@ pub fn Rack.strip_ma(self, side: Side) -> Int { @machines.sum(machine => machine
 
 pub fn Rack.switch_on(edit self, outlet: OutletId) fails Refusal {
   claim if fails { identical(self, old self) }
+  claim if succeeds { is_on(self, outlet) }
+  claim only_switches(old self, self, outlet)
+
+  // An empty outlet can always be switched on, and one that isn't there never can.
+  claim if old @index_at(outlet) is none { succeeds == @supply.has_outlet(outlet) }
 
   // Even in a drill, a machine's outlet is switched on exactly when there's room for it.
   claim if old @supply.has_outlet(outlet) and old @index_at(outlet) is some(at) {
@@ -146,6 +168,8 @@ pub fn Rack.switch_on(edit self, outlet: OutletId) fails Refusal {
 
 pub fn Rack.switch_off(edit self, outlet: OutletId) fails Refusal {
   claim if fails { identical(self, old self) }
+  claim if succeeds { @supply.has_outlet(outlet) and not is_on(self, outlet) }
+  claim only_switches(old self, self, outlet)
 
   // Any other outlet can always be switched off.
   claim if old @supply.has_outlet(outlet) and fails {
@@ -248,7 +272,9 @@ fn update_machines(edit machines: List<Machine>, supply: Supply, elapsed: Ticks)
   claim keeps_machines(old machines, machines)
   claim every at, was in old machines {
     machines[at].surge_left <= max(was.surge_left - elapsed, 0)
+      and has_same_switches(was, machines[at])
       and live_cords_have_power(machines[at], supply)
+      and uses_every_cord(machines[at], supply)
       and stays_live_with_power(was.a, machines[at].a, supply)
       and stays_live_with_power(was.b, machines[at].b, supply)
       and if machines[at].is_running() { was.is_running() }

@@ -1,0 +1,42 @@
+// The terms for claims about which outlets are switched on.
+import ./ids { OutletId }
+import ./machine { Cord, Machine }
+import ./rack { Rack }
+
+pub spec fn is_on(rack: Rack, outlet: OutletId) -> Bool {
+  rack.empty_outlets_on.has(outlet)
+    or any machine in rack.machines { is_on_at(machine.a, outlet) or is_on_at(machine.b, outlet) }
+}
+
+spec fn is_on_at(slot: Cord?, outlet: OutletId) -> Bool {
+  slot is some(cord) and cord.outlet == outlet and cord.state is not :off
+}
+
+pub spec fn has_same_switches(was: Machine, now: Machine) -> Bool {
+  (now.state(:a) is :off) == (was.state(:a) is :off)
+    and (now.state(:b) is :off) == (was.state(:b) is :off)
+}
+
+pub spec fn switches_nothing(before: Rack, after: Rack) -> Bool {
+  identical(after.empty_outlets_on, before.empty_outlets_on)
+    and after.machines.size == before.machines.size
+    and every at, was in before.machines { has_same_switches(was, after.machines[at]) }
+}
+
+// Every other outlet keeps its switch and its power, and every other machine is just as it was.
+pub spec fn only_switches(before: Rack, after: Rack, outlet: OutletId) -> Bool {
+  after.supply == before.supply
+    and (every other: OutletId {
+      if other != outlet { is_on(after, other) == is_on(before, other) }
+    })
+    and after.machines.size == before.machines.size
+    and every at, was in before.machines {
+      now = after.machines[at]
+      twin = outlet.breaker.side.twin()
+      if was.is_plugged_into(outlet) {
+        now.cord(twin) == was.cord(twin) and now.extra_ma == was.extra_ma
+      } else {
+        now == was
+      }
+    }
+}
