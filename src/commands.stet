@@ -1,9 +1,40 @@
 // The commands that change the rack. Each returns the lines that come before its `OK`.
+import ./capacity { either_strip_can_carry }
 import ./protocol { Command }
 import ./queries
-import ./rack { Rack, Refusal }
+import ./rack { Rack, Refusal, keeps_protected_running, starts_nothing }
+import ./switches { is_on, may_switch_off, may_switch_on, only_switches, switches_nothing }
 
 pub fn run(edit rack: Rack, command: Command) -> Text fails Refusal {
+  // Writing the reply can fail too, but never once the rack has changed.
+  claim if fails { identical(rack, old rack) }
+
+  claim match command {
+    :switch_on(outlet) => {
+      succeeds == may_switch_on(old rack, outlet)
+        and only_switches(old rack, rack, outlet)
+        and if succeeds { is_on(rack, outlet) }
+    }
+    :switch_off(outlet) => {
+      succeeds == may_switch_off(old rack, outlet)
+        and only_switches(old rack, rack, outlet)
+        and if succeeds { not is_on(rack, outlet) }
+    }
+    :reset(_) | :drill(_) => switches_nothing(old rack, rack)
+  }
+
+  // These cover any command that's added later, too.
+  claim starts_nothing(old rack.machines, rack.machines)
+  claim if command is not :drill(:set_feed(_, _)) {
+    keeps_protected_running(old rack.machines, rack.machines)
+  }
+
+  claim if command is not :drill(:overload(_, _)) {
+    if either_strip_can_carry(old rack.supply, old rack.machines) {
+      either_strip_can_carry(rack.supply, rack.machines)
+    }
+  }
+
   match command {
     :switch_on(outlet) => {
       rack.switch_on(outlet)

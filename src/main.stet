@@ -7,6 +7,9 @@ import settings
 import shared_state
 import tasks
 import server/listener
+import ./commands
+import ./forecast
+import ./rack { Rack }
 import ./rack_file { BadMachine, RackFile }
 import ./talk { SharedRack }
 import ./units
@@ -16,6 +19,16 @@ data Options is cli.Cli {
   listen: net.Address,   // where callers connect
   drills: Bool = false,  // let callers stage faults
 }
+
+// Callers only change the rack through `commands.run`, and only the clock moves it on.
+claim never uses shared_state.change except [talk.carry_out, keep_time]
+claim never uses talk.carry_out except [talk.handle_connection]
+claim never uses Rack.tick except [keep_time]
+claim never uses Rack.switch_on except [commands.run]
+claim never uses Rack.switch_off except [commands.run]
+claim never uses Rack.reset except [commands.run]
+claim never uses Rack.overload except [commands.run]
+claim never uses Rack.set_feed except [commands.run, forecast.forecast]
 
 // Ticks the rack in step with the clock. After a late wake it runs all the ticks that it missed.
 fn keep_time() {

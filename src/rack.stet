@@ -4,7 +4,9 @@ import ./capacity { Shortfall, either_strip_can_carry, has_room_for }
 import ./ids { BreakerId, OutletId, Side }
 import ./machine { Cord, Machine, Name }
 import ./supply { Supply }
-import ./switches { has_same_switches, is_on, only_switches, switches_nothing }
+import ./switches {
+  has_same_switches, is_on, may_switch_off, may_switch_on, only_switches, switches_nothing,
+}
 import ./units { Milliamps, Ticks }
 import ./wiring { is_well_wired, keeps_breakers, keeps_machines }
 
@@ -54,6 +56,13 @@ pub type Rack {
   claim every method { @start_gap == old @start_gap }
   // No command trips a breaker, or changes its heat or its rating.
   claim every method except [tick] { heats_nothing(old @supply.breakers, @supply.breakers) }
+  // **Drills.** Nothing else fails a feed, or changes what a machine draws beyond its listing.
+  claim every method except [set_feed] {
+    @supply.feed_a == old @supply.feed_a and @supply.feed_b == old @supply.feed_b
+  }
+  claim every method except [overload] {
+    every at, was in old @machines { @machines[at].extra_ma == was.extra_ma }
+  }
 
 spec fn live_cords_have_power(machine: Machine, supply: Supply) -> Bool {
   (if machine.a is some(a) and a.state is :live { supply.has_power(a.outlet.breaker) })
@@ -76,7 +85,7 @@ spec fn stays_live_with_power(was: Cord?, now: Cord?, supply: Supply) -> Bool {
   }
 }
 
-spec fn starts_nothing(before: [Machine], after: [Machine]) -> Bool {
+pub spec fn starts_nothing(before: [Machine], after: [Machine]) -> Bool {
   after.size == before.size and every at, was in before {
     if after[at].is_running() { was.is_running() }
   }
@@ -90,7 +99,7 @@ spec fn heats_nothing(before: [Breaker], after: [Breaker]) -> Bool {
   }
 }
 
-spec fn keeps_protected_running(before: [Machine], after: [Machine]) -> Bool {
+pub spec fn keeps_protected_running(before: [Machine], after: [Machine]) -> Bool {
   after.size == before.size and every at, was in before {
     after[at].listing == was.listing
       and if was.listing.is_protected and was.is_running() { after[at].is_running() }
@@ -131,19 +140,9 @@ pub fn Rack.strip_ma(self, side: Side) -> Int { @machines.sum(machine => machine
 
 pub fn Rack.switch_on(edit self, outlet: OutletId) fails Refusal {
   claim if fails { identical(self, old self) }
+  claim succeeds == may_switch_on(old self, outlet)
   claim if succeeds { is_on(self, outlet) }
   claim only_switches(old self, self, outlet)
-
-  // An empty outlet can always be switched on, and one that isn't there never can.
-  claim if old @index_at(outlet) is none { succeeds == @supply.has_outlet(outlet) }
-
-  // Even in a drill, a machine's outlet is switched on exactly when there's room for it.
-  claim if old @supply.has_outlet(outlet) and old @index_at(outlet) is some(at) {
-    succeeds
-        == (old @machines[at].state(outlet.breaker.side) is not :off
-          or has_room_for(old @supply, old @machines, old @machines[at], outlet))
-      and (@machines[at].state(outlet.breaker.side) is not :off) == succeeds
-  }
 
   if not @supply.has_outlet(outlet) { fail Refusal.no_such_outlet }
   index = @index_at(outlet) else {
@@ -168,18 +167,9 @@ pub fn Rack.switch_on(edit self, outlet: OutletId) fails Refusal {
 
 pub fn Rack.switch_off(edit self, outlet: OutletId) fails Refusal {
   claim if fails { identical(self, old self) }
-  claim if succeeds { @supply.has_outlet(outlet) and not is_on(self, outlet) }
+  claim succeeds == may_switch_off(old self, outlet)
+  claim if succeeds { not is_on(self, outlet) }
   claim only_switches(old self, self, outlet)
-
-  // Any other outlet can always be switched off.
-  claim if old @supply.has_outlet(outlet) and fails {
-    any machine in old @machines {
-      machine.is_plugged_into(outlet)
-        and machine.listing.is_protected
-        and machine.state(outlet.breaker.side) is :live
-        and machine.state(outlet.breaker.side.twin()) is not :live
-    }
-  }
 
   if not @supply.has_outlet(outlet) { fail Refusal.no_such_outlet }
   index = @index_at(outlet) else {
@@ -198,6 +188,15 @@ pub fn Rack.switch_off(edit self, outlet: OutletId) fails Refusal {
 // Resetting a breaker that hasn't tripped does nothing.
 pub fn Rack.reset(edit self, id: BreakerId) fails Refusal {
   claim if fails { identical(self, old self) }
+  claim succeeds == any breaker in old @supply.breakers {
+    breaker.id == id and not breaker.is_too_hot_to_reset()
+  }
+
+  claim if succeeds {
+    every at, was in old @supply.breakers {
+      @supply.breakers[at].is_tripped == (was.is_tripped and was.id != id)
+    }
+  }
 
   index = @supply.breakers.find_where(breaker => breaker.id == id) else fail Refusal.no_such_breaker
   edit breaker = @supply.breakers[index]
@@ -209,6 +208,10 @@ pub fn Rack.reset(edit self, id: BreakerId) fails Refusal {
 // ## Drills
 
 pub fn Rack.set_feed(edit self, side: Side, is_up: Bool) {
+  claim @supply.feed(side).is_up == is_up
+  claim @supply.feed(side.twin()) == old @supply.feed(side.twin())
+  claim @supply.breakers == old @supply.breakers
+
   // It only cuts the cords that it leaves without power.
   claim every at, was in old @machines {
     stays_live_with_power(was.a, @machines[at].a, @supply)
@@ -272,6 +275,7 @@ fn update_machines(edit machines: List<Machine>, supply: Supply, elapsed: Ticks)
   claim keeps_machines(old machines, machines)
   claim every at, was in old machines {
     machines[at].surge_left <= max(was.surge_left - elapsed, 0)
+      and machines[at].extra_ma == was.extra_ma
       and has_same_switches(was, machines[at])
       and live_cords_have_power(machines[at], supply)
       and uses_every_cord(machines[at], supply)

@@ -1,4 +1,5 @@
 // The terms for claims about which outlets are switched on.
+import ./capacity { has_room_for }
 import ./ids { OutletId }
 import ./machine { Cord, Machine }
 import ./rack { Rack }
@@ -10,6 +11,25 @@ pub spec fn is_on(rack: Rack, outlet: OutletId) -> Bool {
 
 spec fn is_on_at(slot: Cord?, outlet: OutletId) -> Bool {
   slot is some(cord) and cord.outlet == outlet and cord.state is not :off
+}
+
+// Even in a drill, a machine's outlet is switched on exactly when there's room for it.
+pub spec fn may_switch_on(rack: Rack, outlet: OutletId) -> Bool {
+  rack.supply.has_outlet(outlet) and every machine in rack.machines {
+    if machine.is_plugged_into(outlet) and machine.state(outlet.breaker.side) is :off {
+      has_room_for(rack.supply, rack.machines, machine, outlet)
+    }
+  }
+}
+
+// Any outlet can be switched off but a protected machine's last live cord.
+pub spec fn may_switch_off(rack: Rack, outlet: OutletId) -> Bool {
+  rack.supply.has_outlet(outlet) and not any machine in rack.machines {
+    machine.is_plugged_into(outlet)
+      and machine.listing.is_protected
+      and machine.state(outlet.breaker.side) is :live
+      and machine.state(outlet.breaker.side.twin()) is not :live
+  }
 }
 
 pub spec fn has_same_switches(was: Machine, now: Machine) -> Bool {

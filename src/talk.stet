@@ -21,6 +21,8 @@ pub const options: listener.Options = listener.Options {
 }
 
 pub fn handle_connection(edit connection: listener.Connection, allows_drills: Bool) {
+  claim before carry_out(command) { allows_drills or command is not :drill(_) }
+
   loop {
     connection.mark_idle()  // A shutdown doesn't wait for a connection that is between requests.
     line = connection.read_line(max_line_size)
