@@ -40,6 +40,8 @@ fn strip_lines(rack: Rack, side: Side) -> Text {
 }
 
 fn breaker_lines(rack: Rack, breaker: Breaker) -> Text {
+  proved require rack.supply.breakers.has(breaker)
+
   reading = readings.read_breaker(rack, breaker)
   alone_ma = capacity.breaker_load_ma(rack.machines, breaker.id)
   state = if breaker.is_tripped { "tripped" } else { "on" }
