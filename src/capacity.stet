@@ -46,6 +46,31 @@ pub spec fn has_room_for(
     }
 }
 
+// Unless a machine is surging, a breaker carries no more than it has been given room for, whichever
+// feeds are up. The room that's kept for a machine which isn't running is spare.
+pub proof fn current_is_within_load(machines: [Machine], breaker: BreakerId) {
+  require every machine in machines { not machine.is_surging() }
+
+  spec ma = machines.sum(each => each.ma_through(breaker))
+  spec load_ma = machines.sum(each => load_on_breaker(each, breaker))
+  claim ma <= load_ma
+  claim every machine in machines {
+    if not machine.is_running() { ma + load_on_breaker(machine, breaker) <= load_ma }
+  }
+
+  prove every at, machine in machines {
+    if not machine.is_running() { ma + load_on_breaker(machine, breaker) <= load_ma }
+  } by {
+    sum_without(machines, at, each => each.ma_through(breaker))
+    sum_without(machines, at, each => load_on_breaker(each, breaker))
+    sum_le(
+      machines.without(at),
+      each => each.ma_through(breaker),
+      each => load_on_breaker(each, breaker),
+    )
+  }
+}
+
 pub fn find_shortfall(supply: Supply, machines: [Machine]) -> Shortfall? {
   claim (result is none) == either_strip_can_carry(supply, machines)
 

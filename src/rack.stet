@@ -106,6 +106,21 @@ pub spec fn keeps_protected_running(before: [Machine], after: [Machine]) -> Bool
   }
 }
 
+// Whether the load fits and no machine is surging.
+pub spec fn is_steady(rack: Rack) -> Bool {
+  either_strip_can_carry(rack.supply, rack.machines)
+    and every machine in rack.machines { not machine.is_surging() }
+}
+
+proof fn steady_load_is_within_ratings(rack: Rack) {
+  require is_steady(rack)
+  claim every breaker in rack.supply.breakers {
+    rack.machines.sum(each => each.ma_through(breaker.id)) <= breaker.rating_ma
+  } by {
+    capacity.current_is_within_load(rack.machines, breaker.id)
+  }
+}
+
 // Why a command was refused.
 pub type Refusal =
   | no_such_breaker
@@ -253,10 +268,23 @@ pub fn Rack.tick(edit self) {
     has_carried(was, @supply.breakers[at], old @breaker_ma(was.id))
   }
 
+  // This is what the capacity rule is for. Even with a feed down, a steady load trips nothing.
+  claim if is_steady(old self) {
+    every at, was in old @supply.breakers {
+      old @breaker_ma(was.id) <= was.rating_ma and @supply.breakers[at].is_tripped == was.is_tripped
+    }
+  }
+
   // Time only cuts a cord whose breaker has tripped.
   claim every at, was in old @machines {
     stays_live_with_power(was.a, @machines[at].a, @supply)
       and stays_live_with_power(was.b, @machines[at].b, @supply)
+  }
+
+  prove if is_steady(self) {
+    every breaker in @supply.breakers { @breaker_ma(breaker.id) <= breaker.rating_ma }
+  } by {
+    steady_load_is_within_ratings(self)
   }
 
   currents = @supply.breakers.map(breaker => @breaker_ma(breaker.id))
