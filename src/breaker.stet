@@ -31,13 +31,16 @@ pub fn Breaker.heat_percent(self) -> Int { @heat * 100 / trip_heat(@rating_ma) }
 
 fn Breaker.heat_per_tick(self, ma: Size) -> Int { ma * ma - @rating_ma * @rating_ma }
 
-// Within its rating a breaker never trips, and above it, it gets hotter until it does.
+// Within its rating a breaker never trips, and below it, it cools. Above it, it gets hotter until
+// it trips.
 pub spec fn has_carried(was: Breaker, now: Breaker, ma: Int) -> Bool {
   now.id == was.id
     and now.rating_ma == was.rating_ma
     and now.outlet_count == was.outlet_count
     and if ma <= was.rating_ma {
-      now.heat <= was.heat and now.is_tripped == was.is_tripped
+      now.heat <= was.heat
+        and now.is_tripped == was.is_tripped
+        and if ma < was.rating_ma and was.heat > 0 { now.heat < was.heat }
     } else {
       now.is_tripped or (now.heat > was.heat and not was.is_tripped)
     }

@@ -3,6 +3,7 @@ import ./breaker { Breaker, has_carried }
 import ./capacity { Shortfall, either_strip_can_carry, has_room_for }
 import ./ids { BreakerId, OutletId, Side }
 import ./machine { Cord, Machine, Name }
+import ./progress { has_moved_on, is_owed_a_start, readies_nothing, total_heat }
 import ./supply { Supply }
 import ./switches {
   has_same_switches, is_on, may_switch_off, may_switch_on, only_switches, switches_nothing,
@@ -110,6 +111,16 @@ pub spec fn keeps_protected_running(before: [Machine], after: [Machine]) -> Bool
 pub spec fn is_steady(rack: Rack) -> Bool {
   either_strip_can_carry(rack.supply, rack.machines)
     and every machine in rack.machines { not machine.is_surging() }
+}
+
+spec fn is_any_owed_a_start(rack: Rack) -> Bool {
+  any machine in rack.machines { is_owed_a_start(machine, rack.supply) }
+}
+
+spec fn is_cooling(rack: Rack) -> Bool {
+  any breaker in rack.supply.breakers {
+    breaker.heat > 0 and rack.machines.sum(each => each.ma_through(breaker.id)) < breaker.rating_ma
+  }
 }
 
 proof fn steady_load_is_within_ratings(rack: Rack) {
@@ -263,6 +274,11 @@ pub fn Rack.tick(edit self) {
     }
   }
 
+  // While a machine is waiting and there's room, no tick is wasted.
+  claim if either_strip_can_carry(old @supply, old @machines) and is_any_owed_a_start(old self) {
+    has_moved_on(old self, self)
+  }
+
   // **Trips.** Each breaker is heated by the current that its meter shows.
   claim every at, was in old @supply.breakers {
     has_carried(was, @supply.breakers[at], old @breaker_ma(was.id))
@@ -281,6 +297,7 @@ pub fn Rack.tick(edit self) {
       and stays_live_with_power(was.b, @machines[at].b, @supply)
   }
 
+  spec before = self
   prove if is_steady(self) {
     every breaker in @supply.breakers { @breaker_ma(breaker.id) <= breaker.rating_ma }
   } by {
@@ -292,10 +309,26 @@ pub fn Rack.tick(edit self) {
   update_machines(edit @machines, @supply, elapsed: 1)
   if @until_next_start > 0 { @until_next_start -= 1 }
 
+  prove readies_nothing(before, self)
+  prove if is_steady(before) { @machines == before.machines }
+  prove if is_steady(before) { is_steady(self) }
+  prove if is_steady(before) and is_any_owed_a_start(before) { is_any_owed_a_start(self) }
+  prove if is_steady(before) and is_cooling(self) { total_heat(self) < total_heat(before) } by {
+    progress.breakers_cool(before, self)
+  }
+
+  prove if either_strip_can_carry(before.supply, before.machines) and before.until_next_start == 0 {
+    is_steady(before)
+  }
+
   if @until_next_start == 0 and @next_to_start() is some(index) {
     @machines[index].connect(@supply)
     @until_next_start = @machines[index].surge_left + @start_gap
+    prove @machines[index].is_running() and before.machines[index].is_ready_to_start(before.supply)
+    prove readies_nothing(before, self)
   }
+
+  proof progress.no_more_are_ready(before, self)
 }
 
 // Brings the machines up to date with the time and the supply. It starts none of them.
@@ -312,6 +345,14 @@ fn update_machines(edit machines: List<Machine>, supply: Supply, elapsed: Ticks)
       and if machines[at].is_running() { was.is_running() }
   }
 
+  claim every at, was in old machines {
+    if not was.is_surging()
+        and live_cords_have_power(was, supply)
+        and uses_every_cord(was, supply) {
+      machines[at] == was
+    }
+  }
+
   claim if either_strip_can_carry(supply, old machines) { either_strip_can_carry(supply, machines) }
 
   for edit machine in machines {
@@ -323,17 +364,41 @@ fn update_machines(edit machines: List<Machine>, supply: Supply, elapsed: Ticks)
 fn Rack.next_to_start(self) -> Size? {
   claim if result is some(index) { index < @machines.size and not @machines[index].is_running() }
   claim if result is not none { either_strip_can_carry(@supply, @machines) }
+  claim if result is some(index) { @machines[index].is_ready_to_start(@supply) }
+
+  // If there's room, the line only waits for a breaker that's cooling.
+  claim if result is none and is_steady(self) and is_any_owed_a_start(self) { is_cooling(self) }
 
   // A breaker that carries exactly its rating never cools.
   staying_warm = @supply.breakers.filter(breaker => {
     breaker.heat > 0 and @breaker_ma(breaker.id) == breaker.rating_ma
   })
 
+  prove if is_steady(self) {
+    every breaker in @supply.breakers { @breaker_ma(breaker.id) <= breaker.rating_ma }
+  } by {
+    steady_load_is_within_ratings(self)
+  }
+
+  prove every breaker in staying_warm {
+    if is_steady(self) {
+      every machine in @machines {
+        if not machine.is_running() { capacity.load_on_breaker(machine, breaker.id) == 0 }
+      }
+    }
+  } by {
+    if is_steady(self) { capacity.current_is_within_load(@machines, breaker.id) }
+  }
+
   index = try @machines.find_min_by(machine => {
     (not is_in_line(machine, @supply, staying_warm), machine.place_in_line)
   })
 
   first = @machines[index]
+  prove if is_steady(self) and is_any_owed_a_start(self) {
+    is_in_line(first, @supply, staying_warm)
+  }
+
   if not first.is_ready_to_start(@supply) or @should_cool_before(first) { return none }
 
   // A drill may have taken the room that it had when it was switched on.
@@ -343,6 +408,11 @@ fn Rack.next_to_start(self) -> Size? {
 // The line passes over a machine that time alone wouldn't start: one that no power reaches, or
 // whose surge would trip a breaker that's staying warm.
 fn is_in_line(machine: Machine, supply: Supply, staying_warm: [Breaker]) -> Bool {
+  claim if is_owed_a_start(machine, supply)
+      and every breaker in staying_warm { capacity.load_on_breaker(machine, breaker.id) == 0 } {
+    result
+  }
+
   machine.is_ready_to_start(supply) and not staying_warm.any(breaker => {
     would_trip(machine.started(supply), breaker, breaker.rating_ma)
   })
@@ -359,6 +429,10 @@ fn Rack.should_cool_before(self, machine: Machine) -> Bool {
 
 // Whether a machine's surge would trip a breaker that carries `others_ma` besides.
 fn would_trip(started: Machine, breaker: Breaker, others_ma: Size) -> Bool {
+  claim if result {
+    others_ma + started.ma_through(breaker.id) > breaker.rating_ma
+  }
+
   ma = others_ma + started.ma_through(breaker.id)
   breaker.ticks_to_trip(ma) is some(ticks) and ticks <= started.surge_left
 }

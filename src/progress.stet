@@ -1,0 +1,104 @@
+// The proof that a waiting machine gets its turn. The server runs none of this.
+import ./capacity { either_strip_can_carry }
+import ./machine { Machine }
+import ./rack { Rack }
+import ./supply { Supply }
+
+// Whether a machine is switched on and has power, but hasn't started. It leaves out a machine with
+// no steady load, which may be waiting for a breaker that never cools.
+pub fn is_owed_a_start(machine: Machine, supply: Supply) -> Bool {
+  not machine.is_running()
+    and machine.steady_ma() > 0
+    and ((machine.a is some(a) and a.state is not :off and supply.has_power(a.outlet.breaker))
+      or (machine.b is some(b) and b.state is not :off and supply.has_power(b.outlet.breaker)))
+}
+
+// **Starts.** If the rack has room and is left alone, every machine that's owed a start gets it. A
+// tick moves no switch, so the only other way to stop waiting is for its breaker to trip.
+pub fn tick_until_all_have_started(edit rack: Rack) {
+  proved require either_strip_can_carry(rack.supply, rack.machines)
+  claim terminates
+  claim every machine in rack.machines { not is_owed_a_start(machine, rack.supply) }
+
+  while rack.machines.any(machine => is_owed_a_start(machine, rack.supply)) {
+    invariant either_strip_can_carry(rack.supply, rack.machines)
+    decreases (ready_count(rack), rack.until_next_start, total_heat(rack))
+
+    rack.tick()
+  }
+}
+
+pub spec fn ready_count(rack: Rack) -> Int {
+  claim result >= 0
+
+  rack.machines.sum(machine => if machine.is_ready_to_start(rack.supply) { 1 } else { 0 })
+}
+
+pub spec fn total_heat(rack: Rack) -> Int {
+  claim result >= 0
+
+  rack.supply.breakers.sum(breaker => breaker.heat)
+}
+
+// Fewer machines are waiting, or else the wait is shorter, or else the breakers are cooler.
+pub spec fn has_moved_on(before: Rack, after: Rack) -> Bool {
+  ready_count(after) < ready_count(before)
+    or (ready_count(after) == ready_count(before)
+      and (after.until_next_start < before.until_next_start
+        or (after.until_next_start == before.until_next_start
+          and total_heat(after) < total_heat(before))))
+}
+
+// ## Lemmas
+
+pub spec fn readies_nothing(before: Rack, after: Rack) -> Bool {
+  after.machines.size == before.machines.size and every at, was in before.machines {
+    if after.machines[at].is_ready_to_start(after.supply) { was.is_ready_to_start(before.supply) }
+  }
+}
+
+pub proof fn no_more_are_ready(before: Rack, after: Rack) {
+  require readies_nothing(before, after)
+  claim ready_count(after) <= ready_count(before)
+  claim if any at, was in before.machines {
+    was.is_ready_to_start(before.supply) and after.machines[at].is_running()
+  } {
+    ready_count(after) < ready_count(before)
+  }
+
+  smaller_items_have_a_smaller_sum(
+    after.machines,
+    before.machines,
+    machine => if machine.is_ready_to_start(after.supply) { 1 } else { 0 },
+    machine => if machine.is_ready_to_start(before.supply) { 1 } else { 0 },
+  )
+}
+
+pub proof fn breakers_cool(before: Rack, after: Rack) {
+  require after.supply.breakers.size == before.supply.breakers.size
+  require every at, was in before.supply.breakers { after.supply.breakers[at].heat <= was.heat }
+  require any at, was in before.supply.breakers { after.supply.breakers[at].heat < was.heat }
+  claim total_heat(after) < total_heat(before)
+
+  smaller_items_have_a_smaller_sum(
+    after.supply.breakers,
+    before.supply.breakers,
+    breaker => breaker.heat,
+    breaker => breaker.heat,
+  )
+}
+
+proof fn smaller_items_have_a_smaller_sum<T: Exact>(
+  xs: [T],
+  ys: [T],
+  f: fn(T) -> Int,
+  g: fn(T) -> Int,
+) {
+  require xs.size == ys.size, every at, x in xs { f(x) <= g(ys[at]) }
+  claim xs.sum(f) <= ys.sum(g)
+  claim if any at, x in xs { f(x) < g(ys[at]) } { xs.sum(f) < ys.sum(g) }
+
+  if xs.size > 0 {
+    smaller_items_have_a_smaller_sum(xs[..xs.size - 1], ys[..ys.size - 1], f, g)
+  }
+}
