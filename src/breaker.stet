@@ -8,7 +8,8 @@ import ./units { Rating }
 // From cold, this trips it after 10 s at twice its rating. With no load it then cools in 30 s.
 const trip_heat_factor = 300
 
-pub type OutletCount = Int where 1 <= it <= 64
+pub const max_outlets = 64
+pub type OutletCount = Int where 1 <= it <= max_outlets
 
 pub type Breaker {
   pub readonly id: BreakerId,

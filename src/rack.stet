@@ -1,15 +1,18 @@
 // The rack, and the rules for changing it. Nothing here waits or reads a clock.
-import ./breaker { Breaker, has_carried }
+import ./breaker { Breaker, has_carried, max_outlets }
 import ./capacity { Shortfall, either_strip_can_carry, has_room_for }
 import ./ids { BreakerId, OutletId, Side }
 import ./machine { Cord, Machine, Name }
 import ./progress { has_moved_on, is_owed_a_start, readies_nothing, total_heat }
-import ./supply { Supply }
+import ./supply { Supply, max_breakers_per_strip }
 import ./switches {
   has_same_switches, is_on, may_switch_off, may_switch_on, only_switches, switches_nothing,
 }
-import ./units { Milliamps, Ticks }
+import ./units { Milliamps, Ticks, max_draw_ma }
 import ./wiring { is_well_wired, keeps_breakers, keeps_machines }
+
+// One for each outlet of the largest rack.
+const max_machines = 2 * max_breakers_per_strip * max_outlets
 
 pub type Rack {
   pub readonly supply: Supply,
@@ -17,11 +20,12 @@ pub type Rack {
   // The outlets that are switched on with nothing plugged in. A machine's cord has its own state.
   pub readonly empty_outlets_on: Set<OutletId> = Set(),
   pub readonly start_gap: Ticks,  // The pause between the end of one surge and the next start.
-  pub readonly until_next_start: Ticks = 0,
+  pub readonly until_next_start: Size = 0,
   next_place_in_line: Int = 0,
 }
   // **Wiring.** It's sound, and neither it nor a limit ever changes.
   claim is_well_wired(@supply.breakers, @machines)
+  claim @machines.size <= max_machines
   claim every method {
     keeps_machines(old @machines, @machines)
       and keeps_breakers(old @supply.breakers, @supply.breakers)
@@ -143,6 +147,7 @@ pub type Refusal =
 
 pub fn Rack.new(take supply: Supply, take machines: List<Machine>, start_gap: Ticks) -> Rack {
   require machines.all(machine => not machine.is_switched_on() and not machine.is_surging())
+  require machines.size <= max_machines
   proved require is_well_wired(supply.breakers, machines)
   claim either_strip_can_carry(result.supply, result.machines)
 
@@ -157,6 +162,10 @@ pub fn Rack.index_at(self, outlet: OutletId) -> Size? {
 // ## Current
 
 pub fn Rack.breaker_ma(self, id: BreakerId) -> Size {
+  claim never panics
+  claim result <= max_outlets * max_draw_ma
+
+  proof wiring.breaker_current_is_limited(@supply.breakers, @machines, id)
   @machines.sum(machine => machine.ma_through(id))
 }
 
@@ -263,6 +272,8 @@ pub fn Rack.overload(edit self, name: Str, extra_ma: Milliamps) -> Size fails Re
 
 // Moves the rack on by one tick.
 pub fn Rack.tick(edit self) {
+  claim never panics  // That would end the server.
+
   // A machine only starts if there's room and the wait is over. The next then waits for its surge
   // and the gap.
   claim @until_next_start >= old @until_next_start - 1

@@ -4,7 +4,7 @@ import ./breaker { Breaker, OutletCount }
 import ./ids { BreakerId, OutletId, Side }
 import ./machine { Listing, Machine, Name }
 import ./rack { Rack }
-import ./supply { Feed, Supply }
+import ./supply { Feed, Supply, max_breakers_per_strip }
 import ./units { Milliamps, Milliseconds, Rating }
 import ./wiring { has_real_outlets, is_outlet, is_well_wired, share_an_outlet }
 
@@ -17,7 +17,7 @@ pub data RackFile is Json {
 
 pub data StripEntry { feed_ma: Rating, breakers: BreakerEntries }
 pub data BreakerEntry { rating_ma: Rating, outlets: OutletCount }
-pub type BreakerEntries = List<BreakerEntry> where 1 <= it.size <= 16
+pub type BreakerEntries = List<BreakerEntry> where 1 <= it.size <= max_breakers_per_strip
 
 pub data MachineEntry {
   name: Name,

@@ -3,6 +3,8 @@ import ./breaker { Breaker, has_carried }
 import ./ids { BreakerId, OutletId, Side }
 import ./units { Rating }
 
+pub const max_breakers_per_strip = 16
+
 pub data Feed { capacity_ma: Rating, is_up: Bool = true }
 
 pub data Supply { feed_a: Feed, feed_b: Feed, breakers: List<Breaker> }

@@ -5,7 +5,8 @@ pub type Milliamps = Int where 0 <= it <= 1_000_000
 pub type Rating = Int where 1 <= it <= 1_000_000
 
 // What a machine really draws: its listed current, and what a drill adds.
-pub type Draw = Int where 0 <= it <= 2_000_000
+pub const max_draw_ma = 2_000_000
+pub type Draw = Int where 0 <= it <= max_draw_ma
 
 // How long a surge, or a pause between two starts, can last.
 pub type Milliseconds = Int where 0 <= it <= 3_600_000
@@ -13,6 +14,7 @@ pub type Milliseconds = Int where 0 <= it <= 3_600_000
 // The rack's time moves in ticks.
 pub const tick_ms = 100
 
-pub type Ticks = Int where it >= 0
+// The same hour at most, in ticks.
+pub type Ticks = Int where 0 <= it <= 3_600_000 / tick_ms
 
 pub fn to_ticks(ms: Milliseconds) -> Ticks { ms.ceil_div(tick_ms) }

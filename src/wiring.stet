@@ -1,7 +1,8 @@
 // What's plugged in where. The rack file settles this, and nothing changes it afterward.
-import ./breaker { Breaker }
-import ./ids { OutletId, Side }
+import ./breaker { Breaker, max_outlets }
+import ./ids { BreakerId, OutletId, Side }
 import ./machine { Cord, Machine }
+import ./units { max_draw_ma }
 
 // Each breaker has a name of its own, each cord is in an outlet of its own strip, and no outlet has
 // two machines.
@@ -56,4 +57,21 @@ pub spec fn keeps_breakers(before: [Breaker], after: [Breaker]) -> Bool {
       and after[at].rating_ma == was.rating_ma
       and after[at].outlet_count == was.outlet_count
   }
+}
+
+// A breaker has no more machines than outlets, so its current is far from overflowing when it's
+// squared.
+pub proof fn breaker_current_is_limited(breakers: [Breaker], machines: [Machine], id: BreakerId) {
+  require is_well_wired(breakers, machines)
+  claim machines.sum(machine => machine.ma_through(id)) <= max_outlets * max_draw_ma
+
+  under = machines.filter(machine => machine.cord_under(id) is not none)
+  prove under.all_distinct(machine => machine.cord_under(id)?.outlet.number else 0)
+  pigeonhole_in_range(
+    under,
+    machine => machine.cord_under(id)?.outlet.number else 0,
+    1,
+    max_outlets + 1,
+  )
+  prove machines.sum(machine => machine.ma_through(id)) <= max_draw_ma * under.size
 }
