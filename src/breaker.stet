@@ -21,7 +21,7 @@ pub type Breaker {
   claim 0 <= @heat <= trip_heat(@rating_ma)
   claim @is_tripped or @heat < trip_heat(@rating_ma)
 
-fn trip_heat(rating_ma: Rating) -> Int { trip_heat_factor * rating_ma * rating_ma }
+pub fn trip_heat(rating_ma: Rating) -> Int { trip_heat_factor * rating_ma * rating_ma }
 
 pub fn Breaker.new(id: BreakerId, rating_ma: Rating, outlet_count: OutletCount) -> Breaker {
   Breaker { id, rating_ma, outlet_count }
@@ -31,6 +31,16 @@ pub fn Breaker.new(id: BreakerId, rating_ma: Rating, outlet_count: OutletCount) 
 pub fn Breaker.heat_percent(self) -> Int { @heat * 100 / trip_heat(@rating_ma) }
 
 fn Breaker.heat_per_tick(self, ma: Size) -> Int { ma * ma - @rating_ma * @rating_ma }
+
+pub spec fn next_heat(heat: Int, rating_ma: Rating, ma: Int) -> Int {
+  min(max(heat + ma * ma - rating_ma * rating_ma, 0), trip_heat(rating_ma))
+}
+
+// It follows the formula, and trips exactly when its heat reaches the limit.
+pub spec fn has_heated(was: Breaker, now: Breaker, ma: Int) -> Bool {
+  now.heat == next_heat(was.heat, was.rating_ma, ma)
+    and now.is_tripped == (was.is_tripped or now.heat == trip_heat(was.rating_ma))
+}
 
 // Within its rating a breaker never trips, and below it, it cools. Above it, it gets hotter until
 // it trips.
@@ -49,6 +59,7 @@ pub spec fn has_carried(was: Breaker, now: Breaker, ma: Int) -> Bool {
 
 // Carries a current for one tick.
 pub fn Breaker.carry(edit self, ma: Size) {
+  claim has_heated(old self, self, ma)
   claim has_carried(old self, self, ma)
 
   @heat = (@heat + @heat_per_tick(ma)).clamp(0, trip_heat(@rating_ma))

@@ -1,5 +1,5 @@
 // The rack, and the rules for changing it. Nothing here waits or reads a clock.
-import ./breaker { Breaker, has_carried, max_outlets }
+import ./breaker { Breaker, has_carried, has_heated, max_outlets }
 import ./capacity { Shortfall, either_strip_can_carry, has_room_for }
 import ./ids { BreakerId, OutletId, Side }
 import ./machine { Cord, Machine, Name }
@@ -285,6 +285,20 @@ pub fn Rack.tick(edit self) {
     }
   }
 
+  // Only a machine that was waiting with power starts, and its surge lasts as long as it's listed
+  // for.
+  claim readies_nothing(old self, self)
+  claim every at, was in old @machines {
+    now = @machines[at]
+    if now.is_running() and was.is_running() {
+      now.surge_left == max(was.surge_left - 1, 0)
+    } else if now.is_running() {
+      was.is_ready_to_start(old @supply) and now.surge_left == was.listing.surge_ms.ceil_div(100)
+    } else {
+      true
+    }
+  }
+
   // While a machine is waiting and there's room, no tick is wasted.
   claim if either_strip_can_carry(old @supply, old @machines) and is_any_owed_a_start(old self) {
     has_moved_on(old self, self)
@@ -293,6 +307,7 @@ pub fn Rack.tick(edit self) {
   // **Trips.** Each breaker is heated by the current that its meter shows.
   claim every at, was in old @supply.breakers {
     has_carried(was, @supply.breakers[at], old @breaker_ma(was.id))
+      and has_heated(was, @supply.breakers[at], old @breaker_ma(was.id))
   }
 
   // This is what the capacity rule is for. Even with a feed down, a steady load trips nothing.
@@ -353,7 +368,9 @@ fn update_machines(edit machines: List<Machine>, supply: Supply, elapsed: Ticks)
       and uses_every_cord(machines[at], supply)
       and stays_live_with_power(was.a, machines[at].a, supply)
       and stays_live_with_power(was.b, machines[at].b, supply)
-      and if machines[at].is_running() { was.is_running() }
+      and if machines[at].is_running() {
+        was.is_running() and machines[at].surge_left == max(was.surge_left - elapsed, 0)
+      }
   }
 
   claim every at, was in old machines {

@@ -1,5 +1,5 @@
 // The two strips, as far as their outlets: the feed of each, and the breakers under it.
-import ./breaker { Breaker, has_carried }
+import ./breaker { Breaker, has_carried, has_heated }
 import ./ids { BreakerId, OutletId, Side }
 import ./units { Rating }
 
@@ -37,6 +37,7 @@ pub fn Supply.carry(edit self, currents: [Size]) {
   require currents.size == @breakers.size
   claim @feed_a == old @feed_a and @feed_b == old @feed_b and @breakers.size == old @breakers.size
   claim every at, was in old @breakers { has_carried(was, @breakers[at], currents[at]) }
+  claim every at, was in old @breakers { has_heated(was, @breakers[at], currents[at]) }
 
   for at, edit breaker in @breakers { breaker.carry(currents[at]) }
 }
