@@ -1,5 +1,6 @@
 // What losing a feed would do to the machines that are running now.
 import ./breaker { Breaker }
+import ./heating { Load, heat_after, is_trip_time, trips_within }
 import ./ids { Side }
 import ./machine { Listing }
 import ./rack { Rack }
@@ -64,14 +65,34 @@ fn forecast_breaker(after: Rack, breaker: Breaker) -> BreakerForecast {
 }
 
 // For a breaker that carries one current until a surge ends, and then another.
-fn ticks_to_trip(breaker: Breaker, surge_ma: Size, surge_left: Int, steady_ma: Size) -> Int? {
-  if breaker.is_tripped { return 0 }
+fn ticks_to_trip(breaker: Breaker, surge_ma: Size, surge_left: Size, steady_ma: Size) -> Int? {
+  spec load = Load { surge_ma, surge_left, steady_ma }
+  claim is_trip_time(breaker, load, result)
 
-  var warmed = breaker
-  for tick in 1..=surge_left {
-    warmed.carry(surge_ma)
-    if warmed.is_tripped { return tick }
+  if breaker.is_tripped {
+    proof heating.trips_on_first_tick_at_limit(breaker, load, 0)
+    return 0
   }
 
-  surge_left + try warmed.ticks_to_trip(steady_ma)
+  var warmed = breaker
+  for done in 0..surge_left {
+    invariant warmed.rating_ma == breaker.rating_ma and not warmed.is_tripped
+    invariant warmed.heat == heat_after(breaker, load, done)
+
+    warmed.carry(surge_ma)
+    if warmed.is_tripped {
+      proof heating.trips_on_first_tick_at_limit(breaker, load, done + 1)
+      return done + 1
+    }
+  }
+
+  steady_ticks = warmed.ticks_to_trip(steady_ma)
+  prove every ticks: Size {
+    trips_within(breaker, load, ticks)
+      == (steady_ticks is some(more) and surge_left + more <= ticks)
+  } by {
+    heating.trips_after_surge(breaker, load, ticks)
+  }
+
+  surge_left + try steady_ticks
 }
