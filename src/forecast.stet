@@ -2,8 +2,12 @@
 import ./breaker { Breaker }
 import ./heating { Load, heat_after, is_trip_time, trips_within }
 import ./ids { Side }
-import ./machine { Listing }
-import ./rack { Rack }
+import ./machine { Listing, Machine }
+import ./outage {
+  foresees, foresees_stops, foresees_strip, is_listed_to_stop, steady_under, surge_left_under,
+  will_run,
+}
+import ./rack { Rack, starts_nothing }
 
 pub data Forecast {
   survivor: Side,
@@ -22,26 +26,26 @@ pub data BreakerForecast { breaker: Breaker, steady_ma: Int, trips_in: Int? }
 pub data Stop { listing: Listing, stops_in: Int }
 
 pub fn forecast(rack: Rack, lost: Side) -> Forecast {
-  survivor = lost.twin()
-  var after = copy rack
-  after.set_feed(lost, false)
+  spec loss = without_feed(rack, lost)
+  claim result.survivor != lost
+  claim foresees_strip(loss, result.survivor, result.breakers)
+  claim foresees_stops(rack, loss, result.stops)
+  claim result.waiting_count
+    == loss.machines.count(machine => machine.is_ready_to_start(loss.supply))
+  claim result.steady_ma == result.breakers.sum(each => each.steady_ma)
+  claim result.can_carry
+    == (rack.supply.feed(result.survivor).is_up
+      and result.steady_ma <= rack.supply.feed(result.survivor).capacity_ma
+      and every each in result.breakers { each.trips_in is none })
 
+  survivor = lost.twin()
+  after = without_feed(rack, lost)
   breakers = after.supply.breakers
     .filter(breaker => breaker.id.side == survivor)
     .map(breaker => forecast_breaker(after, breaker))
 
-  var stops = List<Stop>()
-  for at, machine in after.machines {
-    listing = machine.listing
-    if machine.is_running() {
-      own = breakers.first_where(each => machine.cord_under(each.breaker.id) is not none)
-        else panic("a running machine has a cord in the surviving strip")
-      if own.trips_in is some(stops_in) { stops.push(Stop { listing, stops_in }) }
-    } else if rack.machines[at].is_running() {
-      stops.push(Stop { listing, stops_in: 0 })
-    }
-  }
-
+  prove foresees_strip(after, survivor, breakers)
+  stops = forecast_stops(rack, after, survivor, breakers)
   feed = after.supply.feed(survivor)
   steady_ma = breakers.sum(each => each.steady_ma)
   can_carry =
@@ -50,10 +54,70 @@ pub fn forecast(rack: Rack, lost: Side) -> Forecast {
   Forecast { survivor, steady_ma, can_carry, waiting_count, breakers, stops }
 }
 
+// The rack just after `fail`.
+pub fn without_feed(rack: Rack, lost: Side) -> Rack {
+  var after = copy rack
+  after.set_feed(lost, false)
+  after
+}
+
+fn forecast_stops(
+  before: Rack,
+  after: Rack,
+  survivor: Side,
+  breakers: [BreakerForecast],
+) -> List<Stop> {
+  proved require starts_nothing(before.machines, after.machines)
+  proved require not after.supply.feed(survivor.twin()).is_up
+  proved require foresees_strip(after, survivor, breakers)
+  claim foresees_stops(before, after, result)
+
+  var stops = List<Stop>()
+  for done, machine in after.machines {
+    invariant every at, each in after.machines {
+      every ticks: Size {
+        is_listed_to_stop(stops, each.listing, ticks)
+          == (at < done and before.machines[at].is_running() and not will_run(after, each, ticks))
+      }
+    }
+
+    if before.machines[done].is_running()
+        and time_to_stop(after, machine, survivor, breakers) is some(stops_in) {
+      stops.push(Stop { listing: machine.listing, stops_in })
+    }
+  }
+
+  stops
+}
+
+fn time_to_stop(
+  after: Rack,
+  machine: Machine,
+  survivor: Side,
+  breakers: [BreakerForecast],
+) -> Int? {
+  proved require after.machines.has(machine)
+  proved require not after.supply.feed(survivor.twin()).is_up
+  proved require foresees_strip(after, survivor, breakers)
+  claim every ticks: Size {
+    (result is some(at) and at <= ticks) == not will_run(after, machine, ticks)
+  }
+
+  if not machine.is_running() { return 0 }
+  own = breakers.first_where(each => machine.cord_under(each.breaker.id) is not none)
+    else panic("a running machine has a cord in the surviving strip")
+  own.trips_in
+}
+
 // With one feed gone, a trip has nowhere to move its load, so each breaker can be judged alone.
 fn forecast_breaker(after: Rack, breaker: Breaker) -> BreakerForecast {
+  claim result.breaker == breaker and foresees(after, result)
+
   var steady_ma = 0, surge_left = 0
-  for machine in after.machines {
+  for done, machine in after.machines {
+    invariant steady_ma == steady_under(after.machines[..done], breaker.id)
+    invariant surge_left == surge_left_under(after.machines[..done], breaker.id)
+
     if machine.cord_under(breaker.id)?.state == :live {
       steady_ma += machine.steady_ma()
       surge_left = max(surge_left, machine.surge_left)

@@ -75,8 +75,9 @@ pub fn RackFile.to_rack(self) -> Rack {
 
 fn MachineEntry.to_machine(self, supply: Supply, others: [Machine]) -> Machine fails Mistake {
   claim if succeeds {
-    has_real_outlets(result, supply.breakers)
-      and every other in others { not share_an_outlet(result, other) }
+    has_real_outlets(result, supply.breakers) and every other in others {
+      result.listing.name != other.listing.name and not share_an_outlet(result, other)
+    }
   }
 
   if others.any(other => other.listing.name == @name) { fail Mistake.name_is_taken }

@@ -4,13 +4,16 @@ import ./ids { BreakerId, OutletId, Side }
 import ./machine { Cord, Machine }
 import ./units { max_draw_ma }
 
-// Each breaker has a name of its own, each cord is in an outlet of its own strip, and no outlet has
-// two machines.
+// Each breaker and machine has a name of its own, each cord is in an outlet of its own strip, and
+// no outlet has two machines.
 pub spec fn is_well_wired(breakers: [Breaker], machines: [Machine]) -> Bool {
   have_distinct_ids(breakers)
     and (every machine in machines { has_real_outlets(machine, breakers) })
     and every at, machine in machines {
-      every other in 0..at { not share_an_outlet(machine, machines[other]) }
+      every other in 0..at {
+        machine.listing.name != machines[other].listing.name
+          and not share_an_outlet(machine, machines[other])
+      }
     }
 }
 
