@@ -1,5 +1,6 @@
 // The commands that change the rack. Each returns the lines that come before its `OK`.
 import ./capacity { either_strip_can_carry }
+import ./forecast
 import ./protocol { Command }
 import ./queries
 import ./rack { Rack, Refusal, keeps_protected_running, starts_nothing }
@@ -21,6 +22,11 @@ pub fn run(edit rack: Rack, command: Command) -> Text fails Refusal {
         and if succeeds { not is_on(rack, outlet) }
     }
     :reset(_) | :drill(_) => switches_nothing(old rack, rack)
+  }
+
+  // `fail` does just what a forecast supposes.
+  claim if command is :drill(:set_feed(side, false)) {
+    succeeds and identical(rack, forecast.without_feed(old rack, side))
   }
 
   // These cover any command that's added later, too.

@@ -5,6 +5,48 @@ import ./heating { Load, heat_after, is_trip_time, trips_within }
 import ./ids { BreakerId, Side }
 import ./machine { Listing, Machine }
 import ./rack { Rack }
+import ./progress { readies_nothing }
+import ./wiring { keeps_breakers, keeps_machines }
+
+// **Forecasts.** Unless a machine is waiting to start, `whatif` says exactly which breakers will
+// have tripped and which machines will have stopped, any number of ticks after the feed fails.
+pub fn forecast_comes_true(rack: Rack, lost: Side, ticks: Size) -> ProofOnly<Bool> {
+  claim result
+
+  said = forecast.forecast(rack, lost)
+  if said.waiting_count > 0 { return proof_only(true) }
+
+  loss = forecast.without_feed(rack, lost)
+  var now = copy loss
+  proof starts_on_course(loss, lost)
+  for done in 0..ticks {
+    invariant is_on_course(loss, lost, done, now)
+
+    tick_on_course(edit now, loss, lost, done)
+  }
+
+  prove has_come_true(said, rack, now, ticks) by {
+    course_matches_forecast(said, rack, loss, lost, ticks, now)
+  }
+
+  proof_only(has_come_true(said, rack, now, ticks))
+}
+
+spec fn has_come_true(said: Forecast, before: Rack, now: Rack, ticks: Int) -> Bool {
+  (every breaker in now.supply.breakers {
+    if breaker.id.side == said.survivor {
+      any each in said.breakers {
+        each.breaker.id == breaker.id
+          and breaker.is_tripped == (each.trips_in is some(at) and at <= ticks)
+      }
+    }
+  })
+    and now.machines.size == before.machines.size
+    and every at, was in before.machines {
+      is_listed_to_stop(said.stops, was.listing, ticks)
+        == (was.is_running() and not now.machines[at].is_running())
+    }
+}
 
 pub spec fn is_listed_to_stop(stops: [Stop], listing: Listing, ticks: Int) -> Bool {
   any stop in stops { stop.listing == listing and stop.stops_in <= ticks }
@@ -81,5 +123,116 @@ pub spec fn foresees_stops(before: Rack, after: Rack, stops: [Stop]) -> Bool {
       is_listed_to_stop(stops, machine.listing, ticks)
         == (before.machines[at].is_running() and not will_run(after, machine, ticks))
     }
+  }
+}
+
+// ## The rack keeps to that course
+
+spec fn is_on_course(loss: Rack, lost: Side, ticks: Int, now: Rack) -> Bool {
+  keeps_machines(loss.machines, now.machines)
+    and keeps_breakers(loss.supply.breakers, now.supply.breakers)
+    and not loss.supply.feed(lost).is_up
+    and now.supply.feed_a == loss.supply.feed_a
+    and now.supply.feed_b == loss.supply.feed_b
+    and (every machine in now.machines { not machine.is_ready_to_start(now.supply) })
+    and machines_are_on_course(loss, lost, ticks, now)
+    and breakers_are_on_course(loss, ticks, now)
+}
+
+spec fn machines_are_on_course(loss: Rack, lost: Side, ticks: Int, now: Rack) -> Bool {
+  now.machines.size == loss.machines.size and every at, was in loss.machines {
+    machine = now.machines[at]
+    machine.extra_ma == was.extra_ma
+      and machine.is_running()
+        == (was.cord(lost.twin()) is some(cord)
+          and cord.state is :live
+          and now.supply.has_power(cord.outlet.breaker))
+      and if machine.is_running() { machine.surge_left == max(was.surge_left - ticks, 0) }
+  }
+}
+
+spec fn breakers_are_on_course(loss: Rack, ticks: Int, now: Rack) -> Bool {
+  now.supply.breakers.size == loss.supply.breakers.size and every at, was in loss.supply.breakers {
+    breaker = now.supply.breakers[at]
+    breaker.is_tripped == will_trip(loss, was, ticks)
+      and if not breaker.is_tripped {
+        breaker.heat == heat_after(was, load_under(loss.machines, was.id), ticks)
+      }
+  }
+}
+
+proof fn starts_on_course(loss: Rack, lost: Side) {
+  require not loss.supply.feed(lost).is_up
+  require every machine in loss.machines { not machine.is_ready_to_start(loss.supply) }
+  claim is_on_course(loss, lost, 0, loss)
+}
+
+fn tick_on_course(edit now: Rack, loss: Rack, lost: Side, done: Size) {
+  proved require is_on_course(loss, lost, done, now)
+  claim is_on_course(loss, lost, done + 1, now)
+
+  spec before = now
+  prove every at, breaker in now.supply.breakers {
+    load = load_under(loss.machines, breaker.id)
+    if not breaker.is_tripped {
+      now.breaker_ma(breaker.id)
+        == if done < load.surge_left { load.surge_ma } else { load.steady_ma }
+    }
+  } by {
+    if not breaker.is_tripped { current_is_on_course(loss, lost, done, now, at) }
+  }
+
+  now.tick()
+  prove breakers_are_on_course(loss, done + 1, now)
+  prove every breaker in now.supply.breakers {
+    if now.supply.has_power(breaker.id) { before.supply.has_power(breaker.id) }
+  }
+
+  prove machines_are_on_course(loss, lost, done + 1, now)
+}
+
+// A breaker that hasn't tripped carries the current that the forecast took it to.
+proof fn current_is_on_course(loss: Rack, lost: Side, ticks: Int, now: Rack, index: Int) {
+  require ticks >= 0, is_on_course(loss, lost, ticks, now)
+  require 0 <= index < now.supply.breakers.size, not now.supply.breakers[index].is_tripped
+
+  spec id = now.supply.breakers[index].id
+  spec load = load_under(loss.machines, id)
+  claim now.machines.sum(machine => machine.ma_through(id))
+    == if ticks < load.surge_left { load.surge_ma } else { load.steady_ma }
+
+  prove every at, was in loss.machines {
+    is_live_under(now.machines[at], id) == is_live_under(was, id)
+  }
+
+  if ticks < load.surge_left {
+    prove every was in loss.machines {
+      if was.is_surging() { was.surge_left == load.surge_left }
+    }
+
+    prove every at, was in loss.machines { now.machines[at].ma_through(id) == was.ma_through(id) }
+  } else {
+    prove every at, was in loss.machines {
+      now.machines[at].ma_through(id)
+        == if is_live_under(was, id) { was.listing.steady_ma + was.extra_ma } else { 0 }
+    }
+  }
+}
+
+proof fn course_matches_forecast(
+  said: Forecast,
+  before: Rack,
+  loss: Rack,
+  lost: Side,
+  ticks: Size,
+  now: Rack,
+) {
+  require is_on_course(loss, lost, ticks, now), keeps_machines(before.machines, loss.machines)
+  require foresees_strip(loss, said.survivor, said.breakers),
+    foresees_stops(before, loss, said.stops)
+  claim has_come_true(said, before, now, ticks)
+
+  prove every at, was in loss.machines {
+    now.machines[at].is_running() == will_run(loss, was, ticks)
   }
 }
