@@ -289,7 +289,14 @@ test "quit, an unknown command or a long line closes the connection, and later l
 test "a bad rack file stops the server from starting" {
   (from, to, message) = each(
     ("8000", "0", "rating_ma must be 1 to 1000000"),
+    (`"outlets": 4`, `"outlets": 65`, "outlets must be 1 to 64"),
+    (`"surge_ms": 2000`, `"surge_ms": 3600001`, "surge_ms must be 0 to 3600000"),
     ("protected", "protect", "protect"),
+    ("cache", "web", "two machines are named web"),
+    ("7000", "5499", "the surge_ma of batch is less than its steady_ma"),
+    (`"a2.1"`, "", `"batch" has no cord`),
+    (`"a2.1"`, `"a2.1", "a2.2"`, `"batch" has two cords in one strip`),
+    ("a2.1", "b1.2", `"batch" has a cord in b1.2, and so does another machine`),
     ("a2.1", "a2.9", `"batch" has a cord in a2.9, which isn't an outlet`),
   )
   bad_rack = small_rack.replace(from, to)
@@ -297,6 +304,27 @@ test "a bad rack file stops the server from starting" {
     result = run_command(arguments.join(" "))
     expect result.exit_code == 2
     expect result.stderr.contains(message)
+  })
+}
+
+test "a rack may have no machines" {
+  strip = `{"feed_ma": 1, "breakers": [{"rating_ma": 1, "outlets": 1}]}`
+  with_server(`{"a": STRIP, "b": STRIP, "machines": []}`.replace("STRIP", strip), () => {
+    run(["on a1.1"])
+    expect send("machines") == "OK"
+    expect send("status a1.1") == "outlet a1.1 state=on ma=0\nOK"
+    expect send("whatif a").starts_with("strip b can_carry=yes steady_ma=0 ")
+  })
+}
+
+test "a minute of silence closes the connection, and leaves its outlets on" {
+  with_server(() => {
+    expect send_on("idler", "on a1.2").ends_with("OK")
+    wait(58s)
+    expect send_on("idler", "status").ends_with("OK")
+    wait(62s)
+    expect write_bytes("idler", "status\n", 1s).is_closed()
+    expect field("a1.2", "state") == "on"
   })
 }
 

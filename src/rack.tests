@@ -165,3 +165,15 @@ test "a machine that waits for a breaker which can't cool doesn't hold up the li
   rack.switch_on(outlet("a1.3"))
   expect rack.record(100) == ["1 fan 30000", "11 fan 0", "16 cache 2000", "26 cache 1000"]
 }
+
+// NOTES.md has this as an open question.
+test "a forecast only counts a waiting machine, even if its surge would trip the other strip" {
+  var rack = rack_with_heavy_cache(["a1.1", "b1.1"])
+  rack.run_for(50)
+  rack.switch_on(outlet("a1.3"))
+  said = forecast.forecast(rack, :b)
+  expect said.can_carry and said.stops.is_empty() and said.waiting_count == 1
+
+  rack.set_feed(:b, false)
+  expect rack.record(100) == ["1 cache 70000", "5 db 0", "5 cache 0"]
+}
