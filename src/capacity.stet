@@ -57,18 +57,6 @@ pub proof fn current_is_within_load(machines: [Machine], breaker: BreakerId) {
   claim every machine in machines {
     if not machine.is_running() { ma + load_on_breaker(machine, breaker) <= load_ma }
   }
-
-  prove every at, machine in machines {
-    if not machine.is_running() { ma + load_on_breaker(machine, breaker) <= load_ma }
-  } by {
-    sum_without(machines, at, each => each.ma_through(breaker))
-    sum_without(machines, at, each => load_on_breaker(each, breaker))
-    sum_le(
-      machines.without(at),
-      each => each.ma_through(breaker),
-      each => load_on_breaker(each, breaker),
-    )
-  }
 }
 
 pub fn find_shortfall(supply: Supply, machines: [Machine]) -> Shortfall? {

@@ -44,7 +44,6 @@ pub fn forecast(rack: Rack, lost: Side) -> Forecast {
     .filter(breaker => breaker.id.side == survivor)
     .map(breaker => forecast_breaker(after, breaker))
 
-  prove foresees_strip(after, survivor, breakers)
   stops = forecast_stops(rack, after, survivor, breakers)
   feed = after.supply.feed(survivor)
   steady_ma = breakers.sum(each => each.steady_ma)

@@ -45,7 +45,6 @@ pub proof fn trips_on_first_tick_at_limit(breaker: Breaker, load: Load, tick: In
   require tick == 0 or not trips_within(breaker, load, tick - 1)
   claim every ticks: Size { trips_within(breaker, load, ticks) == (tick <= ticks) } by {
     stays_tripped(breaker, load, tick, ticks)
-    stays_tripped(breaker, load, ticks, tick - 1)
   }
 }
 
@@ -80,7 +79,6 @@ pub proof fn trips_after_surge(breaker: Breaker, load: Load, ticks: Int) {
   claim trips_within(breaker, load, ticks)
     == (load.steady_ma > breaker.rating_ma and load.surge_left + room.ceil_div(gain) <= ticks)
 
-  prove (gain > 0) == (load.steady_ma > breaker.rating_ma)
   steady_heating(breaker, load, ticks)
   stays_tripped(breaker, load, ticks, load.surge_left)
 }

@@ -5,7 +5,6 @@ import ./heating { Load, heat_after, is_trip_time, trips_within }
 import ./ids { BreakerId, Side }
 import ./machine { Listing, Machine }
 import ./rack { Rack }
-import ./progress { readies_nothing }
 import ./wiring { keeps_breakers, keeps_machines }
 
 // **Forecasts.** Unless a machine is waiting to start, `whatif` says exactly which breakers will
@@ -20,6 +19,7 @@ pub fn forecast_comes_true(rack: Rack, lost: Side, ticks: Size) -> ProofOnly<Boo
   var now = copy loss
   proof starts_on_course(loss, lost)
   for done in 0..ticks {
+    // This is the heart of the proof: after each tick, the rack is where the forecast put it.
     invariant is_on_course(loss, lost, done, now)
 
     tick_on_course(edit now, loss, lost, done)

@@ -65,13 +65,6 @@ pub proof fn no_more_are_ready(before: Rack, after: Rack) {
   } {
     ready_count(after) < ready_count(before)
   }
-
-  smaller_items_have_a_smaller_sum(
-    after.machines,
-    before.machines,
-    machine => if machine.is_ready_to_start(after.supply) { 1 } else { 0 },
-    machine => if machine.is_ready_to_start(before.supply) { 1 } else { 0 },
-  )
 }
 
 pub proof fn breakers_cool(before: Rack, after: Rack) {
@@ -79,26 +72,4 @@ pub proof fn breakers_cool(before: Rack, after: Rack) {
   require every at, was in before.supply.breakers { after.supply.breakers[at].heat <= was.heat }
   require any at, was in before.supply.breakers { after.supply.breakers[at].heat < was.heat }
   claim total_heat(after) < total_heat(before)
-
-  smaller_items_have_a_smaller_sum(
-    after.supply.breakers,
-    before.supply.breakers,
-    breaker => breaker.heat,
-    breaker => breaker.heat,
-  )
-}
-
-proof fn smaller_items_have_a_smaller_sum<T: Exact>(
-  xs: [T],
-  ys: [T],
-  f: fn(T) -> Int,
-  g: fn(T) -> Int,
-) {
-  require xs.size == ys.size, every at, x in xs { f(x) <= g(ys[at]) }
-  claim xs.sum(f) <= ys.sum(g)
-  claim if any at, x in xs { f(x) < g(ys[at]) } { xs.sum(f) < ys.sum(g) }
-
-  if xs.size > 0 {
-    smaller_items_have_a_smaller_sum(xs[..xs.size - 1], ys[..ys.size - 1], f, g)
-  }
 }

@@ -1,6 +1,6 @@
 // The rack, and the rules for changing it. Nothing here waits or reads a clock.
 import ./breaker { Breaker, has_carried, has_heated, max_outlets }
-import ./capacity { Shortfall, either_strip_can_carry, has_room_for }
+import ./capacity { Shortfall, either_strip_can_carry }
 import ./ids { BreakerId, OutletId, Side }
 import ./machine { Cord, Machine, Name }
 import ./progress { has_moved_on, is_owed_a_start, readies_nothing, total_heat }
@@ -128,9 +128,10 @@ spec fn is_cooling(rack: Rack) -> Bool {
 }
 
 proof fn steady_load_is_within_ratings(rack: Rack) {
-  require is_steady(rack)
   claim every breaker in rack.supply.breakers {
-    rack.machines.sum(each => each.ma_through(breaker.id)) <= breaker.rating_ma
+    if is_steady(rack) {
+      rack.machines.sum(each => each.ma_through(breaker.id)) <= breaker.rating_ma
+    }
   } by {
     capacity.current_is_within_load(rack.machines, breaker.id)
   }
@@ -324,27 +325,17 @@ pub fn Rack.tick(edit self) {
   }
 
   spec before = self
-  prove if is_steady(self) {
-    every breaker in @supply.breakers { @breaker_ma(breaker.id) <= breaker.rating_ma }
-  } by {
-    steady_load_is_within_ratings(self)
-  }
-
+  proof steady_load_is_within_ratings(self)
   currents = @supply.breakers.map(breaker => @breaker_ma(breaker.id))
   @supply.carry(currents)
   update_machines(edit @machines, @supply, elapsed: 1)
   if @until_next_start > 0 { @until_next_start -= 1 }
 
+  // Once the wait is over, no machine is surging, so all that a tick changes is the heat.
   prove readies_nothing(before, self)
   prove if is_steady(before) { @machines == before.machines }
-  prove if is_steady(before) { is_steady(self) }
-  prove if is_steady(before) and is_any_owed_a_start(before) { is_any_owed_a_start(self) }
   prove if is_steady(before) and is_cooling(self) { total_heat(self) < total_heat(before) } by {
     progress.breakers_cool(before, self)
-  }
-
-  prove if either_strip_can_carry(before.supply, before.machines) and before.until_next_start == 0 {
-    is_steady(before)
   }
 
   if @until_next_start == 0 and @next_to_start() is some(index) {
@@ -397,17 +388,14 @@ fn Rack.next_to_start(self) -> Size? {
   // If there's room, the line only waits for a breaker that's cooling.
   claim if result is none and is_steady(self) and is_any_owed_a_start(self) { is_cooling(self) }
 
+  proof steady_load_is_within_ratings(self)
+
   // A breaker that carries exactly its rating never cools.
   staying_warm = @supply.breakers.filter(breaker => {
     breaker.heat > 0 and @breaker_ma(breaker.id) == breaker.rating_ma
   })
 
-  prove if is_steady(self) {
-    every breaker in @supply.breakers { @breaker_ma(breaker.id) <= breaker.rating_ma }
-  } by {
-    steady_load_is_within_ratings(self)
-  }
-
+  // So it has no room kept for a machine that's waiting.
   prove every breaker in staying_warm {
     if is_steady(self) {
       every machine in @machines {

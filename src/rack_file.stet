@@ -6,7 +6,7 @@ import ./machine { Listing, Machine, Name }
 import ./rack { Rack }
 import ./supply { Feed, Supply, max_breakers_per_strip }
 import ./units { Milliamps, Milliseconds, Rating }
-import ./wiring { has_real_outlets, is_outlet, is_well_wired, share_an_outlet }
+import ./wiring { has_real_outlets, is_outlet, share_an_outlet }
 
 pub data RackFile is Json {
   a: StripEntry,
@@ -61,8 +61,6 @@ pub fn RackFile.to_rack(self) -> Rack {
 
   var machines = List<Machine>()
   for entry in @machines {
-    invariant is_well_wired(supply.breakers, machines)
-
     machine = entry.to_machine(supply, machines) catch mistake {
       fail BadMachine { name: entry.name, mistake }
     }

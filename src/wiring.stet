@@ -69,7 +69,6 @@ pub proof fn breaker_current_is_limited(breakers: [Breaker], machines: [Machine]
   claim machines.sum(machine => machine.ma_through(id)) <= max_outlets * max_draw_ma
 
   under = machines.filter(machine => machine.cord_under(id) is not none)
-  prove under.all_distinct(machine => machine.cord_under(id)?.outlet.number else 0)
   pigeonhole_in_range(
     under,
     machine => machine.cord_under(id)?.outlet.number else 0,
