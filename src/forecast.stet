@@ -28,6 +28,8 @@ pub data Stop { listing: Listing, stops_in: Int }
 pub fn forecast(rack: Rack, lost: Side) -> Forecast {
   spec loss = without_feed(rack, lost)
   claim result.survivor != lost
+  claim result.breakers.map(each => each.breaker)
+    == loss.supply.breakers.filter(breaker => breaker.id.side != lost)
   claim foresees_strip(loss, result.survivor, result.breakers)
   claim foresees_stops(rack, loss, result.stops)
   claim result.waiting_count
