@@ -69,22 +69,35 @@ The errors are `over_capacity`, `last_live_cord`, `too_hot`, `no_such_outlet`, `
 ## How the strips behave
 - **Capacity.** An outlet is only switched on if each feed could then carry the whole rack, and each breaker the full draw of its own machines. Machines that are waiting count too. While a drill leaves a strip short, no machine's outlet is switched on and no machine starts.
 - **Current.** Two live cords share a machine's draw equally, and `a` gives the odd milliamp.
-- **Starts.** Machines start one at a time across both strips, in the order they were switched on. A start also waits while its surge would trip a breaker that's still warm. A running machine's second cord goes live at once.
+- **Starts.** Machines start one at a time across both strips, in the order they were switched on. A start also waits while its surge would trip a breaker that's still warm, and the rest wait behind it while that breaker cools. A running machine's second cord goes live at once.
 - **Breakers.** Heat changes with the square of the current, less the square of the rating. From cold, a breaker trips after 143 s at 1.1 times its rating, 24 s at 1.5 times and 10 s at twice. With no load it cools in 30 s.
 - **Outages.** Outlets stay switched on when they lose power. When it's back, their machines restart one at a time.
 - **Time** moves in ticks of 100 ms. Surges and gaps are rounded up to those.
 
 ## What's proved
 These hold for every rack, and any order of commands and ticks.
-- Either strip can carry the steady load alone, unless the `overload` drill has changed that. Even then, a machine's outlet is switched on exactly when there's room, and no machine starts without it.
-- No command but the `fail` and `restore` drills stops a protected machine. Those, and the passing of time, only cut a cord whose feed is down or whose breaker has tripped. `off` isn't refused for any outlet but a protected machine's last live cord.
-- A breaker's reading equals the sum of its outlets' readings, and is the current that heats it. A machine's cords add up to what it draws.
-- No two machines surge at once, and each start waits out the last one's surge and the gap, counted in ticks.
-- A breaker never trips within its rating. Above it, it gets hotter on every tick until it does.
-- A command that the rack refuses changes nothing.
+- **Wiring.** Each cord is in a real outlet of its own strip, and no two machines share an outlet or a name. Nothing changes the wiring, a listing or a limit once the file has been read.
+- **Switches.** An accepted `on` leaves its outlet switched on, and an accepted `off` leaves it off. Every other outlet keeps its switch and its power. Nothing else moves a switch.
+- **Capacity.** Either strip can carry the steady load alone, unless the `overload` drill has changed that. Even then, a machine's outlet is switched on exactly when there's room, and no machine starts without it. While the load fits and no machine is surging, no breaker trips, even with a feed down.
+- **Protection.** `off` is refused for a protected machine's last live cord, and for no other outlet in the rack. No command but the `fail` and `restore` drills stops a protected machine. Those, and the passing of time, only cut a cord whose feed is down or whose breaker has tripped. Another machine's surge can still trip that breaker.
+- **Sums.** A breaker's reading equals the sum of its outlets' readings, and is the current that heats it. It lists each of its outlets once, in order, and each reads as it does when it's asked for alone. A machine's cords add up to what it draws.
+- **Surges.** No two machines surge at once, and each start waits out the last one's surge and the gap, counted in ticks.
+- **Starts.** If the load fits and no more commands come, every waiting machine that has power starts in the end, unless a trip takes its power first. The proof doesn't say how soon, and leaves out machines with no steady load.
+- **Trips.** A breaker never trips within its rating. Above it, it gets hotter on every tick until it does. `reset` closes just the breaker that it's given.
+- **Forecasts.** If `whatif` counts no machine as waiting, and no other command follows `fail`, then the other strip's breakers trip and the machines stop on the very ticks that it said, and no others ever do. `steady_ma` is the steady draw of the machines that are live just after the loss, and `can_carry` is `yes` exactly when the feed is up, that fits it, and none of those breakers is forecast to trip.
+- **Commands.** One that's refused changes nothing. Callers change the rack only through `commands.run`, a connection runs no drill unless it has been told that they're allowed, and a tick never panics.
+
+The proofs begin at a parsed command and end at the readings and forecasts, before those are written as text. They take it that Stet's `shared_state` runs one change at a time.
 
 ## What's only tested
-- That `whatif` is right. On random racks, its forecasts are compared with what happens when the feed is failed.
-- That outlets do go on and off, the order of starts, what a machine draws, how long a trip takes, and resets. Random racks are compared with a plain model.
-- Reading the rack file, parsing requests, writing the readings into replies, callers that act at once, and keeping the ticks in step with the clock.
+- The text of every reply, and parsing requests. Racks with random wiring run random commands, and each reply is compared in full with a plain model's. That also covers a strip's line, `alone_ma`, `machines`, and the reason and numbers in a refusal.
+- The order of starts, when a start waits for a warm breaker, what a machine draws, how much heat trips a breaker or blocks a reset, and what `overload` does. The same model covers those.
+- That a machine with no steady load starts, unless its breaker can't cool.
+- `whatif` while machines are waiting. On random racks it's exact until one of them starts, and no trip or stop that it foresaw comes late. Their surges may cause others that it didn't foresee.
+- That the rack has the numbers and cords that its file gives, and that a good file is accepted.
+- That `--drills` is what allows drills, callers that act at once, and keeping the ticks in step with the clock.
 - The largest rack, of 2,048 machines, which test/run.stet runs through the built server.
+
+## What's checked at run time
+- As the server starts: the ranges of the rack file's numbers, that every machine is off, and that there are at most 2,048.
+- In a request: any index or sum that isn't proved safe. If one failed, it would end that connection and leave the rack as it was.
