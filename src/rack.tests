@@ -166,14 +166,21 @@ test "a machine that waits for a breaker which can't cool doesn't hold up the li
   expect rack.record(100) == ["1 fan 30000", "11 fan 0", "16 cache 2000", "26 cache 1000"]
 }
 
-// NOTES.md has this as an open question.
-test "a forecast only counts a waiting machine, even if its surge would trip the other strip" {
-  var rack = rack_with_heavy_cache(["a1.1", "b1.1"])
+test "a forecast foresees a trip that a waiting machine's surge would cause" {
+  file = small_rack.replace(`"surge_ma": 2000`, `"surge_ma": 45000`)
+  var rack = rack_with(["a1.1", "b1.1"], file)
   rack.run_for(50)
   rack.switch_on(outlet("a1.3"))
+  rack.switch_on(outlet("b1.3"))
   said = forecast.forecast(rack, :b)
-  expect said.can_carry and said.stops.is_empty() and said.waiting_count == 1
 
+  // Two strips would stand the surge, but one doesn't.
+  var with_both = copy rack
+  expect with_both.record(100) == ["1 cache 45000", "11 cache 1000"]
   rack.set_feed(:b, false)
-  expect rack.record(100) == ["1 cache 70000", "5 db 0", "5 cache 0"]
+  expect rack.record(100) == ["1 cache 45000", "10 db 0", "10 cache 0"]
+
+  expect not said.can_carry
+  expect said.breakers.map(each => each.trips_in) == [10, none]
+  expect said.stops.map(stop => "{stop.stops_in} {stop.listing.name}") == ["10 db"]
 }
