@@ -76,46 +76,36 @@ test "every reply is the same as a plain model's" (seed: u64) {
 
 // ## Forecasts
 
-const watch_ms = 30_000
+// This is long enough for a random rack's whole line to start, with every wait to cool.
+const watch_ms = 1_200_000
 
 // What was seen after a feed failed, and how many milliseconds after.
-data Aftermath {
-  stops: Map<Text, Int> = Map(),
-  trips: Map<Text, Int> = Map(),
-  first_start: Int? = none,
-}
+data Aftermath { stops: Map<Text, Int> = Map(), trips: Map<Text, Int> = Map() }
 
 fn watch_failure(rack: Rack, lost: Str) -> Aftermath {
   var after = copy rack, seen = Aftermath {}
   _ = send(edit after, "fail {lost}")
   for ms in 0..watch_ms by 100 {
     for at, machine in after.machines {
-      name = machine.listing.name
-      was_running = rack.machines[at].is_running() and not seen.stops.has(name)
-      if was_running and not machine.is_running() { seen.stops[name] = ms }
-      if machine.is_running() and not was_running { seen.first_start = seen.first_start else ms }
+      if rack.machines[at].is_running() and not machine.is_running() {
+        _ = seen.stops.get_or_insert(machine.listing.name, ms)
+      }
     }
 
     for breaker in after.supply.breakers {
       if breaker.is_tripped { _ = seen.trips.get_or_insert("{breaker.id}", ms) }
     }
 
+    before = copy after
     after.tick()
+    if after == before { break }
   }
 
   seen
 }
 
-// A forecast leaves out later starts. So it's exact until the first of those, and since they only
-// add load, what it foresees never comes late.
-fn check_time(forecast_ms: Text?, seen_ms: Int?, first_start: Int?) {
-  foreseen = min(forecast_ms?.to_int() else watch_ms, watch_ms)
-  seen = seen_ms else watch_ms
-  if seen <= (first_start else watch_ms) {
-    expect seen == foreseen
-  } else {
-    expect seen <= foreseen
-  }
+fn check_time(forecast_ms: Text?, seen_ms: Int?) {
+  expect min(forecast_ms?.to_int() else watch_ms, watch_ms) == (seen_ms else watch_ms)
 }
 
 fn check_times(rack: Rack, lost: Str, forecast: Str) -> Aftermath {
@@ -123,7 +113,7 @@ fn check_times(rack: Rack, lost: Str, forecast: Str) -> Aftermath {
   for machine in rack.machines {
     name = machine.listing.name
     stops_in_ms = field(forecast, name, "stops_in_ms")
-    check_time(stops_in_ms, seen.stops.get(name), seen.first_start)
+    check_time(stops_in_ms, seen.stops.get(name))
     if stops_in_ms is not none {
       expect (field(forecast, name, "protected") == "yes") == machine.listing.is_protected
     }
@@ -131,7 +121,7 @@ fn check_times(rack: Rack, lost: Str, forecast: Str) -> Aftermath {
 
   for breaker in rack.supply.breakers.filter(each => each.id.side.name != lost) {
     name = "{breaker.id}"
-    check_time(field(forecast, name, "trips_in_ms"), seen.trips.get(name), seen.first_start)
+    check_time(field(forecast, name, "trips_in_ms"), seen.trips.get(name))
   }
 
   seen
@@ -139,23 +129,10 @@ fn check_times(rack: Rack, lost: Str, forecast: Str) -> Aftermath {
 
 fn check_forecast(rack: Rack, plain: Model, lost: Int) {
   forecast = queries.run(rack, :what_if(Side.all[lost]))
+  seen = check_times(rack, strip_names[lost], forecast)
   var after = copy plain
   _ = after.set_feed(lost, false)
   waiting = List.filled_by(after.servers.size, m => m).filter(m => after.is_ready(m))
-
-  first_start = check_times(rack, strip_names[lost], forecast).first_start
-  if waiting.is_empty() { expect first_start is none }
-
-  // Without the machines that are waiting, the same forecast has to be exact throughout.
-  var calm = copy rack
-  for m in waiting {
-    for plug in after.cords(m).filter(each => after.breakers[each.breaker].strip != lost) {
-      expect not send(edit calm, "off {plug.name}").starts_with("ERR")
-    }
-  }
-
-  seen = check_times(calm, strip_names[lost], forecast)
-  expect seen.first_start is none
 
   // A breaker that outlasts the watch still trips in the end, if it's over its rating.
   survivor = 1 - lost
@@ -184,6 +161,27 @@ test "what whatif says is what happens when the feed fails" (seed: u64) {
   for step in 0..80 {
     take_random_step(edit rng, edit rack, edit plain)
     if step % 8 == 7 { check_forecast(rack, plain, rng.below(2)) }
+  }
+}
+
+// These racks have long lines, whose surges often trip a breaker or have to wait for a warm one.
+test "whatif is exact while the whole rack is starting" (seed: u64) {
+  var rng = random.new(seed)
+  var plain = model.crowded_model(edit rng)
+  var rack = json.decode_strict<RackFile>(plain.rack_file()).to_rack()
+  var order = List.filled_by(plain.plugs.size, p => p)
+  rng.shuffle(edit order)
+  for p in order {
+    expect send(edit rack, "on {plain.plugs[p].name}") == plain.switch_on(p)
+  }
+
+  for _ in 0..3 {
+    for lost in 0..2 { check_forecast(rack, plain, lost) }
+
+    for _ in 0..rng.below(30) {
+      rack.tick()
+      plain.tick()
+    }
   }
 }
 

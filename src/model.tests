@@ -59,6 +59,31 @@ pub fn random_model(edit rng: random.Rng) -> Model {
   model
 }
 
+// Each outlet has a two-cord server. Many have no steady load, so they fit under a full breaker.
+pub fn crowded_model(edit rng: random.Rng) -> Model {
+  var model = Model { capacities: [20_000, 20_000], gap_ms: 100 * rng.below(3) }
+  (breaker_count, outlet_count) = (3, 4)
+  for strip, strip_name in strip_names {
+    for b in 0..breaker_count {
+      name = "{strip_name}{b + 1}"
+      for at in 0..outlet_count {
+        machine = b * outlet_count + at
+        model.plugs.push(Plug { name: "{name}.{at + 1}", breaker: model.breakers.size, machine })
+      }
+
+      model.breakers.push(Circuit { name, strip, rating: 1000 * (1 + rng.below(3)) })
+    }
+  }
+
+  model.servers = List.filled_by(breaker_count * outlet_count, _ => {
+    steady = 1000 * rng.below(2)
+    surge = steady + 2000 * rng.below(8)
+    Server { steady, surge, surge_ms: 100 * rng.below(12), is_protected: rng.below(3) == 0 }
+  })
+
+  model
+}
+
 // It gets a cord in either strip or in both, as far as they have empty outlets.
 fn Model.add_random_server(edit self, edit rng: random.Rng) {
   m = @servers.size
