@@ -3,7 +3,6 @@
 ## Open questions about the spec
 - **What is "the steady load" that a strip has to carry alone?** We take the stricter reading. Each strip's feed has to cover the whole rack, even machines that have no cord in that strip. Each of its breakers also has to cover the full draw of every machine that's switched on under it. The looser reading would count only the machines that are plugged into the strip.
 - **How does a breaker get overloaded, if no outlet may overload it?** By a startup surge, or by a machine that draws more than it's listed for. We added drills, which are off by default, to cause that and to fail a feed.
-- **Should `whatif` play out the machines that are still waiting?** It only counts them, so rule 6 is exact only when it says `waiting=0`. Otherwise it can say `can_carry=yes`, and a later surge can still trip the surviving strip and stop a protected machine. A script should wait for `waiting=0` before it trusts the answer.
 - **How long may a warm breaker hold up the line?** We set no limit, and keep the order. A breaker cools slowly near its rating: with 1 mA to spare on 10 A, it can take over 40 hours. Switching off the machine at the front frees the rest.
 - **Can a protected machine ever be shut down?** Not by a caller, since the spec gives no override.
 - **Should switches survive a restart, and should callers sign in?** The spec asks for neither. Every outlet starts off, and anyone who can connect may switch it.

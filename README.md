@@ -56,7 +56,7 @@ A request is one line. A reply is some lines of the form `kind name key=value â€
 | `on OUTLET`, `off OUTLET` | Switches an outlet. It's safe to repeat. `on` doesn't wait for the machine to start, so poll for that. |
 | `status [STRIP\|BREAKER\|OUTLET]` | Lists a part and all that's under it, at one moment. `ma` is the current now, and `alone_ma` is the steady load that it has to have room for. |
 | `machines` | Lists each machine as `off`, `waiting`, `starting` or `running`, with its current and its cords. |
-| `whatif STRIP` | Says what losing that strip's feed would do: the other strip's load, when its breakers would trip, and which machines would stop. `can_carry` is `yes` if its feed is up and has room, and all its breakers would hold. It leaves out machines that would start later, which `waiting` counts. |
+| `whatif STRIP` | Says what losing that strip's feed would do: the other strip's load, when its breakers would trip, and which machines would stop. `can_carry` is `yes` if its feed is up and has room, and all its breakers would hold. The trips include those that waiting machines would cause as they start. `waiting` counts those machines, and `steady_ma` and the `machine` lines leave them out. |
 | `reset BREAKER` | Closes a tripped breaker, once it has lost half its heat. That takes 15 s. |
 | `fail STRIP`, `restore STRIP` | A drill that cuts a feed, or brings it back. |
 | `overload MACHINE MILLIAMPS` | A drill that makes a machine draw that much more than it's listed for. 0 ends it. |
@@ -93,7 +93,7 @@ The proofs begin at a parsed command and end at the readings and forecasts, befo
 - The text of every reply, and parsing requests. Racks with random wiring run random commands, and each reply is compared in full with a plain model's. That also covers a strip's line, `alone_ma`, `machines`, and the reason and numbers in a refusal.
 - The order of starts, when a start waits for a warm breaker, what a machine draws, how much heat trips a breaker or blocks a reset, and what `overload` does. The same model covers those.
 - That a machine with no steady load starts, unless its breaker can't cool.
-- `whatif` while machines are waiting. On random racks it's exact until one of them starts, and no trip or stop that it foresaw comes late. Their surges may cause others that it didn't foresee.
+- The trips and stops that `whatif` foresees while machines are waiting. On random racks the feed is then failed, and each has to come on the very tick, with no others.
 - That the rack has the numbers and cords that its file gives, and that a good file is accepted.
 - That `--drills` is what allows drills, callers that act at once, and keeping the ticks in step with the clock.
 - The largest rack, of 2,048 machines, which test/run.stet runs through the built server.

@@ -3,7 +3,7 @@
 // In each tick its heat changes by the square of its current, less the square of its rating. So it
 // warms above its rating and cools below it.
 import ./ids { BreakerId }
-import ./units { Rating }
+import ./units { Rating, Ticks }
 
 // From cold, this trips it after 10 s at twice its rating. With no load it then cools in 30 s.
 const trip_heat_factor = 300
@@ -64,6 +64,36 @@ pub fn Breaker.carry(edit self, ma: Size) {
 
   @heat = (@heat + @heat_per_tick(ma)).clamp(0, trip_heat(@rating_ma))
   if @heat == trip_heat(@rating_ma) { @is_tripped = true }
+}
+
+// The same as that many calls of `carry`. Days of cooling can overflow an Int.
+pub fn Breaker.carry_for(edit self, ma: Size, ticks: Size) {
+  heat = i128(ticks) * @heat_per_tick(ma) + @heat
+  @heat = Int(min(max(heat, 0), trip_heat(@rating_ma)))
+  if @heat == trip_heat(@rating_ma) { @is_tripped = true }
+}
+
+// The most heat that it can have and still stand a surge, or 0 if it couldn't even from cold.
+pub fn Breaker.safe_heat_before(self, surge_ma: Size, ticks: Ticks) -> Int {
+  claim every heat in 1..trip_heat(@rating_ma) {
+    (heat <= result) == (heat + ticks * @heat_per_tick(surge_ma) < trip_heat(@rating_ma))
+  }
+
+  max(trip_heat(@rating_ma) - 1 - ticks * @heat_per_tick(surge_ma), 0)
+}
+
+// How long it would take to cool to this heat under a constant current, or none if it never would.
+pub fn Breaker.ticks_to_cool(self, heat: Int, ma: Size) -> Int? {
+  claim (result is none) == (@heat > heat and ma >= @rating_ma)
+  claim if result is some(ticks) {
+    ticks >= 0
+      and @heat + ticks * @heat_per_tick(ma) <= heat
+      and if ticks > 0 { @heat + (ticks - 1) * @heat_per_tick(ma) > heat }
+  }
+
+  if @heat <= heat { return 0 }
+  if ma >= @rating_ma { return none }
+  (@heat - heat).ceil_div(-@heat_per_tick(ma))
 }
 
 // How long a constant current would take to trip it, or none if it never would.

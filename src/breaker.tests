@@ -34,3 +34,14 @@ test "overloads add up unless it cools in between" {
   expect breaker.ticks_to_trip(20_000) == ticks
   expect breaker.run_until_trip(20_000, 1000) == ticks
 }
+
+test "carrying a current for many ticks at once is the same as one at a time" {
+  (ma, ticks) = (each(0, 9999, 10_000, 10_001, 20_000), each(0, 1, 39, 40, 41, 500))
+  var at_once = ten_amp_breaker()
+  at_once.carry_for(20_000, 60)
+  var one_by_one = copy at_once
+  at_once.carry_for(ma, ticks)
+  for _ in 0..ticks { one_by_one.carry(ma) }
+
+  expect at_once == one_by_one
+}

@@ -167,6 +167,10 @@ test "what whatif says is what happens when the feed fails" (seed: u64) {
 // These racks have long lines, whose surges often trip a breaker or have to wait for a warm one.
 test "whatif is exact while the whole rack is starting" (seed: u64) {
   var rng = random.new(seed)
+  for _ in 0..4 { check_crowded_start(edit rng) }
+}
+
+fn check_crowded_start(edit rng: random.Rng) {
   var plain = model.crowded_model(edit rng)
   var rack = json.decode_strict<RackFile>(plain.rack_file()).to_rack()
   var order = List.filled_by(plain.plugs.size, p => p)

@@ -1,11 +1,12 @@
-// What losing a feed would do to the machines that are running now.
+// What losing a feed would do to the other strip, and to the machines that are running now.
 import ./breaker { Breaker }
 import ./heating { Load, heat_after, is_trip_time, trips_within }
 import ./ids { Side }
+import ./later_starts
 import ./machine { Listing, Machine }
 import ./outage {
-  foresees, foresees_stops, foresees_strip, is_listed_to_stop, steady_under, surge_left_under,
-  will_run,
+  foresees, foresees_running_load, foresees_stops, foresees_strip, is_listed_to_stop, steady_under,
+  surge_left_under, will_run,
 }
 import ./rack { Rack, starts_nothing }
 
@@ -13,7 +14,7 @@ pub data Forecast {
   survivor: Side,
   steady_ma: Int,  // What the surviving strip would carry, before any trip.
   can_carry: Bool,
-  // How many machines would start later. Their load isn't in this forecast.
+  // How many machines are waiting to start. Their trips are foreseen, but `steady_ma` omits them.
   waiting_count: Int,
   breakers: List<BreakerForecast>,
   stops: List<Stop>,
@@ -30,8 +31,16 @@ pub fn forecast(rack: Rack, lost: Side) -> Forecast {
   claim result.survivor != lost
   claim result.breakers.map(each => each.breaker)
     == loss.supply.breakers.filter(breaker => breaker.id.side != lost)
-  claim foresees_strip(loss, result.survivor, result.breakers)
-  claim foresees_stops(rack, loss, result.stops)
+  claim every each in result.breakers {
+    each.steady_ma == steady_under(loss.machines, each.breaker.id)
+      and foresees_running_load(loss, each)
+  }
+
+  claim if result.waiting_count == 0 {
+    foresees_strip(loss, result.survivor, result.breakers)
+      and foresees_stops(rack, loss, result.stops)
+  }
+
   claim result.waiting_count
     == loss.machines.count(machine => machine.is_ready_to_start(loss.supply))
   claim result.steady_ma == result.breakers.sum(each => each.steady_ma)
@@ -42,9 +51,10 @@ pub fn forecast(rack: Rack, lost: Side) -> Forecast {
 
   survivor = lost.twin()
   after = without_feed(rack, lost)
+  later_trips = later_starts.trips(after)
   breakers = after.supply.breakers
     .filter(breaker => breaker.id.side == survivor)
-    .map(breaker => forecast_breaker(after, breaker))
+    .map(breaker => forecast_breaker(after, breaker, later_trips.get(breaker.id)))
 
   stops = forecast_stops(rack, after, survivor, breakers)
   feed = after.supply.feed(survivor)
@@ -70,15 +80,16 @@ fn forecast_stops(
 ) -> List<Stop> {
   proved require starts_nothing(before.machines, after.machines)
   proved require not after.supply.feed(survivor.twin()).is_up
-  proved require foresees_strip(after, survivor, breakers)
-  claim foresees_stops(before, after, result)
+  claim if foresees_strip(after, survivor, breakers) { foresees_stops(before, after, result) }
 
   var stops = List<Stop>()
   for done, machine in after.machines {
-    invariant every at, each in after.machines {
-      every ticks: Size {
-        is_listed_to_stop(stops, each.listing, ticks)
-          == (at < done and before.machines[at].is_running() and not will_run(after, each, ticks))
+    invariant if foresees_strip(after, survivor, breakers) {
+      every at, each in after.machines {
+        every ticks: Size {
+          is_listed_to_stop(stops, each.listing, ticks)
+            == (at < done and before.machines[at].is_running() and not will_run(after, each, ticks))
+        }
       }
     }
 
@@ -99,9 +110,10 @@ fn time_to_stop(
 ) -> Int? {
   proved require after.machines.has(machine)
   proved require not after.supply.feed(survivor.twin()).is_up
-  proved require foresees_strip(after, survivor, breakers)
-  claim every ticks: Size {
-    (result is some(at) and at <= ticks) == not will_run(after, machine, ticks)
+  claim if foresees_strip(after, survivor, breakers) {
+    every ticks: Size {
+      (result is some(at) and at <= ticks) == not will_run(after, machine, ticks)
+    }
   }
 
   if not machine.is_running() { return 0 }
@@ -111,22 +123,25 @@ fn time_to_stop(
 }
 
 // With one feed gone, a trip has nowhere to move its load, so each breaker can be judged alone.
-fn forecast_breaker(after: Rack, breaker: Breaker) -> BreakerForecast {
-  claim result.breaker == breaker and foresees(after, result)
+// `later_trip` is when a machine that's waiting would trip it.
+fn forecast_breaker(after: Rack, breaker: Breaker, later_trip: Int?) -> BreakerForecast {
+  claim result.breaker == breaker and result.steady_ma == steady_under(after.machines, breaker.id)
+  claim foresees_running_load(after, result)
+  claim if later_trip is none { foresees(after, result) }
 
   var steady_ma = 0, surge_left = 0
   for done, machine in after.machines {
     invariant steady_ma == steady_under(after.machines[..done], breaker.id)
     invariant surge_left == surge_left_under(after.machines[..done], breaker.id)
 
-    if machine.cord_under(breaker.id)?.state == :live {
+    if machine.is_live_under(breaker.id) {
       steady_ma += machine.steady_ma()
       surge_left = max(surge_left, machine.surge_left)
     }
   }
 
   trips_in = ticks_to_trip(breaker, after.breaker_ma(breaker.id), surge_left, steady_ma)
-  BreakerForecast { breaker, steady_ma, trips_in }
+  BreakerForecast { breaker, steady_ma, trips_in: trips_in else later_trip }
 }
 
 // For a breaker that carries one current until a surge ends, and then another.

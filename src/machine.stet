@@ -52,6 +52,10 @@ pub fn Machine.cord_under(self, breaker: BreakerId) -> Cord? {
   if cord.outlet.breaker == breaker { cord } else { none }
 }
 
+pub fn Machine.is_live_under(self, breaker: BreakerId) -> Bool {
+  @cord_under(breaker)?.state == :live
+}
+
 pub fn Machine.is_plugged_into(self, outlet: OutletId) -> Bool {
   @cord(outlet.breaker.side)?.outlet == outlet
 }

@@ -61,7 +61,7 @@ pub fn random_model(edit rng: random.Rng) -> Model {
 
 // Each outlet has a two-cord server. Many have no steady load, so they fit under a full breaker.
 pub fn crowded_model(edit rng: random.Rng) -> Model {
-  var model = Model { capacities: [20_000, 20_000], gap_ms: 100 * rng.below(3) }
+  var model = Model { capacities: [20_000, 20_000], gap_ms: 200 * rng.below(2) }
   (breaker_count, outlet_count) = (3, 4)
   for strip, strip_name in strip_names {
     for b in 0..breaker_count {
@@ -77,8 +77,9 @@ pub fn crowded_model(edit rng: random.Rng) -> Model {
 
   model.servers = List.filled_by(breaker_count * outlet_count, _ => {
     steady = 1000 * rng.below(2)
-    surge = steady + 2000 * rng.below(8)
-    Server { steady, surge, surge_ms: 100 * rng.below(12), is_protected: rng.below(3) == 0 }
+    surge = steady + 2000 * rng.below(12)
+    surge_ms = if rng.below(5) == 0 { 0 } else { 100 * rng.below(16) }
+    Server { steady, surge, surge_ms, is_protected: rng.below(3) == 0 }
   })
 
   model

@@ -103,6 +103,13 @@ pub spec fn foresees(after: Rack, each: forecast.BreakerForecast) -> Bool {
     and is_trip_time(each.breaker, load_under(after.machines, each.breaker.id), each.trips_in)
 }
 
+// Whether it has any trip that the machines which are running now would cause by themselves.
+pub spec fn foresees_running_load(after: Rack, each: forecast.BreakerForecast) -> Bool {
+  every ticks: Size {
+    if will_trip(after, each.breaker, ticks) { each.trips_in is some(at) and at <= ticks }
+  }
+}
+
 // Whether it has a true forecast for each of the strip's breakers, and no others.
 pub spec fn foresees_strip(after: Rack, side: Side, breakers: [forecast.BreakerForecast]) -> Bool {
   (every each in breakers {

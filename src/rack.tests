@@ -184,3 +184,20 @@ test "a forecast foresees a trip that a waiting machine's surge would cause" {
   expect said.breakers.map(each => each.trips_in) == [10, none]
   expect said.stops.map(stop => "{stop.stops_in} {stop.listing.name}") == ["10 db"]
 }
+
+// Big leaves a1 at 99%, with 1 mA to spare. So small waits 86 days for it, and last waits behind.
+test "a forecast looks past a very long wait to cool" {
+  breaker = `{"rating_ma": 500000, "outlets": 2}`
+  strip = "\{\"feed_ma\": 1000000, \"breakers\": [{breaker}, {breaker}]}"
+  machines = [
+    `{"name": "big", "steady_ma": 499999, "surge_ma": 1000000, "surge_ms": 9900, "cords": ["a1.1"]}`,
+    `{"name": "small", "steady_ma": 1, "surge_ma": 1000000, "surge_ms": 60000, "cords": ["a1.2"]}`,
+    `{"name": "last", "steady_ma": 1, "surge_ma": 1000000, "surge_ms": 60000, "cords": ["a2.1"]}`,
+  ]
+  file = `{"a": STRIP, "b": STRIP, "start_gap_ms": 0, "machines": [MACHINES]}`
+    .replace("STRIP", strip)
+    .replace("MACHINES", machines.join(","))
+  said = forecast.forecast(rack_with(["a1.1", "a1.2", "a2.1"], file), :b)
+  small_starts = 100 + 74_250_075
+  expect said.breakers.map(each => each.trips_in) == [small_starts + 38, small_starts + 600 + 100]
+}
