@@ -1,7 +1,8 @@
 // These tests run the real main on a simulated network and clock, so a wait takes no time and a
 // race can be repeated.
+import sim
 import tasks
-import server/scenarios { checkpoint, run_command, send_sigterm, wait, write_bytes }
+import server/scenarios { checkpoint, main_host, run_command, send_sigterm, wait, write_bytes }
 
 with scenarios
 
@@ -91,6 +92,21 @@ test "machines that are switched on together start one at a time" {
     expect [field("a1.1", "ma"), field("a1.2", "ma")] == ["3001", "3000"]
     wait(1s)
     expect field("a1", "ma") == "5001"
+  })
+}
+
+test "machines that are switched on while the server is held up still start one at a time" {
+  with_server(() => {
+    expect send("status").ends_with("OK")
+    simulate(only: [], () => {
+      sim.set_max_delay(0s)
+      main_host().pause(5s)
+      wait(4.5s)
+      expect send("on a1.1\non a1.2").ends_with("OK")
+    })
+
+    machines = send("machines")
+    expect machines.contains("db state=starting ") and machines.contains("web state=waiting ")
   })
 }
 
