@@ -27,6 +27,16 @@ fn send_on(connection: Str, request: Str) -> Text {
 
 fn send(request: Str) -> Text { send_on("script", request) }
 
+// Freezes the server, and sends a request before it wakes. Its tasks then wake in every order.
+fn send_while_held_up(time: Duration, request: Str) -> Text {
+  simulate(only: [], () => {
+    sim.set_max_delay(0s)
+    main_host().pause(time)
+    wait(time - 500ms)
+    send(request)
+  })
+}
+
 // Sends commands that have to be accepted, and waits for the machines to start.
 fn run(commands: [Str]) {
   for command in commands { expect send(command).ends_with("OK") }
@@ -98,15 +108,28 @@ test "machines that are switched on together start one at a time" {
 test "machines that are switched on while the server is held up still start one at a time" {
   with_server(() => {
     expect send("status").ends_with("OK")
-    simulate(only: [], () => {
-      sim.set_max_delay(0s)
-      main_host().pause(5s)
-      wait(4.5s)
-      expect send("on a1.1\non a1.2").ends_with("OK")
-    })
-
+    expect send_while_held_up(5s, "on a1.1\non a1.2").ends_with("OK")
     machines = send("machines")
     expect machines.contains("db state=starting ") and machines.contains("web state=waiting ")
+  })
+}
+
+// Whichever task wakes first, a request has to meet the rack as it is by the clock. By then, db has
+// finished its surge and batch is halfway through its own.
+test "a request that arrives while the server is held up sees all the time that has passed" {
+  (request, part_of_reply) = each(
+    ("status a2.1", "state=on ma=7000 "),
+    ("machines", "db state=running "),
+    ("whatif b", "steady_ma=8501 capacity_ma=12000 waiting=0"),
+    ("on a2.1", "state=on ma=7000 "),
+    ("on b1.1", "state=on ma=1500 "),
+    ("reset a2", "state=on ma=7000 "),
+    ("restore a", "feed=up ma=10001 "),
+    ("overload batch 1", "state=starting ma=7001 "),
+  )
+  with_drills(() => {
+    expect send("on a1.1\non a2.1").ends_with("OK")
+    expect send_while_held_up(3s, request).contains(part_of_reply)
   })
 }
 
