@@ -19,6 +19,7 @@
 9. While the load fits, a waiting machine that has power starts in the end, unless its surge would trip a breaker that can't cool.
 
 ## Other rules
+- If the server is held up, the rack's time still passes. A request that arrived meanwhile takes effect after that time.
 - A trip can stop a protected machine. Protection only refuses commands.
 - Capacity is judged by the ratings, so a failed feed or a tripped breaker doesn't stop an outlet from being switched on.
 - A machine whose surge would trip even a cold breaker is started anyway, and trips it.

@@ -95,7 +95,7 @@ The proofs begin at a parsed command and end at the readings and forecasts, befo
 - That a machine with no steady load starts, unless its breaker can't cool.
 - The trips and stops that `whatif` foresees while machines are waiting. On random racks the feed is then failed, and each has to come on the very tick, with no others.
 - That the rack has the numbers and cords that its file gives, and that a good file is accepted.
-- That `--drills` is what allows drills, callers that act at once, and keeping the ticks in step with the clock.
+- That `--drills` is what allows drills, callers that act at once, and keeping the ticks in step with the clock, even when the server is held up.
 - The largest rack, of 2,048 machines, which test/run.stet runs through the built server.
 
 ## What's checked at run time

@@ -7,12 +7,12 @@ import settings
 import shared_state
 import tasks
 import server/listener
+import ./clock { SharedRack, TimedRack }
 import ./commands
 import ./forecast
 import ./rack { Rack }
 import ./rack_file { BadMachine, RackFile }
-import ./talk { SharedRack }
-import ./units
+import ./talk
 
 data Options is cli.Cli {
   rack: cli.File,        // the JSON file that lists the strips and the machines
@@ -21,27 +21,15 @@ data Options is cli.Cli {
 }
 
 // Callers only change the rack through `commands.run`, and only the clock moves it on.
-claim never uses shared_state.change except [talk.carry_out, keep_time]
+claim never uses shared_state.change except [talk.carry_out, clock.catch_up]
+claim never uses shared_state.read except [talk.answer]
 claim never uses talk.carry_out except [talk.handle_connection]
-claim never uses Rack.tick except [keep_time]
+claim never uses Rack.tick except [clock.catch_up]
 claim never uses Rack.switch_on except [commands.run]
 claim never uses Rack.switch_off except [commands.run]
 claim never uses Rack.reset except [commands.run]
 claim never uses Rack.overload except [commands.run]
 claim never uses Rack.set_feed except [commands.run, forecast.forecast]
-
-// Ticks the rack in step with the clock. After a late wake it runs all the ticks that it missed.
-fn keep_time() {
-  tick = Duration.from_ms(units.tick_ms)
-  var next = Clock.monotonic() + tick
-  while tasks.sleep(next - Clock.monotonic()) is :woke {
-    now = Clock.monotonic()
-    while next <= now {
-      shared_state.change(SharedRack, (rack, _) => rack.tick())
-      next += tick
-    }
-  }
-}
 
 // The exit code is 2 for a bad option or rack file, and 1 for any other failure.
 fn main() {
@@ -50,7 +38,7 @@ fn main() {
     fail settings.invalid("--rack", "{problem}")
   }
 
-  with SharedRack = shared_state.new(rack) {
+  with SharedRack = shared_state.new(TimedRack(rack, Clock.monotonic())) {
     has_listened = listener.serve(
       address.host,
       address.port,
@@ -58,7 +46,7 @@ fn main() {
       port => Console.line("listening on {address.line_with_port(port)}"),
       connection => talk.handle_connection(edit connection, drills),
       talk.send_goodbye,
-      background: keep_time,
+      background: clock.keep_time,
     )
     if not has_listened { tasks.quit(1) }
   }

@@ -1,17 +1,16 @@
 // Handles one connection: it reads each line, runs it on the shared rack, and sends the reply.
 import net
-import shared_state { SharedState }
+import shared_state
 import tasks
 import server/listener
 import ./capacity { Shortfall }
+import ./clock { SharedRack }
 import ./commands
 import ./protocol { Command, Query }
 import ./queries
-import ./rack { Rack, Refusal }
+import ./rack { Refusal }
 
 const max_line_size = 256
-
-pub shared port SharedRack = SharedState<Rack>
 
 pub const options: listener.Options = listener.Options {
   shutdown_timeout: 4s,
@@ -49,7 +48,10 @@ pub fn handle_connection(edit connection: listener.Connection, allows_drills: Bo
 
 // The whole reply comes from one read, so its numbers are all from the same moment.
 fn answer(query: Query) -> Text {
-  lines = shared_state.read(SharedRack, rack => queries.run(rack, query)) catch refusal {
+  claim before shared_state.read(_, _) { clock.catch_up returned _ }
+
+  clock.catch_up()
+  lines = shared_state.read(SharedRack, timed => queries.run(timed.rack, query)) catch refusal {
     return "ERR {describe(refusal)}\n"
   }
 
@@ -58,9 +60,12 @@ fn answer(query: Query) -> Text {
 
 // The check and the switch are in one change, so no other caller can act between them.
 fn carry_out(command: Command) -> Text {
+  claim before commands.run(_, _) { clock.catch_up returned _ }
+
+  clock.catch_up()
   lines = shared_state.change(
     SharedRack,
-    (rack, _) => commands.run(edit rack, command),
+    (timed, _) => commands.run(edit timed.rack, command),
   ) catch refusal {
     return "ERR {describe(refusal)}\n"
   }
