@@ -11,7 +11,7 @@
 1. An outlet stays off if turning it on would leave either strip unable to carry the steady load alone.
 2. Nobody can switch off a protected machine's last live cord.
 3. Each breaker's reported milliamps equal the sum of its outlets.
-4. Two machines never surge at once, even when power comes back.
+4. Two machines never start together or surge at once, even when power comes back.
 5. A breaker trips under sustained overload, and never within its rating.
 6. What the strips say that losing a feed would do is what happens when it's lost.
 7. A refused command changes nothing.

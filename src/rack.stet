@@ -286,6 +286,15 @@ pub fn Rack.tick(edit self) {
     }
   }
 
+  // Even a machine with no surge doesn't start together with another.
+  claim every at, was in old @machines {
+    if @machines[at].is_running() and not was.is_running() {
+      every other, other_was in old @machines {
+        if other != at and @machines[other].is_running() { other_was.is_running() }
+      }
+    }
+  }
+
   // Only a machine that was waiting with power starts, and its surge lasts as long as it's listed
   // for.
   claim readies_nothing(old self, self)
