@@ -83,18 +83,19 @@ These hold for every rack, and any order of commands and ticks.
 - **Sums.** A breaker's reading equals the sum of its outlets' readings, and is the current that heats it. It lists each of its outlets once, in order, and each reads as it does when it's asked for alone. A machine's cords add up to what it draws.
 - **Surges.** No two machines surge at once or start on the same tick, and each start waits out the last one's surge and the gap, counted in ticks.
 - **Starts.** If the load fits and no more commands come, every waiting machine that has power starts in the end, unless a trip takes its power first. The proof doesn't say how soon, and leaves out machines with no steady load.
-- **Trips.** A breaker never trips within its rating. Above it, it gets hotter on every tick until it does. `reset` closes just the breaker that it's given.
+- **Trips.** A breaker never trips within its rating. Above it, it gets hotter on every tick until it does. `reset` closes just the breaker that it's given, unless that's too hot, and no other command closes one.
+- **Drills.** `fail` and `restore` set their own strip's feed and leave the other alone. `overload` sets its own machine's extra draw, and changes no other machine.
 - **Forecasts.** If `whatif` counts no machine as waiting, and no other command follows `fail`, then the other strip's breakers trip and the machines stop on the very ticks that it said, and no others ever do. `steady_ma` is the steady draw of the machines that are live just after the loss, and `can_carry` is `yes` exactly when the feed is up, that fits it, and none of those breakers is forecast to trip.
-- **Commands.** One that's refused changes nothing. Callers change the rack only through `commands.run`, a connection runs no drill unless it has been told that they're allowed, and a tick never panics.
+- **Commands.** One that's refused changes nothing. Besides running the ticks that are due, callers change the rack only through `commands.run`. A connection runs no drill unless it has been told that they're allowed, and a tick never panics.
 
 The proofs begin at a parsed command and end at the readings and forecasts, before those are written as text. They take it that Stet's `shared_state` runs one change at a time.
 
 ## What's only tested
 - The text of every reply, and parsing requests. Racks with random wiring run random commands, and each reply is compared in full with a plain model's. That also covers a strip's line, `alone_ma`, `machines`, and the reason and numbers in a refusal.
-- The order of starts, when a start waits for a warm breaker, what a machine draws, how much heat trips a breaker or blocks a reset, and what `overload` does. The same model covers those.
+- The order of starts, when a start waits for a warm breaker, what a machine draws, and how much heat trips a breaker or blocks a reset. The same model covers those.
 - That a machine with no steady load starts, unless its breaker can't cool.
 - The trips and stops that `whatif` foresees while machines are waiting. On random racks the feed is then failed, and each has to come on the very tick, with no others.
-- That the rack has the numbers and cords that its file gives, and that a good file is accepted.
+- That the rack has the numbers, cords and protection that its file gives, and that a good file is accepted.
 - That `--drills` is what allows drills, callers that act at once, and keeping the ticks in step with the clock, even when the server is held up.
 - The largest rack, of 2,048 machines, which test/run.stet runs through the built server.
 

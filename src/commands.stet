@@ -3,8 +3,11 @@ import ./capacity { either_strip_can_carry }
 import ./forecast
 import ./protocol { Command }
 import ./queries
-import ./rack { Rack, Refusal, keeps_protected_running, starts_nothing }
+import ./rack {
+  Rack, Refusal, keeps_protected_running, may_reset, only_closes, only_overloads, starts_nothing,
+}
 import ./switches { is_on, may_switch_off, may_switch_on, only_switches, switches_nothing }
+import ./wiring { keeps_breakers, keeps_machines }
 
 pub fn run(edit rack: Rack, command: Command) -> Text fails Refusal {
   // Writing the reply can fail too, but never once the rack has changed.
@@ -21,7 +24,23 @@ pub fn run(edit rack: Rack, command: Command) -> Text fails Refusal {
         and only_switches(old rack, rack, outlet)
         and if succeeds { not is_on(rack, outlet) }
     }
-    :reset(_) | :drill(_) => switches_nothing(old rack, rack)
+    :reset(breaker) => {
+      succeeds == may_reset(old rack, breaker)
+        and switches_nothing(old rack, rack)
+        and if succeeds { only_closes(old rack, rack, breaker) }
+    }
+    :drill(:set_feed(side, is_up)) => {
+      succeeds
+        and switches_nothing(old rack, rack)
+        and rack.supply.feed(side).is_up == is_up
+        and rack.supply.feed(side.twin()) == old rack.supply.feed(side.twin())
+        and rack.supply.breakers == old rack.supply.breakers
+    }
+    :drill(:overload(name, extra_ma)) => {
+      succeeds == (any machine in old rack.machines { machine.listing.name == name })
+        and switches_nothing(old rack, rack)
+        and if succeeds { only_overloads(old rack, rack, name, extra_ma) }
+    }
   }
 
   // `fail` does just what a forecast supposes.
@@ -30,6 +49,8 @@ pub fn run(edit rack: Rack, command: Command) -> Text fails Refusal {
   }
 
   // These cover any command that's added later, too.
+  claim keeps_machines(old rack.machines, rack.machines)
+  claim keeps_breakers(old rack.supply.breakers, rack.supply.breakers)
   claim starts_nothing(old rack.machines, rack.machines)
   claim if command is not :drill(:set_feed(_, _)) {
     keeps_protected_running(old rack.machines, rack.machines)

@@ -111,6 +111,28 @@ pub spec fn keeps_protected_running(before: [Machine], after: [Machine]) -> Bool
   }
 }
 
+pub spec fn may_reset(rack: Rack, id: BreakerId) -> Bool {
+  any breaker in rack.supply.breakers { breaker.id == id and not breaker.is_too_hot_to_reset() }
+}
+
+// Whether this breaker is closed, and every other is as tripped or as closed as it was.
+pub spec fn only_closes(before: Rack, after: Rack, id: BreakerId) -> Bool {
+  after.supply.breakers.size == before.supply.breakers.size
+    and every at, was in before.supply.breakers {
+      after.supply.breakers[at].is_tripped == (was.is_tripped and was.id != id)
+    }
+}
+
+// Whether the named machine draws this much extra, and every other is just as it was.
+pub spec fn only_overloads(before: Rack, after: Rack, name: Str, extra_ma: Int) -> Bool {
+  after.supply == before.supply
+    and after.machines.size == before.machines.size
+    and every at, was in before.machines {
+      now = after.machines[at]
+      if was.listing.name == name { now.extra_ma == extra_ma } else { now == was }
+    }
+}
+
 // Whether the load fits and no machine is surging.
 pub spec fn is_steady(rack: Rack) -> Bool {
   either_strip_can_carry(rack.supply, rack.machines)
@@ -224,15 +246,8 @@ pub fn Rack.switch_off(edit self, outlet: OutletId) fails Refusal {
 // Resetting a breaker that hasn't tripped does nothing.
 pub fn Rack.reset(edit self, id: BreakerId) fails Refusal {
   claim if fails { identical(self, old self) }
-  claim succeeds == any breaker in old @supply.breakers {
-    breaker.id == id and not breaker.is_too_hot_to_reset()
-  }
-
-  claim if succeeds {
-    every at, was in old @supply.breakers {
-      @supply.breakers[at].is_tripped == (was.is_tripped and was.id != id)
-    }
-  }
+  claim succeeds == may_reset(old self, id)
+  claim if succeeds { only_closes(old self, self, id) }
 
   index = @supply.breakers.find_where(breaker => breaker.id == id) else fail Refusal.no_such_breaker
   edit breaker = @supply.breakers[index]
@@ -262,6 +277,8 @@ pub fn Rack.set_feed(edit self, side: Side, is_up: Bool) {
 // Makes a machine draw this much more than it's listed for, and returns its index.
 pub fn Rack.overload(edit self, name: Str, extra_ma: Milliamps) -> Size fails Refusal {
   claim if fails { identical(self, old self) }
+  claim succeeds == any machine in old @machines { machine.listing.name == name }
+  claim if succeeds { only_overloads(old self, self, name, extra_ma) }
 
   index =
     @machines.find_where(machine => machine.listing.name == name) else fail Refusal.no_such_machine
