@@ -2,7 +2,9 @@
 // race can be repeated.
 import sim
 import tasks
-import server/scenarios { checkpoint, main_host, run_command, send_sigterm, wait, write_bytes }
+import server/scenarios {
+  checkpoint, close, main_host, run_command, send_sigterm, wait, write_bytes,
+}
 
 with scenarios
 
@@ -343,6 +345,44 @@ test "a bad rack file stops the server from starting" {
     result = run_command(arguments.join(" "))
     expect result.exit_code == 2
     expect result.stderr.contains(message)
+  })
+}
+
+test "a second server on the same port exits with 1, and leaves the first alone" {
+  with_server(() => {
+    expect run_command(arguments.join(" ")).exit_code == 1
+    expect send("status").ends_with("OK")
+  })
+}
+
+test "a command that's cut off isn't run, since it may be the start of another outlet's name" {
+  with_server(() => {
+    run(["on a1.2"])
+    expect write_bytes("dropped", "off a1.2", 1s).bytes().is_empty()
+    close("dropped")
+    wait(1s)
+    expect field("a1.2", "state") == "on"
+  })
+}
+
+const sample_rack: [u8] = embed "../rack.json"
+
+test "the sample rack answers as README.md shows" {
+  with_server(sample_rack, () => {
+    run(["on a1.1"])
+    expect send("off a1.1") == "ERR last_live_cord machine=db"
+    run(["on b1.1", "on a1.2", "on a2.2"])
+    expect send("on b2.2") == "ERR over_capacity strip=a load_ma=16500 limit_ma=16000"
+    expect send("status a1")
+      .starts_with("breaker a1 state=on ma=4500 alone_ma=6500 rating_ma=10000 heat_percent=0\n")
+    expect send("whatif a") == """
+      strip b can_carry=yes steady_ma=4000 capacity_ma=16000 waiting=0
+      breaker b1 steady_ma=4000 rating_ma=10000 trips_in_ms=never
+      breaker b2 steady_ma=0 rating_ma=10000 trips_in_ms=never
+      machine web stops_in_ms=0 protected=no
+      machine console stops_in_ms=0 protected=no
+      OK
+      """
   })
 }
 
