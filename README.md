@@ -79,7 +79,7 @@ These hold for every rack, and any order of commands and ticks.
 - **Wiring.** Each cord is in a real outlet of its own strip, and no two machines share an outlet or a name. Nothing changes the wiring, a listing or a limit once the file has been read.
 - **Switches.** An accepted `on` leaves its outlet switched on, and an accepted `off` leaves it off. Every other outlet keeps its switch and its power. Nothing else moves a switch.
 - **Capacity.** Either strip can carry the steady load alone, unless the `overload` drill has changed that. Even then, a machine's outlet is switched on exactly when there's room, and no machine starts without it. While the load fits and no machine is surging, no breaker trips, even with a feed down.
-- **Protection.** `off` is refused for a protected machine's last live cord, and for no other outlet in the rack. No command but the `fail` and `restore` drills stops a protected machine. Those, and the passing of time, only cut a cord whose feed is down or whose breaker has tripped. Another machine's surge can still trip that breaker.
+- **Protection.** `off` is refused for a protected machine's last live cord, and for no other outlet in the rack. No command but the `fail` and `restore` drills stops a protected machine. Those, and the passing of time, only cut a cord whose feed is down or whose breaker has tripped. Another machine's surge can still trip that breaker, so an accepted `on` or `off` may stop a protected machine a moment later.
 - **Sums.** A breaker's reading equals the sum of its outlets' readings, and is the current that heats it. It lists each of its outlets once, in order, and each reads as it does when it's asked for alone. A machine's cords add up to what it draws.
 - **Surges.** No two machines surge at once or start on the same tick, and each start waits out the last one's surge and the gap, counted in ticks.
 - **Starts.** If the load fits and no more commands come, every waiting machine that has power starts in the end, unless a trip takes its power first. The proof doesn't say how soon, and leaves out machines with no steady load.
