@@ -416,3 +416,78 @@ test "a shutdown doesn't wait for an idle client" {
     expect checkpoint().at - since.at < 1000
   })
 }
+
+// ## Surges and protected machines
+
+// One breaker can't stand the surge of disks, and two can.
+const surge_rack: [u8] = embed "surge_rack.json"
+
+fn surge_rack_rated(strip: Str, rating_ma: Int) -> List<u8> {
+  start = `"STRIP": {"feed_ma": 16000, "breakers": [{"rating_ma": `.replace("STRIP", strip)
+  surge_rack.replace("{start}10000", "{start}{rating_ma}")
+}
+
+// Sends commands together, which have to be accepted, and then waits.
+fn run_and_wait(commands: [Str], time: Duration) {
+  expect send(commands.join("\n")).lines().count(line => line == "OK") == commands.size
+  wait(time)
+}
+
+// The states of db, disks and web.
+fn machine_states() -> List<Text> {
+  send("machines").words().filter_map(word => word.strip_prefix("state=").map(state => Text(state)))
+}
+
+test "a start that would stop a protected machine is held until it's safe, and others go ahead" {
+  with_server(surge_rack, () => {
+    run_and_wait(["on a1.1"], 1s)
+    run_and_wait(["on a1.2", "on a1.3"], 4s)
+    expect machine_states() == ["running", "waiting", "running"]
+    expect field("a1", "heat_percent") == "0"
+
+    run_and_wait(["on b1.2"], 4s)
+    expect machine_states() == ["running", "running", "running"]
+    expect not send("status").contains("tripped")
+  })
+}
+
+test "an off is refused if it would move a surge onto a protected machine's only breaker" {
+  with_server(surge_rack, () => {
+    run_and_wait(["on a1.1", "on a1.2", "on b1.2"], 1s)
+    expect send("off b1.2") == "ERR would_stop machine=db"
+    expect machine_states() == ["running", "starting", "off"]
+
+    wait(3s)
+    expect machine_states() == ["running", "running", "off"]
+    run(["off b1.2"])
+    expect machine_states() == ["running", "running", "off"]
+  })
+}
+
+test "a surge may trip a breaker that a protected machine can spare, but its other cord stays on" {
+  with_server(surge_rack, () => {
+    run_and_wait(["on a1.1", "on b1.1"], 1s)
+    run_and_wait(["on a1.2"], 500ms)
+    expect machine_states() == ["running", "starting", "off"]
+    expect send("off b1.1") == "ERR would_stop machine=db"
+
+    wait(3s)
+    expect field("a1", "state") == "tripped"
+    expect machine_states() == ["running", "waiting", "off"]
+    expect send("status b1.1") == "outlet b1.1 state=on ma=2000 machine=db\nOK"
+  })
+}
+
+test "an on is refused if it would bring a surge to a protected machine's only breaker" {
+  with_server(surge_rack_rated("a", 5000), () => {
+    run_and_wait(["on a1.1"], 1s)
+    run_and_wait(["on b1.2"], 500ms)
+    expect machine_states() == ["running", "starting", "off"]
+    expect send("on a1.2") == "ERR would_stop machine=db"
+    expect field("a1.2", "state") == "off"
+
+    wait(3s)
+    expect field("b1", "state") == "tripped"
+    expect machine_states() == ["running", "waiting", "off"]
+  })
+}

@@ -201,19 +201,3 @@ test "a forecast looks past a very long wait to cool" {
   small_starts = 100 + 74_250_075
   expect said.breakers.map(each => each.trips_in) == [small_starts + 38, small_starts + 600 + 100]
 }
-
-// NOTES.md has this as an open question.
-test "an accepted on or off can trip the breaker of a protected machine's only cord" {
-  var rack = rack_with(["a1.1"], small_rack.replace(`"surge_ma": 2000`, `"surge_ma": 45000`))
-  rack.run_for(50)
-  rack.switch_on(outlet("a1.3"))
-
-  // With two cords the surge is harmless, until one of them is cut.
-  if each(false, true) {
-    rack.switch_on(outlet("b1.3"))
-    rack.run_for(1)
-    rack.switch_off(outlet("b1.3"))
-  }
-
-  expect rack.record(100).any(change => change.ends_with(" db 0"))
-}
