@@ -74,6 +74,44 @@ test "every reply is the same as a plain model's" (seed: u64) {
   }
 }
 
+// ## Protection
+
+// This knows nothing of holds or refusals. It only watches the protected machines.
+test "without a drill, a protected machine that has started never stops" (seed: u64) {
+  var rng = random.new(seed)
+  plain = if rng.below(2) == 0 {
+    model.random_model(edit rng)
+  } else {
+    model.crowded_model(edit rng)
+  }
+
+  var rack = json.decode_strict<RackFile>(plain.rack_file()).to_rack()
+  var has_started = List.filled(rack.machines.size, false)
+  for _ in 0..1000 {
+    plug = plain.plugs[rng.below(plain.plugs.size)]
+    match rng.below(8) {
+      0..=1 => _ = send(edit rack, "on {plug.name}")
+      2..=3 => _ = send(edit rack, "off {plug.name}")
+      4 => _ = send(edit rack, "reset {plain.breakers[plug.breaker].name}")
+      else => {
+        for _ in 0..[1, 1, 2, 20][rng.below(4)] {
+          rack.tick()
+          check_protected(rack, edit has_started)
+        }
+      }
+    }
+
+    check_protected(rack, edit has_started)
+  }
+}
+
+fn check_protected(rack: Rack, edit has_started: [Bool]) {
+  for at, machine in rack.machines {
+    if machine.listing.is_protected and has_started[at] { expect machine.is_running() }
+    has_started[at] = machine.is_running()
+  }
+}
+
 // ## Forecasts
 
 // This is long enough for a random rack's whole line to start, with every wait to cool.

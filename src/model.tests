@@ -256,8 +256,9 @@ pub fn Model.switch_on(edit self, p: Int) -> Text {
     if next.shortfall() is some(part) { return "ERR over_capacity {part}" }
   }
 
+  next.settle()
+  if @would_stop(next) is some(m) { return "ERR would_stop machine=m{m}" }
   self = next
-  @settle()
   @outlet_line(@plugs[p])
 }
 
@@ -268,9 +269,12 @@ pub fn Model.switch_off(edit self, p: Int) -> Text {
     }
   }
 
-  @plugs[p].is_switched_on = false
-  @plugs[p].is_live = false
-  @line = @line.filter(m => @cords(m).any(plug => plug.is_switched_on))
+  var next = copy self
+  next.plugs[p].is_switched_on = false
+  next.plugs[p].is_live = false
+  next.line = @line.filter(m => next.cords(m).any(plug => plug.is_switched_on))
+  if @would_stop(next) is some(m) { return "ERR would_stop machine=m{m}" }
+  self = next
   @outlet_line(@plugs[p])
 }
 
@@ -326,7 +330,8 @@ pub fn Model.is_ready(self, m: Int) -> Bool {
     and @plugs.any(plug => plug.machine == m and plug.is_switched_on and @is_powered(plug))
 }
 
-pub fn Model.tick(edit self) {
+// One tick in which nothing starts.
+fn Model.coast(edit self) {
   for b in 0..@breakers.size {
     ma = @breaker_ma(b)
     edit breaker = @breakers[b]
@@ -337,22 +342,60 @@ pub fn Model.tick(edit self) {
 
   @now += 1
   @settle()
+}
+
+// When the surge that's under way is due to end, or now if there's none.
+fn Model.surge_ends(self) -> Int {
+  var ends = @now
+  for m, server in @servers {
+    if @live_count(m) > 0 { ends = max(ends, server.surge_ends) }
+  }
+
+  ends
+}
+
+// The protected servers that lose their last live cord by then.
+fn Model.stopped_by(self, end: Int) -> List<Int> {
+  var later = copy self
+  while later.now < end { later.coast() }
+
+  List
+    .filled_by(@servers.size, m => m)
+    .filter(m => @servers[m].is_protected and @live_count(m) > 0 and later.live_count(m) == 0)
+}
+
+// The first protected server that the step from this model to `next` would stop.
+fn Model.would_stop(self, next: Model) -> Int? {
+  end = max(@surge_ends(), next.surge_ends())
+  next.stopped_by(end).first_where(m => not @stopped_by(end).has(m))
+}
+
+fn Model.surge_ticks(self, m: Int) -> Int { (@servers[m].surge_ms + 99) / 100 }
+
+fn Model.with_start(self, m: Int) -> Model {
+  var next = copy self
+  next.energize(m)
+  next.servers[m].surge_ends = @now + @surge_ticks(m)
+  next.next_start = @now + @surge_ticks(m) + (@gap_ms + 99) / 100
+  next
+}
+
+pub fn Model.tick(edit self) {
+  @coast()
   if @now < @next_start or @shortfall() is not none { return }
 
   for m in @line.filter(m => @is_ready(m)) {
-    ticks = (@servers[m].surge_ms + 99) / 100
-    var next = copy self
-    next.energize(m)
-    next.servers[m].surge_ends = @now + ticks
-    next.next_start = @now + ticks + (@gap_ms + 99) / 100
+    next = @with_start(m)
     too_warm = List.filled_by(@breakers.size, b => b).filter(b => {
       breaker = @breakers[b]
-      added = ticks * (next.breaker_ma(b).pow(2) - breaker.rating.pow(2))
+      added = @surge_ticks(m) * (next.breaker_ma(b).pow(2) - breaker.rating.pow(2))
       not breaker.is_tripped and breaker.heat > 0 and breaker.heat + added >= breaker.trip_heat()
     })
 
     if too_warm.any(b => @breaker_ma(b) == @breakers[b].rating) { continue }
-    if too_warm.is_empty() { self = next }
+    if not too_warm.is_empty() { return }
+    if @would_stop(next) is not none { continue }
+    self = next
     return
   }
 }
