@@ -64,12 +64,16 @@ A request is one line. A reply is some lines of the form `kind name key=value â€
 
 An outlet is `off`, `waiting` for its turn to start, `on`, or `unpowered` if it's switched on but its feed is down or its breaker has tripped.
 
-The errors are `over_capacity`, `last_live_cord`, `too_hot`, `no_such_outlet`, `no_such_breaker`, `no_such_machine`, `drills_disabled` and `usage`. The server closes the connection after `unknown_command`, `line_too_long` (over 256 bytes) and `server_full`.
+The errors are `over_capacity`, `last_live_cord`, `would_stop`, `too_hot`, `no_such_outlet`, `no_such_breaker`, `no_such_machine`, `drills_disabled` and `usage`. The server closes the connection after `unknown_command`, `line_too_long` (over 256 bytes) and `server_full`.
 
 ## How the strips behave
 - **Capacity.** An outlet is only switched on if each feed could then carry the whole rack, and each breaker the full draw of its own machines. Machines that are waiting count too. While a drill leaves a strip short, no machine's outlet is switched on and no machine starts.
 - **Current.** Two live cords share a machine's draw equally, and `a` gives the odd milliamp.
-- **Starts.** Machines start one at a time across both strips, in the order they were switched on. A start also waits while its surge would trip a breaker that's still warm, and the rest wait behind it while that breaker cools. A running machine's second cord goes live at once.
+- **Starts.** Machines start one at a time across both strips, in the order they were switched on. A start also waits while its surge would trip a breaker that's still warm, and the rest wait behind it while that breaker cools, however long that takes. A running machine's second cord goes live at once.
+- **Protection.** No caller can shut a protected machine down. A start, an `on` or an `off` *would stop* one if, with no further command, it would lose its last live cord by the end of the surge, and wouldn't without that step. Trips that follow from other trips count, and so does its own surge.
+  - A start that would stop one is held, once any wait for a warm breaker is over. The machine stays `waiting` and keeps its place, and those behind it go ahead. It starts in its turn once that's safe.
+  - While a machine is surging, an `on` or `off` that would stop one gets `ERR would_stop machine=NAME`, unless another refusal applies. NAME is the first such machine in the rack file.
+  - This holds during drills too, but a drill itself is never refused for it. A surge that stops no protected machine goes ahead, even if it trips a breaker.
 - **Breakers.** Heat changes with the square of the current, less the square of the rating. From cold, a breaker trips after 143 s at 1.1 times its rating, 24 s at 1.5 times and 10 s at twice. With no load it cools in 30 s.
 - **Outages.** Outlets stay switched on when they lose power. When it's back, their machines restart one at a time.
 - **Time** moves in ticks of 100 ms. Surges and gaps are rounded up to those.

@@ -3,6 +3,7 @@ import ./breaker { Breaker, has_carried, has_heated, max_outlets }
 import ./capacity { Shortfall, either_strip_can_carry }
 import ./ids { BreakerId, OutletId, Side }
 import ./machine { Cord, Machine, Name }
+import ./outlook { Outlook }
 import ./progress { has_moved_on, is_owed_a_start, readies_nothing, total_heat }
 import ./supply { Supply, max_breakers_per_strip }
 import ./switches {
@@ -166,6 +167,7 @@ pub type Refusal =
   | no_such_machine
   | last_live_cord(machine: Name)
   | over_capacity(Shortfall)
+  | would_stop(machine: Name)
   | too_hot(heat_percent: Int)
 
 pub fn Rack.new(take supply: Supply, take machines: List<Machine>, start_gap: Ticks) -> Rack {
@@ -194,6 +196,9 @@ pub fn Rack.breaker_ma(self, id: BreakerId) -> Size {
 
 pub fn Rack.strip_ma(self, side: Side) -> Int { @machines.sum(machine => machine.ma_from(side)) }
 
+// How long the surge that's under way has left, or 0 if there's none.
+pub fn Rack.surge_left(self) -> Ticks { @machines.map(machine => machine.surge_left).max() else 0 }
+
 // ## Switching
 
 pub fn Rack.switch_on(edit self, outlet: OutletId) fails Refusal {
@@ -219,6 +224,7 @@ pub fn Rack.switch_on(edit self, outlet: OutletId) fails Refusal {
     fail Refusal.over_capacity(shortfall)
   }
 
+  @check_surge(index, proposed[index])
   @machines = proposed
   @next_place_in_line += 1
 }
@@ -235,12 +241,21 @@ pub fn Rack.switch_off(edit self, outlet: OutletId) fails Refusal {
     return
   }
 
-  edit machine = @machines[index]
+  var machine = copy @machines[index]
   if machine.listing.is_protected and machine.is_last_live_cord(outlet.breaker.side) {
     fail Refusal.last_live_cord(machine.listing.name)
   }
 
   machine.switch_off(outlet.breaker.side)
+  @check_surge(index, machine)
+  @machines[index] = machine
+}
+
+// Refuses to change a machine if the surge that's under way would then stop a protected one.
+fn Rack.check_surge(self, index: Size, changed: Machine) fails Refusal {
+  if @surge_left() > 0 and Outlook(self).stopped_by_change(index, changed) is some(name) {
+    fail Refusal.would_stop(name)
+  }
 }
 
 // Resetting a breaker that hasn't tripped does nothing.
@@ -414,59 +429,49 @@ fn Rack.next_to_start(self) -> Size? {
   // If there's room, the line only waits for a breaker that's cooling.
   claim if result is none and is_steady(self) and is_any_owed_a_start(self) { is_cooling(self) }
 
-  proof steady_load_is_within_ratings(self)
+  line = @line()
 
-  // A breaker that carries exactly its rating never cools.
-  staying_warm = @supply.breakers.filter(breaker => {
-    breaker.heat > 0 and @breaker_ma(breaker.id) == breaker.rating_ma
-  })
+  // A drill may have taken the room that a machine had when it was switched on.
+  if line.is_empty() or capacity.find_shortfall(@supply, @machines) is not none { return none }
 
-  // So it has no room kept for a machine that's waiting.
-  prove every breaker in staying_warm {
-    if is_steady(self) {
-      every machine in @machines {
-        if not machine.is_running() { capacity.load_on_breaker(machine, breaker.id) == 0 }
-      }
+  currents = @supply.breakers.map(breaker => @breaker_ma(breaker.id))
+  outlook = Outlook(self)
+  for index in line {
+    match warmth(@machines[index].started(@supply), @supply.breakers, currents) {
+      :cool_enough => if outlook.stopped_by_start(index) is none { return index }
+      :cooling => return none
+      :staying_warm => {}
     }
-  } by {
-    if is_steady(self) { capacity.current_is_within_load(@machines, breaker.id) }
   }
 
-  index = try @machines.find_min_by(machine => {
-    (not is_in_line(machine, @supply, staying_warm), machine.place_in_line)
-  })
-
-  first = @machines[index]
-  prove if is_steady(self) and is_any_owed_a_start(self) {
-    is_in_line(first, @supply, staying_warm)
-  }
-
-  if not first.is_ready_to_start(@supply) or @should_cool_before(first) { return none }
-
-  // A drill may have taken the room that it had when it was switched on.
-  if capacity.find_shortfall(@supply, @machines) is none { index } else { none }
+  none
 }
 
-// The line passes over a machine that time alone wouldn't start: one that no power reaches, or
-// whose surge would trip a breaker that's staying warm.
-fn is_in_line(machine: Machine, supply: Supply, staying_warm: [Breaker]) -> Bool {
-  claim if is_owed_a_start(machine, supply)
-      and every breaker in staying_warm { capacity.load_on_breaker(machine, breaker.id) == 0 } {
-    result
+// The indexes of the machines that are waiting and have power, in the order of their turns.
+pub fn Rack.line(self) -> List<Size> {
+  var line = List<Size>()
+  for index, machine in @machines {
+    if machine.is_ready_to_start(@supply) { line.push(index) }
   }
 
-  machine.is_ready_to_start(supply) and not staying_warm.any(breaker => {
-    would_trip(machine.started(supply), breaker, breaker.rating_ma)
-  })
+  line.sorted_by(index => @machines[index].place_in_line)
 }
 
-// Whether this machine's surge would trip a breaker that is still warm. Otherwise a run of starts
+// A start waits while its surge would trip a breaker that's still warm. Otherwise a run of starts
 // could trip a breaker that would stand any one of them.
-fn Rack.should_cool_before(self, machine: Machine) -> Bool {
-  started = machine.started(@supply)
-  @supply.breakers.any(breaker => {
-    breaker.heat > 0 and would_trip(started, breaker, @breaker_ma(breaker.id))
-  })
+type Warmth = cool_enough | cooling | staying_warm
+
+fn warmth(started: Machine, breakers: [Breaker], currents: [Size]) -> Warmth {
+  var worst = Warmth.cool_enough
+  for at, breaker in breakers {
+    if breaker.heat > 0 and would_trip(started, breaker, currents[at]) {
+      // A breaker that carries exactly its rating never cools, so the line can't wait for it.
+      if currents[at] == breaker.rating_ma { return :staying_warm }
+      worst = :cooling
+    }
+  }
+
+  worst
 }
 
 // Whether a machine's surge would trip a breaker that carries `others_ma` besides.

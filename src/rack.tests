@@ -4,6 +4,9 @@ import ./rack_file { RackFile }
 
 const small_rack: [u8] = embed "small_rack.json"
 
+// A surge may stop any machine in this one.
+const unprotected_rack = small_rack.replace(`"protected": true`, `"protected": false`)
+
 fn outlet(name: Str) -> OutletId { ids.parse_outlet(name) else panic("a misspelled outlet") }
 
 fn rack_with(outlets_on: [Str], file: [u8] = small_rack) -> Rack {
@@ -80,8 +83,8 @@ test "a surge is rounded up to whole ticks, and may take no time" {
 }
 
 // In this rack, cache's surge trips a1 in 4 ticks.
-fn rack_with_heavy_cache(outlets_on: [Str]) -> Rack {
-  rack_with(outlets_on, small_rack.replace(`"surge_ma": 2000`, `"surge_ma": 70000`))
+fn rack_with_heavy_cache(outlets_on: [Str], file: [u8] = small_rack) -> Rack {
+  rack_with(outlets_on, file.replace(`"surge_ma": 2000`, `"surge_ma": 70000`))
 }
 
 const a1 = BreakerId { side: :a, number: 1 }
@@ -101,7 +104,7 @@ test "a trip moves a machine to its other cord, and a reset shares it out again"
 }
 
 test "the machines that a trip stopped restart one at a time, and don't hold up others till then" {
-  var rack = rack_with_heavy_cache(["a1.2", "a1.1", "a1.3"])
+  var rack = rack_with_heavy_cache(["a1.2", "a1.1", "a1.3"], unprotected_rack)
   rack.run_for(50)
   rack.switch_off(outlet("a1.3"))
   rack.switch_on(outlet("a2.1"))
@@ -167,7 +170,7 @@ test "a machine that waits for a breaker which can't cool doesn't hold up the li
 }
 
 test "a forecast foresees a trip that a waiting machine's surge would cause" {
-  file = small_rack.replace(`"surge_ma": 2000`, `"surge_ma": 45000`)
+  file = unprotected_rack.replace(`"surge_ma": 2000`, `"surge_ma": 45000`)
   var rack = rack_with(["a1.1", "b1.1"], file)
   rack.run_for(50)
   rack.switch_on(outlet("a1.3"))
@@ -200,4 +203,47 @@ test "a forecast looks past a very long wait to cool" {
   said = forecast.forecast(rack_with(["a1.1", "a1.2", "a2.1"], file), :b)
   small_starts = 100 + 74_250_075
   expect said.breakers.map(each => each.trips_in) == [small_starts + 38, small_starts + 600 + 100]
+}
+
+// ## Holds
+
+const surge_rack: [u8] = embed "surge_rack.json"
+
+// Here web's surge warms a1, and a fan is in line behind it.
+test "a held machine holds up the line while its breaker is warm, and a forecast sees that" {
+  fan = `{"name": "fan", "steady_ma": 0, "surge_ma": 90000, "surge_ms": 1000, "cords": ["a2.1"]}`
+  file = surge_rack
+    .replace(`"outlets": 3}`, `"outlets": 3}, {"rating_ma": 10000, "outlets": 1}`)
+    .replace(`1000, "surge_ms": 0`, `18000, "surge_ms": 1000`)
+    .replace(`"b1.3"]}`, `"b1.3"]}, ` + fan)
+  var rack = rack_with(["a1.1", "a1.2", "a1.3", "a2.1"], file)
+  expect forecast.forecast(rack, :b).breakers.map(each => each.trips_in) == [none, 53]
+  expect rack.record(100) == ["1 db 2000", "6 web 18000", "16 web 1000", "49 fan 90000", "53 fan 0"]
+}
+
+test "a held machine keeps its place in line" {
+  var rack = rack_with(["a1.1", "a1.2"], surge_rack)
+  expect rack.record(100) == ["1 db 2000"]
+  rack.switch_on(outlet("b1.3"))
+  rack.switch_on(outlet("b1.2"))
+  expect rack.record(100) == ["1 disks 40000", "31 disks 2000", "36 web 1000"]
+}
+
+test "a refusal names the first machine that would stop, and not one that would stop anyway" {
+  file = surge_rack.replace(`"b1.3"]}`, `"b1.3"], "protected": true}`)
+  var rack = rack_with(["a1.3", "a1.1", "a1.2", "b1.2"], file)
+  rack.run_for(11)
+  expect rack.switch_off(outlet("b1.2")) fails :would_stop("db")
+
+  // Now a1 trips either way.
+  _ = rack.overload("db", 30000)
+  rack.switch_off(outlet("b1.2"))
+}
+
+test "with no surge under way, an overloaded machine's cord can be switched off" {
+  var rack = rack_with(["a1.1", "a1.3", "b1.3"], surge_rack)
+  rack.run_for(10)
+  _ = rack.overload("web", 14000)
+  rack.switch_off(outlet("b1.3"))
+  expect rack.record(200) == ["159 db 0", "159 web 0"]
 }
