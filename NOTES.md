@@ -21,6 +21,7 @@
 - A protected machine that's still waiting has no live cord, so it can be switched off.
 - "The end of the surge" is when it's due to end, even if a trip would stop the surging machine sooner. That only matters while a machine is overloaded.
 - A held machine's surge would trip its breaker, so if a later start warms that breaker, the machine holds up the line until it has cooled.
+- A line has `would_stop` whatever else its machine is waiting for, such as its turn, a warm breaker or room.
 - A feed never trips. Its limit only decides what may be switched on, and what `whatif` says.
 - An empty outlet can always be switched, and never waits.
 - A machine that's switched off during its surge doesn't bring the next start forward.

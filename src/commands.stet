@@ -81,7 +81,7 @@ pub fn run(edit rack: Rack, command: Command) -> Text fails Refusal {
     }
     :drill(:overload(machine, extra_ma)) => {
       index = rack.overload(machine, extra_ma)
-      queries.machine_line(rack.machines[index])
+      queries.machine_lines(rack, index, index + 1)
     }
   }
 }

@@ -16,9 +16,9 @@ fn with_server(file: [u8] = small_rack, scenario: fn()) {
   scenarios.run(main, settings: arguments, files: [("rack.json", file)], scenario)
 }
 
-fn with_drills(scenario: fn()) {
+fn with_drills(file: [u8] = small_rack, scenario: fn()) {
   settings = arguments + ["--drills"]
-  scenarios.run(main, settings: settings, files: [("rack.json", small_rack)], scenario)
+  scenarios.run(main, settings: settings, files: [("rack.json", file)], scenario)
 }
 
 // Sends a request on the named connection, which stays open, and returns the reply. This takes
@@ -438,14 +438,19 @@ fn machine_states() -> List<Text> {
   send("machines").words().filter_map(word => word.strip_prefix("state=").map(state => Text(state)))
 }
 
+fn disks_line() -> Text { send("machines").lines()[1] }
+
 test "a start that would stop a protected machine is held until it's safe, and others go ahead" {
   with_server(surge_rack, () => {
     run_and_wait(["on a1.1"], 1s)
     run_and_wait(["on a1.2", "on a1.3"], 4s)
     expect machine_states() == ["running", "waiting", "running"]
     expect field("a1", "heat_percent") == "0"
+    expect disks_line()
+      == "machine disks state=waiting ma=0 protected=no cords=a1.2,b1.2 would_stop=db"
 
     run_and_wait(["on b1.2"], 4s)
+    expect not send("machines").contains("would_stop")
     expect machine_states() == ["running", "running", "running"]
     expect not send("status").contains("tripped")
   })
@@ -489,5 +494,53 @@ test "an on is refused if it would bring a surge to a protected machine's only b
     wait(3s)
     expect field("b1", "state") == "tripped"
     expect machine_states() == ["running", "waiting", "off"]
+  })
+}
+
+test "a start is held for a trip that would follow from another" {
+  with_server(surge_rack_rated("b", 3000), () => {
+    run_and_wait(["on a1.1", "on a1.2", "on b1.2"], 5s)
+    expect disks_line()
+      == "machine disks state=waiting ma=0 protected=no cords=a1.2,b1.2 would_stop=db"
+    expect [field("a1", "heat_percent"), field("b1", "heat_percent")] == ["0", "0"]
+  })
+}
+
+test "a protected machine is held if its own surge would stop it" {
+  with_server(surge_rack.replace(`"b1.2"]`, `"b1.2"], "protected": true`), () => {
+    run_and_wait(["on a1.2"], 4s)
+    expect disks_line()
+      == "machine disks state=waiting ma=0 protected=yes cords=a1.2,b1.2 would_stop=disks"
+    run_and_wait(["on b1.2"], 4s)
+    expect machine_states() == ["off", "running", "off"]
+  })
+}
+
+test "a start is held while a feed is down, and whatif foresees that" {
+  with_drills(surge_rack, () => {
+    run_and_wait(["on a1.1", "on b1.1"], 1s)
+    run_and_wait(["fail a", "on a1.2", "on b1.2"], 1s)
+    held = "machine disks state=waiting ma=0 protected=no cords=a1.2,b1.2 would_stop=db"
+    expect disks_line() == held
+    expect send("overload disks 0") == "{held}\nOK"
+    expect send("whatif a") == """
+      strip b can_carry=yes steady_ma=2000 capacity_ma=16000 waiting=1
+      breaker b1 steady_ma=2000 rating_ma=10000 trips_in_ms=never
+      OK
+      """
+
+    run_and_wait(["restore a"], 4s)
+    expect machine_states() == ["running", "running", "off"]
+    expect not send("status").contains("tripped")
+  })
+}
+
+test "no line has would_stop while a machine is surging" {
+  with_server(surge_rack.replace(`1000, "surge_ms": 0`, `1000, "surge_ms": 2000`), () => {
+    run_and_wait(["on a1.1", "on a1.2", "on a1.3"], 1s)
+    expect machine_states() == ["running", "waiting", "starting"]
+    expect not send("machines").contains("would_stop")
+    wait(2s)
+    expect disks_line().ends_with(" would_stop=db")
   })
 }

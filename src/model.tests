@@ -241,9 +241,16 @@ pub fn Model.machine_line(self, m: Int) -> Text {
     "running"
   }
 
+  stopped = if state == "waiting" and @surge_ends() == @now {
+    @would_stop(@with_start(m))
+  } else {
+    none
+  }
+
   "machine m{m} state={state} ma={@cords(m).sum(plug => @plug_ma(plug))}"
     + " protected={if server.is_protected { "yes" } else { "no" }}"
-    + " cords={@cords(m).map(plug => plug.name).join(",")}\n"
+    + " cords={@cords(m).map(plug => plug.name).join(",")}"
+    + (stopped.map(other => " would_stop=m{other}\n") else "\n")
 }
 
 // ## Commands, each of which returns its reply without the `OK`

@@ -3,7 +3,8 @@ import ./breaker { Breaker }
 import ./capacity
 import ./forecast
 import ./ids { Side }
-import ./machine { Machine }
+import ./machine { Machine, Name }
+import ./outlook { Outlook }
 import ./protocol { Query, Target }
 import ./rack { Rack, Refusal }
 import ./readings { OutletReading }
@@ -12,7 +13,7 @@ import ./units { tick_ms }
 pub fn run(rack: Rack, query: Query) -> Text fails Refusal {
   match query {
     :status(target) => status(rack, target)
-    :machines => rack.machines.map(machine_line).join("")
+    :machines => machine_lines(rack, 0, rack.machines.size)
     :what_if(lost) => forecast_lines(rack, lost)
   }
 }
@@ -55,11 +56,26 @@ fn outlet_line(outlet: OutletReading) -> Text {
   "outlet {outlet.id} state={outlet.state.name} ma={outlet.ma}{machine}\n"
 }
 
-pub fn machine_line(machine: Machine) -> Text {
+// The lines of the machines from one index up to another.
+pub fn machine_lines(rack: Rack, from: Size, to: Size) -> Text {
+  outlook = Outlook(rack)
+  is_calm = rack.surge_left() == 0
+  var lines = ""
+  for index in from..to {
+    machine = rack.machines[index]
+    could_start = is_calm and machine.is_ready_to_start(rack.supply)
+    lines += machine_line(machine, if could_start { outlook.stopped_by_start(index) } else { none })
+  }
+
+  lines
+}
+
+fn machine_line(machine: Machine, would_stop: Name?) -> Text {
   listing = machine.listing
   cords = Side.all.filter_map(side => machine.cord(side).map(cord => "{cord.outlet}"))
+  warning = would_stop.map(name => " would_stop={name}") else ""
   "machine {listing.name} state={machine_state(machine)} ma={machine.draw_ma()}"
-    + " protected={yes_or_no(listing.is_protected)} cords={cords.join(",")}\n"
+    + " protected={yes_or_no(listing.is_protected)} cords={cords.join(",")}{warning}\n"
 }
 
 fn machine_state(machine: Machine) -> Str {
