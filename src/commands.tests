@@ -21,7 +21,12 @@ fn send(edit rack: Rack, line: Str) -> Text {
   }
 }
 
-fn take_random_step(edit rng: random.Rng, edit rack: Rack, edit plain: Model) {
+fn take_random_step(
+  edit rng: random.Rng,
+  edit rack: Rack,
+  edit plain: Model,
+  waits: [Int] = [1, 2, 10, 80],
+) {
   (p, b, strip) = (rng.below(plain.plugs.size), rng.below(plain.breakers.size), rng.below(2))
   (line, reply): (Text, Text) = match rng.below(16) {
     0..=5 => ("on {plain.plugs[p].name}", plain.switch_on(p))
@@ -37,7 +42,7 @@ fn take_random_step(edit rng: random.Rng, edit rack: Rack, edit plain: Model) {
       ("overload m{m} {extra}", plain.overload(m, extra))
     }
     else => {
-      for _ in 0..[1, 2, 10, 80][rng.below(4)] {
+      for _ in 0..waits[rng.below(waits.size)] {
         rack.tick()
         plain.tick()
       }
@@ -62,8 +67,7 @@ test "every reply is the same as a plain model's" (seed: u64) {
   for _ in 0..80 {
     take_random_step(edit rng, edit rack, edit plain)
     expect send(edit rack, "status") == plain.strip_lines(0) + plain.strip_lines(1)
-    expect send(edit rack, "machines")
-      == List.filled_by(plain.servers.size, m => plain.machine_line(m)).join("")
+    expect send(edit rack, "machines") == plain.machine_lines()
 
     plug = plain.plugs[rng.below(plain.plugs.size)]
     breaker = plain.breakers[plug.breaker]
@@ -102,6 +106,29 @@ test "without a drill, a protected machine that has started never stops" (seed: 
     }
 
     check_protected(rack, edit has_started)
+  }
+}
+
+// Most of these commands come in mid-surge, often with breakers that are about to trip.
+test "holds and refusals are the same as a plain model's" (seed: u64) {
+  var rng = random.new(seed)
+  var plain = model.tangled_model(edit rng)
+  var rack = json.decode_strict<RackFile>(plain.rack_file()).to_rack()
+  for _ in 0..300 {
+    take_random_step(edit rng, edit rack, edit plain, waits: [1, 1, 1, 4])
+    expect send(edit rack, "machines") == plain.machine_lines()
+    if rack.surge_left() > 0 { try_every_switch(rack, plain) }
+  }
+}
+
+fn try_every_switch(rack: Rack, plain: Model) {
+  for p, plug in plain.plugs {
+    var trial = copy rack, plain_trial = copy plain
+    if plug.is_switched_on {
+      expect send(edit trial, "off {plug.name}") == plain_trial.switch_off(p)
+    } else {
+      expect send(edit trial, "on {plug.name}") == plain_trial.switch_on(p)
+    }
   }
 }
 

@@ -85,6 +85,32 @@ pub fn crowded_model(edit rng: random.Rng) -> Model {
   model
 }
 
+// Each server has two cords, under any two breakers, and a surge that's near to tripping them.
+pub fn tangled_model(edit rng: random.Rng) -> Model {
+  var model = Model { capacities: [60_000, 60_000], gap_ms: 100 * rng.below(2) }
+  for strip, strip_name in strip_names {
+    var servers = List.filled_by(6, m => m)
+    rng.shuffle(edit servers)
+    for b, group in servers.chunks(3) {
+      name = "{strip_name}{b + 1}"
+      for at, machine in group {
+        model.plugs.push(Plug { name: "{name}.{at + 1}", breaker: model.breakers.size, machine })
+      }
+
+      model.breakers.push(Circuit { name, strip, rating: 1000 * (2 + rng.below(3)) })
+    }
+  }
+
+  model.servers = List.filled_by(6, _ => Server {
+    steady: 601,
+    surge: 4000 * (2 + rng.below(6)),
+    surge_ms: 100 * (5 + rng.below(16)),
+    is_protected: rng.below(2) == 0,
+  })
+
+  model
+}
+
 // It gets a cord in either strip or in both, as far as they have empty outlets.
 fn Model.add_random_server(edit self, edit rng: random.Rng) {
   m = @servers.size
@@ -231,7 +257,7 @@ pub fn Model.strip_lines(self, strip: Int) -> Text {
     + @breakers_in(strip).map(b => @breaker_lines(b)).join("")
 }
 
-pub fn Model.machine_line(self, m: Int) -> Text {
+fn Model.machine_line(self, m: Int) -> Text {
   server = @servers[m]
   state = if @live_count(m) == 0 {
     if @line.has(m) { "waiting" } else { "off" }
@@ -251,6 +277,10 @@ pub fn Model.machine_line(self, m: Int) -> Text {
     + " protected={if server.is_protected { "yes" } else { "no" }}"
     + " cords={@cords(m).map(plug => plug.name).join(",")}"
     + (stopped.map(other => " would_stop=m{other}\n") else "\n")
+}
+
+pub fn Model.machine_lines(self) -> Text {
+  List.filled_by(@servers.size, m => @machine_line(m)).join("")
 }
 
 // ## Commands, each of which returns its reply without the `OK`
