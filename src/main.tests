@@ -544,3 +544,24 @@ test "no line has would_stop while a machine is surging" {
     expect disks_line().ends_with(" would_stop=db")
   })
 }
+
+test "a strip can't carry the rack if a protected machine would stop, but can if another would" {
+  with_server(surge_rack, () => {
+    run_and_wait(["on a1.1", "on a1.3"], 2s)
+    expect send("whatif a") == """
+      strip b can_carry=no steady_ma=0 capacity_ma=16000 waiting=0
+      breaker b1 steady_ma=0 rating_ma=10000 trips_in_ms=never
+      machine db stops_in_ms=0 protected=yes
+      machine web stops_in_ms=0 protected=no
+      OK
+      """
+
+    run(["on b1.1"])
+    expect send("whatif a") == """
+      strip b can_carry=yes steady_ma=2000 capacity_ma=16000 waiting=0
+      breaker b1 steady_ma=2000 rating_ma=10000 trips_in_ms=never
+      machine web stops_in_ms=0 protected=no
+      OK
+      """
+  })
+}
