@@ -145,16 +145,28 @@ fn check_protected(rack: Rack, edit has_started: [Bool]) {
 const watch_ms = 1_200_000
 
 // What was seen after a feed failed, and how many milliseconds after.
-data Aftermath { stops: Map<Text, Int> = Map(), trips: Map<Text, Int> = Map() }
+data Aftermath {
+  stops: Map<Text, Int> = Map(),
+  trips: Map<Text, Int> = Map(),
+  stops_protected: Bool = false,
+}
 
 fn watch_failure(rack: Rack, lost: Str) -> Aftermath {
   var after = copy rack, seen = Aftermath {}
+  var was_running = rack.machines.map(machine => machine.is_running())
   _ = send(edit after, "fail {lost}")
   for ms in 0..watch_ms by 100 {
     for at, machine in after.machines {
       if rack.machines[at].is_running() and not machine.is_running() {
         _ = seen.stops.get_or_insert(machine.listing.name, ms)
       }
+
+      // This counts a machine that only started after the loss, too.
+      if machine.listing.is_protected and was_running[at] and not machine.is_running() {
+        seen.stops_protected = true
+      }
+
+      was_running[at] = machine.is_running()
     }
 
     for breaker in after.supply.breakers {
@@ -213,7 +225,10 @@ fn check_forecast(rack: Rack, plain: Model, lost: Int) {
   }
 
   capacity_ma = after.capacities[survivor]
-  can_carry = after.feeds_up[survivor] and steady_ma <= capacity_ma and do_breakers_hold
+  can_carry = after.feeds_up[survivor]
+    and steady_ma <= capacity_ma
+    and do_breakers_hold
+    and not seen.stops_protected
   expect forecast.lines()[0]
     == "strip {strip_names[survivor]} can_carry={if can_carry { "yes" } else { "no" }}"
       + " steady_ma={steady_ma} capacity_ma={capacity_ma} waiting={waiting.size}"
