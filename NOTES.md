@@ -1,7 +1,7 @@
 # Notes
 
 ## Open questions about the spec
-- **Should `can_carry` be `yes` when machines would stop?** It is, if the surviving strip holds, even when a protected machine has no live cord in that strip. A script has to read the `machine` lines too. The alternative is `no` whenever a machine, or a protected one, would stop.
+None.
 
 ## Rules that must always hold
 1. An outlet stays off if turning it on would leave either strip unable to carry the steady load alone.
@@ -14,6 +14,7 @@
 8. `on` and `off` move their own outlet's switch, and no other.
 9. While the load fits, a waiting machine that has power starts in the end, unless its surge would trip a breaker that can't cool, or would stop a protected machine.
 10. Without a drill, a protected machine that has started never stops, whatever callers send.
+11. When `whatif` says `can_carry=yes`, losing that feed, with no further command, stops no protected machine.
 
 ## Other rules
 - If the server is held up, the rack's time still passes. A request that arrived meanwhile takes effect after that time.

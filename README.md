@@ -56,7 +56,7 @@ A request is one line. A reply is some lines of the form `kind name key=value â€
 | `on OUTLET`, `off OUTLET` | Switches an outlet. It's safe to repeat. `on` doesn't wait for the machine to start, so poll for that. |
 | `status [STRIP\|BREAKER\|OUTLET]` | Lists a part and all that's under it, at one moment. `ma` is the current now, and `alone_ma` is the steady load that it has to have room for. |
 | `machines` | Lists each machine as `off`, `waiting`, `starting` or `running`, with its current and its cords. While no machine is surging, a waiting machine's line ends with `would_stop=NAME` if its start would now stop a protected machine. So does the reply to `overload`. |
-| `whatif STRIP` | Says what losing that strip's feed would do: the other strip's load, when its breakers would trip, and which machines would stop. `can_carry` is `yes` if its feed is up and has room, and all its breakers would hold. The trips include those that waiting machines would cause as they start. `waiting` counts those machines, and `steady_ma` and the `machine` lines leave them out. |
+| `whatif STRIP` | Says what losing that strip's feed would do: the other strip's load, when its breakers would trip, and which machines would stop. `can_carry` is `yes` if its feed is up and has room, all its breakers would hold, and no protected machine would stop. The trips include those that waiting machines would cause as they start. `waiting` counts those machines, and `steady_ma` and the `machine` lines leave them out. |
 | `reset BREAKER` | Closes a tripped breaker, once it has lost half its heat. That takes 15 s. |
 | `fail STRIP`, `restore STRIP` | A drill that cuts a feed, or brings it back. |
 | `overload MACHINE MILLIAMPS` | A drill that makes a machine draw that much more than it's listed for. 0 ends it. |

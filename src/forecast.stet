@@ -47,7 +47,8 @@ pub fn forecast(rack: Rack, lost: Side) -> Forecast {
   claim result.can_carry
     == (rack.supply.feed(result.survivor).is_up
       and result.steady_ma <= rack.supply.feed(result.survivor).capacity_ma
-      and every each in result.breakers { each.trips_in is none })
+      and (every each in result.breakers { each.trips_in is none })
+      and every stop in result.stops { not stop.listing.is_protected })
 
   survivor = lost.twin()
   after = without_feed(rack, lost)
@@ -59,8 +60,10 @@ pub fn forecast(rack: Rack, lost: Side) -> Forecast {
   stops = forecast_stops(rack, after, survivor, breakers)
   feed = after.supply.feed(survivor)
   steady_ma = breakers.sum(each => each.steady_ma)
-  can_carry =
-    feed.is_up and steady_ma <= feed.capacity_ma and breakers.all(each => each.trips_in is none)
+  can_carry = feed.is_up
+    and steady_ma <= feed.capacity_ma
+    and breakers.all(each => each.trips_in is none)
+    and not stops.any(stop => stop.listing.is_protected)
   waiting_count = after.machines.count(machine => machine.is_ready_to_start(after.supply))
   Forecast { survivor, steady_ma, can_carry, waiting_count, breakers, stops }
 }
