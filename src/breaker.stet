@@ -66,8 +66,17 @@ pub fn Breaker.carry(edit self, ma: Size) {
   if @heat == trip_heat(@rating_ma) { @is_tripped = true }
 }
 
+// The breaker after it has carried one current for some ticks.
+pub spec fn heated(was: Breaker, ma: Int, ticks: Int) -> Breaker {
+  limit = trip_heat(was.rating_ma)
+  heat = min(max(was.heat + ticks * (ma * ma - was.rating_ma * was.rating_ma), 0), limit)
+  Breaker { ..was, heat, is_tripped: was.is_tripped or heat == limit }
+}
+
 // The same as that many calls of `carry`. Days of cooling can overflow an Int.
 pub fn Breaker.carry_for(edit self, ma: Size, ticks: Size) {
+  claim self == heated(old self, ma, ticks)
+
   heat = i128(ticks) * @heat_per_tick(ma) + @heat
   @heat = Int(min(max(heat, 0), trip_heat(@rating_ma)))
   if @heat == trip_heat(@rating_ma) { @is_tripped = true }
@@ -98,6 +107,11 @@ pub fn Breaker.ticks_to_cool(self, heat: Int, ma: Size) -> Int? {
 
 // How long a constant current would take to trip it, or none if it never would.
 pub fn Breaker.ticks_to_trip(self, ma: Size) -> Int? {
+  claim if result is some(ticks) { ticks > 0 }
+  claim every ticks: Size {
+    heated(self, ma, ticks).is_tripped == (@is_tripped or (result is some(at) and at <= ticks))
+  }
+
   if @is_tripped or ma <= @rating_ma { return none }
   (trip_heat(@rating_ma) - @heat).ceil_div(@heat_per_tick(ma))
 }

@@ -79,14 +79,29 @@ fn Machine.set_state(edit self, side: Side, state: CordState) {
 // ## Starting and stopping
 
 // The cord waits until `connect`. A machine that was already switched on keeps its place in line.
-pub fn Machine.switch_on(edit self, side: Side, place_in_line: Int) {
+fn Machine.switch_on(edit self, side: Side, place_in_line: Int) {
   if not @is_switched_on() { @place_in_line = place_in_line }
   if @state(side) is :off { @set_state(side, :waiting) }
 }
 
-pub fn Machine.switch_off(edit self, side: Side) {
+fn Machine.switch_off(edit self, side: Side) {
   @set_state(side, :off)
   if not @is_running() { @surge_left = 0 }
+}
+
+// The machine as it would be just after `on`.
+pub fn Machine.switched_on(self, side: Side, place_in_line: Int, supply: Supply) -> Machine {
+  var changed = copy self
+  changed.switch_on(side, place_in_line)
+  changed.follow_power(supply)
+  changed
+}
+
+// The machine as it would be just after `off`.
+pub fn Machine.switched_off(self, side: Side) -> Machine {
+  var changed = copy self
+  changed.switch_off(side)
+  changed
 }
 
 fn Machine.has_power(self, side: Side, supply: Supply) -> Bool {

@@ -1,7 +1,7 @@
 // The proof that a waiting machine gets its turn. The server runs none of this.
 import ./capacity { either_strip_can_carry }
 import ./machine { Machine }
-import ./rack { Rack }
+import ./rack { Rack, is_only_holding }
 import ./supply { Supply }
 
 // Whether a machine is switched on and has power, but hasn't started. It leaves out a machine with
@@ -13,19 +13,32 @@ pub fn is_owed_a_start(machine: Machine, supply: Supply) -> Bool {
       or (machine.b is some(b) and b.state is not :off and supply.has_power(b.outlet.breaker)))
 }
 
-// **Starts.** If the rack has room and is left alone, every machine that's owed a start gets it. A
-// tick moves no switch, so the only other way to stop waiting is for its breaker to trip.
+// **Starts.** If the rack has room and is left alone, every machine that's owed a start gets it,
+// unless that would stop a protected machine even once the breakers have cooled. A tick moves no
+// switch, so the only other way to stop waiting is for its breaker to trip.
 pub fn tick_until_all_have_started(edit rack: Rack) {
   proved require either_strip_can_carry(rack.supply, rack.machines)
   claim terminates
-  claim every machine in rack.machines { not is_owed_a_start(machine, rack.supply) }
+  claim is_only_holding(rack)
+    or every machine in rack.machines { not is_owed_a_start(machine, rack.supply) }
 
   while rack.machines.any(machine => is_owed_a_start(machine, rack.supply)) {
     invariant either_strip_can_carry(rack.supply, rack.machines)
     decreases (ready_count(rack), rack.until_next_start, total_heat(rack))
 
+    before = distance_left(rack)
     rack.tick()
+    if distance_left(rack) >= before { return }
   }
+}
+
+fn distance_left(rack: Rack) -> (Int, Int, Int) {
+  claim result.0 == ready_count(rack)
+    and result.1 == rack.until_next_start
+    and result.2 == total_heat(rack)
+
+  ready = rack.machines.sum(machine => if machine.is_ready_to_start(rack.supply) { 1 } else { 0 })
+  (ready, rack.until_next_start, rack.supply.breakers.sum(breaker => breaker.heat))
 }
 
 pub spec fn ready_count(rack: Rack) -> Int {

@@ -2,9 +2,11 @@
 import ./breaker { Breaker, has_carried, has_heated, max_outlets }
 import ./capacity { Shortfall, either_strip_can_carry }
 import ./ids { BreakerId, OutletId, Side }
+import ./loads { load_of }
 import ./machine { Cord, Machine, Name }
 import ./outlook { Outlook }
 import ./progress { has_moved_on, is_owed_a_start, readies_nothing, total_heat }
+import ./protection { is_held, is_unsafe_change }
 import ./supply { Supply, max_breakers_per_strip }
 import ./switches {
   has_same_switches, is_on, may_switch_off, may_switch_on, only_switches, switches_nothing,
@@ -13,7 +15,7 @@ import ./units { Milliamps, Ticks, max_draw_ma }
 import ./wiring { is_well_wired, keeps_breakers, keeps_machines }
 
 // One for each outlet of the largest rack.
-const max_machines = 2 * max_breakers_per_strip * max_outlets
+pub const max_machines = 2 * max_breakers_per_strip * max_outlets
 
 pub type Rack {
   pub readonly supply: Supply,
@@ -150,6 +152,13 @@ spec fn is_cooling(rack: Rack) -> Bool {
   }
 }
 
+// Whether all that's left in line is held, and no surge or cooling is under way to change that.
+pub spec fn is_only_holding(rack: Rack) -> Bool {
+  is_steady(rack) and not is_cooling(rack) and every at, machine in rack.machines {
+    if is_owed_a_start(machine, rack.supply) { is_held(rack, at) }
+  }
+}
+
 proof fn steady_load_is_within_ratings(rack: Rack) {
   claim every breaker in rack.supply.breakers {
     if is_steady(rack) {
@@ -197,7 +206,13 @@ pub fn Rack.breaker_ma(self, id: BreakerId) -> Size {
 pub fn Rack.strip_ma(self, side: Side) -> Int { @machines.sum(machine => machine.ma_from(side)) }
 
 // How long the surge that's under way has left, or 0 if there's none.
-pub fn Rack.surge_left(self) -> Ticks { @machines.map(machine => machine.surge_left).max() else 0 }
+pub fn Rack.surge_left(self) -> Ticks {
+  claim never panics
+  claim every machine in @machines { machine.surge_left <= result }
+  claim result == 0 or any machine in @machines { machine.surge_left == result }
+
+  @machines.map(machine => machine.surge_left).max() else 0
+}
 
 // ## Switching
 
@@ -216,14 +231,13 @@ pub fn Rack.switch_on(edit self, outlet: OutletId) fails Refusal {
   if @machines[index].state(outlet.breaker.side) is not :off { return }
 
   var proposed = copy @machines
-  edit machine = proposed[index]
-  machine.switch_on(outlet.breaker.side, @next_place_in_line)
-  machine.follow_power(@supply)
-
+  proposed[index] = @machines[index].switched_on(outlet.breaker.side, @next_place_in_line, @supply)
   if capacity.find_shortfall(@supply, proposed) is some(shortfall) {
     fail Refusal.over_capacity(shortfall)
   }
 
+  prove load_of(proposed[index], @supply.breakers)
+    == load_of(@machines[index].switched_on(outlet.breaker.side, 0, @supply), @supply.breakers)
   @check_surge(index, proposed[index])
   @machines = proposed
   @next_place_in_line += 1
@@ -241,18 +255,21 @@ pub fn Rack.switch_off(edit self, outlet: OutletId) fails Refusal {
     return
   }
 
-  var machine = copy @machines[index]
+  machine = @machines[index]
   if machine.listing.is_protected and machine.is_last_live_cord(outlet.breaker.side) {
     fail Refusal.last_live_cord(machine.listing.name)
   }
 
-  machine.switch_off(outlet.breaker.side)
-  @check_surge(index, machine)
-  @machines[index] = machine
+  changed = machine.switched_off(outlet.breaker.side)
+  @check_surge(index, changed)
+  @machines[index] = changed
 }
 
 // Refuses to change a machine if the surge that's under way would then stop a protected one.
 fn Rack.check_surge(self, index: Size, changed: Machine) fails Refusal {
+  proved require index < @machines.size
+  claim fails == is_unsafe_change(self, index, changed)
+
   if @surge_left() > 0 and Outlook(self).stopped_by_change(index, changed) is some(name) {
     fail Refusal.would_stop(name)
   }
@@ -343,7 +360,7 @@ pub fn Rack.tick(edit self) {
 
   // While a machine is waiting and there's room, no tick is wasted.
   claim if either_strip_can_carry(old @supply, old @machines) and is_any_owed_a_start(old self) {
-    has_moved_on(old self, self)
+    has_moved_on(old self, self) or is_only_holding(self)
   }
 
   // **Trips.** Each breaker is heated by the current that its meter shows.
@@ -426,9 +443,13 @@ fn Rack.next_to_start(self) -> Size? {
   claim if result is not none { either_strip_can_carry(@supply, @machines) }
   claim if result is some(index) { @machines[index].is_ready_to_start(@supply) }
 
-  // If there's room, the line only waits for a breaker that's cooling.
-  claim if result is none and is_steady(self) and is_any_owed_a_start(self) { is_cooling(self) }
+  claim if result is some(index) { not is_held(self, index) }
+  claim never panics
 
+  // If there's room, a machine that isn't held only waits for a breaker that's cooling.
+  claim if result is none and is_steady(self) { is_cooling(self) or is_only_holding(self) }
+
+  proof steady_load_is_within_ratings(self)
   line = @line()
 
   // A drill may have taken the room that a machine had when it was switched on.
@@ -436,7 +457,30 @@ fn Rack.next_to_start(self) -> Size? {
 
   currents = @supply.breakers.map(breaker => @breaker_ma(breaker.id))
   outlook = Outlook(self)
-  for index in line {
+  for done, index in line {
+    invariant if is_steady(self) {
+      every earlier in line[..done] {
+        if is_owed_a_start(@machines[earlier], @supply) { is_held(self, earlier) }
+      }
+    }
+
+    // A breaker that carries exactly its rating has no room kept for a machine that's waiting.
+    prove every at, breaker in @supply.breakers {
+      if is_steady(self) and currents[at] == breaker.rating_ma {
+        capacity.load_on_breaker(@machines[index], breaker.id) == 0
+      }
+    } by {
+      if is_steady(self) { capacity.current_is_within_load(@machines, breaker.id) }
+    }
+
+    prove every at, breaker in @supply.breakers {
+      if is_steady(self)
+          and currents[at] == breaker.rating_ma
+          and is_owed_a_start(@machines[index], @supply) {
+        @machines[index].started(@supply).ma_through(breaker.id) == 0
+      }
+    }
+
     match warmth(@machines[index].started(@supply), @supply.breakers, currents) {
       :cool_enough => if outlook.stopped_by_start(index) is none { return index }
       :cooling => return none
@@ -449,6 +493,15 @@ fn Rack.next_to_start(self) -> Size? {
 
 // The indexes of the machines that are waiting and have power, in the order of their turns.
 pub fn Rack.line(self) -> List<Size> {
+  claim never panics
+  claim every index in result {
+    index < @machines.size and @machines[index].is_ready_to_start(@supply)
+  }
+
+  claim every index, machine in @machines {
+    if machine.is_ready_to_start(@supply) { result.has(index) }
+  }
+
   var line = List<Size>()
   for index, machine in @machines {
     if machine.is_ready_to_start(@supply) { line.push(index) }
@@ -462,6 +515,19 @@ pub fn Rack.line(self) -> List<Size> {
 type Warmth = cool_enough | cooling | staying_warm
 
 fn warmth(started: Machine, breakers: [Breaker], currents: [Size]) -> Warmth {
+  proved require currents.size == breakers.size
+  proved require every ma in currents { ma <= max_outlets * max_draw_ma }
+  claim never panics
+  claim if result is :cooling {
+    any at, breaker in breakers { breaker.heat > 0 and currents[at] != breaker.rating_ma }
+  }
+
+  claim if result is :staying_warm {
+    any at, breaker in breakers {
+      currents[at] == breaker.rating_ma and started.ma_through(breaker.id) > 0
+    }
+  }
+
   var worst = Warmth.cool_enough
   for at, breaker in breakers {
     if breaker.heat > 0 and would_trip(started, breaker, currents[at]) {

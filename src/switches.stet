@@ -2,6 +2,7 @@
 import ./capacity { has_room_for }
 import ./ids { OutletId }
 import ./machine { Cord, Machine }
+import ./protection { is_unsafe_change }
 import ./rack { Rack }
 
 pub spec fn is_on(rack: Rack, outlet: OutletId) -> Bool {
@@ -13,22 +14,28 @@ spec fn is_on_at(slot: Cord?, outlet: OutletId) -> Bool {
   slot is some(cord) and cord.outlet == outlet and cord.state is not :off
 }
 
-// Even in a drill, a machine's outlet is switched on exactly when there's room for it.
+// Even in a drill, a machine's outlet is switched on exactly when there's room for it, and the
+// surge under way wouldn't then stop a protected machine.
 pub spec fn may_switch_on(rack: Rack, outlet: OutletId) -> Bool {
-  rack.supply.has_outlet(outlet) and every machine in rack.machines {
+  rack.supply.has_outlet(outlet) and every at, machine in rack.machines {
     if machine.is_plugged_into(outlet) and machine.state(outlet.breaker.side) is :off {
+      changed = machine.switched_on(outlet.breaker.side, 0, rack.supply)
       has_room_for(rack.supply, rack.machines, machine, outlet)
+        and not is_unsafe_change(rack, at, changed)
     }
   }
 }
 
-// Any outlet can be switched off but a protected machine's last live cord.
+// Any outlet can be switched off but a protected machine's last live cord, or one without which the
+// surge under way would stop a protected machine.
 pub spec fn may_switch_off(rack: Rack, outlet: OutletId) -> Bool {
-  rack.supply.has_outlet(outlet) and not any machine in rack.machines {
-    machine.is_plugged_into(outlet)
-      and machine.listing.is_protected
-      and machine.state(outlet.breaker.side) is :live
-      and machine.state(outlet.breaker.side.twin()) is not :live
+  side = outlet.breaker.side
+  rack.supply.has_outlet(outlet) and every at, machine in rack.machines {
+    if machine.is_plugged_into(outlet) {
+      is_last = machine.state(side) is :live and machine.state(side.twin()) is not :live
+      not (machine.listing.is_protected and is_last)
+        and not is_unsafe_change(rack, at, machine.switched_off(side))
+    }
   }
 }
 

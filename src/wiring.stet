@@ -67,6 +67,8 @@ pub spec fn keeps_breakers(before: [Breaker], after: [Breaker]) -> Bool {
 pub proof fn breaker_current_is_limited(breakers: [Breaker], machines: [Machine], id: BreakerId) {
   require is_well_wired(breakers, machines)
   claim machines.sum(machine => machine.ma_through(id)) <= max_outlets * max_draw_ma
+  claim machines.sum(machine => if machine.cord_under(id) is none { 0 } else { max_draw_ma })
+    <= max_outlets * max_draw_ma
 
   under = machines.filter(machine => machine.cord_under(id) is not none)
   pigeonhole_in_range(
@@ -76,4 +78,6 @@ pub proof fn breaker_current_is_limited(breakers: [Breaker], machines: [Machine]
     max_outlets + 1,
   )
   prove machines.sum(machine => machine.ma_through(id)) <= max_draw_ma * under.size
+  prove machines.sum(machine => if machine.cord_under(id) is none { 0 } else { max_draw_ma })
+    <= max_draw_ma * under.size
 }

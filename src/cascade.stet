@@ -1,0 +1,148 @@
+// The terms for claims about trips that follow from other trips, worked out a tick at a time.
+import ./breaker { Breaker, heated, max_outlets }
+import ./loads { Load }
+import ./units { max_draw_ma }
+
+pub spec fn is_closed(position: Size?, breakers: [Breaker]) -> Bool {
+  position is some(at) and at < breakers.size and not breakers[at].is_tripped
+}
+
+pub spec fn has_power(load: Load, breakers: [Breaker]) -> Bool {
+  is_closed(load.a, breakers) or is_closed(load.b, breakers)
+}
+
+pub spec fn has_lost_power(load: Load, breakers: [Breaker]) -> Bool {
+  (load.a is not none or load.b is not none) and not has_power(load, breakers)
+}
+
+// What one load draws through the breaker at this position.
+pub spec fn ma_through(load: Load, breakers: [Breaker], at: Int) -> Int {
+  (has_a, has_b) = (is_closed(load.a, breakers), is_closed(load.b, breakers))
+  a_ma = if has_b { load.a_ma } else { load.a_ma + load.b_ma }
+  b_ma = if has_a { load.b_ma } else { load.a_ma + load.b_ma }
+  (if has_a and load.a is some(a) and a == at { a_ma } else { 0 })
+    + (if has_b and load.b is some(b) and b == at { b_ma } else { 0 })
+}
+
+pub spec fn current(loads: [Load], breakers: [Breaker], at: Int) -> Int {
+  claim result >= 0
+
+  loads.sum(load => ma_through(load, breakers, at))
+}
+
+// The breakers after they've carried these loads for some ticks.
+pub spec fn played_out(breakers: [Breaker], loads: [Load], ticks: Int) -> [Breaker] {
+  claim result.size == breakers.size
+
+  if ticks <= 0 { return breakers }
+  last = played_out(breakers, loads, ticks - 1)
+  range_list(0, last.size).map(at => heated(last[at], current(loads, last, at), 1))
+}
+
+// Whether the totals put the same current through each breaker as the loads, whichever have
+// tripped.
+pub spec fn stands_for(totals: [Load], loads: [Load]) -> Bool {
+  (every breakers: List<Breaker> {
+    every at: Int {
+      current(totals, breakers, at) == current(loads, breakers, at)
+    }
+  })
+    and every load in loads {
+      any total in totals { total.a == load.a and total.b == load.b }
+    }
+}
+
+pub spec fn is_under(load: Load, breaker_count: Int) -> Bool {
+  (if load.a is some(a) { a < breaker_count }) and (if load.b is some(b) { b < breaker_count })
+}
+
+// A current this small can be squared.
+pub spec fn is_limited(loads: [Load], machine_count: Int) -> Bool {
+  every breakers: List<Breaker> {
+    every at: Int { current(loads, breakers, at) <= machine_count * max_draw_ma }
+  }
+}
+
+// ## Lemmas
+
+pub proof fn one_more_tick(breakers: [Breaker], loads: [Load], ticks: Int) {
+  require ticks >= 0
+
+  spec last = played_out(breakers, loads, ticks)
+  claim every at, breaker in played_out(breakers, loads, ticks + 1) {
+    breaker == heated(last[at], current(loads, last, at), 1)
+  }
+}
+
+// Until something trips, the currents stay as they are.
+pub proof fn jumps_ahead(breakers: [Breaker], loads: [Load], done: Int, ticks: Int) {
+  spec from = played_out(breakers, loads, done)
+
+  require done >= 0, ticks >= 0
+  require every at, breaker in from {
+    if ticks > 0 {
+      heated(breaker, current(loads, from, at), ticks - 1).is_tripped == breaker.is_tripped
+    }
+  }
+
+  claim every at, breaker in played_out(breakers, loads, done + ticks) {
+    breaker == heated(from[at], current(loads, from, at), ticks)
+  }
+
+  if ticks > 0 {
+    prove every at, breaker in from {
+      if ticks > 1 {
+        heated(breaker, current(loads, from, at), ticks - 2).is_tripped == breaker.is_tripped
+      }
+    } by {
+      if ticks > 1 { heats_on(breaker, current(loads, from, at), ticks - 2) }
+    }
+
+    jumps_ahead(breakers, loads, done, ticks - 1)
+    one_more_tick(breakers, loads, done + ticks - 1)
+    last = played_out(breakers, loads, done + ticks - 1)
+    prove every at, breaker in played_out(breakers, loads, done + ticks) {
+      breaker == heated(from[at], current(loads, from, at), ticks)
+    } by {
+      prove every load in loads { ma_through(load, last, at) == ma_through(load, from, at) }
+      prove current(loads, last, at) == current(loads, from, at)
+      heats_on(from[at], current(loads, from, at), ticks - 1)
+    }
+  }
+}
+
+proof fn heats_on(breaker: Breaker, ma: Int, ticks: Int) {
+  require ticks >= 0
+  claim heated(heated(breaker, ma, ticks), ma, 1) == heated(breaker, ma, ticks + 1)
+}
+
+pub proof fn totals_play_out_alike(
+  breakers: List<Breaker>,
+  totals: [Load],
+  loads: [Load],
+  ticks: Int,
+) {
+  require stands_for(totals, loads)
+  claim played_out(breakers, totals, ticks) == played_out(breakers, loads, ticks)
+
+  if ticks > 0 {
+    totals_play_out_alike(breakers, totals, loads, ticks - 1)
+    one_more_tick(breakers, totals, ticks - 1)
+    one_more_tick(breakers, loads, ticks - 1)
+  }
+}
+
+pub proof fn one_other_load(loads: [Load], index: Int, load: Load) {
+  require 0 <= index < loads.size, load.a_ma + load.b_ma <= max_draw_ma
+  require is_limited(loads, max_outlets)
+  claim is_limited(loads.with_item_at(index, load), max_outlets + 1)
+}
+
+// A machine that starts had no load before.
+pub proof fn one_more_load(totals: [Load], loads: [Load], index: Int, load: Load) {
+  require 0 <= index < loads.size, load.a_ma + load.b_ma <= max_draw_ma
+  require stands_for(totals, loads), loads[index].a is none, loads[index].b is none
+  require is_limited(totals, max_outlets)
+  claim stands_for(totals + [load], loads.with_item_at(index, load))
+  claim is_limited(totals + [load], max_outlets + 1)
+}
