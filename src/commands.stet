@@ -6,6 +6,7 @@ import ./queries
 import ./rack {
   Rack, Refusal, keeps_protected_running, may_reset, only_closes, only_overloads, starts_nothing,
 }
+import ./safety { is_safe }
 import ./switches { is_on, may_switch_off, may_switch_on, only_switches, switches_nothing }
 import ./wiring { keeps_breakers, keeps_machines }
 
@@ -56,6 +57,7 @@ pub fn run(edit rack: Rack, command: Command) -> Text fails Refusal {
     keeps_protected_running(old rack.machines, rack.machines)
   }
 
+  claim if command is not :drill(_) and is_safe(old rack) { is_safe(rack) }
   claim if command is not :drill(:overload(_, _)) {
     if either_strip_can_carry(old rack.supply, old rack.machines) {
       either_strip_can_carry(rack.supply, rack.machines)

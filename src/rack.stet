@@ -7,6 +7,7 @@ import ./machine { Cord, Machine, Name }
 import ./outlook { Outlook }
 import ./progress { has_moved_on, is_owed_a_start, readies_nothing, total_heat }
 import ./protection { is_held, is_unsafe_change }
+import ./safety { is_safe, outlasts }
 import ./supply { Supply, max_breakers_per_strip }
 import ./switches {
   has_same_switches, is_on, may_switch_off, may_switch_on, only_switches, switches_nothing,
@@ -52,6 +53,12 @@ pub type Rack {
   claim every machine in @machines { uses_every_cord(machine, @supply) }
   // **Protection.** No command stops a protected machine. Only a trip or a lost feed can.
   claim every method except [tick, set_feed] { keeps_protected_running(old @machines, @machines) }
+  // Without a drill, nor does time. A new rack is safe, and it stays so.
+  claim every method except [set_feed, overload] {
+    if is_safe(old self) {
+      is_safe(self) and keeps_protected_running(old @machines, @machines)
+    }
+  }
   // **Surges.** No two machines surge at once.
   claim every at, machine in @machines {
     every other in 0..at { not (machine.is_surging() and @machines[other].is_surging()) }
@@ -87,7 +94,7 @@ spec fn uses_every_cord(machine: Machine, supply: Supply) -> Bool {
 }
 
 // Whether a cord that was live still is, unless its power has gone.
-spec fn stays_live_with_power(was: Cord?, now: Cord?, supply: Supply) -> Bool {
+pub spec fn stays_live_with_power(was: Cord?, now: Cord?, supply: Supply) -> Bool {
   if was is some(cord) and cord.state is :live and supply.has_power(cord.outlet.breaker) {
     now == was
   }
@@ -184,6 +191,7 @@ pub fn Rack.new(take supply: Supply, take machines: List<Machine>, start_gap: Ti
   require machines.size <= max_machines
   proved require is_well_wired(supply.breakers, machines)
   claim either_strip_can_carry(result.supply, result.machines)
+  claim is_safe(result) by { safety.outlasts_no_time(result) }
 
   Rack { supply, machines, start_gap }
 }
@@ -239,8 +247,10 @@ pub fn Rack.switch_on(edit self, outlet: OutletId) fails Refusal {
   prove load_of(proposed[index], @supply.breakers)
     == load_of(@machines[index].switched_on(outlet.breaker.side, 0, @supply), @supply.breakers)
   @check_surge(index, proposed[index])
+  spec before = self
   @machines = proposed
   @next_place_in_line += 1
+  proof safety.checked_step_is_safe(before, self, index, before.surge_left())
 }
 
 pub fn Rack.switch_off(edit self, outlet: OutletId) fails Refusal {
@@ -262,7 +272,9 @@ pub fn Rack.switch_off(edit self, outlet: OutletId) fails Refusal {
 
   changed = machine.switched_off(outlet.breaker.side)
   @check_surge(index, changed)
+  spec before = self
   @machines[index] = changed
+  proof safety.checked_step_is_safe(before, self, index, before.surge_left())
 }
 
 // Refuses to change a machine if the surge that's under way would then stop a protected one.
@@ -281,11 +293,13 @@ pub fn Rack.reset(edit self, id: BreakerId) fails Refusal {
   claim succeeds == may_reset(old self, id)
   claim if succeeds { only_closes(old self, self, id) }
 
+  spec before = self
   index = @supply.breakers.find_where(breaker => breaker.id == id) else fail Refusal.no_such_breaker
   edit breaker = @supply.breakers[index]
   if breaker.is_too_hot_to_reset() { fail Refusal.too_hot(breaker.heat_percent()) }
   breaker.reset()
   update_machines(edit @machines, @supply, elapsed: 0)
+  proof safety.reset_is_safe(before, self)
 }
 
 // ## Drills
@@ -396,9 +410,14 @@ pub fn Rack.tick(edit self) {
     progress.breakers_cool(before, self)
   }
 
+  proof safety.heating_is_safe(before, self)
   if @until_next_start == 0 and @next_to_start() is some(index) {
+    spec calm = self
+    proof safety.steady_load_outlasts(calm, calm.machines[index].started(calm.supply).surge_left)
     @machines[index].connect(@supply)
     @until_next_start = @machines[index].surge_left + @start_gap
+    proof safety.checked_step_is_safe(calm, self, index, @machines[index].surge_left)
+    prove outlasts(self, @surge_left())
     prove @machines[index].is_running() and before.machines[index].is_ready_to_start(before.supply)
     prove readies_nothing(before, self)
   }

@@ -4,6 +4,7 @@ import ./breaker { Breaker, OutletCount }
 import ./ids { BreakerId, OutletId, Side }
 import ./machine { Listing, Machine, Name }
 import ./rack { Rack }
+import ./safety { is_safe }
 import ./supply { Feed, Supply, max_breakers_per_strip }
 import ./units { Milliamps, Milliseconds, Rating }
 import ./wiring { has_real_outlets, is_outlet, share_an_outlet }
@@ -53,6 +54,8 @@ pub BadMachine is Shown {
 
 // Returns the rack with every outlet off.
 pub fn RackFile.to_rack(self) -> Rack {
+  claim if succeeds { is_safe(result) }
+
   supply = Supply {
     feed_a: Feed { capacity_ma: @a.feed_ma },
     feed_b: Feed { capacity_ma: @b.feed_ma },

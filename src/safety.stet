@@ -1,0 +1,295 @@
+// The proof that, without a drill, a protected machine never stops. The server runs none of this.
+import ./breaker { Breaker, has_heated, heated }
+import ./capacity { either_strip_can_carry }
+import ./cascade {
+  current, has_lost_power, is_closed, is_no_heavier, is_no_hotter, ma_through, played_out,
+}
+import ./loads { load_of }
+import ./machine
+import ./protection { loads_of, would_stop }
+import ./rack { Rack, is_steady, keeps_protected_running, stays_live_with_power }
+import ./switches { has_same_switches }
+import ./wiring { keeps_breakers, keeps_machines }
+
+// The load fits, and any surge that's under way will end with every protected machine running. A
+// new rack is safe, and only a drill can change that.
+pub spec fn is_safe(rack: Rack) -> Bool {
+  either_strip_can_carry(rack.supply, rack.machines) and outlasts(rack, rack.surge_left())
+}
+
+// Whether every protected machine would keep its power for some ticks, at the present draws.
+pub spec fn outlasts(rack: Rack, ticks: Int) -> Bool {
+  opaque
+
+  loads = loads_of(rack)
+  every at, machine in rack.machines {
+    if machine.listing.is_protected {
+      not has_lost_power(loads[at], played_out(rack.supply.breakers, loads, ticks))
+    }
+  }
+}
+
+// ## Loads match the rack
+
+proof fn cord_is_at(rack: Rack, index: Int, at: Int) {
+  require 0 <= index < rack.machines.size, 0 <= at < rack.supply.breakers.size
+
+  spec machine = rack.machines[index]
+  spec load = loads_of(rack)[index]
+  spec id = rack.supply.breakers[at].id
+  claim (load.a is some(a) and a == at)
+    == (machine.a is some(cord) and cord.state is :live and cord.outlet.breaker == id)
+  claim (load.b is some(b) and b == at)
+    == (machine.b is some(cord) and cord.state is :live and cord.outlet.breaker == id)
+}
+
+proof fn live_cords_are_closed(rack: Rack, index: Int) {
+  require 0 <= index < rack.machines.size
+
+  spec machine = rack.machines[index]
+  spec load = loads_of(rack)[index]
+  claim (load.a is not none) == (machine.state(:a) is :live)
+  claim (load.b is not none) == (machine.state(:b) is :live)
+  claim is_closed(load.a, rack.supply.breakers) == (load.a is not none)
+  claim is_closed(load.b, rack.supply.breakers) == (load.b is not none)
+  claim load.a_ma == machine.ma_from(:a) and load.b_ma == machine.ma_from(:b)
+}
+
+proof fn current_is_metered(rack: Rack, at: Int) {
+  require 0 <= at < rack.supply.breakers.size
+
+  spec breakers = rack.supply.breakers
+  claim current(loads_of(rack), breakers, at)
+    == rack.machines.sum(machine => machine.ma_through(breakers[at].id))
+
+  prove every index, machine in rack.machines {
+    ma_through(loads_of(rack)[index], breakers, at) == machine.ma_through(breakers[at].id)
+  } by {
+    cord_is_at(rack, index, at)
+    live_cords_are_closed(rack, index)
+  }
+}
+
+// ## Lemmas
+
+pub proof fn outlasts_no_time(rack: Rack) {
+  claim outlasts(rack, 0)
+
+  prove every index, load in loads_of(rack) { not has_lost_power(load, rack.supply.breakers) } by {
+    live_cords_are_closed(rack, index)
+  }
+}
+
+proof fn outlasts_less(rack: Rack, shorter: Int, longer: Int) {
+  require 0 <= shorter <= longer, outlasts(rack, longer)
+  claim outlasts(rack, shorter)
+
+  cascade.stays_tripped(rack.supply.breakers, loads_of(rack), shorter, longer)
+}
+
+pub proof fn steady_load_outlasts(rack: Rack, ticks: Int) {
+  require is_steady(rack), ticks >= 0
+  claim outlasts(rack, ticks)
+
+  breakers = rack.supply.breakers
+  loads = loads_of(rack)
+  prove every at, breaker in breakers { current(loads, breakers, at) <= breaker.rating_ma } by {
+    current_is_metered(rack, at)
+    capacity.current_is_within_load(rack.machines, breaker.id)
+  }
+
+  prove every at, breaker in breakers {
+    every n: Int {
+      if n >= 0 {
+        heated(breaker, current(loads, breakers, at), n).is_tripped == breaker.is_tripped
+      }
+    }
+  }
+
+  cascade.jumps_ahead(breakers, loads, 0, ticks)
+  prove every at, breaker in played_out(breakers, loads, ticks) {
+    breaker.is_tripped == breakers[at].is_tripped
+  }
+
+  outlasts_no_time(rack)
+}
+
+// This covers a start, an `on` and an `off`, each of which has looked ahead.
+pub proof fn checked_step_is_safe(before: Rack, after: Rack, index: Int, ticks: Int) {
+  require 0 <= index < before.machines.size, keeps_machines(before.machines, after.machines)
+  require after.supply == before.supply
+  require every at, was in before.machines {
+    if at != index { after.machines[at] == was }
+  }
+
+  require after.surge_left() <= ticks
+  claim if outlasts(before, ticks)
+      and (ticks == 0
+        or not would_stop(
+          before,
+          index,
+          load_of(after.machines[index], before.supply.breakers),
+          ticks,
+        )) {
+    outlasts(after, after.surge_left())
+  }
+
+  outlasts_no_time(after)
+  load = load_of(after.machines[index], before.supply.breakers)
+  if outlasts(before, ticks) and not would_stop(before, index, load, ticks) {
+    prove loads_of(after) == loads_of(before).with_item_at(index, load)
+    prove outlasts(after, ticks) by {
+      unfold would_stop(before, index, load, ticks)
+      unfold outlasts(before, ticks)
+      unfold outlasts(after, ticks)
+    }
+
+    outlasts_less(after, after.surge_left(), ticks)
+  }
+}
+
+// Whether the machines have only followed the supply, for no time or for one tick.
+pub spec fn only_follows(before: Rack, after: Rack, elapsed: Int) -> Bool {
+  keeps_machines(before.machines, after.machines)
+    and keeps_breakers(before.supply.breakers, after.supply.breakers)
+    and after.supply.feed_a == before.supply.feed_a
+    and after.supply.feed_b == before.supply.feed_b
+    and every at, was in before.machines {
+      now = after.machines[at]
+      now.extra_ma == was.extra_ma
+        and now.surge_left <= max(was.surge_left - elapsed, 0)
+        and has_same_switches(was, now)
+        and stays_live_with_power(was.a, now.a, after.supply)
+        and stays_live_with_power(was.b, now.b, after.supply)
+        and if now.is_running() { was.is_running() }
+    }
+}
+
+// A reset or a tick leaves the rack no worse off than the look-ahead supposed.
+proof fn following_is_safe(before: Rack, after: Rack, elapsed: Int) {
+  spec start = played_out(before.supply.breakers, loads_of(before), elapsed)
+
+  require elapsed >= 0,
+    only_follows(before, after, elapsed),
+    is_no_hotter(after.supply.breakers, start)
+  require outlasts(before, after.surge_left() + elapsed)
+
+  claim outlasts(after, after.surge_left())
+  claim keeps_protected_running(before.machines, after.machines)
+
+  ticks = after.surge_left()
+  breakers = before.supply.breakers
+  cascade.stays_tripped(breakers, loads_of(before), 0, elapsed)
+  cascade.stays_tripped(breakers, loads_of(before), elapsed, elapsed + ticks)
+  prove every index, load in loads_of(after) {
+    is_no_heavier(load, loads_of(before)[index], start)
+  } by {
+    follower_is_no_heavier(before, after, start, index)
+  }
+
+  cascade.stays_no_hotter(
+    after.supply.breakers,
+    loads_of(after),
+    breakers,
+    loads_of(before),
+    elapsed,
+    ticks,
+  )
+  end = played_out(breakers, loads_of(before), elapsed + ticks)
+  prove every index, was in before.machines {
+    if was.listing.is_protected { not has_lost_power(loads_of(before)[index], end) }
+  } by {
+    unfold outlasts(before, ticks + elapsed)
+  }
+
+  prove every index, was in before.machines {
+    if was.listing.is_protected {
+      not has_lost_power(
+        loads_of(after)[index],
+        played_out(after.supply.breakers, loads_of(after), ticks),
+      ) and if was.is_running() { after.machines[index].is_running() }
+    }
+  } by {
+    live_cords_are_closed(before, index)
+    live_cords_are_closed(after, index)
+    prove is_no_heavier(loads_of(after)[index], loads_of(before)[index], start)
+  }
+}
+
+proof fn follower_is_no_heavier(before: Rack, after: Rack, start: [Breaker], index: Int) {
+  require only_follows(before, after, 0), 0 <= index < before.machines.size
+  require is_no_hotter(after.supply.breakers, start)
+  require every at, was in before.supply.breakers {
+    if was.is_tripped { start[at].is_tripped }
+  }
+
+  claim is_no_heavier(loads_of(after)[index], loads_of(before)[index], start)
+
+  was = before.machines[index]
+  now = after.machines[index]
+  live_cords_are_closed(before, index)
+  live_cords_are_closed(after, index)
+  prove every at, breaker in start {
+    if not breaker.is_tripped {
+      id = before.supply.breakers[at].id
+      after.supply.has_power(id) == before.supply.has_power(id)
+    }
+  }
+
+  prove every at, breaker in start {
+    if not breaker.is_tripped {
+      (loads_of(after)[index].a is some(a) and a == at)
+          == (loads_of(before)[index].a is some(a) and a == at)
+        and (loads_of(after)[index].b is some(b) and b == at)
+          == (loads_of(before)[index].b is some(b) and b == at)
+    }
+  } by {
+    cord_is_at(before, index, at)
+    cord_is_at(after, index, at)
+  }
+
+  prove now.draw_ma() <= was.draw_ma()
+  machine.cords_add_up(was)
+  machine.cords_add_up(now)
+}
+
+pub proof fn reset_is_safe(before: Rack, after: Rack) {
+  require only_follows(before, after, 0),
+    is_no_hotter(after.supply.breakers, before.supply.breakers)
+  claim if outlasts(before, before.surge_left()) { outlasts(after, after.surge_left()) }
+
+  if outlasts(before, before.surge_left()) {
+    outlasts_less(before, after.surge_left(), before.surge_left())
+    following_is_safe(before, after, 0)
+  }
+}
+
+// This is a tick up to the point where it may start a machine.
+pub proof fn heating_is_safe(before: Rack, after: Rack) {
+  require only_follows(before, after, 1)
+  require every at, was in before.supply.breakers {
+    has_heated(was, after.supply.breakers[at], before.breaker_ma(was.id))
+  }
+
+  claim if is_safe(before) {
+    outlasts(after, after.surge_left()) and keeps_protected_running(before.machines, after.machines)
+  }
+
+  if is_safe(before) {
+    if before.surge_left() == 0 {
+      steady_load_outlasts(before, after.surge_left() + 1)
+    } else {
+      outlasts_less(before, after.surge_left() + 1, before.surge_left())
+    }
+
+    breakers = before.supply.breakers
+    cascade.one_more_tick(breakers, loads_of(before), 0)
+    prove every at, breaker in played_out(breakers, loads_of(before), 1) {
+      breaker == after.supply.breakers[at]
+    } by {
+      current_is_metered(before, at)
+    }
+
+    following_is_safe(before, after, 1)
+  }
+}
