@@ -8,7 +8,7 @@ import ./outage {
   foresees, foresees_running_load, foresees_stops, foresees_strip, is_listed_to_stop, steady_under,
   surge_left_under, will_run,
 }
-import ./rack { Rack, starts_nothing }
+import ./rack { Rack, keeps_protected_running, starts_nothing }
 
 pub data Forecast {
   survivor: Side,
@@ -41,6 +41,7 @@ pub fn forecast(rack: Rack, lost: Side) -> Forecast {
       and foresees_stops(rack, loss, result.stops)
   }
 
+  claim if result.can_carry { keeps_protected_running(rack.machines, loss.machines) }
   claim result.waiting_count
     == loss.machines.count(machine => machine.is_ready_to_start(loss.supply))
   claim result.steady_ma == result.breakers.sum(each => each.steady_ma)
@@ -84,9 +85,20 @@ fn forecast_stops(
   proved require starts_nothing(before.machines, after.machines)
   proved require not after.supply.feed(survivor.twin()).is_up
   claim if foresees_strip(after, survivor, breakers) { foresees_stops(before, after, result) }
+  claim every at, machine in after.machines {
+    if before.machines[at].is_running() and not machine.is_running() {
+      any stop in result { stop.listing == machine.listing }
+    }
+  }
 
   var stops = List<Stop>()
   for done, machine in after.machines {
+    invariant every at, each in after.machines[..done] {
+      if before.machines[at].is_running() and not each.is_running() {
+        any stop in stops { stop.listing == each.listing }
+      }
+    }
+
     invariant if foresees_strip(after, survivor, breakers) {
       every at, each in after.machines {
         every ticks: Size {
@@ -113,6 +125,7 @@ fn time_to_stop(
 ) -> Int? {
   proved require after.machines.has(machine)
   proved require not after.supply.feed(survivor.twin()).is_up
+  claim if not machine.is_running() { result == 0 }
   claim if foresees_strip(after, survivor, breakers) {
     every ticks: Size {
       (result is some(at) and at <= ticks) == not will_run(after, machine, ticks)

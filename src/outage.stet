@@ -1,10 +1,12 @@
 // The proof that a forecast comes true. The server runs none of this.
 import ./breaker { Breaker }
+import ./capacity { either_strip_can_carry }
 import ./forecast { Forecast, Stop }
 import ./heating { Load, heat_after, is_trip_time, trips_within }
 import ./ids { BreakerId, Side }
 import ./machine { Listing, Machine }
 import ./rack { Rack }
+import ./switches { switches_nothing }
 import ./wiring { keeps_breakers, keeps_machines }
 
 // **Forecasts.** Unless a machine is waiting to start, `whatif` says exactly which breakers will
@@ -135,15 +137,20 @@ pub spec fn foresees_stops(before: Rack, after: Rack, stops: [Stop]) -> Bool {
 
 // ## The rack keeps to that course
 
-spec fn is_on_course(loss: Rack, lost: Side, ticks: Int, now: Rack) -> Bool {
+pub spec fn is_on_course(loss: Rack, lost: Side, ticks: Int, now: Rack) -> Bool {
   keeps_machines(loss.machines, now.machines)
     and keeps_breakers(loss.supply.breakers, now.supply.breakers)
     and not loss.supply.feed(lost).is_up
     and now.supply.feed_a == loss.supply.feed_a
     and now.supply.feed_b == loss.supply.feed_b
-    and (every machine in now.machines { not machine.is_ready_to_start(now.supply) })
+    and can_start_nothing(now)
     and machines_are_on_course(loss, lost, ticks, now)
     and breakers_are_on_course(loss, ticks, now)
+}
+
+spec fn can_start_nothing(rack: Rack) -> Bool {
+  not either_strip_can_carry(rack.supply, rack.machines)
+    or every machine in rack.machines { not machine.is_ready_to_start(rack.supply) }
 }
 
 spec fn machines_are_on_course(loss: Rack, lost: Side, ticks: Int, now: Rack) -> Bool {
@@ -168,13 +175,13 @@ spec fn breakers_are_on_course(loss: Rack, ticks: Int, now: Rack) -> Bool {
   }
 }
 
-proof fn starts_on_course(loss: Rack, lost: Side) {
+pub proof fn starts_on_course(loss: Rack, lost: Side) {
   require not loss.supply.feed(lost).is_up
-  require every machine in loss.machines { not machine.is_ready_to_start(loss.supply) }
+  require can_start_nothing(loss)
   claim is_on_course(loss, lost, 0, loss)
 }
 
-fn tick_on_course(edit now: Rack, loss: Rack, lost: Side, done: Size) {
+pub fn tick_on_course(edit now: Rack, loss: Rack, lost: Side, done: Size) {
   proved require is_on_course(loss, lost, done, now)
   claim is_on_course(loss, lost, done + 1, now)
 
@@ -190,12 +197,22 @@ fn tick_on_course(edit now: Rack, loss: Rack, lost: Side, done: Size) {
   }
 
   now.tick()
+  proof keeps_its_load(before, now)
   prove breakers_are_on_course(loss, done + 1, now)
   prove every breaker in now.supply.breakers {
     if now.supply.has_power(breaker.id) { before.supply.has_power(breaker.id) }
   }
 
   prove machines_are_on_course(loss, lost, done + 1, now)
+}
+
+proof fn keeps_its_load(before: Rack, after: Rack) {
+  require keeps_machines(before.machines, after.machines), switches_nothing(before, after)
+  require keeps_breakers(before.supply.breakers, after.supply.breakers)
+  require after.supply.feed_a == before.supply.feed_a, after.supply.feed_b == before.supply.feed_b
+  require every at, was in before.machines { after.machines[at].extra_ma == was.extra_ma }
+  claim either_strip_can_carry(after.supply, after.machines)
+    == either_strip_can_carry(before.supply, before.machines)
 }
 
 // A breaker that hasn't tripped carries the current that the forecast took it to.

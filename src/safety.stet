@@ -55,7 +55,7 @@ proof fn live_cords_are_closed(rack: Rack, index: Int) {
   claim load.a_ma == machine.ma_from(:a) and load.b_ma == machine.ma_from(:b)
 }
 
-proof fn current_is_metered(rack: Rack, at: Int) {
+pub proof fn current_is_metered(rack: Rack, at: Int) {
   require 0 <= at < rack.supply.breakers.size
 
   spec breakers = rack.supply.breakers
