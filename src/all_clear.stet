@@ -18,7 +18,6 @@ pub fn all_clear_comes_true(rack: Rack, lost: Side, ticks: Size) -> ProofOnly<Bo
 
   loss = forecast.without_feed(rack, lost)
   has_room = capacity.find_shortfall(loss.supply, loss.machines) is none
-  prove strip_holds(loss, lost)
   proof outlasts_its_surge(loss, lost)
   if not has_room {
     proof outage.starts_on_course(loss, lost)
@@ -26,6 +25,7 @@ pub fn all_clear_comes_true(rack: Rack, lost: Side, ticks: Size) -> ProofOnly<Bo
 
   var before = copy rack, now = copy loss
   for done in 0..ticks {
+    // This is the claim, for each tick in turn.
     invariant keeps_protected_running(before.machines, now.machines)
 
     // If there's room, the holds keep the rack safe. If not, nothing starts.
@@ -36,7 +36,6 @@ pub fn all_clear_comes_true(rack: Rack, lost: Side, ticks: Size) -> ProofOnly<Bo
       now.tick()
     } else {
       outage.tick_on_course(edit now, loss, lost, done)
-      proof stops_nothing(loss, lost, done, before)
       proof stops_nothing(loss, lost, done + 1, now)
     }
   }
@@ -63,8 +62,6 @@ proof fn outlasts_its_surge(loss: Rack, lost: Side) {
   claim outlasts(loss, loss.surge_left())
 
   heats_as_foreseen(loss, lost, loss.surge_left())
-  safety.outlasts_no_time(loss)
-  unfold outlasts(loss, 0)
 }
 
 // The look-ahead and the forecast agree until the surge ends.
@@ -81,11 +78,7 @@ proof fn heats_as_foreseen(loss: Rack, lost: Side, ticks: Int) {
       }
   }
 
-  if ticks == 0 {
-    prove every was in breakers {
-      if was.id.side != lost { not will_trip(loss, was, 0) }
-    }
-  } else {
+  if ticks > 0 {
     heats_as_foreseen(loss, lost, ticks - 1)
     cascade.one_more_tick(breakers, loads_of(loss), ticks - 1)
     last = played_out(breakers, loads_of(loss), ticks - 1)
@@ -104,9 +97,6 @@ proof fn heats_as_foreseen(loss: Rack, lost: Side, ticks: Int) {
       prove current(loads_of(loss), last, at) == current(loads_of(loss), breakers, at)
       safety.current_is_metered(loss, at)
       current_is_foreseen(loss, lost, at, ticks)
-      prove if breakers[at].id.side != lost {
-        not will_trip(loss, breakers[at], ticks) and not will_trip(loss, breakers[at], ticks - 1)
-      }
     }
   }
 }
@@ -120,15 +110,7 @@ proof fn current_is_foreseen(loss: Rack, lost: Side, at: Int, ticks: Int) {
   claim if id.side == lost { load.surge_ma == 0 }
   claim if ticks > load.surge_left { load.surge_ma == load.steady_ma }
 
-  if id.side == lost {
-    prove every machine in loss.machines { machine.ma_through(id) == 0 }
-  }
-
   if ticks > load.surge_left {
-    prove every machine in loss.machines {
-      if machine.is_surging() { machine.surge_left == loss.surge_left() }
-    }
-
     prove every machine in loss.machines {
       machine.ma_through(id)
         == if is_live_under(machine, id) { machine.listing.steady_ma + machine.extra_ma } else { 0 }

@@ -99,14 +99,11 @@ pub proof fn jumps_ahead(breakers: [Breaker], loads: [Load], done: Int, ticks: I
     }
 
     jumps_ahead(breakers, loads, done, ticks - 1)
-    one_more_tick(breakers, loads, done + ticks - 1)
     last = played_out(breakers, loads, done + ticks - 1)
     prove every at, breaker in played_out(breakers, loads, done + ticks) {
       breaker == heated(from[at], current(loads, from, at), ticks)
     } by {
       prove every load in loads { ma_through(load, last, at) == ma_through(load, from, at) }
-      prove current(loads, last, at) == current(loads, from, at)
-      heats_on(from[at], current(loads, from, at), ticks - 1)
     }
   }
 }
@@ -153,10 +150,7 @@ pub proof fn stays_tripped(breakers: [Breaker], loads: [Load], earlier: Int, lat
     if breaker.is_tripped { played_out(breakers, loads, later)[at].is_tripped }
   }
 
-  if earlier < later {
-    stays_tripped(breakers, loads, earlier, later - 1)
-    one_more_tick(breakers, loads, later - 1)
-  }
+  if earlier < later { stays_tripped(breakers, loads, earlier, later - 1) }
 }
 
 // ## Less load never trips a breaker sooner
@@ -205,7 +199,6 @@ pub proof fn stays_no_hotter(
     stays_tripped(other_breakers, other_loads, done, done + ticks - 1)
     last = played_out(breakers, loads, ticks - 1)
     other_last = played_out(other_breakers, other_loads, done + ticks - 1)
-    prove every at, load in loads { is_no_heavier(load, other_loads[at], other_last) }
     prove every at, other in other_last {
       if not other.is_tripped {
         now = heated(last[at], current(loads, last, at), 1)
@@ -213,15 +206,7 @@ pub proof fn stays_no_hotter(
         now.heat <= other_now.heat and if now.is_tripped { other_now.is_tripped }
       }
     } by {
-      if not other.is_tripped {
-        carries_no_more(last, loads, other_last, other_loads, at)
-        heats_no_more(
-          last[at],
-          current(loads, last, at),
-          other,
-          current(other_loads, other_last, at),
-        )
-      }
+      if not other.is_tripped { carries_no_more(last, loads, other_last, other_loads, at) }
     }
 
     one_more_tick(breakers, loads, ticks - 1)
@@ -240,15 +225,4 @@ proof fn carries_no_more(
   require every i, load in loads { is_no_heavier(load, other_loads[i], other_breakers) }
   require 0 <= at < other_breakers.size, not other_breakers[at].is_tripped
   claim current(loads, breakers, at) <= current(other_loads, other_breakers, at)
-
-  prove every i, load in loads {
-    ma_through(load, breakers, at) <= ma_through(other_loads[i], other_breakers, at)
-  }
-}
-
-proof fn heats_no_more(breaker: Breaker, ma: Int, other: Breaker, other_ma: Int) {
-  require 0 <= ma <= other_ma, breaker.rating_ma == other.rating_ma, breaker.heat <= other.heat
-  claim heated(breaker, ma, 1).heat <= heated(other, other_ma, 1).heat
-
-  prove ma * ma <= other_ma * other_ma
 }

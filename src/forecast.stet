@@ -93,12 +93,6 @@ fn forecast_stops(
 
   var stops = List<Stop>()
   for done, machine in after.machines {
-    invariant every at, each in after.machines[..done] {
-      if before.machines[at].is_running() and not each.is_running() {
-        any stop in stops { stop.listing == each.listing }
-      }
-    }
-
     invariant if foresees_strip(after, survivor, breakers) {
       every at, each in after.machines {
         every ticks: Size {

@@ -48,7 +48,6 @@ pub fn Outlook.stopped_by_change(self, index: Size, changed: Machine) -> Name? {
   var loads = copy @loads
   loads[index] = load_of(changed, @rack.supply.breakers)
   proof cascade.one_other_load(@loads, index, loads[index])
-  prove loads == @loads.with_item_at(index, loads[index])
   @first_stopped(index, loads[index], merged(loads), @rack.surge_left())
 }
 
@@ -61,9 +60,7 @@ fn Outlook.first_stopped(self, index: Size, load: Load, totals: [Load], ticks: T
   proved require stands_for(totals, loads) and is_limited(totals, max_outlets + 1)
   proved require every total in totals { is_under(total, @rack.supply.breakers.size) }
   claim never panics
-  claim (result is not none) == would_stop(@rack, index, load, ticks) by {
-    unfold would_stop(@rack, index, load, ticks)
-  }
+  claim (result is not none) == would_stop(@rack, index, load, ticks)
 
   proof cascade.totals_play_out_alike(@rack.supply.breakers, totals, loads, ticks)
   proof cascade.totals_play_out_alike(@rack.supply.breakers, @totals, @loads, ticks)

@@ -66,7 +66,5 @@ proof fn current_is_limited(rack: Rack, breakers: [Breaker], at: Int) {
 
     prove current(loads, breakers, at)
       <= rack.machines.sum(machine => if machine.cord_under(id) is none { 0 } else { max_draw_ma })
-  } else {
-    prove every load in loads { ma_through(load, breakers, at) == 0 }
   }
 }

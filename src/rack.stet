@@ -191,7 +191,7 @@ pub fn Rack.new(take supply: Supply, take machines: List<Machine>, start_gap: Ti
   require machines.size <= max_machines
   proved require is_well_wired(supply.breakers, machines)
   claim either_strip_can_carry(result.supply, result.machines)
-  claim is_safe(result) by { safety.outlasts_no_time(result) }
+  claim is_safe(result)
 
   Rack { supply, machines, start_gap }
 }

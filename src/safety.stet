@@ -61,24 +61,9 @@ pub proof fn current_is_metered(rack: Rack, at: Int) {
   spec breakers = rack.supply.breakers
   claim current(loads_of(rack), breakers, at)
     == rack.machines.sum(machine => machine.ma_through(breakers[at].id))
-
-  prove every index, machine in rack.machines {
-    ma_through(loads_of(rack)[index], breakers, at) == machine.ma_through(breakers[at].id)
-  } by {
-    cord_is_at(rack, index, at)
-    live_cords_are_closed(rack, index)
-  }
 }
 
 // ## Lemmas
-
-pub proof fn outlasts_no_time(rack: Rack) {
-  claim outlasts(rack, 0)
-
-  prove every index, load in loads_of(rack) { not has_lost_power(load, rack.supply.breakers) } by {
-    live_cords_are_closed(rack, index)
-  }
-}
 
 proof fn outlasts_less(rack: Rack, shorter: Int, longer: Int) {
   require 0 <= shorter <= longer, outlasts(rack, longer)
@@ -98,20 +83,10 @@ pub proof fn steady_load_outlasts(rack: Rack, ticks: Int) {
     capacity.current_is_within_load(rack.machines, breaker.id)
   }
 
-  prove every at, breaker in breakers {
-    every n: Int {
-      if n >= 0 {
-        heated(breaker, current(loads, breakers, at), n).is_tripped == breaker.is_tripped
-      }
-    }
-  }
-
   cascade.jumps_ahead(breakers, loads, 0, ticks)
   prove every at, breaker in played_out(breakers, loads, ticks) {
     breaker.is_tripped == breakers[at].is_tripped
   }
-
-  outlasts_no_time(rack)
 }
 
 // This covers a start, an `on` and an `off`, each of which has looked ahead.
@@ -134,15 +109,9 @@ pub proof fn checked_step_is_safe(before: Rack, after: Rack, index: Int, ticks: 
     outlasts(after, after.surge_left())
   }
 
-  outlasts_no_time(after)
   load = load_of(after.machines[index], before.supply.breakers)
   if outlasts(before, ticks) and not would_stop(before, index, load, ticks) {
     prove loads_of(after) == loads_of(before).with_item_at(index, load)
-    prove outlasts(after, ticks) by {
-      unfold would_stop(before, index, load, ticks)
-      unfold outlasts(before, ticks)
-      unfold outlasts(after, ticks)
-    }
 
     outlasts_less(after, after.surge_left(), ticks)
   }
@@ -198,8 +167,6 @@ proof fn following_is_safe(before: Rack, after: Rack, elapsed: Int) {
   end = played_out(breakers, loads_of(before), elapsed + ticks)
   prove every index, was in before.machines {
     if was.listing.is_protected { not has_lost_power(loads_of(before)[index], end) }
-  } by {
-    unfold outlasts(before, ticks + elapsed)
   }
 
   prove every index, was in before.machines {
@@ -212,7 +179,6 @@ proof fn following_is_safe(before: Rack, after: Rack, elapsed: Int) {
   } by {
     live_cords_are_closed(before, index)
     live_cords_are_closed(after, index)
-    prove is_no_heavier(loads_of(after)[index], loads_of(before)[index], start)
   }
 }
 
@@ -225,16 +191,8 @@ proof fn follower_is_no_heavier(before: Rack, after: Rack, start: [Breaker], ind
 
   claim is_no_heavier(loads_of(after)[index], loads_of(before)[index], start)
 
-  was = before.machines[index]
-  now = after.machines[index]
   live_cords_are_closed(before, index)
   live_cords_are_closed(after, index)
-  prove every at, breaker in start {
-    if not breaker.is_tripped {
-      id = before.supply.breakers[at].id
-      after.supply.has_power(id) == before.supply.has_power(id)
-    }
-  }
 
   prove every at, breaker in start {
     if not breaker.is_tripped {
@@ -247,10 +205,6 @@ proof fn follower_is_no_heavier(before: Rack, after: Rack, start: [Breaker], ind
     cord_is_at(before, index, at)
     cord_is_at(after, index, at)
   }
-
-  prove now.draw_ma() <= was.draw_ma()
-  machine.cords_add_up(was)
-  machine.cords_add_up(now)
 }
 
 pub proof fn reset_is_safe(before: Rack, after: Rack) {
@@ -283,7 +237,6 @@ pub proof fn heating_is_safe(before: Rack, after: Rack) {
     }
 
     breakers = before.supply.breakers
-    cascade.one_more_tick(breakers, loads_of(before), 0)
     prove every at, breaker in played_out(breakers, loads_of(before), 1) {
       breaker == after.supply.breakers[at]
     } by {

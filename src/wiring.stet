@@ -78,6 +78,4 @@ pub proof fn breaker_current_is_limited(breakers: [Breaker], machines: [Machine]
     max_outlets + 1,
   )
   prove machines.sum(machine => machine.ma_through(id)) <= max_draw_ma * under.size
-  prove machines.sum(machine => if machine.cord_under(id) is none { 0 } else { max_draw_ma })
-    <= max_draw_ma * under.size
 }
