@@ -497,6 +497,17 @@ test "an on is refused if it would bring a surge to a protected machine's only b
   })
 }
 
+test "when two callers each cut a cord in mid-surge, and only one can be spared, one is refused" {
+  with_server(surge_rack, () => {
+    run_and_wait(["on a1.1", "on b1.1", "on a1.2", "on b1.2"], 1s)
+    replies = simulate(only: [], () => tasks.map(["b1.1", "b1.2"], id => send_on(id, "off {id}")))
+    expect replies.count(reply => reply.ends_with("OK")) == 1
+    expect replies.has("ERR would_stop machine=db")
+    wait(5s)
+    expect machine_states()[0] == "running"
+  })
+}
+
 test "a start is held for a trip that would follow from another" {
   with_server(surge_rack_rated("b", 3000), () => {
     run_and_wait(["on a1.1", "on a1.2", "on b1.2"], 5s)

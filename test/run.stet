@@ -1,4 +1,5 @@
 // Runs the built server on the largest rack, with real sockets and a real clock.
+import error
 import exec
 import io
 import net
@@ -20,13 +21,14 @@ fn all_outlets() -> List<Text> {
 }
 
 // Every outlet has a machine with the longest name, and the feeds have room for all but one.
-fn largest_rack(outlets: [Text]) -> Text {
-  breaker = "\{'rating_ma': 1000000, 'outlets': {outlets_per_breaker}}"
+// `surge` gives the rest of its entry, from its position.
+fn largest_rack(outlets: [Text], rating_ma: Int, surge: fn(Int) -> Text) -> Text {
+  breaker = "\{'rating_ma': {rating_ma}, 'outlets': {outlets_per_breaker}}"
   breakers = List.filled(breakers_per_strip, breaker).join(",")
   strip = "\{'feed_ma': {400 * (outlets.size - 1)}, 'breakers': [{breakers}]}"
-  machines = outlets.map(outlet => {
-    "\{'name': '{outlet.pad_end(64, '-')}', 'cords': ['{outlet}'],"
-      + "'steady_ma': 400, 'surge_ma': 1000000, 'surge_ms': 100}"
+  machines = List.filled_by(outlets.size, at => {
+    outlet = outlets[at]
+    "\{'name': '{outlet.pad_end(64, '-')}', 'cords': ['{outlet}'], 'steady_ma': 400, {surge(at)}}"
   })
 
   "\{'a': {strip}, 'b': {strip}, 'start_gap_ms': 0, 'machines': [{machines.join(",")}]}".replace(
@@ -59,17 +61,27 @@ fn check_status(lines: [Text], outlet_count: Int) {
   }
 }
 
-fn main() {
+// Sends requests on a new connection, and returns their replies.
+fn ask(port: net.Port, requests: Str) -> List<Text> {
+  client = net.connect("127.0.0.1", port)
+  client.add("{requests}quit\n".bytes)
+  read_lines(client)
+}
+
+fn with_server(rack: Str, port: net.Port, check: fn() fails error.Error) {
   program = Env.get("PROGRAM") else panic("PROGRAM isn't set")
-  port = settings.port("PORT") else panic("PORT isn't set")
-  outlets = all_outlets()
-  io.save("rack.json", largest_rack(outlets))
+  io.save("rack.json", rack)
 
   command = exec.any_program(program, ["--rack", "rack.json", "--listen", "127.0.0.1:{port}"])
   :started(server) = exec.start(command, exec.Start { output: :pipe, error: :inherit })
     else panic("the server didn't start")
   if Exec.stream(server, :output)?.next() is none { panic("the server didn't start") }
 
+  check()
+  if exec.stop(server, :term, 10s) is not :exited(0) { panic("the server didn't stop cleanly") }
+}
+
+fn check_many_clients(port: net.Port, outlets: [Text]) {
   // One client for each breaker switches on all its outlets, and they all do so at once.
   var clients = List<net.Conn>()
   for group in outlets.chunks(outlets_per_breaker) {
@@ -92,11 +104,44 @@ fn main() {
   }
 
   _ = tasks.sleep(1s)
-  last = net.connect("127.0.0.1", port)
-  last.add("machines\nwhatif a\nwhatif b\nquit\n".bytes)
-  lines = read_lines(last)
+  lines = ask(port, "machines\nwhatif a\nwhatif b\n")
   if lines.count(line => line == "OK") != 4 { panic("a query went unanswered") }
   if not lines.any(line => line.contains(" state=running ")) { panic("no machine started") }
+}
 
-  if exec.stop(server, :term, 10s) is not :exited(0) { panic("the server didn't stop cleanly") }
+// Every other machine is protected, and its own surge would trip its breaker after 44 minutes.
+fn half_held_surge(at: Int) -> Text {
+  if at % 2 == 1 { return "'surge_ma': 400, 'surge_ms': 0" }
+  "'surge_ma': 30170, 'surge_ms': 3600000, 'protected': true"
+}
+
+// The held machines go first in line, so that each tick has to pass over all of them.
+fn check_half_held(port: net.Port, outlets: [Text]) {
+  half = outlets.size / 2
+  for first in 0..2 {
+    _ = ask(port, List.filled_by(half, at => "on {outlets[2 * at + first]}\n").join(""))
+  }
+
+  _ = tasks.sleep(1s)
+  start = Clock.monotonic()
+  lines = ask(port, "whatif b\nmachines\n")
+  if Clock.monotonic() - start > 1s { panic("whatif and machines took over a second") }
+  if not lines[0].starts_with("strip a can_carry=yes ") {
+    panic("a held machine's trip was foreseen")
+  }
+
+  if lines.count(line => line.contains(" would_stop=")) != half { panic("half aren't held") }
+  if not lines.any(line => line.contains(" state=running ")) { panic("no machine went ahead") }
+}
+
+fn main() {
+  port = settings.port("PORT") else panic("PORT isn't set")
+  outlets = all_outlets()
+  surging = largest_rack(outlets, 1_000_000, _ => "'surge_ma': 1000000, 'surge_ms': 100")
+  with_server(surging, port, () => check_many_clients(port, outlets))
+  with_server(
+    largest_rack(outlets, 30_000, half_held_surge),
+    port,
+    () => check_half_held(port, outlets),
+  )
 }
