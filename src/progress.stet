@@ -32,6 +32,7 @@ pub fn tick_until_all_have_started(edit rack: Rack) {
   }
 }
 
+// The measure that `has_moved_on` compares. Once it stops falling, only holds are left.
 fn distance_left(rack: Rack) -> (Int, Int, Int) {
   claim result.0 == ready_count(rack)
     and result.1 == rack.until_next_start

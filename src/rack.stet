@@ -53,7 +53,7 @@ pub type Rack {
   claim every machine in @machines { uses_every_cord(machine, @supply) }
   // **Protection.** No command stops a protected machine. Only a trip or a lost feed can.
   claim every method except [tick, set_feed] { keeps_protected_running(old @machines, @machines) }
-  // Without a drill, nor does time. A new rack is safe, and it stays so.
+  // And without a drill, no trip does. A new rack is safe, and it stays so.
   claim every method except [set_feed, overload] {
     if is_safe(old self) {
       is_safe(self) and keeps_protected_running(old @machines, @machines)
@@ -372,7 +372,7 @@ pub fn Rack.tick(edit self) {
     }
   }
 
-  // While a machine is waiting and there's room, no tick is wasted.
+  // While a machine is waiting and there's room, no tick is wasted, until only holds are left.
   claim if either_strip_can_carry(old @supply, old @machines) and is_any_owed_a_start(old self) {
     has_moved_on(old self, self) or is_only_holding(self)
   }
@@ -457,11 +457,11 @@ fn update_machines(edit machines: List<Machine>, supply: Supply, elapsed: Ticks)
   }
 }
 
+// The line passes over a machine that's held, or that waits for a breaker which can't cool.
 fn Rack.next_to_start(self) -> Size? {
   claim if result is some(index) { index < @machines.size and not @machines[index].is_running() }
   claim if result is not none { either_strip_can_carry(@supply, @machines) }
   claim if result is some(index) { @machines[index].is_ready_to_start(@supply) }
-
   claim if result is some(index) { not is_held(self, index) }
   claim never panics
 
