@@ -12,20 +12,25 @@ None.
 6. What the strips say that losing a feed would do is what happens when it's lost.
 7. A refused command changes nothing.
 8. `on` and `off` move their own outlet's switch, and no other.
-9. While the load fits, a waiting machine that has power starts in the end, unless its surge would trip a breaker that can't cool, or would stop a protected machine.
+9. While the load fits, a waiting or cycling machine that has power starts in the end, unless its surge would trip a breaker that can't cool, or would stop a protected machine, or one that it needs isn't running.
 10. Without a drill, a protected machine that has started never stops, whatever callers send.
 11. When `whatif` says `can_carry=yes`, losing that feed, with no further command, stops no protected machine.
+12. A machine never starts unless all that it lists in `needs` are running.
+13. Unless it's switched off, a cycled machine keeps its room, and draws nothing for its whole pause.
 
 ## Other rules
 - If the server is held up, the rack's time still passes. A request that arrived meanwhile takes effect after that time.
 - Capacity is judged by the ratings, so a failed feed or a tripped breaker doesn't stop an outlet from being switched on.
-- A protected machine that's still waiting has no live cord, so it can be switched off.
+- A protected machine that's still waiting has no live cord, so `off` and `stop` can switch it off.
 - "The end of the surge" is when it's due to end, even if a trip would stop the surging machine sooner. That only matters while a machine is overloaded.
 - A held machine's surge would trip its breaker, so if a later start warms that breaker, the machine holds up the line until it has cooled.
-- A line has `would_stop` whatever else its machine is waiting for, such as its turn, a warm breaker or room.
+- A waiting machine's line has `would_stop` whatever else it's waiting for, such as its turn, a warm breaker, room or a machine that it needs.
+- A waiting machine's line has `needs` even if no power reaches it.
+- `start` follows needs through machines that are already running, and switches on their spare cords too.
+- `needed_by` only counts a machine's own list, and not what it needs through others.
 - A feed never trips. Its limit only decides what may be switched on, and what `whatif` says.
 - An empty outlet can always be switched, and never waits.
-- A machine that's switched off during its surge doesn't bring the next start forward.
+- A machine that's switched off or cycled during its surge doesn't bring the next start forward.
 - A machine that no power reaches doesn't hold up the line, and keeps its place in it.
 - Nor does one that waits for a warm breaker which carries exactly its rating, and so never cools. It starts once that breaker's load has dropped. Only a machine with no steady load can be in that spot.
 - `over_capacity` names the smaller feed (`a` if they're equal) if that's short, and otherwise the first breaker that is.
