@@ -20,6 +20,7 @@ pub data Listing {
   surge_ma: Milliamps,
   surge_ms: Milliseconds,
   is_protected: Bool,
+  needs: List<Size>,  // The indexes of the machines that have to be running before it starts.
 } where surge_ma >= steady_ma
 
 // A waiting cord has been switched on, but its turn to start or its power has yet to come.

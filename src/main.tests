@@ -576,3 +576,27 @@ test "a strip can't carry the rack if a protected machine would stop, but can if
       """
   })
 }
+
+// ## Needs
+
+// Here web needs db, which needs disks. Net is protected, and gpu leaves no room for disks.
+const needs_rack: [u8] = embed "needs_rack.json"
+
+test "an unknown need, a repeated one or a loop stops the server from starting" {
+  (from, to, message) = each(
+    (`"b2.1"]`, `"b2.1"], "needs": ["web"]`, `"web" needs itself`),
+    (`"b2.2"]`, `"b2.2"], "needs": ["gpu"]`, `"gpu" needs itself`),
+    (`["db"]`, `["nobody"]`, `"web" needs nobody, which isn't a machine`),
+    (`["db"]`, `["db", "db"]`, `"web" needs db twice`),
+  )
+  scenarios.run(
+    main,
+    autostart: false,
+    files: [("rack.json", needs_rack.replace(from, to))],
+    () => {
+      result = run_command(arguments.join(" "))
+      expect result.exit_code == 2
+      expect result.stderr.contains(message)
+    },
+  )
+}

@@ -1,4 +1,5 @@
 // The JSON file in which the user describes the rack. README.md explains its fields.
+import graph { Cycle, Graph }
 import json { Json }
 import ./breaker { Breaker, OutletCount }
 import ./ids { BreakerId, OutletId, Side }
@@ -8,6 +9,8 @@ import ./safety { is_safe }
 import ./supply { Feed, Supply, max_breakers_per_strip }
 import ./units { Milliamps, Milliseconds, Rating }
 import ./wiring { has_real_outlets, is_outlet, share_an_outlet }
+
+const max_needs = 16
 
 pub data RackFile is Json {
   a: StripEntry,
@@ -27,6 +30,7 @@ pub data MachineEntry {
   surge_ms: Milliseconds,
   cords: List<Text>,
   protected: Bool = false,
+  needs: List<Text> = [],
 }
 
 pub data BadMachine { name: Text, mistake: Mistake }
@@ -38,6 +42,10 @@ pub type Mistake =
   | two_cords_in_one_strip
   | no_such_outlet(Text)
   | outlet_is_taken(Text)
+  | too_many_needs
+  | no_such_need(Text)
+  | repeated_need(Text)
+  | needs_itself
 
 pub BadMachine is Shown {
   fn text(self) -> LogLine {
@@ -48,6 +56,10 @@ pub BadMachine is Shown {
       :two_cords_in_one_strip => "{@name} has two cords in one strip"
       :no_such_outlet(cord) => "{@name} has a cord in {cord}, which isn't an outlet"
       :outlet_is_taken(cord) => "{@name} has a cord in {cord}, and so does another machine"
+      :too_many_needs => "{@name} needs more than {max_needs} machines"
+      :no_such_need(need) => "{@name} needs {need}, which isn't a machine"
+      :repeated_need(need) => "{@name} needs {need} twice"
+      :needs_itself => "{@name} needs itself, directly or through others"
     }
   }
 }
@@ -62,19 +74,38 @@ pub fn RackFile.to_rack(self) -> Rack {
     breakers: @a.to_breakers(:a) + @b.to_breakers(:b),
   }
 
+  var indexes = Map<Text, Size>()
+  for index, entry in @machines { indexes[entry.name] = index }
+
   var machines = List<Machine>()
   for entry in @machines {
-    machine = entry.to_machine(supply, machines) catch mistake {
+    machine = entry.to_machine(supply, machines, indexes) catch mistake {
       fail BadMachine { name: entry.name, mistake }
     }
 
     machines.push(machine)
   }
 
+  check_for_loops(machines)
   Rack(supply, machines, units.to_ticks(@start_gap_ms))
 }
 
-fn MachineEntry.to_machine(self, supply: Supply, others: [Machine]) -> Machine fails Mistake {
+fn check_for_loops(machines: [Machine]) fails BadMachine {
+  needs = Graph.of(machines, (edges, machine) => {
+    for need in machine.listing.needs { edges.add(need) }
+  })
+
+  _ = needs.reverse_toposort() catch Cycle(cycle) {
+    fail BadMachine { name: machines[cycle.nodes[0]].listing.name, mistake: :needs_itself }
+  }
+}
+
+fn MachineEntry.to_machine(
+  self,
+  supply: Supply,
+  others: [Machine],
+  indexes: Map<Text, Size>,
+) -> Machine fails Mistake {
   claim if succeeds {
     has_real_outlets(result, supply.breakers) and every other in others {
       result.listing.name != other.listing.name and not share_an_outlet(result, other)
@@ -106,9 +137,23 @@ fn MachineEntry.to_machine(self, supply: Supply, others: [Machine]) -> Machine f
     surge_ma: @surge_ma,
     surge_ms: @surge_ms,
     is_protected: @protected,
+    needs: @find_needs(indexes),
   }
 
   Machine(listing, outlets.get(:a), outlets.get(:b))
+}
+
+fn MachineEntry.find_needs(self, indexes: Map<Text, Size>) -> List<Size> fails Mistake {
+  if @needs.size > max_needs { fail Mistake.too_many_needs }
+
+  var needs = List<Size>()
+  for name in @needs {
+    index = indexes.get(name) else fail Mistake.no_such_need(name)
+    if needs.has(index) { fail Mistake.repeated_need(name) }
+    needs.push(index)
+  }
+
+  needs
 }
 
 fn StripEntry.to_breakers(self, side: Side) -> List<Breaker> {

@@ -1,18 +1,19 @@
-const strip = `{"feed_ma": 9000, "breakers": [{"rating_ma": 9000, "outlets": 2}]}`
+const strip = `{"feed_ma": 9000, "breakers": [{"rating_ma": 9000, "outlets": OUTLETS}]}`
 
-fn machine_json(name: Str, cords: [Text], surge_ma: Int = 900) -> Text {
+fn machine_json(name: Str, cords: [Text], surge_ma: Int = 900, needs: [Text] = []) -> Text {
   json.object()
     .put("name", Text(name))
     .put("steady_ma", 500)
     .put("surge_ma", surge_ma)
     .put("surge_ms", 100)
     .texts("cords", cords)
+    .texts("needs", needs)
     .finish()
 }
 
-fn load(machines: [Text]) -> Rack {
+fn load(machines: [Text], outlets: Int = 2) -> Rack {
   text = `{"a": STRIP, "b": STRIP, "machines": [MACHINES]}`
-    .replace("STRIP", strip)
+    .replace("STRIP", strip.replace("OUTLETS", "{outlets}"))
     .replace("MACHINES", machines.join(","))
   json.decode_strict<RackFile>(text).to_rack()
 }
@@ -45,4 +46,31 @@ test "a machine that can't be plugged in as it's listed is rejected" {
 test "a name has to be one plain word" {
   name = each("", "web 1", "web\n", "a=b", "é", "x".repeat(65))
   expect load([machine_json(name, ["a1.1"])]) fails json.Error { .. }
+}
+
+// The machines are named m0, m1 and so on, and each list has the numbers of one machine's needs.
+fn load_needs(lists: [List<Int>]) -> Rack {
+  machines = List.filled_by(lists.size, m => {
+    machine_json("m{m}", ["a1.{m + 1}"], needs: lists[m].map(need => "m{need}"))
+  })
+
+  load(machines, outlets: lists.size)
+}
+
+test "needs keep their order, and may be shared or come later in the file" {
+  rack = load_needs([[3, 1], [2], [], [2]])
+  expect rack.machines.map(machine => machine.listing.needs) == [[3, 1], [2], [], [2]]
+}
+
+test "a machine may need 16 others, but not 17" {
+  others = List.filled(17, List<Int>())
+  expect load_needs(others + [List.filled_by(16, m => m)]).machines[17].listing.needs.size == 16
+  expect load_needs(others + [List.filled_by(17, m => m)]) fails BadMachine {
+    name: "m17",
+    mistake: :too_many_needs,
+  }
+}
+
+test "a loop is blamed on a machine that's in it, and not on one that leads to it" {
+  expect load_needs([[2], [], [1, 3], [2]]) fails BadMachine { name: "m2", mistake: :needs_itself }
 }

@@ -4,11 +4,14 @@ import ./ids { BreakerId, OutletId, Side }
 import ./machine { Cord, Machine }
 import ./units { max_draw_ma }
 
-// Each breaker and machine has a name of its own, each cord is in an outlet of its own strip, and
-// no outlet has two machines.
+// Each breaker and machine has a name of its own, each cord is in an outlet of its own strip, no
+// outlet has two machines, and each machine that's needed is in the rack.
 pub spec fn is_well_wired(breakers: [Breaker], machines: [Machine]) -> Bool {
   have_distinct_ids(breakers)
     and (every machine in machines { has_real_outlets(machine, breakers) })
+    and (every machine in machines {
+      every need in machine.listing.needs { need < machines.size }
+    })
     and every at, machine in machines {
       every other in 0..at {
         machine.listing.name != machines[other].listing.name
