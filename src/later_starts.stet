@@ -1,10 +1,11 @@
 // Which breakers the machines that are waiting would trip, once one feed is gone.
 //
-// A line can take days to start, so this jumps from one start to the next. It has to agree with
-// `Rack.tick`, and commands.tests checks that it does.
+// A line can take days to start, so this jumps to each tick on which it might move. It has to agree
+// with `Rack.tick`, and commands.tests checks that it does.
 import ./breaker { Breaker }
 import ./capacity
 import ./ids { BreakerId }
+import ./machine { Machine }
 import ./rack { Rack }
 
 // A breaker as it is `as_of` ticks after the loss, and what it carries from then on.
@@ -12,8 +13,7 @@ type Circuit {
   breaker: Breaker,
   ma: Size = 0,
   as_of: Size = 0,
-  feeds_protected: Bool,   // Whether a protected machine is running on it.
-  has_held: Bool = false,  // Whether a machine under it has been held.
+  feeds_protected: Bool,  // Whether a protected machine is running on it.
 }
 
 // Carries a surge for some ticks, and then settles at a steady load.
@@ -28,12 +28,37 @@ fn Circuit.run_until(edit self, tick: Size) {
   @as_of = tick
 }
 
-// A held machine's surge would trip its breaker at any heat. So whenever a later start warms that
-// breaker, the machine holds up the line until it's cold again.
-fn Circuit.holds_up_line_until(self) -> Int {
-  if not @has_held or @breaker.is_tripped { return 0 }
-  @as_of + (@breaker.ticks_to_cool(0, @ma) else return 0)
+// How long a machine's start has to wait for the breaker to cool, or none if it never would.
+fn Circuit.ticks_to_cool_for(self, started: Machine) -> Int? {
+  @breaker.ticks_to_cool(
+    @breaker.safe_heat_before(@ma + started.draw_ma(), started.surge_left),
+    @ma,
+  )
 }
+
+// How long a machine's surge would take to trip the breaker, or none if it would end first.
+fn Circuit.ticks_to_trip_by(self, started: Machine) -> Int? {
+  ticks = try @breaker.ticks_to_trip(@ma + started.draw_ma())
+  if ticks <= started.surge_left { ticks } else { none }
+}
+
+// With one feed, a trip stops all that's under the breaker, and nothing else.
+fn Circuit.holds(self, started: Machine) -> Bool {
+  (@feeds_protected or started.listing.is_protected) and @ticks_to_trip_by(started) is not none
+}
+
+// A machine in line: the index of its circuit, and how it would be once it had started.
+type Waiter { circuit: Size, started: Machine }
+
+// The rack as it is `now` ticks after the loss, when the next start is due.
+type Future {
+  now: Int,
+  circuits: List<Circuit>,
+  line: List<Waiter>,
+  trips: Map<BreakerId, Int> = Map(),
+}
+
+type Step = start(place: Size) | wait_until(tick: Int)
 
 // Returns the tick on which each of those breakers would trip.
 pub fn trips(after: Rack) -> Map<BreakerId, Int> {
@@ -42,39 +67,59 @@ pub fn trips(after: Rack) -> Map<BreakerId, Int> {
     result.is_empty()
   }
 
-  var tripped = Map<BreakerId, Int>()
-  if capacity.find_shortfall(after.supply, after.machines) is not none { return tripped }
+  line = after.line().map(index => {
+    started = after.machines[index].started(after.supply)
+    circuit = circuit_of(started, after) else panic("a machine that has started has a live cord")
+    Waiter { circuit, started }
+  })
 
-  var circuits = once_steady(after), now = max(after.until_next_start, 1)
-  for index in after.line() {
-    machine = after.machines[index].started(after.supply)
-    edit circuit = circuits.first_where(each => machine.is_live_under(each.breaker.id))
-      else panic("a machine that has started has a live cord")
-    circuit.run_until(now)
-    if circuit.breaker.is_tripped { continue }
-
-    // A start only adds load, so a machine whose breaker can't cool is passed over for good.
-    surge_ma = circuit.ma + machine.draw_ma()
-    safe_heat = circuit.breaker.safe_heat_before(surge_ma, machine.surge_left)
-    now += circuit.breaker.ticks_to_cool(safe_heat, circuit.ma) else continue
-    circuit.run_until(now)
-
-    if circuit.breaker.ticks_to_trip(surge_ma) is some(ticks) and ticks <= machine.surge_left {
-      // With one feed, a trip stops all that's under the breaker. So a hold is for good, too.
-      if circuit.feeds_protected or machine.listing.is_protected {
-        circuit.has_held = true
-        continue
-      }
-
-      tripped[circuit.breaker.id] = now + ticks
-    }
-
-    if machine.listing.is_protected { circuit.feeds_protected = true }
-    circuit.surge(surge_ma, machine.surge_left, circuit.ma + machine.steady_ma())
-    now = max(now + max(machine.surge_left + after.start_gap, 1), circuit.holds_up_line_until())
+  if line.is_empty() or capacity.find_shortfall(after.supply, after.machines) is not none {
+    return Map()
   }
 
-  tripped
+  var future = Future { now: max(after.until_next_start, 1), circuits: once_steady(after), line }
+  loop {
+    for edit circuit in future.circuits { circuit.run_until(future.now) }
+
+    match future.next_step() else return future.trips {
+      :start(place) => future.start(place, after.start_gap)
+      :wait_until(tick) => future.now = tick
+    }
+  }
+}
+
+// Goes down the line as `Rack.next_to_start` does. It returns none if the line will never move
+// again.
+fn Future.next_step(self) -> Step? {
+  for place, waiter in @line {
+    circuit = @circuits[waiter.circuit]
+    if circuit.breaker.is_tripped { continue }
+
+    cooling = circuit.ticks_to_cool_for(waiter.started) else continue
+    if cooling > 0 { return :wait_until(@now + cooling) }
+    if not circuit.holds(waiter.started) { return :start(place) }
+  }
+
+  none
+}
+
+fn Future.start(edit self, place: Size, gap: Size) {
+  waiter = @line.remove(place)
+  machine = waiter.started
+  edit circuit = @circuits[waiter.circuit]
+  if circuit.ticks_to_trip_by(machine) is some(ticks) { @trips[circuit.breaker.id] = @now + ticks }
+  if machine.listing.is_protected { circuit.feeds_protected = true }
+  circuit.surge(
+    circuit.ma + machine.draw_ma(),
+    machine.surge_left,
+    circuit.ma + machine.steady_ma(),
+  )
+  @now += max(machine.surge_left + gap, 1)
+}
+
+// The index of the breaker that a machine is running on.
+fn circuit_of(machine: Machine, after: Rack) -> Size? {
+  after.supply.breakers.find_where(breaker => machine.is_live_under(breaker.id))
 }
 
 // The breakers as they'll be when the surge that's under way has ended.
