@@ -21,6 +21,12 @@ fn send(edit rack: Rack, line: Str) -> Text {
   }
 }
 
+// Half of the racks have needs. In the others, more machines get to start.
+fn build_rack(edit rng: random.Rng, edit plain: Model) -> Rack {
+  if rng.below(2) == 0 { plain.add_random_needs(edit rng) }
+  json.decode_strict<RackFile>(plain.rack_file()).to_rack()
+}
+
 fn take_random_step(
   edit rng: random.Rng,
   edit rack: Rack,
@@ -63,7 +69,7 @@ fn field(reply: Str, part: Str, name: Str) -> Text? {
 test "every reply is the same as a plain model's" (seed: u64) {
   var rng = random.new(seed)
   var plain = model.random_model(edit rng)
-  var rack = json.decode_strict<RackFile>(plain.rack_file()).to_rack()
+  var rack = build_rack(edit rng, edit plain)
   for _ in 0..80 {
     take_random_step(edit rng, edit rack, edit plain)
     expect send(edit rack, "status") == plain.strip_lines(0) + plain.strip_lines(1)
@@ -83,13 +89,13 @@ test "every reply is the same as a plain model's" (seed: u64) {
 // This knows nothing of holds or refusals. It only watches the protected machines.
 test "without a drill, a protected machine that has started never stops" (seed: u64) {
   var rng = random.new(seed)
-  plain = if rng.below(2) == 0 {
+  var plain = if rng.below(2) == 0 {
     model.random_model(edit rng)
   } else {
     model.crowded_model(edit rng)
   }
 
-  var rack = json.decode_strict<RackFile>(plain.rack_file()).to_rack()
+  var rack = build_rack(edit rng, edit plain)
   var has_started = List.filled(rack.machines.size, false)
   for _ in 0..1000 {
     plug = plain.plugs[rng.below(plain.plugs.size)]
@@ -113,7 +119,7 @@ test "without a drill, a protected machine that has started never stops" (seed: 
 test "holds and refusals are the same as a plain model's" (seed: u64) {
   var rng = random.new(seed)
   var plain = model.tangled_model(edit rng)
-  var rack = json.decode_strict<RackFile>(plain.rack_file()).to_rack()
+  var rack = build_rack(edit rng, edit plain)
   for _ in 0..300 {
     take_random_step(edit rng, edit rack, edit plain, waits: [1, 1, 1, 4])
     expect send(edit rack, "machines") == plain.machine_lines()
@@ -237,7 +243,7 @@ fn check_forecast(rack: Rack, plain: Model, lost: Int) {
 test "what whatif says is what happens when the feed fails" (seed: u64) {
   var rng = random.new(seed)
   var plain = model.random_model(edit rng)
-  var rack = json.decode_strict<RackFile>(plain.rack_file()).to_rack()
+  var rack = build_rack(edit rng, edit plain)
   for step in 0..80 {
     take_random_step(edit rng, edit rack, edit plain)
     if step % 8 == 7 { check_forecast(rack, plain, rng.below(2)) }
@@ -252,7 +258,7 @@ test "whatif is exact while the whole rack is starting" (seed: u64) {
 
 fn check_crowded_start(edit rng: random.Rng) {
   var plain = model.crowded_model(edit rng)
-  var rack = json.decode_strict<RackFile>(plain.rack_file()).to_rack()
+  var rack = build_rack(edit rng, edit plain)
   var order = List.filled_by(plain.plugs.size, p => p)
   rng.shuffle(edit order)
   for p in order {

@@ -47,14 +47,15 @@ fn Circuit.holds(self, started: Machine) -> Bool {
   (@feeds_protected or started.listing.is_protected) and @ticks_to_trip_by(started) is not none
 }
 
-// A machine in line: the index of its circuit, and how it would be once it had started.
-type Waiter { circuit: Size, started: Machine }
+// A machine in line: its index in the rack, its circuit's, and how it would be once it had started.
+type Waiter { index: Size, circuit: Size, started: Machine }
 
 // The rack as it is `now` ticks after the loss, when the next start is due.
 type Future {
   now: Int,
   circuits: List<Circuit>,
   line: List<Waiter>,
+  started_on: List<Size?>,  // For each machine that has started, the index of its circuit.
   trips: Map<BreakerId, Int> = Map(),
 }
 
@@ -70,14 +71,20 @@ pub fn trips(after: Rack) -> Map<BreakerId, Int> {
   line = after.line().map(index => {
     started = after.machines[index].started(after.supply)
     circuit = circuit_of(started, after) else panic("a machine that has started has a live cord")
-    Waiter { circuit, started }
+    Waiter { index, circuit, started }
   })
 
   if line.is_empty() or capacity.find_shortfall(after.supply, after.machines) is not none {
     return Map()
   }
 
-  var future = Future { now: max(after.until_next_start, 1), circuits: once_steady(after), line }
+  var future = Future {
+    now: max(after.until_next_start, 1),
+    circuits: once_steady(after),
+    line,
+    started_on: after.machines.map(machine => circuit_of(machine, after)),
+  }
+
   loop {
     for edit circuit in future.circuits { circuit.run_until(future.now) }
 
@@ -94,6 +101,7 @@ fn Future.next_step(self) -> Step? {
   for place, waiter in @line {
     circuit = @circuits[waiter.circuit]
     if circuit.breaker.is_tripped { continue }
+    if not waiter.started.listing.needs.all(need => @is_running(need)) { continue }
 
     cooling = circuit.ticks_to_cool_for(waiter.started) else continue
     if cooling > 0 { return :wait_until(@now + cooling) }
@@ -103,8 +111,14 @@ fn Future.next_step(self) -> Step? {
   none
 }
 
+// No surge is under way when a start is due, so only a trip keeps a started machine from running.
+fn Future.is_running(self, index: Size) -> Bool {
+  @started_on[index] is some(circuit) and not @circuits[circuit].breaker.is_tripped
+}
+
 fn Future.start(edit self, place: Size, gap: Size) {
   waiter = @line.remove(place)
+  @started_on[waiter.index] = waiter.circuit
   machine = waiter.started
   edit circuit = @circuits[waiter.circuit]
   if circuit.ticks_to_trip_by(machine) is some(ticks) { @trips[circuit.breaker.id] = @now + ticks }

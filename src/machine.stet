@@ -113,6 +113,7 @@ fn Machine.can_connect(self, side: Side, supply: Supply) -> Bool {
   @state(side) is :waiting and @has_power(side, supply)
 }
 
+// This only asks about its cords. The rack decides when its turn has come.
 pub fn Machine.is_ready_to_start(self, supply: Supply) -> Bool {
   not @is_running() and (@can_connect(:a, supply) or @can_connect(:b, supply))
 }

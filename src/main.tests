@@ -433,7 +433,7 @@ fn run_and_wait(commands: [Str], time: Duration) {
   wait(time)
 }
 
-// The states of db, disks and web.
+// The machines' states, in the order of the rack file.
 fn machine_states() -> List<Text> {
   send("machines").words().filter_map(word => word.strip_prefix("state=").map(state => Text(state)))
 }
@@ -599,4 +599,28 @@ test "an unknown need, a repeated one or a loop stops the server from starting" 
       expect result.stderr.contains(message)
     },
   )
+}
+
+test "a machine waits for one that it needs while others go ahead, and then runs on without it" {
+  with_server(needs_rack, () => {
+    run_and_wait(["on a1.2", "on a1.3"], 2s)
+    expect machine_states() == ["off", "waiting", "off", "running", "off"]
+    expect send("machines").lines()[1]
+      == "machine db state=waiting ma=0 protected=no cords=a1.2,b1.2 needs=disks"
+
+    run_and_wait(["on a2.1"], 3s)
+    expect machine_states() == ["off", "running", "running", "running", "off"]
+    run(["off a2.1"])
+    expect machine_states() == ["off", "running", "off", "running", "off"]
+  })
+}
+
+// One breaker can't stand this surge of db, and two can.
+const heavy_db_rack = needs_rack.replace(`4000, "surge_ms": 1000`, `40000, "surge_ms": 3000`)
+
+test "needs comes before would_stop" {
+  with_server(heavy_db_rack, () => {
+    run(["on a1.2", "on a1.3"])
+    expect send("machines").lines()[1].ends_with(" cords=a1.2,b1.2 needs=disks would_stop=net")
+  })
 }

@@ -21,6 +21,7 @@ pub data Server {
   surge: Int,
   surge_ms: Int,
   is_protected: Bool,
+  needs: List<Int> = [],
   extra: Int = 0,
   surge_ends: Int = 0,
 }
@@ -133,6 +134,17 @@ fn Model.add_random_server(edit self, edit rng: random.Rng) {
   })
 }
 
+// Each server may need those that come before it in a random order, so there's no loop.
+pub fn Model.add_random_needs(edit self, edit rng: random.Rng) {
+  var order = List.filled_by(@servers.size, m => m)
+  rng.shuffle(edit order)
+  for at in 1..order.size {
+    for _ in 0..[0, 0, 1, 1, 3][rng.below(5)] {
+      @servers[order[at]].needs.push_unique(order[rng.below(at)])
+    }
+  }
+}
+
 pub fn Model.rack_file(self) -> Text {
   strips = [0, 1].map(strip => {
     breakers = @breakers_in(strip)
@@ -143,8 +155,9 @@ pub fn Model.rack_file(self) -> Text {
   machines = List.filled_by(@servers.size, m => {
     server = @servers[m]
     cords = @cords(m).map(plug => "'{plug.name}'").join(",")
+    needs = server.needs.map(need => "'m{need}'").join(",")
     "\{'name': 'm{m}', 'steady_ma': {server.steady}, 'surge_ma': {server.surge}, 'cords': [{cords}],"
-      + "'surge_ms': {server.surge_ms}, 'protected': {server.is_protected}}"
+      + "'surge_ms': {server.surge_ms}, 'protected': {server.is_protected}, 'needs': [{needs}]}"
   })
 
   "\{'a': {strips[0]}, 'b': {strips[1]}, 'start_gap_ms': {@gap_ms}, 'machines': [{machines.join(",")}]}".replace(
@@ -257,16 +270,23 @@ pub fn Model.strip_lines(self, strip: Int) -> Text {
     + @breakers_in(strip).map(b => @breaker_lines(b)).join("")
 }
 
-fn Model.machine_line(self, m: Int) -> Text {
-  server = @servers[m]
-  state = if @live_count(m) == 0 {
+fn Model.state(self, m: Int) -> Str {
+  if @live_count(m) == 0 {
     if @line.has(m) { "waiting" } else { "off" }
-  } else if @now < server.surge_ends {
+  } else if @now < @servers[m].surge_ends {
     "starting"
   } else {
     "running"
   }
+}
 
+fn Model.missing_need(self, m: Int) -> Int? {
+  @servers[m].needs.first_where(need => @state(need) != "running")
+}
+
+fn Model.machine_line(self, m: Int) -> Text {
+  (server, state) = (@servers[m], @state(m))
+  missing = if state == "waiting" { @missing_need(m) } else { none }
   stopped = if state == "waiting" and @surge_ends() == @now {
     @would_stop(@with_start(m))
   } else {
@@ -276,6 +296,7 @@ fn Model.machine_line(self, m: Int) -> Text {
   "machine m{m} state={state} ma={@cords(m).sum(plug => @plug_ma(plug))}"
     + " protected={if server.is_protected { "yes" } else { "no" }}"
     + " cords={@cords(m).map(plug => plug.name).join(",")}"
+    + (missing.map(need => " needs=m{need}") else "")
     + (stopped.map(other => " would_stop=m{other}\n") else "\n")
 }
 
@@ -421,7 +442,7 @@ pub fn Model.tick(edit self) {
   @coast()
   if @now < @next_start or @shortfall() is not none { return }
 
-  for m in @line.filter(m => @is_ready(m)) {
+  for m in @line.filter(m => @is_ready(m) and @missing_need(m) is none) {
     next = @with_start(m)
     too_warm = List.filled_by(@breakers.size, b => b).filter(b => {
       breaker = @breakers[b]

@@ -3,7 +3,8 @@ import ./breaker { Breaker }
 import ./capacity
 import ./forecast
 import ./ids { Side }
-import ./machine { Machine, Name }
+import ./machine { Machine }
+import ./needs
 import ./outlook { Outlook }
 import ./protocol { Query, Target }
 import ./rack { Rack, Refusal }
@@ -63,30 +64,37 @@ pub fn machine_lines(rack: Rack, from: Size, to: Size) -> Text {
   var lines = ""
   for index in from..to {
     machine = rack.machines[index]
-    could_start = is_calm and machine.is_ready_to_start(rack.supply)
-    lines += machine_line(machine, if could_start { outlook.stopped_by_start(index) } else { none })
+    lines += machine_fields(machine)
+    if machine_state(machine) is :waiting {
+      if needs.first_missing(machine, rack.machines) is some(need) {
+        lines += " needs={rack.machines[need].listing.name}"
+      }
+
+      could_start = is_calm and machine.is_ready_to_start(rack.supply)
+      if could_start and outlook.stopped_by_start(index) is some(name) {
+        lines += " would_stop={name}"
+      }
+    }
+
+    lines += "\n"
   }
 
   lines
 }
 
-fn machine_line(machine: Machine, would_stop: Name?) -> Text {
+// A machine's line, as far as its cords.
+fn machine_fields(machine: Machine) -> Text {
   listing = machine.listing
   cords = Side.all.filter_map(side => machine.cord(side).map(cord => "{cord.outlet}"))
-  warning = would_stop.map(name => " would_stop={name}") else ""
-  "machine {listing.name} state={machine_state(machine)} ma={machine.draw_ma()}"
-    + " protected={yes_or_no(listing.is_protected)} cords={cords.join(",")}{warning}\n"
+  "machine {listing.name} state={machine_state(machine).name} ma={machine.draw_ma()}"
+    + " protected={yes_or_no(listing.is_protected)} cords={cords.join(",")}"
 }
 
-fn machine_state(machine: Machine) -> Str {
-  if machine.is_surging() { return "starting" }
-  if machine.is_running() {
-    "running"
-  } else if machine.is_switched_on() {
-    "waiting"
-  } else {
-    "off"
-  }
+type MachineState = off | waiting | starting | running
+
+fn machine_state(machine: Machine) -> MachineState {
+  if machine.is_surging() { return :starting }
+  if machine.is_running() { :running } else if machine.is_switched_on() { :waiting } else { :off }
 }
 
 fn forecast_lines(rack: Rack, lost: Side) -> Text {

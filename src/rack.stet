@@ -4,6 +4,7 @@ import ./capacity { Shortfall, either_strip_can_carry }
 import ./ids { BreakerId, OutletId, Side }
 import ./loads { load_of }
 import ./machine { Cord, Machine, Name }
+import ./needs { has_its_needs }
 import ./outlook { Outlook }
 import ./progress { has_moved_on, is_owed_a_start, readies_nothing, total_heat }
 import ./protection { is_held, is_unsafe_change }
@@ -159,10 +160,13 @@ spec fn is_cooling(rack: Rack) -> Bool {
   }
 }
 
-// Whether all that's left in line is held, and no surge or cooling is under way to change that.
+// Whether all that's left in line is held or lacks a machine that it needs, and no surge or cooling
+// is under way to change that.
 pub spec fn is_only_holding(rack: Rack) -> Bool {
   is_steady(rack) and not is_cooling(rack) and every at, machine in rack.machines {
-    if is_owed_a_start(machine, rack.supply) { is_held(rack, at) }
+    if is_owed_a_start(machine, rack.supply) and has_its_needs(machine, rack.machines) {
+      is_held(rack, at)
+    }
   }
 }
 
@@ -349,6 +353,11 @@ pub fn Rack.tick(edit self) {
     }
   }
 
+  // **Needs.** A machine never starts unless all in its list are running.
+  claim every at, was in old @machines {
+    if @machines[at].is_running() and not was.is_running() { has_its_needs(was, @machines) }
+  }
+
   // Even a machine with no surge doesn't start together with another.
   claim every at, was in old @machines {
     if @machines[at].is_running() and not was.is_running() {
@@ -457,12 +466,14 @@ fn update_machines(edit machines: List<Machine>, supply: Supply, elapsed: Ticks)
   }
 }
 
-// The line passes over a machine that's held, or that waits for a breaker which can't cool.
+// The line passes over a machine that's held, or that waits for one that it needs, or for a breaker
+// which can't cool.
 fn Rack.next_to_start(self) -> Size? {
   claim if result is some(index) { index < @machines.size and not @machines[index].is_running() }
   claim if result is not none { either_strip_can_carry(@supply, @machines) }
   claim if result is some(index) { @machines[index].is_ready_to_start(@supply) }
   claim if result is some(index) { not is_held(self, index) }
+  claim if result is some(index) { has_its_needs(@machines[index], @machines) }
   claim never panics
 
   // If there's room, a machine that isn't held only waits for a breaker that's cooling.
@@ -479,9 +490,14 @@ fn Rack.next_to_start(self) -> Size? {
   for done, index in line {
     invariant if is_steady(self) {
       every earlier in line[..done] {
-        if is_owed_a_start(@machines[earlier], @supply) { is_held(self, earlier) }
+        if is_owed_a_start(@machines[earlier], @supply)
+            and has_its_needs(@machines[earlier], @machines) {
+          is_held(self, earlier)
+        }
       }
     }
+
+    if needs.first_missing(@machines[index], @machines) is not none { continue }
 
     // A breaker that carries exactly its rating has no room kept for a machine that's waiting.
     prove every at, breaker in @supply.breakers {

@@ -247,3 +247,23 @@ test "with no surge under way, an overloaded machine's cord can be switched off"
   rack.switch_off(outlet("b1.3"))
   expect rack.record(200) == ["159 db 0", "159 web 0"]
 }
+
+// ## Needs
+
+const needs_rack: [u8] = embed "needs_rack.json"
+
+test "with no gap, a machine starts on the tick when the surge of one that it needs ends" {
+  file = needs_rack.replace(`"machines"`, `"start_gap_ms": 0, "machines"`)
+  var rack = rack_with(["a1.1", "a1.2", "a2.1"], file)
+  expect rack.record(100)
+    == ["1 disks 8000", "11 db 4000", "11 disks 4000", "21 web 3000", "21 db 3000", "31 web 2000"]
+}
+
+// Net's surge warms a1, which db's would trip.
+test "a machine that lacks one that it needs doesn't hold up the line for a warm breaker" {
+  file = needs_rack
+    .replace(`4000, "surge_ms": 1000`, `40000, "surge_ms": 3000`)
+    .replace(`500, "surge_ms": 0`, `40000, "surge_ms": 1000`)
+  var rack = rack_with(["a1.3", "a1.2", "b2.2"], file)
+  expect rack.record(100) == ["1 net 40000", "11 net 500", "16 gpu 8000"]
+}
