@@ -129,12 +129,6 @@ pub proof fn totals_play_out_alike(
   }
 }
 
-pub proof fn one_other_load(loads: [Load], index: Int, load: Load) {
-  require 0 <= index < loads.size, load.a_ma + load.b_ma <= max_draw_ma
-  require is_limited(loads, max_outlets)
-  claim is_limited(loads.with_item_at(index, load), max_outlets + 1)
-}
-
 // A machine that starts had no load before.
 pub proof fn one_more_load(totals: [Load], loads: [Load], index: Int, load: Load) {
   require 0 <= index < loads.size, load.a_ma + load.b_ma <= max_draw_ma

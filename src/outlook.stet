@@ -3,9 +3,10 @@ import ./breaker { max_outlets }
 import ./cascade { is_limited, is_under, stands_for }
 import ./loads { Load, breakers_after, load_of, merged }
 import ./machine { Machine, Name }
-import ./protection { is_held, loads_of, would_stop }
+import ./protection { is_held, loads_of, loads_with, would_stop }
 import ./rack { Rack }
 import ./units { Ticks }
+import ./wiring { keeps_machines }
 
 // Each tick may ask about every waiting machine, so this holds the work that they have in common.
 pub type Outlook {
@@ -22,7 +23,7 @@ pub fn Outlook.new(rack: Rack) -> Outlook {
   claim never panics
   claim identical(result.rack, rack)
 
-  proof protection.loads_are_limited(rack)
+  proof protection.loads_are_limited(rack, rack.machines)
   loads = rack.machines.map(machine => load_of(machine, rack.supply.breakers))
   Outlook { rack, loads, totals: merged(loads) }
 }
@@ -36,31 +37,29 @@ pub fn Outlook.stopped_by_start(self, index: Size) -> Name? {
   started = @rack.machines[index].started(@rack.supply)
   load = load_of(started, @rack.supply.breakers)
   proof cascade.one_more_load(@totals, @loads, index, load)
-  @first_stopped(index, load, @totals + [load], started.surge_left)
+  @first_stopped(index, [load], @totals + [load], started.surge_left)
 }
 
-// The protected machine that the surge under way would stop, if the one at this index changed.
-pub fn Outlook.stopped_by_change(self, index: Size, changed: Machine) -> Name? {
-  proved require index < @rack.machines.size
-  claim (result is not none)
-    == would_stop(@rack, index, load_of(changed, @rack.supply.breakers), @rack.surge_left())
+// The protected machine that the surge under way would stop, if the machines became these.
+pub fn Outlook.stopped_by_change(self, changed: [Machine]) -> Name? {
+  proved require keeps_machines(@rack.machines, changed)
+  claim (result is not none) == would_stop(@rack, loads_with(@rack, changed), @rack.surge_left())
 
-  var loads = copy @loads
-  loads[index] = load_of(changed, @rack.supply.breakers)
-  proof cascade.one_other_load(@loads, index, loads[index])
-  @first_stopped(index, loads[index], merged(loads), @rack.surge_left())
+  proof protection.loads_are_limited(@rack, changed)
+  loads = changed.map(machine => load_of(machine, @rack.supply.breakers))
+  @first_stopped(0, loads, merged(loads), @rack.surge_left())
 }
 
-// A step gives one machine a new load, and so the rack new totals. Only the stops that wouldn't
-// have come anyway count against it.
-fn Outlook.first_stopped(self, index: Size, load: Load, totals: [Load], ticks: Ticks) -> Name? {
-  proved require index < @loads.size
-  spec loads = @loads.with_item_at(index, load)
-  proved require is_under(load, @rack.supply.breakers.size)
+// A step gives new loads to some machines, from one index on, and so gives the rack new totals.
+// Only the stops that wouldn't have come anyway count against it.
+fn Outlook.first_stopped(self, from: Size, changed: [Load], totals: [Load], ticks: Ticks) -> Name? {
+  proved require from + changed.size <= @loads.size
+  spec loads = @loads[..from] + changed + @loads[from + changed.size..]
+  proved require every load in changed { is_under(load, @rack.supply.breakers.size) }
   proved require stands_for(totals, loads) and is_limited(totals, max_outlets + 1)
   proved require every total in totals { is_under(total, @rack.supply.breakers.size) }
   claim never panics
-  claim (result is not none) == would_stop(@rack, index, load, ticks)
+  claim (result is not none) == would_stop(@rack, loads, ticks)
 
   proof cascade.totals_play_out_alike(@rack.supply.breakers, totals, loads, ticks)
   proof cascade.totals_play_out_alike(@rack.supply.breakers, @totals, @loads, ticks)
@@ -69,7 +68,7 @@ fn Outlook.first_stopped(self, index: Size, load: Load, totals: [Load], ticks: T
 
   without = breakers_after(@rack.supply.breakers, @totals, ticks)
   for at, was in @loads {
-    now = if at == index { load } else { was }
+    now = changed.get(at - from) else was
     listing = @rack.machines[at].listing
     if now.is_cut_off(with_step) and listing.is_protected and not was.is_cut_off(without) {
       return listing.name

@@ -7,7 +7,7 @@ import ./machine { Cord, Machine, Name }
 import ./needs { has_its_needs }
 import ./outlook { Outlook }
 import ./progress { has_moved_on, is_owed_a_start, readies_nothing, total_heat }
-import ./protection { is_held, is_unsafe_change }
+import ./protection { are_unsafe_loads, is_held, loads_with }
 import ./safety { is_safe, outlasts }
 import ./supply { Supply, max_breakers_per_strip }
 import ./switches {
@@ -250,11 +250,11 @@ pub fn Rack.switch_on(edit self, outlet: OutletId) fails Refusal {
 
   prove load_of(proposed[index], @supply.breakers)
     == load_of(@machines[index].switched_on(outlet.breaker.side, 0, @supply), @supply.breakers)
-  @check_surge(index, proposed[index])
+  @check_surge(proposed)
   spec before = self
   @machines = proposed
   @next_place_in_line += 1
-  proof safety.checked_step_is_safe(before, self, index, before.surge_left())
+  proof safety.checked_step_is_safe(before, self, before.surge_left())
 }
 
 pub fn Rack.switch_off(edit self, outlet: OutletId) fails Refusal {
@@ -274,19 +274,20 @@ pub fn Rack.switch_off(edit self, outlet: OutletId) fails Refusal {
     fail Refusal.last_live_cord(machine.listing.name)
   }
 
-  changed = machine.switched_off(outlet.breaker.side)
-  @check_surge(index, changed)
+  var proposed = copy @machines
+  proposed[index] = machine.switched_off(outlet.breaker.side)
+  @check_surge(proposed)
   spec before = self
-  @machines[index] = changed
-  proof safety.checked_step_is_safe(before, self, index, before.surge_left())
+  @machines = proposed
+  proof safety.checked_step_is_safe(before, self, before.surge_left())
 }
 
-// Refuses to change a machine if the surge that's under way would then stop a protected one.
-fn Rack.check_surge(self, index: Size, changed: Machine) fails Refusal {
-  proved require index < @machines.size
-  claim fails == is_unsafe_change(self, index, changed)
+// Refuses to change the machines if the surge that's under way would then stop a protected one.
+fn Rack.check_surge(self, proposed: [Machine]) fails Refusal {
+  proved require keeps_machines(@machines, proposed)
+  claim fails == are_unsafe_loads(self, loads_with(self, proposed))
 
-  if @surge_left() > 0 and Outlook(self).stopped_by_change(index, changed) is some(name) {
+  if @surge_left() > 0 and Outlook(self).stopped_by_change(proposed) is some(name) {
     fail Refusal.would_stop(name)
   }
 }
@@ -425,7 +426,7 @@ pub fn Rack.tick(edit self) {
     proof safety.steady_load_outlasts(calm, calm.machines[index].started(calm.supply).surge_left)
     @machines[index].connect(@supply)
     @until_next_start = @machines[index].surge_left + @start_gap
-    proof safety.checked_step_is_safe(calm, self, index, @machines[index].surge_left)
+    proof safety.checked_step_is_safe(calm, self, @machines[index].surge_left)
     prove outlasts(self, @surge_left())
     prove @machines[index].is_running() and before.machines[index].is_ready_to_start(before.supply)
     prove readies_nothing(before, self)

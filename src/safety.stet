@@ -89,30 +89,16 @@ pub proof fn steady_load_outlasts(rack: Rack, ticks: Int) {
   }
 }
 
-// This covers a start, an `on` and an `off`, each of which has looked ahead.
-pub proof fn checked_step_is_safe(before: Rack, after: Rack, index: Int, ticks: Int) {
-  require 0 <= index < before.machines.size, keeps_machines(before.machines, after.machines)
-  require after.supply == before.supply
-  require every at, was in before.machines {
-    if at != index { after.machines[at] == was }
-  }
-
+// This covers a start and a change of switches, each of which has looked ahead.
+pub proof fn checked_step_is_safe(before: Rack, after: Rack, ticks: Int) {
+  require keeps_machines(before.machines, after.machines), after.supply == before.supply
   require after.surge_left() <= ticks
   claim if outlasts(before, ticks)
-      and (ticks == 0
-        or not would_stop(
-          before,
-          index,
-          load_of(after.machines[index], before.supply.breakers),
-          ticks,
-        )) {
+      and (ticks == 0 or not would_stop(before, loads_of(after), ticks)) {
     outlasts(after, after.surge_left())
   }
 
-  load = load_of(after.machines[index], before.supply.breakers)
-  if outlasts(before, ticks) and not would_stop(before, index, load, ticks) {
-    prove loads_of(after) == loads_of(before).with_item_at(index, load)
-
+  if outlasts(before, ticks) and not would_stop(before, loads_of(after), ticks) {
     outlasts_less(after, after.surge_left(), ticks)
   }
 }
