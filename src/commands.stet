@@ -1,6 +1,7 @@
 // The commands that change the rack. Each returns the lines that come before its `OK`.
 import ./capacity { either_strip_can_carry }
 import ./forecast
+import ./needs
 import ./protocol { Command }
 import ./queries
 import ./rack {
@@ -25,6 +26,7 @@ pub fn run(edit rack: Rack, command: Command) -> Text fails Refusal {
         and only_switches(old rack, rack, outlet)
         and if succeeds { not is_on(rack, outlet) }
     }
+    :start(name) => if (old rack).index_of(name) is none { fails }
     :reset(breaker) => {
       succeeds == may_reset(old rack, breaker)
         and switches_nothing(old rack, rack)
@@ -73,6 +75,11 @@ pub fn run(edit rack: Rack, command: Command) -> Text fails Refusal {
       rack.switch_off(outlet)
       queries.status(rack, :outlet(outlet))
     }
+    :start(name) => {
+      group = needs.with_all_needed(find(rack, name), rack.machines)
+      rack.start(group)
+      queries.machine_lines(rack, group.keys().sorted())
+    }
     :reset(breaker) => {
       rack.reset(breaker)
       queries.status(rack, :breaker(breaker))
@@ -83,7 +90,11 @@ pub fn run(edit rack: Rack, command: Command) -> Text fails Refusal {
     }
     :drill(:overload(machine, extra_ma)) => {
       index = rack.overload(machine, extra_ma)
-      queries.machine_lines(rack, index, index + 1)
+      queries.machine_lines(rack, [index])
     }
   }
+}
+
+fn find(rack: Rack, name: Str) -> Size fails Refusal {
+  rack.index_of(name) else fail Refusal.no_such_machine
 }

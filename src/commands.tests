@@ -34,7 +34,8 @@ fn take_random_step(
   waits: [Int] = [1, 2, 10, 80],
 ) {
   (p, b, strip) = (rng.below(plain.plugs.size), rng.below(plain.breakers.size), rng.below(2))
-  (line, reply): (Text, Text) = match rng.below(16) {
+  m = rng.below(plain.servers.size)
+  (line, reply): (Text, Text) = match rng.below(17) {
     0..=5 => ("on {plain.plugs[p].name}", plain.switch_on(p))
     6..=7 => ("off {plain.plugs[p].name}", plain.switch_off(p))
     8..=9 => ("reset {plain.breakers[b].name}", plain.reset(b))
@@ -44,9 +45,10 @@ fn take_random_step(
       ("{verb} {strip_names[strip]}", plain.set_feed(strip, is_up))
     }
     11 => {
-      (m, extra) = (rng.below(plain.servers.size), [0, 0, 0, 0, 2000, 15_000][rng.below(6)])
+      extra = [0, 0, 0, 0, 2000, 15_000][rng.below(6)]
       ("overload m{m} {extra}", plain.overload(m, extra))
     }
+    12 => ("start m{m}", plain.start(m))
     else => {
       for _ in 0..waits[rng.below(waits.size)] {
         rack.tick()
@@ -99,10 +101,12 @@ test "without a drill, a protected machine that has started never stops" (seed: 
   var has_started = List.filled(rack.machines.size, false)
   for _ in 0..1000 {
     plug = plain.plugs[rng.below(plain.plugs.size)]
-    match rng.below(8) {
+    m = rng.below(plain.servers.size)
+    match rng.below(9) {
       0..=1 => _ = send(edit rack, "on {plug.name}")
       2..=3 => _ = send(edit rack, "off {plug.name}")
       4 => _ = send(edit rack, "reset {plain.breakers[plug.breaker].name}")
+      5 => _ = send(edit rack, "start m{m}")
       else => {
         for _ in 0..[1, 1, 2, 20][rng.below(4)] {
           rack.tick()
@@ -135,6 +139,11 @@ fn try_every_switch(rack: Rack, plain: Model) {
     } else {
       expect send(edit trial, "on {plug.name}") == plain_trial.switch_on(p)
     }
+  }
+
+  for m in 0..plain.servers.size {
+    var trial = copy rack, plain_trial = copy plain
+    expect send(edit trial, "start m{m}") == plain_trial.start(m)
   }
 }
 

@@ -34,7 +34,7 @@ pub type Machine {
   pub readonly b: Cord?,
   pub readonly extra_ma: Milliamps = 0,  // What a drill makes it draw on top of its listing.
   pub readonly surge_left: Ticks = 0,
-  // Of the machines that are waiting, the lowest starts first.
+  // Of the machines that are waiting, the lowest starts first. Equal ones go in rack file order.
   pub readonly place_in_line: Int = 0,
 }
 
@@ -96,6 +96,11 @@ pub fn Machine.switched_on(self, side: Side, place_in_line: Int, supply: Supply)
   changed.switch_on(side, place_in_line)
   changed.follow_power(supply)
   changed
+}
+
+// The machine as it would be with every cord switched on.
+pub fn Machine.all_switched_on(self, place_in_line: Int, supply: Supply) -> Machine {
+  @switched_on(:a, place_in_line, supply).switched_on(:b, place_in_line, supply)
 }
 
 // The machine as it would be just after `off`.

@@ -27,6 +27,7 @@ claim never uses talk.carry_out except [talk.handle_connection]
 claim never uses Rack.tick except [clock.catch_up]
 claim never uses Rack.switch_on except [commands.run]
 claim never uses Rack.switch_off except [commands.run]
+claim never uses Rack.start except [commands.run]
 claim never uses Rack.reset except [commands.run]
 claim never uses Rack.overload except [commands.run]
 claim never uses Rack.set_feed except [commands.run, forecast.forecast]

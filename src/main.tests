@@ -624,3 +624,83 @@ test "needs comes before would_stop" {
     expect send("machines").lines()[1].ends_with(" cords=a1.2,b1.2 needs=disks would_stop=net")
   })
 }
+
+// ## Machines by name
+
+test "start brings up all that a machine needs in order, and so does the end of an outage" {
+  with_drills(needs_rack, () => {
+    expect send("start web") == """
+      machine web state=waiting ma=0 protected=no cords=a1.1,b1.1 needs=db
+      machine db state=waiting ma=0 protected=no cords=a1.2,b1.2 needs=disks
+      machine disks state=waiting ma=0 protected=no cords=a2.1,b2.1
+      OK
+      """
+    wait(2s)
+    expect machine_states() == ["waiting", "starting", "running", "off", "off"]
+    expect send("machines").lines()[0].ends_with(" needs=db")
+    wait(3s)
+    expect send("start web") == """
+      machine web state=running ma=2000 protected=no cords=a1.1,b1.1
+      machine db state=running ma=3000 protected=no cords=a1.2,b1.2
+      machine disks state=running ma=4000 protected=no cords=a2.1,b2.1
+      OK
+      """
+
+    run_and_wait(["fail a", "fail b", "restore b"], 400ms)
+    expect machine_states() == ["waiting", "waiting", "starting", "off", "off"]
+    wait(1.4s)
+    expect machine_states() == ["waiting", "starting", "running", "off", "off"]
+    wait(1.4s)
+    expect machine_states() == ["starting", "running", "running", "off", "off"]
+  })
+}
+
+test "start switches nothing on unless there's room for all of it" {
+  with_server(needs_rack, () => {
+    run(["start gpu"])
+    before = send("status")
+    expect send("start web") == "ERR over_capacity strip=a load_ma=17000 limit_ma=16000"
+    expect send("start disks") == "ERR over_capacity breaker=b2 load_ma=12000 limit_ma=10000"
+    expect send("status") == before
+    expect before.count("state=off") == 11 and before.contains("b2.2 state=on")
+  })
+}
+
+test "a start with no switch to move is accepted even while a strip is short" {
+  with_drills(needs_rack, () => {
+    run(["start disks", "overload disks 7000", "start disks"])
+    expect send("start db") == "ERR over_capacity breaker=a2 load_ma=11000 limit_ma=10000"
+  })
+}
+
+test "start is refused if it would bring a surge to a protected machine's only breaker" {
+  (before_a1, after_a1) = heavy_db_rack.replace(`["disks"]`, "[]").cut_bytes("10000")
+  with_server(concat([before_a1, "5000", after_a1 else panic("a1 has no rating")]), () => {
+    run_and_wait(["on a1.3"], 1s)
+    run_and_wait(["on b1.2"], 500ms)
+    expect send("start db") == "ERR would_stop machine=net"
+    expect field("a1.2", "state") == "off"
+  })
+}
+
+test "when two callers start machines that don't both fit, one gets all of its and the other none" {
+  with_server(needs_rack, () => {
+    replies =
+      simulate(only: [], () => tasks.map(["web", "gpu"], name => send_on(name, "start {name}")))
+    expect replies.has("ERR over_capacity strip=a load_ma=17000 limit_ma=16000")
+    wait(5s)
+    expect machine_states()
+      == if replies[0].ends_with("OK") {
+        ["running", "running", "running", "off", "off"]
+      } else {
+        ["off", "off", "off", "off", "running"]
+      }
+  })
+}
+
+test "a command for a machine has to name just one that's in the rack" {
+  with_server(needs_rack, () => {
+    expect send("start nobody") == "ERR no_such_machine"
+    expect send("start") == "ERR usage start MACHINE"
+  })
+}

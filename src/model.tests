@@ -336,6 +336,30 @@ pub fn Model.switch_off(edit self, p: Int) -> Text {
   @outlet_line(@plugs[p])
 }
 
+fn Model.is_or_needs(self, m: Int, other: Int) -> Bool {
+  m == other or @servers[m].needs.any(need => @is_or_needs(need, other))
+}
+
+pub fn Model.start(edit self, m: Int) -> Text {
+  group = List.filled_by(@servers.size, other => other).filter(other => @is_or_needs(m, other))
+  var next = copy self
+  for member in group {
+    next.line.push_unique(member)
+    for edit plug in next.plugs {
+      if plug.machine == member { plug.is_switched_on = true }
+    }
+  }
+
+  if next.plugs != @plugs {
+    if next.shortfall() is some(part) { return "ERR over_capacity {part}" }
+    next.settle()
+    if @would_stop(next) is some(other) { return "ERR would_stop machine=m{other}" }
+    self = next
+  }
+
+  group.map(member => @machine_line(member)).join("")
+}
+
 pub fn Model.reset(edit self, b: Int) -> Text {
   edit breaker = @breakers[b]
   if breaker.is_tripped and breaker.heat > breaker.trip_heat() / 2 {

@@ -1,4 +1,5 @@
 // Which machines need which others.
+import graph
 import ./machine { Machine }
 
 // Whether all in a machine's list are running, and past their surges.
@@ -19,4 +20,9 @@ pub fn first_missing(machine: Machine, machines: [Machine]) -> Size? {
   }
 
   none
+}
+
+// The indexes of a machine and of all that it needs, directly or not.
+pub fn with_all_needed(index: Size, machines: [Machine]) -> Set<Size> {
+  graph.reachable([index], at => machines[at].listing.needs)
 }

@@ -9,7 +9,12 @@ pub type Query = status(Target) | machines | what_if(lost: Side)
 // A fault that a caller stages, to see how a script copes with it.
 pub type Drill = set_feed(Side, is_up: Bool) | overload(machine: Text, extra_ma: Milliamps)
 
-pub type Command = switch_on(OutletId) | switch_off(OutletId) | reset(BreakerId) | drill(Drill)
+pub type Command =
+  | switch_on(OutletId)
+  | switch_off(OutletId)
+  | start(machine: Text)
+  | reset(BreakerId)
+  | drill(Drill)
 
 pub type Request = query(Query) | command(Command) | quit
 
@@ -22,6 +27,7 @@ table Verb | usage: Str {
   whatif   | "whatif STRIP"
   on       | "on OUTLET"
   off      | "off OUTLET"
+  start    | "start MACHINE"
   reset    | "reset BREAKER"
   fail     | "fail STRIP"
   restore  | "restore STRIP"
@@ -44,6 +50,7 @@ fn parse_arguments(verb: Verb, arguments: [Str]) -> Request? {
     (:whatif, [strip]) => :query(:what_if(try Side.from_name(strip)))
     (:on, [outlet]) => :command(:switch_on(try ids.parse_outlet(outlet)))
     (:off, [outlet]) => :command(:switch_off(try ids.parse_outlet(outlet)))
+    (:start, [machine]) => :command(:start(machine))
     (:reset, [breaker]) => :command(:reset(try ids.parse_breaker(breaker)))
     (:fail, [strip]) => :command(:drill(:set_feed(try Side.from_name(strip), false)))
     (:restore, [strip]) => :command(:drill(:set_feed(try Side.from_name(strip), true)))

@@ -14,7 +14,7 @@ import ./units { tick_ms }
 pub fn run(rack: Rack, query: Query) -> Text fails Refusal {
   match query {
     :status(target) => status(rack, target)
-    :machines => machine_lines(rack, 0, rack.machines.size)
+    :machines => machine_lines(rack, List.filled_by(rack.machines.size, index => index))
     :what_if(lost) => forecast_lines(rack, lost)
   }
 }
@@ -57,12 +57,12 @@ fn outlet_line(outlet: OutletReading) -> Text {
   "outlet {outlet.id} state={outlet.state.name} ma={outlet.ma}{machine}\n"
 }
 
-// The lines of the machines from one index up to another.
-pub fn machine_lines(rack: Rack, from: Size, to: Size) -> Text {
+// The lines of the machines at these indexes.
+pub fn machine_lines(rack: Rack, indexes: [Size]) -> Text {
   outlook = Outlook(rack)
   is_calm = rack.surge_left() == 0
   var lines = ""
-  for index in from..to {
+  for index in indexes {
     machine = rack.machines[index]
     lines += machine_fields(machine)
     if machine_state(machine) is :waiting {

@@ -37,8 +37,8 @@ pub type Rack {
       and @supply.feed_a.capacity_ma == old @supply.feed_a.capacity_ma
       and @supply.feed_b.capacity_ma == old @supply.feed_b.capacity_ma
   }
-  // **Switches.** Only `on` and `off` move one, and each outlet has just one.
-  claim every method except [switch_on, switch_off] { switches_nothing(old self, self) }
+  // **Switches.** Only `on`, `off` and `start` move one, and each outlet has just one.
+  claim every method except [switch_on, switch_off, start] { switches_nothing(old self, self) }
   claim every outlet in @empty_outlets_on {
     every machine in @machines { not machine.is_plugged_into(outlet) }
   }
@@ -205,6 +205,10 @@ pub fn Rack.index_at(self, outlet: OutletId) -> Size? {
   @machines.find_where(machine => machine.is_plugged_into(outlet))
 }
 
+pub fn Rack.index_of(self, name: Str) -> Size? {
+  @machines.find_where(machine => machine.listing.name == name)
+}
+
 // ## Current
 
 pub fn Rack.breaker_ma(self, id: BreakerId) -> Size {
@@ -244,12 +248,26 @@ pub fn Rack.switch_on(edit self, outlet: OutletId) fails Refusal {
 
   var proposed = copy @machines
   proposed[index] = @machines[index].switched_on(outlet.breaker.side, @next_place_in_line, @supply)
-  if capacity.find_shortfall(@supply, proposed) is some(shortfall) {
-    fail Refusal.over_capacity(shortfall)
-  }
+  @check_room(proposed)
+  @check_surge(proposed)
+  spec before = self
+  @machines = proposed
+  @next_place_in_line += 1
+  proof safety.checked_step_is_safe(before, self, before.surge_left())
+}
 
-  prove load_of(proposed[index], @supply.breakers)
-    == load_of(@machines[index].switched_on(outlet.breaker.side, 0, @supply), @supply.breakers)
+// Switches on every cord of these machines.
+pub fn Rack.start(edit self, group: Set<Size>) fails Refusal {
+  claim if fails { identical(self, old self) }
+
+  proposed = List.filled_by(@machines.size, at => {
+    machine = @machines[at]
+    if group.has(at) { machine.all_switched_on(@next_place_in_line, @supply) } else { machine }
+  })
+
+  if proposed == @machines { return }
+
+  @check_room(proposed)
   @check_surge(proposed)
   spec before = self
   @machines = proposed
@@ -280,6 +298,14 @@ pub fn Rack.switch_off(edit self, outlet: OutletId) fails Refusal {
   spec before = self
   @machines = proposed
   proof safety.checked_step_is_safe(before, self, before.surge_left())
+}
+
+fn Rack.check_room(self, proposed: [Machine]) fails Refusal {
+  claim succeeds == either_strip_can_carry(@supply, proposed)
+
+  if capacity.find_shortfall(@supply, proposed) is some(shortfall) {
+    fail Refusal.over_capacity(shortfall)
+  }
 }
 
 // Refuses to change the machines if the surge that's under way would then stop a protected one.
@@ -331,8 +357,7 @@ pub fn Rack.overload(edit self, name: Str, extra_ma: Milliamps) -> Size fails Re
   claim succeeds == any machine in old @machines { machine.listing.name == name }
   claim if succeeds { only_overloads(old self, self, name, extra_ma) }
 
-  index =
-    @machines.find_where(machine => machine.listing.name == name) else fail Refusal.no_such_machine
+  index = @index_of(name) else fail Refusal.no_such_machine
   @machines[index].set_extra_ma(extra_ma)
   index
 }
