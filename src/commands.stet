@@ -26,7 +26,7 @@ pub fn run(edit rack: Rack, command: Command) -> Text fails Refusal {
         and only_switches(old rack, rack, outlet)
         and if succeeds { not is_on(rack, outlet) }
     }
-    :start(name) => if (old rack).index_of(name) is none { fails }
+    :start(name) | :stop(name) => if (old rack).index_of(name) is none { fails }
     :reset(breaker) => {
       succeeds == may_reset(old rack, breaker)
         and switches_nothing(old rack, rack)
@@ -79,6 +79,11 @@ pub fn run(edit rack: Rack, command: Command) -> Text fails Refusal {
       group = needs.with_all_needed(find(rack, name), rack.machines)
       rack.start(group)
       queries.machine_lines(rack, group.keys().sorted())
+    }
+    :stop(name) => {
+      index = find(rack, name)
+      rack.stop(index)
+      queries.machine_lines(rack, [index])
     }
     :reset(breaker) => {
       rack.reset(breaker)

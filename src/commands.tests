@@ -35,7 +35,7 @@ fn take_random_step(
 ) {
   (p, b, strip) = (rng.below(plain.plugs.size), rng.below(plain.breakers.size), rng.below(2))
   m = rng.below(plain.servers.size)
-  (line, reply): (Text, Text) = match rng.below(17) {
+  (line, reply): (Text, Text) = match rng.below(18) {
     0..=5 => ("on {plain.plugs[p].name}", plain.switch_on(p))
     6..=7 => ("off {plain.plugs[p].name}", plain.switch_off(p))
     8..=9 => ("reset {plain.breakers[b].name}", plain.reset(b))
@@ -49,6 +49,7 @@ fn take_random_step(
       ("overload m{m} {extra}", plain.overload(m, extra))
     }
     12 => ("start m{m}", plain.start(m))
+    13 => ("stop m{m}", plain.stop(m))
     else => {
       for _ in 0..waits[rng.below(waits.size)] {
         rack.tick()
@@ -102,11 +103,12 @@ test "without a drill, a protected machine that has started never stops" (seed: 
   for _ in 0..1000 {
     plug = plain.plugs[rng.below(plain.plugs.size)]
     m = rng.below(plain.servers.size)
-    match rng.below(9) {
+    match rng.below(10) {
       0..=1 => _ = send(edit rack, "on {plug.name}")
       2..=3 => _ = send(edit rack, "off {plug.name}")
       4 => _ = send(edit rack, "reset {plain.breakers[plug.breaker].name}")
       5 => _ = send(edit rack, "start m{m}")
+      6 => _ = send(edit rack, "stop m{m}")
       else => {
         for _ in 0..[1, 1, 2, 20][rng.below(4)] {
           rack.tick()

@@ -612,6 +612,7 @@ test "a machine waits for one that it needs while others go ahead, and then runs
     expect machine_states() == ["off", "running", "running", "running", "off"]
     run(["off a2.1"])
     expect machine_states() == ["off", "running", "off", "running", "off"]
+    run(["stop disks"])
   })
 }
 
@@ -663,6 +664,12 @@ test "start switches nothing on unless there's room for all of it" {
     expect send("start disks") == "ERR over_capacity breaker=b2 load_ma=12000 limit_ma=10000"
     expect send("status") == before
     expect before.count("state=off") == 11 and before.contains("b2.2 state=on")
+
+    for _ in 0..2 {
+      expect send("stop gpu") == "machine gpu state=off ma=0 protected=no cords=b2.2\nOK"
+    }
+
+    run(["start web"])
   })
 }
 
@@ -680,6 +687,8 @@ test "start is refused if it would bring a surge to a protected machine's only b
     run_and_wait(["on b1.2"], 500ms)
     expect send("start db") == "ERR would_stop machine=net"
     expect field("a1.2", "state") == "off"
+    run(["stop db"])
+    expect not send("status").contains("tripped")
   })
 }
 
@@ -702,5 +711,26 @@ test "a command for a machine has to name just one that's in the rack" {
   with_server(needs_rack, () => {
     expect send("start nobody") == "ERR no_such_machine"
     expect send("start") == "ERR usage start MACHINE"
+    expect send("stop nobody") == "ERR no_such_machine"
+    expect send("stop web db") == "ERR usage stop MACHINE"
+  })
+}
+
+test "a running machine can't be stopped if it's protected, or if a running one needs it" {
+  with_server(needs_rack, () => {
+    run_and_wait(["start web", "start net"], 6s)
+    expect send("stop net") == "ERR last_live_cord machine=net"
+    expect send("stop disks") == "ERR needed_by machine=db"
+    run(["stop web", "stop db", "stop disks"])
+    expect machine_states() == ["off", "off", "off", "running", "off"]
+  })
+}
+
+test "stop cuts both cords of a surging machine at once, where cutting one would be refused" {
+  with_server(surge_rack, () => {
+    run_and_wait(["on b1.1", "start disks"], 1s)
+    expect send("off a1.2") == "ERR would_stop machine=db"
+    run(["stop disks"])
+    expect machine_states() == ["running", "off", "off"]
   })
 }

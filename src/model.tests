@@ -360,6 +360,29 @@ pub fn Model.start(edit self, m: Int) -> Text {
   group.map(member => @machine_line(member)).join("")
 }
 
+fn Model.refusal_to_stop(self, m: Int) -> Text? {
+  if @live_count(m) == 0 { return none }
+  if @servers[m].is_protected { return "ERR last_live_cord machine=m{m}" }
+  for other, server in @servers {
+    if @live_count(other) > 0 and server.needs.has(m) { return "ERR needed_by machine=m{other}" }
+  }
+
+  none
+}
+
+pub fn Model.stop(edit self, m: Int) -> Text {
+  if @refusal_to_stop(m) is some(refusal) { return refusal }
+  @line.retain(other => other != m)
+  for edit plug in @plugs {
+    if plug.machine == m {
+      plug.is_switched_on = false
+      plug.is_live = false
+    }
+  }
+
+  @machine_line(m)
+}
+
 pub fn Model.reset(edit self, b: Int) -> Text {
   edit breaker = @breakers[b]
   if breaker.is_tripped and breaker.heat > breaker.trip_heat() / 2 {

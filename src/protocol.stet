@@ -13,6 +13,7 @@ pub type Command =
   | switch_on(OutletId)
   | switch_off(OutletId)
   | start(machine: Text)
+  | stop(machine: Text)
   | reset(BreakerId)
   | drill(Drill)
 
@@ -28,6 +29,7 @@ table Verb | usage: Str {
   on       | "on OUTLET"
   off      | "off OUTLET"
   start    | "start MACHINE"
+  stop     | "stop MACHINE"
   reset    | "reset BREAKER"
   fail     | "fail STRIP"
   restore  | "restore STRIP"
@@ -51,6 +53,7 @@ fn parse_arguments(verb: Verb, arguments: [Str]) -> Request? {
     (:on, [outlet]) => :command(:switch_on(try ids.parse_outlet(outlet)))
     (:off, [outlet]) => :command(:switch_off(try ids.parse_outlet(outlet)))
     (:start, [machine]) => :command(:start(machine))
+    (:stop, [machine]) => :command(:stop(machine))
     (:reset, [breaker]) => :command(:reset(try ids.parse_breaker(breaker)))
     (:fail, [strip]) => :command(:drill(:set_feed(try Side.from_name(strip), false)))
     (:restore, [strip]) => :command(:drill(:set_feed(try Side.from_name(strip), true)))

@@ -37,8 +37,10 @@ pub type Rack {
       and @supply.feed_a.capacity_ma == old @supply.feed_a.capacity_ma
       and @supply.feed_b.capacity_ma == old @supply.feed_b.capacity_ma
   }
-  // **Switches.** Only `on`, `off` and `start` move one, and each outlet has just one.
-  claim every method except [switch_on, switch_off, start] { switches_nothing(old self, self) }
+  // **Switches.** Only `on`, `off`, `start` and `stop` move one, and each outlet has just one.
+  claim every method except [switch_on, switch_off, start, stop] {
+    switches_nothing(old self, self)
+  }
   claim every outlet in @empty_outlets_on {
     every machine in @machines { not machine.is_plugged_into(outlet) }
   }
@@ -186,6 +188,7 @@ pub type Refusal =
   | no_such_outlet
   | no_such_machine
   | last_live_cord(machine: Name)
+  | needed_by(machine: Name)
   | over_capacity(Shortfall)
   | would_stop(machine: Name)
   | too_hot(heat_percent: Int)
@@ -298,6 +301,28 @@ pub fn Rack.switch_off(edit self, outlet: OutletId) fails Refusal {
   spec before = self
   @machines = proposed
   proof safety.checked_step_is_safe(before, self, before.surge_left())
+}
+
+// Switches off a machine's cords. That only lightens the breakers, so it needn't look ahead.
+pub fn Rack.stop(edit self, index: Size) fails Refusal {
+  proved require index < @machines.size
+  claim if fails { identical(self, old self) }
+
+  @check_can_stop(index)
+  @machines[index] = @machines[index].switched_off(:a).switched_off(:b)
+}
+
+fn Rack.check_can_stop(self, index: Size) fails Refusal {
+  proved require index < @machines.size
+
+  machine = @machines[index]
+  if not machine.is_running() { return }
+  if machine.listing.is_protected { fail Refusal.last_live_cord(machine.listing.name) }
+  for other in @machines {
+    if other.is_running() and other.listing.needs.has(index) {
+      fail Refusal.needed_by(other.listing.name)
+    }
+  }
 }
 
 fn Rack.check_room(self, proposed: [Machine]) fails Refusal {
