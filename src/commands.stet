@@ -26,7 +26,7 @@ pub fn run(edit rack: Rack, command: Command) -> Text fails Refusal {
         and only_switches(old rack, rack, outlet)
         and if succeeds { not is_on(rack, outlet) }
     }
-    :start(name) | :stop(name) => if (old rack).index_of(name) is none { fails }
+    :start(name) | :stop(name) | :cycle(name, _) => if (old rack).index_of(name) is none { fails }
     :reset(breaker) => {
       succeeds == may_reset(old rack, breaker)
         and switches_nothing(old rack, rack)
@@ -83,6 +83,11 @@ pub fn run(edit rack: Rack, command: Command) -> Text fails Refusal {
     :stop(name) => {
       index = find(rack, name)
       rack.stop(index)
+      queries.machine_lines(rack, [index])
+    }
+    :cycle(name, pause_ms) => {
+      index = find(rack, name)
+      rack.cycle(index, pause_ms)
       queries.machine_lines(rack, [index])
     }
     :reset(breaker) => {

@@ -35,7 +35,7 @@ fn take_random_step(
 ) {
   (p, b, strip) = (rng.below(plain.plugs.size), rng.below(plain.breakers.size), rng.below(2))
   m = rng.below(plain.servers.size)
-  (line, reply): (Text, Text) = match rng.below(18) {
+  (line, reply): (Text, Text) = match rng.below(20) {
     0..=5 => ("on {plain.plugs[p].name}", plain.switch_on(p))
     6..=7 => ("off {plain.plugs[p].name}", plain.switch_off(p))
     8..=9 => ("reset {plain.breakers[b].name}", plain.reset(b))
@@ -50,6 +50,10 @@ fn take_random_step(
     }
     12 => ("start m{m}", plain.start(m))
     13 => ("stop m{m}", plain.stop(m))
+    14 => {
+      ms = 1 + rng.below(3000)
+      ("cycle m{m} {ms}", plain.cycle(m, ms))
+    }
     else => {
       for _ in 0..waits[rng.below(waits.size)] {
         rack.tick()
@@ -103,12 +107,13 @@ test "without a drill, a protected machine that has started never stops" (seed: 
   for _ in 0..1000 {
     plug = plain.plugs[rng.below(plain.plugs.size)]
     m = rng.below(plain.servers.size)
-    match rng.below(10) {
+    match rng.below(12) {
       0..=1 => _ = send(edit rack, "on {plug.name}")
       2..=3 => _ = send(edit rack, "off {plug.name}")
       4 => _ = send(edit rack, "reset {plain.breakers[plug.breaker].name}")
       5 => _ = send(edit rack, "start m{m}")
       6 => _ = send(edit rack, "stop m{m}")
+      7 => _ = send(edit rack, "cycle m{m} {1 + rng.below(1000)}")
       else => {
         for _ in 0..[1, 1, 2, 20][rng.below(4)] {
           rack.tick()
@@ -280,6 +285,30 @@ fn check_crowded_start(edit rng: random.Rng) {
     for lost in 0..2 { check_forecast(rack, plain, lost) }
 
     for _ in 0..rng.below(30) {
+      rack.tick()
+      plain.tick()
+    }
+  }
+}
+
+// Pauses end in the middle of surges and of waits to cool, and machines wait for the cycled ones.
+test "whatif is exact while machines are cycling" (seed: u64) {
+  var rng = random.new(seed)
+  var plain = model.crowded_model(edit rng)
+  var rack = build_rack(edit rng, edit plain)
+  for _ in 0..8 {
+    for m in 0..plain.servers.size {
+      ms = 1 + rng.below(30_000)
+      if rng.below(2) == 0 {
+        expect send(edit rack, "start m{m}") == plain.start(m)
+      } else {
+        expect send(edit rack, "cycle m{m} {ms}") == plain.cycle(m, ms)
+      }
+    }
+
+    for lost in 0..2 { check_forecast(rack, plain, lost) }
+
+    for _ in 0..rng.below(150) {
       rack.tick()
       plain.tick()
     }

@@ -98,18 +98,26 @@ pub fn trips(after: Rack) -> Map<BreakerId, Int> {
 // Goes down the line as `Rack.next_to_start` does. It returns none if the line will never move
 // again.
 fn Future.next_step(self) -> Step? {
+  // The first tick on which a machine that has been passed over will end its pause.
+  var pause_end: Int? = none
   for place, waiter in @line {
     circuit = @circuits[waiter.circuit]
     if circuit.breaker.is_tripped { continue }
     if not waiter.started.listing.needs.all(need => @is_running(need)) { continue }
+    if waiter.started.pause_left > @now {
+      pause_end = sooner(waiter.started.pause_left, pause_end)
+      continue
+    }
 
     cooling = circuit.ticks_to_cool_for(waiter.started) else continue
-    if cooling > 0 { return :wait_until(@now + cooling) }
+    if cooling > 0 { return :wait_until(sooner(@now + cooling, pause_end)) }
     if not circuit.holds(waiter.started) { return :start(place) }
   }
 
-  none
+  :wait_until(try pause_end)
 }
+
+fn sooner(tick: Int, other: Int?) -> Int { min(tick, other else tick) }
 
 // No surge is under way when a start is due, so only a trip keeps a started machine from running.
 fn Future.is_running(self, index: Size) -> Bool {

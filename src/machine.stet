@@ -1,7 +1,7 @@
 // One machine in the rack, and its cords.
 import ./ids { BreakerId, OutletId, Side }
 import ./supply { Supply }
-import ./units { Draw, Milliamps, Milliseconds, Ticks }
+import ./units { Draw, Milliamps, Milliseconds, Pause, Ticks }
 
 // A name is one word of the protocol.
 pub type Name = Text
@@ -34,6 +34,7 @@ pub type Machine {
   pub readonly b: Cord?,
   pub readonly extra_ma: Milliamps = 0,  // What a drill makes it draw on top of its listing.
   pub readonly surge_left: Ticks = 0,
+  pub readonly pause_left: Size = 0,  // How many ticks until a cycled machine is waiting again.
   // Of the machines that are waiting, the lowest starts first. Equal ones go in rack file order.
   pub readonly place_in_line: Int = 0,
 }
@@ -88,6 +89,7 @@ fn Machine.switch_on(edit self, side: Side, place_in_line: Int) {
 fn Machine.switch_off(edit self, side: Side) {
   @set_state(side, :off)
   if not @is_running() { @surge_left = 0 }
+  if not @is_switched_on() { @pause_left = 0 }
 }
 
 // The machine as it would be just after `on`.
@@ -109,6 +111,17 @@ pub fn Machine.switched_off(self, side: Side) -> Machine {
   changed.switch_off(side)
   changed
 }
+
+// Stops it without moving a switch. The pause counts from the next tick, so it's never cut short.
+pub fn Machine.cycle(edit self, pause_ms: Pause, place_in_line: Int) {
+  if @state(:a) is :live { @set_state(:a, :waiting) }
+  if @state(:b) is :live { @set_state(:b, :waiting) }
+  @surge_left = 0
+  @pause_left = units.to_ticks(pause_ms) + 1
+  @place_in_line = place_in_line
+}
+
+pub fn Machine.is_cycling(self) -> Bool { @pause_left > 0 }
 
 fn Machine.has_power(self, side: Side, supply: Supply) -> Bool {
   @cord(side) is some(cord) and supply.has_power(cord.outlet.breaker)
@@ -147,7 +160,10 @@ pub fn Machine.follow_power(edit self, supply: Supply) {
 
 pub fn Machine.is_surging(self) -> Bool { @surge_left > 0 }
 
-pub fn Machine.pass_time(edit self, elapsed: Ticks) { @surge_left = max(@surge_left - elapsed, 0) }
+pub fn Machine.pass_time(edit self, elapsed: Ticks) {
+  @surge_left = max(@surge_left - elapsed, 0)
+  @pause_left = max(@pause_left - elapsed, 0)
+}
 
 // ## Current
 

@@ -29,6 +29,7 @@ claim never uses Rack.switch_on except [commands.run]
 claim never uses Rack.switch_off except [commands.run]
 claim never uses Rack.start except [commands.run]
 claim never uses Rack.stop except [commands.run]
+claim never uses Rack.cycle except [commands.run]
 claim never uses Rack.reset except [commands.run]
 claim never uses Rack.overload except [commands.run]
 claim never uses Rack.set_feed except [commands.run, forecast.forecast]

@@ -713,14 +713,28 @@ test "a command for a machine has to name just one that's in the rack" {
     expect send("start") == "ERR usage start MACHINE"
     expect send("stop nobody") == "ERR no_such_machine"
     expect send("stop web db") == "ERR usage stop MACHINE"
+    expect send("cycle nobody") == "ERR no_such_machine"
+    for rest in ["", "web 0", "web 3600001", "web -1", "web soon", "web 1 2"] {
+      expect send("cycle {rest}") == "ERR usage cycle MACHINE [MS]"
+    }
   })
 }
 
-test "a running machine can't be stopped if it's protected, or if a running one needs it" {
+test "a running machine can't be stopped or cycled if it's protected, or a running one needs it" {
   with_server(needs_rack, () => {
     run_and_wait(["start web", "start net"], 6s)
     expect send("stop net") == "ERR last_live_cord machine=net"
     expect send("stop disks") == "ERR needed_by machine=db"
+    expect send("cycle net") == "ERR last_live_cord machine=net"
+    expect send("cycle db") == "ERR needed_by machine=web"
+
+    for command in ["cycle web 3600000", "stop db", "stop web", "start web"] {
+      expect send(command).ends_with("OK")
+      expect machine_states()[2] == "running"
+    }
+
+    wait(3s)
+    expect machine_states() == ["running", "running", "running", "running", "off"]
     run(["stop web", "stop db", "stop disks"])
     expect machine_states() == ["off", "off", "off", "running", "off"]
   })
@@ -732,5 +746,59 @@ test "stop cuts both cords of a surging machine at once, where cutting one would
     expect send("off a1.2") == "ERR would_stop machine=db"
     run(["stop disks"])
     expect machine_states() == ["running", "off", "off"]
+  })
+}
+
+test "a cycled machine keeps its room, and starts again even if its caller has gone" {
+  with_server(needs_rack, () => {
+    run_and_wait(["start disks"], 2s)
+    cycling = "machine disks state=cycling ma=0 protected=no cords=a2.1,b2.1\nOK"
+    expect send_on("leaver", "cycle disks 2000") == cycling
+    close("leaver")
+    expect send("status a2").starts_with("""
+      breaker a2 state=on ma=0 alone_ma=4000 rating_ma=10000 heat_percent=0
+      outlet a2.1 state=waiting ma=0 machine=disks
+      """)
+    expect send("start gpu") == "ERR over_capacity breaker=b2 load_ma=12000 limit_ma=10000"
+    expect send("cycle disks") == "ERR not_running"
+    expect send("start disks") == cycling
+    wait(1.8s)
+    expect machine_states()[2] == "starting"
+  })
+}
+
+test "a pause is 5 s by default" {
+  with_server(needs_rack, () => {
+    run(["start gpu"])
+    run_and_wait(["cycle gpu"], 4.8s)
+    expect machine_states()[4] == "cycling"
+    wait(100ms)
+    expect machine_states()[4] == "running"
+  })
+}
+
+test "whatif foresees a trip that comes after a pause and a need" {
+  with_drills(heavy_db_rack, () => {
+    run_and_wait(["start disks"], 2s)
+    forecast = """
+      OK
+      strip b can_carry=no steady_ma=0 capacity_ma=16000 waiting=2
+      breaker b1 steady_ma=0 rating_ma=10000 trips_in_ms=6600
+      breaker b2 steady_ma=0 rating_ma=10000 trips_in_ms=never
+      OK
+      """
+    expect send("cycle disks 3000\nstart db\nwhatif a\nfail a").contains(forecast)
+    wait(6.4s)
+    expect [field("b1", "state"), field("b1", "state")] == ["on", "tripped"]
+  })
+}
+
+test "when two callers cycle a machine and a third wants its room, only one cycle is accepted" {
+  with_server(needs_rack, () => {
+    run(["start disks"])
+    commands = ["cycle disks", "cycle disks 4000", "start gpu"]
+    replies = simulate(only: [], () => tasks.map(commands, command => send_on(command, command)))
+    expect replies.count(reply => reply.ends_with("OK")) == 1
+    expect replies.has("ERR not_running") and replies[2].starts_with("ERR over_capacity ")
   })
 }

@@ -24,6 +24,7 @@ pub data Server {
   needs: List<Int> = [],
   extra: Int = 0,
   surge_ends: Int = 0,
+  pause_ends: Int = 0,
 }
 
 pub data Model {
@@ -272,7 +273,13 @@ pub fn Model.strip_lines(self, strip: Int) -> Text {
 
 fn Model.state(self, m: Int) -> Str {
   if @live_count(m) == 0 {
-    if @line.has(m) { "waiting" } else { "off" }
+    if not @line.has(m) {
+      "off"
+    } else if @now < @servers[m].pause_ends {
+      "cycling"
+    } else {
+      "waiting"
+    }
   } else if @now < @servers[m].surge_ends {
     "starting"
   } else {
@@ -306,11 +313,18 @@ pub fn Model.machine_lines(self) -> Text {
 
 // ## Commands, each of which returns its reply without the `OK`
 
+// A server that was off has no pause left.
+fn Model.join_line(edit self, m: Int) {
+  if @line.has(m) { return }
+  @line.push(m)
+  @servers[m].pause_ends = 0
+}
+
 pub fn Model.switch_on(edit self, p: Int) -> Text {
   var next = copy self
   next.plugs[p].is_switched_on = true
   if not @plugs[p].is_switched_on and @plugs[p].machine is some(m) {
-    next.line.push_unique(m)
+    next.join_line(m)
     if next.shortfall() is some(part) { return "ERR over_capacity {part}" }
   }
 
@@ -344,7 +358,7 @@ pub fn Model.start(edit self, m: Int) -> Text {
   group = List.filled_by(@servers.size, other => other).filter(other => @is_or_needs(m, other))
   var next = copy self
   for member in group {
-    next.line.push_unique(member)
+    next.join_line(member)
     for edit plug in next.plugs {
       if plug.machine == member { plug.is_switched_on = true }
     }
@@ -378,6 +392,18 @@ pub fn Model.stop(edit self, m: Int) -> Text {
       plug.is_switched_on = false
       plug.is_live = false
     }
+  }
+
+  @machine_line(m)
+}
+
+pub fn Model.cycle(edit self, m: Int, ms: Int) -> Text {
+  if @live_count(m) == 0 { return "ERR not_running" }
+  if @refusal_to_stop(m) is some(refusal) { return refusal }
+  @line = @line.filter(other => other != m) + [m]
+  @servers[m].pause_ends = @now + 1 + (ms + 99) / 100
+  for edit plug in @plugs {
+    if plug.machine == m { plug.is_live = false }
   }
 
   @machine_line(m)
@@ -489,7 +515,7 @@ pub fn Model.tick(edit self) {
   @coast()
   if @now < @next_start or @shortfall() is not none { return }
 
-  for m in @line.filter(m => @is_ready(m) and @missing_need(m) is none) {
+  for m in @line.filter(m => @is_ready(m) and @state(m) == "waiting" and @missing_need(m) is none) {
     next = @with_start(m)
     too_warm = List.filled_by(@breakers.size, b => b).filter(b => {
       breaker = @breakers[b]

@@ -1,6 +1,8 @@
 // Parses a line into a request. README.md lists the commands.
 import ./ids { BreakerId, OutletId, Side }
-import ./units { Milliamps }
+import ./units { Milliamps, Pause }
+
+const default_pause_ms = 5000
 
 pub type Target = rack | strip(Side) | breaker(BreakerId) | outlet(OutletId)
 
@@ -14,6 +16,7 @@ pub type Command =
   | switch_off(OutletId)
   | start(machine: Text)
   | stop(machine: Text)
+  | cycle(machine: Text, pause_ms: Pause)
   | reset(BreakerId)
   | drill(Drill)
 
@@ -30,6 +33,7 @@ table Verb | usage: Str {
   off      | "off OUTLET"
   start    | "start MACHINE"
   stop     | "stop MACHINE"
+  cycle    | "cycle MACHINE [MS]"
   reset    | "reset BREAKER"
   fail     | "fail STRIP"
   restore  | "restore STRIP"
@@ -54,6 +58,8 @@ fn parse_arguments(verb: Verb, arguments: [Str]) -> Request? {
     (:off, [outlet]) => :command(:switch_off(try ids.parse_outlet(outlet)))
     (:start, [machine]) => :command(:start(machine))
     (:stop, [machine]) => :command(:stop(machine))
+    (:cycle, [machine]) => :command(:cycle(machine, default_pause_ms))
+    (:cycle, [machine, ms]) => :command(:cycle(machine, try Pause.of(try ms.to_u64())))
     (:reset, [breaker]) => :command(:reset(try ids.parse_breaker(breaker)))
     (:fail, [strip]) => :command(:drill(:set_feed(try Side.from_name(strip), false)))
     (:restore, [strip]) => :command(:drill(:set_feed(try Side.from_name(strip), true)))

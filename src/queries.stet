@@ -90,10 +90,11 @@ fn machine_fields(machine: Machine) -> Text {
     + " protected={yes_or_no(listing.is_protected)} cords={cords.join(",")}"
 }
 
-type MachineState = off | waiting | starting | running
+type MachineState = off | cycling | waiting | starting | running
 
 fn machine_state(machine: Machine) -> MachineState {
   if machine.is_surging() { return :starting }
+  if machine.is_cycling() { return :cycling }
   if machine.is_running() { :running } else if machine.is_switched_on() { :waiting } else { :off }
 }
 

@@ -13,7 +13,7 @@ import ./supply { Supply, max_breakers_per_strip }
 import ./switches {
   has_same_switches, is_on, may_switch_off, may_switch_on, only_switches, switches_nothing,
 }
-import ./units { Milliamps, Ticks, max_draw_ma }
+import ./units { Milliamps, Pause, Ticks, max_draw_ma }
 import ./wiring { is_well_wired, keeps_breakers, keeps_machines }
 
 // One for each outlet of the largest rack.
@@ -189,6 +189,7 @@ pub type Refusal =
   | no_such_machine
   | last_live_cord(machine: Name)
   | needed_by(machine: Name)
+  | not_running
   | over_capacity(Shortfall)
   | would_stop(machine: Name)
   | too_hot(heat_percent: Int)
@@ -310,6 +311,17 @@ pub fn Rack.stop(edit self, index: Size) fails Refusal {
 
   @check_can_stop(index)
   @machines[index] = @machines[index].switched_off(:a).switched_off(:b)
+}
+
+// Stops a machine for a pause, and sends it to the back of the line.
+pub fn Rack.cycle(edit self, index: Size, pause_ms: Pause) fails Refusal {
+  proved require index < @machines.size
+  claim if fails { identical(self, old self) }
+
+  @check_can_stop(index)
+  if not @machines[index].is_running() { fail Refusal.not_running }
+  @machines[index].cycle(pause_ms, @next_place_in_line)
+  @next_place_in_line += 1
 }
 
 fn Rack.check_can_stop(self, index: Size) fails Refusal {
@@ -517,8 +529,8 @@ fn update_machines(edit machines: List<Machine>, supply: Supply, elapsed: Ticks)
   }
 }
 
-// The line passes over a machine that's held, or that waits for one that it needs, or for a breaker
-// which can't cool.
+// The line passes over a machine that's cycling or held, or that waits for one that it needs, or
+// for a breaker which can't cool.
 fn Rack.next_to_start(self) -> Size? {
   claim if result is some(index) { index < @machines.size and not @machines[index].is_running() }
   claim if result is not none { either_strip_can_carry(@supply, @machines) }
@@ -548,6 +560,7 @@ fn Rack.next_to_start(self) -> Size? {
       }
     }
 
+    if @machines[index].is_cycling() { continue }
     if needs.first_missing(@machines[index], @machines) is not none { continue }
 
     // A breaker that carries exactly its rating has no room kept for a machine that's waiting.

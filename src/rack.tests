@@ -267,3 +267,56 @@ test "a machine that lacks one that it needs doesn't hold up the line for a warm
   var rack = rack_with(["a1.3", "a1.2", "b2.2"], file)
   expect rack.record(100) == ["1 net 40000", "11 net 500", "16 gpu 8000"]
 }
+
+// ## Cycles
+
+fn Rack.cycle_named(edit self, name: Str, pause_ms: Pause) {
+  @cycle(@index_of(name) else panic("a misspelled machine"), pause_ms)
+}
+
+fn rack_with_disks_running(file: [u8] = needs_rack) -> Rack {
+  var rack = rack_with(["a2.1", "b2.1"], file)
+  rack.run_for(20)
+  rack
+}
+
+test "a pause is rounded up to ticks, and counts from the next tick" {
+  (ms, tick) = each((1, 2), (2000, 21), (2001, 22), (3_600_000, 36_001))
+  var rack = rack_with_disks_running()
+  rack.cycle_named("disks", ms)
+  expect rack.record(tick) == ["{tick} disks 8000"]
+}
+
+test "switches and outages leave a pause alone, until all its cords are off" {
+  var rack = rack_with_disks_running()
+  rack.cycle_named("disks", 2000)
+  rack.switch_off(outlet("a2.1"))
+  rack.set_feed(:b, false)
+  rack.run_for(10)
+  rack.switch_on(outlet("a2.1"))
+  expect rack.record(30) == ["11 disks 8000", "21 disks 4000"]
+
+  rack.cycle_named("disks", 2000)
+  for name in ["a2.1", "b2.1"] { rack.switch_off(outlet(name)) }
+  rack.switch_on(outlet("a2.1"))
+  expect rack.record(1) == ["1 disks 8000"]
+}
+
+test "a cycled machine goes to the back of the line at once, and not when its pause ends" {
+  var rack = rack_with(["a1.2", "a1.3"])
+  rack.run_for(1)
+  rack.cycle_named("web", 1000)
+  rack.switch_on(outlet("a1.1"))
+  expect rack.record(50)
+    == ["15 cache 2000", "25 cache 1000", "30 web 3000", "40 web 2000", "45 db 6000"]
+}
+
+test "a pause, then a need and then a surge lead to a trip on the tick that was forecast" {
+  var rack =
+    rack_with_disks_running(needs_rack.replace(`4000, "surge_ms": 1000`, `40000, "surge_ms": 3000`))
+  rack.cycle_named("disks", 3000)
+  for name in ["a1.2", "b1.2"] { rack.switch_on(outlet(name)) }
+  expect forecast.forecast(rack, :a).breakers.map(each => each.trips_in) == [66, none]
+  rack.set_feed(:a, false)
+  expect rack.record(100) == ["31 disks 8000", "41 disks 4000", "46 db 40000", "66 db 0"]
+}

@@ -80,6 +80,7 @@ pub fn describe(refusal: Refusal) -> Text {
     :no_such_machine => "no_such_machine"
     :last_live_cord(machine) => "last_live_cord machine={machine}"
     :needed_by(machine) => "needed_by machine={machine}"
+    :not_running => "not_running"
     :would_stop(machine) => "would_stop machine={machine}"
     :too_hot(heat_percent) => "too_hot heat_percent={heat_percent}"
     :over_capacity(Shortfall { part, load_ma, limit_ma }) => {

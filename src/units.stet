@@ -11,6 +11,9 @@ pub type Draw = Int where 0 <= it <= max_draw_ma
 // How long a surge, or a pause between two starts, can last.
 pub type Milliseconds = Int where 0 <= it <= 3_600_000
 
+// How long `cycle` can stop a machine for.
+pub type Pause = Int where 1 <= it <= 3_600_000
+
 // The rack's time moves in ticks.
 pub const tick_ms = 100
 
