@@ -20,6 +20,8 @@ fn all_outlets() -> List<Text> {
   outlets
 }
 
+fn machine_at(outlet: Str) -> Text { outlet.pad_end(64, '-') }
+
 // Every outlet has a machine with the longest name, and the feeds have room for all but one.
 // `surge` gives the rest of its entry, from its position.
 fn largest_rack(outlets: [Text], rating_ma: Int, surge: fn(Int) -> Text) -> Text {
@@ -28,7 +30,7 @@ fn largest_rack(outlets: [Text], rating_ma: Int, surge: fn(Int) -> Text) -> Text
   strip = "\{'feed_ma': {400 * (outlets.size - 1)}, 'breakers': [{breakers}]}"
   machines = List.filled_by(outlets.size, at => {
     outlet = outlets[at]
-    "\{'name': '{outlet.pad_end(64, '-')}', 'cords': ['{outlet}'], 'steady_ma': 400, {surge(at)}}"
+    "\{'name': '{machine_at(outlet)}', 'cords': ['{outlet}'], 'steady_ma': 400, {surge(at)}}"
   })
 
   "\{'a': {strip}, 'b': {strip}, 'start_gap_ms': 0, 'machines': [{machines.join(",")}]}".replace(
@@ -134,6 +136,47 @@ fn check_half_held(port: net.Port, outlets: [Text]) {
   if not lines.any(line => line.contains(" state=running ")) { panic("no machine went ahead") }
 }
 
+// Each machine needs the 16 before it, so one chain runs through them all.
+fn chained(outlets: [Text], at: Int) -> Text {
+  needs = outlets[..at].last_items(16).map(outlet => "'{machine_at(outlet)}'")
+  "'surge_ma': 400, 'surge_ms': 0, 'needs': [{needs.join(",")}]"
+}
+
+fn ask_promptly(port: net.Port, request: Str) -> List<Text> {
+  start = Clock.monotonic()
+  lines = ask(port, "{request}\n")
+  if Clock.monotonic() - start > 1s { panic("{request} took over a second") }
+  lines
+}
+
+// The whole chain waits for its first machine, which is cycling for an hour.
+fn check_chain(port: net.Port, outlets: [Text]) {
+  names = outlets.map(outlet => machine_at(outlet))
+  _ = ask_promptly(port, "start {names[0]}")
+  _ = tasks.sleep(300ms)
+  if not ask_promptly(port, "cycle {names[0]} 3600000")[0].contains(" state=cycling ") {
+    panic("the first machine wasn't cycled")
+  }
+
+  if not ask_promptly(port, "start {names[names.size - 1]}")[0].starts_with("ERR over_capacity ") {
+    panic("the whole chain was started, when there's room for all but one")
+  }
+
+  for request in ["start {names[names.size - 2]}", "machines"] {
+    if ask_promptly(port, request).count(line => line.contains(" needs=")) != names.size - 2 {
+      panic("the chain isn't waiting")
+    }
+  }
+
+  if not ask_promptly(port, "whatif b")[0].ends_with(" waiting={names.size / 2}") {
+    panic("whatif didn't count the machines on strip a")
+  }
+
+  if not ask_promptly(port, "stop {names[0]}")[0].contains(" state=off ") {
+    panic("the first machine wasn't stopped")
+  }
+}
+
 fn main() {
   port = settings.port("PORT") else panic("PORT isn't set")
   outlets = all_outlets()
@@ -144,4 +187,6 @@ fn main() {
     port,
     () => check_half_held(port, outlets),
   )
+  chain = largest_rack(outlets, 30_000, at => chained(outlets, at))
+  with_server(chain, port, () => check_chain(port, outlets))
 }
