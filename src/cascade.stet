@@ -159,8 +159,10 @@ pub spec fn is_no_hotter(breakers: [Breaker], than: [Breaker]) -> Bool {
   }
 }
 
-// It has the same cords under these breakers, apart from the tripped ones, and draws no more.
+// It has stopped, or else it has the same cords under these breakers, apart from the tripped ones,
+// and draws no more.
 pub spec fn is_no_heavier(load: Load, than: Load, breakers: [Breaker]) -> Bool {
+  if load.a is none and load.b is none { return true }
   (if is_closed(load.a, breakers) or is_closed(than.a, breakers) { load.a == than.a })
     and (if is_closed(load.b, breakers) or is_closed(than.b, breakers) { load.b == than.b })
     and load.a_ma + load.b_ma <= than.a_ma + than.b_ma

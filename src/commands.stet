@@ -2,13 +2,17 @@
 import ./capacity { either_strip_can_carry }
 import ./forecast
 import ./needs
+import ./pauses { keeps_pauses, may_cycle, only_cycles }
 import ./protocol { Command }
 import ./queries
 import ./rack {
   Rack, Refusal, keeps_protected_running, may_reset, only_closes, only_overloads, starts_nothing,
 }
 import ./safety { is_safe }
-import ./switches { is_on, may_switch_off, may_switch_on, only_switches, switches_nothing }
+import ./switches {
+  is_on, may_start, may_stop, may_switch_off, may_switch_on, only_starts, only_stops, only_switches,
+  switches_nothing,
+}
 import ./wiring { keeps_breakers, keeps_machines }
 
 pub fn run(edit rack: Rack, command: Command) -> Text fails Refusal {
@@ -26,7 +30,23 @@ pub fn run(edit rack: Rack, command: Command) -> Text fails Refusal {
         and only_switches(old rack, rack, outlet)
         and if succeeds { not is_on(rack, outlet) }
     }
-    :start(name) | :stop(name) | :cycle(name, _) => if (old rack).index_of(name) is none { fails }
+    :start(name) => if (old rack).index_of(name) is some(index) {
+      group = needs.with_all_needed(index, old rack.machines)
+      succeeds == may_start(old rack, group) and if succeeds { only_starts(old rack, rack, group) }
+    } else {
+      fails
+    }
+    :stop(name) => if (old rack).index_of(name) is some(index) {
+      succeeds == may_stop(old rack, index) and if succeeds { only_stops(old rack, rack, index) }
+    } else {
+      fails
+    }
+    :cycle(name, pause_ms) => if (old rack).index_of(name) is some(index) {
+      succeeds == may_cycle(old rack, index)
+        and if succeeds { only_cycles(old rack, rack, index, pause_ms) }
+    } else {
+      fails
+    }
     :reset(breaker) => {
       succeeds == may_reset(old rack, breaker)
         and switches_nothing(old rack, rack)
@@ -59,6 +79,7 @@ pub fn run(edit rack: Rack, command: Command) -> Text fails Refusal {
     keeps_protected_running(old rack.machines, rack.machines)
   }
 
+  claim if command is not :cycle(_, _) { keeps_pauses(old rack.machines, rack.machines, 0) }
   claim if command is not :drill(_) and is_safe(old rack) { is_safe(rack) }
   claim if command is not :drill(:overload(_, _)) {
     if either_strip_can_carry(old rack.supply, old rack.machines) {

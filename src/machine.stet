@@ -69,6 +69,8 @@ pub fn Machine.is_running(self) -> Bool { @state(:a) is :live or @state(:b) is :
 
 pub fn Machine.is_switched_on(self) -> Bool { @state(:a) is not :off or @state(:b) is not :off }
 
+pub fn Machine.has_a_cord_off(self) -> Bool { @a?.state == :off or @b?.state == :off }
+
 pub fn Machine.is_last_live_cord(self, side: Side) -> Bool {
   @state(side) is :live and @state(side.twin()) is not :live
 }

@@ -1,5 +1,4 @@
 // Which machines need which others.
-import graph
 import ./machine { Machine }
 
 // Whether all in a machine's list are running, and past their surges.
@@ -24,5 +23,38 @@ pub fn first_missing(machine: Machine, machines: [Machine]) -> Size? {
 
 // The indexes of a machine and of all that it needs, directly or not.
 pub fn with_all_needed(index: Size, machines: [Machine]) -> Set<Size> {
-  graph.reachable([index], at => machines[at].listing.needs)
+  proved require index < machines.size
+  proved require every machine in machines {
+    every need in machine.listing.needs { need < machines.size }
+  }
+
+  claim result.has(index)
+  claim every at, machine in machines {
+    if result.has(at) {
+      every need in machine.listing.needs { result.has(need) }
+    }
+  }
+
+  // A rack has no loops, so this leaves room for no others.
+  claim every member in result {
+    member == index
+      or any at, machine in machines { result.has(at) and machine.listing.needs.has(member) }
+  }
+
+  var group = Set.of([index]), unvisited: List<Size> = [index]
+  while unvisited.pop() is some(next) {
+    invariant group.has(index)
+    invariant every at in unvisited { at < machines.size and group.has(at) }
+    invariant every at, machine in machines {
+      if group.has(at) and not unvisited.has(at) {
+        every need in machine.listing.needs { group.has(need) }
+      }
+    }
+
+    found = machines[next].listing.needs.filter(need => not group.has(need))
+    group.extend(found)
+    unvisited.extend(found)
+  }
+
+  group
 }

@@ -14,8 +14,9 @@ pub fn is_owed_a_start(machine: Machine, supply: Supply) -> Bool {
 }
 
 // **Starts.** If the rack has room and is left alone, every machine that's owed a start gets it,
-// unless that would stop a protected machine even once the breakers have cooled. A tick moves no
-// switch, so the only other way to stop waiting is for its breaker to trip.
+// even if it's cycling, unless one that it needs isn't running, or its start would stop a protected
+// machine even once the breakers have cooled. A tick moves no switch, so the only other way to stop
+// waiting is for its breaker to trip.
 pub fn tick_until_all_have_started(edit rack: Rack) {
   proved require either_strip_can_carry(rack.supply, rack.machines)
   claim terminates
@@ -24,7 +25,7 @@ pub fn tick_until_all_have_started(edit rack: Rack) {
 
   while rack.machines.any(machine => is_owed_a_start(machine, rack.supply)) {
     invariant either_strip_can_carry(rack.supply, rack.machines)
-    decreases (ready_count(rack), rack.until_next_start, total_heat(rack))
+    decreases (ready_count(rack), total_pause(rack), rack.until_next_start, total_heat(rack))
 
     before = distance_left(rack)
     rack.tick()
@@ -33,13 +34,15 @@ pub fn tick_until_all_have_started(edit rack: Rack) {
 }
 
 // The measure that `has_moved_on` compares. Once it stops falling, only holds are left.
-fn distance_left(rack: Rack) -> (Int, Int, Int) {
+fn distance_left(rack: Rack) -> (Int, Int, Int, Int) {
   claim result.0 == ready_count(rack)
-    and result.1 == rack.until_next_start
-    and result.2 == total_heat(rack)
+    and result.1 == total_pause(rack)
+    and result.2 == rack.until_next_start
+    and result.3 == total_heat(rack)
 
   ready = rack.machines.sum(machine => if machine.is_ready_to_start(rack.supply) { 1 } else { 0 })
-  (ready, rack.until_next_start, rack.supply.breakers.sum(breaker => breaker.heat))
+  pauses = rack.machines.sum(machine => Int(machine.pause_left))
+  (ready, pauses, rack.until_next_start, rack.supply.breakers.sum(breaker => breaker.heat))
 }
 
 pub spec fn ready_count(rack: Rack) -> Int {
@@ -48,19 +51,26 @@ pub spec fn ready_count(rack: Rack) -> Int {
   rack.machines.sum(machine => if machine.is_ready_to_start(rack.supply) { 1 } else { 0 })
 }
 
+pub spec fn total_pause(rack: Rack) -> Int {
+  claim result >= 0
+
+  rack.machines.sum(machine => machine.pause_left)
+}
+
 pub spec fn total_heat(rack: Rack) -> Int {
   claim result >= 0
 
   rack.supply.breakers.sum(breaker => breaker.heat)
 }
 
-// Fewer machines are waiting, or else the wait is shorter, or else the breakers are cooler.
+// Fewer machines are waiting, or else the pauses are shorter, or else the wait is, or else the
+// breakers are cooler.
 pub spec fn has_moved_on(before: Rack, after: Rack) -> Bool {
-  ready_count(after) < ready_count(before)
-    or (ready_count(after) == ready_count(before)
-      and (after.until_next_start < before.until_next_start
-        or (after.until_next_start == before.until_next_start
-          and total_heat(after) < total_heat(before))))
+  if ready_count(after) != ready_count(before) { return ready_count(after) < ready_count(before) }
+  if total_pause(after) != total_pause(before) { return total_pause(after) < total_pause(before) }
+  after.until_next_start < before.until_next_start
+    or (after.until_next_start == before.until_next_start
+      and total_heat(after) < total_heat(before))
 }
 
 // ## Lemmas
@@ -78,6 +88,18 @@ pub proof fn no_more_are_ready(before: Rack, after: Rack) {
     was.is_ready_to_start(before.supply) and after.machines[at].is_running()
   } {
     ready_count(after) < ready_count(before)
+  }
+}
+
+pub proof fn pauses_shorten(before: Rack, after: Rack) {
+  require after.machines.size == before.machines.size
+  require every at, was in before.machines {
+    after.machines[at].pause_left == max(was.pause_left - 1, 0)
+  }
+
+  claim total_pause(after) <= total_pause(before)
+  claim if any was in before.machines { was.is_cycling() } {
+    total_pause(after) < total_pause(before)
   }
 }
 

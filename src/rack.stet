@@ -6,12 +6,14 @@ import ./loads { load_of }
 import ./machine { Cord, Machine, Name }
 import ./needs { has_its_needs }
 import ./outlook { Outlook }
+import ./pauses { keeps_pauses, may_cycle, only_cycles }
 import ./progress { has_moved_on, is_owed_a_start, readies_nothing, total_heat }
 import ./protection { are_unsafe_loads, is_held, loads_with }
 import ./safety { is_safe, outlasts }
 import ./supply { Supply, max_breakers_per_strip }
 import ./switches {
-  has_same_switches, is_on, may_switch_off, may_switch_on, only_switches, switches_nothing,
+  has_same_switches, is_on, may_start, may_stop, may_switch_off, may_switch_on, only_starts,
+  only_stops, only_switches, switches_nothing,
 }
 import ./units { Milliamps, Pause, Ticks, max_draw_ma }
 import ./wiring { is_well_wired, keeps_breakers, keeps_machines }
@@ -72,6 +74,13 @@ pub type Rack {
     @until_next_start == old @until_next_start and starts_nothing(old @machines, @machines)
   }
   claim every method { @start_gap == old @start_gap }
+  // **Pauses.** A cycling machine keeps its room and draws nothing. Only time shortens its pause.
+  claim every machine in @machines {
+    if machine.pause_left > 0 {
+      machine.is_switched_on() and not machine.is_running() and machine.draw_ma() == 0
+    }
+  }
+  claim every method except [tick, cycle] { keeps_pauses(old @machines, @machines, 0) }
   // No command trips a breaker, or changes its heat or its rating.
   claim every method except [tick] { heats_nothing(old @supply.breakers, @supply.breakers) }
   // **Drills.** Nothing else fails a feed, or changes what a machine draws beyond its listing.
@@ -156,20 +165,27 @@ spec fn is_any_owed_a_start(rack: Rack) -> Bool {
   any machine in rack.machines { is_owed_a_start(machine, rack.supply) }
 }
 
+spec fn is_pausing(rack: Rack) -> Bool {
+  any machine in rack.machines { machine.is_cycling() }
+}
+
 spec fn is_cooling(rack: Rack) -> Bool {
   any breaker in rack.supply.breakers {
     breaker.heat > 0 and rack.machines.sum(each => each.ma_through(breaker.id)) < breaker.rating_ma
   }
 }
 
-// Whether all that's left in line is held or lacks a machine that it needs, and no surge or cooling
-// is under way to change that.
+// Whether all that's left in line is held or lacks a machine that it needs, and no surge, pause
+// or cooling is under way to change that.
 pub spec fn is_only_holding(rack: Rack) -> Bool {
-  is_steady(rack) and not is_cooling(rack) and every at, machine in rack.machines {
-    if is_owed_a_start(machine, rack.supply) and has_its_needs(machine, rack.machines) {
-      is_held(rack, at)
+  is_steady(rack)
+    and not is_pausing(rack)
+    and not is_cooling(rack)
+    and every at, machine in rack.machines {
+      if is_owed_a_start(machine, rack.supply) and has_its_needs(machine, rack.machines) {
+        is_held(rack, at)
+      }
     }
-  }
 }
 
 proof fn steady_load_is_within_ratings(rack: Rack) {
@@ -196,6 +212,7 @@ pub type Refusal =
 
 pub fn Rack.new(take supply: Supply, take machines: List<Machine>, start_gap: Ticks) -> Rack {
   require machines.all(machine => not machine.is_switched_on() and not machine.is_surging())
+  require machines.all(machine => not machine.is_cycling())
   require machines.size <= max_machines
   proved require is_well_wired(supply.breakers, machines)
   claim either_strip_can_carry(result.supply, result.machines)
@@ -210,6 +227,9 @@ pub fn Rack.index_at(self, outlet: OutletId) -> Size? {
 }
 
 pub fn Rack.index_of(self, name: Str) -> Size? {
+  claim every at, machine in @machines { (result == at) == (machine.listing.name == name) }
+  claim if result is some(index) { index < @machines.size }
+
   @machines.find_where(machine => machine.listing.name == name)
 }
 
@@ -263,20 +283,38 @@ pub fn Rack.switch_on(edit self, outlet: OutletId) fails Refusal {
 // Switches on every cord of these machines.
 pub fn Rack.start(edit self, group: Set<Size>) fails Refusal {
   claim if fails { identical(self, old self) }
+  claim succeeds == may_start(old self, group)
+  claim if succeeds { only_starts(old self, self, group) }
 
-  proposed = List.filled_by(@machines.size, at => {
-    machine = @machines[at]
-    if group.has(at) { machine.all_switched_on(@next_place_in_line, @supply) } else { machine }
-  })
+  if not group.any(index => @machines[index].has_a_cord_off()) { return }
 
-  if proposed == @machines { return }
-
+  proposed = @machines_after_start(group)
   @check_room(proposed)
   @check_surge(proposed)
   spec before = self
   @machines = proposed
   @next_place_in_line += 1
   proof safety.checked_step_is_safe(before, self, before.surge_left())
+}
+
+pub fn Rack.machines_after_start(self, group: Set<Size>) -> List<Machine> {
+  claim never panics
+  claim keeps_machines(@machines, result)
+  claim every at, was in @machines {
+    now = result[at]
+    now.is_running() == was.is_running()
+      and now.surge_left <= was.surge_left
+      and now.pause_left == was.pause_left
+      and now.extra_ma == was.extra_ma
+      and live_cords_have_power(now, @supply)
+      and uses_every_cord(now, @supply)
+      and if group.has(at) { not now.has_a_cord_off() } else { now == was }
+  }
+
+  List.filled_by(@machines.size, at => {
+    machine = @machines[at]
+    if group.has(at) { machine.all_switched_on(@next_place_in_line, @supply) } else { machine }
+  })
 }
 
 pub fn Rack.switch_off(edit self, outlet: OutletId) fails Refusal {
@@ -308,24 +346,33 @@ pub fn Rack.switch_off(edit self, outlet: OutletId) fails Refusal {
 pub fn Rack.stop(edit self, index: Size) fails Refusal {
   proved require index < @machines.size
   claim if fails { identical(self, old self) }
+  claim succeeds == may_stop(old self, index)
+  claim if succeeds { only_stops(old self, self, index) }
 
   @check_can_stop(index)
+  spec before = self
   @machines[index] = @machines[index].switched_off(:a).switched_off(:b)
+  proof safety.stopping_is_safe(before, self, index)
 }
 
 // Stops a machine for a pause, and sends it to the back of the line.
 pub fn Rack.cycle(edit self, index: Size, pause_ms: Pause) fails Refusal {
   proved require index < @machines.size
   claim if fails { identical(self, old self) }
+  claim succeeds == may_cycle(old self, index)
+  claim if succeeds { only_cycles(old self, self, index, pause_ms) }
 
   @check_can_stop(index)
   if not @machines[index].is_running() { fail Refusal.not_running }
+  spec before = self
   @machines[index].cycle(pause_ms, @next_place_in_line)
   @next_place_in_line += 1
+  proof safety.stopping_is_safe(before, self, index)
 }
 
 fn Rack.check_can_stop(self, index: Size) fails Refusal {
   proved require index < @machines.size
+  claim succeeds == may_stop(self, index)
 
   machine = @machines[index]
   if not machine.is_running() { return }
@@ -421,6 +468,8 @@ pub fn Rack.tick(edit self) {
     if @machines[at].is_running() and not was.is_running() { has_its_needs(was, @machines) }
   }
 
+  claim keeps_pauses(old @machines, @machines, 1)
+
   // Even a machine with no surge doesn't start together with another.
   claim every at, was in old @machines {
     if @machines[at].is_running() and not was.is_running() {
@@ -475,10 +524,12 @@ pub fn Rack.tick(edit self) {
   update_machines(edit @machines, @supply, elapsed: 1)
   if @until_next_start > 0 { @until_next_start -= 1 }
 
-  // Once the wait is over, no machine is surging, so all that a tick changes is the heat.
+  // Once the wait is over, no machine is surging, so a tick only changes pauses and heat.
   prove readies_nothing(before, self)
-  prove if is_steady(before) { @machines == before.machines }
-  prove if is_steady(before) and is_cooling(self) { total_heat(self) < total_heat(before) } by {
+  prove if is_steady(before) and not is_pausing(before) { @machines == before.machines }
+  prove if is_steady(before) and not is_pausing(before) and is_cooling(self) {
+    total_heat(self) < total_heat(before)
+  } by {
     progress.breakers_cool(before, self)
   }
 
@@ -495,6 +546,7 @@ pub fn Rack.tick(edit self) {
   }
 
   proof progress.no_more_are_ready(before, self)
+  proof progress.pauses_shorten(before, self)
 }
 
 // Brings the machines up to date with the time and the supply. It starts none of them.
@@ -502,6 +554,7 @@ fn update_machines(edit machines: List<Machine>, supply: Supply, elapsed: Ticks)
   claim keeps_machines(old machines, machines)
   claim every at, was in old machines {
     machines[at].surge_left <= max(was.surge_left - elapsed, 0)
+      and machines[at].pause_left == max(was.pause_left - elapsed, 0)
       and machines[at].extra_ma == was.extra_ma
       and has_same_switches(was, machines[at])
       and live_cords_have_power(machines[at], supply)
@@ -515,6 +568,7 @@ fn update_machines(edit machines: List<Machine>, supply: Supply, elapsed: Ticks)
 
   claim every at, was in old machines {
     if not was.is_surging()
+        and not was.is_cycling()
         and live_cords_have_power(was, supply)
         and uses_every_cord(was, supply) {
       machines[at] == was
@@ -539,8 +593,11 @@ fn Rack.next_to_start(self) -> Size? {
   claim if result is some(index) { has_its_needs(@machines[index], @machines) }
   claim never panics
 
-  // If there's room, a machine that isn't held only waits for a breaker that's cooling.
-  claim if result is none and is_steady(self) { is_cooling(self) or is_only_holding(self) }
+  // If there's room, a machine that isn't held only waits for its needs, its pause or a breaker
+  // that's cooling.
+  claim if result is none and is_steady(self) {
+    is_pausing(self) or is_cooling(self) or is_only_holding(self)
+  }
 
   proof steady_load_is_within_ratings(self)
   line = @line()
@@ -551,7 +608,7 @@ fn Rack.next_to_start(self) -> Size? {
   currents = @supply.breakers.map(breaker => @breaker_ma(breaker.id))
   outlook = Outlook(self)
   for done, index in line {
-    invariant if is_steady(self) {
+    invariant if is_steady(self) and not is_pausing(self) {
       every earlier in line[..done] {
         if is_owed_a_start(@machines[earlier], @supply)
             and has_its_needs(@machines[earlier], @machines) {

@@ -75,10 +75,19 @@ pub fn RackFile.to_rack(self) -> Rack {
   }
 
   var indexes = Map<Text, Size>()
-  for index, entry in @machines { indexes[entry.name] = index }
+  for index, entry in @machines {
+    invariant every _, at in indexes { at < @machines.size }
+
+    indexes[entry.name] = index
+  }
 
   var machines = List<Machine>()
-  for entry in @machines {
+  for done, entry in @machines {
+    invariant machines.size == done
+    invariant every each in machines {
+      every need in each.listing.needs { need < @machines.size }
+    }
+
     machine = entry.to_machine(supply, machines, indexes) catch mistake {
       fail BadMachine { name: entry.name, mistake }
     }
@@ -109,6 +118,12 @@ fn MachineEntry.to_machine(
   claim if succeeds {
     has_real_outlets(result, supply.breakers) and every other in others {
       result.listing.name != other.listing.name and not share_an_outlet(result, other)
+    }
+  }
+
+  claim if succeeds {
+    every need in result.listing.needs {
+      any _, at in indexes { at == need }
     }
   }
 
@@ -144,6 +159,12 @@ fn MachineEntry.to_machine(
 }
 
 fn MachineEntry.find_needs(self, indexes: Map<Text, Size>) -> List<Size> fails Mistake {
+  claim if succeeds {
+    every need in result {
+      any _, at in indexes { at == need }
+    }
+  }
+
   if @needs.size > max_needs { fail Mistake.too_many_needs }
 
   var needs = List<Size>()

@@ -8,7 +8,7 @@ import ./loads { load_of }
 import ./machine
 import ./protection { loads_of, would_stop }
 import ./rack { Rack, is_steady, keeps_protected_running, stays_live_with_power }
-import ./switches { has_same_switches }
+import ./switches { has_same_switches, only_changes_one }
 import ./wiring { keeps_breakers, keeps_machines }
 
 // The load fits, and any surge that's under way will end with every protected machine running. A
@@ -100,6 +100,20 @@ pub proof fn checked_step_is_safe(before: Rack, after: Rack, ticks: Int) {
 
   if outlasts(before, ticks) and not would_stop(before, loads_of(after), ticks) {
     outlasts_less(after, after.surge_left(), ticks)
+  }
+}
+
+// `stop` and `cycle` don't look ahead, since less load never trips a breaker sooner.
+pub proof fn stopping_is_safe(before: Rack, after: Rack, index: Size) {
+  require keeps_machines(before.machines, after.machines), only_changes_one(before, after, index)
+  require not after.machines[index].is_running(), not after.machines[index].is_surging()
+  claim if outlasts(before, before.surge_left()) { outlasts(after, after.surge_left()) }
+
+  if outlasts(before, before.surge_left()) {
+    (breakers, ticks) = (before.supply.breakers, after.surge_left())
+    outlasts_less(before, ticks, before.surge_left())
+    live_cords_are_closed(after, index)
+    cascade.stays_no_hotter(breakers, loads_of(after), breakers, loads_of(before), 0, ticks)
   }
 }
 

@@ -1,8 +1,8 @@
 // The terms for claims about which outlets are switched on.
-import ./capacity { has_room_for }
+import ./capacity { either_strip_can_carry, has_room_for }
 import ./ids { OutletId }
 import ./machine { Cord, Machine }
-import ./protection { is_unsafe_change }
+import ./protection { are_unsafe_loads, is_unsafe_change, loads_with }
 import ./rack { Rack }
 
 pub spec fn is_on(rack: Rack, outlet: OutletId) -> Bool {
@@ -66,4 +66,58 @@ pub spec fn only_switches(before: Rack, after: Rack, outlet: OutletId) -> Bool {
         now == was
       }
     }
+}
+
+// ## Machines by name
+
+spec fn has_every_cord_on(machine: Machine) -> Bool {
+  (if machine.a is some(a) { a.state is not :off })
+    and (if machine.b is some(b) { b.state is not :off })
+}
+
+// Machines can be started together if that moves no switch, or else if there's room for them all
+// and the surge under way wouldn't then stop a protected machine.
+pub spec fn may_start(rack: Rack, group: Set<Size>) -> Bool {
+  proposed = rack.machines_after_start(group)
+  (every at, machine in rack.machines {
+    if group.has(at) { has_every_cord_on(machine) }
+  })
+    or (either_strip_can_carry(rack.supply, proposed)
+      and not are_unsafe_loads(rack, loads_with(rack, proposed)))
+}
+
+// These machines have every cord switched on, and all else is just as it was.
+pub spec fn only_starts(before: Rack, after: Rack, group: Set<Size>) -> Bool {
+  only_changes_machines(before, after) and every at, was in before.machines {
+    if group.has(at) { has_every_cord_on(after.machines[at]) } else { after.machines[at] == was }
+  }
+}
+
+// Any machine can be stopped, unless it has started and is protected or listed by one that has.
+pub spec fn may_stop(rack: Rack, index: Size) -> Bool {
+  index < rack.machines.size
+    and if rack.machines[index].is_running() {
+      not rack.machines[index].listing.is_protected and every other in rack.machines {
+        not (other.is_running() and other.listing.needs.has(index))
+      }
+    }
+}
+
+// This machine has every cord switched off, and all else is just as it was.
+pub spec fn only_stops(before: Rack, after: Rack, index: Size) -> Bool {
+  only_changes_one(before, after, index) and not after.machines[index].is_switched_on()
+}
+
+pub spec fn only_changes_one(before: Rack, after: Rack, index: Size) -> Bool {
+  index < before.machines.size
+    and only_changes_machines(before, after)
+    and every at, was in before.machines {
+      if at != index { after.machines[at] == was }
+    }
+}
+
+spec fn only_changes_machines(before: Rack, after: Rack) -> Bool {
+  after.supply == before.supply
+    and identical(after.empty_outlets_on, before.empty_outlets_on)
+    and after.machines.size == before.machines.size
 }
