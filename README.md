@@ -45,7 +45,7 @@ The strips are `a` and `b`. `a2` is the second breaker of `a`, and `a2.3` is the
 | Field | Meaning |
 |-|-|
 | `a`, `b` | Each has `feed_ma`, the most that its feed may carry, and 1 to 16 `breakers`. A breaker has a `rating_ma` and 1 to 64 `outlets`. |
-| `machines` | Each has a `name` and `cords`, which are one outlet or one in each strip. It draws `surge_ma` in all for its first `surge_ms`, and then `steady_ma`. It may be `protected`. |
+| `machines` | Each has a `name` and `cords`, which are one outlet or one in each strip. It draws `surge_ma` in all for its first `surge_ms`, and then `steady_ma`. It may be `protected`, and may list up to 16 other machines' names as its `needs`. An unknown or repeated name there is a mistake, and so is a loop. |
 | `start_gap_ms` | The pause between the end of one surge and the next start. It's 500 by default. |
 
 ## The protocol
@@ -54,9 +54,12 @@ A request is one line. A reply is some lines of the form `kind name key=value â€
 | Request | What it does |
 |-|-|
 | `on OUTLET`, `off OUTLET` | Switches an outlet. It's safe to repeat. `on` doesn't wait for the machine to start, so poll for that. |
+| `start MACHINE` | Switches on every cord of that machine and of all that it needs, directly or not, and lists them all as `machines` does. Those that were off join the line in rack file order. The result is judged as a whole, as for `on`, so either all are switched on or none is. With no switch to move, it's always accepted. |
+| `stop MACHINE` | Switches off that machine's cords, and no others, and gives its line. It's safe to repeat. |
+| `cycle MACHINE [MS]` | Stops that machine for a pause of 1 to 3,600,000 ms, 5000 by default, and gives its line. One that's neither `starting` nor `running` gets `not_running`. |
 | `status [STRIP\|BREAKER\|OUTLET]` | Lists a part and all that's under it, at one moment. `ma` is the current now, and `alone_ma` is the steady load that it has to have room for. |
-| `machines` | Lists each machine as `off`, `waiting`, `starting` or `running`, with its current and its cords. While no machine is surging, a waiting machine's line ends with `would_stop=NAME` if its start would now stop a protected machine. So does the reply to `overload`. |
-| `whatif STRIP` | Says what losing that strip's feed would do: the other strip's load, when its breakers would trip, and which machines would stop. `can_carry` is `yes` if its feed is up and has room, all its breakers would hold, and no protected machine would stop. The trips include those that waiting machines would cause as they start. `waiting` counts those machines, held ones included, and `steady_ma` and the `machine` lines leave them out. |
+| `machines` | Lists each machine as `off`, `cycling`, `waiting`, `starting` or `running`, with its current and its cords. A waiting machine's line then has `needs=NAME` for the first in its list that isn't `running`. While no machine is surging, it ends with `would_stop=NAME` if its start would now stop a protected machine. So does the reply to `overload`. |
+| `whatif STRIP` | Says what losing that strip's feed would do: the other strip's load, when its breakers would trip, and which machines would stop. `can_carry` is `yes` if its feed is up and has room, all its breakers would hold, and no protected machine would stop. The trips include those that waiting machines would cause as they start. `waiting` counts those machines, including those that are held, cycling or waiting for another, and `steady_ma` and the `machine` lines leave them out. |
 | `reset BREAKER` | Closes a tripped breaker, once it has lost half its heat. That takes 15 s. |
 | `fail STRIP`, `restore STRIP` | A drill that cuts a feed, or brings it back. |
 | `overload MACHINE MILLIAMPS` | A drill that makes a machine draw that much more than it's listed for. 0 ends it. |
@@ -64,29 +67,34 @@ A request is one line. A reply is some lines of the form `kind name key=value â€
 
 An outlet is `off`, `waiting` for its turn to start, `on`, or `unpowered` if it's switched on but its feed is down or its breaker has tripped.
 
-The errors are `over_capacity`, `last_live_cord`, `would_stop`, `too_hot`, `no_such_outlet`, `no_such_breaker`, `no_such_machine`, `drills_disabled` and `usage`. The server closes the connection after `unknown_command`, `line_too_long` (over 256 bytes) and `server_full`.
+The errors are `over_capacity`, `last_live_cord`, `needed_by`, `not_running`, `would_stop`, `too_hot`, `no_such_outlet`, `no_such_breaker`, `no_such_machine`, `drills_disabled` and `usage`. The server closes the connection after `unknown_command`, `line_too_long` (over 256 bytes) and `server_full`.
 
 ## How the strips behave
 - **Capacity.** An outlet is only switched on if each feed could then carry the whole rack, and each breaker the full draw of its own machines. Each feed has to cover even the machines that have no cord in its strip, and machines that are waiting count too. While a drill leaves a strip short, no machine's outlet is switched on and no machine starts.
 - **Current.** Two live cords share a machine's draw equally, and `a` gives the odd milliamp.
 - **Starts.** Machines start one at a time across both strips, in the order they were switched on. A start also waits while its surge would trip a breaker that's still warm, and the rest wait behind it while that breaker cools, however long that takes. A running machine's second cord goes live at once.
+- **Needs.** A machine only starts while all in its list are `running`, so past their surges, even after `on` or an outage. Until then it keeps its place and those behind it go ahead, however warm its breaker is. Once it has started, it runs on if one that it needs stops.
+- **Stopping by name.** If a machine is `starting` or `running`, `stop` and `cycle` get `ERR last_live_cord machine=NAME` if it's protected. Otherwise they get `ERR needed_by machine=NAME` if a `starting` or `running` machine lists it, and NAME is the first of those in the rack file. `off` takes no notice of needs.
+- **Cycles.** No switch moves, so a cycling machine keeps its room, and its outlets read as a waiting machine's. It goes to the back of the line at once, and is passed over during its pause, which counts from the next tick. On the tick when that ends, it's `waiting`, and may start. Only switching off all its cords cancels the pause.
 - **Protection.** Short of a drill, no caller can shut a protected machine down. A start, an `on` or an `off` *would stop* one if, with no further command, it would lose its last live cord by the end of the surge, and wouldn't without that step. Trips that follow from other trips count, and so does its own surge.
   - A start that would stop one is held, once any wait for a warm breaker is over. The machine stays `waiting` and keeps its place, and those behind it go ahead. It starts in its turn once that's safe.
-  - While a machine is surging, an `on` or `off` that would stop one gets `ERR would_stop machine=NAME`, unless another refusal applies. NAME is the first such machine in the rack file.
+  - While a machine is surging, an `on`, `off` or `start` that would stop one gets `ERR would_stop machine=NAME`, unless another refusal applies. NAME is the first such machine in the rack file.
   - This holds during drills too, but a drill itself is never refused for it. A surge that stops no protected machine goes ahead, even if it trips a breaker.
 - **Breakers.** Heat changes with the square of the current, less the square of the rating. From cold, a breaker trips after 143 s at 1.1 times its rating, 24 s at 1.5 times and 10 s at twice. With no load it cools in 30 s.
 - **Outages.** Outlets stay switched on when they lose power. When it's back, their machines restart one at a time.
-- **Time** moves in ticks of 100 ms. Surges and gaps are rounded up to those.
+- **Time** moves in ticks of 100 ms. Surges, gaps and pauses are rounded up to those.
 
 ## What's proved
 These hold for every rack, and any order of commands and ticks.
-- **Wiring.** Each cord is in a real outlet of its own strip, and no two machines share an outlet or a name. Nothing changes the wiring, a listing or a limit once the file has been read.
-- **Switches.** An accepted `on` leaves its outlet switched on, and an accepted `off` leaves it off. Every other outlet keeps its switch and its power. Nothing else moves a switch.
-- **Capacity.** Either strip can carry the steady load alone, unless the `overload` drill has changed that. Even then, a machine's outlet is switched on exactly when there's room and that wouldn't stop a protected machine, and no machine starts without room. While the load fits and no machine is surging, no breaker trips, even with a feed down.
+- **Wiring.** Each cord is in a real outlet of its own strip, and no two machines share an outlet or a name. Each machine that's needed is in the rack. Nothing changes the wiring, a listing or a limit once the file has been read.
+- **Switches.** An accepted `on` leaves its outlet switched on, and an accepted `off` leaves it off. Every other outlet keeps its switch and its power. An accepted `start` leaves every cord on, for its machine and all that it needs, directly or not. Any other machine that it changes is listed by one that it switches on. An accepted `stop` leaves its machine's cords off, and changes no other machine. Nothing else moves a switch.
+- **Capacity.** Either strip can carry the steady load alone, unless the `overload` drill has changed that. Even then, a machine's outlet is switched on exactly when there's room and that wouldn't stop a protected machine, and no machine starts without room. `start` is accepted exactly when that's so of its whole result, or it has no switch to move. While the load fits and no machine is surging, no breaker trips, even with a feed down.
 - **Protection.** Without a drill, a protected machine that has started never stops, whatever commands come and whenever they do. `off` is refused for such a machine's last live cord, or if the surge under way would then stop one, and for no other outlet in the rack. Even during drills, no command but `fail` and `restore` stops one at once. Those, and the passing of time, only cut a cord whose feed is down or whose breaker has tripped.
 - **Sums.** A breaker's reading equals the sum of its outlets' readings, and is the current that heats it. It lists each of its outlets once, in order, and each reads as it does when it's asked for alone. A machine's cords add up to what it draws.
 - **Surges.** No two machines surge at once or start on the same tick, and each start waits out the last one's surge and the gap, counted in ticks.
-- **Starts.** If the load fits and no more commands come, every waiting machine that has power starts in the end, unless a trip takes its power first, or its start would stop a protected machine even once the breakers have cooled. The proof doesn't say how soon, and leaves out machines with no steady load.
+- **Needs.** A machine never starts unless all in its list are running and past their surges. `stop` is refused exactly when its machine has started, and is protected or listed by one that has started. `cycle` is refused then too, or if its machine hasn't started, and for no other machine in the rack.
+- **Pauses.** `cycle` moves no switch and changes no other machine. Unless all its cords are switched off, the machine stays switched on and draws nothing for the whole pause, counted in ticks from the next one, whatever commands and outages come.
+- **Starts.** If the load fits and no more commands come, every waiting or cycling machine that has power starts in the end, unless a trip takes its power first, or one that it needs isn't running, or its start would stop a protected machine even once the breakers have cooled. The proof doesn't say how soon, and leaves out machines with no steady load.
 - **Trips.** A breaker never trips within its rating. Above it, it gets hotter on every tick until it does. `reset` closes just the breaker that it's given, unless that's too hot, and no other command closes one.
 - **Drills.** `fail` and `restore` set their own strip's feed and leave the other alone. `overload` sets its own machine's extra draw, and changes no other machine.
 - **Forecasts.** If `whatif` counts no machine as waiting, and no other command follows `fail`, then the other strip's breakers trip and the machines stop on the very ticks that it said, and no others ever do. `steady_ma` is the steady draw of the machines that are live just after the loss, and `can_carry` is `yes` exactly when the feed is up, that fits it, none of those breakers is forecast to trip, and no protected machine is listed as stopping.
@@ -97,14 +105,14 @@ The proofs begin at a parsed command and end at the readings and forecasts, befo
 
 ## What's only tested
 - The text of every reply, and parsing requests. Racks with random wiring run random commands, and each reply is compared in full with a plain model's. That also covers a strip's line, `alone_ma`, `machines`, and the reason and numbers in a refusal.
-- The order of starts, when a start waits for a warm breaker, what a machine draws, and how much heat trips a breaker or blocks a reset. The same model covers those.
-- Which machine `would_stop` names, and which lines have it. The same model covers those, by playing each surge out a tick at a time.
+- The order of starts, including where `start` and `cycle` put a machine in line, when a start waits for a warm breaker, what a machine draws, and how much heat trips a breaker or blocks a reset. The same model covers those.
+- Which machine `would_stop`, `needs` or `needed_by` names, and which lines have the first two. The same model covers those, by playing each surge out a tick at a time.
 - That a machine with no steady load starts, unless its breaker can't cool.
-- The trips and stops that `whatif` foresees while machines are waiting. On random racks the feed is then failed, and each has to come on the very tick, with no others.
-- That the rack has the numbers, cords and protection that its file gives, and that a good file is accepted.
+- The trips and stops that `whatif` foresees while machines are waiting or cycling. On random racks the feed is then failed, and each has to come on the very tick, with no others.
+- That the rack has the numbers, cords, protection and needs that its file gives, that a good file is accepted, and that a loop or another bad list of needs isn't.
 - That `--drills` is what allows drills, callers that act at once, and keeping the ticks in step with the clock, even when the server is held up.
-- The largest rack, of 2,048 machines, which test/run.stet runs through the built server. With half of them held, `whatif` has to answer within a second.
+- The largest rack, of 2,048 machines, which test/run.stet runs through the built server. With half of them held, `whatif` has to answer within a second. So do `start`, `stop`, `cycle`, `machines` and `whatif` with one chain of needs through them all, behind an hour's pause.
 
 ## What's checked at run time
-- As the server starts: the ranges of the rack file's numbers, that every machine is off, and that there are at most 2,048.
+- As the server starts: the ranges of the rack file's numbers, that every machine is off and has no pause, and that there are at most 2,048.
 - In a request: any index or sum that isn't proved safe. If one failed, it would end that connection and leave the rack as it was.
