@@ -272,6 +272,12 @@ pub fn Rack.switch_on(edit self, outlet: OutletId) fails Refusal {
 
   var proposed = copy @machines
   proposed[index] = @machines[index].switched_on(outlet.breaker.side, @next_place_in_line, @supply)
+
+  // A machine's place in line has no bearing on its load.
+  prove loads_with(self, proposed) == protection.loads_of(self).with_item_at(
+    index,
+    load_of(@machines[index].switched_on(outlet.breaker.side, 0, @supply), @supply.breakers),
+  )
   @check_room(proposed)
   @check_surge(proposed)
   spec before = self

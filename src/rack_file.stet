@@ -82,8 +82,7 @@ pub fn RackFile.to_rack(self) -> Rack {
   }
 
   var machines = List<Machine>()
-  for done, entry in @machines {
-    invariant machines.size == done
+  for entry in @machines {
     invariant every each in machines {
       every need in each.listing.needs { need < @machines.size }
     }
