@@ -87,7 +87,7 @@ The errors are `over_capacity`, `last_live_cord`, `needed_by`, `not_running`, `w
 ## What's proved
 These hold for every rack, and any order of commands and ticks.
 - **Wiring.** Each cord is in a real outlet of its own strip, and no two machines share an outlet or a name. Each machine that's needed is in the rack. Nothing changes the wiring, a listing or a limit once the file has been read.
-- **Switches.** An accepted `on` leaves its outlet switched on, and an accepted `off` leaves it off. Every other outlet keeps its switch and its power. An accepted `start` leaves every cord on, for its machine and all that it needs, directly or not. Any other machine that it changes is listed by one that it switches on. An accepted `stop` leaves its machine's cords off, and changes no other machine. Nothing else moves a switch.
+- **Switches.** An accepted `on` leaves its outlet switched on, and an accepted `off` leaves it off. Every other outlet keeps its switch and its power. An accepted `start` leaves every cord on, for its machine and all that it needs, directly or not. Given that the needs have no loop, it changes no other machine. An accepted `stop` leaves its machine's cords off, and changes no other machine. Nothing else moves a switch.
 - **Capacity.** Either strip can carry the steady load alone, unless the `overload` drill has changed that. Even then, a machine's outlet is switched on exactly when there's room and that wouldn't stop a protected machine, and no machine starts without room. `start` is accepted exactly when that's so of its whole result, or it has no switch to move. While the load fits and no machine is surging, no breaker trips, even with a feed down.
 - **Protection.** Without a drill, a protected machine that has started never stops, whatever commands come and whenever they do. `off` is refused for such a machine's last live cord, or if the surge under way would then stop one, and for no other outlet in the rack. Even during drills, no command but `fail` and `restore` stops one at once. Those, and the passing of time, only cut a cord whose feed is down or whose breaker has tripped.
 - **Sums.** A breaker's reading equals the sum of its outlets' readings, and is the current that heats it. It lists each of its outlets once, in order, and each reads as it does when it's asked for alone. A machine's cords add up to what it draws.
