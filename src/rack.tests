@@ -320,3 +320,18 @@ test "a pause, then a need and then a surge lead to a trip on the tick that was 
   rack.set_feed(:a, false)
   expect rack.record(100) == ["31 disks 8000", "41 disks 4000", "46 db 40000", "66 db 0"]
 }
+
+// Web warms a1, so cache holds up the line until tick 122. But batch is ahead of it.
+test "a pause can end while a machine behind waits for a warm breaker, and a forecast sees that" {
+  file = small_rack
+    .replace(`"surge_ma": 3000`, `"surge_ma": 40000`)
+    .replace(`"surge_ma": 2000`, `"surge_ma": 30000`)
+    .replace(`"surge_ma": 7000`, `"surge_ma": 70000`)
+  var rack = rack_with(["a2.1"], file)
+  rack.run_for(1)
+  rack.cycle_named("batch", 5000)
+  for name in ["a1.2", "a1.3"] { rack.switch_on(outlet(name)) }
+  expect forecast.forecast(rack, :b).breakers.map(each => each.trips_in) == [none, 55]
+  expect rack.record(125)
+    == ["15 web 40000", "25 web 2000", "51 batch 70000", "55 batch 0", "122 cache 30000"]
+}
