@@ -1,7 +1,7 @@
 # Notes
 
 ## Open questions about the spec
-None.
+- Should `on` or `off` of a breaker or a strip ever be refused? Its ticket names no refusal but `no_such_breaker`, yet switching every outlet could break rule 1, 2 or 10. Those rules stand, so the whole command is then refused with `over_capacity`, `last_live_cord` or `would_stop`, and no switch moves. So `off a` is always refused once a protected machine whose only cord is in strip a has started.
 
 ## Rules that must always hold
 1. An outlet stays off if turning it on would leave either strip unable to carry the steady load alone.
@@ -11,7 +11,7 @@ None.
 5. A breaker trips under sustained overload, and never within its rating.
 6. What the strips say that losing a feed would do is what happens when it's lost.
 7. A refused command changes nothing.
-8. `on` and `off` move their own outlet's switch, and no other.
+8. `on` and `off` move no switch outside the outlet, breaker or strip that they name. When the reply is `OK`, every outlet in it is switched as asked.
 9. While the load fits, a waiting or cycling machine that has power starts in the end, unless its surge would trip a breaker that can't cool, or would stop a protected machine, or one that it needs isn't running.
 10. Without a drill, a protected machine that has started never stops, whatever callers send.
 11. When `whatif` says `can_carry=yes`, losing that feed, with no further command, stops no protected machine.
@@ -29,7 +29,9 @@ None.
 - `start` follows needs through machines that are already running, and switches on their spare cords too.
 - `needed_by` only counts a machine's own list, and not what it needs through others.
 - A feed never trips. Its limit only decides what may be switched on, and what `whatif` says.
-- An empty outlet can always be switched, and never waits.
+- An empty outlet never waits, and is never the reason for a refusal. So an `on` that only has empty outlets left to switch is accepted even while a drill leaves a strip short.
+- `on` and `off` of a breaker or a strip are judged by their whole result. In mid-surge, one may be accepted where one of its outlets alone would be refused.
+- If an `off` would cut the last live cords of several protected machines, `last_live_cord` names the first in the rack file.
 - A machine that's switched off or cycled during its surge doesn't bring the next start forward.
 - A machine that no power reaches doesn't hold up the line, and keeps its place in it.
 - Nor does one that waits for a warm breaker which carries exactly its rating, and so never cools. It starts once that breaker's load has dropped. Only a machine with no steady load can be in that spot.
