@@ -13,7 +13,7 @@ fn send(edit rack: Rack, line: Str) -> Text {
     :command(command) => {
       before = copy rack
       run(edit rack, command) catch refusal {
-        expect queries.status(rack, :rack) == queries.status(before, :rack)
+        expect queries.run(rack, :status(none)) == queries.run(before, :status(none))
         "ERR {talk.describe(refusal)}"
       }
     }

@@ -10,6 +10,9 @@ pub fn Side.twin(self) -> Side {
 pub data BreakerId { side: Side, number: Int }
 pub data OutletId { breaker: BreakerId, number: Int }
 
+// The part of the rack that a request names.
+pub type Target = strip(Side) | breaker(BreakerId) | outlet(OutletId)
+
 pub BreakerId is Shown {
   fn text(self) -> Text { "{@side.name}{@number}" }
 }
@@ -31,6 +34,12 @@ pub fn parse_breaker(text: Str) -> BreakerId? {
 pub fn parse_outlet(text: Str) -> OutletId? {
   (breaker, number) = text.cut('.')
   OutletId { breaker: try parse_breaker(breaker), number: try parse_position(try number) }
+}
+
+pub fn parse_target(text: Str) -> Target? {
+  if Side.from_name(text) is some(side) { return :strip(side) }
+  if parse_breaker(text) is some(id) { return :breaker(id) }
+  :outlet(try parse_outlet(text))
 }
 
 // Positions count from 1 and have no leading zero, so that each part has just one name.

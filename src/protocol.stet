@@ -1,12 +1,11 @@
 // Parses a line into a request. README.md lists the commands.
-import ./ids { BreakerId, OutletId, Side }
+import ./ids { BreakerId, OutletId, Side, Target }
 import ./units { Milliamps, Pause }
 
 const default_pause_ms = 5000
 
-pub type Target = rack | strip(Side) | breaker(BreakerId) | outlet(OutletId)
-
-pub type Query = status(Target) | machines | what_if(lost: Side)
+// A `status` with no target is about the whole rack.
+pub type Query = status(Target?) | machines | what_if(lost: Side)
 
 // A fault that a caller stages, to see how a script copes with it.
 pub type Drill = set_feed(Side, is_up: Bool) | overload(machine: Text, extra_ma: Milliamps)
@@ -50,8 +49,8 @@ pub fn parse(line: [u8]) -> Request fails BadRequest {
 
 fn parse_arguments(verb: Verb, arguments: [Str]) -> Request? {
   match (verb, arguments) {
-    (:status, []) => :query(:status(:rack))
-    (:status, [target]) => :query(:status(try parse_target(target)))
+    (:status, []) => :query(:status(none))
+    (:status, [target]) => :query(:status(try ids.parse_target(target)))
     (:machines, []) => :query(:machines)
     (:whatif, [strip]) => :query(:what_if(try Side.from_name(strip)))
     (:on, [outlet]) => :command(:switch_on(try ids.parse_outlet(outlet)))
@@ -69,10 +68,4 @@ fn parse_arguments(verb: Verb, arguments: [Str]) -> Request? {
     (:quit, []) => :quit
     else => none
   }
-}
-
-fn parse_target(text: Str) -> Target? {
-  if Side.from_name(text) is some(side) { return :strip(side) }
-  if ids.parse_breaker(text) is some(id) { return :breaker(id) }
-  :outlet(try ids.parse_outlet(text))
 }

@@ -2,18 +2,19 @@
 import ./breaker { Breaker }
 import ./capacity
 import ./forecast
-import ./ids { Side }
+import ./ids { Side, Target }
 import ./machine { Machine }
 import ./needs
 import ./outlook { Outlook }
-import ./protocol { Query, Target }
+import ./protocol { Query }
 import ./rack { Rack, Refusal }
 import ./readings { OutletReading }
 import ./units { tick_ms }
 
 pub fn run(rack: Rack, query: Query) -> Text fails Refusal {
   match query {
-    :status(target) => status(rack, target)
+    :status(none) => strip_lines(rack, :a) + strip_lines(rack, :b)
+    :status(some(target)) => status(rack, target)
     :machines => machine_lines(rack, List.filled_by(rack.machines.size, index => index))
     :what_if(lost) => forecast_lines(rack, lost)
   }
@@ -21,7 +22,6 @@ pub fn run(rack: Rack, query: Query) -> Text fails Refusal {
 
 pub fn status(rack: Rack, target: Target) -> Text {
   match target {
-    :rack => strip_lines(rack, :a) + strip_lines(rack, :b)
     :strip(side) => strip_lines(rack, side)
     :breaker(id) => breaker_lines(rack, rack.supply.breaker(id) else fail Refusal.no_such_breaker)
     :outlet(id) => outlet_line(readings.read_outlet(rack, id))
