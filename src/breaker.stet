@@ -2,7 +2,7 @@
 //
 // In each tick its heat changes by the square of its current, less the square of its rating. So it
 // warms above its rating and cools below it.
-import ./ids { BreakerId }
+import ./ids { BreakerId, OutletId }
 import ./units { Rating, Ticks }
 
 // From cold, this trips it after 10 s at twice its rating. With no load it then cools in 30 s.
@@ -25,6 +25,10 @@ pub fn trip_heat(rating_ma: Rating) -> Int { trip_heat_factor * rating_ma * rati
 
 pub fn Breaker.new(id: BreakerId, rating_ma: Rating, outlet_count: OutletCount) -> Breaker {
   Breaker { id, rating_ma, outlet_count }
+}
+
+pub fn Breaker.outlets(self) -> List<OutletId> {
+  List.filled_by(@outlet_count, at => OutletId { breaker: @id, number: at + 1 })
 }
 
 // It trips at 100.

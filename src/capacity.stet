@@ -1,5 +1,5 @@
 // Whether each strip could carry the steady load alone.
-import ./ids { BreakerId, OutletId, Side }
+import ./ids { BreakerId, Side, Target }
 import ./machine { Machine }
 import ./supply { Supply }
 
@@ -30,20 +30,26 @@ pub spec fn load_on_breaker(machine: Machine, breaker: BreakerId) -> Int {
   if is_on { machine.listing.steady_ma + machine.extra_ma } else { 0 }
 }
 
-// Whether there's room to switch on an outlet that's off, and that this machine is plugged into.
-pub spec fn has_room_for(
-  supply: Supply,
-  machines: [Machine],
-  machine: Machine,
-  outlet: OutletId,
-) -> Bool {
-  steady_ma = machine.listing.steady_ma + machine.extra_ma
-  rack_ma = machines.sum(each => load_on_a_feed(each)) - load_on_a_feed(machine) + steady_ma
+// Whether there's room to have every outlet in a target switched on.
+pub spec fn has_room_for(supply: Supply, machines: [Machine], target: Target) -> Bool {
+  rack_ma = machines.sum(each => {
+    is_named = each.state_in(target) is not none
+    if is_named { each.listing.steady_ma + each.extra_ma } else { load_on_a_feed(each) }
+  })
+
   rack_ma <= min(supply.feed_a.capacity_ma, supply.feed_b.capacity_ma)
     and every breaker in supply.breakers {
-      added_ma = if breaker.id == outlet.breaker { steady_ma } else { 0 }
-      machines.sum(each => load_on_breaker(each, breaker.id)) + added_ma <= breaker.rating_ma
+      machines.sum(each => load_once_on(each, breaker.id, target)) <= breaker.rating_ma
     }
+}
+
+spec fn load_once_on(machine: Machine, breaker: BreakerId, target: Target) -> Int {
+  is_named = machine.cord_under(breaker) is some(cord) and target.covers(cord.outlet)
+  if is_named {
+    machine.listing.steady_ma + machine.extra_ma
+  } else {
+    load_on_breaker(machine, breaker)
+  }
 }
 
 // Unless a machine is surging, a breaker carries no more than it has been given room for, whichever

@@ -10,7 +10,7 @@ import ./rack {
 }
 import ./safety { is_safe }
 import ./switches {
-  is_on, may_start, may_stop, may_switch_off, may_switch_on, only_starts, only_stops, only_switches,
+  may_start, may_stop, may_switch_off, may_switch_on, only_starts, only_stops, only_switches,
   switches_nothing,
 }
 import ./wiring { keeps_breakers, keeps_machines }
@@ -20,15 +20,13 @@ pub fn run(edit rack: Rack, command: Command) -> Text fails Refusal {
   claim if fails { identical(rack, old rack) }
 
   claim match command {
-    :switch_on(outlet) => {
-      succeeds == may_switch_on(old rack, outlet)
-        and only_switches(old rack, rack, outlet)
-        and if succeeds { is_on(rack, outlet) }
+    :switch_on(target) => {
+      succeeds == may_switch_on(old rack, target)
+        and if succeeds { only_switches(old rack, rack, target, to_on: true) }
     }
     :switch_off(outlet) => {
       succeeds == may_switch_off(old rack, outlet)
-        and only_switches(old rack, rack, outlet)
-        and if succeeds { not is_on(rack, outlet) }
+        and if succeeds { only_switches(old rack, rack, :outlet(outlet), to_on: false) }
     }
     :start(name) => if (old rack).index_of(name) is some(index) {
       group = needs.with_all_needed(index, old rack.machines)
@@ -88,9 +86,9 @@ pub fn run(edit rack: Rack, command: Command) -> Text fails Refusal {
   }
 
   match command {
-    :switch_on(outlet) => {
-      rack.switch_on(outlet)
-      queries.status(rack, :outlet(outlet))
+    :switch_on(target) => {
+      rack.switch_on(target)
+      queries.status(rack, target)
     }
     :switch_off(outlet) => {
       rack.switch_off(outlet)

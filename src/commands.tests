@@ -27,6 +27,10 @@ fn build_rack(edit rng: random.Rng, edit plain: Model) -> Rack {
   json.decode_strict<RackFile>(plain.rack_file()).to_rack()
 }
 
+fn random_group(edit rng: random.Rng, plain: Model) -> Text {
+  rng.choice(plain.group_names()) else panic("a rack has two strips")
+}
+
 fn take_random_step(
   edit rng: random.Rng,
   edit rack: Rack,
@@ -35,7 +39,8 @@ fn take_random_step(
 ) {
   (p, b, strip) = (rng.below(plain.plugs.size), rng.below(plain.breakers.size), rng.below(2))
   m = rng.below(plain.servers.size)
-  (line, reply): (Text, Text) = match rng.below(20) {
+  group = random_group(edit rng, plain)
+  (line, reply): (Text, Text) = match rng.below(21) {
     0..=5 => ("on {plain.plugs[p].name}", plain.switch_on(p))
     6..=7 => ("off {plain.plugs[p].name}", plain.switch_off(p))
     8..=9 => ("reset {plain.breakers[b].name}", plain.reset(b))
@@ -54,6 +59,7 @@ fn take_random_step(
       ms = 1 + rng.below(3000)
       ("cycle m{m} {ms}", plain.cycle(m, ms))
     }
+    15 => ("on {group}", plain.switch_all_on(group))
     else => {
       for _ in 0..waits[rng.below(waits.size)] {
         rack.tick()
@@ -107,13 +113,14 @@ test "without a drill, a protected machine that has started never stops" (seed: 
   for _ in 0..1000 {
     plug = plain.plugs[rng.below(plain.plugs.size)]
     m = rng.below(plain.servers.size)
-    match rng.below(12) {
+    match rng.below(13) {
       0..=1 => _ = send(edit rack, "on {plug.name}")
       2..=3 => _ = send(edit rack, "off {plug.name}")
       4 => _ = send(edit rack, "reset {plain.breakers[plug.breaker].name}")
       5 => _ = send(edit rack, "start m{m}")
       6 => _ = send(edit rack, "stop m{m}")
       7 => _ = send(edit rack, "cycle m{m} {1 + rng.below(1000)}")
+      8 => _ = send(edit rack, "on {random_group(edit rng, plain)}")
       else => {
         for _ in 0..[1, 1, 2, 20][rng.below(4)] {
           rack.tick()
@@ -151,6 +158,11 @@ fn try_every_switch(rack: Rack, plain: Model) {
   for m in 0..plain.servers.size {
     var trial = copy rack, plain_trial = copy plain
     expect send(edit trial, "start m{m}") == plain_trial.start(m)
+  }
+
+  for group in plain.group_names() {
+    var trial = copy rack, plain_trial = copy plain
+    expect send(edit trial, "on {group}") == plain_trial.switch_all_on(group)
   }
 }
 

@@ -13,6 +13,22 @@ pub data OutletId { breaker: BreakerId, number: Int }
 // The part of the rack that a request names.
 pub type Target = strip(Side) | breaker(BreakerId) | outlet(OutletId)
 
+pub fn Target.side(self) -> Side {
+  match self {
+    :strip(side) => side
+    :breaker(id) => id.side
+    :outlet(id) => id.breaker.side
+  }
+}
+
+pub fn Target.covers(self, outlet: OutletId) -> Bool {
+  match self {
+    :strip(side) => outlet.breaker.side == side
+    :breaker(id) => outlet.breaker == id
+    :outlet(id) => outlet == id
+  }
+}
+
 pub BreakerId is Shown {
   fn text(self) -> Text { "{@side.name}{@number}" }
 }

@@ -1,5 +1,5 @@
 // One machine in the rack, and its cords.
-import ./ids { BreakerId, OutletId, Side }
+import ./ids { BreakerId, OutletId, Side, Target }
 import ./supply { Supply }
 import ./units { Draw, Milliamps, Milliseconds, Pause, Ticks }
 
@@ -60,6 +60,12 @@ pub fn Machine.is_live_under(self, breaker: BreakerId) -> Bool {
 
 pub fn Machine.is_plugged_into(self, outlet: OutletId) -> Bool {
   @cord(outlet.breaker.side)?.outlet == outlet
+}
+
+// A target is within one strip, so a machine has at most one cord in it.
+pub fn Machine.state_in(self, target: Target) -> CordState? {
+  cord = try @cord(target.side())
+  if target.covers(cord.outlet) { cord.state } else { none }
 }
 
 // A side that has no cord counts as off.

@@ -308,7 +308,7 @@ test "a mistaken request is told why, and the connection stays open" {
     expect send("status a2.3") == "ERR no_such_outlet"
     expect send("on b1.5") == "ERR no_such_outlet"
     expect send("off b2.1") == "ERR no_such_outlet"
-    expect send("on a1") == "ERR usage on OUTLET"
+    expect send("on a1.") == "ERR usage on STRIP|BREAKER|OUTLET"
     expect send("status c") == "ERR usage status [STRIP|BREAKER|OUTLET]"
     expect send("\r\n  STATUS  a1.1 \r") == send("status a1.1")
   })
@@ -800,5 +800,98 @@ test "when two callers cycle a machine and a third wants its room, only one cycl
     replies = simulate(only: [], () => tasks.map(commands, command => send_on(command, command)))
     expect replies.count(reply => reply.ends_with("OK")) == 1
     expect replies.has("ERR not_running") and replies[2].starts_with("ERR over_capacity ")
+  })
+}
+
+// ## Whole breakers and strips
+
+// With kvm in place of gpu, there's room for every machine.
+const roomy_rack = needs_rack.replace(
+  `"gpu", "steady_ma": 8000, "surge_ma": 8000`,
+  `"kvm", "steady_ma": 1000, "surge_ma": 1000`,
+)
+
+fn outlet_states(reply: Str) -> List<Text> {
+  outlets = reply.lines().filter(line => line.starts_with("outlet "))
+  outlets.filter_map(line => line.words().get(2)).map(word => Text(word.trim_prefix("state=")))
+}
+
+test "on switches every outlet under a breaker, even the empty ones, and no others" {
+  with_server(roomy_rack, () => {
+    expect send("on a2") == """
+      breaker a2 state=on ma=0 alone_ma=4000 rating_ma=10000 heat_percent=0
+      outlet a2.1 state=waiting ma=0 machine=disks
+      outlet a2.2 state=on ma=0
+      outlet a2.3 state=on ma=0
+      OK
+      """
+    wait(2s)
+    expect machine_states() == ["off", "off", "running", "off", "off"]
+    expect outlet_states(send("status a1\nstatus b")) == List.filled(9, "off")
+  })
+}
+
+test "a strip's machines start in the order that they need, and their second cords go live at once" {
+  with_server(roomy_rack, () => {
+    run_and_wait(["on b"], 400ms)
+    expect machine_states() == ["waiting", "waiting", "starting", "waiting", "waiting"]
+    wait(1.4s)
+    expect machine_states() == ["waiting", "starting", "running", "waiting", "waiting"]
+    wait(1.4s)
+    expect machine_states() == ["starting", "running", "running", "waiting", "waiting"]
+    wait(1.2s)
+    expect machine_states() == ["running", "running", "running", "running", "waiting"]
+    wait(1.1s)
+
+    reply = send("on a")
+    expect reply.starts_with("strip a feed=up ma=4750 alone_ma=10500 capacity_ma=16000\n")
+    expect outlet_states(reply) == List.filled(6, "on")
+    expect send("on a") == reply
+  })
+}
+
+test "on leaves a feed down, and doesn't switch on a needed machine elsewhere" {
+  with_drills(roomy_rack, () => {
+    run(["fail a"])
+    expect outlet_states(send("on a1")) == List.filled(3, "unpowered")
+    expect field("a", "feed") == "down"
+    run_and_wait(["restore a"], 1s)
+    expect machine_states() == ["waiting", "waiting", "off", "running", "off"]
+    expect send("machines").lines()[1].ends_with(" needs=disks")
+  })
+}
+
+test "on switches nothing, not even an empty outlet, unless there's room for all of it" {
+  with_server(needs_rack, () => {
+    expect send("on b") == "ERR over_capacity strip=a load_ma=17500 limit_ma=16000"
+    expect send("on b2") == "ERR over_capacity breaker=b2 load_ma=12000 limit_ma=10000"
+    expect outlet_states(send("status")) == List.filled(12, "off")
+  })
+}
+
+test "an on with only empty outlets left to switch is accepted even while a strip is short" {
+  with_drills(roomy_rack, () => {
+    run(["on a2.1", "overload disks 7000"])
+    expect outlet_states(send("on a2")) == List.filled(3, "on")
+    expect send("on a") == "ERR over_capacity strip=a load_ma=16500 limit_ma=16000"
+  })
+}
+
+test "a strip stays as it is if switching it on would bring a surge to a protected machine" {
+  with_server(surge_rack_rated("a", 5000), () => {
+    run_and_wait(["on a1.1"], 1s)
+    run_and_wait(["on b1.2"], 500ms)
+    expect send("on a") == "ERR would_stop machine=db"
+    expect outlet_states(send("status a")) == ["on", "off", "off"]
+  })
+}
+
+test "a switch has to name just one strip, breaker or outlet that's in the rack" {
+  with_server(roomy_rack, () => {
+    expect send("on a3") == "ERR no_such_breaker"
+    expect send("on a1.4") == "ERR no_such_outlet"
+    for rest in ["", "c", "a b"] {
+      expect send("on {rest}") == "ERR usage on STRIP|BREAKER|OUTLET"
+    }
   })
 }

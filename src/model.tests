@@ -431,6 +431,37 @@ pub fn Model.overload(edit self, m: Int, extra: Int) -> Text {
   @machine_line(m)
 }
 
+// ## Whole breakers and strips, which are named as in a request
+
+pub fn Model.group_names(self) -> List<Text> { @breakers.map(breaker => breaker.name) + ["a", "b"] }
+
+fn Model.is_in(self, plug: Plug, group: Str) -> Bool {
+  group == @breakers[plug.breaker].name or group == strip_names[@strip_of(plug)]
+}
+
+fn Model.group_lines(self, group: Str) -> Text {
+  if strip_names.find(group) is some(strip) { return @strip_lines(strip) }
+  @breaker_lines(@breakers.find_where(breaker => breaker.name == group) else panic("no {group}"))
+}
+
+pub fn Model.switch_all_on(edit self, group: Str) -> Text {
+  var next = copy self
+  for p, plug in @plugs {
+    if @is_in(plug, group) { next.plugs[p].is_switched_on = true }
+  }
+
+  switched = List.filled_by(@servers.size, m => m).filter(m => next.cords(m) != @cords(m))
+  for m in switched { next.join_line(m) }
+  if not switched.is_empty() and next.shortfall() is some(part) {
+    return "ERR over_capacity {part}"
+  }
+
+  next.settle()
+  if @would_stop(next) is some(m) { return "ERR would_stop machine=m{m}" }
+  self = next
+  @group_lines(group)
+}
+
 // ## Time
 
 fn Model.energize(edit self, m: Int) {

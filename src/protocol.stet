@@ -11,7 +11,7 @@ pub type Query = status(Target?) | machines | what_if(lost: Side)
 pub type Drill = set_feed(Side, is_up: Bool) | overload(machine: Text, extra_ma: Milliamps)
 
 pub type Command =
-  | switch_on(OutletId)
+  | switch_on(Target)
   | switch_off(OutletId)
   | start(machine: Text)
   | stop(machine: Text)
@@ -28,7 +28,7 @@ table Verb | usage: Str {
   status   | "status [STRIP|BREAKER|OUTLET]"
   machines | "machines"
   whatif   | "whatif STRIP"
-  on       | "on OUTLET"
+  on       | "on STRIP|BREAKER|OUTLET"
   off      | "off OUTLET"
   start    | "start MACHINE"
   stop     | "stop MACHINE"
@@ -53,7 +53,7 @@ fn parse_arguments(verb: Verb, arguments: [Str]) -> Request? {
     (:status, [target]) => :query(:status(try ids.parse_target(target)))
     (:machines, []) => :query(:machines)
     (:whatif, [strip]) => :query(:what_if(try Side.from_name(strip)))
-    (:on, [outlet]) => :command(:switch_on(try ids.parse_outlet(outlet)))
+    (:on, [target]) => :command(:switch_on(try ids.parse_target(target)))
     (:off, [outlet]) => :command(:switch_off(try ids.parse_outlet(outlet)))
     (:start, [machine]) => :command(:start(machine))
     (:stop, [machine]) => :command(:stop(machine))

@@ -1,8 +1,7 @@
 // The rack, and the rules for changing it. Nothing here waits or reads a clock.
 import ./breaker { Breaker, has_carried, has_heated, max_outlets }
 import ./capacity { Shortfall, either_strip_can_carry }
-import ./ids { BreakerId, OutletId, Side }
-import ./loads { load_of }
+import ./ids { BreakerId, OutletId, Side, Target }
 import ./machine { Cord, Machine, Name }
 import ./needs { has_its_needs }
 import ./outlook { Outlook }
@@ -12,11 +11,11 @@ import ./protection { are_unsafe_loads, is_held, loads_with }
 import ./safety { is_safe, outlasts }
 import ./supply { Supply, max_breakers_per_strip }
 import ./switches {
-  has_same_switches, is_on, may_start, may_stop, may_switch_off, may_switch_on, only_starts,
+  has_same_switches, has_target, may_start, may_stop, may_switch_off, may_switch_on, only_starts,
   only_stops, only_switches, switches_nothing,
 }
 import ./units { Milliamps, Pause, Ticks, max_draw_ma }
-import ./wiring { is_well_wired, keeps_breakers, keeps_machines }
+import ./wiring { is_outlet, is_well_wired, keeps_breakers, keeps_machines }
 
 // One for each outlet of the largest rack.
 pub const max_machines = 2 * max_breakers_per_strip * max_outlets
@@ -233,6 +232,23 @@ pub fn Rack.index_of(self, name: Str) -> Size? {
   @machines.find_where(machine => machine.listing.name == name)
 }
 
+fn Rack.outlets_in(self, target: Target) -> List<OutletId> fails Refusal {
+  claim succeeds == has_target(self, target)
+  claim if succeeds {
+    every id: OutletId {
+      result.has(id) == (target.covers(id) and is_outlet(id, @supply.breakers))
+    }
+  }
+
+  match target {
+    :strip(side) => {
+      @supply.breakers.filter(each => each.id.side == side).flat_map(each => each.outlets())
+    }
+    :breaker(id) => (@supply.breaker(id) else fail Refusal.no_such_breaker).outlets()
+    :outlet(id) => if @supply.has_outlet(id) { [id] } else { fail Refusal.no_such_outlet }
+  }
+}
+
 // ## Current
 
 pub fn Rack.breaker_ma(self, id: BreakerId) -> Size {
@@ -256,34 +272,31 @@ pub fn Rack.surge_left(self) -> Ticks {
 
 // ## Switching
 
-pub fn Rack.switch_on(edit self, outlet: OutletId) fails Refusal {
+// Switches on every outlet in a target, or else none.
+pub fn Rack.switch_on(edit self, target: Target) fails Refusal {
   claim if fails { identical(self, old self) }
-  claim succeeds == may_switch_on(old self, outlet)
-  claim if succeeds { is_on(self, outlet) }
-  claim only_switches(old self, self, outlet)
+  claim succeeds == may_switch_on(old self, target)
+  claim if succeeds { only_switches(old self, self, target, to_on: true) }
 
-  if not @supply.has_outlet(outlet) { fail Refusal.no_such_outlet }
-  index = @index_at(outlet) else {
-    @empty_outlets_on.add(outlet)
-    return
+  empty_outlets = @outlets_in(target).filter(outlet => @index_at(outlet) is none)
+  if @machines.any(machine => machine.state_in(target) == :off) {
+    proposed = @machines_after_on(target)
+    @check_room(proposed)
+    @check_surge(proposed)
+    spec before = self
+    @machines = proposed
+    @next_place_in_line += 1
+    proof safety.checked_step_is_safe(before, self, before.surge_left())
   }
 
-  if @machines[index].state(outlet.breaker.side) is not :off { return }
+  @empty_outlets_on.extend(empty_outlets)
+}
 
-  var proposed = copy @machines
-  proposed[index] = @machines[index].switched_on(outlet.breaker.side, @next_place_in_line, @supply)
-
-  // A machine's place in line has no bearing on its load.
-  prove loads_with(self, proposed) == protection.loads_of(self).with_item_at(
-    index,
-    load_of(@machines[index].switched_on(outlet.breaker.side, 0, @supply), @supply.breakers),
-  )
-  @check_room(proposed)
-  @check_surge(proposed)
-  spec before = self
-  @machines = proposed
-  @next_place_in_line += 1
-  proof safety.checked_step_is_safe(before, self, before.surge_left())
+fn Rack.machines_after_on(self, target: Target) -> List<Machine> {
+  @machines.map(machine => {
+    if machine.state_in(target) != :off { return machine }
+    machine.switched_on(target.side(), @next_place_in_line, @supply)
+  })
 }
 
 // Switches on every cord of these machines.
@@ -326,8 +339,7 @@ pub fn Rack.machines_after_start(self, group: Set<Size>) -> List<Machine> {
 pub fn Rack.switch_off(edit self, outlet: OutletId) fails Refusal {
   claim if fails { identical(self, old self) }
   claim succeeds == may_switch_off(old self, outlet)
-  claim if succeeds { not is_on(self, outlet) }
-  claim only_switches(old self, self, outlet)
+  claim if succeeds { only_switches(old self, self, :outlet(outlet), to_on: false) }
 
   if not @supply.has_outlet(outlet) { fail Refusal.no_such_outlet }
   index = @index_at(outlet) else {

@@ -9,9 +9,11 @@ const unprotected_rack = small_rack.replace(`"protected": true`, `"protected": f
 
 fn outlet(name: Str) -> OutletId { ids.parse_outlet(name) else panic("a misspelled outlet") }
 
+fn target(name: Str) -> Target { ids.parse_target(name) else panic("a misspelled target") }
+
 fn rack_with(outlets_on: [Str], file: [u8] = small_rack) -> Rack {
   var rack = json.decode_strict<RackFile>(file).to_rack()
-  for name in outlets_on { rack.switch_on(outlet(name)) }
+  for name in outlets_on { rack.switch_on(target(name)) }
 
   rack
 }
@@ -49,7 +51,7 @@ test "a machine's waiting cords go live together, and a later one doesn't wait o
 
   rack.run_for(19)
   rack.switch_off(outlet("b1.2"))
-  rack.switch_on(outlet("b1.2"))
+  rack.switch_on(target("b1.2"))
   expect (rack.strip_ma(:a), rack.strip_ma(:b)) == (7000, 1000)
 }
 
@@ -57,14 +59,14 @@ test "switching a waiting machine off takes it out of the line, even if it's pro
   var rack = rack_with(["a1.1", "a1.2", "a1.3"])
   rack.switch_off(outlet("a1.1"))
   rack.switch_off(outlet("a1.2"))
-  rack.switch_on(outlet("a1.2"))
-  rack.switch_on(outlet("a1.3"))
+  rack.switch_on(target("a1.2"))
+  rack.switch_on(target("a1.3"))
   expect rack.record(100) == ["1 cache 2000", "11 cache 1000", "16 web 3000", "26 web 2000"]
 }
 
 test "a waiting machine's load is already counted" {
   var rack = rack_with(["a1.1", "a1.2", "a2.1"])
-  expect rack.switch_on(outlet("a1.3")) fails :over_capacity(_)
+  expect rack.switch_on(target("a1.3")) fails :over_capacity(_)
 }
 
 test "cycling a machine during its surge doesn't get it around the wait" {
@@ -72,7 +74,7 @@ test "cycling a machine during its surge doesn't get it around the wait" {
   rack.run_for(1)
   rack.switch_off(outlet("a1.2"))
   expect rack.strip_ma(:a) == 0
-  rack.switch_on(outlet("a1.2"))
+  rack.switch_on(target("a1.2"))
   expect rack.record(100) == ["15 web 3000", "25 web 2000"]
 }
 
@@ -107,7 +109,7 @@ test "the machines that a trip stopped restart one at a time, and don't hold up 
   var rack = rack_with_heavy_cache(["a1.2", "a1.1", "a1.3"], unprotected_rack)
   rack.run_for(50)
   rack.switch_off(outlet("a1.3"))
-  rack.switch_on(outlet("a2.1"))
+  rack.switch_on(target("a2.1"))
   expect rack.record(200) == ["6 batch 7000", "16 batch 5500"]
 
   rack.reset(a1)
@@ -129,8 +131,8 @@ test "nothing is switched on or started while an overload leaves a strip short" 
   var rack = rack_with(["a1.1", "a1.2"])
   rack.run_for(21)
   _ = rack.overload("db", 3000)
-  expect rack.switch_on(outlet("a2.1")) fails :over_capacity(_)
-  rack.switch_on(outlet("a1.1"))  // It's already on.
+  expect rack.switch_on(target("a2.1")) fails :over_capacity(_)
+  rack.switch_on(target("a1.1"))  // It's already on.
   expect rack.record(100).is_empty()
 
   _ = rack.overload("db", 2999)
@@ -165,7 +167,7 @@ test "a machine that waits for a breaker which can't cool doesn't hold up the li
 
   // It keeps its place, and starts once the breaker has a lighter load.
   rack.switch_off(outlet("a2.1"))
-  rack.switch_on(outlet("a1.3"))
+  rack.switch_on(target("a1.3"))
   expect rack.record(100) == ["1 fan 30000", "11 fan 0", "16 cache 2000", "26 cache 1000"]
 }
 
@@ -173,8 +175,8 @@ test "a forecast foresees a trip that a waiting machine's surge would cause" {
   file = unprotected_rack.replace(`"surge_ma": 2000`, `"surge_ma": 45000`)
   var rack = rack_with(["a1.1", "b1.1"], file)
   rack.run_for(50)
-  rack.switch_on(outlet("a1.3"))
-  rack.switch_on(outlet("b1.3"))
+  rack.switch_on(target("a1.3"))
+  rack.switch_on(target("b1.3"))
   said = forecast.forecast(rack, :b)
 
   // Two strips would stand the surge, but one doesn't.
@@ -224,8 +226,8 @@ test "a held machine holds up the line while its breaker is warm, and a forecast
 test "a held machine keeps its place in line" {
   var rack = rack_with(["a1.1", "a1.2"], surge_rack)
   expect rack.record(100) == ["1 db 2000"]
-  rack.switch_on(outlet("b1.3"))
-  rack.switch_on(outlet("b1.2"))
+  rack.switch_on(target("b1.3"))
+  rack.switch_on(target("b1.2"))
   expect rack.record(100) == ["1 disks 40000", "31 disks 2000", "36 web 1000"]
 }
 
@@ -293,12 +295,12 @@ test "switches and outages leave a pause alone, until all its cords are off" {
   rack.switch_off(outlet("a2.1"))
   rack.set_feed(:b, false)
   rack.run_for(10)
-  rack.switch_on(outlet("a2.1"))
+  rack.switch_on(target("a2.1"))
   expect rack.record(30) == ["11 disks 8000", "21 disks 4000"]
 
   rack.cycle_named("disks", 2000)
   for name in ["a2.1", "b2.1"] { rack.switch_off(outlet(name)) }
-  rack.switch_on(outlet("a2.1"))
+  rack.switch_on(target("a2.1"))
   expect rack.record(1) == ["1 disks 8000"]
 }
 
@@ -306,7 +308,7 @@ test "a cycled machine goes to the back of the line at once, and not when its pa
   var rack = rack_with(["a1.2", "a1.3"])
   rack.run_for(1)
   rack.cycle_named("web", 1000)
-  rack.switch_on(outlet("a1.1"))
+  rack.switch_on(target("a1.1"))
   expect rack.record(50)
     == ["15 cache 2000", "25 cache 1000", "30 web 3000", "40 web 2000", "45 db 6000"]
 }
@@ -315,7 +317,7 @@ test "a pause, then a need and then a surge lead to a trip on the tick that was 
   var rack =
     rack_with_disks_running(needs_rack.replace(`4000, "surge_ms": 1000`, `40000, "surge_ms": 3000`))
   rack.cycle_named("disks", 3000)
-  for name in ["a1.2", "b1.2"] { rack.switch_on(outlet(name)) }
+  for name in ["a1.2", "b1.2"] { rack.switch_on(target(name)) }
   expect forecast.forecast(rack, :a).breakers.map(each => each.trips_in) == [66, none]
   rack.set_feed(:a, false)
   expect rack.record(100) == ["31 disks 8000", "41 disks 4000", "46 db 40000", "66 db 0"]
@@ -330,8 +332,17 @@ test "a pause can end while a machine behind waits for a warm breaker, and a for
   var rack = rack_with(["a2.1"], file)
   rack.run_for(1)
   rack.cycle_named("batch", 5000)
-  for name in ["a1.2", "a1.3"] { rack.switch_on(outlet(name)) }
+  for name in ["a1.2", "a1.3"] { rack.switch_on(target(name)) }
   expect forecast.forecast(rack, :b).breakers.map(each => each.trips_in) == [none, 55]
   expect rack.record(125)
     == ["15 web 40000", "25 web 2000", "51 batch 70000", "55 batch 0", "122 cache 30000"]
+}
+
+// ## Whole breakers and strips
+
+test "a breaker's machines join the line in rack file order, behind those that are in it already" {
+  file = small_rack.replace("b1.1", "b1.4").replace(`"rating_ma": 6000`, `"rating_ma": 7000`)
+  var rack = rack_with(["a1.3", "b1"], file)
+  expect rack.record(100)
+    == ["1 cache 2000", "11 cache 1000", "16 db 6000", "36 db 3001", "41 web 3000", "51 web 2000"]
 }

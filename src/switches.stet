@@ -1,9 +1,10 @@
 // The terms for claims about which outlets are switched on.
 import ./capacity { either_strip_can_carry, has_room_for }
-import ./ids { OutletId }
+import ./ids { OutletId, Target }
 import ./machine { Cord, Machine }
 import ./protection { are_unsafe_loads, is_unsafe_change, loads_with }
 import ./rack { Rack }
+import ./wiring { is_outlet }
 
 pub spec fn is_on(rack: Rack, outlet: OutletId) -> Bool {
   rack.empty_outlets_on.has(outlet)
@@ -14,16 +15,27 @@ spec fn is_on_at(slot: Cord?, outlet: OutletId) -> Bool {
   slot is some(cord) and cord.outlet == outlet and cord.state is not :off
 }
 
-// Even in a drill, a machine's outlet is switched on exactly when there's room for it, and the
-// surge under way wouldn't then stop a protected machine.
-pub spec fn may_switch_on(rack: Rack, outlet: OutletId) -> Bool {
-  rack.supply.has_outlet(outlet) and every at, machine in rack.machines {
-    if machine.is_plugged_into(outlet) and machine.state(outlet.breaker.side) is :off {
-      changed = machine.switched_on(outlet.breaker.side, 0, rack.supply)
-      has_room_for(rack.supply, rack.machines, machine, outlet)
-        and not is_unsafe_change(rack, at, changed)
-    }
+pub spec fn has_target(rack: Rack, target: Target) -> Bool {
+  match target {
+    :strip(_) => true
+    :breaker(id) => any breaker in rack.supply.breakers { breaker.id == id }
+    :outlet(id) => is_outlet(id, rack.supply.breakers)
   }
+}
+
+// Even in a drill, machines' outlets are switched on exactly when there's room for them all, and
+// the surge under way wouldn't then stop a protected machine.
+pub spec fn may_switch_on(rack: Rack, target: Target) -> Bool {
+  changed = rack.machines.map(machine => {
+    is_off = machine.state_in(target) == :off
+    if is_off { machine.switched_on(target.side(), 0, rack.supply) } else { machine }
+  })
+
+  has_target(rack, target)
+    and if (any machine in rack.machines { machine.state_in(target) == :off }) {
+      has_room_for(rack.supply, rack.machines, target)
+        and not are_unsafe_loads(rack, loads_with(rack, changed))
+    }
 }
 
 // Any outlet can be switched off but a protected machine's last live cord, or one without which the
@@ -50,21 +62,27 @@ pub spec fn switches_nothing(before: Rack, after: Rack) -> Bool {
     and every at, was in before.machines { has_same_switches(was, after.machines[at]) }
 }
 
-// Every other outlet keeps its switch and its power, and every other machine is just as it was.
-pub spec fn only_switches(before: Rack, after: Rack, outlet: OutletId) -> Bool {
+// Every outlet in the target is switched as asked, and every other keeps its switch and its power.
+// A machine whose switches haven't moved is just as it was.
+pub spec fn only_switches(before: Rack, after: Rack, target: Target, to_on: Bool) -> Bool {
   after.supply == before.supply
-    and (every other: OutletId {
-      if other != outlet { is_on(after, other) == is_on(before, other) }
+    and (every outlet: OutletId {
+      is_named = target == :outlet(outlet)
+        or target == :breaker(outlet.breaker)
+        or target == :strip(outlet.breaker.side)
+      if is_named and is_outlet(outlet, before.supply.breakers) {
+        is_on(after, outlet) == to_on
+      } else {
+        is_on(after, outlet) == is_on(before, outlet)
+      }
     })
     and after.machines.size == before.machines.size
     and every at, was in before.machines {
       now = after.machines[at]
-      twin = outlet.breaker.side.twin()
-      if was.is_plugged_into(outlet) {
-        now.cord(twin) == was.cord(twin) and now.extra_ma == was.extra_ma
-      } else {
-        now == was
-      }
+      twin = target.side().twin()
+      now.cord(twin) == was.cord(twin)
+        and now.extra_ma == was.extra_ma
+        and if has_same_switches(was, now) { now == was }
     }
 }
 
