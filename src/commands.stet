@@ -24,9 +24,9 @@ pub fn run(edit rack: Rack, command: Command) -> Text fails Refusal {
       succeeds == may_switch_on(old rack, target)
         and if succeeds { only_switches(old rack, rack, target, to_on: true) }
     }
-    :switch_off(outlet) => {
-      succeeds == may_switch_off(old rack, outlet)
-        and if succeeds { only_switches(old rack, rack, :outlet(outlet), to_on: false) }
+    :switch_off(target) => {
+      succeeds == may_switch_off(old rack, target)
+        and if succeeds { only_switches(old rack, rack, target, to_on: false) }
     }
     :start(name) => if (old rack).index_of(name) is some(index) {
       group = needs.with_all_needed(index, old rack.machines)
@@ -90,9 +90,9 @@ pub fn run(edit rack: Rack, command: Command) -> Text fails Refusal {
       rack.switch_on(target)
       queries.status(rack, target)
     }
-    :switch_off(outlet) => {
-      rack.switch_off(outlet)
-      queries.status(rack, :outlet(outlet))
+    :switch_off(target) => {
+      rack.switch_off(target)
+      queries.status(rack, target)
     }
     :start(name) => {
       group = needs.with_all_needed(find(rack, name), rack.machines)

@@ -40,7 +40,7 @@ fn take_random_step(
   (p, b, strip) = (rng.below(plain.plugs.size), rng.below(plain.breakers.size), rng.below(2))
   m = rng.below(plain.servers.size)
   group = random_group(edit rng, plain)
-  (line, reply): (Text, Text) = match rng.below(21) {
+  (line, reply): (Text, Text) = match rng.below(22) {
     0..=5 => ("on {plain.plugs[p].name}", plain.switch_on(p))
     6..=7 => ("off {plain.plugs[p].name}", plain.switch_off(p))
     8..=9 => ("reset {plain.breakers[b].name}", plain.reset(b))
@@ -60,6 +60,7 @@ fn take_random_step(
       ("cycle m{m} {ms}", plain.cycle(m, ms))
     }
     15 => ("on {group}", plain.switch_all_on(group))
+    16 => ("off {group}", plain.switch_all_off(group))
     else => {
       for _ in 0..waits[rng.below(waits.size)] {
         rack.tick()
@@ -113,7 +114,7 @@ test "without a drill, a protected machine that has started never stops" (seed: 
   for _ in 0..1000 {
     plug = plain.plugs[rng.below(plain.plugs.size)]
     m = rng.below(plain.servers.size)
-    match rng.below(13) {
+    match rng.below(14) {
       0..=1 => _ = send(edit rack, "on {plug.name}")
       2..=3 => _ = send(edit rack, "off {plug.name}")
       4 => _ = send(edit rack, "reset {plain.breakers[plug.breaker].name}")
@@ -121,6 +122,7 @@ test "without a drill, a protected machine that has started never stops" (seed: 
       6 => _ = send(edit rack, "stop m{m}")
       7 => _ = send(edit rack, "cycle m{m} {1 + rng.below(1000)}")
       8 => _ = send(edit rack, "on {random_group(edit rng, plain)}")
+      9 => _ = send(edit rack, "off {random_group(edit rng, plain)}")
       else => {
         for _ in 0..[1, 1, 2, 20][rng.below(4)] {
           rack.tick()
@@ -163,6 +165,11 @@ fn try_every_switch(rack: Rack, plain: Model) {
   for group in plain.group_names() {
     var trial = copy rack, plain_trial = copy plain
     expect send(edit trial, "on {group}") == plain_trial.switch_all_on(group)
+  }
+
+  for group in plain.group_names() {
+    var trial = copy rack, plain_trial = copy plain
+    expect send(edit trial, "off {group}") == plain_trial.switch_all_off(group)
   }
 }
 

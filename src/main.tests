@@ -888,10 +888,106 @@ test "a strip stays as it is if switching it on would bring a surge to a protect
 
 test "a switch has to name just one strip, breaker or outlet that's in the rack" {
   with_server(roomy_rack, () => {
-    expect send("on a3") == "ERR no_such_breaker"
+    for request in ["on a3", "off b17"] { expect send(request) == "ERR no_such_breaker" }
     expect send("on a1.4") == "ERR no_such_outlet"
+    for rest in ["a0", "web"] {
+      expect send("off {rest}") == "ERR usage off STRIP|BREAKER|OUTLET"
+    }
+
     for rest in ["", "c", "a b"] {
       expect send("on {rest}") == "ERR usage on STRIP|BREAKER|OUTLET"
+    }
+  })
+}
+
+test "a strip can be switched off and on again while every machine runs" {
+  with_server(roomy_rack, () => {
+    run_and_wait(["on a", "on b"], 6s)
+    reply = send("off a")
+    expect reply.starts_with("strip a feed=up ma=0 alone_ma=10500 capacity_ma=16000\n")
+    expect outlet_states(reply) == List.filled(6, "off")
+    expect send("status b")
+      .starts_with("strip b feed=up ma=10500 alone_ma=10500 capacity_ma=16000\n")
+    expect machine_states() == List.filled(5, "running")
+
+    expect send("on a").starts_with("strip a feed=up ma=4750 ")
+    expect machine_states() == List.filled(5, "running")
+  })
+}
+
+test "switching off a breaker stops the machines with no other cord, even if they're needed" {
+  with_server(roomy_rack, () => {
+    run_and_wait(["on a", "on b"], 6s)
+    run(["off b2"])
+    expect machine_states() == ["running", "running", "running", "running", "off"]
+    expect send("status a2.1") == "outlet a2.1 state=on ma=4000 machine=disks\nOK"
+
+    reply = send("off a2")
+    expect machine_states() == ["running", "running", "off", "running", "off"]
+    expect send("off a2") == reply and send("status a2") == reply
+  })
+}
+
+test "switching breakers and strips leaves a pause alone, until all its cords are off" {
+  with_server(roomy_rack, () => {
+    run_and_wait(["start disks"], 2s)
+    for command in ["cycle disks 3600000", "on a2", "off a"] {
+      run([command])
+      expect machine_states()[2] == "cycling"
+    }
+
+    run(["off b2"])
+    expect machine_states()[2] == "off"
+    run_and_wait(["on b2"], 2s)
+    expect machine_states() == ["off", "off", "running", "off", "running"]
+  })
+}
+
+test "a tripped breaker stays tripped when its outlets are switched" {
+  with_drills(roomy_rack, () => {
+    for command in ["start kvm", "overload kvm 200000", "overload kvm 0"] {
+      run_and_wait([command], 1s)
+    }
+
+    for (request, state) in [("off b2", "off"), ("on b2", "unpowered")] {
+      reply = send(request)
+      expect reply.starts_with("breaker b2 state=tripped ")
+      expect outlet_states(reply) == List<Text>.filled(3, state)
+    }
+  })
+}
+
+test "off switches nothing if one of its outlets is a protected machine's last live cord" {
+  cut = each("off b1", "fail b")
+  with_drills(roomy_rack, () => {
+    run(["on a", "on b"])
+    run([cut])
+    before = send("status")
+    for request in ["off a", "off a1"] { expect send(request) == "ERR last_live_cord machine=net" }
+    expect send("status") == before
+    run(["off a2"])
+  })
+}
+
+test "a strip stays on if the other couldn't stand the surge that's under way" {
+  with_server(surge_rack, () => {
+    run_and_wait(["on a", "on b"], 1s)
+    expect send("off b") == "ERR would_stop machine=db"
+    expect outlet_states(send("status b")) == ["on", "on", "waiting"]
+    wait(3s)
+    run(["off b"])
+    expect machine_states() == List.filled(3, "running")
+  })
+}
+
+test "when two callers each switch off a strip, one gets all of its and the other none" {
+  with_server(roomy_rack, () => {
+    run(["on a", "on b"])
+    replies = simulate(only: [], () => tasks.map(["a", "b"], id => send_on(id, "off {id}")))
+    expect replies.count(reply => reply == "ERR last_live_cord machine=net") == 1
+    for at, strip in ["a", "b"] {
+      state = if replies[at].ends_with("OK") { "off" } else { "on" }
+      expect outlet_states(send("status {strip}")) == List<Text>.filled(6, state)
     }
   })
 }

@@ -462,6 +462,27 @@ pub fn Model.switch_all_on(edit self, group: Str) -> Text {
   @group_lines(group)
 }
 
+pub fn Model.switch_all_off(edit self, group: Str) -> Text {
+  var next = copy self
+  for edit plug in next.plugs {
+    if @is_in(plug, group) {
+      plug.is_switched_on = false
+      plug.is_live = false
+    }
+  }
+
+  for m, server in @servers {
+    if server.is_protected and @live_count(m) > 0 and next.live_count(m) == 0 {
+      return "ERR last_live_cord machine=m{m}"
+    }
+  }
+
+  next.line = @line.filter(m => next.cords(m).any(plug => plug.is_switched_on))
+  if @would_stop(next) is some(m) { return "ERR would_stop machine=m{m}" }
+  self = next
+  @group_lines(group)
+}
+
 // ## Time
 
 fn Model.energize(edit self, m: Int) {

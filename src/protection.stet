@@ -42,15 +42,6 @@ pub spec fn are_unsafe_loads(rack: Rack, loads: [Load]) -> Bool {
   rack.surge_left() > 0 and would_stop(rack, loads, rack.surge_left())
 }
 
-// The same, for a change to one machine.
-pub spec fn is_unsafe_change(rack: Rack, index: Int, changed: Machine) -> Bool {
-  0 <= index < rack.machines.size
-    and are_unsafe_loads(
-      rack,
-      loads_of(rack).with_item_at(index, load_of(changed, rack.supply.breakers)),
-    )
-}
-
 // ## Lemmas
 
 pub proof fn loads_are_limited(rack: Rack, machines: [Machine]) {

@@ -1,5 +1,5 @@
 // Parses a line into a request. README.md lists the commands.
-import ./ids { BreakerId, OutletId, Side, Target }
+import ./ids { BreakerId, Side, Target }
 import ./units { Milliamps, Pause }
 
 const default_pause_ms = 5000
@@ -12,7 +12,7 @@ pub type Drill = set_feed(Side, is_up: Bool) | overload(machine: Text, extra_ma:
 
 pub type Command =
   | switch_on(Target)
-  | switch_off(OutletId)
+  | switch_off(Target)
   | start(machine: Text)
   | stop(machine: Text)
   | cycle(machine: Text, pause_ms: Pause)
@@ -29,7 +29,7 @@ table Verb | usage: Str {
   machines | "machines"
   whatif   | "whatif STRIP"
   on       | "on STRIP|BREAKER|OUTLET"
-  off      | "off OUTLET"
+  off      | "off STRIP|BREAKER|OUTLET"
   start    | "start MACHINE"
   stop     | "stop MACHINE"
   cycle    | "cycle MACHINE [MS]"
@@ -54,7 +54,7 @@ fn parse_arguments(verb: Verb, arguments: [Str]) -> Request? {
     (:machines, []) => :query(:machines)
     (:whatif, [strip]) => :query(:what_if(try Side.from_name(strip)))
     (:on, [target]) => :command(:switch_on(try ids.parse_target(target)))
-    (:off, [outlet]) => :command(:switch_off(try ids.parse_outlet(outlet)))
+    (:off, [target]) => :command(:switch_off(try ids.parse_target(target)))
     (:start, [machine]) => :command(:start(machine))
     (:stop, [machine]) => :command(:stop(machine))
     (:cycle, [machine]) => :command(:cycle(machine, default_pause_ms))

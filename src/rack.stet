@@ -11,8 +11,8 @@ import ./protection { are_unsafe_loads, is_held, loads_with }
 import ./safety { is_safe, outlasts }
 import ./supply { Supply, max_breakers_per_strip }
 import ./switches {
-  has_same_switches, has_target, may_start, may_stop, may_switch_off, may_switch_on, only_starts,
-  only_stops, only_switches, switches_nothing,
+  cuts_protected, has_same_switches, has_target, may_start, may_stop, may_switch_off, may_switch_on,
+  only_starts, only_stops, only_switches, switches_nothing,
 }
 import ./units { Milliamps, Pause, Ticks, max_draw_ma }
 import ./wiring { is_outlet, is_well_wired, keeps_breakers, keeps_machines }
@@ -336,28 +336,29 @@ pub fn Rack.machines_after_start(self, group: Set<Size>) -> List<Machine> {
   })
 }
 
-pub fn Rack.switch_off(edit self, outlet: OutletId) fails Refusal {
+// Switches off every outlet in a target, or else none.
+pub fn Rack.switch_off(edit self, target: Target) fails Refusal {
   claim if fails { identical(self, old self) }
-  claim succeeds == may_switch_off(old self, outlet)
-  claim if succeeds { only_switches(old self, self, :outlet(outlet), to_on: false) }
+  claim succeeds == may_switch_off(old self, target)
+  claim if succeeds { only_switches(old self, self, target, to_on: false) }
 
-  if not @supply.has_outlet(outlet) { fail Refusal.no_such_outlet }
-  index = @index_at(outlet) else {
-    @empty_outlets_on.swap_remove(outlet)
-    return
+  outlets = @outlets_in(target)
+  if @machines.any(machine => machine.state_in(target) is some(:waiting | :live)) {
+    @check_last_live_cords(target)
+    proposed = @machines_after_off(target)
+    @check_surge(proposed)
+    spec before = self
+    @machines = proposed
+    proof safety.checked_step_is_safe(before, self, before.surge_left())
   }
 
-  machine = @machines[index]
-  if machine.listing.is_protected and machine.is_last_live_cord(outlet.breaker.side) {
-    fail Refusal.last_live_cord(machine.listing.name)
-  }
+  for outlet in outlets { @empty_outlets_on.swap_remove(outlet) }
+}
 
-  var proposed = copy @machines
-  proposed[index] = machine.switched_off(outlet.breaker.side)
-  @check_surge(proposed)
-  spec before = self
-  @machines = proposed
-  proof safety.checked_step_is_safe(before, self, before.surge_left())
+fn Rack.machines_after_off(self, target: Target) -> List<Machine> {
+  @machines.map(machine => {
+    if machine.state_in(target) is none { machine } else { machine.switched_off(target.side()) }
+  })
 }
 
 // Switches off a machine's cords. That only lightens the breakers, so it needn't look ahead.
@@ -386,6 +387,15 @@ pub fn Rack.cycle(edit self, index: Size, pause_ms: Pause) fails Refusal {
   @machines[index].cycle(pause_ms, @next_place_in_line)
   @next_place_in_line += 1
   proof safety.stopping_is_safe(before, self, index)
+}
+
+fn Rack.check_last_live_cords(self, target: Target) fails Refusal {
+  claim fails == cuts_protected(self, target)
+
+  for machine in @machines {
+    is_cut = machine.state_in(target) is not none and machine.is_last_live_cord(target.side())
+    if machine.listing.is_protected and is_cut { fail Refusal.last_live_cord(machine.listing.name) }
+  }
 }
 
 fn Rack.check_can_stop(self, index: Size) fails Refusal {

@@ -7,8 +7,6 @@ const small_rack: [u8] = embed "small_rack.json"
 // A surge may stop any machine in this one.
 const unprotected_rack = small_rack.replace(`"protected": true`, `"protected": false`)
 
-fn outlet(name: Str) -> OutletId { ids.parse_outlet(name) else panic("a misspelled outlet") }
-
 fn target(name: Str) -> Target { ids.parse_target(name) else panic("a misspelled target") }
 
 fn rack_with(outlets_on: [Str], file: [u8] = small_rack) -> Rack {
@@ -50,15 +48,15 @@ test "a machine's waiting cords go live together, and a later one doesn't wait o
   expect (rack.strip_ma(:a), rack.strip_ma(:b)) == (1500, 1500)
 
   rack.run_for(19)
-  rack.switch_off(outlet("b1.2"))
+  rack.switch_off(target("b1.2"))
   rack.switch_on(target("b1.2"))
   expect (rack.strip_ma(:a), rack.strip_ma(:b)) == (7000, 1000)
 }
 
 test "switching a waiting machine off takes it out of the line, even if it's protected" {
   var rack = rack_with(["a1.1", "a1.2", "a1.3"])
-  rack.switch_off(outlet("a1.1"))
-  rack.switch_off(outlet("a1.2"))
+  rack.switch_off(target("a1.1"))
+  rack.switch_off(target("a1.2"))
   rack.switch_on(target("a1.2"))
   rack.switch_on(target("a1.3"))
   expect rack.record(100) == ["1 cache 2000", "11 cache 1000", "16 web 3000", "26 web 2000"]
@@ -72,7 +70,7 @@ test "a waiting machine's load is already counted" {
 test "cycling a machine during its surge doesn't get it around the wait" {
   var rack = rack_with(["a1.2"])
   rack.run_for(1)
-  rack.switch_off(outlet("a1.2"))
+  rack.switch_off(target("a1.2"))
   expect rack.strip_ma(:a) == 0
   rack.switch_on(target("a1.2"))
   expect rack.record(100) == ["15 web 3000", "25 web 2000"]
@@ -95,9 +93,9 @@ test "a trip moves a machine to its other cord, and a reset shares it out again"
   var rack = rack_with_heavy_cache(["a1.1", "b1.1", "a1.3"])
   rack.run_for(30)
   expect (rack.strip_ma(:a), rack.strip_ma(:b)) == (0, 3001)
-  expect rack.switch_off(outlet("b1.1")) fails :last_live_cord("db")
+  expect rack.switch_off(target("b1.1")) fails :last_live_cord("db")
 
-  rack.switch_off(outlet("a1.3"))
+  rack.switch_off(target("a1.3"))
   rack.run_for(149)
   expect rack.reset(a1) fails :too_hot(50)
   rack.run_for(1)
@@ -108,7 +106,7 @@ test "a trip moves a machine to its other cord, and a reset shares it out again"
 test "the machines that a trip stopped restart one at a time, and don't hold up others till then" {
   var rack = rack_with_heavy_cache(["a1.2", "a1.1", "a1.3"], unprotected_rack)
   rack.run_for(50)
-  rack.switch_off(outlet("a1.3"))
+  rack.switch_off(target("a1.3"))
   rack.switch_on(target("a2.1"))
   expect rack.record(200) == ["6 batch 7000", "16 batch 5500"]
 
@@ -166,7 +164,7 @@ test "a machine that waits for a breaker which can't cool doesn't hold up the li
   expect rack.record(5000) == ["1 batch 32000", "11 batch 8000", "16 web 3000", "26 web 2000"]
 
   // It keeps its place, and starts once the breaker has a lighter load.
-  rack.switch_off(outlet("a2.1"))
+  rack.switch_off(target("a2.1"))
   rack.switch_on(target("a1.3"))
   expect rack.record(100) == ["1 fan 30000", "11 fan 0", "16 cache 2000", "26 cache 1000"]
 }
@@ -235,18 +233,18 @@ test "a refusal names the first machine that would stop, and not one that would 
   file = surge_rack.replace(`"b1.3"]}`, `"b1.3"], "protected": true}`)
   var rack = rack_with(["a1.3", "a1.1", "a1.2", "b1.2"], file)
   rack.run_for(11)
-  expect rack.switch_off(outlet("b1.2")) fails :would_stop("db")
+  expect rack.switch_off(target("b1.2")) fails :would_stop("db")
 
   // Now a1 trips either way.
   _ = rack.overload("db", 30000)
-  rack.switch_off(outlet("b1.2"))
+  rack.switch_off(target("b1.2"))
 }
 
 test "with no surge under way, an overloaded machine's cord can be switched off" {
   var rack = rack_with(["a1.1", "a1.3", "b1.3"], surge_rack)
   rack.run_for(10)
   _ = rack.overload("web", 14000)
-  rack.switch_off(outlet("b1.3"))
+  rack.switch_off(target("b1.3"))
   expect rack.record(200) == ["159 db 0", "159 web 0"]
 }
 
@@ -292,14 +290,14 @@ test "a pause is rounded up to ticks, and counts from the next tick" {
 test "switches and outages leave a pause alone, until all its cords are off" {
   var rack = rack_with_disks_running()
   rack.cycle_named("disks", 2000)
-  rack.switch_off(outlet("a2.1"))
+  rack.switch_off(target("a2.1"))
   rack.set_feed(:b, false)
   rack.run_for(10)
   rack.switch_on(target("a2.1"))
   expect rack.record(30) == ["11 disks 8000", "21 disks 4000"]
 
   rack.cycle_named("disks", 2000)
-  for name in ["a2.1", "b2.1"] { rack.switch_off(outlet(name)) }
+  for name in ["a2.1", "b2.1"] { rack.switch_off(target(name)) }
   rack.switch_on(target("a2.1"))
   expect rack.record(1) == ["1 disks 8000"]
 }
@@ -345,4 +343,23 @@ test "a breaker's machines join the line in rack file order, behind those that a
   var rack = rack_with(["a1.3", "b1"], file)
   expect rack.record(100)
     == ["1 cache 2000", "11 cache 1000", "16 db 6000", "36 db 3001", "41 web 3000", "51 web 2000"]
+}
+
+// If the surge of disks reaches a1, that trips, and then so does b1. Db has a spare cord under a2.
+test "a strip is judged by the whole result, where one of its outlets alone would be refused" {
+  file = `{"a": {"feed_ma": 16000, "breakers": [SMALL, LARGE]}, "b": {"feed_ma": 16000, "breakers": [LARGE]}, "machines": [MACHINES]}`
+    .replace("SMALL", `{"rating_ma": 4000, "outlets": 2}`)
+    .replace("LARGE", `{"rating_ma": 10000, "outlets": 3}`)
+  machines = [
+    `{"name": "db", "steady_ma": 2000, "surge_ma": 2000, "surge_ms": 0, "cords": ["a2.1", "b1.1"], "protected": true}`,
+    `{"name": "web", "steady_ma": 4000, "surge_ma": 4000, "surge_ms": 0, "cords": ["a1.1", "b1.2"]}`,
+    `{"name": "disks", "steady_ma": 0, "surge_ma": 6000, "surge_ms": 200000, "cords": ["a1.2", "b1.3"]}`,
+  ]
+  var rack = rack_with(["b", "a1.1"], file.replace("MACHINES", machines.join(",")))
+  rack.run_for(20)
+  expect rack.switch_on(target("a1.2")) fails :would_stop("db")
+
+  rack.switch_on(target("a"))
+  rack.run_for(2000)
+  expect rack.machines.map(machine => machine.is_running()) == [true, false, false]
 }

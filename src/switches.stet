@@ -2,7 +2,7 @@
 import ./capacity { either_strip_can_carry, has_room_for }
 import ./ids { OutletId, Target }
 import ./machine { Cord, Machine }
-import ./protection { are_unsafe_loads, is_unsafe_change, loads_with }
+import ./protection { are_unsafe_loads, loads_with }
 import ./rack { Rack }
 import ./wiring { is_outlet }
 
@@ -38,16 +38,24 @@ pub spec fn may_switch_on(rack: Rack, target: Target) -> Bool {
     }
 }
 
-// Any outlet can be switched off but a protected machine's last live cord, or one without which the
-// surge under way would stop a protected machine.
-pub spec fn may_switch_off(rack: Rack, outlet: OutletId) -> Bool {
-  side = outlet.breaker.side
-  rack.supply.has_outlet(outlet) and every at, machine in rack.machines {
-    if machine.is_plugged_into(outlet) {
-      is_last = machine.state(side) is :live and machine.state(side.twin()) is not :live
-      not (machine.listing.is_protected and is_last)
-        and not is_unsafe_change(rack, at, machine.switched_off(side))
+// Any outlets can be switched off, unless one is a protected machine's last live cord, or the surge
+// under way would then stop a protected machine.
+pub spec fn may_switch_off(rack: Rack, target: Target) -> Bool {
+  changed = rack.machines.map(machine => {
+    if machine.state_in(target) is none { machine } else { machine.switched_off(target.side()) }
+  })
+
+  has_target(rack, target)
+    and if (any machine in rack.machines { machine.state_in(target) is some(:waiting | :live) }) {
+      not cuts_protected(rack, target) and not are_unsafe_loads(rack, loads_with(rack, changed))
     }
+}
+
+pub spec fn cuts_protected(rack: Rack, target: Target) -> Bool {
+  any machine in rack.machines {
+    machine.listing.is_protected
+      and machine.state_in(target) == :live
+      and machine.state(target.side().twin()) is not :live
   }
 }
 
