@@ -177,6 +177,27 @@ fn check_chain(port: net.Port, outlets: [Text]) {
   }
 }
 
+// One machine surges for an hour, so each command has to look ahead.
+fn check_whole_strips(port: net.Port, outlets: [Text]) {
+  half = outlets.size / 2
+  switch_promptly(port, "on", "a", half)
+  _ = tasks.sleep(300ms)
+  if not ask_promptly(port, "on b")[0].starts_with("ERR over_capacity ") {
+    panic("both strips were switched on, when there's room for all but one machine")
+  }
+
+  switch_promptly(port, "off", "a16", outlets_per_breaker)
+  switch_promptly(port, "on", "b", half)
+  for strip in ["b", "a"] { switch_promptly(port, "off", strip, half) }
+}
+
+fn switch_promptly(port: net.Port, verb: Str, target: Str, outlet_count: Int) {
+  outlets = ask_promptly(port, "{verb} {target}").filter(line => line.starts_with("outlet "))
+  if outlets.count(line => line.contains(" state=off ") == (verb == "off")) != outlet_count {
+    panic("{verb} {target} didn't switch every outlet")
+  }
+}
+
 fn main() {
   port = settings.port("PORT") else panic("PORT isn't set")
   outlets = all_outlets()
@@ -189,4 +210,6 @@ fn main() {
   )
   chain = largest_rack(outlets, 30_000, at => chained(outlets, at))
   with_server(chain, port, () => check_chain(port, outlets))
+  slow = largest_rack(outlets, 30_000, _ => "'surge_ma': 30170, 'surge_ms': 3600000")
+  with_server(slow, port, () => check_whole_strips(port, outlets))
 }
