@@ -28,6 +28,10 @@ pub fn Breaker.new(id: BreakerId, rating_ma: Rating, outlet_count: OutletCount) 
 }
 
 pub fn Breaker.outlets(self) -> List<OutletId> {
+  claim every id: OutletId {
+    result.has(id) == (id.breaker == @id and 1 <= id.number <= @outlet_count)
+  }
+
   List.filled_by(@outlet_count, at => OutletId { breaker: @id, number: at + 1 })
 }
 

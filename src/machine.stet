@@ -68,6 +68,10 @@ pub fn Machine.state_in(self, target: Target) -> CordState? {
   if target.covers(cord.outlet) { cord.state } else { none }
 }
 
+pub fn Machine.is_switched_on_in(self, target: Target) -> Bool {
+  @state_in(target) is some(:waiting | :live)
+}
+
 // A side that has no cord counts as off.
 pub fn Machine.state(self, side: Side) -> CordState { @cord(side)?.state else :off }
 

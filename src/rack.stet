@@ -1,6 +1,6 @@
 // The rack, and the rules for changing it. Nothing here waits or reads a clock.
 import ./breaker { Breaker, has_carried, has_heated, max_outlets }
-import ./capacity { Shortfall, either_strip_can_carry }
+import ./capacity { Shortfall, either_strip_can_carry, has_room_for }
 import ./ids { BreakerId, OutletId, Side, Target }
 import ./machine { Cord, Machine, Name }
 import ./needs { has_its_needs }
@@ -11,8 +11,9 @@ import ./protection { are_unsafe_loads, is_held, loads_with }
 import ./safety { is_safe, outlasts }
 import ./supply { Supply, max_breakers_per_strip }
 import ./switches {
-  cuts_protected, has_same_switches, has_target, may_start, may_stop, may_switch_off, may_switch_on,
-  only_starts, only_stops, only_switches, switches_nothing,
+  loads_once_on, loads_once_off, only_switches_cords, cuts_protected, has_same_switches, has_target,
+  may_start, may_stop, may_switch_off, may_switch_on, only_starts, only_stops, only_switches,
+  switches_nothing,
 }
 import ./units { Milliamps, Pause, Ticks, max_draw_ma }
 import ./wiring { is_outlet, is_well_wired, keeps_breakers, keeps_machines }
@@ -102,6 +103,16 @@ spec fn uses_every_cord(machine: Machine, supply: Supply) -> Bool {
         not supply.has_power(b.outlet.breaker)
       })
   }
+}
+
+// Whether a machine is doing what it was, though it may have gained a cord.
+spec fn carries_on(was: Machine, now: Machine, supply: Supply) -> Bool {
+  now.is_running() == was.is_running()
+    and now.surge_left <= was.surge_left
+    and now.pause_left == was.pause_left
+    and now.extra_ma == was.extra_ma
+    and live_cords_have_power(now, supply)
+    and uses_every_cord(now, supply)
 }
 
 // Whether a cord that was live still is, unless its power has gone.
@@ -278,21 +289,27 @@ pub fn Rack.switch_on(edit self, target: Target) fails Refusal {
   claim succeeds == may_switch_on(old self, target)
   claim if succeeds { only_switches(old self, self, target, to_on: true) }
 
+  spec before = self
   empty_outlets = @outlets_in(target).filter(outlet => @index_at(outlet) is none)
   if @machines.any(machine => machine.state_in(target) == :off) {
     proposed = @machines_after_on(target)
     @check_room(proposed)
     @check_surge(proposed)
-    spec before = self
     @machines = proposed
     @next_place_in_line += 1
     proof safety.checked_step_is_safe(before, self, before.surge_left())
   }
 
   @empty_outlets_on.extend(empty_outlets)
+  proof switches.switches_every_outlet(before, self, target, to_on: true)
 }
 
 fn Rack.machines_after_on(self, target: Target) -> List<Machine> {
+  claim only_switches_cords(@machines, result, target, to_on: true)
+  claim either_strip_can_carry(@supply, result) == has_room_for(@supply, @machines, target)
+  claim loads_with(self, result) == loads_once_on(self, target)
+  claim every at, was in @machines { carries_on(was, result[at], @supply) }
+
   @machines.map(machine => {
     if machine.state_in(target) != :off { return machine }
     machine.switched_on(target.side(), @next_place_in_line, @supply)
@@ -321,12 +338,7 @@ pub fn Rack.machines_after_start(self, group: Set<Size>) -> List<Machine> {
   claim keeps_machines(@machines, result)
   claim every at, was in @machines {
     now = result[at]
-    now.is_running() == was.is_running()
-      and now.surge_left <= was.surge_left
-      and now.pause_left == was.pause_left
-      and now.extra_ma == was.extra_ma
-      and live_cords_have_power(now, @supply)
-      and uses_every_cord(now, @supply)
+    carries_on(was, now, @supply)
       and if group.has(at) { not now.has_a_cord_off() } else { now == was }
   }
 
@@ -342,22 +354,35 @@ pub fn Rack.switch_off(edit self, target: Target) fails Refusal {
   claim succeeds == may_switch_off(old self, target)
   claim if succeeds { only_switches(old self, self, target, to_on: false) }
 
+  spec before = self
   outlets = @outlets_in(target)
-  if @machines.any(machine => machine.state_in(target) is some(:waiting | :live)) {
+  if @machines.any(machine => machine.is_switched_on_in(target)) {
     @check_last_live_cords(target)
     proposed = @machines_after_off(target)
     @check_surge(proposed)
-    spec before = self
     @machines = proposed
     proof safety.checked_step_is_safe(before, self, before.surge_left())
   }
 
   for outlet in outlets { @empty_outlets_on.swap_remove(outlet) }
+  proof switches.switches_every_outlet(before, self, target, to_on: false)
 }
 
 fn Rack.machines_after_off(self, target: Target) -> List<Machine> {
+  claim only_switches_cords(@machines, result, target, to_on: false)
+  claim if either_strip_can_carry(@supply, @machines) { either_strip_can_carry(@supply, result) }
+  claim loads_with(self, result) == loads_once_off(self, target)
+  claim keeps_pauses(@machines, result, 0) and starts_nothing(@machines, result)
+  claim if not cuts_protected(self, target) { keeps_protected_running(@machines, result) }
+  claim every at, now in result {
+    now.surge_left <= @machines[at].surge_left
+      and live_cords_have_power(now, @supply)
+      and uses_every_cord(now, @supply)
+      and if now.is_cycling() { now.is_switched_on() and not now.is_running() }
+  }
+
   @machines.map(machine => {
-    if machine.state_in(target) is none { machine } else { machine.switched_off(target.side()) }
+    if machine.is_switched_on_in(target) { machine.switched_off(target.side()) } else { machine }
   })
 }
 

@@ -1,10 +1,11 @@
 // The terms for claims about which outlets are switched on.
 import ./capacity { either_strip_can_carry, has_room_for }
 import ./ids { OutletId, Target }
+import ./loads { Load, load_of }
 import ./machine { Cord, Machine }
 import ./protection { are_unsafe_loads, loads_with }
 import ./rack { Rack }
-import ./wiring { is_outlet }
+import ./wiring { is_outlet, keeps_machines }
 
 pub spec fn is_on(rack: Rack, outlet: OutletId) -> Bool {
   rack.empty_outlets_on.has(outlet)
@@ -26,29 +27,36 @@ pub spec fn has_target(rack: Rack, target: Target) -> Bool {
 // Even in a drill, machines' outlets are switched on exactly when there's room for them all, and
 // the surge under way wouldn't then stop a protected machine.
 pub spec fn may_switch_on(rack: Rack, target: Target) -> Bool {
-  changed = rack.machines.map(machine => {
-    is_off = machine.state_in(target) == :off
-    if is_off { machine.switched_on(target.side(), 0, rack.supply) } else { machine }
-  })
-
   has_target(rack, target)
     and if (any machine in rack.machines { machine.state_in(target) == :off }) {
       has_room_for(rack.supply, rack.machines, target)
-        and not are_unsafe_loads(rack, loads_with(rack, changed))
+        and not are_unsafe_loads(rack, loads_once_on(rack, target))
     }
+}
+
+// A machine's place in line has no bearing on its load.
+pub spec fn loads_once_on(rack: Rack, target: Target) -> [Load] {
+  rack.machines.map(was => {
+    is_off = was.state_in(target) == :off
+    now = if is_off { was.switched_on(target.side(), 0, rack.supply) } else { was }
+    load_of(now, rack.supply.breakers)
+  })
 }
 
 // Any outlets can be switched off, unless one is a protected machine's last live cord, or the surge
 // under way would then stop a protected machine.
 pub spec fn may_switch_off(rack: Rack, target: Target) -> Bool {
-  changed = rack.machines.map(machine => {
-    if machine.state_in(target) is none { machine } else { machine.switched_off(target.side()) }
-  })
-
   has_target(rack, target)
-    and if (any machine in rack.machines { machine.state_in(target) is some(:waiting | :live) }) {
-      not cuts_protected(rack, target) and not are_unsafe_loads(rack, loads_with(rack, changed))
+    and if (any machine in rack.machines { machine.is_switched_on_in(target) }) {
+      not cuts_protected(rack, target) and not are_unsafe_loads(rack, loads_once_off(rack, target))
     }
+}
+
+pub spec fn loads_once_off(rack: Rack, target: Target) -> [Load] {
+  rack.machines.map(was => {
+    now = if was.is_switched_on_in(target) { was.switched_off(target.side()) } else { was }
+    load_of(now, rack.supply.breakers)
+  })
 }
 
 pub spec fn cuts_protected(rack: Rack, target: Target) -> Bool {
@@ -71,7 +79,7 @@ pub spec fn switches_nothing(before: Rack, after: Rack) -> Bool {
 }
 
 // Every outlet in the target is switched as asked, and every other keeps its switch and its power.
-// A machine whose switches haven't moved is just as it was.
+// This doesn't call `covers`, so that a slip there would break the proof.
 pub spec fn only_switches(before: Rack, after: Rack, target: Target, to_on: Bool) -> Bool {
   after.supply == before.supply
     and (every outlet: OutletId {
@@ -84,14 +92,45 @@ pub spec fn only_switches(before: Rack, after: Rack, target: Target, to_on: Bool
         is_on(after, outlet) == is_on(before, outlet)
       }
     })
-    and after.machines.size == before.machines.size
-    and every at, was in before.machines {
-      now = after.machines[at]
-      twin = target.side().twin()
-      now.cord(twin) == was.cord(twin)
+    and only_switches_cords(before.machines, after.machines, target, to_on)
+}
+
+// Each cord in the target is switched as asked, and its twin is left alone. A machine with no
+// switch to move is just as it was.
+pub spec fn only_switches_cords(
+  before: [Machine],
+  after: [Machine],
+  target: Target,
+  to_on: Bool,
+) -> Bool {
+  side = target.side()
+  keeps_machines(before, after) and every at, was in before {
+    now = after[at]
+    if was.state_in(target) is some(state) and (state is not :off) != to_on {
+      (now.state(side) is not :off) == to_on
+        and now.cord(side.twin()) == was.cord(side.twin())
         and now.extra_ma == was.extra_ma
-        and if has_same_switches(was, now) { now == was }
+    } else {
+      now == was
     }
+  }
+}
+
+// An outlet's switch is kept either with its cord or among the empty outlets.
+pub proof fn switches_every_outlet(before: Rack, after: Rack, target: Target, to_on: Bool) {
+  require after.supply == before.supply
+  require only_switches_cords(before.machines, after.machines, target, to_on)
+  require every outlet: OutletId {
+    is_named = target.covers(outlet) and is_outlet(outlet, before.supply.breakers)
+    after.empty_outlets_on.has(outlet)
+      == if is_named {
+        to_on and before.index_at(outlet) is none
+      } else {
+        before.empty_outlets_on.has(outlet)
+      }
+  }
+
+  claim only_switches(before, after, target, to_on)
 }
 
 // ## Machines by name
