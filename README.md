@@ -53,7 +53,7 @@ A request is one line. A reply is some lines of the form `kind name key=value â€
 
 | Request | What it does |
 |-|-|
-| `on OUTLET`, `off OUTLET` | Switches an outlet. It's safe to repeat. `on` doesn't wait for the machine to start, so poll for that. |
+| `on STRIP\|BREAKER\|OUTLET`, `off STRIP\|BREAKER\|OUTLET` | Switches an outlet, or every outlet under a breaker or in a strip. It's safe to repeat. `on` doesn't wait for machines to start, so poll for that. |
 | `start MACHINE` | Switches on every cord of that machine and of all that it needs, directly or not, and lists them all as `machines` does. Those that were off join the line in rack file order. The result is judged as a whole, as for `on`, so either all are switched on or none is. With no switch to move, it's always accepted. |
 | `stop MACHINE` | Switches off that machine's cords, and no others, and gives its line. It's safe to repeat. |
 | `cycle MACHINE [MS]` | Stops that machine for a pause of 1 to 3,600,000 ms, 5000 by default, and gives its line. One that's neither `starting` nor `running` gets `not_running`. |
@@ -71,6 +71,7 @@ The errors are `over_capacity`, `last_live_cord`, `needed_by`, `not_running`, `w
 
 ## How the strips behave
 - **Capacity.** An outlet is only switched on if each feed could then carry the whole rack, and each breaker the full draw of its own machines. Each feed has to cover even the machines that have no cord in its strip, and machines that are waiting count too. While a drill leaves a strip short, no machine's outlet is switched on and no machine starts.
+- **Whole breakers and strips.** `on` and `off` switch all the outlets at one moment, including empty ones, and leave the feed and any trip as they are. Machines that were off join the line in rack file order, and the rest keep their places. The result is judged as a whole, by the same rules as for one outlet, so the reply may be `over_capacity`, `last_live_cord` or `would_stop`. Then no switch has moved, so check for `OK` before you work on a feed.
 - **Current.** Two live cords share a machine's draw equally, and `a` gives the odd milliamp.
 - **Starts.** Machines start one at a time across both strips, in the order they were switched on. A start also waits while its surge would trip a breaker that's still warm, and the rest wait behind it while that breaker cools, however long that takes. A running machine's second cord goes live at once.
 - **Needs.** A machine only starts while all in its list are `running`, so past their surges, even after `on` or an outage. Until then it keeps its place and those behind it go ahead, however warm its breaker is. Once it has started, it runs on if one that it needs stops.
@@ -87,9 +88,9 @@ The errors are `over_capacity`, `last_live_cord`, `needed_by`, `not_running`, `w
 ## What's proved
 These hold for every rack, and any order of commands and ticks.
 - **Wiring.** Each cord is in a real outlet of its own strip, and no two machines share an outlet or a name. Each machine that's needed is in the rack. Nothing changes the wiring, a listing or a limit once the file has been read.
-- **Switches.** An accepted `on` leaves its outlet switched on, and an accepted `off` leaves it off. Every other outlet keeps its switch and its power. An accepted `start` leaves every cord on, for its machine and all that it needs, directly or not. Given that the needs have no loop, it changes no other machine. An accepted `stop` leaves its machine's cords off, and changes no other machine. Nothing else moves a switch.
-- **Capacity.** Either strip can carry the steady load alone, unless the `overload` drill has changed that. Even then, a machine's outlet is switched on exactly when there's room and that wouldn't stop a protected machine, and no machine starts without room. `start` is accepted exactly when that's so of its whole result, or it has no switch to move. While the load fits and no machine is surging, no breaker trips, even with a feed down.
-- **Protection.** Without a drill, a protected machine that has started never stops, whatever commands come and whenever they do. `off` is refused for such a machine's last live cord, or if the surge under way would then stop one, and for no other outlet in the rack. Even during drills, no command but `fail` and `restore` stops one at once. Those, and the passing of time, only cut a cord whose feed is down or whose breaker has tripped.
+- **Switches.** An accepted `on` leaves its outlet, or every outlet of its breaker or strip, switched on, and an accepted `off` leaves them off. Every other outlet keeps its switch and its power, and no feed or breaker changes. A machine with no switch to move is just as it was. An accepted `start` leaves every cord on, for its machine and all that it needs, directly or not. Given that the needs have no loop, it changes no other machine. An accepted `stop` leaves its machine's cords off, and changes no other machine. Nothing else moves a switch.
+- **Capacity.** Either strip can carry the steady load alone, unless the `overload` drill has changed that. Even then, no machine starts without room. An `on` or `start` of something in the rack is accepted exactly when there's room for its whole result and that wouldn't stop a protected machine, or it has no machine's switch to move. While the load fits and no machine is surging, no breaker trips, even with a feed down.
+- **Protection.** Without a drill, a protected machine that has started never stops, whatever commands come and whenever they do. `off` is refused if it includes such a machine's last live cord, or if the surge under way would then stop one, and for no other outlet, breaker or strip in the rack. Even during drills, no command but `fail` and `restore` stops one at once. Those, and the passing of time, only cut a cord whose feed is down or whose breaker has tripped.
 - **Sums.** A breaker's reading equals the sum of its outlets' readings, and is the current that heats it. It lists each of its outlets once, in order, and each reads as it does when it's asked for alone. A machine's cords add up to what it draws.
 - **Surges.** No two machines surge at once or start on the same tick, and each start waits out the last one's surge and the gap, counted in ticks.
 - **Needs.** A machine never starts unless all in its list are running and past their surges. `stop` is refused exactly when its machine has started, and is protected or listed by one that has started. `cycle` is refused then too, or if its machine hasn't started, and for no other machine in the rack.
@@ -105,13 +106,13 @@ The proofs begin at a parsed command and end at the readings and forecasts, befo
 
 ## What's only tested
 - The text of every reply, and parsing requests. Racks with random wiring run random commands, and each reply is compared in full with a plain model's. That also covers a strip's line, `alone_ma`, `machines`, and the reason and numbers in a refusal.
-- The order of starts, including where `start` and `cycle` put a machine in line, when a start waits for a warm breaker, what a machine draws, and how much heat trips a breaker or blocks a reset. The same model covers those.
-- Which machine `would_stop`, `needs` or `needed_by` names, and which lines have the first two. The same model covers those, by playing each surge out a tick at a time.
+- The order of starts, including where `on`, `start` and `cycle` put a machine in line, when a start waits for a warm breaker, what a machine draws, and how much heat trips a breaker or blocks a reset. The same model covers those.
+- Which machine `would_stop`, `needs`, `needed_by` or `last_live_cord` names, and which lines have the first two. The same model covers those, by playing each surge out a tick at a time.
 - That a machine with no steady load starts, unless its breaker can't cool.
 - The trips and stops that `whatif` foresees while machines are waiting or cycling. On random racks the feed is then failed, and each has to come on the very tick, with no others.
 - That the rack has the numbers, cords, protection and needs that its file gives, that a good file is accepted, and that a loop or another bad list of needs isn't.
 - That `--drills` is what allows drills, callers that act at once, and keeping the ticks in step with the clock, even when the server is held up.
-- The largest rack, of 2,048 machines, which test/run.stet runs through the built server. With half of them held, `whatif` has to answer within a second. So do `start`, `stop`, `cycle`, `machines` and `whatif` with one chain of needs through them all, behind an hour's pause.
+- The largest rack, of 2,048 machines, which test/run.stet runs through the built server. With half of them held, `whatif` has to answer within a second. So do `start`, `stop`, `cycle`, `machines` and `whatif` with one chain of needs through them all, behind an hour's pause, and `on` and `off` of whole strips in mid-surge.
 
 ## What's checked at run time
 - As the server starts: the ranges of the rack file's numbers, that every machine is off and has no pause, and that there are at most 2,048.
