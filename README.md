@@ -86,21 +86,30 @@ The errors are `over_capacity`, `last_live_cord`, `needed_by`, `not_running`, `w
 - **Time** moves in ticks of 100 ms. Surges, gaps and pauses are rounded up to those.
 
 ## What's proved
-These hold for every rack, and any order of commands and ticks.
-- **Wiring.** Each cord is in a real outlet of its own strip, and no two machines share an outlet or a name. Each machine that's needed is in the rack. Nothing changes the wiring, a listing or a limit once the file has been read.
-- **Switches.** An accepted `on` leaves its outlet, or every outlet of its breaker or strip, switched on, and an accepted `off` leaves them off. Every other outlet keeps its switch and its power, and no feed or breaker changes. A machine with no switch to move is just as it was. An accepted `start` leaves every cord on, for its machine and all that it needs, directly or not. Given that the needs have no loop, it changes no other machine. An accepted `stop` leaves its machine's cords off, and changes no other machine. Nothing else moves a switch.
-- **Capacity.** Either strip can carry the steady load alone, unless the `overload` drill has changed that. Even then, no machine starts without room. An `on` or `start` of something in the rack is accepted exactly when there's room for its whole result and that wouldn't stop a protected machine, or it has no machine's switch to move. While the load fits and no machine is surging, no breaker trips, even with a feed down.
-- **Protection.** Without a drill, a protected machine that has started never stops, whatever commands come and whenever they do. `off` is refused if it includes such a machine's last live cord, or if the surge under way would then stop one, and for no other outlet, breaker or strip in the rack. Even during drills, no command but `fail` and `restore` stops one at once. Those, and the passing of time, only cut a cord whose feed is down or whose breaker has tripped.
+These hold for every rack, and any order of commands and ticks. A machine *has started* while it's `starting` or `running`. The load *fits* while it's within the limits under "Capacity" above.
+- **Wiring.** Each cord is in a real outlet of its own strip, and no two machines share an outlet or a name. Each machine that's needed is in the rack. Nothing that the rack file says changes once it has been read.
+- **Switches.** Only `on`, `off`, `start` and `stop` move a switch. When they're accepted:
+  - `on` and `off` leave every outlet that they name switched as asked. Every other outlet keeps its switch and its power, and no feed or breaker changes. A machine with no switch to move is just as it was.
+  - `start` leaves every cord on, for its machine and all that it needs, directly or not. It changes no other machine, provided that the needs have no loop. Refusing a file with a loop is only tested.
+  - `stop` leaves its machine's cords off, and changes no other machine.
+- **Capacity.** The load always fits, unless the `overload` drill has raised it, and no machine starts while it doesn't. While it fits and no machine is surging, no breaker trips, even with a feed down.
+  - This is about the ratings alone. Losing a feed still stops any machine with no live cord in the other strip, so ask `whatif` first.
+  - An `on` or `start` that would move a machine's switch is accepted exactly when its whole result fits, and wouldn't make the surge under way stop a protected machine. Any other is accepted if what it names is in the rack.
+- **Protection.** If no drill has been run, a protected machine that has started never stops, whatever commands come and whenever they do.
+  - An `off` of something in the rack is refused exactly when it would cut a protected machine's last live cord, or make the surge under way stop one.
+  - Even during drills, one only stops when a lost feed or a trip takes its last live cord. But during an overload, an accepted `off` can lead to such a trip.
 - **Sums.** A breaker's reading equals the sum of its outlets' readings, and is the current that heats it. It lists each of its outlets once, in order, and each reads as it does when it's asked for alone. A machine's cords add up to what it draws.
 - **Surges.** No two machines surge at once or start on the same tick, and each start waits out the last one's surge and the gap, counted in ticks.
-- **Needs.** A machine never starts unless all in its list are running and past their surges. `stop` is refused exactly when its machine has started, and is protected or listed by one that has started. `cycle` is refused then too, or if its machine hasn't started, and for no other machine in the rack.
+- **Needs.** A machine never starts unless all in its list are running and past their surges. `stop` is refused exactly when its machine has started, and is protected or listed by one that has started. `cycle` is refused in just those cases, and when its machine hasn't started.
 - **Pauses.** `cycle` moves no switch and changes no other machine. Unless all its cords are switched off, the machine stays switched on and draws nothing for the whole pause, counted in ticks from the next one, whatever commands and outages come.
-- **Starts.** If the load fits and no more commands come, every waiting or cycling machine that has power starts in the end, unless a trip takes its power first, or one that it needs isn't running, or its start would stop a protected machine even once the breakers have cooled. The proof doesn't say how soon, and leaves out machines with no steady load.
+- **Starts.** If the load fits and no more commands come, every waiting or cycling machine that has power starts in the end. It may not if a trip takes its power first, if one that it needs isn't running, or if its start would stop a protected machine even once the breakers have cooled. The proof doesn't say how soon, and leaves out machines with no steady load.
 - **Trips.** A breaker never trips within its rating. Above it, it gets hotter on every tick until it does. `reset` closes just the breaker that it's given, unless that's too hot, and no other command closes one.
 - **Drills.** `fail` and `restore` set their own strip's feed and leave the other alone. `overload` sets its own machine's extra draw, and changes no other machine.
-- **Forecasts.** If `whatif` counts no machine as waiting, and no other command follows `fail`, then the other strip's breakers trip and the machines stop on the very ticks that it said, and no others ever do. `steady_ma` is the steady draw of the machines that are live just after the loss, and `can_carry` is `yes` exactly when the feed is up, that fits it, none of those breakers is forecast to trip, and no protected machine is listed as stopping.
-- **All-clears.** If `whatif` says `can_carry=yes`, and no other command follows `fail`, no protected machine stops, then or later. This holds with machines waiting or overloaded too.
-- **Commands.** One that's refused changes nothing. Besides running the ticks that are due, callers change the rack only through `commands.run`. A connection runs no drill unless it has been told that they're allowed, and a tick never panics.
+- **Forecasts.** These are about a feed that fails on the same tick as `whatif`, with no other command in between or afterwards. An answer can go stale without any command: a protected machine that's waiting on that feed alone isn't mentioned, even in `waiting`, but may start before the feed fails, and then stop.
+  - After `can_carry=yes`, no protected machine stops, then or later, even with machines waiting or overloaded.
+  - With `waiting=0`, the other strip's breakers trip and the machines stop on the very ticks that it said, and no others ever do.
+  - `steady_ma` is the steady draw of the machines that still have power just after the loss. `can_carry` is `yes` exactly when the other feed is up and has room for that, none of its breakers is forecast to trip, and no protected machine is listed as stopping. A surge may still exceed the feed's limit.
+- **Commands.** One that's refused changes nothing. Only commands and ticks change the rack, and a tick never crashes the server. A connection runs no drill unless drills are allowed.
 
 The proofs begin at a parsed command and end at the readings and forecasts, before those are written as text. They take it that Stet's `shared_state` runs one change at a time, and that its library's sort keeps its own claims.
 
