@@ -991,3 +991,86 @@ test "when two callers each switch off a strip, one gets all of its and the othe
     }
   })
 }
+
+// ## Stranded machines
+
+// Each strip has a 16000 mA feed, and one breaker with three outlets.
+fn rack_of(machines: [Str], a1_rating_ma: Int = 10_000) -> Text {
+  strips = [a1_rating_ma, 10_000].map(rating_ma => {
+    "\{'feed_ma': 16000, 'breakers': [\{'rating_ma': {rating_ma}, 'outlets': 3}]}"
+  })
+
+  "\{'a': {strips[0]}, 'b': {strips[1]}, 'machines': [{machines.join(",")}]}".replace("'", `"`)
+}
+
+// The others wait behind big for 2.5 s.
+const stranding_rack = rack_of([
+  `{"name": "big", "steady_ma": 2000, "surge_ma": 4000, "surge_ms": 2000, "cords": ["a1.1", "b1.1"]}`,
+  `{"name": "p", "steady_ma": 1000, "surge_ma": 1000, "surge_ms": 0, "cords": ["a1.2"], "protected": true}`,
+  `{"name": "q", "steady_ma": 1000, "surge_ma": 1000, "surge_ms": 0, "cords": ["a1.3", "b1.3"], "protected": true}`,
+  `{"name": "u", "steady_ma": 1000, "surge_ma": 1000, "surge_ms": 0, "cords": ["b1.2"]}`,
+])
+
+test "whatif gives no all-clear while a protected machine is waiting on that feed alone" {
+  with_server(stranding_rack, () => {
+    run_and_wait(["start big", "start p"], 400ms)
+    expect send("whatif a") == """
+      strip b can_carry=no steady_ma=2000 capacity_ma=16000 waiting=0
+      breaker b1 steady_ma=2000 rating_ma=10000 trips_in_ms=never
+      stranded p cord=a1.2
+      OK
+      """
+    expect send("whatif b")
+      .starts_with("strip a can_carry=yes steady_ma=2000 capacity_ma=16000 waiting=1\n")
+
+    wait(3s)
+    expect send("whatif a") == """
+      strip b can_carry=no steady_ma=2000 capacity_ma=16000 waiting=0
+      breaker b1 steady_ma=2000 rating_ma=10000 trips_in_ms=never
+      machine p stops_in_ms=0 protected=yes
+      OK
+      """
+  })
+}
+
+test "only a protected machine is stranded, and only until its other cord is switched on" {
+  with_server(stranding_rack, () => {
+    run_and_wait(["start big", "on b1.3", "start u"], 400ms)
+    expect send("whatif b") == """
+      strip a can_carry=no steady_ma=2000 capacity_ma=16000 waiting=0
+      breaker a1 steady_ma=2000 rating_ma=10000 trips_in_ms=never
+      stranded q cord=b1.3
+      OK
+      """
+
+    run_and_wait(["on a1.3"], 0s)
+    expect send("whatif b") == """
+      strip a can_carry=yes steady_ma=2000 capacity_ma=16000 waiting=1
+      breaker a1 steady_ma=2000 rating_ma=10000 trips_in_ms=never
+      OK
+      """
+  })
+}
+
+test "a machine that no power reaches isn't stranded" {
+  with_drills(stranding_rack, () => {
+    run(["fail a", "start p"])
+    expect send("whatif a") == """
+      strip b can_carry=yes steady_ma=0 capacity_ma=16000 waiting=0
+      breaker b1 steady_ma=0 rating_ma=10000 trips_in_ms=never
+      OK
+      """
+  })
+}
+
+test "stranded machines come last, in rack file order" {
+  with_server(stranding_rack, () => {
+    run_and_wait(["on a1.1", "on a1.3", "on a1.2"], 400ms)
+    expect send("whatif a").ends_with("""
+      machine big stops_in_ms=0 protected=no
+      stranded p cord=a1.2
+      stranded q cord=a1.3
+      OK
+      """)
+  })
+}
