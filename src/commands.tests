@@ -265,11 +265,15 @@ fn check_forecast(rack: Rack, plain: Model, lost: Int) {
     do_breakers_hold = do_breakers_hold and does_hold
   }
 
+  stranded = plain.stranded_lines(lost)
+  expect forecast.ends_with(stranded) and forecast.count("stranded") == stranded.count("stranded")
+
   capacity_ma = after.capacities[survivor]
   can_carry = after.feeds_up[survivor]
     and steady_ma <= capacity_ma
     and do_breakers_hold
     and not seen.stops_protected
+    and stranded.is_empty()
   expect forecast.lines()[0]
     == "strip {strip_names[survivor]} can_carry={if can_carry { "yes" } else { "no" }}"
       + " steady_ma={steady_ma} capacity_ma={capacity_ma} waiting={waiting.size}"

@@ -5,8 +5,8 @@ import ./ids { Side }
 import ./later_starts
 import ./machine { Listing, Machine }
 import ./outage {
-  foresees, foresees_running_load, foresees_stops, foresees_strip, is_listed_to_stop, steady_under,
-  surge_left_under, will_run,
+  foresees, foresees_running_load, foresees_stops, foresees_strip, is_fed_only_by,
+  is_listed_to_stop, steady_under, surge_left_under, will_run,
 }
 import ./rack { Rack, keeps_protected_running, starts_nothing }
 
@@ -39,6 +39,13 @@ pub fn forecast(rack: Rack, lost: Side) -> Forecast {
   claim if result.waiting_count == 0 {
     foresees_strip(loss, result.survivor, result.breakers)
       and foresees_stops(rack, loss, result.stops)
+  }
+
+  // An all-clear never leaves a protected machine without power, whether or not it has started.
+  claim every machine in rack.machines {
+    if machine.listing.is_protected and is_fed_only_by(machine, lost, rack.supply) {
+      not result.can_carry
+    }
   }
 
   claim if result.can_carry { keeps_protected_running(rack.machines, loss.machines) }

@@ -513,6 +513,21 @@ pub fn Model.is_ready(self, m: Int) -> Bool {
     and @plugs.any(plug => plug.machine == m and plug.is_switched_on and @is_powered(plug))
 }
 
+// The lines that end the reply to `whatif`.
+pub fn Model.stranded_lines(self, lost: Int) -> Text {
+  var after = copy self, lines = ""
+  _ = after.set_feed(lost, false)
+  for m, server in @servers {
+    if server.is_protected and @state(m) == "waiting" and @is_ready(m) and not after.is_ready(m) {
+      for plug in @cords(m) {
+        if @strip_of(plug) == lost { lines += "stranded m{m} cord={plug.name}\n" }
+      }
+    }
+  }
+
+  lines
+}
+
 // One tick in which nothing starts.
 fn Model.coast(edit self) {
   for b in 0..@breakers.size {

@@ -4,8 +4,9 @@ import ./capacity { either_strip_can_carry }
 import ./forecast { Forecast, Stop }
 import ./heating { Load, heat_after, is_trip_time, trips_within }
 import ./ids { BreakerId, Side }
-import ./machine { Listing, Machine }
+import ./machine { Cord, Listing, Machine }
 import ./rack { Rack }
+import ./supply { Supply }
 import ./switches { switches_nothing }
 import ./wiring { keeps_breakers, keeps_machines }
 
@@ -52,6 +53,15 @@ spec fn has_come_true(said: Forecast, before: Rack, now: Rack, ticks: Int) -> Bo
 
 pub spec fn is_listed_to_stop(stops: [Stop], listing: Listing, ticks: Int) -> Bool {
   any stop in stops { stop.listing == listing and stop.stops_in <= ticks }
+}
+
+// Whether power reaches a machine from this strip, and from no other.
+pub spec fn is_fed_only_by(machine: Machine, side: Side, supply: Supply) -> Bool {
+  has_power_at(machine.cord(side), supply) and not has_power_at(machine.cord(side.twin()), supply)
+}
+
+spec fn has_power_at(slot: Cord?, supply: Supply) -> Bool {
+  slot is some(cord) and cord.state is not :off and supply.has_power(cord.outlet.breaker)
 }
 
 // ## What a forecast works out, from the rack just after the loss
