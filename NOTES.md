@@ -9,14 +9,15 @@
 3. Each breaker's reported milliamps equal the sum of its outlets.
 4. Two machines never start together or surge at once, even when power comes back.
 5. A breaker trips under sustained overload, and never within its rating.
-6. What the strips say that losing a feed would do is what happens when it's lost.
+6. What the strips say that losing a feed would do is what happens if it's lost at that moment.
 7. A refused command changes nothing.
 8. `on` and `off` move no switch outside the outlet, breaker or strip that they name. When the reply is `OK`, every outlet in it is switched as asked.
 9. While the load fits, a waiting or cycling machine that has power starts in the end, unless its surge would trip a breaker that can't cool, or would stop a protected machine, or one that it needs isn't running.
 10. Without a drill, a protected machine that has started never stops, whatever callers send.
-11. When `whatif` says `can_carry=yes`, losing that feed, with no further command, stops no protected machine.
+11. When `whatif` says `can_carry=yes`, losing that feed at that moment, with no further command, stops no protected machine.
 12. A machine never starts unless all that it lists in `needs` are running.
 13. Unless it's switched off, a cycled machine keeps its room, and draws nothing for its whole pause.
+14. `whatif` never says `can_carry=yes` while a protected machine, started or waiting, gets its power only from the strip that would be lost.
 
 ## Other rules
 - If the server is held up, the rack's time still passes. A request that arrived meanwhile takes effect after that time.
@@ -28,6 +29,7 @@
 - A waiting machine's line has `needs` even if no power reaches it.
 - `start` follows needs through machines that are already running, and switches on their spare cords too.
 - `needed_by` only counts a machine's own list, and not what it needs through others.
+- A machine is stranded by the loss itself. One that would keep its power until a later trip has no `stranded` line, though that trip makes `can_carry` `no`.
 - A feed never trips. Its limit only decides what may be switched on, and what `whatif` says.
 - An empty outlet never waits, and is never the reason for a refusal. So an `on` that only has empty outlets left to switch is accepted even while a drill leaves a strip short.
 - `on` and `off` of a breaker or a strip are judged by their whole result. In mid-surge, one may be accepted where one of its outlets alone would be refused.

@@ -59,7 +59,7 @@ A request is one line. A reply is some lines of the form `kind name key=value â€
 | `cycle MACHINE [MS]` | Stops that machine for a pause of 1 to 3,600,000 ms, 5000 by default, and gives its line. One that's neither `starting` nor `running` gets `not_running`. |
 | `status [STRIP\|BREAKER\|OUTLET]` | Lists a part and all that's under it, at one moment. `ma` is the current now, and `alone_ma` is the steady load that it has to have room for. |
 | `machines` | Lists each machine as `off`, `cycling`, `waiting`, `starting` or `running`, with its current and its cords. A waiting machine's line then has `needs=NAME` for the first in its list that isn't `running`. While no machine is surging, it ends with `would_stop=NAME` if its start would now stop a protected machine. So does the reply to `overload`. |
-| `whatif STRIP` | Says what losing that strip's feed would do: the other strip's load, when its breakers would trip, and which machines would stop. `can_carry` is `yes` if its feed is up and has room, all its breakers would hold, and no protected machine would stop. The trips include those that waiting machines would cause as they start. `waiting` counts those machines, including those that are held, cycling or waiting for another, and `steady_ma` and the `machine` lines leave them out. |
+| `whatif STRIP` | Says what losing that strip's feed at that moment would do: the other strip's load, when its breakers would trip, and which machines would stop. `can_carry` is `yes` if its feed is up and has room, all its breakers would hold, and no protected machine would stop or be stranded. The trips include those that waiting machines would cause as they start. `waiting` counts those machines, including those that are held, cycling or waiting for another, and `steady_ma` and the `machine` lines leave them out. A protected machine is *stranded* if it's `waiting`, power reaches it now, and none would after the loss. The reply ends with a line `stranded NAME cord=OUTLET` for each, in rack file order, with its cord in the lost strip. |
 | `reset BREAKER` | Closes a tripped breaker, once it has lost half its heat. That takes 15 s. |
 | `fail STRIP`, `restore STRIP` | A drill that cuts a feed, or brings it back. |
 | `overload MACHINE MILLIAMPS` | A drill that makes a machine draw that much more than it's listed for. 0 ends it. |
@@ -105,10 +105,11 @@ These hold for every rack, and any order of commands and ticks. A machine *has s
 - **Starts.** If the load fits and no more commands come, every waiting or cycling machine that has power starts in the end. It may not if a trip takes its power first, if one that it needs isn't running, or if its start would stop a protected machine even once the breakers have cooled. The proof doesn't say how soon, and leaves out machines with no steady load.
 - **Trips.** A breaker never trips within its rating. Above it, it gets hotter on every tick until it does. `reset` closes just the breaker that it's given, unless that's too hot, and no other command closes one.
 - **Drills.** `fail` and `restore` set their own strip's feed and leave the other alone. `overload` sets its own machine's extra draw, and changes no other machine.
-- **Forecasts.** These are about a feed that fails on the same tick as `whatif`, with no other command in between or afterwards. An answer can go stale without any command: a protected machine that's waiting on that feed alone isn't mentioned, even in `waiting`, but may start before the feed fails, and then stop.
+- **Forecasts.** These are about a feed that fails on the same tick as `whatif`, with no other command in between or afterwards. A later loss may do something else, since machines start and breakers warm meanwhile.
+  - `can_carry` is never `yes` while a protected machine, started or waiting, gets its power only from that strip. The stranded machines are exactly those of them that haven't started, in rack file order.
   - After `can_carry=yes`, no protected machine stops, then or later, even with machines waiting or overloaded.
   - With `waiting=0`, the other strip's breakers trip and the machines stop on the very ticks that it said, and no others ever do.
-  - `steady_ma` is the steady draw of the machines that still have power just after the loss. `can_carry` is `yes` exactly when the other feed is up and has room for that, none of its breakers is forecast to trip, and no protected machine is listed as stopping. A surge may still exceed the feed's limit.
+  - `steady_ma` is the steady draw of the machines that still have power just after the loss. `can_carry` is `yes` exactly when the other feed is up and has room for that, none of its breakers is forecast to trip, and no protected machine is listed as stopping or stranded. A surge may still exceed the feed's limit.
 - **Commands.** One that's refused changes nothing. Only commands and ticks change the rack, and a tick never crashes the server. A connection runs no drill unless drills are allowed.
 
 The proofs begin at a parsed command and end at the readings and forecasts, before those are written as text. They take it that Stet's `shared_state` runs one change at a time, and that its library's sort keeps its own claims.

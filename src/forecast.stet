@@ -1,4 +1,4 @@
-// What losing a feed would do to the other strip, and to the machines that are running now.
+// What losing a feed at this moment would do to the other strip, and to the machines.
 import ./breaker { Breaker }
 import ./heating { Load, heat_after, is_trip_time, trips_within }
 import ./ids { Side }
@@ -18,6 +18,7 @@ pub data Forecast {
   waiting_count: Int,
   breakers: List<BreakerForecast>,
   stops: List<Stop>,
+  stranded: List<Machine>,  // The protected ones that are waiting, and would be left with no power.
 }
 
 // `trips_in` counts ticks. It's 0 if the breaker has already tripped, and none if it would hold.
@@ -56,7 +57,13 @@ pub fn forecast(rack: Rack, lost: Side) -> Forecast {
     == (rack.supply.feed(result.survivor).is_up
       and result.steady_ma <= rack.supply.feed(result.survivor).capacity_ma
       and (every each in result.breakers { each.trips_in is none })
-      and every stop in result.stops { not stop.listing.is_protected })
+      and (every stop in result.stops { not stop.listing.is_protected })
+      and result.stranded.is_empty())
+  claim result.stranded == rack.machines.filter(machine => {
+    machine.listing.is_protected
+      and not machine.is_running()
+      and is_fed_only_by(machine, lost, rack.supply)
+  })
 
   survivor = lost.twin()
   after = without_feed(rack, lost)
@@ -66,14 +73,21 @@ pub fn forecast(rack: Rack, lost: Side) -> Forecast {
     .map(breaker => forecast_breaker(after, breaker, later_trips.get(breaker.id)))
 
   stops = forecast_stops(rack, after, survivor, breakers)
+  stranded = rack.machines.filter(machine => {
+    machine.listing.is_protected
+      and machine.is_ready_to_start(rack.supply)
+      and not machine.is_ready_to_start(after.supply)
+  })
+
   feed = after.supply.feed(survivor)
   steady_ma = breakers.sum(each => each.steady_ma)
   can_carry = feed.is_up
     and steady_ma <= feed.capacity_ma
     and breakers.all(each => each.trips_in is none)
     and not stops.any(stop => stop.listing.is_protected)
+    and stranded.is_empty()
   waiting_count = after.machines.count(machine => machine.is_ready_to_start(after.supply))
-  Forecast { survivor, steady_ma, can_carry, waiting_count, breakers, stops }
+  Forecast { survivor, steady_ma, can_carry, waiting_count, breakers, stops, stranded }
 }
 
 // The rack just after `fail`.

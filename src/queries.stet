@@ -115,6 +115,11 @@ fn forecast_lines(rack: Rack, lost: Side) -> Text {
       + " protected={yes_or_no(stop.listing.is_protected)}\n"
   }
 
+  for machine in outcome.stranded {
+    cord = machine.cord(lost) else panic("a stranded machine has a cord in the lost strip")
+    lines += "stranded {machine.listing.name} cord={cord.outlet}\n"
+  }
+
   lines
 }
 
