@@ -1074,3 +1074,58 @@ test "stranded machines come last, in rack file order" {
       """)
   })
 }
+
+// ## Warm breakers
+
+// x leaves b1 at 90%. y's surge trips a1, and then moves wholly onto b1.
+const warm_rack = rack_of(
+  machines: [
+    `{"name": "x", "steady_ma": 1000, "surge_ma": 20000, "surge_ms": 9000, "cords": ["b1.1"]}`,
+    `{"name": "y", "steady_ma": 2000, "surge_ma": 24000, "surge_ms": 3000, "cords": ["a1.2", "b1.2"]}`,
+    `{"name": "z", "steady_ma": 500, "surge_ma": 500, "surge_ms": 0, "cords": ["b1.3"]}`,
+  ],
+  a1_rating_ma: 3000,
+)
+
+test "the line waits for a warm breaker that a surge would trip by way of another trip" {
+  with_server(warm_rack, () => {
+    run_and_wait(["start x", "start y", "start z"], 11s)
+    expect machine_states() == ["running", "waiting", "waiting"]
+
+    // x started on the first tick, so y starts on tick 128.
+    wait(1.5s)
+    expect machine_states() == ["running", "waiting", "waiting"]
+    reply = send("machines\nstatus b1")
+    expect reply.contains("machine y state=starting ") and reply.contains(" heat_percent=77\n")
+
+    wait(5.1s)
+    expect [field("a1", "state"), field("b1", "state")] == ["tripped", "on"]
+    expect machine_states() == ["running", "running", "running"]
+  })
+}
+
+test "a start doesn't wait if only a cold breaker would trip" {
+  with_server(warm_rack.replace(`"surge_ms": 3000`, `"surge_ms": 2000`), () => {
+    run_and_wait(["start x", "start y"], 10.4s)
+    expect machine_states() == ["running", "starting", "off"]
+    wait(2.4s)
+    expect [field("a1", "state"), field("b1", "state")] == ["tripped", "on"]
+    expect machine_states() == ["running", "running", "off"]
+  })
+}
+
+// Here x fills b1 exactly, so it never cools.
+test "a breaker that can't cool holds up nobody, even if its trip would follow from another" {
+  file = warm_rack
+    .replace(`"steady_ma": 1000,`, `"steady_ma": 10000,`)
+    .replace(`"steady_ma": 2000,`, `"steady_ma": 0,`)
+    .replace(`"surge_ma": 24000,`, `"surge_ma": 10000,`)
+    .replace(`"surge_ms": 3000`, `"surge_ms": 20000`)
+    .replace(`"surge_ms": 9000`, `"surge_ms": 1000`)
+    .replace("b1.3", "a1.3")
+  with_server(file, () => {
+    run_and_wait(["start x", "start y", "start z"], 30s)
+    expect machine_states() == ["running", "waiting", "running"]
+    expect not send("status").contains("tripped")
+  })
+}
