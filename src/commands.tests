@@ -180,6 +180,26 @@ fn check_protected(rack: Rack, edit has_started: [Bool]) {
   }
 }
 
+// ## The line
+
+// One surge follows another here, so most starts find a warm breaker, and many trip one.
+test "a whole rack starts on the same ticks as a plain model's" (seed: u64) {
+  var rng = random.new(seed)
+  var plain = model.tangled_model(edit rng)
+  var rack = build_rack(edit rng, edit plain)
+  for strip in strip_names {
+    expect send(edit rack, "on {strip}") == plain.switch_all_on(strip)
+  }
+
+  for _ in 0..400 {
+    rack.tick()
+    plain.tick()
+    expect send(edit rack, "status") == plain.strip_lines(0) + plain.strip_lines(1)
+    b = rng.below(plain.breakers.size)
+    expect send(edit rack, "reset {plain.breakers[b].name}") == plain.reset(b)
+  }
+}
+
 // ## Forecasts
 
 // This is long enough for a random rack's whole line to start, with every wait to cool.

@@ -552,11 +552,16 @@ fn Model.surge_ends(self) -> Int {
   ends
 }
 
-// The protected servers that lose their last live cord by then.
-fn Model.stopped_by(self, end: Int) -> List<Int> {
+fn Model.coasted_to(self, end: Int) -> Model {
   var later = copy self
   while later.now < end { later.coast() }
 
+  later
+}
+
+// The protected servers that lose their last live cord by then.
+fn Model.stopped_by(self, end: Int) -> List<Int> {
+  later = @coasted_to(end)
   List
     .filled_by(@servers.size, m => m)
     .filter(m => @servers[m].is_protected and @live_count(m) > 0 and later.live_count(m) == 0)
@@ -584,10 +589,9 @@ pub fn Model.tick(edit self) {
 
   for m in @line.filter(m => @is_ready(m) and @state(m) == "waiting" and @missing_need(m) is none) {
     next = @with_start(m)
+    later = next.coasted_to(next.surge_ends())
     too_warm = List.filled_by(@breakers.size, b => b).filter(b => {
-      breaker = @breakers[b]
-      added = @surge_ticks(m) * (next.breaker_ma(b).pow(2) - breaker.rating.pow(2))
-      not breaker.is_tripped and breaker.heat > 0 and breaker.heat + added >= breaker.trip_heat()
+      not @breakers[b].is_tripped and @breakers[b].heat > 0 and later.breakers[b].is_tripped
     })
 
     if too_warm.any(b => @breaker_ma(b) == @breakers[b].rating) { continue }

@@ -8,7 +8,7 @@ import ./outlook { Outlook }
 import ./pauses { keeps_pauses, may_cycle, only_cycles }
 import ./progress { has_moved_on, is_owed_a_start, readies_nothing, total_heat }
 import ./protection { are_unsafe_loads, is_held, loads_with }
-import ./safety { is_safe, outlasts }
+import ./safety { is_safe, only_follows, outlasts }
 import ./supply { Supply, max_breakers_per_strip }
 import ./switches {
   loads_once_on, loads_once_off, only_switches_cords, cuts_protected, has_same_switches, has_target,
@@ -16,6 +16,7 @@ import ./switches {
   switches_nothing,
 }
 import ./units { Milliamps, Pause, Ticks, max_draw_ma }
+import ./warm_starts { spares_warm }
 import ./wiring { is_outlet, is_well_wired, keeps_breakers, keeps_machines }
 
 // One for each outlet of the largest rack.
@@ -521,6 +522,12 @@ pub fn Rack.tick(edit self) {
     if @machines[at].is_running() and not was.is_running() { has_its_needs(was, @machines) }
   }
 
+  // **Warm breakers.** Nor does it start if its surge would trip one, by any chain of trips.
+  claim if not starts_nothing(old @machines, @machines) {
+    spares_warm(@supply.breakers, self, @surge_left())
+  }
+
+  claim if old @until_next_start > 1 { only_follows(old self, self, 1) }
   claim keeps_pauses(old @machines, @machines, 1)
 
   // Even a machine with no surge doesn't start together with another.

@@ -150,20 +150,7 @@ proof fn following_is_safe(before: Rack, after: Rack, elapsed: Int) {
   breakers = before.supply.breakers
   cascade.stays_tripped(breakers, loads_of(before), 0, elapsed)
   cascade.stays_tripped(breakers, loads_of(before), elapsed, elapsed + ticks)
-  prove every index, load in loads_of(after) {
-    is_no_heavier(load, loads_of(before)[index], start)
-  } by {
-    follower_is_no_heavier(before, after, start, index)
-  }
-
-  cascade.stays_no_hotter(
-    after.supply.breakers,
-    loads_of(after),
-    breakers,
-    loads_of(before),
-    elapsed,
-    ticks,
-  )
+  follower_stays_no_hotter(before, after, elapsed, ticks)
   end = played_out(breakers, loads_of(before), elapsed + ticks)
   prove every index, was in before.machines {
     if was.listing.is_protected { not has_lost_power(loads_of(before)[index], end) }
@@ -180,6 +167,35 @@ proof fn following_is_safe(before: Rack, after: Rack, elapsed: Int) {
     live_cords_are_closed(before, index)
     live_cords_are_closed(after, index)
   }
+}
+
+pub proof fn follower_stays_no_hotter(before: Rack, after: Rack, elapsed: Int, ticks: Int) {
+  spec breakers = before.supply.breakers
+  spec start = played_out(breakers, loads_of(before), elapsed)
+
+  require elapsed >= 0, ticks >= 0, only_follows(before, after, elapsed)
+  require is_no_hotter(after.supply.breakers, start)
+
+  claim is_no_hotter(
+    played_out(after.supply.breakers, loads_of(after), ticks),
+    played_out(breakers, loads_of(before), elapsed + ticks),
+  )
+
+  cascade.stays_tripped(breakers, loads_of(before), 0, elapsed)
+  prove every index, load in loads_of(after) {
+    is_no_heavier(load, loads_of(before)[index], start)
+  } by {
+    follower_is_no_heavier(before, after, start, index)
+  }
+
+  cascade.stays_no_hotter(
+    after.supply.breakers,
+    loads_of(after),
+    breakers,
+    loads_of(before),
+    elapsed,
+    ticks,
+  )
 }
 
 proof fn follower_is_no_heavier(before: Rack, after: Rack, start: [Breaker], index: Int) {
