@@ -18,12 +18,14 @@
 12. A machine never starts unless all that it lists in `needs` are running.
 13. Unless it's switched off, a cycled machine keeps its room, and draws nothing for its whole pause.
 14. `whatif` never says `can_carry=yes` while a protected machine, started or waiting, gets its power only from the strip that would be lost.
+15. With no further command, a surge never trips a breaker that was warm when it began, unless a drill has overloaded a machine.
 
 ## Other rules
 - If the server is held up, the rack's time still passes. A request that arrived meanwhile takes effect after that time.
 - Capacity is judged by the ratings, so a failed feed or a tripped breaker doesn't stop an outlet from being switched on.
 - A protected machine that's still waiting has no live cord, so `off` and `stop` can switch it off.
 - "The end of the surge" is when it's due to end, even if a trip would stop the surging machine sooner. That only matters while a machine is overloaded.
+- A breaker is warm while it has any heat, even if it reads `heat_percent=0`.
 - A held machine's surge would trip its breaker, so if a later start warms that breaker, the machine holds up the line until it has cooled.
 - A waiting machine's line has `would_stop` whatever else it's waiting for, such as its turn, a warm breaker, room or a machine that it needs.
 - A waiting machine's line has `needs` even if no power reaches it.

@@ -73,7 +73,7 @@ The errors are `over_capacity`, `last_live_cord`, `needed_by`, `not_running`, `w
 - **Capacity.** An outlet is only switched on if each feed could then carry the whole rack, and each breaker the full draw of its own machines. Each feed has to cover even the machines that have no cord in its strip, and machines that are waiting count too. While a drill leaves a strip short, no machine's outlet is switched on and no machine starts.
 - **Whole breakers and strips.** `on` and `off` switch all the outlets at one moment, including empty ones, and leave the feed and any trip as they are. Machines that were off join the line in rack file order, and the rest keep their places. The result is judged as a whole, by the same rules as for one outlet, so the reply may be `over_capacity`, `last_live_cord` or `would_stop`. Then no switch has moved, so check for `OK` before you work on a feed.
 - **Current.** Two live cords share a machine's draw equally, and `a` gives the odd milliamp.
-- **Starts.** Machines start one at a time across both strips, in the order they were switched on. A start also waits while its surge would trip a breaker that's still warm, and the rest wait behind it while that breaker cools, however long that takes. A running machine's second cord goes live at once.
+- **Starts.** Machines start one at a time across both strips, in the order they were switched on. A start also waits while, with no further command, a breaker that's still warm would trip by the end of its surge. Trips that follow from other trips count, but a trip of only cold breakers is no reason to wait. The rest wait behind it while that breaker cools, however long that takes. A running machine's second cord goes live at once.
 - **Needs.** A machine only starts while all in its list are `running`, so past their surges, even after `on` or an outage. Until then it keeps its place and those behind it go ahead, however warm its breaker is. Once it has started, it runs on if one that it needs stops.
 - **Stopping by name.** If a machine is `starting` or `running`, `stop` and `cycle` get `ERR last_live_cord machine=NAME` if it's protected. Otherwise they get `ERR needed_by machine=NAME` if a `starting` or `running` machine lists it, and NAME is the first of those in the rack file. `off` takes no notice of needs.
 - **Cycles.** No switch moves, so a cycling machine keeps its room, and its outlets read as a waiting machine's. It goes to the back of the line at once, and is passed over during its pause, which counts from the next tick. On the tick when that ends, it's `waiting`, and may start. Only switching off all its cords cancels the pause.
@@ -100,6 +100,7 @@ These hold for every rack, and any order of commands and ticks. A machine *has s
   - Even during drills, one only stops when a lost feed or a trip takes its last live cord. But during an overload, an accepted `off` can lead to such a trip.
 - **Sums.** A breaker's reading equals the sum of its outlets' readings, and is the current that heats it. It lists each of its outlets once, in order, and each reads as it does when it's asked for alone. A machine's cords add up to what it draws.
 - **Surges.** No two machines surge at once or start on the same tick, and each start waits out the last one's surge and the gap, counted in ticks.
+- **Warm breakers.** If no command comes after a machine starts, every breaker that had any heat then, and hadn't tripped, is still closed when the surge is due to end.
 - **Needs.** A machine never starts unless all in its list are running and past their surges. `stop` is refused exactly when its machine has started, and is protected or listed by one that has started. `cycle` is refused in just those cases, and when its machine hasn't started.
 - **Pauses.** `cycle` moves no switch and changes no other machine. Unless all its cords are switched off, the machine stays switched on and draws nothing for the whole pause, counted in ticks from the next one, whatever commands and outages come.
 - **Starts.** If the load fits and no more commands come, every waiting or cycling machine that has power starts in the end. It may not if a trip takes its power first, if one that it needs isn't running, or if its start would stop a protected machine even once the breakers have cooled. The proof doesn't say how soon, and leaves out machines with no steady load.
@@ -116,7 +117,7 @@ The proofs begin at a parsed command and end at the readings and forecasts, befo
 
 ## What's only tested
 - The text of every reply, and parsing requests. Racks with random wiring run random commands, and each reply is compared in full with a plain model's. That also covers a strip's line, `alone_ma`, `machines`, and the reason and numbers in a refusal.
-- The order of starts, including where `on`, `start` and `cycle` put a machine in line, when a start waits for a warm breaker, what a machine draws, and how much heat trips a breaker or blocks a reset. The same model covers those.
+- The order of starts, including where `on`, `start` and `cycle` put a machine in line, that a start waits no longer for a warm breaker than it has to, that the line waits behind it, what a machine draws, and how much heat trips a breaker or blocks a reset. The same model covers those.
 - Which machine `would_stop`, `needs`, `needed_by` or `last_live_cord` names, and which lines have the first two. The same model covers those, by playing each surge out a tick at a time.
 - That a machine with no steady load starts, unless its breaker can't cool.
 - The trips and stops that `whatif` foresees while machines are waiting or cycling. On random racks the feed is then failed, and each has to come on the very tick, with no others.

@@ -29,12 +29,30 @@ pub spec fn would_stop(rack: Rack, after: [Load], ticks: Int) -> Bool {
   }
 }
 
+// The loads that the rack would have, if this machine started now.
+pub spec fn loads_once_started(rack: Rack, index: Int) -> [Load] {
+  if not (0 <= index < rack.machines.size) { return loads_of(rack) }
+  started = rack.machines[index].started(rack.supply)
+  loads_of(rack).with_item_at(index, load_of(started, rack.supply.breakers))
+}
+
+// The breakers at the end of this machine's surge, if it started now.
+pub spec fn played_out_from_start(rack: Rack, index: Int) -> [Breaker] {
+  claim result.size == rack.supply.breakers.size
+
+  if not (0 <= index < rack.machines.size) { return rack.supply.breakers }
+  played_out(
+    rack.supply.breakers,
+    loads_once_started(rack, index),
+    rack.machines[index].started(rack.supply).surge_left,
+  )
+}
+
 // Whether starting this machine now would stop a protected one.
 pub spec fn is_held(rack: Rack, index: Int) -> Bool {
   if not (0 <= index < rack.machines.size) { return false }
   started = rack.machines[index].started(rack.supply)
-  loads = loads_of(rack).with_item_at(index, load_of(started, rack.supply.breakers))
-  would_stop(rack, loads, started.surge_left)
+  would_stop(rack, loads_once_started(rack, index), started.surge_left)
 }
 
 // Whether a surge is under way, and would stop a protected machine if the loads became these.

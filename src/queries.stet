@@ -70,9 +70,9 @@ pub fn machine_lines(rack: Rack, indexes: [Size]) -> Text {
         lines += " needs={rack.machines[need].listing.name}"
       }
 
-      could_start = is_calm and machine.is_ready_to_start(rack.supply)
-      if could_start and outlook.stopped_by_start(index) is some(name) {
-        lines += " would_stop={name}"
+      if is_calm and machine.is_ready_to_start(rack.supply) {
+        stopped = outlook.stopped_by_start(index, outlook.breakers_after_start(index))
+        if stopped is some(name) { lines += " would_stop={name}" }
       }
     }
 

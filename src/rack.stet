@@ -7,7 +7,7 @@ import ./needs { has_its_needs }
 import ./outlook { Outlook }
 import ./pauses { keeps_pauses, may_cycle, only_cycles }
 import ./progress { has_moved_on, is_owed_a_start, readies_nothing, total_heat }
-import ./protection { are_unsafe_loads, is_held, loads_with }
+import ./protection { are_unsafe_loads, is_held, loads_with, played_out_from_start }
 import ./safety { is_safe, only_follows, outlasts }
 import ./supply { Supply, max_breakers_per_strip }
 import ./switches {
@@ -16,7 +16,7 @@ import ./switches {
   switches_nothing,
 }
 import ./units { Milliamps, Pause, Ticks, max_draw_ma }
-import ./warm_starts { spares_warm }
+import ./warm_starts { keeps_warm_closed, spares_warm }
 import ./wiring { is_outlet, is_well_wired, keeps_breakers, keeps_machines }
 
 // One for each outlet of the largest rack.
@@ -650,6 +650,10 @@ fn Rack.next_to_start(self) -> Size? {
   claim if result is not none { either_strip_can_carry(@supply, @machines) }
   claim if result is some(index) { @machines[index].is_ready_to_start(@supply) }
   claim if result is some(index) { not is_held(self, index) }
+  claim if result is some(index) {
+    keeps_warm_closed(@supply.breakers, played_out_from_start(self, index))
+  }
+
   claim if result is some(index) { has_its_needs(@machines[index], @machines) }
   claim never panics
 
@@ -693,12 +697,15 @@ fn Rack.next_to_start(self) -> Size? {
       if is_steady(self)
           and currents[at] == breaker.rating_ma
           and is_owed_a_start(@machines[index], @supply) {
-        @machines[index].started(@supply).ma_through(breaker.id) == 0
+        played_out_from_start(self, index)[at].is_tripped == breaker.is_tripped
       }
+    } by {
+      warm_starts.only_trips_its_own(self, index, at)
     }
 
-    match warmth(@machines[index].started(@supply), @supply.breakers, currents) {
-      :cool_enough => if outlook.stopped_by_start(index) is none { return index }
+    after_surge = outlook.breakers_after_start(index)
+    match warmth(@supply.breakers, after_surge, currents) {
+      :cool_enough => if outlook.stopped_by_start(index, after_surge) is none { return index }
       :cooling => return none
       :staying_warm => {}
     }
@@ -726,27 +733,27 @@ pub fn Rack.line(self) -> List<Size> {
   line.sorted_by(index => @machines[index].place_in_line)
 }
 
-// A start waits while its surge would trip a breaker that's still warm. Otherwise a run of starts
-// could trip a breaker that would stand any one of them.
+// A start waits while its surge would trip a breaker that's still warm, even by way of another
+// trip. Otherwise a run of starts could trip a breaker that would stand any one of them.
 type Warmth = cool_enough | cooling | staying_warm
 
-fn warmth(started: Machine, breakers: [Breaker], currents: [Size]) -> Warmth {
-  proved require currents.size == breakers.size
-  proved require every ma in currents { ma <= max_outlets * max_draw_ma }
+fn warmth(breakers: [Breaker], after_surge: [Breaker], currents: [Size]) -> Warmth {
+  proved require after_surge.size == breakers.size and currents.size == breakers.size
   claim never panics
+  claim (result is :cool_enough) == keeps_warm_closed(breakers, after_surge)
   claim if result is :cooling {
     any at, breaker in breakers { breaker.heat > 0 and currents[at] != breaker.rating_ma }
   }
 
   claim if result is :staying_warm {
     any at, breaker in breakers {
-      currents[at] == breaker.rating_ma and started.ma_through(breaker.id) > 0
+      currents[at] == breaker.rating_ma and not breaker.is_tripped and after_surge[at].is_tripped
     }
   }
 
   var worst = Warmth.cool_enough
   for at, breaker in breakers {
-    if breaker.heat > 0 and would_trip(started, breaker, currents[at]) {
+    if breaker.heat > 0 and not breaker.is_tripped and after_surge[at].is_tripped {
       // A breaker that carries exactly its rating never cools, so the line can't wait for it.
       if currents[at] == breaker.rating_ma { return :staying_warm }
       worst = :cooling
@@ -754,14 +761,4 @@ fn warmth(started: Machine, breakers: [Breaker], currents: [Size]) -> Warmth {
   }
 
   worst
-}
-
-// Whether a machine's surge would trip a breaker that carries `others_ma` besides.
-fn would_trip(started: Machine, breaker: Breaker, others_ma: Size) -> Bool {
-  claim if result {
-    others_ma + started.ma_through(breaker.id) > breaker.rating_ma
-  }
-
-  ma = others_ma + started.ma_through(breaker.id)
-  breaker.ticks_to_trip(ma) is some(ticks) and ticks <= started.surge_left
 }

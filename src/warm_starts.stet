@@ -1,9 +1,13 @@
 // The proof that a surge never trips a warm breaker. The server runs none of this.
 import ./breaker { Breaker, has_heated }
-import ./cascade { is_no_hotter, played_out }
-import ./protection { loads_of }
-import ./rack { Rack, starts_nothing }
+import ./capacity { load_on_breaker }
+import ./cascade { current, is_no_hotter, ma_through, played_out }
+import ./loads { Load, load_of }
+import ./machine { Machine }
+import ./protection { loads_of, loads_once_started, played_out_from_start }
+import ./rack { Rack, is_steady, starts_nothing }
 import ./safety { only_follows }
+import ./wiring { has_real_outlets }
 
 // **Warm breakers.** If a machine starts on this tick, and no command follows, every breaker that's
 // warm as it starts is still closed when its surge is due to end.
@@ -45,11 +49,65 @@ pub spec fn keeps_warm_closed(before: [Breaker], after: [Breaker]) -> Bool {
   }
 }
 
-// Whether those that were warm at the beginning would stand the rack's present draws for some ticks.
+// Whether those that were warm at the beginning would stand the rack's present draws for some
+// ticks.
 pub spec fn spares_warm(began: [Breaker], rack: Rack, ticks: Int) -> Bool {
   opaque
 
   keeps_warm_closed(began, played_out(rack.supply.breakers, loads_of(rack), ticks))
+}
+
+// ## Lemmas
+
+// A breaker has room for all that another's trip can move onto it, apart from the surge itself.
+pub proof fn only_trips_its_own(rack: Rack, index: Int, at: Int) {
+  require 0 <= index < rack.machines.size, 0 <= at < rack.supply.breakers.size
+
+  spec breaker = rack.supply.breakers[at]
+  spec machine = rack.machines[index]
+  spec is_elsewhere =
+    is_steady(rack) and machine.steady_ma() > 0 and load_on_breaker(machine, breaker.id) == 0
+  claim if is_elsewhere {
+    played_out_from_start(rack, index)[at].is_tripped == breaker.is_tripped
+  }
+
+  if is_elsewhere {
+    loads = loads_once_started(rack, index)
+    prove every breakers: List<Breaker> { current(loads, breakers, at) <= breaker.rating_ma } by {
+      prove every i, each in rack.machines {
+        ma_through(loads[i], breakers, at) <= load_on_breaker(each, breaker.id)
+      } by {
+        now = if i == index { each.started(rack.supply) } else { each }
+        draws_within_its_room(now, rack.supply.breakers, breakers, at)
+      }
+
+      prove current(loads, breakers, at)
+        <= rack.machines.sum(each => load_on_breaker(each, breaker.id))
+    }
+
+    holds_within_rating(rack.supply.breakers, loads, at, machine.started(rack.supply).surge_left)
+  }
+}
+
+// This holds whichever breakers have tripped `later`.
+proof fn draws_within_its_room(machine: Machine, breakers: [Breaker], later: [Breaker], at: Int) {
+  require 0 <= at < breakers.size, has_real_outlets(machine, breakers)
+  require not (machine.is_surging() and machine.is_live_under(breakers[at].id))
+  claim ma_through(load_of(machine, breakers), later, at)
+    <= load_on_breaker(machine, breakers[at].id)
+}
+
+proof fn holds_within_rating(breakers: [Breaker], loads: [Load], at: Int, ticks: Int) {
+  require 0 <= at < breakers.size
+  require every others: List<Breaker> { current(loads, others, at) <= breakers[at].rating_ma }
+
+  spec after = played_out(breakers, loads, ticks)[at]
+  claim after.is_tripped == breakers[at].is_tripped and after.rating_ma == breakers[at].rating_ma
+
+  if ticks > 0 {
+    holds_within_rating(breakers, loads, at, ticks - 1)
+    cascade.one_more_tick(breakers, loads, ticks - 1)
+  }
 }
 
 // A tick leaves the breakers no hotter than the look-ahead supposed.
