@@ -1129,3 +1129,38 @@ test "a breaker that can't cool holds up nobody, even if its trip would follow f
     expect not send("status").contains("tripped")
   })
 }
+
+// ## A machine that trips its breaker
+
+// Big trips a1 after 2 s.
+const tripping_rack = rack_of([
+  `{"name": "big", "steady_ma": 1000, "surge_ma": 40000, "surge_ms": 3000, "cords": ["a1.1"]}`,
+  `{"name": "p", "steady_ma": 1000, "surge_ma": 1000, "surge_ms": 0, "cords": ["a1.2"], "protected": true}`,
+])
+
+test "reset brings up a protected machine that was behind one whose surge tripped the breaker" {
+  surge_ms = each(3000, 2000)  // The shorter one trips it on its last tick.
+  with_server(tripping_rack.replace(`"surge_ms": 3000`, "\"surge_ms\": {surge_ms}"), () => {
+    run_and_wait(["on a1"], 18s)
+    expect field("a1", "state") == "tripped"
+    run_and_wait(["reset a1"], 1s)
+    lines = """
+      machine big state=waiting ma=0 protected=no cords=a1.1 would_stop=p
+      machine p state=running ma=1000 protected=yes cords=a1.2
+      OK
+      """
+    expect send("machines") == lines
+    wait(20s)
+    expect send("machines") == lines
+    expect [field("a1", "state"), field("a1", "heat_percent")] == ["on", "0"]
+  })
+}
+
+test "a starting machine that fail stops keeps its place" {
+  with_drills(tripping_rack, () => {
+    run_and_wait(["on a1"], 400ms)
+    run_and_wait(["fail a"], 5s)
+    run_and_wait(["restore a"], 1s)
+    expect machine_states() == ["starting", "waiting"]
+  })
+}

@@ -114,6 +114,19 @@ test "the machines that a trip stopped restart one at a time, and don't hold up 
   expect rack.record(100) == ["1 web 3000", "11 web 2000", "16 db 6000", "36 db 3001"]
 }
 
+// Batch trips a2, and then cache trips a1, which stops web too. Db is switched on after that.
+test "machines that trip their breakers go to the back of the line in turn, and no others do" {
+  file = unprotected_rack
+    .replace(`5500, "surge_ma": 7000`, `500, "surge_ma": 70000`)
+    .replace(`"surge_ms": 2000`, `"surge_ms": 0`)
+  var rack = rack_with_heavy_cache(["a2.1", "a1.2", "a1.3"], file)
+  rack.run_for(400)
+  rack.switch_on(target("a1.1"))
+  for breaker in [a1, BreakerId { side: :a, number: 2 }] { rack.reset(breaker) }
+  expect rack.line().map(index => rack.machines[index].listing.name)
+    == ["web", "batch", "cache", "db"]
+}
+
 test "a start waits for its breaker to cool, if two surges in a row would trip it" {
   file = small_rack
     .replace(`"surge_ma": 3000`, `"surge_ma": 40000`)
