@@ -73,6 +73,11 @@ pub fn forecast(rack: Rack, lost: Side) -> Forecast {
     .map(breaker => forecast_breaker(after, breaker, later_trips.get(breaker.id)))
 
   stops = forecast_stops(rack, after, survivor, breakers)
+  prove every machine in rack.machines {
+    (machine.is_ready_to_start(rack.supply) and not machine.is_ready_to_start(after.supply))
+      == (not machine.is_running() and is_fed_only_by(machine, lost, rack.supply))
+  }
+
   stranded = rack.machines.filter(machine => {
     machine.listing.is_protected
       and machine.is_ready_to_start(rack.supply)

@@ -35,8 +35,6 @@ pub type Machine {
   pub readonly extra_ma: Milliamps = 0,  // What a drill makes it draw on top of its listing.
   pub readonly surge_left: Ticks = 0,
   pub readonly pause_left: Size = 0,  // How many ticks until a cycled machine is waiting again.
-  // Of the machines that are waiting, the lowest starts first. Equal ones go in rack file order.
-  pub readonly place_in_line: Int = 0,
 }
 
 pub fn Machine.new(take listing: Listing, a: OutletId?, b: OutletId?) -> Machine {
@@ -92,9 +90,8 @@ fn Machine.set_state(edit self, side: Side, state: CordState) {
 
 // ## Starting and stopping
 
-// The cord waits until `connect`. A machine that was already switched on keeps its place in line.
-fn Machine.switch_on(edit self, side: Side, place_in_line: Int) {
-  if not @is_switched_on() { @place_in_line = place_in_line }
+// The cord waits until `connect`.
+fn Machine.switch_on(edit self, side: Side) {
   if @state(side) is :off { @set_state(side, :waiting) }
 }
 
@@ -105,16 +102,16 @@ fn Machine.switch_off(edit self, side: Side) {
 }
 
 // The machine as it would be just after `on`.
-pub fn Machine.switched_on(self, side: Side, place_in_line: Int, supply: Supply) -> Machine {
+pub fn Machine.switched_on(self, side: Side, supply: Supply) -> Machine {
   var changed = copy self
-  changed.switch_on(side, place_in_line)
+  changed.switch_on(side)
   changed.follow_power(supply)
   changed
 }
 
 // The machine as it would be with every cord switched on.
-pub fn Machine.all_switched_on(self, place_in_line: Int, supply: Supply) -> Machine {
-  @switched_on(:a, place_in_line, supply).switched_on(:b, place_in_line, supply)
+pub fn Machine.all_switched_on(self, supply: Supply) -> Machine {
+  @switched_on(:a, supply).switched_on(:b, supply)
 }
 
 // The machine as it would be just after `off`.
@@ -125,12 +122,11 @@ pub fn Machine.switched_off(self, side: Side) -> Machine {
 }
 
 // Stops it without moving a switch. The pause counts from the next tick, so it's never cut short.
-pub fn Machine.cycle(edit self, pause_ms: Pause, place_in_line: Int) {
+pub fn Machine.cycle(edit self, pause_ms: Pause) {
   if @state(:a) is :live { @set_state(:a, :waiting) }
   if @state(:b) is :live { @set_state(:b, :waiting) }
   @surge_left = 0
   @pause_left = units.to_ticks(pause_ms) + 1
-  @place_in_line = place_in_line
 }
 
 pub fn Machine.is_cycling(self) -> Bool { @pause_left > 0 }

@@ -29,8 +29,10 @@ pub type Rack {
   pub readonly empty_outlets_on: Set<OutletId> = Set(),
   pub readonly start_gap: Ticks,  // The pause between the end of one surge and the next start.
   pub readonly until_next_start: Size = 0,
-  next_place_in_line: Int = 0,
+  // The machines' indexes. Of those that are waiting, the earliest here starts first.
+  turns: List<Size>,
 }
+  claim has_every_turn(@turns, @machines.size)
   // **Wiring.** It's sound, and neither it nor a limit ever changes.
   claim is_well_wired(@supply.breakers, @machines)
   claim @machines.size <= max_machines
@@ -91,6 +93,11 @@ pub type Rack {
   claim every method except [overload] {
     every at, was in old @machines { @machines[at].extra_ma == was.extra_ma }
   }
+
+spec fn has_every_turn(turns: [Size], machine_count: Int) -> Bool {
+  (every index in turns { index < machine_count })
+    and every index in 0..machine_count { turns.has(index) }
+}
 
 spec fn live_cords_have_power(machine: Machine, supply: Supply) -> Bool {
   (if machine.a is some(a) and a.state is :live { supply.has_power(a.outlet.breaker) })
@@ -229,7 +236,8 @@ pub fn Rack.new(take supply: Supply, take machines: List<Machine>, start_gap: Ti
   claim either_strip_can_carry(result.supply, result.machines)
   claim is_safe(result)
 
-  Rack { supply, machines, start_gap }
+  turns: List<Size> = List.filled_by(machines.size, index => index)
+  Rack { supply, machines, start_gap, turns }
 }
 
 // Finds the machine that's plugged into an outlet.
@@ -296,8 +304,8 @@ pub fn Rack.switch_on(edit self, target: Target) fails Refusal {
     proposed = @machines_after_on(target)
     @check_room(proposed)
     @check_surge(proposed)
+    send_to_back(edit @turns, @newly_on(proposed))
     @machines = proposed
-    @next_place_in_line += 1
     proof safety.checked_step_is_safe(before, self, before.surge_left())
   }
 
@@ -313,7 +321,7 @@ fn Rack.machines_after_on(self, target: Target) -> List<Machine> {
 
   @machines.map(machine => {
     if machine.state_in(target) != :off { return machine }
-    machine.switched_on(target.side(), @next_place_in_line, @supply)
+    machine.switched_on(target.side(), @supply)
   })
 }
 
@@ -329,8 +337,8 @@ pub fn Rack.start(edit self, group: Set<Size>) fails Refusal {
   @check_room(proposed)
   @check_surge(proposed)
   spec before = self
+  send_to_back(edit @turns, @newly_on(proposed))
   @machines = proposed
-  @next_place_in_line += 1
   proof safety.checked_step_is_safe(before, self, before.surge_left())
 }
 
@@ -345,8 +353,17 @@ pub fn Rack.machines_after_start(self, group: Set<Size>) -> List<Machine> {
 
   List.filled_by(@machines.size, at => {
     machine = @machines[at]
-    if group.has(at) { machine.all_switched_on(@next_place_in_line, @supply) } else { machine }
+    if group.has(at) { machine.all_switched_on(@supply) } else { machine }
   })
+}
+
+// The indexes of the machines that are off now, and would be switched on.
+fn Rack.newly_on(self, proposed: [Machine]) -> List<Size> {
+  proved require proposed.size == @machines.size
+  claim every index in result { index < @machines.size }
+
+  indexes: List<Size> = List.filled_by(@machines.size, index => index)
+  indexes.filter(at => proposed[at].is_switched_on() and not @machines[at].is_switched_on())
 }
 
 // Switches off every outlet in a target, or else none.
@@ -410,8 +427,8 @@ pub fn Rack.cycle(edit self, index: Size, pause_ms: Pause) fails Refusal {
   @check_can_stop(index)
   if not @machines[index].is_running() { fail Refusal.not_running }
   spec before = self
-  @machines[index].cycle(pause_ms, @next_place_in_line)
-  @next_place_in_line += 1
+  @machines[index].cycle(pause_ms)
+  send_to_back(edit @turns, [index])
   proof safety.stopping_is_safe(before, self, index)
 }
 
@@ -600,6 +617,7 @@ pub fn Rack.tick(edit self) {
     @machines[index].connect(@supply)
     @until_next_start = @machines[index].surge_left + @start_gap
     proof safety.checked_step_is_safe(calm, self, @machines[index].surge_left)
+    proof warm_starts.start_spares_warm(calm, self, index)
     prove outlasts(self, @surge_left())
     prove @machines[index].is_running() and before.machines[index].is_ready_to_start(before.supply)
     prove readies_nothing(before, self)
@@ -725,12 +743,18 @@ pub fn Rack.line(self) -> List<Size> {
     if machine.is_ready_to_start(@supply) { result.has(index) }
   }
 
-  var line = List<Size>()
-  for index, machine in @machines {
-    if machine.is_ready_to_start(@supply) { line.push(index) }
+  @turns.filter(index => @machines[index].is_ready_to_start(@supply))
+}
+
+fn send_to_back(edit turns: List<Size>, indexes: [Size]) {
+  claim never panics
+  claim turns == (old turns).filter(index => not indexes.has(index)) + indexes
+  claim every index: Size {
+    turns.has(index) == ((old turns).has(index) or indexes.has(index))
   }
 
-  line.sorted_by(index => @machines[index].place_in_line)
+  turns.retain(index => not indexes.has(index))
+  turns.extend(indexes)
 }
 
 // A start waits while its surge would trip a breaker that's still warm, even by way of another

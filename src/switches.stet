@@ -34,11 +34,10 @@ pub spec fn may_switch_on(rack: Rack, target: Target) -> Bool {
     }
 }
 
-// A machine's place in line has no bearing on its load.
 pub spec fn loads_once_on(rack: Rack, target: Target) -> [Load] {
   rack.machines.map(was => {
     is_off = was.state_in(target) == :off
-    now = if is_off { was.switched_on(target.side(), 0, rack.supply) } else { was }
+    now = if is_off { was.switched_on(target.side(), rack.supply) } else { was }
     load_of(now, rack.supply.breakers)
   })
 }

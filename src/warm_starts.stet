@@ -110,6 +110,21 @@ proof fn holds_within_rating(breakers: [Breaker], loads: [Load], at: Int, ticks:
   }
 }
 
+// The look-ahead for a start is about the very rack that the start leaves.
+pub proof fn start_spares_warm(before: Rack, after: Rack, index: Int) {
+  require 0 <= index < before.machines.size, after.supply == before.supply
+
+  spec started = before.machines[index].started(before.supply)
+
+  require after.machines == before.machines.with_item_at(index, started)
+  require after.surge_left() == started.surge_left
+  require keeps_warm_closed(before.supply.breakers, played_out_from_start(before, index))
+
+  claim spares_warm(after.supply.breakers, after, after.surge_left())
+
+  prove loads_of(after) == loads_once_started(before, index)
+}
+
 // A tick leaves the breakers no hotter than the look-ahead supposed.
 proof fn still_spares_warm(began: [Breaker], before: Rack, after: Rack, ticks: Int) {
   require ticks >= 0, spares_warm(began, before, ticks + 1)
