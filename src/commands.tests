@@ -191,12 +191,41 @@ test "a whole rack starts on the same ticks as a plain model's" (seed: u64) {
     expect send(edit rack, "on {strip}") == plain.switch_all_on(strip)
   }
 
-  for _ in 0..400 {
+  // Half of the racks leave some machines with one cord, which a single trip can take.
+  if rng.below(2) == 0 {
+    expect send(edit rack, "off b1") == plain.switch_all_off("b1")
+  }
+
+  for _ in 0..600 {
     rack.tick()
     plain.tick()
     expect send(edit rack, "status") == plain.strip_lines(0) + plain.strip_lines(1)
     b = rng.below(plain.breakers.size)
     expect send(edit rack, "reset {plain.breakers[b].name}") == plain.reset(b)
+  }
+}
+
+// This knows nothing of places in line. The protected machines have no surge, so none is held.
+test "resetting a breaker often enough brings up every protected machine under it" (seed: u64) {
+  var rng = random.new(seed)
+  var plain = model.tangled_model(edit rng)
+  for edit server in plain.servers {
+    if server.is_protected { server.surge = server.steady }
+  }
+
+  var rack = json.decode_strict<RackFile>(plain.rack_file()).to_rack()
+  for strip in strip_names { _ = send(edit rack, "on {strip}") }
+
+  id = rack.supply.breakers[rng.below(plain.breakers.size)].id
+  for _ in 0..100 {
+    for _ in 0..200 { rack.tick() }
+    _ = send(edit rack, "reset {id}")
+  }
+
+  for machine in rack.machines {
+    if machine.listing.is_protected and machine.cord_under(id) is not none {
+      expect machine.is_running()
+    }
   }
 }
 

@@ -584,7 +584,12 @@ fn Model.with_start(self, m: Int) -> Model {
 }
 
 pub fn Model.tick(edit self) {
+  starting = @line.filter(m => @state(m) == "starting")
   @coast()
+  for m in starting {
+    if @live_count(m) == 0 { @line = @line.filter(other => other != m) + [m] }
+  }
+
   if @now < @next_start or @shortfall() is not none { return }
 
   for m in @line.filter(m => @is_ready(m) and @state(m) == "waiting" and @missing_need(m) is none) {

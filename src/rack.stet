@@ -32,7 +32,6 @@ pub type Rack {
   // The machines' indexes. Of those that are waiting, the earliest here starts first.
   turns: List<Size>,
 }
-  claim has_every_turn(@turns, @machines.size)
   // **Wiring.** It's sound, and neither it nor a limit ever changes.
   claim is_well_wired(@supply.breakers, @machines)
   claim @machines.size <= max_machines
@@ -77,6 +76,9 @@ pub type Rack {
     @until_next_start == old @until_next_start and starts_nothing(old @machines, @machines)
   }
   claim every method { @start_gap == old @start_gap }
+  // **The line.** Every machine has a place, and losing a feed doesn't change it.
+  claim has_every_turn(@turns, @machines.size)
+  claim every method except [switch_on, start, cycle, tick] { @turns == old @turns }
   // **Pauses.** A cycling machine keeps its room and draws nothing. Only time shortens its pause.
   claim every machine in @machines {
     if machine.pause_left > 0 {
@@ -546,6 +548,17 @@ pub fn Rack.tick(edit self) {
 
   claim if old @until_next_start > 1 { only_follows(old self, self, 1) }
   claim keeps_pauses(old @machines, @machines, 1)
+
+  // **The line.** A machine that stops in its surge goes to the back. No other ever moves.
+  claim every at, was in old @machines {
+    if was.is_surging() and not @machines[at].is_running() {
+      @turns == (old @turns).filter(index => index != at) + [at]
+    }
+  }
+
+  claim @turns == old @turns or any at, was in old @machines {
+    was.is_surging() and not (was.is_running() and @machines[at].is_running())
+  }
 
   // Even a machine with no surge doesn't start together with another.
   claim every at, was in old @machines {
