@@ -82,7 +82,7 @@ The errors are `over_capacity`, `last_live_cord`, `needed_by`, `not_running`, `w
   - While a machine is surging, an `on`, `off` or `start` that would stop one gets `ERR would_stop machine=NAME`, unless another refusal applies. NAME is the first such machine in the rack file.
   - This holds during drills too, but a drill itself is never refused for it. A surge that stops no protected machine goes ahead, even if it trips a breaker.
 - **Breakers.** Heat changes with the square of the current, less the square of the rating. From cold, a breaker trips after 143 s at 1.1 times its rating, 24 s at 1.5 times and 10 s at twice. With no load it cools in 30 s.
-- **Outages.** Outlets stay switched on when they lose power. When it's back, their machines restart one at a time.
+- **Outages.** Outlets stay switched on when they lose power. When it's back, their machines restart one at a time. A machine goes to the back of the line if it's `starting` when a trip takes its last live cord, even on the last tick of its surge. Other machines that the trip stops keep their places, and so does one that `fail` stops.
 - **Time** moves in ticks of 100 ms. Surges, gaps and pauses are rounded up to those.
 
 ## What's proved
@@ -104,6 +104,7 @@ These hold for every rack, and any order of commands and ticks. A machine *has s
 - **Needs.** A machine never starts unless all in its list are running and past their surges. `stop` is refused exactly when its machine has started, and is protected or listed by one that has started. `cycle` is refused in just those cases, and when its machine hasn't started.
 - **Pauses.** `cycle` moves no switch and changes no other machine. Unless all its cords are switched off, the machine stays switched on and draws nothing for the whole pause, counted in ticks from the next one, whatever commands and outages come.
 - **Starts.** If the load fits and no more commands come, every waiting or cycling machine that has power starts in the end. It may not if a trip takes its power first, if one that it needs isn't running, or if its start would stop a protected machine even once the breakers have cooled. The proof doesn't say how soon, and leaves out machines with no steady load.
+- **Places in line.** A machine that a trip stops in its surge goes to the back of the line. Apart from that, only `on`, `start` and `cycle` change the order. That machines start in that order is only tested.
 - **Trips.** A breaker never trips within its rating. Above it, it gets hotter on every tick until it does. `reset` closes just the breaker that it's given, unless that's too hot, and no other command closes one.
 - **Drills.** `fail` and `restore` set their own strip's feed and leave the other alone. `overload` sets its own machine's extra draw, and changes no other machine.
 - **Forecasts.** These are about a feed that fails on the same tick as `whatif`, with no other command in between or afterwards. A later loss may do something else, since machines start and breakers warm meanwhile.
@@ -113,12 +114,13 @@ These hold for every rack, and any order of commands and ticks. A machine *has s
   - `steady_ma` is the steady draw of the machines that still have power just after the loss. `can_carry` is `yes` exactly when the other feed is up and has room for that, none of its breakers is forecast to trip, and no protected machine is listed as stopping or stranded. A surge may still exceed the feed's limit.
 - **Commands.** One that's refused changes nothing. Only commands and ticks change the rack, and a tick never crashes the server. A connection runs no drill unless drills are allowed.
 
-The proofs begin at a parsed command and end at the readings and forecasts, before those are written as text. They take it that Stet's `shared_state` runs one change at a time, and that its library's sort keeps its own claims.
+The proofs begin at a parsed command and end at the readings and forecasts, before those are written as text. They take it that Stet's `shared_state` runs one change at a time.
 
 ## What's only tested
 - The text of every reply, and parsing requests. Racks with random wiring run random commands, and each reply is compared in full with a plain model's. That also covers a strip's line, `alone_ma`, `machines`, and the reason and numbers in a refusal.
 - The order of starts, including where `on`, `start` and `cycle` put a machine in line, that a start waits no longer for a warm breaker than it has to, that the line waits behind it, what a machine draws, and how much heat trips a breaker or blocks a reset. The same model covers those.
 - Which machine `would_stop`, `needs`, `needed_by` or `last_live_cord` names, and which lines have the first two. The same model covers those, by playing each surge out a tick at a time.
+- That resetting one breaker often enough brings up the protected machines under it, if they have no surge or needs.
 - That a machine with no steady load starts, unless its breaker can't cool.
 - The trips and stops that `whatif` foresees while machines are waiting or cycling. On random racks the feed is then failed, and each has to come on the very tick, with no others.
 - That the rack has the numbers, cords, protection and needs that its file gives, that a good file is accepted, and that a loop or another bad list of needs isn't.

@@ -610,9 +610,15 @@ pub fn Rack.tick(edit self) {
   spec before = self
   proof steady_load_is_within_ratings(self)
   currents = @supply.breakers.map(breaker => @breaker_ma(breaker.id))
+  surging = @machines.find_where(machine => machine.is_surging())
   @supply.carry(currents)
   update_machines(edit @machines, @supply, elapsed: 1)
   if @until_next_start > 0 { @until_next_start -= 1 }
+
+  // If it kept its place, it could trip the breaker after every reset, ahead of those behind it.
+  if surging is some(index) and not @machines[index].is_running() {
+    send_to_back(edit @turns, [index])
+  }
 
   // Once the wait is over, no machine is surging, so a tick only changes pauses and heat.
   prove readies_nothing(before, self)
