@@ -1,5 +1,6 @@
 // These tests run the real main on a simulated network and clock, so a wait takes no time and a
 // race can be repeated.
+import json
 import sim
 import tasks
 import server/scenarios {
@@ -1162,5 +1163,66 @@ test "a starting machine that fail stops keeps its place" {
     run_and_wait(["fail a"], 5s)
     run_and_wait(["restore a"], 1s)
     expect machine_states() == ["starting", "waiting"]
+  })
+}
+
+// ## Hold-ups
+
+// Every outlet has a protected machine that's held, so each tick has to pass over them all.
+fn held_rack(breaker_count: Int, outlet_count: Int) -> Text {
+  breakers = List.filled(breaker_count, "\{'rating_ma': 30000, 'outlets': {outlet_count}}")
+  strip = "\{'feed_ma': 1000000, 'breakers': [{breakers.join(",")}]}"
+  var machines = List<Text>()
+  for side in ["a", "b"] {
+    for breaker in 1..=breaker_count {
+      for number in 1..=outlet_count {
+        outlet = "{side}{breaker}.{number}"
+        machines.push(
+          "\{'name': 'm{outlet}', 'steady_ma': 100, 'surge_ma': 60000, 'surge_ms': 3600000,"
+            + " 'cords': ['{outlet}'], 'protected': true}"
+        )
+      }
+    }
+  }
+
+  "\{'a': {strip}, 'b': {strip}, 'start_gap_ms': 0, 'machines': [{machines.join(",")}]}".replace(
+    "'",
+    `"`,
+  )
+}
+
+// This is main at its unluckiest, where a connection always wakes before `keep_time`. Each has so
+// little processor time that a small rack stands for the largest, which slow/hold_up.stet runs.
+fn unlucky_main() -> u8 {
+  rack = json.decode_strict<RackFile>(held_rack(2, 8)).to_rack() catch _ { panic("a bad rack") }
+  limits = tasks.Limits { ..talk.options.limits, cpu: :per_slice(50ms) }
+  with SharedRack = shared_state.new(TimedRack(rack, Clock.monotonic())) {
+    _ = listener.serve(
+      "127.0.0.1",
+      8090,
+      listener.Options { ..talk.options, limits },
+      _ => {},
+      connection => talk.handle_connection(edit connection, false),
+      talk.send_goodbye,
+    )
+  }
+
+  0
+}
+
+fn with_held_rack(scenario: fn()) {
+  scenarios.run(unlucky_main, settings: arguments, () => {
+    run_and_wait(["on a", "on b"], 0s)
+    scenario()
+  })
+}
+
+test "a request that arrives in a long hold-up takes effect, and is answered" {
+  with_held_rack(() => {
+    main_host().pause(300s)
+    wait(299.5s)
+    line = "outlet a1.1 state=off ma=0 machine=ma1.1\nOK"
+    expect send_on("newcomer", "off a1.1") == line
+    expect send_on("newcomer", "status a1.1") == line
   })
 }

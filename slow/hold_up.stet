@@ -1,0 +1,73 @@
+// Suspends the built server for 300 s, with every machine of the largest rack held.
+//
+//     stet build && PORT=9000 stet run slow/hold_up.stet
+import exec
+import io
+import net
+import settings
+import tasks
+import unix
+
+const rack_path = "tmp/held_rack.json"
+
+fn held_rack() -> Text {
+  breakers = List.filled(16, "\{'rating_ma': 30000, 'outlets': 64}")
+  strip = "\{'feed_ma': 1000000, 'breakers': [{breakers.join(",")}]}"
+  machines = List.filled_by(2048, at => {
+    outlet = "{if at < 1024 { "a" } else { "b" }}{at / 64 % 16 + 1}.{at % 64 + 1}"
+    "\{'name': 'm{outlet}', 'steady_ma': 100, 'surge_ma': 60000, 'surge_ms': 3600000,"
+      + " 'cords': ['{outlet}'], 'protected': true}"
+  })
+
+  file = "\{'a': {strip}, 'b': {strip}, 'start_gap_ms': 0, 'machines': [{machines.join(",")}]}"
+  file.replace("'", `"`)
+}
+
+// Sends requests on a new connection.
+fn send(port: net.Port, requests: Str) -> net.Conn {
+  client = net.connect("127.0.0.1", port)
+  client.add("{requests}quit\n".bytes)
+  client
+}
+
+// Reads until the server closes the connection, and leaves out the answer to `quit`.
+fn replies(client: net.Conn) -> Text {
+  var bytes = List<u8>()
+  while client.next() is some(chunk) { bytes.extend(chunk) }
+
+  bytes.utf8_lossy().trim_suffix("OK\n")
+}
+
+fn expect_off(client: net.Conn, outlet: Str) {
+  reply = replies(client)
+  if reply != "outlet {outlet} state=off ma=0 machine=m{outlet}\nOK\n" {
+    panic("the reply for {outlet} was {reply}")
+  }
+}
+
+fn signal_and_wait(server: exec.Child, kind: unix.SignalKind, time: Duration) {
+  if Exec.signal(server, kind, false) is not :done { panic("the server got no {kind.name}") }
+  _ = tasks.sleep(time)
+}
+
+fn main() {
+  port = settings.port("PORT") else panic("PORT isn't set")
+  io.save(rack_path, held_rack())
+  command = exec.any_program("tmp/main", ["--rack", rack_path, "--listen", "127.0.0.1:{port}"])
+  :started(server) = exec.start(command, exec.Start { output: :pipe, error: :inherit })
+    else panic("the server didn't start")
+  if Exec.stream(server, :output)?.next() is none { panic("the server didn't start") }
+  if replies(send(port, "on a\non b\n")).count("OK\n") != 2 { panic("a strip stayed off") }
+
+  // The long hold-up begins while `keep_time` is making up for a short one. So that task sleeps
+  // first when the server goes on, and it falls to a connection to make up the time.
+  signal_and_wait(server, :stop, 10s)
+  signal_and_wait(server, :cont, 100ms)
+  signal_and_wait(server, :stop, 300s)
+  first = send(port, "off a1.1\n")
+  signal_and_wait(server, :cont, 0s)
+
+  expect_off(first, "a1.1")
+  expect_off(send(port, "status a1.1\n"), "a1.1")
+  if exec.stop(server, :term, 10s) is not :exited(0) { panic("the server didn't stop cleanly") }
+}
