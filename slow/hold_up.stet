@@ -50,6 +50,16 @@ fn signal_and_wait(server: exec.Child, kind: unix.SignalKind, time: Duration) {
   _ = tasks.sleep(time)
 }
 
+// Callers keep coming, and this returns those that wait. Most give up, which a listener may take
+// for a sign that it's overloaded.
+fn call_for(port: net.Port, time: Duration) -> List<net.Conn> {
+  List.filled_by(time.ms() / 500, _ => {
+    for _ in 0..4 { _ = send(port, "status a1.2\n") }
+    _ = tasks.sleep(500ms)
+    send(port, "off a1.2\n")
+  })
+}
+
 fn main() {
   port = settings.port("PORT") else panic("PORT isn't set")
   io.save(rack_path, held_rack())
@@ -63,11 +73,15 @@ fn main() {
   // first when the server goes on, and it falls to a connection to make up the time.
   signal_and_wait(server, :stop, 10s)
   signal_and_wait(server, :cont, 100ms)
-  signal_and_wait(server, :stop, 300s)
+  signal_and_wait(server, :stop, 0s)
   first = send(port, "off a1.1\n")
+  crowd = call_for(port, 300s)
   signal_and_wait(server, :cont, 0s)
+  latecomers = call_for(port, 15s)
 
   expect_off(first, "a1.1")
+  for client in crowd { expect_off(client, "a1.2") }
+  for client in latecomers { expect_off(client, "a1.2") }
   expect_off(send(port, "status a1.1\n"), "a1.1")
   if exec.stop(server, :term, 10s) is not :exited(0) { panic("the server didn't stop cleanly") }
 }

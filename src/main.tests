@@ -1168,33 +1168,32 @@ test "a starting machine that fail stops keeps its place" {
 
 // ## Hold-ups
 
-// Every outlet has a protected machine that's held, so each tick has to pass over them all.
-fn held_rack(breaker_count: Int, outlet_count: Int) -> Text {
-  breakers = List.filled(breaker_count, "\{'rating_ma': 30000, 'outlets': {outlet_count}}")
+// Every outlet has a protected machine that's held, so each tick has to pass over them all. The
+// exception is timer, in b3.1.
+fn held_rack() -> Text {
+  breakers = List.filled(3, "\{'rating_ma': 30000, 'outlets': 8}")
   strip = "\{'feed_ma': 1000000, 'breakers': [{breakers.join(",")}]}"
-  var machines = List<Text>()
-  for side in ["a", "b"] {
-    for breaker in 1..=breaker_count {
-      for number in 1..=outlet_count {
-        outlet = "{side}{breaker}.{number}"
-        machines.push(
-          "\{'name': 'm{outlet}', 'steady_ma': 100, 'surge_ma': 60000, 'surge_ms': 3600000,"
-            + " 'cords': ['{outlet}'], 'protected': true}"
-        )
-      }
+  var machines: List<Text> = [
+    "\{'name': 'timer', 'steady_ma': 100, 'surge_ma': 100, 'surge_ms': 0, 'cords': ['b3.1']}",
+  ]
+  for breaker in ["a1", "a2", "b1", "b2"] {
+    for number in 1..=8 {
+      outlet = "{breaker}.{number}"
+      machines.push(
+        "\{'name': 'm{outlet}', 'steady_ma': 100, 'surge_ma': 60000, 'surge_ms': 3600000,"
+          + " 'cords': ['{outlet}'], 'protected': true}"
+      )
     }
   }
 
-  "\{'a': {strip}, 'b': {strip}, 'start_gap_ms': 0, 'machines': [{machines.join(",")}]}".replace(
-    "'",
-    `"`,
-  )
+  file = "\{'a': {strip}, 'b': {strip}, 'start_gap_ms': 0, 'machines': [{machines.join(",")}]}"
+  file.replace("'", `"`)
 }
 
 // This is main at its unluckiest, where a connection always wakes before `keep_time`. Each has so
 // little processor time that a small rack stands for the largest, which slow/hold_up.stet runs.
 fn unlucky_main() -> u8 {
-  rack = json.decode_strict<RackFile>(held_rack(2, 8)).to_rack() catch _ { panic("a bad rack") }
+  rack = json.decode_strict<RackFile>(held_rack()).to_rack() catch _ { panic("a bad rack") }
   limits = tasks.Limits { ..talk.options.limits, cpu: :per_slice(50ms) }
   with SharedRack = shared_state.new(TimedRack(rack, Clock.monotonic())) {
     _ = listener.serve(
@@ -1224,5 +1223,37 @@ test "a request that arrives in a long hold-up takes effect, and is answered" {
     line = "outlet a1.1 state=off ma=0 machine=ma1.1\nOK"
     expect send_on("newcomer", "off a1.1") == line
     expect send_on("newcomer", "status a1.1") == line
+  })
+}
+
+type HoldUpSeconds = Int where 2 <= it <= 400
+
+// How far a caller had got when the server was held up.
+type Progress = unconnected | idle | in_mid_request
+
+// Timer's pause ends just before the hold-up does, so a reply shows whether the time was made up.
+test "every request that arrives in a hold-up is answered, after the missed time" (
+  seconds: HoldUpSeconds,
+  callers: [Progress; 3],
+) {
+  with_held_rack(() => {
+    for at, progress in callers {
+      if progress is not :unconnected { expect send_on("{at}", "status").ends_with("OK") }
+      if progress is :in_mid_request { _ = write_bytes("{at}", "status ", 100ms) }
+    }
+
+    run_and_wait(["cycle timer {seconds * 1000 - 500}"], 0s)
+    main_host().pause(Duration.from_seconds(seconds))
+    wait(Duration.from_seconds(seconds) - 700ms)
+    replies = tasks.map_index(callers.size, at => {
+      start = if callers[at] is :in_mid_request { "" } else { "status " }
+      send_on("{at}", "{start}b3.1\noff a1.{at + 1}")
+    })
+
+    for at, reply in replies {
+      off = "outlet a1.{at + 1} state=off ma=0 machine=ma1.{at + 1}\nOK"
+      expect reply == "outlet b3.1 state=on ma=100 machine=timer\nOK\n{off}"
+      expect send_on("{at}", "status a1.{at + 1}") == off
+    }
   })
 }
