@@ -19,9 +19,12 @@
 13. Unless it's switched off, a cycled machine keeps its room, and draws nothing for its whole pause.
 14. `whatif` never says `can_carry=yes` while a protected machine, started or waiting, gets its power only from the strip that would be lost.
 15. With no further command, a surge never trips a breaker that was warm when it began, unless a drill has overloaded a machine.
+16. A hold-up of the server loses no request.
 
 ## Other rules
-- If the server is held up, the rack's time still passes. A request that arrived meanwhile takes effect after that time.
+- If the server is held up, however long, the rack's time still passes. A request that arrived meanwhile takes effect after that time, and its reply may take as long as making up the time does.
+- A caller only gets `server_full` when the server has no room for another connection. That limit applies after a hold-up too, where callers that have given up count until the time is made up.
+- A shutdown doesn't wait for missed time to be made up. A request that's still waiting for that isn't run or answered.
 - Capacity is judged by the ratings, so a failed feed or a tripped breaker doesn't stop an outlet from being switched on.
 - A protected machine that's still waiting has no live cord, so `off` and `stop` can switch it off.
 - "The end of the surge" is when it's due to end, even if a trip would stop the surging machine sooner. That only matters while a machine is overloaded.

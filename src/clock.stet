@@ -22,13 +22,18 @@ fn TimedRack.tick_if_due(edit self, now: MonotonicTime) -> Bool {
 }
 
 // Runs every tick that's due. Each request does this first, since after the server has been held
-// up, a connection may wake before `keep_time` does.
-pub fn catch_up() {
+// up, a connection may wake before `keep_time` does. It returns false if a shutdown cuts it short.
+pub fn catch_up() -> Bool {
   now = Clock.monotonic()
-  while shared_state.change(SharedRack, (timed, _) => timed.tick_if_due(now)) {}
+  while shared_state.change(SharedRack, (timed, _) => timed.tick_if_due(now)) {
+    // Any number may be due, and a connection is stopped if it computes for long without yielding.
+    if not tasks.yield_now() { return false }
+  }
+
+  true
 }
 
 // Spares the first request after a quiet spell from running all of its ticks.
 pub fn keep_time() {
-  while tasks.sleep(tick) is :woke { catch_up() }
+  while tasks.sleep(tick) is :woke { _ = catch_up() }
 }

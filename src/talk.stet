@@ -14,6 +14,7 @@ const max_line_size = 256
 
 pub const options: listener.Options = listener.Options {
   shutdown_timeout: 4s,
+  accept_queue_timeout: forever,  // After a hold-up, every caller is late, and is owed an answer.
   files_per_connection: 0,
   memory_per_connection: 512 << 10,  // The status of the largest rack is about half of this.
   limits: tasks.Limits { cpu: :per_slice(10s), memory: 8 << 20 },
@@ -24,7 +25,7 @@ pub fn handle_connection(edit connection: listener.Connection, allows_drills: Bo
 
   loop {
     connection.mark_idle()  // A shutdown doesn't wait for a connection that is between requests.
-    line = connection.read_line(max_line_size)
+    line = read_request(edit connection)
     if line.trim().is_empty() { continue }
 
     request = protocol.parse(line) catch problem {
@@ -46,11 +47,24 @@ pub fn handle_connection(edit connection: listener.Connection, allows_drills: Bo
   }
 }
 
+// After a hold-up, the minute of silence may seem to be over though a request has arrived
+// meanwhile. So this looks once more before it gives up.
+fn read_request(edit connection: listener.Connection) -> List<u8> {
+  loop {
+    return connection.read_line(max_line_size) catch :idle {
+      connection.idle_timeout = 10ms
+      connection.fill_buffer()
+      connection.idle_timeout = options.idle_timeout
+      continue
+    }
+  }
+}
+
 // The whole reply comes from one read, so its numbers are all from the same moment.
 fn answer(query: Query) -> Text {
-  claim before shared_state.read(_, _) { clock.catch_up returned _ }
+  claim before shared_state.read(_, _) { clock.catch_up returned true }
 
-  clock.catch_up()
+  if not clock.catch_up() { fail listener.EndReason.draining }
   lines = shared_state.read(SharedRack, timed => queries.run(timed.rack, query)) catch refusal {
     return "ERR {describe(refusal)}\n"
   }
@@ -60,9 +74,9 @@ fn answer(query: Query) -> Text {
 
 // The check and the switch are in one change, so no other caller can act between them.
 fn carry_out(command: Command) -> Text {
-  claim before commands.run(_, _) { clock.catch_up returned _ }
+  claim before commands.run(_, _) { clock.catch_up returned true }
 
-  clock.catch_up()
+  if not clock.catch_up() { fail listener.EndReason.draining }
   lines = shared_state.change(
     SharedRack,
     (timed, _) => commands.run(edit timed.rack, command),
