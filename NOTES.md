@@ -1,7 +1,7 @@
 # Notes
 
 ## Open questions about the spec
-- Should `on` or `off` of a breaker or a strip ever be refused? Its ticket names no refusal but `no_such_breaker`, yet switching every outlet could break rule 1, 2 or 10. Those rules stand, so the whole command is then refused with `over_capacity`, `last_live_cord` or `would_stop`, and no switch moves. So `off a` is always refused once a protected machine whose only cord is in strip a has started.
+None.
 
 ## Rules that must always hold
 1. An outlet stays off if turning it on would leave either strip unable to carry the steady load alone.
@@ -38,6 +38,7 @@
 - A feed never trips. Its limit only decides what may be switched on, and what `whatif` says.
 - An empty outlet never waits, and is never the reason for a refusal. So an `on` that only has empty outlets left to switch is accepted even while a drill leaves a strip short.
 - `on` and `off` of a breaker or a strip are judged by their whole result. In mid-surge, one may be accepted where one of its outlets alone would be refused.
+- `off a` is always refused once a protected machine whose only cord is in strip a has started.
 - If an `off` would cut the last live cords of several protected machines, `last_live_cord` names the first in the rack file.
 - A machine that's switched off or cycled during its surge doesn't bring the next start forward.
 - A machine that no power reaches doesn't hold up the line, and keeps its place in it.
