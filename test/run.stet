@@ -128,8 +128,13 @@ fn check_half_held(port: net.Port, outlets: [Text]) {
   start = Clock.monotonic()
   lines = ask(port, "whatif b\nmachines\n")
   if Clock.monotonic() - start > 1s { panic("whatif and machines took over a second") }
-  if not lines[0].starts_with("strip a can_carry=yes ") {
+  if lines.count(line => line.ends_with(" trips_in_ms=never")) != breakers_per_strip {
     panic("a held machine's trip was foreseen")
+  }
+
+  if not lines[0].starts_with("strip a can_carry=no ")
+      or lines.count(line => line.starts_with("stranded ")) != half / 2 {
+    panic("the held machines on strip b aren't stranded")
   }
 
   if lines.count(line => line.contains(" would_stop=")) != half { panic("half aren't held") }
