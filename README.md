@@ -125,7 +125,7 @@ The proofs begin at a parsed command and end at the readings and forecasts, befo
 - The trips and stops that `whatif` foresees while machines are waiting or cycling. On random racks the feed is then failed, and each has to come on the very tick, with no others.
 - That the rack has the numbers, cords, protection and needs that its file gives, that a good file is accepted, and that a loop or another bad list of needs isn't.
 - That `--drills` is what allows drills, callers that act at once, and keeping the ticks in step with the clock, even when the server is held up.
-- That a hold-up loses no request, on a new connection or an open one. slow/hold_up.stet suspends the largest rack for 300 s while a crowd calls. It takes six minutes, so run it by hand, as its first lines say.
+- That a hold-up loses no request, on a new connection or an open one. slow/hold_up.stet suspends the largest rack for 300 s while a crowd calls. It takes six minutes, so run it by hand, as its first lines say. That the listener doesn't take such a crowd for an overload was only checked by hand, since the script doesn't provoke that.
 - The largest rack, of 2,048 machines, which test/run.stet runs through the built server. With half of them held, `whatif` has to answer within a second. So do `start`, `stop`, `cycle`, `machines` and `whatif` with one chain of needs through them all, behind an hour's pause, and `on` and `off` of whole strips in mid-surge.
 
 ## What's checked at run time
