@@ -1257,3 +1257,99 @@ test "every request that arrives in a hold-up is answered, after the missed time
     }
   })
 }
+
+// ## Needs, protection and names together
+
+const protected_db_rack = needs_rack.replace(`["disks"]`, `["disks"], "protected": true`)
+
+test "a machine can be stopped if a running one only needs it by way of one that's off" {
+  with_server(needs_rack, () => {
+    run_and_wait(["start web"], 5s)
+    run_and_wait(["off a1.2", "off b1.2"], 0s)
+    expect machine_states() == ["running", "off", "running", "off", "off"]
+    expect send("stop disks") == "machine disks state=off ma=0 protected=no cords=a2.1,b2.1\nOK"
+    expect machine_states() == ["running", "off", "off", "off", "off"]
+  })
+}
+
+test "start switches on the spare cords of the running machines that it needs" {
+  with_server(needs_rack, () => {
+    run_and_wait(["on a2.1", "on a1.2"], 4s)
+    expect send("start web") == """
+      machine web state=waiting ma=0 protected=no cords=a1.1,b1.1
+      machine db state=running ma=3000 protected=no cords=a1.2,b1.2
+      machine disks state=running ma=4000 protected=no cords=a2.1,b2.1
+      OK
+      """
+    expect send("status b1.2") == "outlet b1.2 state=on ma=1500 machine=db\nOK"
+    expect send("status b2.1") == "outlet b2.1 state=on ma=2000 machine=disks\nOK"
+  })
+}
+
+test "a waiting machine's line says what it needs even if no power reaches it" {
+  with_drills(needs_rack, () => {
+    run_and_wait(["fail a"], 0s)
+    expect send("on a1.2") == "outlet a1.2 state=unpowered ma=0 machine=db\nOK"
+    expect send("machines").lines()[1]
+      == "machine db state=waiting ma=0 protected=no cords=a1.2,b1.2 needs=disks"
+  })
+}
+
+const db_is_stranded = """
+  strip b can_carry=no steady_ma=0 capacity_ma=16000 waiting=0
+  breaker b1 steady_ma=0 rating_ma=10000 trips_in_ms=never
+  breaker b2 steady_ma=0 rating_ma=10000 trips_in_ms=never
+  stranded db cord=a1.2
+  OK
+  """
+
+test "a protected machine that waits for one that it needs is stranded, until it's stopped" {
+  with_server(protected_db_rack, () => {
+    run_and_wait(["on a1.2"], 1s)
+    expect send("machines").lines()[1].ends_with(" needs=disks")
+    expect send("whatif a") == db_is_stranded
+    expect send("stop db") == "machine db state=off ma=0 protected=yes cords=a1.2,b1.2\nOK"
+    forecast = send("whatif a")
+    expect forecast.starts_with("strip b can_carry=yes ") and not forecast.contains("stranded")
+  })
+}
+
+test "a protected machine with both cords switched on is stranded if only one has power" {
+  with_drills(protected_db_rack, () => {
+    run_and_wait(["fail b", "on a1.2", "on b1.2"], 0s)
+    expect send("whatif a") == db_is_stranded
+    forecast = send("whatif b")
+    expect forecast.starts_with("strip a can_carry=yes steady_ma=0 capacity_ma=16000 waiting=1\n")
+    expect not forecast.contains("stranded")
+  })
+}
+
+test "last_live_cord names the first machine in the rack file, and not the first that started" {
+  with_server(protected_db_rack, () => {
+    run_and_wait(["on a1.3"], 1s)
+    run_and_wait(["on a"], 5s)
+    expect send("off a") == "ERR last_live_cord machine=db"
+    expect machine_states() == ["running", "running", "running", "running", "off"]
+  })
+}
+
+test "resetting a breaker that's hot but hasn't tripped does nothing" {
+  with_server(needs_rack.replace(`8000, "surge_ms": 1000`, `20000, "surge_ms": 9000`), () => {
+    run(["on a2.1"])
+    reply = send("reset a2")
+    expect reply.starts_with("breaker a2 state=on ma=4000 ") and reply.ends_with("\nOK")
+    percent = reply.words().filter_map(word => word.strip_prefix("heat_percent=")).first()
+    expect percent?.to_int() is some(heat) and 85 <= heat <= 89
+    expect machine_states() == ["off", "off", "running", "off", "off"]
+  })
+}
+
+test "a machine may have the name of a strip" {
+  with_server(needs_rack.replace(`"gpu"`, `"a"`), () => {
+    expect send("start a") == "machine a state=waiting ma=0 protected=no cords=b2.2\nOK"
+    wait(1s)
+    expect send("status b2.2") == "outlet b2.2 state=on ma=8000 machine=a\nOK"
+    expect outlet_states(send("status")).count(state => state == "off") == 11
+    expect send("stop a") == "machine a state=off ma=0 protected=no cords=b2.2\nOK"
+  })
+}
