@@ -13,12 +13,8 @@ const arguments: List<Str> = ["--rack", "rack.json", "--listen", "127.0.0.1:8090
 
 const small_rack: [u8] = embed "small_rack.json"
 
-fn with_server(file: [u8] = small_rack, scenario: fn()) {
-  scenarios.run(main, settings: arguments, files: [("rack.json", file)], scenario)
-}
-
-fn with_drills(file: [u8] = small_rack, scenario: fn()) {
-  settings = arguments + ["--drills"]
+fn with_server(file: [u8], drills: Bool = false, scenario: fn()) {
+  settings = if drills { arguments + ["--drills"] } else { arguments }
   scenarios.run(main, settings: settings, files: [("rack.json", file)], scenario)
 }
 
@@ -40,10 +36,10 @@ fn send_while_held_up(time: Duration, request: Str) -> Text {
   })
 }
 
-// Sends commands that have to be accepted, and waits for the machines to start.
-fn run(commands: [Str]) {
-  for command in commands { expect send(command).ends_with("OK") }
-  wait(10s)
+// Sends commands together, which have to be accepted. The usual wait lets the machines start.
+fn run(commands: [Str], then_wait: Duration = 10s) {
+  expect send(commands.join("\n")).lines().count(line => line == "OK") == commands.size
+  wait(then_wait)
 }
 
 // Returns one value from the first line of a part's status.
@@ -53,7 +49,7 @@ fn field(part: Str, name: Str) -> Text {
 }
 
 test "status lists the rack, a strip, a breaker or an outlet" {
-  with_server(() => {
+  with_server(small_rack, () => {
     run(["on a2.1"])
     expect send("status a2.2") == "outlet a2.2 state=off ma=0\nOK"
     expect send("status a2") == """
@@ -69,7 +65,7 @@ test "status lists the rack, a strip, a breaker or an outlet" {
 }
 
 test "machines lists each machine with its cords" {
-  with_server(() => {
+  with_server(small_rack, () => {
     run(["on b1.2"])
     expect send("machines") == """
       machine db state=off ma=0 protected=yes cords=a1.1,b1.1
@@ -82,7 +78,7 @@ test "machines lists each machine with its cords" {
 }
 
 test "two live cords share a machine's draw, and one takes all of it" {
-  with_server(() => {
+  with_server(small_rack, () => {
     run(["on a1.1", "on b1.1", "on a1.2"])
     expect [field("a1.1", "ma"), field("b1.1", "ma"), field("a1", "ma")] == ["1501", "1500", "3501"]
     expect send("off a1.1") == "outlet a1.1 state=off ma=0 machine=db\nOK"
@@ -91,7 +87,7 @@ test "two live cords share a machine's draw, and one takes all of it" {
 }
 
 test "machines that are switched on together start one at a time" {
-  with_server(() => {
+  with_server(small_rack, () => {
     expect send("on a1.1\non a1.2") == """
       outlet a1.1 state=waiting ma=0 machine=db
       OK
@@ -109,7 +105,7 @@ test "machines that are switched on together start one at a time" {
 }
 
 test "machines that are switched on while the server is held up still start one at a time" {
-  with_server(() => {
+  with_server(small_rack, () => {
     expect send("status").ends_with("OK")
     expect send_while_held_up(5s, "on a1.1\non a1.2").ends_with("OK")
     machines = send("machines")
@@ -130,21 +126,21 @@ test "a request that arrives while the server is held up sees all the time that 
     ("restore a", "feed=up ma=10001 "),
     ("overload batch 1", "state=starting ma=7001 "),
   )
-  with_drills(() => {
+  with_server(small_rack, drills: true, () => {
     expect send("on a1.1\non a2.1").ends_with("OK")
     expect send_while_held_up(3s, request).contains(part_of_reply)
   })
 }
 
 test "an empty outlet can be switched, and switching twice is harmless" {
-  with_server(() => {
+  with_server(small_rack, () => {
     for _ in 0..2 { expect send("on b1.4") == "outlet b1.4 state=on ma=0\nOK" }
     for _ in 0..2 { expect send("off b1.4") == "outlet b1.4 state=off ma=0\nOK" }
   })
 }
 
 test "a protected machine's last live cord can't be cut, and another machine's can" {
-  with_server(() => {
+  with_server(small_rack, () => {
     run(["off a1.1", "on a1.1", "on a1.2"])
     expect send("off a1.1") == "ERR last_live_cord machine=db"
     expect field("a1.1", "state") == "on"
@@ -157,7 +153,7 @@ test "a protected machine's last live cord can't be cut, and another machine's c
 
 // `simulate` runs this many times. With `only: []` just the order of the server's tasks changes.
 test "when two callers each cut one cord of a protected machine, one is refused" {
-  with_server(() => {
+  with_server(small_rack, () => {
     run(["on a1.1", "on b1.1"])
     replies = simulate(only: [], () => tasks.map(["a1.1", "b1.1"], id => send_on(id, "off {id}")))
     expect replies.count(reply => reply.ends_with("OK")) == 1
@@ -167,7 +163,7 @@ test "when two callers each cut one cord of a protected machine, one is refused"
 }
 
 test "an outlet stays off if the smaller feed couldn't carry the rack" {
-  with_server(() => {
+  with_server(small_rack, () => {
     run(["on a1.1", "on a1.2", "on a2.1"])
     before = send("status")
     expect send("on a1.3") == "ERR over_capacity strip=b load_ma=11501 limit_ma=11000"
@@ -179,7 +175,7 @@ test "an outlet stays off if the smaller feed couldn't carry the rack" {
 }
 
 test "an outlet stays off if its breaker couldn't carry its machines without the other strip" {
-  with_server(() => {
+  with_server(small_rack, () => {
     run(["on a1.1", "on a1.2", "on a1.3", "on b1.1", "on b1.2"])
     expect [field("b1", "ma"), field("b1", "alone_ma")] == ["2500", "5001"]
     expect send("on b1.3") == "ERR over_capacity breaker=b1 load_ma=6001 limit_ma=6000"
@@ -188,7 +184,7 @@ test "an outlet stays off if its breaker couldn't carry its machines without the
 }
 
 test "when two callers want the last of the capacity, one gets it" {
-  with_server(() => {
+  with_server(small_rack, () => {
     run(["on a1.1", "on a2.1"])
     replies = simulate(only: [], () => tasks.map(["a1.2", "b1.3"], id => send_on(id, "on {id}")))
     expect replies.count(reply => reply.ends_with("OK")) == 1
@@ -216,7 +212,7 @@ test "a long surge trips its breaker, which can be reset once it has cooled" {
 }
 
 test "a failed feed moves its load to the other strip, and its machines restart when it's back" {
-  with_drills(() => {
+  with_server(small_rack, drills: true, () => {
     run(["on a1.1", "on b1.1", "on a2.1"])
     expect send("fail a").starts_with("strip a feed=down ma=0 ")
     expect [field("b", "ma"), field("a1.1", "state")] == ["3001", "unpowered"]
@@ -232,7 +228,7 @@ test "a failed feed moves its load to the other strip, and its machines restart 
 }
 
 test "a machine that draws too much trips one breaker and then the other" {
-  with_drills(() => {
+  with_server(small_rack, drills: true, () => {
     run(["on a1.1", "on b1.1"])
     expect send("overload db 20999").starts_with("machine db state=running ma=24000 ")
     wait(9s)
@@ -248,7 +244,7 @@ test "a machine that draws too much trips one breaker and then the other" {
 }
 
 test "whatif says what the other strip would carry and which machines would stop" {
-  with_server(() => {
+  with_server(small_rack, () => {
     run(["on a1.1", "on b1.1", "on b1.2", "on a2.1"])
     before = send("status")
     expect send("whatif a") == """
@@ -269,7 +265,7 @@ test "whatif says what the other strip would carry and which machines would stop
 }
 
 test "whatif foresees a trip that only the loss of a feed would cause" {
-  with_drills(() => {
+  with_server(small_rack, drills: true, () => {
     run(["on a1.1", "on b1.1"])
     run(["overload db 8999"])
     expect field("b1", "heat_percent") == "0"
@@ -283,7 +279,7 @@ test "whatif foresees a trip that only the loss of a feed would cause" {
 }
 
 test "a strip can't carry the rack without its feed, or with more than its feed is good for" {
-  with_drills(() => {
+  with_server(small_rack, drills: true, () => {
     run(["on a1.1", "on a2.1"])
     run(["overload db 3499"])
     expect send("whatif b").starts_with("strip a can_carry=yes steady_ma=12000 ")
@@ -295,7 +291,7 @@ test "a strip can't carry the rack without its feed, or with more than its feed 
 }
 
 test "drills are refused unless the server was started with them" {
-  with_server(() => {
+  with_server(small_rack, () => {
     run(["on a1.1"])
     before = send("status")
     expect send(each("fail a", "restore a", "overload db 1")) == "ERR drills_disabled"
@@ -304,7 +300,7 @@ test "drills are refused unless the server was started with them" {
 }
 
 test "a mistaken request is told why, and the connection stays open" {
-  with_server(() => {
+  with_server(small_rack, () => {
     expect send("status a3") == "ERR no_such_breaker"
     expect send("status a2.3") == "ERR no_such_outlet"
     expect send("on b1.5") == "ERR no_such_outlet"
@@ -321,7 +317,7 @@ test "quit, an unknown command or a long line closes the connection, and later l
     ("hello", "ERR unknown_command\n"),
     ("status {"a".repeat(300)}", "ERR line_too_long\n"),
   )
-  with_server(() => {
+  with_server(small_rack, () => {
     reply = write_bytes("stranger", "{line}\nstatus\n", 1s)
     expect reply.bytes() == last_words
     expect reply.is_closed()
@@ -350,14 +346,14 @@ test "a bad rack file stops the server from starting" {
 }
 
 test "a second server on the same port exits with 1, and leaves the first alone" {
-  with_server(() => {
+  with_server(small_rack, () => {
     expect run_command(arguments.join(" ")).exit_code == 1
     expect send("status").ends_with("OK")
   })
 }
 
 test "a command that's cut off isn't run, since it may be the start of another outlet's name" {
-  with_server(() => {
+  with_server(small_rack, () => {
     run(["on a1.2"])
     expect write_bytes("dropped", "off a1.2", 1s).bytes().is_empty()
     close("dropped")
@@ -398,7 +394,7 @@ test "a rack may have no machines" {
 }
 
 test "a minute of silence closes the connection, and leaves its outlets on" {
-  with_server(() => {
+  with_server(small_rack, () => {
     expect send_on("idler", "on a1.2").ends_with("OK")
     wait(58s)
     expect send_on("idler", "status").ends_with("OK")
@@ -409,7 +405,7 @@ test "a minute of silence closes the connection, and leaves its outlets on" {
 }
 
 test "a shutdown doesn't wait for an idle client" {
-  with_server(() => {
+  with_server(small_rack, () => {
     expect send("status").ends_with("OK")
     since = checkpoint()
     send_sigterm()
@@ -428,12 +424,6 @@ fn surge_rack_rated(strip: Str, rating_ma: Int) -> List<u8> {
   surge_rack.replace("{start}10000", "{start}{rating_ma}")
 }
 
-// Sends commands together, which have to be accepted, and then waits.
-fn run_and_wait(commands: [Str], time: Duration) {
-  expect send(commands.join("\n")).lines().count(line => line == "OK") == commands.size
-  wait(time)
-}
-
 // The machines' states, in the order of the rack file.
 fn machine_states() -> List<Text> {
   send("machines").words().filter_map(word => word.strip_prefix("state=").map(state => Text(state)))
@@ -443,14 +433,14 @@ fn disks_line() -> Text { send("machines").lines()[1] }
 
 test "a start that would stop a protected machine is held until it's safe, and others go ahead" {
   with_server(surge_rack, () => {
-    run_and_wait(["on a1.1"], 1s)
-    run_and_wait(["on a1.2", "on a1.3"], 4s)
+    run(["on a1.1"], then_wait: 1s)
+    run(["on a1.2", "on a1.3"], then_wait: 4s)
     expect machine_states() == ["running", "waiting", "running"]
     expect field("a1", "heat_percent") == "0"
     expect disks_line()
       == "machine disks state=waiting ma=0 protected=no cords=a1.2,b1.2 would_stop=db"
 
-    run_and_wait(["on b1.2"], 4s)
+    run(["on b1.2"], then_wait: 4s)
     expect not send("machines").contains("would_stop")
     expect machine_states() == ["running", "running", "running"]
     expect not send("status").contains("tripped")
@@ -459,7 +449,7 @@ test "a start that would stop a protected machine is held until it's safe, and o
 
 test "an off is refused if it would move a surge onto a protected machine's only breaker" {
   with_server(surge_rack, () => {
-    run_and_wait(["on a1.1", "on a1.2", "on b1.2"], 1s)
+    run(["on a1.1", "on a1.2", "on b1.2"], then_wait: 1s)
     expect send("off b1.2") == "ERR would_stop machine=db"
     expect machine_states() == ["running", "starting", "off"]
 
@@ -472,8 +462,8 @@ test "an off is refused if it would move a surge onto a protected machine's only
 
 test "a surge may trip a breaker that a protected machine can spare, but its other cord stays on" {
   with_server(surge_rack, () => {
-    run_and_wait(["on a1.1", "on b1.1"], 1s)
-    run_and_wait(["on a1.2"], 500ms)
+    run(["on a1.1", "on b1.1"], then_wait: 1s)
+    run(["on a1.2"], then_wait: 500ms)
     expect machine_states() == ["running", "starting", "off"]
     expect send("off b1.1") == "ERR would_stop machine=db"
 
@@ -486,8 +476,8 @@ test "a surge may trip a breaker that a protected machine can spare, but its oth
 
 test "an on is refused if it would bring a surge to a protected machine's only breaker" {
   with_server(surge_rack_rated("a", 5000), () => {
-    run_and_wait(["on a1.1"], 1s)
-    run_and_wait(["on b1.2"], 500ms)
+    run(["on a1.1"], then_wait: 1s)
+    run(["on b1.2"], then_wait: 500ms)
     expect machine_states() == ["running", "starting", "off"]
     expect send("on a1.2") == "ERR would_stop machine=db"
     expect field("a1.2", "state") == "off"
@@ -500,7 +490,7 @@ test "an on is refused if it would bring a surge to a protected machine's only b
 
 test "when two callers each cut a cord in mid-surge, and only one can be spared, one is refused" {
   with_server(surge_rack, () => {
-    run_and_wait(["on a1.1", "on b1.1", "on a1.2", "on b1.2"], 1s)
+    run(["on a1.1", "on b1.1", "on a1.2", "on b1.2"], then_wait: 1s)
     replies = simulate(only: [], () => tasks.map(["b1.1", "b1.2"], id => send_on(id, "off {id}")))
     expect replies.count(reply => reply.ends_with("OK")) == 1
     expect replies.has("ERR would_stop machine=db")
@@ -511,7 +501,7 @@ test "when two callers each cut a cord in mid-surge, and only one can be spared,
 
 test "a start is held for a trip that would follow from another" {
   with_server(surge_rack_rated("b", 3000), () => {
-    run_and_wait(["on a1.1", "on a1.2", "on b1.2"], 5s)
+    run(["on a1.1", "on a1.2", "on b1.2"], then_wait: 5s)
     expect disks_line()
       == "machine disks state=waiting ma=0 protected=no cords=a1.2,b1.2 would_stop=db"
     expect [field("a1", "heat_percent"), field("b1", "heat_percent")] == ["0", "0"]
@@ -520,18 +510,18 @@ test "a start is held for a trip that would follow from another" {
 
 test "a protected machine is held if its own surge would stop it" {
   with_server(surge_rack.replace(`"b1.2"]`, `"b1.2"], "protected": true`), () => {
-    run_and_wait(["on a1.2"], 4s)
+    run(["on a1.2"], then_wait: 4s)
     expect disks_line()
       == "machine disks state=waiting ma=0 protected=yes cords=a1.2,b1.2 would_stop=disks"
-    run_and_wait(["on b1.2"], 4s)
+    run(["on b1.2"], then_wait: 4s)
     expect machine_states() == ["off", "running", "off"]
   })
 }
 
 test "a start is held while a feed is down, and whatif foresees that" {
-  with_drills(surge_rack, () => {
-    run_and_wait(["on a1.1", "on b1.1"], 1s)
-    run_and_wait(["fail a", "on a1.2", "on b1.2"], 1s)
+  with_server(surge_rack, drills: true, () => {
+    run(["on a1.1", "on b1.1"], then_wait: 1s)
+    run(["fail a", "on a1.2", "on b1.2"], then_wait: 1s)
     held = "machine disks state=waiting ma=0 protected=no cords=a1.2,b1.2 would_stop=db"
     expect disks_line() == held
     expect send("overload disks 0") == "{held}\nOK"
@@ -541,7 +531,7 @@ test "a start is held while a feed is down, and whatif foresees that" {
       OK
       """
 
-    run_and_wait(["restore a"], 4s)
+    run(["restore a"], then_wait: 4s)
     expect machine_states() == ["running", "running", "off"]
     expect not send("status").contains("tripped")
   })
@@ -549,7 +539,7 @@ test "a start is held while a feed is down, and whatif foresees that" {
 
 test "no line has would_stop while a machine is surging" {
   with_server(surge_rack.replace(`1000, "surge_ms": 0`, `1000, "surge_ms": 2000`), () => {
-    run_and_wait(["on a1.1", "on a1.2", "on a1.3"], 1s)
+    run(["on a1.1", "on a1.2", "on a1.3"], then_wait: 1s)
     expect machine_states() == ["running", "waiting", "starting"]
     expect not send("machines").contains("would_stop")
     wait(2s)
@@ -559,7 +549,7 @@ test "no line has would_stop while a machine is surging" {
 
 test "a strip can't carry the rack if a protected machine would stop, but can if another would" {
   with_server(surge_rack, () => {
-    run_and_wait(["on a1.1", "on a1.3"], 2s)
+    run(["on a1.1", "on a1.3"], then_wait: 2s)
     expect send("whatif a") == """
       strip b can_carry=no steady_ma=0 capacity_ma=16000 waiting=0
       breaker b1 steady_ma=0 rating_ma=10000 trips_in_ms=never
@@ -604,12 +594,12 @@ test "an unknown need, a repeated one or a loop stops the server from starting" 
 
 test "a machine waits for one that it needs while others go ahead, and then runs on without it" {
   with_server(needs_rack, () => {
-    run_and_wait(["on a1.2", "on a1.3"], 2s)
+    run(["on a1.2", "on a1.3"], then_wait: 2s)
     expect machine_states() == ["off", "waiting", "off", "running", "off"]
     expect send("machines").lines()[1]
       == "machine db state=waiting ma=0 protected=no cords=a1.2,b1.2 needs=disks"
 
-    run_and_wait(["on a2.1"], 3s)
+    run(["on a2.1"], then_wait: 3s)
     expect machine_states() == ["off", "running", "running", "running", "off"]
     run(["off a2.1"])
     expect machine_states() == ["off", "running", "off", "running", "off"]
@@ -630,7 +620,7 @@ test "needs comes before would_stop" {
 // ## Machines by name
 
 test "start brings up all that a machine needs in order, and so does the end of an outage" {
-  with_drills(needs_rack, () => {
+  with_server(needs_rack, drills: true, () => {
     expect send("start web") == """
       machine web state=waiting ma=0 protected=no cords=a1.1,b1.1 needs=db
       machine db state=waiting ma=0 protected=no cords=a1.2,b1.2 needs=disks
@@ -648,7 +638,7 @@ test "start brings up all that a machine needs in order, and so does the end of 
       OK
       """
 
-    run_and_wait(["fail a", "fail b", "restore b"], 400ms)
+    run(["fail a", "fail b", "restore b"], then_wait: 400ms)
     expect machine_states() == ["waiting", "waiting", "starting", "off", "off"]
     wait(1.4s)
     expect machine_states() == ["waiting", "starting", "running", "off", "off"]
@@ -675,8 +665,9 @@ test "start switches nothing on unless there's room for all of it" {
 }
 
 test "a start with no switch to move is accepted even while a strip is short" {
-  with_drills(needs_rack, () => {
-    run(["start disks", "overload disks 7000", "start disks"])
+  with_server(needs_rack, drills: true, () => {
+    run(["start disks"])
+    run(["overload disks 7000", "start disks"])
     expect send("start db") == "ERR over_capacity breaker=a2 load_ma=11000 limit_ma=10000"
   })
 }
@@ -684,8 +675,8 @@ test "a start with no switch to move is accepted even while a strip is short" {
 test "start is refused if it would bring a surge to a protected machine's only breaker" {
   (before_a1, after_a1) = heavy_db_rack.replace(`["disks"]`, "[]").cut_bytes("10000")
   with_server(concat([before_a1, "5000", after_a1 else panic("a1 has no rating")]), () => {
-    run_and_wait(["on a1.3"], 1s)
-    run_and_wait(["on b1.2"], 500ms)
+    run(["on a1.3"], then_wait: 1s)
+    run(["on b1.2"], then_wait: 500ms)
     expect send("start db") == "ERR would_stop machine=net"
     expect field("a1.2", "state") == "off"
     run(["stop db"])
@@ -723,7 +714,7 @@ test "a command for a machine has to name just one that's in the rack" {
 
 test "a running machine can't be stopped or cycled if it's protected, or a running one needs it" {
   with_server(needs_rack, () => {
-    run_and_wait(["start web", "start net"], 6s)
+    run(["start web", "start net"], then_wait: 6s)
     expect send("stop net") == "ERR last_live_cord machine=net"
     expect send("stop disks") == "ERR needed_by machine=db"
     expect send("cycle net") == "ERR last_live_cord machine=net"
@@ -743,7 +734,7 @@ test "a running machine can't be stopped or cycled if it's protected, or a runni
 
 test "stop cuts both cords of a surging machine at once, where cutting one would be refused" {
   with_server(surge_rack, () => {
-    run_and_wait(["on b1.1", "start disks"], 1s)
+    run(["on b1.1", "start disks"], then_wait: 1s)
     expect send("off a1.2") == "ERR would_stop machine=db"
     run(["stop disks"])
     expect machine_states() == ["running", "off", "off"]
@@ -752,7 +743,7 @@ test "stop cuts both cords of a surging machine at once, where cutting one would
 
 test "a cycled machine keeps its room, and starts again even if its caller has gone" {
   with_server(needs_rack, () => {
-    run_and_wait(["start disks"], 2s)
+    run(["start disks"], then_wait: 2s)
     cycling = "machine disks state=cycling ma=0 protected=no cords=a2.1,b2.1\nOK"
     expect send_on("leaver", "cycle disks 2000") == cycling
     close("leaver")
@@ -771,7 +762,7 @@ test "a cycled machine keeps its room, and starts again even if its caller has g
 test "a pause is 5 s by default" {
   with_server(needs_rack, () => {
     run(["start gpu"])
-    run_and_wait(["cycle gpu"], 4.8s)
+    run(["cycle gpu"], then_wait: 4.8s)
     expect machine_states()[4] == "cycling"
     wait(100ms)
     expect machine_states()[4] == "running"
@@ -779,8 +770,8 @@ test "a pause is 5 s by default" {
 }
 
 test "whatif foresees a trip that comes after a pause and a need" {
-  with_drills(heavy_db_rack, () => {
-    run_and_wait(["start disks"], 2s)
+  with_server(heavy_db_rack, drills: true, () => {
+    run(["start disks"], then_wait: 2s)
     forecast = """
       OK
       strip b can_carry=no steady_ma=0 capacity_ma=16000 waiting=2
@@ -834,7 +825,7 @@ test "on switches every outlet under a breaker, even the empty ones, and no othe
 
 test "a strip's machines start in the order that they need, and their second cords go live at once" {
   with_server(roomy_rack, () => {
-    run_and_wait(["on b"], 400ms)
+    run(["on b"], then_wait: 400ms)
     expect machine_states() == ["waiting", "waiting", "starting", "waiting", "waiting"]
     wait(1.4s)
     expect machine_states() == ["waiting", "starting", "running", "waiting", "waiting"]
@@ -852,11 +843,11 @@ test "a strip's machines start in the order that they need, and their second cor
 }
 
 test "on leaves a feed down, and doesn't switch on a needed machine elsewhere" {
-  with_drills(roomy_rack, () => {
+  with_server(roomy_rack, drills: true, () => {
     run(["fail a"])
     expect outlet_states(send("on a1")) == List.filled(3, "unpowered")
     expect field("a", "feed") == "down"
-    run_and_wait(["restore a"], 1s)
+    run(["restore a"], then_wait: 1s)
     expect machine_states() == ["waiting", "waiting", "off", "running", "off"]
     expect send("machines").lines()[1].ends_with(" needs=disks")
   })
@@ -871,8 +862,9 @@ test "on switches nothing, not even an empty outlet, unless there's room for all
 }
 
 test "an on with only empty outlets left to switch is accepted even while a strip is short" {
-  with_drills(roomy_rack, () => {
-    run(["on a2.1", "overload disks 7000"])
+  with_server(roomy_rack, drills: true, () => {
+    run(["on a2.1"])
+    run(["overload disks 7000"])
     expect outlet_states(send("on a2")) == List.filled(3, "on")
     expect send("on a") == "ERR over_capacity strip=a load_ma=16500 limit_ma=16000"
   })
@@ -880,8 +872,8 @@ test "an on with only empty outlets left to switch is accepted even while a stri
 
 test "a strip stays as it is if switching it on would bring a surge to a protected machine" {
   with_server(surge_rack_rated("a", 5000), () => {
-    run_and_wait(["on a1.1"], 1s)
-    run_and_wait(["on b1.2"], 500ms)
+    run(["on a1.1"], then_wait: 1s)
+    run(["on b1.2"], then_wait: 500ms)
     expect send("on a") == "ERR would_stop machine=db"
     expect outlet_states(send("status a")) == ["on", "off", "off"]
   })
@@ -903,7 +895,7 @@ test "a switch has to name just one strip, breaker or outlet that's in the rack"
 
 test "a strip can be switched off and on again while every machine runs" {
   with_server(roomy_rack, () => {
-    run_and_wait(["on a", "on b"], 6s)
+    run(["on a", "on b"], then_wait: 6s)
     reply = send("off a")
     expect reply.starts_with("strip a feed=up ma=0 alone_ma=10500 capacity_ma=16000\n")
     expect outlet_states(reply) == List.filled(6, "off")
@@ -918,7 +910,7 @@ test "a strip can be switched off and on again while every machine runs" {
 
 test "switching off a breaker stops the machines with no other cord, even if they're needed" {
   with_server(roomy_rack, () => {
-    run_and_wait(["on a", "on b"], 6s)
+    run(["on a", "on b"], then_wait: 6s)
     run(["off b2"])
     expect machine_states() == ["running", "running", "running", "running", "off"]
     expect send("status a2.1") == "outlet a2.1 state=on ma=4000 machine=disks\nOK"
@@ -931,7 +923,7 @@ test "switching off a breaker stops the machines with no other cord, even if the
 
 test "switching breakers and strips leaves a pause alone, until all its cords are off" {
   with_server(roomy_rack, () => {
-    run_and_wait(["start disks"], 2s)
+    run(["start disks"], then_wait: 2s)
     for command in ["cycle disks 3600000", "on a2", "off a"] {
       run([command])
       expect machine_states()[2] == "cycling"
@@ -939,15 +931,15 @@ test "switching breakers and strips leaves a pause alone, until all its cords ar
 
     run(["off b2"])
     expect machine_states()[2] == "off"
-    run_and_wait(["on b2"], 2s)
+    run(["on b2"], then_wait: 2s)
     expect machine_states() == ["off", "off", "running", "off", "running"]
   })
 }
 
 test "a tripped breaker stays tripped when its outlets are switched" {
-  with_drills(roomy_rack, () => {
+  with_server(roomy_rack, drills: true, () => {
     for command in ["start kvm", "overload kvm 200000", "overload kvm 0"] {
-      run_and_wait([command], 1s)
+      run([command], then_wait: 1s)
     }
 
     for (request, state) in [("off b2", "off"), ("on b2", "unpowered")] {
@@ -960,7 +952,7 @@ test "a tripped breaker stays tripped when its outlets are switched" {
 
 test "off switches nothing if one of its outlets is a protected machine's last live cord" {
   cut = each("off b1", "fail b")
-  with_drills(roomy_rack, () => {
+  with_server(roomy_rack, drills: true, () => {
     run(["on a", "on b"])
     run([cut])
     before = send("status")
@@ -972,7 +964,7 @@ test "off switches nothing if one of its outlets is a protected machine's last l
 
 test "a strip stays on if the other couldn't stand the surge that's under way" {
   with_server(surge_rack, () => {
-    run_and_wait(["on a", "on b"], 1s)
+    run(["on a", "on b"], then_wait: 1s)
     expect send("off b") == "ERR would_stop machine=db"
     expect outlet_states(send("status b")) == ["on", "on", "waiting"]
     wait(3s)
@@ -1014,7 +1006,7 @@ const stranding_rack = rack_of([
 
 test "whatif gives no all-clear while a protected machine is waiting on that feed alone" {
   with_server(stranding_rack, () => {
-    run_and_wait(["start big", "start p"], 400ms)
+    run(["start big", "start p"], then_wait: 400ms)
     expect send("whatif a") == """
       strip b can_carry=no steady_ma=2000 capacity_ma=16000 waiting=0
       breaker b1 steady_ma=2000 rating_ma=10000 trips_in_ms=never
@@ -1036,7 +1028,7 @@ test "whatif gives no all-clear while a protected machine is waiting on that fee
 
 test "only a protected machine is stranded, and only until its other cord is switched on" {
   with_server(stranding_rack, () => {
-    run_and_wait(["start big", "on b1.3", "start u"], 400ms)
+    run(["start big", "on b1.3", "start u"], then_wait: 400ms)
     expect send("whatif b") == """
       strip a can_carry=no steady_ma=2000 capacity_ma=16000 waiting=0
       breaker a1 steady_ma=2000 rating_ma=10000 trips_in_ms=never
@@ -1044,7 +1036,7 @@ test "only a protected machine is stranded, and only until its other cord is swi
       OK
       """
 
-    run_and_wait(["on a1.3"], 0s)
+    run(["on a1.3"], then_wait: 0s)
     expect send("whatif b") == """
       strip a can_carry=yes steady_ma=2000 capacity_ma=16000 waiting=1
       breaker a1 steady_ma=2000 rating_ma=10000 trips_in_ms=never
@@ -1054,7 +1046,7 @@ test "only a protected machine is stranded, and only until its other cord is swi
 }
 
 test "a machine that no power reaches isn't stranded" {
-  with_drills(stranding_rack, () => {
+  with_server(stranding_rack, drills: true, () => {
     run(["fail a", "start p"])
     expect send("whatif a") == """
       strip b can_carry=yes steady_ma=0 capacity_ma=16000 waiting=0
@@ -1066,7 +1058,7 @@ test "a machine that no power reaches isn't stranded" {
 
 test "stranded machines come last, in rack file order" {
   with_server(stranding_rack, () => {
-    run_and_wait(["on a1.1", "on a1.3", "on a1.2"], 400ms)
+    run(["on a1.1", "on a1.3", "on a1.2"], then_wait: 400ms)
     expect send("whatif a").ends_with("""
       machine big stops_in_ms=0 protected=no
       stranded p cord=a1.2
@@ -1090,7 +1082,7 @@ const warm_rack = rack_of(
 
 test "the line waits for a warm breaker that a surge would trip by way of another trip" {
   with_server(warm_rack, () => {
-    run_and_wait(["start x", "start y", "start z"], 11s)
+    run(["start x", "start y", "start z"], then_wait: 11s)
     expect machine_states() == ["running", "waiting", "waiting"]
 
     // x started on the first tick, so y starts on tick 128.
@@ -1107,7 +1099,7 @@ test "the line waits for a warm breaker that a surge would trip by way of anothe
 
 test "a start doesn't wait if only a cold breaker would trip" {
   with_server(warm_rack.replace(`"surge_ms": 3000`, `"surge_ms": 2000`), () => {
-    run_and_wait(["start x", "start y"], 10.4s)
+    run(["start x", "start y"], then_wait: 10.4s)
     expect machine_states() == ["running", "starting", "off"]
     wait(2.4s)
     expect [field("a1", "state"), field("b1", "state")] == ["tripped", "on"]
@@ -1125,7 +1117,7 @@ test "a breaker that can't cool holds up nobody, even if its trip would follow f
     .replace(`"surge_ms": 9000`, `"surge_ms": 1000`)
     .replace("b1.3", "a1.3")
   with_server(file, () => {
-    run_and_wait(["start x", "start y", "start z"], 30s)
+    run(["start x", "start y", "start z"], then_wait: 30s)
     expect machine_states() == ["running", "waiting", "running"]
     expect not send("status").contains("tripped")
   })
@@ -1142,9 +1134,9 @@ const tripping_rack = rack_of([
 test "reset brings up a protected machine that was behind one whose surge tripped the breaker" {
   surge_ms = each(3000, 2000)  // The shorter one trips it on its last tick.
   with_server(tripping_rack.replace(`"surge_ms": 3000`, "\"surge_ms\": {surge_ms}"), () => {
-    run_and_wait(["on a1"], 18s)
+    run(["on a1"], then_wait: 18s)
     expect field("a1", "state") == "tripped"
-    run_and_wait(["reset a1"], 1s)
+    run(["reset a1"], then_wait: 1s)
     lines = """
       machine big state=waiting ma=0 protected=no cords=a1.1 would_stop=p
       machine p state=running ma=1000 protected=yes cords=a1.2
@@ -1158,10 +1150,10 @@ test "reset brings up a protected machine that was behind one whose surge trippe
 }
 
 test "a starting machine that fail stops keeps its place" {
-  with_drills(tripping_rack, () => {
-    run_and_wait(["on a1"], 400ms)
-    run_and_wait(["fail a"], 5s)
-    run_and_wait(["restore a"], 1s)
+  with_server(tripping_rack, drills: true, () => {
+    run(["on a1"], then_wait: 400ms)
+    run(["fail a"], then_wait: 5s)
+    run(["restore a"], then_wait: 1s)
     expect machine_states() == ["starting", "waiting"]
   })
 }
@@ -1211,7 +1203,7 @@ fn unlucky_main() -> u8 {
 
 fn with_held_rack(scenario: fn()) {
   scenarios.run(unlucky_main, settings: arguments, () => {
-    run_and_wait(["on a", "on b"], 0s)
+    run(["on a", "on b"], then_wait: 0s)
     scenario()
   })
 }
@@ -1242,7 +1234,7 @@ test "every request that arrives in a hold-up is answered, after the missed time
       if progress is :in_mid_request { _ = write_bytes("{at}", "status ", 100ms) }
     }
 
-    run_and_wait(["cycle timer {seconds * 1000 - 500}"], 0s)
+    run(["cycle timer {seconds * 1000 - 500}"], then_wait: 0s)
     main_host().pause(Duration.from_seconds(seconds))
     wait(Duration.from_seconds(seconds) - 700ms)
     replies = tasks.map_index(callers.size, at => {
@@ -1264,8 +1256,8 @@ const protected_db_rack = needs_rack.replace(`["disks"]`, `["disks"], "protected
 
 test "a machine can be stopped if a running one only needs it by way of one that's off" {
   with_server(needs_rack, () => {
-    run_and_wait(["start web"], 5s)
-    run_and_wait(["off a1.2", "off b1.2"], 0s)
+    run(["start web"], then_wait: 5s)
+    run(["off a1.2", "off b1.2"], then_wait: 0s)
     expect machine_states() == ["running", "off", "running", "off", "off"]
     expect send("stop disks") == "machine disks state=off ma=0 protected=no cords=a2.1,b2.1\nOK"
     expect machine_states() == ["running", "off", "off", "off", "off"]
@@ -1274,7 +1266,7 @@ test "a machine can be stopped if a running one only needs it by way of one that
 
 test "start switches on the spare cords of the running machines that it needs" {
   with_server(needs_rack, () => {
-    run_and_wait(["on a2.1", "on a1.2"], 4s)
+    run(["on a2.1", "on a1.2"], then_wait: 4s)
     expect send("start web") == """
       machine web state=waiting ma=0 protected=no cords=a1.1,b1.1
       machine db state=running ma=3000 protected=no cords=a1.2,b1.2
@@ -1287,8 +1279,8 @@ test "start switches on the spare cords of the running machines that it needs" {
 }
 
 test "a waiting machine's line says what it needs even if no power reaches it" {
-  with_drills(needs_rack, () => {
-    run_and_wait(["fail a"], 0s)
+  with_server(needs_rack, drills: true, () => {
+    run(["fail a"], then_wait: 0s)
     expect send("on a1.2") == "outlet a1.2 state=unpowered ma=0 machine=db\nOK"
     expect send("machines").lines()[1]
       == "machine db state=waiting ma=0 protected=no cords=a1.2,b1.2 needs=disks"
@@ -1305,7 +1297,7 @@ const db_is_stranded = """
 
 test "a protected machine that waits for one that it needs is stranded, until it's stopped" {
   with_server(protected_db_rack, () => {
-    run_and_wait(["on a1.2"], 1s)
+    run(["on a1.2"], then_wait: 1s)
     expect send("machines").lines()[1].ends_with(" needs=disks")
     expect send("whatif a") == db_is_stranded
     expect send("stop db") == "machine db state=off ma=0 protected=yes cords=a1.2,b1.2\nOK"
@@ -1315,8 +1307,8 @@ test "a protected machine that waits for one that it needs is stranded, until it
 }
 
 test "a protected machine with both cords switched on is stranded if only one has power" {
-  with_drills(protected_db_rack, () => {
-    run_and_wait(["fail b", "on a1.2", "on b1.2"], 0s)
+  with_server(protected_db_rack, drills: true, () => {
+    run(["fail b", "on a1.2", "on b1.2"], then_wait: 0s)
     expect send("whatif a") == db_is_stranded
     forecast = send("whatif b")
     expect forecast.starts_with("strip a can_carry=yes steady_ma=0 capacity_ma=16000 waiting=1\n")
@@ -1326,8 +1318,8 @@ test "a protected machine with both cords switched on is stranded if only one ha
 
 test "last_live_cord names the first machine in the rack file, and not the first that started" {
   with_server(protected_db_rack, () => {
-    run_and_wait(["on a1.3"], 1s)
-    run_and_wait(["on a"], 5s)
+    run(["on a1.3"], then_wait: 1s)
+    run(["on a"], then_wait: 5s)
     expect send("off a") == "ERR last_live_cord machine=db"
     expect machine_states() == ["running", "running", "running", "running", "off"]
   })
