@@ -2,7 +2,7 @@
 import json
 import random
 import ./ids { Side }
-import ./model { Circuit, Model, strip_names }
+import ./tests/model { Circuit, Model, strip_names }
 import ./rack_file { RackFile }
 import ./talk
 

@@ -35,7 +35,7 @@ claim never uses Rack.overload except [commands.run]
 claim never uses Rack.set_feed except [commands.run, forecast.forecast]
 
 // The exit code is 2 for a bad option or rack file, and 1 for any other failure.
-fn main() {
+pub fn main() {
   Options { rack: file, listen: address, drills } = cli.read<Options>("strips")
   rack = settings.json_file<RackFile>(file.path()).to_rack() catch BadMachine(problem) {
     fail settings.invalid("--rack", "{problem}")

@@ -6,25 +6,15 @@ import tasks
 import server/scenarios {
   checkpoint, close, main_host, run_command, send_sigterm, wait, write_bytes,
 }
+import ./tests/helpers {
+  arguments, field, machine_states, outlet_states, run, send, send_on, with_server,
+}
+import ./tests/racks {
+  heavy_db_rack, needs_rack, protected_db_rack, rack_of, roomy_rack, small_rack, surge_rack,
+  surge_rack_rated,
+}
 
 with scenarios
-
-const arguments: List<Str> = ["--rack", "rack.json", "--listen", "127.0.0.1:8090"]
-
-const small_rack: [u8] = embed "small_rack.json"
-
-fn with_server(file: [u8], drills: Bool = false, scenario: fn()) {
-  settings = if drills { arguments + ["--drills"] } else { arguments }
-  scenarios.run(main, settings: settings, files: [("rack.json", file)], scenario)
-}
-
-// Sends a request on the named connection, which stays open, and returns the reply. This takes
-// 100 ms on the simulated clock.
-fn send_on(connection: Str, request: Str) -> Text {
-  write_bytes(connection, "{request}\n", 1s).bytes().utf8_lossy().trim_end()
-}
-
-fn send(request: Str) -> Text { send_on("script", request) }
 
 // Freezes the server, and sends a request before it wakes. Its tasks then wake in every order.
 fn send_while_held_up(time: Duration, request: Str) -> Text {
@@ -34,18 +24,6 @@ fn send_while_held_up(time: Duration, request: Str) -> Text {
     wait(time - 500ms)
     send(request)
   })
-}
-
-// Sends commands together, which have to be accepted. The usual wait lets the machines start.
-fn run(commands: [Str], then_wait: Duration = 10s) {
-  expect send(commands.join("\n")).lines().count(line => line == "OK") == commands.size
-  wait(then_wait)
-}
-
-// Returns one value from the first line of a part's status.
-fn field(part: Str, name: Str) -> Text {
-  reply = send("status {part}")
-  reply.words().filter_map(word => word.strip_prefix("{name}=")).first() else panic("{reply}")
 }
 
 test "status lists the rack, a strip, a breaker or an outlet" {
@@ -416,19 +394,6 @@ test "a shutdown doesn't wait for an idle client" {
 
 // ## Surges and protected machines
 
-// One breaker can't stand the surge of disks, and two can.
-const surge_rack: [u8] = embed "surge_rack.json"
-
-fn surge_rack_rated(strip: Str, rating_ma: Int) -> List<u8> {
-  start = `"STRIP": {"feed_ma": 16000, "breakers": [{"rating_ma": `.replace("STRIP", strip)
-  surge_rack.replace("{start}10000", "{start}{rating_ma}")
-}
-
-// The machines' states, in the order of the rack file.
-fn machine_states() -> List<Text> {
-  send("machines").words().filter_map(word => word.strip_prefix("state=").map(state => Text(state)))
-}
-
 fn disks_line() -> Text { send("machines").lines()[1] }
 
 test "a start that would stop a protected machine is held until it's safe, and others go ahead" {
@@ -570,9 +535,6 @@ test "a strip can't carry the rack if a protected machine would stop, but can if
 
 // ## Needs
 
-// Here web needs db, which needs disks. Net is protected, and gpu leaves no room for disks.
-const needs_rack: [u8] = embed "needs_rack.json"
-
 test "an unknown need, a repeated one or a loop stops the server from starting" {
   (from, to, message) = each(
     (`"b2.1"]`, `"b2.1"], "needs": ["web"]`, `"web" needs itself`),
@@ -606,9 +568,6 @@ test "a machine waits for one that it needs while others go ahead, and then runs
     run(["stop disks"])
   })
 }
-
-// One breaker can't stand this surge of db, and two can.
-const heavy_db_rack = needs_rack.replace(`4000, "surge_ms": 1000`, `40000, "surge_ms": 3000`)
 
 test "needs comes before would_stop" {
   with_server(heavy_db_rack, () => {
@@ -797,17 +756,6 @@ test "when two callers cycle a machine and a third wants its room, only one cycl
 
 // ## Whole breakers and strips
 
-// With kvm in place of gpu, there's room for every machine.
-const roomy_rack = needs_rack.replace(
-  `"gpu", "steady_ma": 8000, "surge_ma": 8000`,
-  `"kvm", "steady_ma": 1000, "surge_ma": 1000`,
-)
-
-fn outlet_states(reply: Str) -> List<Text> {
-  outlets = reply.lines().filter(line => line.starts_with("outlet "))
-  outlets.filter_map(line => line.words().get(2)).map(word => Text(word.trim_prefix("state=")))
-}
-
 test "on switches every outlet under a breaker, even the empty ones, and no others" {
   with_server(roomy_rack, () => {
     expect send("on a2") == """
@@ -986,15 +934,6 @@ test "when two callers each switch off a strip, one gets all of its and the othe
 }
 
 // ## Stranded machines
-
-// Each strip has a 16000 mA feed, and one breaker with three outlets.
-fn rack_of(machines: [Str], a1_rating_ma: Int = 10_000) -> Text {
-  strips = [a1_rating_ma, 10_000].map(rating_ma => {
-    "\{'feed_ma': 16000, 'breakers': [\{'rating_ma': {rating_ma}, 'outlets': 3}]}"
-  })
-
-  "\{'a': {strips[0]}, 'b': {strips[1]}, 'machines': [{machines.join(",")}]}".replace("'", `"`)
-}
 
 // The others wait behind big for 2.5 s.
 const stranding_rack = rack_of([
@@ -1251,8 +1190,6 @@ test "every request that arrives in a hold-up is answered, after the missed time
 }
 
 // ## Needs, protection and names together
-
-const protected_db_rack = needs_rack.replace(`["disks"]`, `["disks"], "protected": true`)
 
 test "a machine can be stopped if a running one only needs it by way of one that's off" {
   with_server(needs_rack, () => {
