@@ -1,8 +1,6 @@
-// These tests run the real main on a simulated network and clock, so a wait takes no time and a
-// race can be repeated.
+// The scenario tests that have no file in tests/.
 import json
 import sim
-import tasks
 import server/scenarios {
   checkpoint, close, main_host, run_command, send_sigterm, wait, write_bytes,
 }
@@ -11,7 +9,6 @@ import ./tests/helpers {
 }
 import ./tests/racks {
   heavy_db_rack, needs_rack, protected_db_rack, rack_of, roomy_rack, small_rack, surge_rack,
-  surge_rack_rated,
 }
 
 with scenarios
@@ -107,66 +104,6 @@ test "a request that arrives while the server is held up sees all the time that 
   with_server(small_rack, drills: true, () => {
     expect send("on a1.1\non a2.1").ends_with("OK")
     expect send_while_held_up(3s, request).contains(part_of_reply)
-  })
-}
-
-test "an empty outlet can be switched, and switching twice is harmless" {
-  with_server(small_rack, () => {
-    for _ in 0..2 { expect send("on b1.4") == "outlet b1.4 state=on ma=0\nOK" }
-    for _ in 0..2 { expect send("off b1.4") == "outlet b1.4 state=off ma=0\nOK" }
-  })
-}
-
-test "a protected machine's last live cord can't be cut, and another machine's can" {
-  with_server(small_rack, () => {
-    run(["off a1.1", "on a1.1", "on a1.2"])
-    expect send("off a1.1") == "ERR last_live_cord machine=db"
-    expect field("a1.1", "state") == "on"
-    run(["off b1.1", "off a1.2"])
-
-    run(["on b1.1", "off a1.1"])
-    expect send("off b1.1") == "ERR last_live_cord machine=db"
-  })
-}
-
-// `simulate` runs this many times. With `only: []` just the order of the server's tasks changes.
-test "when two callers each cut one cord of a protected machine, one is refused" {
-  with_server(small_rack, () => {
-    run(["on a1.1", "on b1.1"])
-    replies = simulate(only: [], () => tasks.map(["a1.1", "b1.1"], id => send_on(id, "off {id}")))
-    expect replies.count(reply => reply.ends_with("OK")) == 1
-    expect replies.has("ERR last_live_cord machine=db")
-    expect [field("a1.1", "state"), field("b1.1", "state")].sorted() == ["off", "on"]
-  })
-}
-
-test "an outlet stays off if the smaller feed couldn't carry the rack" {
-  with_server(small_rack, () => {
-    run(["on a1.1", "on a1.2", "on a2.1"])
-    before = send("status")
-    expect send("on a1.3") == "ERR over_capacity strip=b load_ma=11501 limit_ma=11000"
-    expect send("status") == before
-
-    // A second cord adds nothing to the rack's load, and a machine that's off makes room.
-    run(["on b1.1", "off a1.2", "on a1.3"])
-  })
-}
-
-test "an outlet stays off if its breaker couldn't carry its machines without the other strip" {
-  with_server(small_rack, () => {
-    run(["on a1.1", "on a1.2", "on a1.3", "on b1.1", "on b1.2"])
-    expect [field("b1", "ma"), field("b1", "alone_ma")] == ["2500", "5001"]
-    expect send("on b1.3") == "ERR over_capacity breaker=b1 load_ma=6001 limit_ma=6000"
-    expect field("b1.3", "state") == "off"
-  })
-}
-
-test "when two callers want the last of the capacity, one gets it" {
-  with_server(small_rack, () => {
-    run(["on a1.1", "on a2.1"])
-    replies = simulate(only: [], () => tasks.map(["a1.2", "b1.3"], id => send_on(id, "on {id}")))
-    expect replies.count(reply => reply.ends_with("OK")) == 1
-    expect replies.has("ERR over_capacity strip=b load_ma=11501 limit_ma=11000")
   })
 }
 
@@ -392,126 +329,6 @@ test "a shutdown doesn't wait for an idle client" {
   })
 }
 
-// ## Surges and protected machines
-
-fn disks_line() -> Text { send("machines").lines()[1] }
-
-test "a start that would stop a protected machine is held until it's safe, and others go ahead" {
-  with_server(surge_rack, () => {
-    run(["on a1.1"], then_wait: 1s)
-    run(["on a1.2", "on a1.3"], then_wait: 4s)
-    expect machine_states() == ["running", "waiting", "running"]
-    expect field("a1", "heat_percent") == "0"
-    expect disks_line()
-      == "machine disks state=waiting ma=0 protected=no cords=a1.2,b1.2 would_stop=db"
-
-    run(["on b1.2"], then_wait: 4s)
-    expect not send("machines").contains("would_stop")
-    expect machine_states() == ["running", "running", "running"]
-    expect not send("status").contains("tripped")
-  })
-}
-
-test "an off is refused if it would move a surge onto a protected machine's only breaker" {
-  with_server(surge_rack, () => {
-    run(["on a1.1", "on a1.2", "on b1.2"], then_wait: 1s)
-    expect send("off b1.2") == "ERR would_stop machine=db"
-    expect machine_states() == ["running", "starting", "off"]
-
-    wait(3s)
-    expect machine_states() == ["running", "running", "off"]
-    run(["off b1.2"])
-    expect machine_states() == ["running", "running", "off"]
-  })
-}
-
-test "a surge may trip a breaker that a protected machine can spare, but its other cord stays on" {
-  with_server(surge_rack, () => {
-    run(["on a1.1", "on b1.1"], then_wait: 1s)
-    run(["on a1.2"], then_wait: 500ms)
-    expect machine_states() == ["running", "starting", "off"]
-    expect send("off b1.1") == "ERR would_stop machine=db"
-
-    wait(3s)
-    expect field("a1", "state") == "tripped"
-    expect machine_states() == ["running", "waiting", "off"]
-    expect send("status b1.1") == "outlet b1.1 state=on ma=2000 machine=db\nOK"
-  })
-}
-
-test "an on is refused if it would bring a surge to a protected machine's only breaker" {
-  with_server(surge_rack_rated("a", 5000), () => {
-    run(["on a1.1"], then_wait: 1s)
-    run(["on b1.2"], then_wait: 500ms)
-    expect machine_states() == ["running", "starting", "off"]
-    expect send("on a1.2") == "ERR would_stop machine=db"
-    expect field("a1.2", "state") == "off"
-
-    wait(3s)
-    expect field("b1", "state") == "tripped"
-    expect machine_states() == ["running", "waiting", "off"]
-  })
-}
-
-test "when two callers each cut a cord in mid-surge, and only one can be spared, one is refused" {
-  with_server(surge_rack, () => {
-    run(["on a1.1", "on b1.1", "on a1.2", "on b1.2"], then_wait: 1s)
-    replies = simulate(only: [], () => tasks.map(["b1.1", "b1.2"], id => send_on(id, "off {id}")))
-    expect replies.count(reply => reply.ends_with("OK")) == 1
-    expect replies.has("ERR would_stop machine=db")
-    wait(5s)
-    expect machine_states()[0] == "running"
-  })
-}
-
-test "a start is held for a trip that would follow from another" {
-  with_server(surge_rack_rated("b", 3000), () => {
-    run(["on a1.1", "on a1.2", "on b1.2"], then_wait: 5s)
-    expect disks_line()
-      == "machine disks state=waiting ma=0 protected=no cords=a1.2,b1.2 would_stop=db"
-    expect [field("a1", "heat_percent"), field("b1", "heat_percent")] == ["0", "0"]
-  })
-}
-
-test "a protected machine is held if its own surge would stop it" {
-  with_server(surge_rack.replace(`"b1.2"]`, `"b1.2"], "protected": true`), () => {
-    run(["on a1.2"], then_wait: 4s)
-    expect disks_line()
-      == "machine disks state=waiting ma=0 protected=yes cords=a1.2,b1.2 would_stop=disks"
-    run(["on b1.2"], then_wait: 4s)
-    expect machine_states() == ["off", "running", "off"]
-  })
-}
-
-test "a start is held while a feed is down, and whatif foresees that" {
-  with_server(surge_rack, drills: true, () => {
-    run(["on a1.1", "on b1.1"], then_wait: 1s)
-    run(["fail a", "on a1.2", "on b1.2"], then_wait: 1s)
-    held = "machine disks state=waiting ma=0 protected=no cords=a1.2,b1.2 would_stop=db"
-    expect disks_line() == held
-    expect send("overload disks 0") == "{held}\nOK"
-    expect send("whatif a") == """
-      strip b can_carry=yes steady_ma=2000 capacity_ma=16000 waiting=1
-      breaker b1 steady_ma=2000 rating_ma=10000 trips_in_ms=never
-      OK
-      """
-
-    run(["restore a"], then_wait: 4s)
-    expect machine_states() == ["running", "running", "off"]
-    expect not send("status").contains("tripped")
-  })
-}
-
-test "no line has would_stop while a machine is surging" {
-  with_server(surge_rack.replace(`1000, "surge_ms": 0`, `1000, "surge_ms": 2000`), () => {
-    run(["on a1.1", "on a1.2", "on a1.3"], then_wait: 1s)
-    expect machine_states() == ["running", "waiting", "starting"]
-    expect not send("machines").contains("would_stop")
-    wait(2s)
-    expect disks_line().ends_with(" would_stop=db")
-  })
-}
-
 test "a strip can't carry the rack if a protected machine would stop, but can if another would" {
   with_server(surge_rack, () => {
     run(["on a1.1", "on a1.3"], then_wait: 2s)
@@ -532,8 +349,6 @@ test "a strip can't carry the rack if a protected machine would stop, but can if
       """
   })
 }
-
-// ## Needs
 
 test "an unknown need, a repeated one or a loop stops the server from starting" {
   (from, to, message) = each(
@@ -569,15 +384,6 @@ test "a machine waits for one that it needs while others go ahead, and then runs
   })
 }
 
-test "needs comes before would_stop" {
-  with_server(heavy_db_rack, () => {
-    run(["on a1.2", "on a1.3"])
-    expect send("machines").lines()[1].ends_with(" cords=a1.2,b1.2 needs=disks would_stop=net")
-  })
-}
-
-// ## Machines by name
-
 test "start brings up all that a machine needs in order, and so does the end of an outage" {
   with_server(needs_rack, drills: true, () => {
     expect send("start web") == """
@@ -603,58 +409,6 @@ test "start brings up all that a machine needs in order, and so does the end of 
     expect machine_states() == ["waiting", "starting", "running", "off", "off"]
     wait(1.4s)
     expect machine_states() == ["starting", "running", "running", "off", "off"]
-  })
-}
-
-test "start switches nothing on unless there's room for all of it" {
-  with_server(needs_rack, () => {
-    run(["start gpu"])
-    before = send("status")
-    expect send("start web") == "ERR over_capacity strip=a load_ma=17000 limit_ma=16000"
-    expect send("start disks") == "ERR over_capacity breaker=b2 load_ma=12000 limit_ma=10000"
-    expect send("status") == before
-    expect before.count("state=off") == 11 and before.contains("b2.2 state=on")
-
-    for _ in 0..2 {
-      expect send("stop gpu") == "machine gpu state=off ma=0 protected=no cords=b2.2\nOK"
-    }
-
-    run(["start web"])
-  })
-}
-
-test "a start with no switch to move is accepted even while a strip is short" {
-  with_server(needs_rack, drills: true, () => {
-    run(["start disks"])
-    run(["overload disks 7000", "start disks"])
-    expect send("start db") == "ERR over_capacity breaker=a2 load_ma=11000 limit_ma=10000"
-  })
-}
-
-test "start is refused if it would bring a surge to a protected machine's only breaker" {
-  (before_a1, after_a1) = heavy_db_rack.replace(`["disks"]`, "[]").cut_bytes("10000")
-  with_server(concat([before_a1, "5000", after_a1 else panic("a1 has no rating")]), () => {
-    run(["on a1.3"], then_wait: 1s)
-    run(["on b1.2"], then_wait: 500ms)
-    expect send("start db") == "ERR would_stop machine=net"
-    expect field("a1.2", "state") == "off"
-    run(["stop db"])
-    expect not send("status").contains("tripped")
-  })
-}
-
-test "when two callers start machines that don't both fit, one gets all of its and the other none" {
-  with_server(needs_rack, () => {
-    replies =
-      simulate(only: [], () => tasks.map(["web", "gpu"], name => send_on(name, "start {name}")))
-    expect replies.has("ERR over_capacity strip=a load_ma=17000 limit_ma=16000")
-    wait(5s)
-    expect machine_states()
-      == if replies[0].ends_with("OK") {
-        ["running", "running", "running", "off", "off"]
-      } else {
-        ["off", "off", "off", "off", "running"]
-      }
   })
 }
 
@@ -688,15 +442,6 @@ test "a running machine can't be stopped or cycled if it's protected, or a runni
     expect machine_states() == ["running", "running", "running", "running", "off"]
     run(["stop web", "stop db", "stop disks"])
     expect machine_states() == ["off", "off", "off", "running", "off"]
-  })
-}
-
-test "stop cuts both cords of a surging machine at once, where cutting one would be refused" {
-  with_server(surge_rack, () => {
-    run(["on b1.1", "start disks"], then_wait: 1s)
-    expect send("off a1.2") == "ERR would_stop machine=db"
-    run(["stop disks"])
-    expect machine_states() == ["running", "off", "off"]
   })
 }
 
@@ -754,23 +499,6 @@ test "when two callers cycle a machine and a third wants its room, only one cycl
   })
 }
 
-// ## Whole breakers and strips
-
-test "on switches every outlet under a breaker, even the empty ones, and no others" {
-  with_server(roomy_rack, () => {
-    expect send("on a2") == """
-      breaker a2 state=on ma=0 alone_ma=4000 rating_ma=10000 heat_percent=0
-      outlet a2.1 state=waiting ma=0 machine=disks
-      outlet a2.2 state=on ma=0
-      outlet a2.3 state=on ma=0
-      OK
-      """
-    wait(2s)
-    expect machine_states() == ["off", "off", "running", "off", "off"]
-    expect outlet_states(send("status a1\nstatus b")) == List.filled(9, "off")
-  })
-}
-
 test "a strip's machines start in the order that they need, and their second cords go live at once" {
   with_server(roomy_rack, () => {
     run(["on b"], then_wait: 400ms)
@@ -790,43 +518,6 @@ test "a strip's machines start in the order that they need, and their second cor
   })
 }
 
-test "on leaves a feed down, and doesn't switch on a needed machine elsewhere" {
-  with_server(roomy_rack, drills: true, () => {
-    run(["fail a"])
-    expect outlet_states(send("on a1")) == List.filled(3, "unpowered")
-    expect field("a", "feed") == "down"
-    run(["restore a"], then_wait: 1s)
-    expect machine_states() == ["waiting", "waiting", "off", "running", "off"]
-    expect send("machines").lines()[1].ends_with(" needs=disks")
-  })
-}
-
-test "on switches nothing, not even an empty outlet, unless there's room for all of it" {
-  with_server(needs_rack, () => {
-    expect send("on b") == "ERR over_capacity strip=a load_ma=17500 limit_ma=16000"
-    expect send("on b2") == "ERR over_capacity breaker=b2 load_ma=12000 limit_ma=10000"
-    expect outlet_states(send("status")) == List.filled(12, "off")
-  })
-}
-
-test "an on with only empty outlets left to switch is accepted even while a strip is short" {
-  with_server(roomy_rack, drills: true, () => {
-    run(["on a2.1"])
-    run(["overload disks 7000"])
-    expect outlet_states(send("on a2")) == List.filled(3, "on")
-    expect send("on a") == "ERR over_capacity strip=a load_ma=16500 limit_ma=16000"
-  })
-}
-
-test "a strip stays as it is if switching it on would bring a surge to a protected machine" {
-  with_server(surge_rack_rated("a", 5000), () => {
-    run(["on a1.1"], then_wait: 1s)
-    run(["on b1.2"], then_wait: 500ms)
-    expect send("on a") == "ERR would_stop machine=db"
-    expect outlet_states(send("status a")) == ["on", "off", "off"]
-  })
-}
-
 test "a switch has to name just one strip, breaker or outlet that's in the rack" {
   with_server(roomy_rack, () => {
     for request in ["on a3", "off b17"] { expect send(request) == "ERR no_such_breaker" }
@@ -838,34 +529,6 @@ test "a switch has to name just one strip, breaker or outlet that's in the rack"
     for rest in ["", "c", "a b"] {
       expect send("on {rest}") == "ERR usage on STRIP|BREAKER|OUTLET"
     }
-  })
-}
-
-test "a strip can be switched off and on again while every machine runs" {
-  with_server(roomy_rack, () => {
-    run(["on a", "on b"], then_wait: 6s)
-    reply = send("off a")
-    expect reply.starts_with("strip a feed=up ma=0 alone_ma=10500 capacity_ma=16000\n")
-    expect outlet_states(reply) == List.filled(6, "off")
-    expect send("status b")
-      .starts_with("strip b feed=up ma=10500 alone_ma=10500 capacity_ma=16000\n")
-    expect machine_states() == List.filled(5, "running")
-
-    expect send("on a").starts_with("strip a feed=up ma=4750 ")
-    expect machine_states() == List.filled(5, "running")
-  })
-}
-
-test "switching off a breaker stops the machines with no other cord, even if they're needed" {
-  with_server(roomy_rack, () => {
-    run(["on a", "on b"], then_wait: 6s)
-    run(["off b2"])
-    expect machine_states() == ["running", "running", "running", "running", "off"]
-    expect send("status a2.1") == "outlet a2.1 state=on ma=4000 machine=disks\nOK"
-
-    reply = send("off a2")
-    expect machine_states() == ["running", "running", "off", "running", "off"]
-    expect send("off a2") == reply and send("status a2") == reply
   })
 }
 
@@ -883,57 +546,6 @@ test "switching breakers and strips leaves a pause alone, until all its cords ar
     expect machine_states() == ["off", "off", "running", "off", "running"]
   })
 }
-
-test "a tripped breaker stays tripped when its outlets are switched" {
-  with_server(roomy_rack, drills: true, () => {
-    for command in ["start kvm", "overload kvm 200000", "overload kvm 0"] {
-      run([command], then_wait: 1s)
-    }
-
-    for (request, state) in [("off b2", "off"), ("on b2", "unpowered")] {
-      reply = send(request)
-      expect reply.starts_with("breaker b2 state=tripped ")
-      expect outlet_states(reply) == List<Text>.filled(3, state)
-    }
-  })
-}
-
-test "off switches nothing if one of its outlets is a protected machine's last live cord" {
-  cut = each("off b1", "fail b")
-  with_server(roomy_rack, drills: true, () => {
-    run(["on a", "on b"])
-    run([cut])
-    before = send("status")
-    for request in ["off a", "off a1"] { expect send(request) == "ERR last_live_cord machine=net" }
-    expect send("status") == before
-    run(["off a2"])
-  })
-}
-
-test "a strip stays on if the other couldn't stand the surge that's under way" {
-  with_server(surge_rack, () => {
-    run(["on a", "on b"], then_wait: 1s)
-    expect send("off b") == "ERR would_stop machine=db"
-    expect outlet_states(send("status b")) == ["on", "on", "waiting"]
-    wait(3s)
-    run(["off b"])
-    expect machine_states() == List.filled(3, "running")
-  })
-}
-
-test "when two callers each switch off a strip, one gets all of its and the other none" {
-  with_server(roomy_rack, () => {
-    run(["on a", "on b"])
-    replies = simulate(only: [], () => tasks.map(["a", "b"], id => send_on(id, "off {id}")))
-    expect replies.count(reply => reply == "ERR last_live_cord machine=net") == 1
-    for at, strip in ["a", "b"] {
-      state = if replies[at].ends_with("OK") { "off" } else { "on" }
-      expect outlet_states(send("status {strip}")) == List<Text>.filled(6, state)
-    }
-  })
-}
-
-// ## Stranded machines
 
 // The others wait behind big for 2.5 s.
 const stranding_rack = rack_of([
@@ -1007,8 +619,6 @@ test "stranded machines come last, in rack file order" {
   })
 }
 
-// ## Warm breakers
-
 // x leaves b1 at 90%. y's surge trips a1, and then moves wholly onto b1.
 const warm_rack = rack_of(
   machines: [
@@ -1062,8 +672,6 @@ test "a breaker that can't cool holds up nobody, even if its trip would follow f
   })
 }
 
-// ## A machine that trips its breaker
-
 // Big trips a1 after 2 s.
 const tripping_rack = rack_of([
   `{"name": "big", "steady_ma": 1000, "surge_ma": 40000, "surge_ms": 3000, "cords": ["a1.1"]}`,
@@ -1096,8 +704,6 @@ test "a starting machine that fail stops keeps its place" {
     expect machine_states() == ["starting", "waiting"]
   })
 }
-
-// ## Hold-ups
 
 // Every outlet has a protected machine that's held, so each tick has to pass over them all. The
 // exception is timer, in b3.1.
@@ -1189,8 +795,6 @@ test "every request that arrives in a hold-up is answered, after the missed time
   })
 }
 
-// ## Needs, protection and names together
-
 test "a machine can be stopped if a running one only needs it by way of one that's off" {
   with_server(needs_rack, () => {
     run(["start web"], then_wait: 5s)
@@ -1250,15 +854,6 @@ test "a protected machine with both cords switched on is stranded if only one ha
     forecast = send("whatif b")
     expect forecast.starts_with("strip a can_carry=yes steady_ma=0 capacity_ma=16000 waiting=1\n")
     expect not forecast.contains("stranded")
-  })
-}
-
-test "last_live_cord names the first machine in the rack file, and not the first that started" {
-  with_server(protected_db_rack, () => {
-    run(["on a1.3"], then_wait: 1s)
-    run(["on a"], then_wait: 5s)
-    expect send("off a") == "ERR last_live_cord machine=db"
-    expect machine_states() == ["running", "running", "running", "running", "off"]
   })
 }
 
