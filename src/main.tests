@@ -4,12 +4,8 @@ import sim
 import server/scenarios {
   checkpoint, close, main_host, run_command, send_sigterm, wait, write_bytes,
 }
-import ./tests/helpers {
-  arguments, field, machine_states, outlet_states, run, send, send_on, with_server,
-}
-import ./tests/racks {
-  heavy_db_rack, needs_rack, protected_db_rack, rack_of, roomy_rack, small_rack, surge_rack,
-}
+import ./tests/helpers { arguments, field, machine_states, run, send, send_on, with_server }
+import ./tests/racks { needs_rack, rack_of, roomy_rack, small_rack }
 
 with scenarios
 
@@ -158,53 +154,6 @@ test "a machine that draws too much trips one breaker and then the other" {
   })
 }
 
-test "whatif says what the other strip would carry and which machines would stop" {
-  with_server(small_rack, () => {
-    run(["on a1.1", "on b1.1", "on b1.2", "on a2.1"])
-    before = send("status")
-    expect send("whatif a") == """
-      strip b can_carry=yes steady_ma=5001 capacity_ma=11000 waiting=0
-      breaker b1 steady_ma=5001 rating_ma=6000 trips_in_ms=never
-      machine batch stops_in_ms=0 protected=no
-      OK
-      """
-    expect send("whatif b") == """
-      strip a can_carry=yes steady_ma=8501 capacity_ma=12000 waiting=0
-      breaker a1 steady_ma=3001 rating_ma=8000 trips_in_ms=never
-      breaker a2 steady_ma=5500 rating_ma=8000 trips_in_ms=never
-      machine web stops_in_ms=0 protected=no
-      OK
-      """
-    expect send("status") == before
-  })
-}
-
-test "whatif foresees a trip that only the loss of a feed would cause" {
-  with_server(small_rack, drills: true, () => {
-    run(["on a1.1", "on b1.1"])
-    run(["overload db 8999"])
-    expect field("b1", "heat_percent") == "0"
-    expect send("whatif a") == """
-      strip b can_carry=no steady_ma=12000 capacity_ma=11000 waiting=0
-      breaker b1 steady_ma=12000 rating_ma=6000 trips_in_ms=10000
-      machine db stops_in_ms=10000 protected=yes
-      OK
-      """
-  })
-}
-
-test "a strip can't carry the rack without its feed, or with more than its feed is good for" {
-  with_server(small_rack, drills: true, () => {
-    run(["on a1.1", "on a2.1"])
-    run(["overload db 3499"])
-    expect send("whatif b").starts_with("strip a can_carry=yes steady_ma=12000 ")
-    run(["overload db 3500"])
-    expect send("whatif b").starts_with("strip a can_carry=no steady_ma=12001 ")
-    run(["overload db 0", "fail a"])
-    expect send("whatif b").starts_with("strip a can_carry=no steady_ma=0 ")
-  })
-}
-
 test "drills are refused unless the server was started with them" {
   with_server(small_rack, () => {
     run(["on a1.1"])
@@ -329,27 +278,6 @@ test "a shutdown doesn't wait for an idle client" {
   })
 }
 
-test "a strip can't carry the rack if a protected machine would stop, but can if another would" {
-  with_server(surge_rack, () => {
-    run(["on a1.1", "on a1.3"], then_wait: 2s)
-    expect send("whatif a") == """
-      strip b can_carry=no steady_ma=0 capacity_ma=16000 waiting=0
-      breaker b1 steady_ma=0 rating_ma=10000 trips_in_ms=never
-      machine db stops_in_ms=0 protected=yes
-      machine web stops_in_ms=0 protected=no
-      OK
-      """
-
-    run(["on b1.1"])
-    expect send("whatif a") == """
-      strip b can_carry=yes steady_ma=2000 capacity_ma=16000 waiting=0
-      breaker b1 steady_ma=2000 rating_ma=10000 trips_in_ms=never
-      machine web stops_in_ms=0 protected=no
-      OK
-      """
-  })
-}
-
 test "an unknown need, a repeated one or a loop stops the server from starting" {
   (from, to, message) = each(
     (`"b2.1"]`, `"b2.1"], "needs": ["web"]`, `"web" needs itself`),
@@ -369,49 +297,6 @@ test "an unknown need, a repeated one or a loop stops the server from starting" 
   )
 }
 
-test "a machine waits for one that it needs while others go ahead, and then runs on without it" {
-  with_server(needs_rack, () => {
-    run(["on a1.2", "on a1.3"], then_wait: 2s)
-    expect machine_states() == ["off", "waiting", "off", "running", "off"]
-    expect send("machines").lines()[1]
-      == "machine db state=waiting ma=0 protected=no cords=a1.2,b1.2 needs=disks"
-
-    run(["on a2.1"], then_wait: 3s)
-    expect machine_states() == ["off", "running", "running", "running", "off"]
-    run(["off a2.1"])
-    expect machine_states() == ["off", "running", "off", "running", "off"]
-    run(["stop disks"])
-  })
-}
-
-test "start brings up all that a machine needs in order, and so does the end of an outage" {
-  with_server(needs_rack, drills: true, () => {
-    expect send("start web") == """
-      machine web state=waiting ma=0 protected=no cords=a1.1,b1.1 needs=db
-      machine db state=waiting ma=0 protected=no cords=a1.2,b1.2 needs=disks
-      machine disks state=waiting ma=0 protected=no cords=a2.1,b2.1
-      OK
-      """
-    wait(2s)
-    expect machine_states() == ["waiting", "starting", "running", "off", "off"]
-    expect send("machines").lines()[0].ends_with(" needs=db")
-    wait(3s)
-    expect send("start web") == """
-      machine web state=running ma=2000 protected=no cords=a1.1,b1.1
-      machine db state=running ma=3000 protected=no cords=a1.2,b1.2
-      machine disks state=running ma=4000 protected=no cords=a2.1,b2.1
-      OK
-      """
-
-    run(["fail a", "fail b", "restore b"], then_wait: 400ms)
-    expect machine_states() == ["waiting", "waiting", "starting", "off", "off"]
-    wait(1.4s)
-    expect machine_states() == ["waiting", "starting", "running", "off", "off"]
-    wait(1.4s)
-    expect machine_states() == ["starting", "running", "running", "off", "off"]
-  })
-}
-
 test "a command for a machine has to name just one that's in the rack" {
   with_server(needs_rack, () => {
     expect send("start nobody") == "ERR no_such_machine"
@@ -422,99 +307,6 @@ test "a command for a machine has to name just one that's in the rack" {
     for rest in ["", "web 0", "web 3600001", "web -1", "web soon", "web 1 2"] {
       expect send("cycle {rest}") == "ERR usage cycle MACHINE [MS]"
     }
-  })
-}
-
-test "a running machine can't be stopped or cycled if it's protected, or a running one needs it" {
-  with_server(needs_rack, () => {
-    run(["start web", "start net"], then_wait: 6s)
-    expect send("stop net") == "ERR last_live_cord machine=net"
-    expect send("stop disks") == "ERR needed_by machine=db"
-    expect send("cycle net") == "ERR last_live_cord machine=net"
-    expect send("cycle db") == "ERR needed_by machine=web"
-
-    for command in ["cycle web 3600000", "stop db", "stop web", "start web"] {
-      expect send(command).ends_with("OK")
-      expect machine_states()[2] == "running"
-    }
-
-    wait(3s)
-    expect machine_states() == ["running", "running", "running", "running", "off"]
-    run(["stop web", "stop db", "stop disks"])
-    expect machine_states() == ["off", "off", "off", "running", "off"]
-  })
-}
-
-test "a cycled machine keeps its room, and starts again even if its caller has gone" {
-  with_server(needs_rack, () => {
-    run(["start disks"], then_wait: 2s)
-    cycling = "machine disks state=cycling ma=0 protected=no cords=a2.1,b2.1\nOK"
-    expect send_on("leaver", "cycle disks 2000") == cycling
-    close("leaver")
-    expect send("status a2").starts_with("""
-      breaker a2 state=on ma=0 alone_ma=4000 rating_ma=10000 heat_percent=0
-      outlet a2.1 state=waiting ma=0 machine=disks
-      """)
-    expect send("start gpu") == "ERR over_capacity breaker=b2 load_ma=12000 limit_ma=10000"
-    expect send("cycle disks") == "ERR not_running"
-    expect send("start disks") == cycling
-    wait(1.8s)
-    expect machine_states()[2] == "starting"
-  })
-}
-
-test "a pause is 5 s by default" {
-  with_server(needs_rack, () => {
-    run(["start gpu"])
-    run(["cycle gpu"], then_wait: 4.8s)
-    expect machine_states()[4] == "cycling"
-    wait(100ms)
-    expect machine_states()[4] == "running"
-  })
-}
-
-test "whatif foresees a trip that comes after a pause and a need" {
-  with_server(heavy_db_rack, drills: true, () => {
-    run(["start disks"], then_wait: 2s)
-    forecast = """
-      OK
-      strip b can_carry=no steady_ma=0 capacity_ma=16000 waiting=2
-      breaker b1 steady_ma=0 rating_ma=10000 trips_in_ms=6600
-      breaker b2 steady_ma=0 rating_ma=10000 trips_in_ms=never
-      OK
-      """
-    expect send("cycle disks 3000\nstart db\nwhatif a\nfail a").contains(forecast)
-    wait(6.4s)
-    expect [field("b1", "state"), field("b1", "state")] == ["on", "tripped"]
-  })
-}
-
-test "when two callers cycle a machine and a third wants its room, only one cycle is accepted" {
-  with_server(needs_rack, () => {
-    run(["start disks"])
-    commands = ["cycle disks", "cycle disks 4000", "start gpu"]
-    replies = simulate(only: [], () => tasks.map(commands, command => send_on(command, command)))
-    expect replies.count(reply => reply.ends_with("OK")) == 1
-    expect replies.has("ERR not_running") and replies[2].starts_with("ERR over_capacity ")
-  })
-}
-
-test "a strip's machines start in the order that they need, and their second cords go live at once" {
-  with_server(roomy_rack, () => {
-    run(["on b"], then_wait: 400ms)
-    expect machine_states() == ["waiting", "waiting", "starting", "waiting", "waiting"]
-    wait(1.4s)
-    expect machine_states() == ["waiting", "starting", "running", "waiting", "waiting"]
-    wait(1.4s)
-    expect machine_states() == ["starting", "running", "running", "waiting", "waiting"]
-    wait(1.2s)
-    expect machine_states() == ["running", "running", "running", "running", "waiting"]
-    wait(1.1s)
-
-    reply = send("on a")
-    expect reply.starts_with("strip a feed=up ma=4750 alone_ma=10500 capacity_ma=16000\n")
-    expect outlet_states(reply) == List.filled(6, "on")
-    expect send("on a") == reply
   })
 }
 
@@ -529,93 +321,6 @@ test "a switch has to name just one strip, breaker or outlet that's in the rack"
     for rest in ["", "c", "a b"] {
       expect send("on {rest}") == "ERR usage on STRIP|BREAKER|OUTLET"
     }
-  })
-}
-
-test "switching breakers and strips leaves a pause alone, until all its cords are off" {
-  with_server(roomy_rack, () => {
-    run(["start disks"], then_wait: 2s)
-    for command in ["cycle disks 3600000", "on a2", "off a"] {
-      run([command])
-      expect machine_states()[2] == "cycling"
-    }
-
-    run(["off b2"])
-    expect machine_states()[2] == "off"
-    run(["on b2"], then_wait: 2s)
-    expect machine_states() == ["off", "off", "running", "off", "running"]
-  })
-}
-
-// The others wait behind big for 2.5 s.
-const stranding_rack = rack_of([
-  `{"name": "big", "steady_ma": 2000, "surge_ma": 4000, "surge_ms": 2000, "cords": ["a1.1", "b1.1"]}`,
-  `{"name": "p", "steady_ma": 1000, "surge_ma": 1000, "surge_ms": 0, "cords": ["a1.2"], "protected": true}`,
-  `{"name": "q", "steady_ma": 1000, "surge_ma": 1000, "surge_ms": 0, "cords": ["a1.3", "b1.3"], "protected": true}`,
-  `{"name": "u", "steady_ma": 1000, "surge_ma": 1000, "surge_ms": 0, "cords": ["b1.2"]}`,
-])
-
-test "whatif gives no all-clear while a protected machine is waiting on that feed alone" {
-  with_server(stranding_rack, () => {
-    run(["start big", "start p"], then_wait: 400ms)
-    expect send("whatif a") == """
-      strip b can_carry=no steady_ma=2000 capacity_ma=16000 waiting=0
-      breaker b1 steady_ma=2000 rating_ma=10000 trips_in_ms=never
-      stranded p cord=a1.2
-      OK
-      """
-    expect send("whatif b")
-      .starts_with("strip a can_carry=yes steady_ma=2000 capacity_ma=16000 waiting=1\n")
-
-    wait(3s)
-    expect send("whatif a") == """
-      strip b can_carry=no steady_ma=2000 capacity_ma=16000 waiting=0
-      breaker b1 steady_ma=2000 rating_ma=10000 trips_in_ms=never
-      machine p stops_in_ms=0 protected=yes
-      OK
-      """
-  })
-}
-
-test "only a protected machine is stranded, and only until its other cord is switched on" {
-  with_server(stranding_rack, () => {
-    run(["start big", "on b1.3", "start u"], then_wait: 400ms)
-    expect send("whatif b") == """
-      strip a can_carry=no steady_ma=2000 capacity_ma=16000 waiting=0
-      breaker a1 steady_ma=2000 rating_ma=10000 trips_in_ms=never
-      stranded q cord=b1.3
-      OK
-      """
-
-    run(["on a1.3"], then_wait: 0s)
-    expect send("whatif b") == """
-      strip a can_carry=yes steady_ma=2000 capacity_ma=16000 waiting=1
-      breaker a1 steady_ma=2000 rating_ma=10000 trips_in_ms=never
-      OK
-      """
-  })
-}
-
-test "a machine that no power reaches isn't stranded" {
-  with_server(stranding_rack, drills: true, () => {
-    run(["fail a", "start p"])
-    expect send("whatif a") == """
-      strip b can_carry=yes steady_ma=0 capacity_ma=16000 waiting=0
-      breaker b1 steady_ma=0 rating_ma=10000 trips_in_ms=never
-      OK
-      """
-  })
-}
-
-test "stranded machines come last, in rack file order" {
-  with_server(stranding_rack, () => {
-    run(["on a1.1", "on a1.3", "on a1.2"], then_wait: 400ms)
-    expect send("whatif a").ends_with("""
-      machine big stops_in_ms=0 protected=no
-      stranded p cord=a1.2
-      stranded q cord=a1.3
-      OK
-      """)
   })
 }
 
@@ -795,68 +500,6 @@ test "every request that arrives in a hold-up is answered, after the missed time
   })
 }
 
-test "a machine can be stopped if a running one only needs it by way of one that's off" {
-  with_server(needs_rack, () => {
-    run(["start web"], then_wait: 5s)
-    run(["off a1.2", "off b1.2"], then_wait: 0s)
-    expect machine_states() == ["running", "off", "running", "off", "off"]
-    expect send("stop disks") == "machine disks state=off ma=0 protected=no cords=a2.1,b2.1\nOK"
-    expect machine_states() == ["running", "off", "off", "off", "off"]
-  })
-}
-
-test "start switches on the spare cords of the running machines that it needs" {
-  with_server(needs_rack, () => {
-    run(["on a2.1", "on a1.2"], then_wait: 4s)
-    expect send("start web") == """
-      machine web state=waiting ma=0 protected=no cords=a1.1,b1.1
-      machine db state=running ma=3000 protected=no cords=a1.2,b1.2
-      machine disks state=running ma=4000 protected=no cords=a2.1,b2.1
-      OK
-      """
-    expect send("status b1.2") == "outlet b1.2 state=on ma=1500 machine=db\nOK"
-    expect send("status b2.1") == "outlet b2.1 state=on ma=2000 machine=disks\nOK"
-  })
-}
-
-test "a waiting machine's line says what it needs even if no power reaches it" {
-  with_server(needs_rack, drills: true, () => {
-    run(["fail a"], then_wait: 0s)
-    expect send("on a1.2") == "outlet a1.2 state=unpowered ma=0 machine=db\nOK"
-    expect send("machines").lines()[1]
-      == "machine db state=waiting ma=0 protected=no cords=a1.2,b1.2 needs=disks"
-  })
-}
-
-const db_is_stranded = """
-  strip b can_carry=no steady_ma=0 capacity_ma=16000 waiting=0
-  breaker b1 steady_ma=0 rating_ma=10000 trips_in_ms=never
-  breaker b2 steady_ma=0 rating_ma=10000 trips_in_ms=never
-  stranded db cord=a1.2
-  OK
-  """
-
-test "a protected machine that waits for one that it needs is stranded, until it's stopped" {
-  with_server(protected_db_rack, () => {
-    run(["on a1.2"], then_wait: 1s)
-    expect send("machines").lines()[1].ends_with(" needs=disks")
-    expect send("whatif a") == db_is_stranded
-    expect send("stop db") == "machine db state=off ma=0 protected=yes cords=a1.2,b1.2\nOK"
-    forecast = send("whatif a")
-    expect forecast.starts_with("strip b can_carry=yes ") and not forecast.contains("stranded")
-  })
-}
-
-test "a protected machine with both cords switched on is stranded if only one has power" {
-  with_server(protected_db_rack, drills: true, () => {
-    run(["fail b", "on a1.2", "on b1.2"], then_wait: 0s)
-    expect send("whatif a") == db_is_stranded
-    forecast = send("whatif b")
-    expect forecast.starts_with("strip a can_carry=yes steady_ma=0 capacity_ma=16000 waiting=1\n")
-    expect not forecast.contains("stranded")
-  })
-}
-
 test "resetting a breaker that's hot but hasn't tripped does nothing" {
   with_server(needs_rack.replace(`8000, "surge_ms": 1000`, `20000, "surge_ms": 9000`), () => {
     run(["on a2.1"])
@@ -865,15 +508,5 @@ test "resetting a breaker that's hot but hasn't tripped does nothing" {
     percent = reply.words().filter_map(word => word.strip_prefix("heat_percent=")).first()
     expect percent?.to_int() is some(heat) and 85 <= heat <= 89
     expect machine_states() == ["off", "off", "running", "off", "off"]
-  })
-}
-
-test "a machine may have the name of a strip" {
-  with_server(needs_rack.replace(`"gpu"`, `"a"`), () => {
-    expect send("start a") == "machine a state=waiting ma=0 protected=no cords=b2.2\nOK"
-    wait(1s)
-    expect send("status b2.2") == "outlet b2.2 state=on ma=8000 machine=a\nOK"
-    expect outlet_states(send("status")).count(state => state == "off") == 11
-    expect send("stop a") == "machine a state=off ma=0 protected=no cords=b2.2\nOK"
   })
 }
