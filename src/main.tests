@@ -1,48 +1,58 @@
 // Starting and stopping the server. The tests of each rule are in tests/.
 import server/scenarios { checkpoint, run_command, send_sigterm }
 import ./tests/helpers { arguments, run, send, with_server }
+import ./tests/plans
 import ./tests/racks { needs_rack, small_rack }
 
 with scenarios
 
-test "a bad rack file stops the server from starting" {
-  (from, to, message) = each(
-    ("8000", "0", "rating_ma must be 1 to 1000000"),
-    (`"outlets": 4`, `"outlets": 65`, "outlets must be 1 to 64"),
-    (`"surge_ms": 2000`, `"surge_ms": 3600001`, "surge_ms must be 0 to 3600000"),
-    ("protected", "protect", "protect"),
-    ("cache", "web", "two machines are named web"),
-    ("7000", "5499", "the surge_ma of batch is less than its steady_ma"),
-    (`"a2.1"`, "", `"batch" has no cord`),
-    (`"a2.1"`, `"a2.1", "a2.2"`, `"batch" has two cords in one strip`),
-    ("a2.1", "b1.2", `"batch" has a cord in b1.2, and so does another machine`),
-    ("a2.1", "a2.9", `"batch" has a cord in a2.9, which isn't an outlet`),
-  )
-  bad_rack = small_rack.replace(from, to)
-  scenarios.run(main, autostart: false, files: [("rack.json", bad_rack)], () => {
+fn expect_rejected(file: Str, message: Str) {
+  scenarios.run(main, autostart: false, files: [("rack.json", file)], () => {
     result = run_command(arguments.join(" "))
     expect result.exit_code == 2
     expect result.stderr.contains(message)
   })
 }
 
+test "a bad rack file stops the server from starting" {
+  (rack, message) = each(
+    (small_rack.with_breaker("a1", rating_ma: 0), "rating_ma must be 1 to 1000000"),
+    (small_rack.with_breaker("b1", outlets: 65), "outlets must be 1 to 64"),
+    (small_rack.with_machine("db", surge_ms: 3_600_001), "surge_ms must be 0 to 3600000"),
+    (small_rack.with_machine("cache", new_name: "web"), "two machines are named web"),
+    (
+      small_rack.with_machine("batch", surge_ma: 5499),
+      "the surge_ma of batch is less than its steady_ma",
+    ),
+  )
+  expect_rejected(rack.file(), message)
+}
+
+test "a misspelled field stops the server from starting" {
+  expect_rejected(small_rack.file().replace("protected", "protect"), "protect")
+}
+
+test "cords that can't be plugged in stop the server from starting" {
+  (cords, message): (List<Text>, Str) = each(
+    ([], `"batch" has no cord`),
+    (["a2.1", "a2.2"], `"batch" has two cords in one strip`),
+    (["b1.2"], `"batch" has a cord in b1.2, and so does another machine`),
+    (["a2.9"], `"batch" has a cord in a2.9, which isn't an outlet`),
+  )
+  expect_rejected(small_rack.with_machine("batch", cords: cords).file(), message)
+}
+
 test "an unknown need, a repeated one or a loop stops the server from starting" {
-  (from, to, message) = each(
-    (`"b2.1"]`, `"b2.1"], "needs": ["web"]`, `"web" needs itself`),
-    (`"b2.2"]`, `"b2.2"], "needs": ["gpu"]`, `"gpu" needs itself`),
-    (`["db"]`, `["nobody"]`, `"web" needs nobody, which isn't a machine`),
-    (`["db"]`, `["db", "db"]`, `"web" needs db twice`),
+  (rack, message) = each(
+    (needs_rack.with_machine("disks", needs: ["web"]), `"web" needs itself`),
+    (needs_rack.with_machine("gpu", needs: ["gpu"]), `"gpu" needs itself`),
+    (
+      needs_rack.with_machine("web", needs: ["nobody"]),
+      `"web" needs nobody, which isn't a machine`,
+    ),
+    (needs_rack.with_machine("web", needs: ["db", "db"]), `"web" needs db twice`),
   )
-  scenarios.run(
-    main,
-    autostart: false,
-    files: [("rack.json", needs_rack.replace(from, to))],
-    () => {
-      result = run_command(arguments.join(" "))
-      expect result.exit_code == 2
-      expect result.stderr.contains(message)
-    },
-  )
+  expect_rejected(rack.file(), message)
 }
 
 test "a second server on the same port exits with 1, and leaves the first alone" {
@@ -62,10 +72,10 @@ test "a shutdown doesn't wait for an idle client" {
   })
 }
 
-const sample_rack: [u8] = embed "../rack.json"
+const sample_file: [u8] = embed "../rack.json"
 
 test "the sample rack answers as README.md shows" {
-  with_server(sample_rack, () => {
+  with_server(plans.read(sample_file), () => {
     run(["on a1.1"])
     expect send("off a1.1") == "ERR last_live_cord machine=db"
     run(["on b1.1", "on a1.2", "on a2.2"])

@@ -2,6 +2,7 @@
 // racks.
 import server/scenarios { wait }
 import ./helpers { field, run, send, with_server }
+import ./plans { machine }
 import ./racks { heavy_db_rack, protected_db_rack, rack_of, small_rack, surge_rack }
 
 with scenarios
@@ -94,10 +95,10 @@ test "whatif foresees a trip that comes after a pause and a need" {
 
 // The others wait behind big for 2.5 s.
 const stranding_rack = rack_of([
-  `{"name": "big", "steady_ma": 2000, "surge_ma": 4000, "surge_ms": 2000, "cords": ["a1.1", "b1.1"]}`,
-  `{"name": "p", "steady_ma": 1000, "surge_ma": 1000, "surge_ms": 0, "cords": ["a1.2"], "protected": true}`,
-  `{"name": "q", "steady_ma": 1000, "surge_ma": 1000, "surge_ms": 0, "cords": ["a1.3", "b1.3"], "protected": true}`,
-  `{"name": "u", "steady_ma": 1000, "surge_ma": 1000, "surge_ms": 0, "cords": ["b1.2"]}`,
+  machine("big", ["a1.1", "b1.1"], steady_ma: 2000, surge_ma: 4000, surge_ms: 2000),
+  machine("p", ["a1.2"], steady_ma: 1000, protected: true),
+  machine("q", ["a1.3", "b1.3"], steady_ma: 1000, protected: true),
+  machine("u", ["b1.2"], steady_ma: 1000),
 ])
 
 test "whatif gives no all-clear while a protected machine is waiting on that feed alone" {

@@ -2,12 +2,13 @@
 // takes no time and a race can be repeated.
 import server/scenarios { wait, write_bytes }
 import ../main
+import ./plans { Plan }
 
 pub const arguments: List<Str> = ["--rack", "rack.json", "--listen", "127.0.0.1:8090"]
 
-pub fn with_server(file: [u8], drills: Bool = false, scenario: fn()) {
+pub fn with_server(rack: Plan, drills: Bool = false, scenario: fn()) {
   settings = if drills { arguments + ["--drills"] } else { arguments }
-  scenarios.run(main.main, settings: settings, files: [("rack.json", file)], scenario)
+  scenarios.run(main.main, settings: settings, files: [("rack.json", rack.file())], scenario)
 }
 
 // Sends a request on the named connection, which stays open, and returns the reply. This takes

@@ -1,14 +1,13 @@
 // **Hold-ups.** The server loses no time and no request when its process is suspended.
-import json
 import shared_state
 import sim
 import tasks
 import server/listener
 import server/scenarios { main_host, wait, write_bytes }
 import ../clock { SharedRack, TimedRack }
-import ../rack_file { RackFile }
 import ../talk
 import ./helpers { arguments, run, send, send_on, with_server }
+import ./plans { Plan, held_machine, machine }
 import ./racks { small_rack }
 
 with scenarios
@@ -53,32 +52,21 @@ test "a request that arrives while the server is held up sees all the time that 
 
 // ## Long hold-ups
 
-// Every outlet has a protected machine that's held, so each tick has to pass over them all. The
-// exception is timer, in b3.1.
-fn held_rack() -> Text {
-  breakers = List.filled(3, "\{'rating_ma': 30000, 'outlets': 8}")
-  strip = "\{'feed_ma': 1000000, 'breakers': [{breakers.join(",")}]}"
-  var machines: List<Text> = [
-    "\{'name': 'timer', 'steady_ma': 100, 'surge_ma': 100, 'surge_ms': 0, 'cords': ['b3.1']}",
-  ]
+// Four breakers are full of machines that are held, so each tick has to pass over them all.
+fn held_rack() -> Plan {
+  var machines: List<plans.Entry> = [machine("timer", ["b3.1"], steady_ma: 100)]
   for breaker in ["a1", "a2", "b1", "b2"] {
-    for number in 1..=8 {
-      outlet = "{breaker}.{number}"
-      machines.push(
-        "\{'name': 'm{outlet}', 'steady_ma': 100, 'surge_ma': 60000, 'surge_ms': 3600000,"
-          + " 'cords': ['{outlet}'], 'protected': true}"
-      )
-    }
+    for number in 1..=8 { machines.push(held_machine("{breaker}.{number}")) }
   }
 
-  file = "\{'a': {strip}, 'b': {strip}, 'start_gap_ms': 0, 'machines': [{machines.join(",")}]}"
-  file.replace("'", `"`)
+  strip = plans.strip(feed_ma: 1_000_000, breakers: 3, rating_ma: 30_000, outlets: 8)
+  plans.rack(strip, machines, start_gap_ms: 0)
 }
 
 // This is main at its unluckiest, where a connection always wakes before `keep_time`. Each has so
 // little processor time that a small rack stands for the largest, which slow/hold_up.stet runs.
 fn unlucky_main() -> u8 {
-  rack = json.decode_strict<RackFile>(held_rack()).to_rack() catch _ { panic("a bad rack") }
+  rack = racks.open(held_rack()) catch _ { panic("a bad rack") }
   limits = tasks.Limits { ..talk.options.limits, cpu: :per_slice(50ms) }
   with SharedRack = shared_state.new(TimedRack(rack, Clock.monotonic())) {
     _ = listener.serve(

@@ -123,7 +123,7 @@ test "a machine can be stopped if a running one only needs it by way of one that
 }
 
 test "a machine may have the name of a strip" {
-  with_server(needs_rack.replace(`"gpu"`, `"a"`), () => {
+  with_server(needs_rack.with_machine("gpu", new_name: "a"), () => {
     expect send("start a") == "machine a state=waiting ma=0 protected=no cords=b2.2\nOK"
     wait(1s)
     expect send("status b2.2") == "outlet b2.2 state=on ma=8000 machine=a\nOK"

@@ -2,9 +2,7 @@
 import tasks
 import server/scenarios { wait }
 import ./helpers { field, machine_states, outlet_states, run, send, send_on, with_server }
-import ./racks {
-  heavy_db_rack, protected_db_rack, roomy_rack, small_rack, surge_rack, surge_rack_rated,
-}
+import ./racks { heavy_db_rack, protected_db_rack, roomy_rack, small_rack, surge_rack }
 
 with scenarios
 
@@ -87,7 +85,7 @@ test "a start that would stop a protected machine is held until it's safe, and o
 }
 
 test "a start is held for a trip that would follow from another" {
-  with_server(surge_rack_rated("b", 3000), () => {
+  with_server(surge_rack.with_breaker("b1", rating_ma: 3000), () => {
     run(["on a1.1", "on a1.2", "on b1.2"], then_wait: 5s)
     expect disks_line()
       == "machine disks state=waiting ma=0 protected=no cords=a1.2,b1.2 would_stop=db"
@@ -96,7 +94,7 @@ test "a start is held for a trip that would follow from another" {
 }
 
 test "a protected machine is held if its own surge would stop it" {
-  with_server(surge_rack.replace(`"b1.2"]`, `"b1.2"], "protected": true`), () => {
+  with_server(surge_rack.with_machine("disks", protected: true), () => {
     run(["on a1.2"], then_wait: 4s)
     expect disks_line()
       == "machine disks state=waiting ma=0 protected=yes cords=a1.2,b1.2 would_stop=disks"
@@ -125,7 +123,7 @@ test "a start is held while a feed is down, and whatif foresees that" {
 }
 
 test "no line has would_stop while a machine is surging" {
-  with_server(surge_rack.replace(`1000, "surge_ms": 0`, `1000, "surge_ms": 2000`), () => {
+  with_server(surge_rack.with_machine("web", surge_ms: 2000), () => {
     run(["on a1.1", "on a1.2", "on a1.3"], then_wait: 1s)
     expect machine_states() == ["running", "waiting", "starting"]
     expect not send("machines").contains("would_stop")
@@ -171,7 +169,7 @@ test "a surge may trip a breaker that a protected machine can spare, but its oth
 }
 
 test "an on is refused if it would bring a surge to a protected machine's only breaker" {
-  with_server(surge_rack_rated("a", 5000), () => {
+  with_server(surge_rack.with_breaker("a1", rating_ma: 5000), () => {
     run(["on a1.1"], then_wait: 1s)
     run(["on b1.2"], then_wait: 500ms)
     expect machine_states() == ["running", "starting", "off"]
@@ -196,7 +194,7 @@ test "when two callers each cut a cord in mid-surge, and only one can be spared,
 }
 
 test "a strip stays as it is if switching it on would bring a surge to a protected machine" {
-  with_server(surge_rack_rated("a", 5000), () => {
+  with_server(surge_rack.with_breaker("a1", rating_ma: 5000), () => {
     run(["on a1.1"], then_wait: 1s)
     run(["on b1.2"], then_wait: 500ms)
     expect send("on a") == "ERR would_stop machine=db"
@@ -216,8 +214,8 @@ test "a strip stays on if the other couldn't stand the surge that's under way" {
 }
 
 test "start is refused if it would bring a surge to a protected machine's only breaker" {
-  (before_a1, after_a1) = heavy_db_rack.replace(`["disks"]`, "[]").cut_bytes("10000")
-  with_server(concat([before_a1, "5000", after_a1 else panic("a1 has no rating")]), () => {
+  rack = heavy_db_rack.with_machine("db", needs: []).with_breaker("a1", rating_ma: 5000)
+  with_server(rack, () => {
     run(["on a1.3"], then_wait: 1s)
     run(["on b1.2"], then_wait: 500ms)
     expect send("start db") == "ERR would_stop machine=net"

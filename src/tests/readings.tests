@@ -1,6 +1,7 @@
 // **Sums.** What `status` and `machines` show.
 import server/scenarios
 import ./helpers { field, run, send, with_server }
+import ./plans
 import ./racks { small_rack }
 
 with scenarios
@@ -44,8 +45,7 @@ test "two live cords share a machine's draw, and one takes all of it" {
 }
 
 test "a rack may have no machines" {
-  strip = `{"feed_ma": 1, "breakers": [{"rating_ma": 1, "outlets": 1}]}`
-  with_server(`{"a": STRIP, "b": STRIP, "machines": []}`.replace("STRIP", strip), () => {
+  with_server(plans.rack(plans.strip(feed_ma: 1, rating_ma: 1, outlets: 1), machines: []), () => {
     run(["on a1.1"])
     expect send("machines") == "OK"
     expect send("status a1.1") == "outlet a1.1 state=on ma=0\nOK"

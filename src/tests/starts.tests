@@ -1,6 +1,7 @@
 // **Surges** and **Warm breakers.** When a machine starts. rack.tests has the exact ticks.
 import server/scenarios { wait }
 import ./helpers { field, machine_states, run, send, with_server }
+import ./plans { machine }
 import ./racks { rack_of, small_rack }
 
 with scenarios
@@ -26,14 +27,11 @@ test "machines that are switched on together start one at a time" {
 // ## Warm breakers
 
 // x leaves b1 at 90%. y's surge trips a1, and then moves wholly onto b1.
-const warm_rack = rack_of(
-  machines: [
-    `{"name": "x", "steady_ma": 1000, "surge_ma": 20000, "surge_ms": 9000, "cords": ["b1.1"]}`,
-    `{"name": "y", "steady_ma": 2000, "surge_ma": 24000, "surge_ms": 3000, "cords": ["a1.2", "b1.2"]}`,
-    `{"name": "z", "steady_ma": 500, "surge_ma": 500, "surge_ms": 0, "cords": ["b1.3"]}`,
-  ],
-  a1_rating_ma: 3000,
-)
+const warm_rack = rack_of([
+  machine("x", ["b1.1"], steady_ma: 1000, surge_ma: 20_000, surge_ms: 9000),
+  machine("y", ["a1.2", "b1.2"], steady_ma: 2000, surge_ma: 24_000, surge_ms: 3000),
+  machine("z", ["b1.3"], steady_ma: 500),
+]).with_breaker("a1", rating_ma: 3000)
 
 test "the line waits for a warm breaker that a surge would trip by way of another trip" {
   with_server(warm_rack, () => {
@@ -53,7 +51,7 @@ test "the line waits for a warm breaker that a surge would trip by way of anothe
 }
 
 test "a start doesn't wait if only a cold breaker would trip" {
-  with_server(warm_rack.replace(`"surge_ms": 3000`, `"surge_ms": 2000`), () => {
+  with_server(warm_rack.with_machine("y", surge_ms: 2000), () => {
     run(["start x", "start y"], then_wait: 10.4s)
     expect machine_states() == ["running", "starting", "off"]
     wait(2.4s)
@@ -64,14 +62,11 @@ test "a start doesn't wait if only a cold breaker would trip" {
 
 // Here x fills b1 exactly, so it never cools.
 test "a breaker that can't cool holds up nobody, even if its trip would follow from another" {
-  file = warm_rack
-    .replace(`"steady_ma": 1000,`, `"steady_ma": 10000,`)
-    .replace(`"steady_ma": 2000,`, `"steady_ma": 0,`)
-    .replace(`"surge_ma": 24000,`, `"surge_ma": 10000,`)
-    .replace(`"surge_ms": 3000`, `"surge_ms": 20000`)
-    .replace(`"surge_ms": 9000`, `"surge_ms": 1000`)
-    .replace("b1.3", "a1.3")
-  with_server(file, () => {
+  rack = warm_rack
+    .with_machine("x", steady_ma: 10_000, surge_ms: 1000)
+    .with_machine("y", steady_ma: 0, surge_ma: 10_000, surge_ms: 20_000)
+    .with_machine("z", cords: ["a1.3"])
+  with_server(rack, () => {
     run(["start x", "start y", "start z"], then_wait: 30s)
     expect machine_states() == ["running", "waiting", "running"]
     expect not send("status").contains("tripped")
@@ -82,13 +77,13 @@ test "a breaker that can't cool holds up nobody, even if its trip would follow f
 
 // Big trips a1 after 2 s.
 const tripping_rack = rack_of([
-  `{"name": "big", "steady_ma": 1000, "surge_ma": 40000, "surge_ms": 3000, "cords": ["a1.1"]}`,
-  `{"name": "p", "steady_ma": 1000, "surge_ma": 1000, "surge_ms": 0, "cords": ["a1.2"], "protected": true}`,
+  machine("big", ["a1.1"], steady_ma: 1000, surge_ma: 40_000, surge_ms: 3000),
+  machine("p", ["a1.2"], steady_ma: 1000, protected: true),
 ])
 
 test "reset brings up a protected machine that was behind one whose surge tripped the breaker" {
   surge_ms = each(3000, 2000)  // The shorter one trips it on its last tick.
-  with_server(tripping_rack.replace(`"surge_ms": 3000`, "\"surge_ms\": {surge_ms}"), () => {
+  with_server(tripping_rack.with_machine("big", surge_ms: surge_ms), () => {
     run(["on a1"], then_wait: 18s)
     expect field("a1", "state") == "tripped"
     run(["reset a1"], then_wait: 1s)

@@ -6,8 +6,7 @@ import ./racks { needs_rack, small_rack }
 with scenarios
 
 test "a long surge trips its breaker, which can be reset once it has cooled" {
-  file = small_rack.replace(`7000, "surge_ms": 1000`, `16000, "surge_ms": 60000`)
-  with_server(file, () => {
+  with_server(small_rack.with_machine("batch", surge_ma: 16_000, surge_ms: 60_000), () => {
     expect send("on a2.1\non a2.2").ends_with("OK")
     wait(5s)
     expect field("a2", "heat_percent").to_int() is some(percent) and 48 <= percent <= 52
@@ -25,7 +24,7 @@ test "a long surge trips its breaker, which can be reset once it has cooled" {
 }
 
 test "resetting a breaker that's hot but hasn't tripped does nothing" {
-  with_server(needs_rack.replace(`8000, "surge_ms": 1000`, `20000, "surge_ms": 9000`), () => {
+  with_server(needs_rack.with_machine("disks", surge_ma: 20_000, surge_ms: 9000), () => {
     run(["on a2.1"])
     reply = send("reset a2")
     expect reply.starts_with("breaker a2 state=on ma=4000 ") and reply.ends_with("\nOK")
