@@ -1,16 +1,17 @@
-import json
+// These tests run the ticks themselves, so they can say on which one each thing happens.
 import ./forecast
-import ./rack_file { RackFile }
-
-const small_rack: [u8] = embed "small_rack.json"
+import ./tests/plans { Plan }
+import ./tests/racks { heavy_db_rack, needs_rack, rack_of, small_rack, surge_rack }
 
 // A surge may stop any machine in this one.
-const unprotected_rack = small_rack.replace(`"protected": true`, `"protected": false`)
+const unprotected_rack = small_rack.with_machine("db", protected: false)
+
+const a1 = BreakerId { side: :a, number: 1 }
 
 fn target(name: Str) -> Target { ids.parse_target(name) else panic("a misspelled target") }
 
-fn rack_with(outlets_on: [Str], file: [u8] = small_rack) -> Rack {
-  var rack = json.decode_strict<RackFile>(file).to_rack()
+fn rack_with(outlets_on: [Str], plan: Plan = small_rack) -> Rack {
+  var rack = racks.open(plan)
   for name in outlets_on { rack.switch_on(target(name)) }
 
   rack
@@ -77,17 +78,18 @@ test "cycling a machine during its surge doesn't get it around the wait" {
 }
 
 test "a surge is rounded up to whole ticks, and may take no time" {
-  file = small_rack.replace(`"surge_ms": 2000`, `"surge_ms": 1`).replace(`ms": 1000`, `ms": 0`)
-  var rack = rack_with(["a1.1", "a1.2", "a1.3"], file)
+  plan = small_rack
+    .with_machine("db", surge_ms: 1)
+    .with_machine("web", surge_ms: 0)
+    .with_machine("cache", surge_ms: 0)
+  var rack = rack_with(["a1.1", "a1.2", "a1.3"], plan)
   expect rack.record(100) == ["1 db 6000", "2 db 3001", "7 web 2000", "12 cache 1000"]
 }
 
 // In this rack, cache's surge trips a1 in 4 ticks.
-fn rack_with_heavy_cache(outlets_on: [Str], file: [u8] = small_rack) -> Rack {
-  rack_with(outlets_on, file.replace(`"surge_ma": 2000`, `"surge_ma": 70000`))
+fn rack_with_heavy_cache(outlets_on: [Str], plan: Plan = small_rack) -> Rack {
+  rack_with(outlets_on, plan.with_machine("cache", surge_ma: 70_000))
 }
-
-const a1 = BreakerId { side: :a, number: 1 }
 
 test "a trip moves a machine to its other cord, and a reset shares it out again" {
   var rack = rack_with_heavy_cache(["a1.1", "b1.1", "a1.3"])
@@ -116,10 +118,10 @@ test "the machines that a trip stopped restart one at a time, and don't hold up 
 
 // Batch trips a2, and then cache trips a1, which stops web too. Db is switched on after that.
 test "machines that trip their breakers go to the back of the line in turn, and no others do" {
-  file = unprotected_rack
-    .replace(`5500, "surge_ma": 7000`, `500, "surge_ma": 70000`)
-    .replace(`"surge_ms": 2000`, `"surge_ms": 0`)
-  var rack = rack_with_heavy_cache(["a2.1", "a1.2", "a1.3"], file)
+  plan = unprotected_rack
+    .with_machine("batch", steady_ma: 500, surge_ma: 70_000)
+    .with_machine("db", surge_ms: 0)
+  var rack = rack_with_heavy_cache(["a2.1", "a1.2", "a1.3"], plan)
   rack.run_for(400)
   rack.switch_on(target("a1.1"))
   for breaker in [a1, BreakerId { side: :a, number: 2 }] { rack.reset(breaker) }
@@ -128,10 +130,8 @@ test "machines that trip their breakers go to the back of the line in turn, and 
 }
 
 test "a start waits for its breaker to cool, if two surges in a row would trip it" {
-  file = small_rack
-    .replace(`"surge_ma": 3000`, `"surge_ma": 40000`)
-    .replace(`"surge_ma": 2000`, `"surge_ma": 30000`)
-  var rack = rack_with(["a1.2", "a1.3"], file)
+  plan = small_rack.with_machine("web", surge_ma: 40_000).with_machine("cache", surge_ma: 30_000)
+  var rack = rack_with(["a1.2", "a1.3"], plan)
 
   // Web takes a1 to 80%, and cache would add 50%. At 2 A, a1 loses 1% in every 3.2 ticks.
   expect rack.record(200) == ["1 web 40000", "11 web 2000", "108 cache 30000", "118 cache 1000"]
@@ -151,8 +151,8 @@ test "nothing is switched on or started while an overload leaves a strip short" 
 }
 
 test "a forecast counts the surge that's under way, and says how many machines are waiting" {
-  file = small_rack.replace(`6000, "surge_ms": 2000`, `12000, "surge_ms": 20000`)
-  var rack = rack_with(["a1.1", "b1.1", "b1.2"], file)
+  plan = small_rack.with_machine("db", surge_ma: 12_000, surge_ms: 20_000)
+  var rack = rack_with(["a1.1", "b1.1", "b1.2"], plan)
   rack.run_for(101)
   expect forecast.forecast(rack, :a).breakers[0].trips_in == 100
   expect forecast.forecast(rack, :a).waiting_count == 1
@@ -165,11 +165,9 @@ test "a forecast counts the surge that's under way, and says how many machines a
 // Batch fills a2 exactly and leaves it warm, so it never cools. Fan adds no steady load, so there's
 // room for it, but its surge would trip a2.
 fn rack_with_stuck_fan() -> Rack {
-  fan = `{"name": "fan", "steady_ma": 0, "surge_ma": 30000, "surge_ms": 1000, "cords": ["a2.2"]}`
-  file = small_rack
-    .replace(`5500, "surge_ma": 7000`, `8000, "surge_ma": 32000`)
-    .replace(`["a2.1"]}`, `["a2.1"]}, ` + fan)
-  rack_with(["a2.1", "a2.2", "a1.2"], file)
+  plan = small_rack.with_machine("batch", steady_ma: 8000, surge_ma: 32_000)
+    .plus(plans.machine("fan", ["a2.2"], steady_ma: 0, surge_ma: 30_000, surge_ms: 1000))
+  rack_with(["a2.1", "a2.2", "a1.2"], plan)
 }
 
 test "a machine that waits for a breaker which can't cool doesn't hold up the line" {
@@ -183,8 +181,8 @@ test "a machine that waits for a breaker which can't cool doesn't hold up the li
 }
 
 test "a forecast foresees a trip that a waiting machine's surge would cause" {
-  file = unprotected_rack.replace(`"surge_ma": 2000`, `"surge_ma": 45000`)
-  var rack = rack_with(["a1.1", "b1.1"], file)
+  plan = unprotected_rack.with_machine("cache", surge_ma: 45_000)
+  var rack = rack_with(["a1.1", "b1.1"], plan)
   rack.run_for(50)
   rack.switch_on(target("a1.3"))
   rack.switch_on(target("b1.3"))
@@ -203,33 +201,30 @@ test "a forecast foresees a trip that a waiting machine's surge would cause" {
 
 // Big leaves a1 at 99%, with 1 mA to spare. So small waits 86 days for it, and last waits behind.
 test "a forecast looks past a very long wait to cool" {
-  breaker = `{"rating_ma": 500000, "outlets": 2}`
-  strip = "\{\"feed_ma\": 1000000, \"breakers\": [{breaker}, {breaker}]}"
-  machines = [
-    `{"name": "big", "steady_ma": 499999, "surge_ma": 1000000, "surge_ms": 9900, "cords": ["a1.1"]}`,
-    `{"name": "small", "steady_ma": 1, "surge_ma": 1000000, "surge_ms": 60000, "cords": ["a1.2"]}`,
-    `{"name": "last", "steady_ma": 1, "surge_ma": 1000000, "surge_ms": 60000, "cords": ["a2.1"]}`,
-  ]
-  file = `{"a": STRIP, "b": STRIP, "start_gap_ms": 0, "machines": [MACHINES]}`
-    .replace("STRIP", strip)
-    .replace("MACHINES", machines.join(","))
-  said = forecast.forecast(rack_with(["a1.1", "a1.2", "a2.1"], file), :b)
+  strip = plans.strip(feed_ma: 1_000_000, breakers: 2, rating_ma: 500_000, outlets: 2)
+  plan = plans.rack(
+    strip,
+    machines: [
+      plans.machine("big", ["a1.1"], steady_ma: 499_999, surge_ma: 1_000_000, surge_ms: 9900),
+      plans.machine("small", ["a1.2"], steady_ma: 1, surge_ma: 1_000_000, surge_ms: 60_000),
+      plans.machine("last", ["a2.1"], steady_ma: 1, surge_ma: 1_000_000, surge_ms: 60_000),
+    ],
+    start_gap_ms: 0,
+  )
+  said = forecast.forecast(rack_with(["a1.1", "a1.2", "a2.1"], plan), :b)
   small_starts = 100 + 74_250_075
   expect said.breakers.map(each => each.trips_in) == [small_starts + 38, small_starts + 600 + 100]
 }
 
 // ## Holds
 
-const surge_rack: [u8] = embed "surge_rack.json"
-
 // Here web's surge warms a1, and a fan is in line behind it.
 test "a held machine holds up the line while its breaker is warm, and a forecast sees that" {
-  fan = `{"name": "fan", "steady_ma": 0, "surge_ma": 90000, "surge_ms": 1000, "cords": ["a2.1"]}`
-  file = surge_rack
-    .replace(`"outlets": 3}`, `"outlets": 3}, {"rating_ma": 10000, "outlets": 1}`)
-    .replace(`1000, "surge_ms": 0`, `18000, "surge_ms": 1000`)
-    .replace(`"b1.3"]}`, `"b1.3"]}, ` + fan)
-  var rack = rack_with(["a1.1", "a1.2", "a1.3", "a2.1"], file)
+  var plan = surge_rack.with_machine("web", surge_ma: 18_000, surge_ms: 1000)
+    .plus(plans.machine("fan", ["a2.1"], steady_ma: 0, surge_ma: 90_000, surge_ms: 1000))
+  plan.a.breakers.push(plans.Breaker { rating_ma: 10_000, outlets: 1 })
+  plan.b.breakers.push(plans.Breaker { rating_ma: 10_000, outlets: 1 })
+  var rack = rack_with(["a1.1", "a1.2", "a1.3", "a2.1"], plan)
   expect forecast.forecast(rack, :b).breakers.map(each => each.trips_in) == [none, 53]
   expect rack.record(100) == ["1 db 2000", "6 web 18000", "16 web 1000", "49 fan 90000", "53 fan 0"]
 }
@@ -243,8 +238,8 @@ test "a held machine keeps its place in line" {
 }
 
 test "a refusal names the first machine that would stop, and not one that would stop anyway" {
-  file = surge_rack.replace(`"b1.3"]}`, `"b1.3"], "protected": true}`)
-  var rack = rack_with(["a1.3", "a1.1", "a1.2", "b1.2"], file)
+  plan = surge_rack.with_machine("web", protected: true)
+  var rack = rack_with(["a1.3", "a1.1", "a1.2", "b1.2"], plan)
   rack.run_for(11)
   expect rack.switch_off(target("b1.2")) fails :would_stop("db")
 
@@ -263,21 +258,17 @@ test "with no surge under way, an overloaded machine's cord can be switched off"
 
 // ## Needs
 
-const needs_rack: [u8] = embed "needs_rack.json"
-
 test "with no gap, a machine starts on the tick when the surge of one that it needs ends" {
-  file = needs_rack.replace(`"machines"`, `"start_gap_ms": 0, "machines"`)
-  var rack = rack_with(["a1.1", "a1.2", "a2.1"], file)
+  plan = Plan { ..needs_rack, start_gap_ms: 0 }
+  var rack = rack_with(["a1.1", "a1.2", "a2.1"], plan)
   expect rack.record(100)
     == ["1 disks 8000", "11 db 4000", "11 disks 4000", "21 web 3000", "21 db 3000", "31 web 2000"]
 }
 
 // Net's surge warms a1, which db's would trip.
 test "a machine that lacks one that it needs doesn't hold up the line for a warm breaker" {
-  file = needs_rack
-    .replace(`4000, "surge_ms": 1000`, `40000, "surge_ms": 3000`)
-    .replace(`500, "surge_ms": 0`, `40000, "surge_ms": 1000`)
-  var rack = rack_with(["a1.3", "a1.2", "b2.2"], file)
+  plan = heavy_db_rack.with_machine("net", surge_ma: 40_000, surge_ms: 1000)
+  var rack = rack_with(["a1.3", "a1.2", "b2.2"], plan)
   expect rack.record(100) == ["1 net 40000", "11 net 500", "16 gpu 8000"]
 }
 
@@ -287,8 +278,8 @@ fn Rack.cycle_named(edit self, name: Str, pause_ms: Pause) {
   @cycle(@index_of(name) else panic("a misspelled machine"), pause_ms)
 }
 
-fn rack_with_disks_running(file: [u8] = needs_rack) -> Rack {
-  var rack = rack_with(["a2.1", "b2.1"], file)
+fn rack_with_disks_running(plan: Plan = needs_rack) -> Rack {
+  var rack = rack_with(["a2.1", "b2.1"], plan)
   rack.run_for(20)
   rack
 }
@@ -325,8 +316,7 @@ test "a cycled machine goes to the back of the line at once, and not when its pa
 }
 
 test "a pause, then a need and then a surge lead to a trip on the tick that was forecast" {
-  var rack =
-    rack_with_disks_running(needs_rack.replace(`4000, "surge_ms": 1000`, `40000, "surge_ms": 3000`))
+  var rack = rack_with_disks_running(heavy_db_rack)
   rack.cycle_named("disks", 3000)
   for name in ["a1.2", "b1.2"] { rack.switch_on(target(name)) }
   expect forecast.forecast(rack, :a).breakers.map(each => each.trips_in) == [66, none]
@@ -336,11 +326,11 @@ test "a pause, then a need and then a surge lead to a trip on the tick that was 
 
 // Web warms a1, so cache holds up the line until tick 122. But batch is ahead of it.
 test "a pause can end while a machine behind waits for a warm breaker, and a forecast sees that" {
-  file = small_rack
-    .replace(`"surge_ma": 3000`, `"surge_ma": 40000`)
-    .replace(`"surge_ma": 2000`, `"surge_ma": 30000`)
-    .replace(`"surge_ma": 7000`, `"surge_ma": 70000`)
-  var rack = rack_with(["a2.1"], file)
+  plan = small_rack
+    .with_machine("web", surge_ma: 40_000)
+    .with_machine("cache", surge_ma: 30_000)
+    .with_machine("batch", surge_ma: 70_000)
+  var rack = rack_with(["a2.1"], plan)
   rack.run_for(1)
   rack.cycle_named("batch", 5000)
   for name in ["a1.2", "a1.3"] { rack.switch_on(target(name)) }
@@ -352,23 +342,24 @@ test "a pause can end while a machine behind waits for a warm breaker, and a for
 // ## Whole breakers and strips
 
 test "a breaker's machines join the line in rack file order, behind those that are in it already" {
-  file = small_rack.replace("b1.1", "b1.4").replace(`"rating_ma": 6000`, `"rating_ma": 7000`)
-  var rack = rack_with(["a1.3", "b1"], file)
+  plan = small_rack.with_machine("db", cords: ["a1.1", "b1.4"]).with_breaker("b1", rating_ma: 7000)
+  var rack = rack_with(["a1.3", "b1"], plan)
   expect rack.record(100)
     == ["1 cache 2000", "11 cache 1000", "16 db 6000", "36 db 3001", "41 web 3000", "51 web 2000"]
 }
 
 // If the surge of disks reaches a1, that trips, and then so does b1. Db has a spare cord under a2.
 test "a strip is judged by the whole result, where one of its outlets alone would be refused" {
-  file = `{"a": {"feed_ma": 16000, "breakers": [SMALL, LARGE]}, "b": {"feed_ma": 16000, "breakers": [LARGE]}, "machines": [MACHINES]}`
-    .replace("SMALL", `{"rating_ma": 4000, "outlets": 2}`)
-    .replace("LARGE", `{"rating_ma": 10000, "outlets": 3}`)
-  machines = [
-    `{"name": "db", "steady_ma": 2000, "surge_ma": 2000, "surge_ms": 0, "cords": ["a2.1", "b1.1"], "protected": true}`,
-    `{"name": "web", "steady_ma": 4000, "surge_ma": 4000, "surge_ms": 0, "cords": ["a1.1", "b1.2"]}`,
-    `{"name": "disks", "steady_ma": 0, "surge_ma": 6000, "surge_ms": 200000, "cords": ["a1.2", "b1.3"]}`,
+  var plan = rack_of([
+    plans.machine("db", ["a2.1", "b1.1"], steady_ma: 2000, protected: true),
+    plans.machine("web", ["a1.1", "b1.2"], steady_ma: 4000),
+    plans.machine("disks", ["a1.2", "b1.3"], steady_ma: 0, surge_ma: 6000, surge_ms: 200_000),
+  ])
+  plan.a.breakers = [
+    plans.Breaker { rating_ma: 4000, outlets: 2 },
+    plans.Breaker { rating_ma: 10_000, outlets: 3 },
   ]
-  var rack = rack_with(["b", "a1.1"], file.replace("MACHINES", machines.join(",")))
+  var rack = rack_with(["b", "a1.1"], plan)
   rack.run_for(20)
   expect rack.switch_on(target("a1.2")) fails :would_stop("db")
 

@@ -54,7 +54,7 @@ test "a request that arrives while the server is held up sees all the time that 
 
 // Four breakers are full of machines that are held, so each tick has to pass over them all.
 fn held_rack() -> Plan {
-  var machines: List<plans.Entry> = [machine("timer", ["b3.1"], steady_ma: 100)]
+  var machines: List<plans.Machine> = [machine("timer", ["b3.1"], steady_ma: 100)]
   for breaker in ["a1", "a2", "b1", "b2"] {
     for number in 1..=8 { machines.push(held_machine("{breaker}.{number}")) }
   }

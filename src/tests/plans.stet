@@ -5,15 +5,12 @@
 import json { Json }
 
 // A field that's none is left out of the file.
-pub data Plan is Json { a: Strip, b: Strip, start_gap_ms: Int? = none, machines: List<Entry> }
+pub data Plan is Json { a: Strip, b: Strip, start_gap_ms: Int? = none, machines: List<Machine> }
 
-pub data Strip { feed_ma: Int, breakers: List<Group> }
+pub data Strip { feed_ma: Int, breakers: List<Breaker> }
+pub data Breaker { rating_ma: Int, outlets: Int }
 
-// A breaker, and how many outlets are under it.
-pub data Group { rating_ma: Int, outlets: Int }
-
-// One machine.
-pub data Entry {
+pub data Machine {
   name: Text,
   steady_ma: Int,
   surge_ma: Int,
@@ -32,13 +29,13 @@ pub fn Plan.file(self) -> Text { json.encode(self) }
 // ## Parts
 
 // Both strips are alike.
-pub fn rack(strip: Strip, take machines: List<Entry>, start_gap_ms: Int? = none) -> Plan {
+pub fn rack(strip: Strip, take machines: List<Machine>, start_gap_ms: Int? = none) -> Plan {
   Plan { a: strip, b: strip, start_gap_ms, machines }
 }
 
 // Its breakers are all alike.
 pub fn strip(feed_ma: Int, breakers: Size = 1, rating_ma: Int, outlets: Int) -> Strip {
-  Strip { feed_ma, breakers: List.filled(breakers, Group { rating_ma, outlets }) }
+  Strip { feed_ma, breakers: List.filled(breakers, Breaker { rating_ma, outlets }) }
 }
 
 // It has no surge, unless it's given one.
@@ -50,13 +47,13 @@ pub fn machine(
   surge_ms: Int = 0,
   protected: Bool? = none,
   take needs: List<Text>? = none,
-) -> Entry {
-  Entry { name, steady_ma, surge_ma: surge_ma else steady_ma, surge_ms, cords, protected, needs }
+) -> Machine {
+  Machine { name, steady_ma, surge_ma: surge_ma else steady_ma, surge_ms, cords, protected, needs }
 }
 
 // A protected machine that's named for its outlet. Its own surge would trip a breaker of 30 A, so
 // there it's held.
-pub fn held_machine(outlet: Text) -> Entry {
+pub fn held_machine(outlet: Text) -> Machine {
   machine(
     "m{outlet}",
     [outlet],
@@ -81,15 +78,15 @@ pub fn Plan.with_machine(
   protected: Bool? = none,
   take needs: List<Text>? = none,
 ) -> Plan {
-  edit entry = @machines.first_where(each => each.name == name) else panic("no machine {name}")
-  entry = Entry {
-    name: new_name else entry.name,
-    steady_ma: steady_ma else entry.steady_ma,
-    surge_ma: surge_ma else entry.surge_ma,
-    surge_ms: surge_ms else entry.surge_ms,
-    cords: cords else entry.cords,
-    protected: protected else entry.protected,
-    needs: needs else entry.needs,
+  edit listed = @machines.first_where(each => each.name == name) else panic("no machine {name}")
+  listed = Machine {
+    name: new_name else listed.name,
+    steady_ma: steady_ma else listed.steady_ma,
+    surge_ma: surge_ma else listed.surge_ma,
+    surge_ms: surge_ms else listed.surge_ms,
+    cords: cords else listed.cords,
+    protected: protected else listed.protected,
+    needs: needs else listed.needs,
   }
 
   self
@@ -108,12 +105,16 @@ pub fn Plan.with_breaker(
     else => panic("no breaker {name}")
   }
 
-  edit group = strip.breakers.get((name[1..].to_int() else 0) - 1) else panic("no breaker {name}")
-  group = Group { rating_ma: rating_ma else group.rating_ma, outlets: outlets else group.outlets }
+  edit breaker = strip.breakers.get((name[1..].to_int() else 0) - 1) else panic("no breaker {name}")
+  breaker = Breaker {
+    rating_ma: rating_ma else breaker.rating_ma,
+    outlets: outlets else breaker.outlets,
+  }
+
   self
 }
 
-pub fn Plan.plus(take self, take entry: Entry) -> Plan {
-  @machines.push(entry)
+pub fn Plan.plus(take self, take added: Machine) -> Plan {
+  @machines.push(added)
   self
 }

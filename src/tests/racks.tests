@@ -2,7 +2,7 @@
 import json
 import ../rack { Rack }
 import ../rack_file { RackFile }
-import ./plans { Entry, Plan }
+import ./plans { Machine, Plan }
 
 const small_file: [u8] = embed "../small_rack.json"
 const surge_file: [u8] = embed "../surge_rack.json"
@@ -26,7 +26,7 @@ pub const roomy_rack =
   needs_rack.with_machine("gpu", new_name: "kvm", steady_ma: 1000, surge_ma: 1000)
 
 // Each strip has one breaker.
-pub fn rack_of(take machines: List<Entry>) -> Plan {
+pub fn rack_of(take machines: List<Machine>) -> Plan {
   plans.rack(plans.strip(feed_ma: 16_000, rating_ma: 10_000, outlets: 3), machines)
 }
 
