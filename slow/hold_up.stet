@@ -7,20 +7,13 @@ import net
 import settings
 import tasks
 import unix
+import /src/tests/plans { Plan }
 
 const rack_path = "tmp/held_rack.json"
 
-fn held_rack() -> Text {
-  breakers = List.filled(16, "\{'rating_ma': 30000, 'outlets': 64}")
-  strip = "\{'feed_ma': 1000000, 'breakers': [{breakers.join(",")}]}"
-  machines = List.filled_by(2048, at => {
-    outlet = "{if at < 1024 { "a" } else { "b" }}{at / 64 % 16 + 1}.{at % 64 + 1}"
-    "\{'name': 'm{outlet}', 'steady_ma': 100, 'surge_ma': 60000, 'surge_ms': 3600000,"
-      + " 'cords': ['{outlet}'], 'protected': true}"
-  })
-
-  file = "\{'a': {strip}, 'b': {strip}, 'start_gap_ms': 0, 'machines': [{machines.join(",")}]}"
-  file.replace("'", `"`)
+fn held_rack() -> Plan {
+  machines = plans.largest_rack_outlets().map(outlet => plans.held_machine(outlet))
+  plans.largest_rack(feed_ma: 1_000_000, rating_ma: 30_000, machines)
 }
 
 // Sends requests on a new connection.
@@ -62,7 +55,7 @@ fn call_for(port: net.Port, time: Duration) -> List<net.Conn> {
 
 fn main() {
   port = settings.port("PORT") else panic("PORT isn't set")
-  io.save(rack_path, held_rack())
+  io.save(rack_path, held_rack().file())
   command = exec.any_program("tmp/main", ["--rack", rack_path, "--listen", "127.0.0.1:{port}"])
   :started(server) = exec.start(command, exec.Start { output: :pipe, error: :inherit })
     else panic("the server didn't start")

@@ -1,9 +1,8 @@
 // Runs random racks through random commands, and checks what a caller would read.
-import json
 import random
 import ./ids { Side }
 import ./tests/model { Circuit, Model, strip_names }
-import ./rack_file { RackFile }
+import ./tests/racks
 import ./talk
 
 // Handles a request as talk.stet does, but leaves out the `OK`. A refusal has to change nothing.
@@ -24,7 +23,7 @@ fn send(edit rack: Rack, line: Str) -> Text {
 // Half of the racks have needs. In the others, more machines get to start.
 fn build_rack(edit rng: random.Rng, edit plain: Model) -> Rack {
   if rng.below(2) == 0 { plain.add_random_needs(edit rng) }
-  json.decode_strict<RackFile>(plain.rack_file()).to_rack()
+  racks.open(plain.plan())
 }
 
 fn random_group(edit rng: random.Rng, plain: Model) -> Text {
@@ -213,7 +212,7 @@ test "resetting a breaker often enough brings up every protected machine under i
     if server.is_protected { server.surge = server.steady }
   }
 
-  var rack = json.decode_strict<RackFile>(plain.rack_file()).to_rack()
+  var rack = racks.open(plain.plan())
   for strip in strip_names { _ = send(edit rack, "on {strip}") }
 
   id = rack.supply.breakers[rng.below(plain.breakers.size)].id

@@ -5,38 +5,24 @@ import io
 import net
 import settings
 import tasks
+import /src/tests/plans { Machine, Plan, max_breakers, max_outlets }
 
-const breakers_per_strip = 16
-const outlets_per_breaker = 64
+const steady_ma = 400
 
-fn all_outlets() -> List<Text> {
-  var outlets = List<Text>()
-  for side in ["a", "b"] {
-    for breaker in 1..=breakers_per_strip {
-      for number in 1..=outlets_per_breaker { outlets.push("{side}{breaker}.{number}") }
-    }
-  }
+fn name_at(outlet: Str) -> Text { outlet.pad_end(64, '-') }
 
-  outlets
+// Every outlet has a machine with the longest name, and the feeds have room for all but one. None
+// has a surge, unless `change` gives it one. That's passed each machine's position.
+fn full_rack(outlets: [Text], rating_ma: Int, change: fn(Int, edit Machine)) -> Plan {
+  var machines = outlets.map(outlet => plans.machine(name_at(outlet), [outlet], steady_ma))
+  for at, edit machine in machines { change(at, edit machine) }
+
+  plans.largest_rack(feed_ma: steady_ma * (outlets.size - 1), rating_ma, machines)
 }
 
-fn machine_at(outlet: Str) -> Text { outlet.pad_end(64, '-') }
-
-// Every outlet has a machine with the longest name, and the feeds have room for all but one.
-// `surge` gives the rest of its entry, from its position.
-fn largest_rack(outlets: [Text], rating_ma: Int, surge: fn(Int) -> Text) -> Text {
-  breaker = "\{'rating_ma': {rating_ma}, 'outlets': {outlets_per_breaker}}"
-  breakers = List.filled(breakers_per_strip, breaker).join(",")
-  strip = "\{'feed_ma': {400 * (outlets.size - 1)}, 'breakers': [{breakers}]}"
-  machines = List.filled_by(outlets.size, at => {
-    outlet = outlets[at]
-    "\{'name': '{machine_at(outlet)}', 'cords': ['{outlet}'], 'steady_ma': 400, {surge(at)}}"
-  })
-
-  "\{'a': {strip}, 'b': {strip}, 'start_gap_ms': 0, 'machines': [{machines.join(",")}]}".replace(
-    "'",
-    `"`,
-  )
+fn set_surge(edit machine: Machine, ma: Int, ms: Int) {
+  machine.surge_ma = ma
+  machine.surge_ms = ms
 }
 
 // Reads until the server closes the connection.
@@ -55,10 +41,10 @@ fn ma_in(line: Str) -> Int {
 fn check_status(lines: [Text], outlet_count: Int) {
   outlets = lines.filter(line => line.starts_with("outlet "))
   if outlets.size != outlet_count { panic("outlets are missing") }
-  if outlets.count(line => ma_in(line) > 400) > 1 { panic("two machines surged at once") }
+  if outlets.count(line => ma_in(line) > steady_ma) > 1 { panic("two machines surged at once") }
   for at, line in lines {
     if not line.starts_with("breaker ") { continue }
-    under = lines[at + 1..at + 1 + outlets_per_breaker]
+    under = lines[at + 1..at + 1 + max_outlets]
     if ma_in(line) != under.sum(each => ma_in(each)) { panic("a wrong sum in {line}") }
   }
 }
@@ -70,9 +56,9 @@ fn ask(port: net.Port, requests: Str) -> List<Text> {
   read_lines(client)
 }
 
-fn with_server(rack: Str, port: net.Port, check: fn() fails error.Error) {
+fn with_server(rack: Plan, port: net.Port, check: fn() fails error.Error) {
   program = Env.get("PROGRAM") else panic("PROGRAM isn't set")
-  io.save("rack.json", rack)
+  io.save("rack.json", rack.file())
 
   command = exec.any_program(program, ["--rack", "rack.json", "--listen", "127.0.0.1:{port}"])
   :started(server) = exec.start(command, exec.Start { output: :pipe, error: :inherit })
@@ -83,10 +69,16 @@ fn with_server(rack: Str, port: net.Port, check: fn() fails error.Error) {
   if exec.stop(server, :term, 10s) is not :exited(0) { panic("the server didn't stop cleanly") }
 }
 
+fn surging_rack(outlets: [Text]) -> Plan {
+  full_rack(outlets, rating_ma: 1_000_000, (_, machine) => {
+    set_surge(edit machine, ma: 1_000_000, ms: 100)
+  })
+}
+
 fn check_many_clients(port: net.Port, outlets: [Text]) {
   // One client for each breaker switches on all its outlets, and they all do so at once.
   var clients = List<net.Conn>()
-  for group in outlets.chunks(outlets_per_breaker) {
+  for group in outlets.chunks(max_outlets) {
     client = net.connect("127.0.0.1", port)
     requests = group.map(outlet => "on {outlet}\n").join("") + "status\nquit\n"
     client.add(requests.bytes)
@@ -112,9 +104,12 @@ fn check_many_clients(port: net.Port, outlets: [Text]) {
 }
 
 // Every other machine is protected, and its own surge would trip its breaker after 44 minutes.
-fn half_held_surge(at: Int) -> Text {
-  if at % 2 == 1 { return "'surge_ma': 400, 'surge_ms': 0" }
-  "'surge_ma': 30170, 'surge_ms': 3600000, 'protected': true"
+fn half_held_rack(outlets: [Text]) -> Plan {
+  full_rack(outlets, rating_ma: 30_000, (at, machine) => {
+    if at % 2 == 1 { return }
+    set_surge(edit machine, ma: 30_170, ms: 3_600_000)
+    machine.protected = true
+  })
 }
 
 // The held machines go first in line, so that each tick has to pass over all of them.
@@ -128,7 +123,7 @@ fn check_half_held(port: net.Port, outlets: [Text]) {
   start = Clock.monotonic()
   lines = ask(port, "whatif b\nmachines\n")
   if Clock.monotonic() - start > 1s { panic("whatif and machines took over a second") }
-  if lines.count(line => line.ends_with(" trips_in_ms=never")) != breakers_per_strip {
+  if lines.count(line => line.ends_with(" trips_in_ms=never")) != max_breakers {
     panic("a held machine's trip was foreseen")
   }
 
@@ -142,9 +137,10 @@ fn check_half_held(port: net.Port, outlets: [Text]) {
 }
 
 // Each machine needs the 16 before it, so one chain runs through them all.
-fn chained(outlets: [Text], at: Int) -> Text {
-  needs = outlets[..at].last_items(16).map(outlet => "'{machine_at(outlet)}'")
-  "'surge_ma': 400, 'surge_ms': 0, 'needs': [{needs.join(",")}]"
+fn chained_rack(outlets: [Text]) -> Plan {
+  full_rack(outlets, rating_ma: 30_000, (at, machine) => {
+    machine.needs = outlets[..at].last_items(16).map(outlet => name_at(outlet))
+  })
 }
 
 fn ask_promptly(port: net.Port, request: Str) -> List<Text> {
@@ -156,7 +152,7 @@ fn ask_promptly(port: net.Port, request: Str) -> List<Text> {
 
 // The whole chain waits for its first machine, which is cycling for an hour.
 fn check_chain(port: net.Port, outlets: [Text]) {
-  names = outlets.map(outlet => machine_at(outlet))
+  names = outlets.map(outlet => name_at(outlet))
   _ = ask_promptly(port, "start {names[0]}")
   _ = tasks.sleep(300ms)
   if not ask_promptly(port, "cycle {names[0]} 3600000")[0].contains(" state=cycling ") {
@@ -182,6 +178,12 @@ fn check_chain(port: net.Port, outlets: [Text]) {
   }
 }
 
+fn long_surge_rack(outlets: [Text]) -> Plan {
+  full_rack(outlets, rating_ma: 30_000, (_, machine) => {
+    set_surge(edit machine, ma: 30_170, ms: 3_600_000)
+  })
+}
+
 // One machine surges for an hour, so each command has to look ahead.
 fn check_whole_strips(port: net.Port, outlets: [Text]) {
   half = outlets.size / 2
@@ -191,7 +193,7 @@ fn check_whole_strips(port: net.Port, outlets: [Text]) {
     panic("both strips were switched on, when there's room for all but one machine")
   }
 
-  switch_promptly(port, "off", "a16", outlets_per_breaker)
+  switch_promptly(port, "off", "a16", max_outlets)
   switch_promptly(port, "on", "b", half)
   for strip in ["b", "a"] { switch_promptly(port, "off", strip, half) }
 }
@@ -205,16 +207,9 @@ fn switch_promptly(port: net.Port, verb: Str, target: Str, outlet_count: Int) {
 
 fn main() {
   port = settings.port("PORT") else panic("PORT isn't set")
-  outlets = all_outlets()
-  surging = largest_rack(outlets, 1_000_000, _ => "'surge_ma': 1000000, 'surge_ms': 100")
-  with_server(surging, port, () => check_many_clients(port, outlets))
-  with_server(
-    largest_rack(outlets, 30_000, half_held_surge),
-    port,
-    () => check_half_held(port, outlets),
-  )
-  chain = largest_rack(outlets, 30_000, at => chained(outlets, at))
-  with_server(chain, port, () => check_chain(port, outlets))
-  slow = largest_rack(outlets, 30_000, _ => "'surge_ma': 30170, 'surge_ms': 3600000")
-  with_server(slow, port, () => check_whole_strips(port, outlets))
+  outlets = plans.largest_rack_outlets()
+  with_server(surging_rack(outlets), port, () => check_many_clients(port, outlets))
+  with_server(half_held_rack(outlets), port, () => check_half_held(port, outlets))
+  with_server(chained_rack(outlets), port, () => check_chain(port, outlets))
+  with_server(long_surge_rack(outlets), port, () => check_whole_strips(port, outlets))
 }

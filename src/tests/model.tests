@@ -2,6 +2,7 @@
 //
 // Strips, breakers, outlets and servers are named by their positions. Strip 0 is a.
 import random
+import ./plans { Plan }
 
 pub const strip_names: List<Str> = ["a", "b"]
 
@@ -146,25 +147,25 @@ pub fn Model.add_random_needs(edit self, edit rng: random.Rng) {
   }
 }
 
-pub fn Model.rack_file(self) -> Text {
-  strips = [0, 1].map(strip => {
-    breakers = @breakers_in(strip)
-      .map(b => "\{'rating_ma': {@breakers[b].rating}, 'outlets': {@plugs_under(b).size}}")
-    "\{'feed_ma': {@capacities[strip]}, 'breakers': [{breakers.join(",")}]}"
+pub fn Model.plan(self) -> Plan {
+  strips = [0, 1].map(strip => plans.Strip {
+    feed_ma: @capacities[strip],
+    breakers: @breakers_in(strip).map(b => {
+      plans.Breaker { rating_ma: @breakers[b].rating, outlets: @plugs_under(b).size }
+    }),
   })
 
-  machines = List.filled_by(@servers.size, m => {
-    server = @servers[m]
-    cords = @cords(m).map(plug => "'{plug.name}'").join(",")
-    needs = server.needs.map(need => "'m{need}'").join(",")
-    "\{'name': 'm{m}', 'steady_ma': {server.steady}, 'surge_ma': {server.surge}, 'cords': [{cords}],"
-      + "'surge_ms': {server.surge_ms}, 'protected': {server.is_protected}, 'needs': [{needs}]}"
+  machines = List.filled_by(@servers.size, m => plans.Machine {
+    name: "m{m}",
+    steady_ma: @servers[m].steady,
+    surge_ma: @servers[m].surge,
+    surge_ms: @servers[m].surge_ms,
+    cords: @cords(m).map(plug => plug.name),
+    protected: @servers[m].is_protected,
+    needs: @servers[m].needs.map(need => "m{need}"),
   })
 
-  "\{'a': {strips[0]}, 'b': {strips[1]}, 'start_gap_ms': {@gap_ms}, 'machines': [{machines.join(",")}]}".replace(
-    "'",
-    `"`,
-  )
+  Plan { a: strips[0], b: strips[1], start_gap_ms: @gap_ms, machines }
 }
 
 // ## Wiring and current

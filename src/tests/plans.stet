@@ -64,6 +64,25 @@ pub fn held_machine(outlet: Text) -> Machine {
   )
 }
 
+// The largest rack that a file may list has 2,048 outlets, each with a machine.
+pub const max_breakers = 16
+pub const max_outlets = 64
+
+pub fn largest_rack_outlets() -> List<Text> {
+  var outlets = List<Text>()
+  for side in ["a", "b"] {
+    for breaker in 1..=max_breakers {
+      for number in 1..=max_outlets { outlets.push("{side}{breaker}.{number}") }
+    }
+  }
+
+  outlets
+}
+
+pub fn largest_rack(feed_ma: Int, rating_ma: Int, take machines: List<Machine>) -> Plan {
+  rack(strip(feed_ma, max_breakers, rating_ma, max_outlets), machines, start_gap_ms: 0)
+}
+
 // ## Changes, which panic if what they name isn't in the rack
 
 // Changes just the fields that are given.
