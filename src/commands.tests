@@ -36,12 +36,13 @@ fn take_random_step(
   edit plain: Model,
   waits: [Int] = [1, 2, 10, 80],
 ) {
-  (p, b, strip) = (rng.below(plain.plugs.size), rng.below(plain.breakers.size), rng.below(2))
+  outlet = copy plain.plugs[rng.below(plain.plugs.size)].name
+  (b, strip) = (rng.below(plain.breakers.size), rng.below(2))
   m = rng.below(plain.servers.size)
   group = random_group(edit rng, plain)
   (line, reply): (Text, Text) = match rng.below(22) {
-    0..=5 => ("on {plain.plugs[p].name}", plain.switch_on(p))
-    6..=7 => ("off {plain.plugs[p].name}", plain.switch_off(p))
+    0..=5 => ("on {outlet}", plain.switch_on(outlet))
+    6..=7 => ("off {outlet}", plain.switch_off(outlet))
     8..=9 => ("reset {plain.breakers[b].name}", plain.reset(b))
     10 => {
       is_up = rng.below(3) > 0
@@ -58,8 +59,8 @@ fn take_random_step(
       ms = 1 + rng.below(3000)
       ("cycle m{m} {ms}", plain.cycle(m, ms))
     }
-    15 => ("on {group}", plain.switch_all_on(group))
-    16 => ("off {group}", plain.switch_all_off(group))
+    15 => ("on {group}", plain.switch_on(group))
+    16 => ("off {group}", plain.switch_off(group))
     else => {
       for _ in 0..waits[rng.below(waits.size)] {
         rack.tick()
@@ -147,12 +148,12 @@ test "holds and refusals are the same as a plain model's" (seed: u64) {
 }
 
 fn try_every_switch(rack: Rack, plain: Model) {
-  for p, plug in plain.plugs {
+  for plug in plain.plugs {
     var trial = copy rack, plain_trial = copy plain
     if plug.is_switched_on {
-      expect send(edit trial, "off {plug.name}") == plain_trial.switch_off(p)
+      expect send(edit trial, "off {plug.name}") == plain_trial.switch_off(plug.name)
     } else {
-      expect send(edit trial, "on {plug.name}") == plain_trial.switch_on(p)
+      expect send(edit trial, "on {plug.name}") == plain_trial.switch_on(plug.name)
     }
   }
 
@@ -163,12 +164,12 @@ fn try_every_switch(rack: Rack, plain: Model) {
 
   for group in plain.group_names() {
     var trial = copy rack, plain_trial = copy plain
-    expect send(edit trial, "on {group}") == plain_trial.switch_all_on(group)
+    expect send(edit trial, "on {group}") == plain_trial.switch_on(group)
   }
 
   for group in plain.group_names() {
     var trial = copy rack, plain_trial = copy plain
-    expect send(edit trial, "off {group}") == plain_trial.switch_all_off(group)
+    expect send(edit trial, "off {group}") == plain_trial.switch_off(group)
   }
 }
 
@@ -187,13 +188,11 @@ test "a whole rack starts on the same ticks as a plain model's" (seed: u64) {
   var plain = model.tangled_model(edit rng)
   var rack = build_rack(edit rng, edit plain)
   for strip in strip_names {
-    expect send(edit rack, "on {strip}") == plain.switch_all_on(strip)
+    expect send(edit rack, "on {strip}") == plain.switch_on(strip)
   }
 
   // Half of the racks leave some machines with one cord, which a single trip can take.
-  if rng.below(2) == 0 {
-    expect send(edit rack, "off b1") == plain.switch_all_off("b1")
-  }
+  if rng.below(2) == 0 { expect send(edit rack, "off b1") == plain.switch_off("b1") }
 
   for _ in 0..600 {
     rack.tick()
@@ -346,10 +345,10 @@ test "whatif is exact while the whole rack is starting" (seed: u64) {
 fn check_crowded_start(edit rng: random.Rng) {
   var plain = model.crowded_model(edit rng)
   var rack = build_rack(edit rng, edit plain)
-  var order = List.filled_by(plain.plugs.size, p => p)
-  rng.shuffle(edit order)
-  for p in order {
-    expect send(edit rack, "on {plain.plugs[p].name}") == plain.switch_on(p)
+  var outlets = plain.plugs.map(plug => plug.name)
+  rng.shuffle(edit outlets)
+  for outlet in outlets {
+    expect send(edit rack, "on {outlet}") == plain.switch_on(outlet)
   }
 
   for _ in 0..3 {

@@ -180,6 +180,16 @@ fn Model.plugs_under(self, b: Int) -> List<Plug> { @plugs.filter(plug => plug.br
 
 pub fn Model.cords(self, m: Int) -> List<Plug> { @plugs.filter(plug => plug.machine == m) }
 
+// The breakers and the strips, as a request names them.
+pub fn Model.group_names(self) -> List<Text> { @breakers.map(breaker => breaker.name) + ["a", "b"] }
+
+// A target is the name of an outlet, a breaker or a strip.
+fn Model.is_in(self, plug: Plug, target: Str) -> Bool {
+  target == plug.name
+    or target == @breakers[plug.breaker].name
+    or target == strip_names[@strip_of(plug)]
+}
+
 fn Model.live_count(self, m: Int) -> Int {
   @plugs.count(plug => plug.machine == m and plug.is_live)
 }
@@ -272,6 +282,12 @@ pub fn Model.strip_lines(self, strip: Int) -> Text {
     + @breakers_in(strip).map(b => @breaker_lines(b)).join("")
 }
 
+fn Model.target_lines(self, target: Str) -> Text {
+  if strip_names.find(target) is some(strip) { return @strip_lines(strip) }
+  if @breakers.find_where(each => each.name == target) is some(b) { return @breaker_lines(b) }
+  @outlet_line(@plugs.first_where(plug => plug.name == target) else panic("no {target}"))
+}
+
 fn Model.state(self, m: Int) -> Str {
   if @live_count(m) == 0 {
     if not @line.has(m) {
@@ -321,34 +337,44 @@ fn Model.join_line(edit self, m: Int) {
   @servers[m].pause_ends = 0
 }
 
-pub fn Model.switch_on(edit self, p: Int) -> Text {
-  var next = copy self
-  next.plugs[p].is_switched_on = true
-  if not @plugs[p].is_switched_on and @plugs[p].machine is some(m) {
-    next.join_line(m)
-    if next.shortfall() is some(part) { return "ERR over_capacity {part}" }
+pub fn Model.switch_on(edit self, target: Str) -> Text {
+  var next = copy self, switched = List<Int>()
+  for p, plug in @plugs {
+    if plug.is_switched_on or not @is_in(plug, target) { continue }
+    next.plugs[p].is_switched_on = true
+    if plug.machine is some(m) { switched.push(m) }
+  }
+
+  for m in switched.sorted() { next.join_line(m) }
+  if not switched.is_empty() and next.shortfall() is some(part) {
+    return "ERR over_capacity {part}"
   }
 
   next.settle()
   if @would_stop(next) is some(m) { return "ERR would_stop machine=m{m}" }
   self = next
-  @outlet_line(@plugs[p])
+  @target_lines(target)
 }
 
-pub fn Model.switch_off(edit self, p: Int) -> Text {
-  if @plugs[p].machine is some(m) {
-    if @servers[m].is_protected and @plugs[p].is_live and @live_count(m) == 1 {
+pub fn Model.switch_off(edit self, target: Str) -> Text {
+  var next = copy self
+  for edit plug in next.plugs {
+    if @is_in(plug, target) {
+      plug.is_switched_on = false
+      plug.is_live = false
+    }
+  }
+
+  for m, server in @servers {
+    if server.is_protected and @live_count(m) > 0 and next.live_count(m) == 0 {
       return "ERR last_live_cord machine=m{m}"
     }
   }
 
-  var next = copy self
-  next.plugs[p].is_switched_on = false
-  next.plugs[p].is_live = false
   next.line = @line.filter(m => next.cords(m).any(plug => plug.is_switched_on))
   if @would_stop(next) is some(m) { return "ERR would_stop machine=m{m}" }
   self = next
-  @outlet_line(@plugs[p])
+  @target_lines(target)
 }
 
 fn Model.is_or_needs(self, m: Int, other: Int) -> Bool {
@@ -430,58 +456,6 @@ pub fn Model.set_feed(edit self, strip: Int, is_up: Bool) -> Text {
 pub fn Model.overload(edit self, m: Int, extra: Int) -> Text {
   @servers[m].extra = extra
   @machine_line(m)
-}
-
-// ## Whole breakers and strips, which are named as in a request
-
-pub fn Model.group_names(self) -> List<Text> { @breakers.map(breaker => breaker.name) + ["a", "b"] }
-
-fn Model.is_in(self, plug: Plug, group: Str) -> Bool {
-  group == @breakers[plug.breaker].name or group == strip_names[@strip_of(plug)]
-}
-
-fn Model.group_lines(self, group: Str) -> Text {
-  if strip_names.find(group) is some(strip) { return @strip_lines(strip) }
-  @breaker_lines(@breakers.find_where(breaker => breaker.name == group) else panic("no {group}"))
-}
-
-pub fn Model.switch_all_on(edit self, group: Str) -> Text {
-  var next = copy self
-  for p, plug in @plugs {
-    if @is_in(plug, group) { next.plugs[p].is_switched_on = true }
-  }
-
-  switched = List.filled_by(@servers.size, m => m).filter(m => next.cords(m) != @cords(m))
-  for m in switched { next.join_line(m) }
-  if not switched.is_empty() and next.shortfall() is some(part) {
-    return "ERR over_capacity {part}"
-  }
-
-  next.settle()
-  if @would_stop(next) is some(m) { return "ERR would_stop machine=m{m}" }
-  self = next
-  @group_lines(group)
-}
-
-pub fn Model.switch_all_off(edit self, group: Str) -> Text {
-  var next = copy self
-  for edit plug in next.plugs {
-    if @is_in(plug, group) {
-      plug.is_switched_on = false
-      plug.is_live = false
-    }
-  }
-
-  for m, server in @servers {
-    if server.is_protected and @live_count(m) > 0 and next.live_count(m) == 0 {
-      return "ERR last_live_cord machine=m{m}"
-    }
-  }
-
-  next.line = @line.filter(m => next.cords(m).any(plug => plug.is_switched_on))
-  if @would_stop(next) is some(m) { return "ERR would_stop machine=m{m}" }
-  self = next
-  @group_lines(group)
 }
 
 // ## Time
