@@ -6,7 +6,7 @@ import ./heating { heat_after }
 import ./ids { Side }
 import ./outage { is_live_under, is_on_course, load_under, will_trip }
 import ./protection { loads_of }
-import ./rack { Rack, keeps_protected_running }
+import ./rack { Rack, stops_no_protected }
 import ./safety { is_safe, outlasts }
 
 // **All-clears.** After one, no protected machine stops when that feed is lost, or on any later
@@ -26,7 +26,7 @@ pub fn all_clear_comes_true(rack: Rack, lost: Side, ticks: Size) -> ProofOnly<Bo
   var before = copy rack, now = copy loss
   for done in 0..ticks {
     // This is the claim, for each tick in turn.
-    invariant keeps_protected_running(before.machines, now.machines)
+    invariant stops_no_protected(before.machines, now.machines)
 
     // If there's room, the holds keep the rack safe. If not, nothing starts.
     invariant if has_room { is_safe(now) } else { is_on_course(loss, lost, done, now) }
@@ -40,10 +40,10 @@ pub fn all_clear_comes_true(rack: Rack, lost: Side, ticks: Size) -> ProofOnly<Bo
     }
   }
 
-  proof_only(keeps_protected_running(before.machines, now.machines))
+  proof_only(stops_no_protected(before.machines, now.machines))
 }
 
-// Whether one feed is down, and the machines that are running trip none of the other's breakers.
+// Whether one feed is down, and the machines that have started trip none of the other's breakers.
 spec fn strip_holds(loss: Rack, lost: Side) -> Bool {
   not loss.supply.feed(lost).is_up and every breaker in loss.supply.breakers {
     every ticks: Size {
@@ -54,7 +54,7 @@ spec fn strip_holds(loss: Rack, lost: Side) -> Bool {
 
 proof fn stops_nothing(loss: Rack, lost: Side, ticks: Size, now: Rack) {
   require strip_holds(loss, lost), is_on_course(loss, lost, ticks, now)
-  claim every at, was in loss.machines { now.machines[at].is_running() == was.is_running() }
+  claim every at, was in loss.machines { now.machines[at].has_started() == was.has_started() }
 }
 
 proof fn outlasts_its_surge(loss: Rack, lost: Side) {

@@ -53,7 +53,7 @@ spec fn load_once_on(machine: Machine, breaker: BreakerId, target: Target) -> In
 }
 
 // Unless a machine is surging, a breaker carries no more than it has been given room for, whichever
-// feeds are up. The room that's kept for a machine which isn't running is spare.
+// feeds are up. The room that's kept for a machine which hasn't started is spare.
 pub proof fn current_is_within_load(machines: [Machine], breaker: BreakerId) {
   require every machine in machines { not machine.is_surging() }
 
@@ -61,7 +61,7 @@ pub proof fn current_is_within_load(machines: [Machine], breaker: BreakerId) {
   spec load_ma = machines.sum(each => load_on_breaker(each, breaker))
   claim ma <= load_ma
   claim every machine in machines {
-    if not machine.is_running() { ma + load_on_breaker(machine, breaker) <= load_ma }
+    if not machine.has_started() { ma + load_on_breaker(machine, breaker) <= load_ma }
   }
 }
 

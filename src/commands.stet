@@ -6,7 +6,7 @@ import ./pauses { keeps_pauses, may_cycle, only_cycles }
 import ./protocol { Command }
 import ./queries
 import ./rack {
-  Rack, Refusal, keeps_protected_running, may_reset, only_closes, only_overloads, starts_nothing,
+  Rack, Refusal, stops_no_protected, may_reset, only_closes, only_overloads, starts_nothing,
 }
 import ./safety { is_safe }
 import ./switches {
@@ -74,7 +74,7 @@ pub fn run(edit rack: Rack, command: Command) -> Text fails Refusal {
   claim keeps_breakers(old rack.supply.breakers, rack.supply.breakers)
   claim starts_nothing(old rack.machines, rack.machines)
   claim if command is not :drill(:set_feed(_, _)) {
-    keeps_protected_running(old rack.machines, rack.machines)
+    stops_no_protected(old rack.machines, rack.machines)
   }
 
   claim if command is not :cycle(_, _) { keeps_pauses(old rack.machines, rack.machines, 0) }

@@ -175,8 +175,8 @@ fn try_every_switch(rack: Rack, plain: Model) {
 
 fn check_protected(rack: Rack, edit has_started: [Bool]) {
   for at, machine in rack.machines {
-    if machine.listing.is_protected and has_started[at] { expect machine.is_running() }
-    has_started[at] = machine.is_running()
+    if machine.listing.is_protected and has_started[at] { expect machine.has_started() }
+    has_started[at] = machine.has_started()
   }
 }
 
@@ -222,7 +222,7 @@ test "resetting a breaker often enough brings up every protected machine under i
 
   for machine in rack.machines {
     if machine.listing.is_protected and machine.cord_under(id) is not none {
-      expect machine.is_running()
+      expect machine.has_started()
     }
   }
 }
@@ -241,20 +241,20 @@ data Aftermath {
 
 fn watch_failure(rack: Rack, lost: Str) -> Aftermath {
   var after = copy rack, seen = Aftermath {}
-  var was_running = rack.machines.map(machine => machine.is_running())
+  var had_started = rack.machines.map(machine => machine.has_started())
   _ = send(edit after, "fail {lost}")
   for ms in 0..watch_ms by 100 {
     for at, machine in after.machines {
-      if rack.machines[at].is_running() and not machine.is_running() {
+      if rack.machines[at].has_started() and not machine.has_started() {
         _ = seen.stops.get_or_insert(machine.listing.name, ms)
       }
 
       // This counts a machine that only started after the loss, too.
-      if machine.listing.is_protected and was_running[at] and not machine.is_running() {
+      if machine.listing.is_protected and had_started[at] and not machine.has_started() {
         seen.stops_protected = true
       }
 
-      was_running[at] = machine.is_running()
+      had_started[at] = machine.has_started()
     }
 
     for breaker in after.supply.breakers {

@@ -5,10 +5,10 @@ import ./ids { Side }
 import ./later_starts
 import ./machine { Listing, Machine }
 import ./outage {
-  foresees, foresees_running_load, foresees_stops, foresees_strip, is_fed_only_by,
-  is_listed_to_stop, steady_under, surge_left_under, will_run,
+  foresees, foresees_started_machines, foresees_stops, foresees_strip, is_fed_only_by,
+  is_listed_to_stop, steady_under, surge_left_under, will_have_power,
 }
-import ./rack { Rack, keeps_protected_running, starts_nothing }
+import ./rack { Rack, stops_no_protected, starts_nothing }
 
 pub data Forecast {
   survivor: Side,
@@ -34,7 +34,7 @@ pub fn forecast(rack: Rack, lost: Side) -> Forecast {
     == loss.supply.breakers.filter(breaker => breaker.id.side != lost)
   claim every each in result.breakers {
     each.steady_ma == steady_under(loss.machines, each.breaker.id)
-      and foresees_running_load(loss, each)
+      and foresees_started_machines(loss, each)
   }
 
   claim if result.waiting_count == 0 {
@@ -49,7 +49,7 @@ pub fn forecast(rack: Rack, lost: Side) -> Forecast {
     }
   }
 
-  claim if result.can_carry { keeps_protected_running(rack.machines, loss.machines) }
+  claim if result.can_carry { stops_no_protected(rack.machines, loss.machines) }
   claim result.waiting_count
     == loss.machines.count(machine => machine.is_ready_to_start(loss.supply))
   claim result.steady_ma == result.breakers.sum(each => each.steady_ma)
@@ -61,7 +61,7 @@ pub fn forecast(rack: Rack, lost: Side) -> Forecast {
       and result.stranded.is_empty())
   claim result.stranded == rack.machines.filter(machine => {
     machine.listing.is_protected
-      and not machine.is_running()
+      and not machine.has_started()
       and is_fed_only_by(machine, lost, rack.supply)
   })
 
@@ -75,7 +75,7 @@ pub fn forecast(rack: Rack, lost: Side) -> Forecast {
   stops = forecast_stops(rack, after, survivor, breakers)
   prove every machine in rack.machines {
     (machine.is_ready_to_start(rack.supply) and not machine.is_ready_to_start(after.supply))
-      == (not machine.is_running() and is_fed_only_by(machine, lost, rack.supply))
+      == (not machine.has_started() and is_fed_only_by(machine, lost, rack.supply))
   }
 
   stranded = rack.machines.filter(machine => {
@@ -112,7 +112,7 @@ fn forecast_stops(
   proved require not after.supply.feed(survivor.twin()).is_up
   claim if foresees_strip(after, survivor, breakers) { foresees_stops(before, after, result) }
   claim every at, machine in after.machines {
-    if before.machines[at].is_running() and not machine.is_running() {
+    if before.machines[at].has_started() and not machine.has_started() {
       any stop in result { stop.listing == machine.listing }
     }
   }
@@ -123,12 +123,14 @@ fn forecast_stops(
       every at, each in after.machines {
         every ticks: Size {
           is_listed_to_stop(stops, each.listing, ticks)
-            == (at < done and before.machines[at].is_running() and not will_run(after, each, ticks))
+            == (at < done
+              and before.machines[at].has_started()
+              and not will_have_power(after, each, ticks))
         }
       }
     }
 
-    if before.machines[done].is_running()
+    if before.machines[done].has_started()
         and time_to_stop(after, machine, survivor, breakers) is some(stops_in) {
       stops.push(Stop { listing: machine.listing, stops_in })
     }
@@ -145,16 +147,16 @@ fn time_to_stop(
 ) -> Int? {
   proved require after.machines.has(machine)
   proved require not after.supply.feed(survivor.twin()).is_up
-  claim if not machine.is_running() { result == 0 }
+  claim if not machine.has_started() { result == 0 }
   claim if foresees_strip(after, survivor, breakers) {
     every ticks: Size {
-      (result is some(at) and at <= ticks) == not will_run(after, machine, ticks)
+      (result is some(at) and at <= ticks) == not will_have_power(after, machine, ticks)
     }
   }
 
-  if not machine.is_running() { return 0 }
+  if not machine.has_started() { return 0 }
   own = breakers.first_where(each => machine.cord_under(each.breaker.id) is not none)
-    else panic("a running machine has a cord in the surviving strip")
+    else panic("a machine that has started has a cord in the surviving strip")
   own.trips_in
 }
 
@@ -162,7 +164,7 @@ fn time_to_stop(
 // `later_trip` is when a machine that's waiting would trip it.
 fn forecast_breaker(after: Rack, breaker: Breaker, later_trip: Int?) -> BreakerForecast {
   claim result.breaker == breaker and result.steady_ma == steady_under(after.machines, breaker.id)
-  claim foresees_running_load(after, result)
+  claim foresees_started_machines(after, result)
   claim if later_trip is none { foresees(after, result) }
 
   var steady_ma = 0, surge_left = 0

@@ -13,7 +13,7 @@ type Circuit {
   breaker: Breaker,
   ma: Size = 0,
   as_of: Size = 0,
-  feeds_protected: Bool,  // Whether a protected machine is running on it.
+  feeds_protected: Bool,  // Whether a protected machine has started on it.
 }
 
 // Carries a surge for some ticks, and then settles at a steady load.
@@ -139,7 +139,7 @@ fn Future.start(edit self, place: Size, gap: Size) {
   @now += max(machine.surge_left + gap, 1)
 }
 
-// The index of the breaker that a machine is running on.
+// The index of the breaker that a machine has started on.
 fn circuit_of(machine: Machine, after: Rack) -> Size? {
   after.supply.breakers.find_where(breaker => machine.is_live_under(breaker.id))
 }

@@ -73,7 +73,8 @@ pub fn Machine.is_switched_on_in(self, target: Target) -> Bool {
 // A side that has no cord counts as off.
 pub fn Machine.state(self, side: Side) -> CordState { @cord(side)?.state else :off }
 
-pub fn Machine.is_running(self) -> Bool { @state(:a) is :live or @state(:b) is :live }
+// Whether it's `starting` or `running`.
+pub fn Machine.has_started(self) -> Bool { @state(:a) is :live or @state(:b) is :live }
 
 pub fn Machine.is_switched_on(self) -> Bool { @state(:a) is not :off or @state(:b) is not :off }
 
@@ -97,7 +98,7 @@ fn Machine.switch_on(edit self, side: Side) {
 
 fn Machine.switch_off(edit self, side: Side) {
   @set_state(side, :off)
-  if not @is_running() { @surge_left = 0 }
+  if not @has_started() { @surge_left = 0 }
   if not @is_switched_on() { @pause_left = 0 }
 }
 
@@ -141,7 +142,7 @@ fn Machine.can_connect(self, side: Side, supply: Supply) -> Bool {
 
 // This only asks about its cords. The rack decides when its turn has come.
 pub fn Machine.is_ready_to_start(self, supply: Supply) -> Bool {
-  not @is_running() and (@can_connect(:a, supply) or @can_connect(:b, supply))
+  not @has_started() and (@can_connect(:a, supply) or @can_connect(:b, supply))
 }
 
 // Makes each waiting cord live, if power reaches it. If that starts the machine, its surge begins.
@@ -159,14 +160,17 @@ pub fn Machine.started(self, supply: Supply) -> Machine {
 }
 
 // A cord that has lost power goes back to waiting, so that its machine restarts in its turn. A cord
-// that has got it back goes live at once if its machine is running, since that causes no surge.
+// that has got it back goes live at once if its machine has started, since that causes no surge.
 pub fn Machine.follow_power(edit self, supply: Supply) {
   if @state(:a) is :live and not @has_power(:a, supply) { @set_state(:a, :waiting) }
   if @state(:b) is :live and not @has_power(:b, supply) { @set_state(:b, :waiting) }
-  if @is_running() { @connect(supply) } else { @surge_left = 0 }
+  if @has_started() { @connect(supply) } else { @surge_left = 0 }
 }
 
 pub fn Machine.is_surging(self) -> Bool { @surge_left > 0 }
+
+// Whether it has started and is past its surge.
+pub fn Machine.is_running(self) -> Bool { @has_started() and not @is_surging() }
 
 pub fn Machine.pass_time(edit self, elapsed: Ticks) {
   @surge_left = max(@surge_left - elapsed, 0)
@@ -180,7 +184,7 @@ pub fn Machine.set_extra_ma(edit self, extra_ma: Milliamps) { @extra_ma = extra_
 pub fn Machine.steady_ma(self) -> Draw { @listing.steady_ma + @extra_ma }
 
 pub fn Machine.draw_ma(self) -> Draw {
-  if not @is_running() { return 0 }
+  if not @has_started() { return 0 }
   if @is_surging() { @listing.surge_ma + @extra_ma } else { @steady_ma() }
 }
 

@@ -1,10 +1,10 @@
 // Which machines need which others.
 import ./machine { Machine }
 
-// Whether all in a machine's list are running, and past their surges.
+// Whether all in a machine's list are running, so past their surges.
 pub spec fn has_its_needs(machine: Machine, machines: [Machine]) -> Bool {
   every need in machine.listing.needs {
-    need < machines.size and machines[need].is_running() and machines[need].surge_left == 0
+    need < machines.size and machines[need].has_started() and machines[need].surge_left == 0
   }
 }
 
@@ -15,7 +15,7 @@ pub fn first_missing(machine: Machine, machines: [Machine]) -> Size? {
   claim (result is none) == has_its_needs(machine, machines)
 
   for need in machine.listing.needs {
-    if not machines[need].is_running() or machines[need].is_surging() { return need }
+    if not machines[need].is_running() { return need }
   }
 
   none

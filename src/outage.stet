@@ -47,7 +47,7 @@ spec fn has_come_true(said: Forecast, before: Rack, now: Rack, ticks: Int) -> Bo
     and now.machines.size == before.machines.size
     and every at, was in before.machines {
       is_listed_to_stop(said.stops, was.listing, ticks)
-        == (was.is_running() and not now.machines[at].is_running())
+        == (was.has_started() and not now.machines[at].has_started())
     }
 }
 
@@ -104,7 +104,7 @@ pub spec fn will_trip(after: Rack, breaker: Breaker, ticks: Int) -> Bool {
   trips_within(breaker, load_under(after.machines, breaker.id), ticks)
 }
 
-pub spec fn will_run(after: Rack, machine: Machine, ticks: Int) -> Bool {
+pub spec fn will_have_power(after: Rack, machine: Machine, ticks: Int) -> Bool {
   any breaker in after.supply.breakers {
     is_live_under(machine, breaker.id) and not will_trip(after, breaker, ticks)
   }
@@ -115,8 +115,8 @@ pub spec fn foresees(after: Rack, each: forecast.BreakerForecast) -> Bool {
     and is_trip_time(each.breaker, load_under(after.machines, each.breaker.id), each.trips_in)
 }
 
-// Whether it has any trip that the machines which are running now would cause by themselves.
-pub spec fn foresees_running_load(after: Rack, each: forecast.BreakerForecast) -> Bool {
+// Whether it has any trip that the machines which have started would cause by themselves.
+pub spec fn foresees_started_machines(after: Rack, each: forecast.BreakerForecast) -> Bool {
   every ticks: Size {
     if will_trip(after, each.breaker, ticks) { each.trips_in is some(at) and at <= ticks }
   }
@@ -140,7 +140,7 @@ pub spec fn foresees_stops(before: Rack, after: Rack, stops: [Stop]) -> Bool {
   after.machines.size == before.machines.size and every at, machine in after.machines {
     every ticks: Size {
       is_listed_to_stop(stops, machine.listing, ticks)
-        == (before.machines[at].is_running() and not will_run(after, machine, ticks))
+        == (before.machines[at].has_started() and not will_have_power(after, machine, ticks))
     }
   }
 }
@@ -167,11 +167,11 @@ spec fn machines_are_on_course(loss: Rack, lost: Side, ticks: Int, now: Rack) ->
   now.machines.size == loss.machines.size and every at, was in loss.machines {
     machine = now.machines[at]
     machine.extra_ma == was.extra_ma
-      and machine.is_running()
+      and machine.has_started()
         == (was.cord(lost.twin()) is some(cord)
           and cord.state is :live
           and now.supply.has_power(cord.outlet.breaker))
-      and if machine.is_running() { machine.surge_left == max(was.surge_left - ticks, 0) }
+      and if machine.has_started() { machine.surge_left == max(was.surge_left - ticks, 0) }
   }
 }
 
@@ -267,6 +267,6 @@ proof fn course_matches_forecast(
   claim has_come_true(said, before, now, ticks)
 
   prove every at, was in loss.machines {
-    now.machines[at].is_running() == will_run(loss, was, ticks)
+    now.machines[at].has_started() == will_have_power(loss, was, ticks)
   }
 }

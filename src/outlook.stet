@@ -31,7 +31,7 @@ pub fn Outlook.new(rack: Rack) -> Outlook {
 
 // The breakers at the end of its surge, if the waiting machine at this index started now.
 pub fn Outlook.breakers_after_start(self, index: Size) -> List<Breaker> {
-  proved require index < @rack.machines.size and not @rack.machines[index].is_running()
+  proved require index < @rack.machines.size and not @rack.machines[index].has_started()
   claim never panics
   claim result == played_out_from_start(@rack, index)
 

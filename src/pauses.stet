@@ -4,7 +4,7 @@ import ./rack { Rack }
 import ./switches { may_stop, only_changes_one, switches_nothing }
 
 pub spec fn may_cycle(rack: Rack, index: Size) -> Bool {
-  may_stop(rack, index) and rack.machines[index].is_running()
+  may_stop(rack, index) and rack.machines[index].has_started()
 }
 
 // Not counting the next tick, this machine has the fewest ticks to wait that cover its pause. No

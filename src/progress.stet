@@ -7,7 +7,7 @@ import ./supply { Supply }
 // Whether a machine is switched on and has power, but hasn't started. It leaves out a machine with
 // no steady load, which may be waiting for a breaker that never cools.
 pub fn is_owed_a_start(machine: Machine, supply: Supply) -> Bool {
-  not machine.is_running()
+  not machine.has_started()
     and machine.steady_ma() > 0
     and ((machine.a is some(a) and a.state is not :off and supply.has_power(a.outlet.breaker))
       or (machine.b is some(b) and b.state is not :off and supply.has_power(b.outlet.breaker)))
@@ -85,7 +85,7 @@ pub proof fn no_more_are_ready(before: Rack, after: Rack) {
   require readies_nothing(before, after)
   claim ready_count(after) <= ready_count(before)
   claim if any at, was in before.machines {
-    was.is_ready_to_start(before.supply) and after.machines[at].is_running()
+    was.is_ready_to_start(before.supply) and after.machines[at].has_started()
   } {
     ready_count(after) < ready_count(before)
   }

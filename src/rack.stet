@@ -56,14 +56,14 @@ pub type Rack {
   }
   // A cord that counts as live really has power.
   claim every machine in @machines { live_cords_have_power(machine, @supply) }
-  // A running machine uses every cord that's switched on and has power.
+  // A machine that has started uses every cord that's switched on and has power.
   claim every machine in @machines { uses_every_cord(machine, @supply) }
   // **Protection.** No command stops a protected machine. Only a trip or a lost feed can.
-  claim every method except [tick, set_feed] { keeps_protected_running(old @machines, @machines) }
+  claim every method except [tick, set_feed] { stops_no_protected(old @machines, @machines) }
   // And without a drill, no trip does. A new rack is safe, and it stays so.
   claim every method except [set_feed, overload] {
     if is_safe(old self) {
-      is_safe(self) and keeps_protected_running(old @machines, @machines)
+      is_safe(self) and stops_no_protected(old @machines, @machines)
     }
   }
   // **Surges.** No two machines surge at once.
@@ -82,7 +82,7 @@ pub type Rack {
   // **Pauses.** A cycling machine keeps its room and draws nothing. Only time shortens its pause.
   claim every machine in @machines {
     if machine.pause_left > 0 {
-      machine.is_switched_on() and not machine.is_running() and machine.draw_ma() == 0
+      machine.is_switched_on() and not machine.has_started() and machine.draw_ma() == 0
     }
   }
   claim every method except [tick, cycle] { keeps_pauses(old @machines, @machines, 0) }
@@ -107,7 +107,7 @@ spec fn live_cords_have_power(machine: Machine, supply: Supply) -> Bool {
 }
 
 spec fn uses_every_cord(machine: Machine, supply: Supply) -> Bool {
-  if machine.is_running() {
+  if machine.has_started() {
     (if machine.a is some(a) and a.state is :waiting { not supply.has_power(a.outlet.breaker) })
       and (if machine.b is some(b) and b.state is :waiting {
         not supply.has_power(b.outlet.breaker)
@@ -117,7 +117,7 @@ spec fn uses_every_cord(machine: Machine, supply: Supply) -> Bool {
 
 // Whether a machine is doing what it was, though it may have gained a cord.
 spec fn carries_on(was: Machine, now: Machine, supply: Supply) -> Bool {
-  now.is_running() == was.is_running()
+  now.has_started() == was.has_started()
     and now.surge_left <= was.surge_left
     and now.pause_left == was.pause_left
     and now.extra_ma == was.extra_ma
@@ -134,7 +134,7 @@ pub spec fn stays_live_with_power(was: Cord?, now: Cord?, supply: Supply) -> Boo
 
 pub spec fn starts_nothing(before: [Machine], after: [Machine]) -> Bool {
   after.size == before.size and every at, was in before {
-    if after[at].is_running() { was.is_running() }
+    if after[at].has_started() { was.has_started() }
   }
 }
 
@@ -146,10 +146,10 @@ spec fn heats_nothing(before: [Breaker], after: [Breaker]) -> Bool {
   }
 }
 
-pub spec fn keeps_protected_running(before: [Machine], after: [Machine]) -> Bool {
+pub spec fn stops_no_protected(before: [Machine], after: [Machine]) -> Bool {
   after.size == before.size and every at, was in before {
     after[at].listing == was.listing
-      and if was.listing.is_protected and was.is_running() { after[at].is_running() }
+      and if was.listing.is_protected and was.has_started() { after[at].has_started() }
   }
 }
 
@@ -393,12 +393,12 @@ fn Rack.machines_after_off(self, target: Target) -> List<Machine> {
   claim if either_strip_can_carry(@supply, @machines) { either_strip_can_carry(@supply, result) }
   claim loads_with(self, result) == loads_once_off(self, target)
   claim keeps_pauses(@machines, result, 0) and starts_nothing(@machines, result)
-  claim if not cuts_protected(self, target) { keeps_protected_running(@machines, result) }
+  claim if not cuts_protected(self, target) { stops_no_protected(@machines, result) }
   claim every at, now in result {
     now.surge_left <= @machines[at].surge_left
       and live_cords_have_power(now, @supply)
       and uses_every_cord(now, @supply)
-      and if now.is_cycling() { now.is_switched_on() and not now.is_running() }
+      and if now.is_cycling() { now.is_switched_on() and not now.has_started() }
   }
 
   @machines.map(machine => {
@@ -427,7 +427,7 @@ pub fn Rack.cycle(edit self, index: Size, pause_ms: Pause) fails Refusal {
   claim if succeeds { only_cycles(old self, self, index, pause_ms) }
 
   @check_can_stop(index)
-  if not @machines[index].is_running() { fail Refusal.not_running }
+  if not @machines[index].has_started() { fail Refusal.not_running }
   spec before = self
   @machines[index].cycle(pause_ms)
   send_to_back(edit @turns, [index])
@@ -448,10 +448,10 @@ fn Rack.check_can_stop(self, index: Size) fails Refusal {
   claim succeeds == may_stop(self, index)
 
   machine = @machines[index]
-  if not machine.is_running() { return }
+  if not machine.has_started() { return }
   if machine.listing.is_protected { fail Refusal.last_live_cord(machine.listing.name) }
   for other in @machines {
-    if other.is_running() and other.listing.needs.has(index) {
+    if other.has_started() and other.listing.needs.has(index) {
       fail Refusal.needed_by(other.listing.name)
     }
   }
@@ -529,7 +529,7 @@ pub fn Rack.tick(edit self) {
   // and the gap.
   claim @until_next_start >= old @until_next_start - 1
   claim every at, was in old @machines {
-    if @machines[at].is_running() and not was.is_running() {
+    if @machines[at].has_started() and not was.has_started() {
       either_strip_can_carry(@supply, @machines)
         and old @until_next_start <= 1
         and @until_next_start * 100 >= was.listing.surge_ms + old @start_gap * 100
@@ -538,7 +538,7 @@ pub fn Rack.tick(edit self) {
 
   // **Needs.** A machine never starts unless all in its list are running.
   claim every at, was in old @machines {
-    if @machines[at].is_running() and not was.is_running() { has_its_needs(was, @machines) }
+    if @machines[at].has_started() and not was.has_started() { has_its_needs(was, @machines) }
   }
 
   // **Warm breakers.** Nor does it start if its surge would trip one, by any chain of trips.
@@ -551,20 +551,20 @@ pub fn Rack.tick(edit self) {
 
   // **The line.** A machine that stops in its surge goes to the back. No other ever moves.
   claim every at, was in old @machines {
-    if was.is_surging() and not @machines[at].is_running() {
+    if was.is_surging() and not @machines[at].has_started() {
       @turns == (old @turns).filter(index => index != at) + [at]
     }
   }
 
   claim @turns == old @turns or any at, was in old @machines {
-    was.is_surging() and not (was.is_running() and @machines[at].is_running())
+    was.is_surging() and not (was.has_started() and @machines[at].has_started())
   }
 
   // Even a machine with no surge doesn't start together with another.
   claim every at, was in old @machines {
-    if @machines[at].is_running() and not was.is_running() {
+    if @machines[at].has_started() and not was.has_started() {
       every other, other_was in old @machines {
-        if other != at and @machines[other].is_running() { other_was.is_running() }
+        if other != at and @machines[other].has_started() { other_was.has_started() }
       }
     }
   }
@@ -574,9 +574,9 @@ pub fn Rack.tick(edit self) {
   claim readies_nothing(old self, self)
   claim every at, was in old @machines {
     now = @machines[at]
-    if now.is_running() and was.is_running() {
+    if now.has_started() and was.has_started() {
       now.surge_left == max(was.surge_left - 1, 0)
-    } else if now.is_running() {
+    } else if now.has_started() {
       was.is_ready_to_start(old @supply) and now.surge_left == was.listing.surge_ms.ceil_div(100)
     } else {
       true
@@ -616,7 +616,7 @@ pub fn Rack.tick(edit self) {
   if @until_next_start > 0 { @until_next_start -= 1 }
 
   // If it kept its place, it could trip the breaker after every reset, ahead of those behind it.
-  if surging is some(index) and not @machines[index].is_running() {
+  if surging is some(index) and not @machines[index].has_started() {
     send_to_back(edit @turns, [index])
   }
 
@@ -638,7 +638,7 @@ pub fn Rack.tick(edit self) {
     proof safety.checked_step_is_safe(calm, self, @machines[index].surge_left)
     proof warm_starts.start_spares_warm(calm, self, index)
     prove outlasts(self, @surge_left())
-    prove @machines[index].is_running() and before.machines[index].is_ready_to_start(before.supply)
+    prove @machines[index].has_started() and before.machines[index].is_ready_to_start(before.supply)
     prove readies_nothing(before, self)
   }
 
@@ -658,8 +658,8 @@ fn update_machines(edit machines: List<Machine>, supply: Supply, elapsed: Ticks)
       and uses_every_cord(machines[at], supply)
       and stays_live_with_power(was.a, machines[at].a, supply)
       and stays_live_with_power(was.b, machines[at].b, supply)
-      and if machines[at].is_running() {
-        was.is_running() and machines[at].surge_left == max(was.surge_left - elapsed, 0)
+      and if machines[at].has_started() {
+        was.has_started() and machines[at].surge_left == max(was.surge_left - elapsed, 0)
       }
   }
 
@@ -683,7 +683,10 @@ fn update_machines(edit machines: List<Machine>, supply: Supply, elapsed: Ticks)
 // The line passes over a machine that's cycling or held, or that waits for one that it needs, or
 // for a breaker which can't cool.
 fn Rack.next_to_start(self) -> Size? {
-  claim if result is some(index) { index < @machines.size and not @machines[index].is_running() }
+  claim if result is some(index) {
+    index < @machines.size and not @machines[index].has_started()
+  }
+
   claim if result is not none { either_strip_can_carry(@supply, @machines) }
   claim if result is some(index) { @machines[index].is_ready_to_start(@supply) }
   claim if result is some(index) { not is_held(self, index) }

@@ -365,5 +365,5 @@ test "a strip is judged by the whole result, where one of its outlets alone woul
 
   rack.switch_on(target("a"))
   rack.run_for(2000)
-  expect rack.machines.map(machine => machine.is_running()) == [true, false, false]
+  expect rack.machines.map(machine => machine.has_started()) == [true, false, false]
 }

@@ -7,11 +7,11 @@ import ./cascade {
 import ./loads { load_of }
 import ./machine
 import ./protection { loads_of, would_stop }
-import ./rack { Rack, is_steady, keeps_protected_running, stays_live_with_power }
+import ./rack { Rack, is_steady, stops_no_protected, stays_live_with_power }
 import ./switches { has_same_switches, only_changes_one }
 import ./wiring { keeps_breakers, keeps_machines }
 
-// The load fits, and any surge that's under way will end with every protected machine running. A
+// The load fits, and any surge that's under way will end without stopping a protected machine. A
 // new rack is safe, and only a drill can change that.
 pub spec fn is_safe(rack: Rack) -> Bool {
   either_strip_can_carry(rack.supply, rack.machines) and outlasts(rack, rack.surge_left())
@@ -106,7 +106,7 @@ pub proof fn checked_step_is_safe(before: Rack, after: Rack, ticks: Int) {
 // `stop` and `cycle` don't look ahead, since less load never trips a breaker sooner.
 pub proof fn stopping_is_safe(before: Rack, after: Rack, index: Size) {
   require keeps_machines(before.machines, after.machines), only_changes_one(before, after, index)
-  require not after.machines[index].is_running(), not after.machines[index].is_surging()
+  require not after.machines[index].has_started(), not after.machines[index].is_surging()
   claim if outlasts(before, before.surge_left()) { outlasts(after, after.surge_left()) }
 
   if outlasts(before, before.surge_left()) {
@@ -130,7 +130,7 @@ pub spec fn only_follows(before: Rack, after: Rack, elapsed: Int) -> Bool {
         and has_same_switches(was, now)
         and stays_live_with_power(was.a, now.a, after.supply)
         and stays_live_with_power(was.b, now.b, after.supply)
-        and if now.is_running() { was.is_running() }
+        and if now.has_started() { was.has_started() }
     }
 }
 
@@ -144,7 +144,7 @@ proof fn following_is_safe(before: Rack, after: Rack, elapsed: Int) {
   require outlasts(before, after.surge_left() + elapsed)
 
   claim outlasts(after, after.surge_left())
-  claim keeps_protected_running(before.machines, after.machines)
+  claim stops_no_protected(before.machines, after.machines)
 
   ticks = after.surge_left()
   breakers = before.supply.breakers
@@ -161,7 +161,7 @@ proof fn following_is_safe(before: Rack, after: Rack, elapsed: Int) {
       not has_lost_power(
         loads_of(after)[index],
         played_out(after.supply.breakers, loads_of(after), ticks),
-      ) and if was.is_running() { after.machines[index].is_running() }
+      ) and if was.has_started() { after.machines[index].has_started() }
     }
   } by {
     live_cords_are_closed(before, index)
@@ -242,7 +242,7 @@ pub proof fn heating_is_safe(before: Rack, after: Rack) {
   }
 
   claim if is_safe(before) {
-    outlasts(after, after.surge_left()) and keeps_protected_running(before.machines, after.machines)
+    outlasts(after, after.surge_left()) and stops_no_protected(before.machines, after.machines)
   }
 
   if is_safe(before) {

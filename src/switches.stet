@@ -160,9 +160,9 @@ pub spec fn only_starts(before: Rack, after: Rack, group: Set<Size>) -> Bool {
 // Any machine can be stopped, unless it has started and is protected or listed by one that has.
 pub spec fn may_stop(rack: Rack, index: Size) -> Bool {
   index < rack.machines.size
-    and if rack.machines[index].is_running() {
+    and if rack.machines[index].has_started() {
       not rack.machines[index].listing.is_protected and every other in rack.machines {
-        not (other.is_running() and other.listing.needs.has(index))
+        not (other.has_started() and other.listing.needs.has(index))
       }
     }
 }

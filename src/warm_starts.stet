@@ -36,7 +36,7 @@ fn starts_none(before: Rack, after: Rack) -> Bool {
   claim result == starts_nothing(before.machines, after.machines)
 
   for at, was in before.machines {
-    if after.machines[at].is_running() and not was.is_running() { return false }
+    if after.machines[at].has_started() and not was.has_started() { return false }
   }
 
   true

@@ -469,7 +469,7 @@ fn Model.energize(edit self, m: Int) {
   }
 }
 
-// A running server keeps going if any cord that was live still has power.
+// A server that has started keeps going if any cord that was live still has power.
 fn Model.settle(edit self) {
   for m in 0..@servers.size {
     if @plugs.any(plug => plug.machine == m and plug.is_live and @is_powered(plug)) {
