@@ -297,7 +297,7 @@ fn check_forecast(rack: Rack, plain: Model, lost: Int) {
   seen = check_times(rack, strip_names[lost], forecast)
   var after = copy plain
   _ = after.set_feed(lost, false)
-  waiting = List.filled_by(after.servers.size, m => m).filter(m => after.is_ready(m))
+  waiting = List.filled_by(after.servers.size, m => m).filter(m => after.is_start_pending(m))
 
   // A breaker that outlasts the watch still trips in the end, if it's over its rating.
   survivor = 1 - lost

@@ -51,7 +51,7 @@ pub fn forecast(rack: Rack, lost: Side) -> Forecast {
 
   claim if result.can_carry { stops_no_protected(rack.machines, loss.machines) }
   claim result.waiting_count
-    == loss.machines.count(machine => machine.is_ready_to_start(loss.supply))
+    == loss.machines.count(machine => machine.is_start_pending(loss.supply))
   claim result.steady_ma == result.breakers.sum(each => each.steady_ma)
   claim result.can_carry
     == (rack.supply.feed(result.survivor).is_up
@@ -74,14 +74,14 @@ pub fn forecast(rack: Rack, lost: Side) -> Forecast {
 
   stops = forecast_stops(rack, after, survivor, breakers)
   prove every machine in rack.machines {
-    (machine.is_ready_to_start(rack.supply) and not machine.is_ready_to_start(after.supply))
+    (machine.is_start_pending(rack.supply) and not machine.is_start_pending(after.supply))
       == (not machine.has_started() and is_fed_only_by(machine, lost, rack.supply))
   }
 
   stranded = rack.machines.filter(machine => {
     machine.listing.is_protected
-      and machine.is_ready_to_start(rack.supply)
-      and not machine.is_ready_to_start(after.supply)
+      and machine.is_start_pending(rack.supply)
+      and not machine.is_start_pending(after.supply)
   })
 
   feed = after.supply.feed(survivor)
@@ -91,7 +91,7 @@ pub fn forecast(rack: Rack, lost: Side) -> Forecast {
     and breakers.all(each => each.trips_in is none)
     and not stops.any(stop => stop.listing.is_protected)
     and stranded.is_empty()
-  waiting_count = after.machines.count(machine => machine.is_ready_to_start(after.supply))
+  waiting_count = after.machines.count(machine => machine.is_start_pending(after.supply))
   Forecast { survivor, steady_ma, can_carry, waiting_count, breakers, stops, stranded }
 }
 

@@ -54,7 +54,7 @@ type Waiter { index: Size, circuit: Size, started: Machine }
 type Future {
   now: Int,
   circuits: List<Circuit>,
-  line: List<Waiter>,
+  pending: List<Waiter>,
   started_on: List<Size?>,  // For each machine that has started, the index of its circuit.
   trips: Map<BreakerId, Int> = Map(),
 }
@@ -64,24 +64,24 @@ type Step = start(place: Size) | wait_until(tick: Int)
 // Returns the tick on which each of those breakers would trip.
 pub fn trips(after: Rack) -> Map<BreakerId, Int> {
   require not (after.supply.feed_a.is_up and after.supply.feed_b.is_up)
-  claim if every machine in after.machines { not machine.is_ready_to_start(after.supply) } {
+  claim if every machine in after.machines { not machine.is_start_pending(after.supply) } {
     result.is_empty()
   }
 
-  line = after.line().map(index => {
+  pending = after.pending_starts().map(index => {
     started = after.machines[index].started(after.supply)
     circuit = circuit_of(started, after) else panic("a machine that has started has a live cord")
     Waiter { index, circuit, started }
   })
 
-  if line.is_empty() or capacity.find_shortfall(after.supply, after.machines) is not none {
+  if pending.is_empty() or capacity.find_shortfall(after.supply, after.machines) is not none {
     return Map()
   }
 
   var future = Future {
     now: max(after.until_next_start, 1),
     circuits: once_steady(after),
-    line,
+    pending,
     started_on: after.machines.map(machine => circuit_of(machine, after)),
   }
 
@@ -100,7 +100,7 @@ pub fn trips(after: Rack) -> Map<BreakerId, Int> {
 fn Future.next_step(self) -> Step? {
   // The first tick on which a machine that has been passed over will end its pause.
   var pause_end: Int? = none
-  for place, waiter in @line {
+  for place, waiter in @pending {
     circuit = @circuits[waiter.circuit]
     if circuit.breaker.is_tripped { continue }
     if not waiter.started.listing.needs.all(need => @is_running(need)) { continue }
@@ -125,7 +125,7 @@ fn Future.is_running(self, index: Size) -> Bool {
 }
 
 fn Future.start(edit self, place: Size, gap: Size) {
-  waiter = @line.remove(place)
+  waiter = @pending.remove(place)
   @started_on[waiter.index] = waiter.circuit
   machine = waiter.started
   edit circuit = @circuits[waiter.circuit]

@@ -140,14 +140,15 @@ fn Machine.can_connect(self, side: Side, supply: Supply) -> Bool {
   @state(side) is :waiting and @has_power(side, supply)
 }
 
-// This only asks about its cords. The rack decides when its turn has come.
-pub fn Machine.is_ready_to_start(self, supply: Supply) -> Bool {
+// Whether it's switched on and power reaches it, but it hasn't started. It may still have long to
+// wait, for its pause, its needs or its turn.
+pub fn Machine.is_start_pending(self, supply: Supply) -> Bool {
   not @has_started() and (@can_connect(:a, supply) or @can_connect(:b, supply))
 }
 
 // Makes each waiting cord live, if power reaches it. If that starts the machine, its surge begins.
 pub fn Machine.connect(edit self, supply: Supply) {
-  if @is_ready_to_start(supply) { @surge_left = units.to_ticks(@listing.surge_ms) }
+  if @is_start_pending(supply) { @surge_left = units.to_ticks(@listing.surge_ms) }
   if @can_connect(:a, supply) { @set_state(:a, :live) }
   if @can_connect(:b, supply) { @set_state(:b, :live) }
 }

@@ -160,7 +160,7 @@ pub spec fn is_on_course(loss: Rack, lost: Side, ticks: Int, now: Rack) -> Bool 
 
 spec fn can_start_nothing(rack: Rack) -> Bool {
   not either_strip_can_carry(rack.supply, rack.machines)
-    or every machine in rack.machines { not machine.is_ready_to_start(rack.supply) }
+    or every machine in rack.machines { not machine.is_start_pending(rack.supply) }
 }
 
 spec fn machines_are_on_course(loss: Rack, lost: Side, ticks: Int, now: Rack) -> Bool {

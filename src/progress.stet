@@ -25,7 +25,7 @@ pub fn tick_until_all_have_started(edit rack: Rack) {
 
   while rack.machines.any(machine => is_owed_a_start(machine, rack.supply)) {
     invariant either_strip_can_carry(rack.supply, rack.machines)
-    decreases (ready_count(rack), total_pause(rack), rack.until_next_start, total_heat(rack))
+    decreases (pending_count(rack), total_pause(rack), rack.until_next_start, total_heat(rack))
 
     before = distance_left(rack)
     rack.tick()
@@ -35,20 +35,20 @@ pub fn tick_until_all_have_started(edit rack: Rack) {
 
 // The measure that `has_moved_on` compares. Once it stops falling, only holds are left.
 fn distance_left(rack: Rack) -> (Int, Int, Int, Int) {
-  claim result.0 == ready_count(rack)
+  claim result.0 == pending_count(rack)
     and result.1 == total_pause(rack)
     and result.2 == rack.until_next_start
     and result.3 == total_heat(rack)
 
-  ready = rack.machines.sum(machine => if machine.is_ready_to_start(rack.supply) { 1 } else { 0 })
+  pending = rack.machines.sum(machine => if machine.is_start_pending(rack.supply) { 1 } else { 0 })
   pauses = rack.machines.sum(machine => Int(machine.pause_left))
-  (ready, pauses, rack.until_next_start, rack.supply.breakers.sum(breaker => breaker.heat))
+  (pending, pauses, rack.until_next_start, rack.supply.breakers.sum(breaker => breaker.heat))
 }
 
-pub spec fn ready_count(rack: Rack) -> Int {
+pub spec fn pending_count(rack: Rack) -> Int {
   claim result >= 0
 
-  rack.machines.sum(machine => if machine.is_ready_to_start(rack.supply) { 1 } else { 0 })
+  rack.machines.sum(machine => if machine.is_start_pending(rack.supply) { 1 } else { 0 })
 }
 
 pub spec fn total_pause(rack: Rack) -> Int {
@@ -66,7 +66,10 @@ pub spec fn total_heat(rack: Rack) -> Int {
 // Fewer machines are waiting, or else the pauses are shorter, or else the wait is, or else the
 // breakers are cooler.
 pub spec fn has_moved_on(before: Rack, after: Rack) -> Bool {
-  if ready_count(after) != ready_count(before) { return ready_count(after) < ready_count(before) }
+  if pending_count(after) != pending_count(before) {
+    return pending_count(after) < pending_count(before)
+  }
+
   if total_pause(after) != total_pause(before) { return total_pause(after) < total_pause(before) }
   after.until_next_start < before.until_next_start
     or (after.until_next_start == before.until_next_start
@@ -75,19 +78,19 @@ pub spec fn has_moved_on(before: Rack, after: Rack) -> Bool {
 
 // ## Lemmas
 
-pub spec fn readies_nothing(before: Rack, after: Rack) -> Bool {
+pub spec fn adds_no_pending_start(before: Rack, after: Rack) -> Bool {
   after.machines.size == before.machines.size and every at, was in before.machines {
-    if after.machines[at].is_ready_to_start(after.supply) { was.is_ready_to_start(before.supply) }
+    if after.machines[at].is_start_pending(after.supply) { was.is_start_pending(before.supply) }
   }
 }
 
-pub proof fn no_more_are_ready(before: Rack, after: Rack) {
-  require readies_nothing(before, after)
-  claim ready_count(after) <= ready_count(before)
+pub proof fn no_more_are_pending(before: Rack, after: Rack) {
+  require adds_no_pending_start(before, after)
+  claim pending_count(after) <= pending_count(before)
   claim if any at, was in before.machines {
-    was.is_ready_to_start(before.supply) and after.machines[at].has_started()
+    was.is_start_pending(before.supply) and after.machines[at].has_started()
   } {
-    ready_count(after) < ready_count(before)
+    pending_count(after) < pending_count(before)
   }
 }
 

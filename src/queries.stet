@@ -70,7 +70,7 @@ pub fn machine_lines(rack: Rack, indexes: [Size]) -> Text {
         lines += " needs={rack.machines[need].listing.name}"
       }
 
-      if is_calm and machine.is_ready_to_start(rack.supply) {
+      if is_calm and machine.is_start_pending(rack.supply) {
         stopped = outlook.stopped_by_start(index, outlook.breakers_after_start(index))
         if stopped is some(name) { lines += " would_stop={name}" }
       }

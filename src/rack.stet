@@ -6,7 +6,7 @@ import ./machine { Cord, Machine, Name }
 import ./needs { has_its_needs }
 import ./outlook { Outlook }
 import ./pauses { keeps_pauses, may_cycle, only_cycles }
-import ./progress { has_moved_on, is_owed_a_start, readies_nothing, total_heat }
+import ./progress { has_moved_on, is_owed_a_start, adds_no_pending_start, total_heat }
 import ./protection { are_unsafe_loads, is_held, loads_with, played_out_from_start }
 import ./safety { is_safe, only_follows, outlasts }
 import ./supply { Supply, max_breakers_per_strip }
@@ -29,8 +29,8 @@ pub type Rack {
   pub readonly empty_outlets_on: Set<OutletId> = Set(),
   pub readonly start_gap: Ticks,  // The pause between the end of one surge and the next start.
   pub readonly until_next_start: Size = 0,
-  // The machines' indexes. Of those that are waiting, the earliest here starts first.
-  turns: List<Size>,
+  // Every machine's index, whatever its state. Of those that can start, the earliest here does.
+  line: List<Size>,
 }
   // **Wiring.** It's sound, and neither it nor a limit ever changes.
   claim is_well_wired(@supply.breakers, @machines)
@@ -77,8 +77,8 @@ pub type Rack {
   }
   claim every method { @start_gap == old @start_gap }
   // **The line.** Every machine has a place, and losing a feed doesn't change it.
-  claim has_every_turn(@turns, @machines.size)
-  claim every method except [switch_on, start, cycle, tick] { @turns == old @turns }
+  claim has_every_place(@line, @machines.size)
+  claim every method except [switch_on, start, cycle, tick] { @line == old @line }
   // **Pauses.** A cycling machine keeps its room and draws nothing. Only time shortens its pause.
   claim every machine in @machines {
     if machine.pause_left > 0 {
@@ -96,9 +96,9 @@ pub type Rack {
     every at, was in old @machines { @machines[at].extra_ma == was.extra_ma }
   }
 
-spec fn has_every_turn(turns: [Size], machine_count: Int) -> Bool {
-  (every index in turns { index < machine_count })
-    and every index in 0..machine_count { turns.has(index) }
+spec fn has_every_place(line: [Size], machine_count: Int) -> Bool {
+  (every index in line { index < machine_count })
+    and every index in 0..machine_count { line.has(index) }
 }
 
 spec fn live_cords_have_power(machine: Machine, supply: Supply) -> Bool {
@@ -238,8 +238,8 @@ pub fn Rack.new(take supply: Supply, take machines: List<Machine>, start_gap: Ti
   claim either_strip_can_carry(result.supply, result.machines)
   claim is_safe(result)
 
-  turns: List<Size> = List.filled_by(machines.size, index => index)
-  Rack { supply, machines, start_gap, turns }
+  line: List<Size> = List.filled_by(machines.size, index => index)
+  Rack { supply, machines, start_gap, line }
 }
 
 // Finds the machine that's plugged into an outlet.
@@ -306,7 +306,7 @@ pub fn Rack.switch_on(edit self, target: Target) fails Refusal {
     proposed = @machines_after_on(target)
     @check_room(proposed)
     @check_surge(proposed)
-    send_to_back(edit @turns, @newly_on(proposed))
+    send_to_back(edit @line, @newly_on(proposed))
     @machines = proposed
     proof safety.checked_step_is_safe(before, self, before.surge_left())
   }
@@ -339,7 +339,7 @@ pub fn Rack.start(edit self, group: Set<Size>) fails Refusal {
   @check_room(proposed)
   @check_surge(proposed)
   spec before = self
-  send_to_back(edit @turns, @newly_on(proposed))
+  send_to_back(edit @line, @newly_on(proposed))
   @machines = proposed
   proof safety.checked_step_is_safe(before, self, before.surge_left())
 }
@@ -430,7 +430,7 @@ pub fn Rack.cycle(edit self, index: Size, pause_ms: Pause) fails Refusal {
   if not @machines[index].has_started() { fail Refusal.not_running }
   spec before = self
   @machines[index].cycle(pause_ms)
-  send_to_back(edit @turns, [index])
+  send_to_back(edit @line, [index])
   proof safety.stopping_is_safe(before, self, index)
 }
 
@@ -552,11 +552,11 @@ pub fn Rack.tick(edit self) {
   // **The line.** A machine that stops in its surge goes to the back. No other ever moves.
   claim every at, was in old @machines {
     if was.is_surging() and not @machines[at].has_started() {
-      @turns == (old @turns).filter(index => index != at) + [at]
+      @line == (old @line).filter(index => index != at) + [at]
     }
   }
 
-  claim @turns == old @turns or any at, was in old @machines {
+  claim @line == old @line or any at, was in old @machines {
     was.is_surging() and not (was.has_started() and @machines[at].has_started())
   }
 
@@ -571,13 +571,13 @@ pub fn Rack.tick(edit self) {
 
   // Only a machine that was waiting with power starts, and its surge lasts as long as it's listed
   // for.
-  claim readies_nothing(old self, self)
+  claim adds_no_pending_start(old self, self)
   claim every at, was in old @machines {
     now = @machines[at]
     if now.has_started() and was.has_started() {
       now.surge_left == max(was.surge_left - 1, 0)
     } else if now.has_started() {
-      was.is_ready_to_start(old @supply) and now.surge_left == was.listing.surge_ms.ceil_div(100)
+      was.is_start_pending(old @supply) and now.surge_left == was.listing.surge_ms.ceil_div(100)
     } else {
       true
     }
@@ -617,11 +617,11 @@ pub fn Rack.tick(edit self) {
 
   // If it kept its place, it could trip the breaker after every reset, ahead of those behind it.
   if surging is some(index) and not @machines[index].has_started() {
-    send_to_back(edit @turns, [index])
+    send_to_back(edit @line, [index])
   }
 
   // Once the wait is over, no machine is surging, so a tick only changes pauses and heat.
-  prove readies_nothing(before, self)
+  prove adds_no_pending_start(before, self)
   prove if is_steady(before) and not is_pausing(before) { @machines == before.machines }
   prove if is_steady(before) and not is_pausing(before) and is_cooling(self) {
     total_heat(self) < total_heat(before)
@@ -638,11 +638,11 @@ pub fn Rack.tick(edit self) {
     proof safety.checked_step_is_safe(calm, self, @machines[index].surge_left)
     proof warm_starts.start_spares_warm(calm, self, index)
     prove outlasts(self, @surge_left())
-    prove @machines[index].has_started() and before.machines[index].is_ready_to_start(before.supply)
-    prove readies_nothing(before, self)
+    prove @machines[index].has_started() and before.machines[index].is_start_pending(before.supply)
+    prove adds_no_pending_start(before, self)
   }
 
-  proof progress.no_more_are_ready(before, self)
+  proof progress.no_more_are_pending(before, self)
   proof progress.pauses_shorten(before, self)
 }
 
@@ -688,7 +688,7 @@ fn Rack.next_to_start(self) -> Size? {
   }
 
   claim if result is not none { either_strip_can_carry(@supply, @machines) }
-  claim if result is some(index) { @machines[index].is_ready_to_start(@supply) }
+  claim if result is some(index) { @machines[index].is_start_pending(@supply) }
   claim if result is some(index) { not is_held(self, index) }
   claim if result is some(index) {
     keeps_warm_closed(@supply.breakers, played_out_from_start(self, index))
@@ -704,16 +704,16 @@ fn Rack.next_to_start(self) -> Size? {
   }
 
   proof steady_load_is_within_ratings(self)
-  line = @line()
+  pending = @pending_starts()
 
   // A drill may have taken the room that a machine had when it was switched on.
-  if line.is_empty() or capacity.find_shortfall(@supply, @machines) is not none { return none }
+  if pending.is_empty() or capacity.find_shortfall(@supply, @machines) is not none { return none }
 
   currents = @supply.breakers.map(breaker => @breaker_ma(breaker.id))
   outlook = Outlook(self)
-  for done, index in line {
+  for done, index in pending {
     invariant if is_steady(self) and not is_pausing(self) {
-      every earlier in line[..done] {
+      every earlier in pending[..done] {
         if is_owed_a_start(@machines[earlier], @supply)
             and has_its_needs(@machines[earlier], @machines) {
           is_held(self, earlier)
@@ -754,29 +754,29 @@ fn Rack.next_to_start(self) -> Size? {
   none
 }
 
-// The indexes of the machines that are waiting and have power, in the order of their turns.
-pub fn Rack.line(self) -> List<Size> {
+// The machines in line whose starts are pending, in the same order.
+pub fn Rack.pending_starts(self) -> List<Size> {
   claim never panics
   claim every index in result {
-    index < @machines.size and @machines[index].is_ready_to_start(@supply)
+    index < @machines.size and @machines[index].is_start_pending(@supply)
   }
 
   claim every index, machine in @machines {
-    if machine.is_ready_to_start(@supply) { result.has(index) }
+    if machine.is_start_pending(@supply) { result.has(index) }
   }
 
-  @turns.filter(index => @machines[index].is_ready_to_start(@supply))
+  @line.filter(index => @machines[index].is_start_pending(@supply))
 }
 
-fn send_to_back(edit turns: List<Size>, indexes: [Size]) {
+fn send_to_back(edit line: List<Size>, indexes: [Size]) {
   claim never panics
-  claim turns == (old turns).filter(index => not indexes.has(index)) + indexes
+  claim line == (old line).filter(index => not indexes.has(index)) + indexes
   claim every index: Size {
-    turns.has(index) == ((old turns).has(index) or indexes.has(index))
+    line.has(index) == ((old line).has(index) or indexes.has(index))
   }
 
-  turns.retain(index => not indexes.has(index))
-  turns.extend(indexes)
+  line.retain(index => not indexes.has(index))
+  line.extend(indexes)
 }
 
 // A start waits while its surge would trip a breaker that's still warm, even by way of another

@@ -125,7 +125,7 @@ test "machines that trip their breakers go to the back of the line in turn, and 
   rack.run_for(400)
   rack.switch_on(target("a1.1"))
   for breaker in [a1, BreakerId { side: :a, number: 2 }] { rack.reset(breaker) }
-  expect rack.line().map(index => rack.machines[index].listing.name)
+  expect rack.pending_starts().map(index => rack.machines[index].listing.name)
     == ["web", "batch", "cache", "db"]
 }
 

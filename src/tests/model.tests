@@ -482,8 +482,8 @@ fn Model.settle(edit self) {
   }
 }
 
-// Whether a server is waiting to start, and power reaches it.
-pub fn Model.is_ready(self, m: Int) -> Bool {
+// Whether a server is waiting or cycling, and power reaches it.
+pub fn Model.is_start_pending(self, m: Int) -> Bool {
   @live_count(m) == 0
     and @plugs.any(plug => plug.machine == m and plug.is_switched_on and @is_powered(plug))
 }
@@ -493,7 +493,10 @@ pub fn Model.stranded_lines(self, lost: Int) -> Text {
   var after = copy self, lines = ""
   _ = after.set_feed(lost, false)
   for m, server in @servers {
-    if server.is_protected and @state(m) == "waiting" and @is_ready(m) and not after.is_ready(m) {
+    if server.is_protected
+        and @state(m) == "waiting"
+        and @is_start_pending(m)
+        and not after.is_start_pending(m) {
       for plug in @cords(m) {
         if @strip_of(plug) == lost { lines += "stranded m{m} cord={plug.name}\n" }
       }
@@ -567,7 +570,9 @@ pub fn Model.tick(edit self) {
 
   if @now < @next_start or @shortfall() is not none { return }
 
-  for m in @line.filter(m => @is_ready(m) and @state(m) == "waiting" and @missing_need(m) is none) {
+  for m in @line.filter(
+    m => @is_start_pending(m) and @state(m) == "waiting" and @missing_need(m) is none
+  ) {
     next = @with_start(m)
     later = next.coasted_to(next.surge_ends())
     too_warm = List.filled_by(@breakers.size, b => b).filter(b => {
