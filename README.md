@@ -46,7 +46,7 @@ The strips are `a` and `b`. `a2` is the second breaker of `a`, and `a2.3` is the
 |-|-|
 | `a`, `b` | Each has `feed_ma`, the most that its feed may carry, and 1 to 16 `breakers`. A breaker has a `rating_ma` and 1 to 64 `outlets`. |
 | `machines` | Each has a `name` and `cords`, which are one outlet or one in each strip. It draws `surge_ma` in all for its first `surge_ms`, and then `steady_ma`. It may be `protected`, and may list up to 16 other machines' names as its `needs`. An unknown or repeated name there is a mistake, and so is a loop. |
-| `start_gap_ms` | The pause between the end of one surge and the next start. It's 500 by default. |
+| `start_gap_ms` | The gap between the end of one surge and the next start. It's 500 by default. |
 
 ## The protocol
 A request is one line. A reply is some lines of the form `kind name key=value …` and then `OK`, or else one line that begins with `ERR`. A command that changes a part replies with that part's status.

@@ -4,7 +4,7 @@ import ./cascade { current, ma_through, played_out }
 import ./forecast
 import ./heating { heat_after }
 import ./ids { Side }
-import ./outage { is_live_under, is_on_course, load_under, will_trip }
+import ./outage { is_live_under, is_on_course, profile_under, will_trip }
 import ./protection { loads_of }
 import ./rack { Rack, stops_no_protected }
 import ./safety { is_safe, outlasts }
@@ -74,7 +74,7 @@ proof fn heats_as_foreseen(loss: Rack, lost: Side, ticks: Int) {
     now.is_tripped == was.is_tripped
       and now.rating_ma == was.rating_ma
       and if was.id.side != lost {
-        now.heat == heat_after(was, load_under(loss.machines, was.id), ticks)
+        now.heat == heat_after(was, profile_under(loss.machines, was.id), ticks)
       }
   }
 
@@ -87,7 +87,7 @@ proof fn heats_as_foreseen(loss: Rack, lost: Side, ticks: Int) {
       now.is_tripped == was.is_tripped
         and now.rating_ma == was.rating_ma
         and if was.id.side != lost {
-          now.heat == heat_after(was, load_under(loss.machines, was.id), ticks)
+          now.heat == heat_after(was, profile_under(loss.machines, was.id), ticks)
         }
     } by {
       prove every load in loads_of(loss) {
@@ -106,11 +106,11 @@ proof fn current_is_foreseen(loss: Rack, lost: Side, at: Int, ticks: Int) {
   require 0 < ticks <= loss.surge_left()
 
   spec id = loss.supply.breakers[at].id
-  spec load = load_under(loss.machines, id)
-  claim if id.side == lost { load.surge_ma == 0 }
-  claim if ticks > load.surge_left { load.surge_ma == load.steady_ma }
+  spec profile = profile_under(loss.machines, id)
+  claim if id.side == lost { profile.surge_ma == 0 }
+  claim if ticks > profile.surge_left { profile.surge_ma == profile.steady_ma }
 
-  if ticks > load.surge_left {
+  if ticks > profile.surge_left {
     prove every machine in loss.machines {
       machine.ma_through(id)
         == if is_live_under(machine, id) { machine.listing.steady_ma + machine.extra_ma } else { 0 }

@@ -1,6 +1,6 @@
 // What losing a feed at this moment would do to the other strip, and to the machines.
 import ./breaker { Breaker }
-import ./heating { Load, heat_after, is_trip_time, trips_within }
+import ./heating { Profile, heat_after, is_trip_time, trips_within }
 import ./ids { Side }
 import ./later_starts
 import ./machine { Listing, Machine }
@@ -184,32 +184,32 @@ fn forecast_breaker(after: Rack, breaker: Breaker, later_trip: Int?) -> BreakerF
 
 // For a breaker that carries one current until a surge ends, and then another.
 fn ticks_to_trip(breaker: Breaker, surge_ma: Size, surge_left: Size, steady_ma: Size) -> Int? {
-  spec load = Load { surge_ma, surge_left, steady_ma }
-  claim is_trip_time(breaker, load, result)
+  spec profile = Profile { surge_ma, surge_left, steady_ma }
+  claim is_trip_time(breaker, profile, result)
 
   if breaker.is_tripped {
-    proof heating.trips_on_first_tick_at_limit(breaker, load, 0)
+    proof heating.trips_on_first_tick_at_limit(breaker, profile, 0)
     return 0
   }
 
   var warmed = breaker
   for done in 0..surge_left {
     invariant warmed.rating_ma == breaker.rating_ma and not warmed.is_tripped
-    invariant warmed.heat == heat_after(breaker, load, done)
+    invariant warmed.heat == heat_after(breaker, profile, done)
 
     warmed.carry(surge_ma)
     if warmed.is_tripped {
-      proof heating.trips_on_first_tick_at_limit(breaker, load, done + 1)
+      proof heating.trips_on_first_tick_at_limit(breaker, profile, done + 1)
       return done + 1
     }
   }
 
   steady_ticks = warmed.ticks_to_trip(steady_ma)
   prove every ticks: Size {
-    trips_within(breaker, load, ticks)
+    trips_within(breaker, profile, ticks)
       == (steady_ticks is some(more) and surge_left + more <= ticks)
   } by {
-    heating.trips_after_surge(breaker, load, ticks)
+    heating.trips_after_surge(breaker, profile, ticks)
   }
 
   surge_left + try steady_ticks

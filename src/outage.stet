@@ -2,7 +2,7 @@
 import ./breaker { Breaker }
 import ./capacity { either_strip_can_carry }
 import ./forecast { Forecast, Stop }
-import ./heating { Load, heat_after, is_trip_time, trips_within }
+import ./heating { Profile, heat_after, is_trip_time, trips_within }
 import ./ids { BreakerId, Side }
 import ./machine { Cord, Listing, Machine }
 import ./rack { Rack }
@@ -92,8 +92,8 @@ pub spec fn surge_left_under(machines: [Machine], id: BreakerId) -> Int {
   if is_live_under(last, id) { max(rest, last.surge_left) } else { rest }
 }
 
-pub spec fn load_under(machines: [Machine], id: BreakerId) -> Load {
-  Load {
+pub spec fn profile_under(machines: [Machine], id: BreakerId) -> Profile {
+  Profile {
     surge_ma: machines.sum(machine => machine.ma_through(id)),
     surge_left: surge_left_under(machines, id),
     steady_ma: steady_under(machines, id),
@@ -101,7 +101,7 @@ pub spec fn load_under(machines: [Machine], id: BreakerId) -> Load {
 }
 
 pub spec fn will_trip(after: Rack, breaker: Breaker, ticks: Int) -> Bool {
-  trips_within(breaker, load_under(after.machines, breaker.id), ticks)
+  trips_within(breaker, profile_under(after.machines, breaker.id), ticks)
 }
 
 pub spec fn will_have_power(after: Rack, machine: Machine, ticks: Int) -> Bool {
@@ -112,7 +112,7 @@ pub spec fn will_have_power(after: Rack, machine: Machine, ticks: Int) -> Bool {
 
 pub spec fn foresees(after: Rack, each: forecast.BreakerForecast) -> Bool {
   each.steady_ma == steady_under(after.machines, each.breaker.id)
-    and is_trip_time(each.breaker, load_under(after.machines, each.breaker.id), each.trips_in)
+    and is_trip_time(each.breaker, profile_under(after.machines, each.breaker.id), each.trips_in)
 }
 
 // Whether it has any trip that the machines which have started would cause by themselves.
@@ -180,7 +180,7 @@ spec fn breakers_are_on_course(loss: Rack, ticks: Int, now: Rack) -> Bool {
     breaker = now.supply.breakers[at]
     breaker.is_tripped == will_trip(loss, was, ticks)
       and if not breaker.is_tripped {
-        breaker.heat == heat_after(was, load_under(loss.machines, was.id), ticks)
+        breaker.heat == heat_after(was, profile_under(loss.machines, was.id), ticks)
       }
   }
 }
@@ -197,17 +197,17 @@ pub fn tick_on_course(edit now: Rack, loss: Rack, lost: Side, done: Size) {
 
   spec before = now
   prove every at, breaker in now.supply.breakers {
-    load = load_under(loss.machines, breaker.id)
+    profile = profile_under(loss.machines, breaker.id)
     if not breaker.is_tripped {
       now.breaker_ma(breaker.id)
-        == if done < load.surge_left { load.surge_ma } else { load.steady_ma }
+        == if done < profile.surge_left { profile.surge_ma } else { profile.steady_ma }
     }
   } by {
     if not breaker.is_tripped { current_is_on_course(loss, lost, done, now, at) }
   }
 
   now.tick()
-  proof keeps_its_load(before, now)
+  proof keeps_its_room(before, now)
   prove breakers_are_on_course(loss, done + 1, now)
   prove every breaker in now.supply.breakers {
     if now.supply.has_power(breaker.id) { before.supply.has_power(breaker.id) }
@@ -216,7 +216,7 @@ pub fn tick_on_course(edit now: Rack, loss: Rack, lost: Side, done: Size) {
   prove machines_are_on_course(loss, lost, done + 1, now)
 }
 
-proof fn keeps_its_load(before: Rack, after: Rack) {
+proof fn keeps_its_room(before: Rack, after: Rack) {
   require keeps_machines(before.machines, after.machines), switches_nothing(before, after)
   require keeps_breakers(before.supply.breakers, after.supply.breakers)
   require after.supply.feed_a == before.supply.feed_a, after.supply.feed_b == before.supply.feed_b
@@ -231,17 +231,17 @@ proof fn current_is_on_course(loss: Rack, lost: Side, ticks: Int, now: Rack, ind
   require 0 <= index < now.supply.breakers.size, not now.supply.breakers[index].is_tripped
 
   spec id = now.supply.breakers[index].id
-  spec load = load_under(loss.machines, id)
+  spec profile = profile_under(loss.machines, id)
   claim now.machines.sum(machine => machine.ma_through(id))
-    == if ticks < load.surge_left { load.surge_ma } else { load.steady_ma }
+    == if ticks < profile.surge_left { profile.surge_ma } else { profile.steady_ma }
 
   prove every at, was in loss.machines {
     is_live_under(now.machines[at], id) == is_live_under(was, id)
   }
 
-  if ticks < load.surge_left {
+  if ticks < profile.surge_left {
     prove every was in loss.machines {
-      if was.is_surging() { was.surge_left == load.surge_left }
+      if was.is_surging() { was.surge_left == profile.surge_left }
     }
 
     prove every at, was in loss.machines { now.machines[at].ma_through(id) == was.ma_through(id) }

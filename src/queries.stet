@@ -30,7 +30,7 @@ pub fn status(rack: Rack, target: Target) -> Text {
 
 fn strip_lines(rack: Rack, side: Side) -> Text {
   feed = rack.supply.feed(side)
-  alone_ma = capacity.rack_load_ma(rack.machines)
+  alone_ma = capacity.feed_room_ma(rack.machines)
   state = if feed.is_up { "up" } else { "down" }
   var lines = "strip {side.name} feed={state} ma={rack.strip_ma(side)} alone_ma={alone_ma}"
     + " capacity_ma={feed.capacity_ma}\n"
@@ -45,7 +45,7 @@ fn breaker_lines(rack: Rack, breaker: Breaker) -> Text {
   proved require rack.supply.breakers.has(breaker)
 
   reading = readings.read_breaker(rack, breaker)
-  alone_ma = capacity.breaker_load_ma(rack.machines, breaker.id)
+  alone_ma = capacity.breaker_room_ma(rack.machines, breaker.id)
   state = if breaker.is_tripped { "tripped" } else { "on" }
   "breaker {breaker.id} state={state} ma={reading.ma} alone_ma={alone_ma}"
     + " rating_ma={breaker.rating_ma} heat_percent={breaker.heat_percent()}\n"

@@ -27,7 +27,7 @@ pub type Rack {
   pub readonly machines: List<Machine>,
   // The outlets that are switched on with nothing plugged in. A machine's cord has its own state.
   pub readonly empty_outlets_on: Set<OutletId> = Set(),
-  pub readonly start_gap: Ticks,  // The pause between the end of one surge and the next start.
+  pub readonly start_gap: Ticks,  // From the end of one surge to the next start.
   pub readonly until_next_start: Size = 0,
   // Every machine's index, whatever its state. Of those that can start, the earliest here does.
   line: List<Size>,
@@ -214,7 +214,7 @@ proof fn steady_load_is_within_ratings(rack: Rack) {
       rack.machines.sum(each => each.ma_through(breaker.id)) <= breaker.rating_ma
     }
   } by {
-    capacity.current_is_within_load(rack.machines, breaker.id)
+    capacity.current_is_within_room(rack.machines, breaker.id)
   }
 }
 
@@ -727,10 +727,10 @@ fn Rack.next_to_start(self) -> Size? {
     // A breaker that carries exactly its rating has no room kept for a machine that's waiting.
     prove every at, breaker in @supply.breakers {
       if is_steady(self) and currents[at] == breaker.rating_ma {
-        capacity.load_on_breaker(@machines[index], breaker.id) == 0
+        capacity.room_on_breaker(@machines[index], breaker.id) == 0
       }
     } by {
-      if is_steady(self) { capacity.current_is_within_load(@machines, breaker.id) }
+      if is_steady(self) { capacity.current_is_within_room(@machines, breaker.id) }
     }
 
     prove every at, breaker in @supply.breakers {

@@ -68,7 +68,7 @@ test "a waiting machine's load is already counted" {
   expect rack.switch_on(target("a1.3")) fails :over_capacity(_)
 }
 
-test "cycling a machine during its surge doesn't get it around the wait" {
+test "switching a machine off and on in its surge doesn't get it around the wait" {
   var rack = rack_with(["a1.2"])
   rack.run_for(1)
   rack.switch_off(target("a1.2"))

@@ -80,7 +80,7 @@ pub proof fn steady_load_outlasts(rack: Rack, ticks: Int) {
   loads = loads_of(rack)
   prove every at, breaker in breakers { current(loads, breakers, at) <= breaker.rating_ma } by {
     current_is_metered(rack, at)
-    capacity.current_is_within_load(rack.machines, breaker.id)
+    capacity.current_is_within_room(rack.machines, breaker.id)
   }
 
   cascade.jumps_ahead(breakers, loads, 0, ticks)

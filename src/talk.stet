@@ -97,13 +97,13 @@ pub fn describe(refusal: Refusal) -> Text {
     :not_running => "not_running"
     :would_stop(machine) => "would_stop machine={machine}"
     :too_hot(heat_percent) => "too_hot heat_percent={heat_percent}"
-    :over_capacity(Shortfall { part, load_ma, limit_ma }) => {
+    :over_capacity(Shortfall { part, room_ma, limit_ma }) => {
       place = match part {
         :feed(side) => "strip={side.name}"
         :breaker(id) => "breaker={id}"
       }
 
-      "over_capacity {place} load_ma={load_ma} limit_ma={limit_ma}"
+      "over_capacity {place} load_ma={room_ma} limit_ma={limit_ma}"
     }
   }
 }

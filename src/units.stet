@@ -8,7 +8,7 @@ pub type Rating = Int where 1 <= it <= 1_000_000
 pub const max_draw_ma = 2_000_000
 pub type Draw = Int where 0 <= it <= max_draw_ma
 
-// How long a surge, or a pause between two starts, can last.
+// How long a surge, or the gap between two starts, can last.
 pub type Milliseconds = Int where 0 <= it <= 3_600_000
 
 // How long `cycle` can stop a machine for.

@@ -1,6 +1,6 @@
 // The proof that a surge never trips a warm breaker. The server runs none of this.
 import ./breaker { Breaker, has_heated }
-import ./capacity { load_on_breaker }
+import ./capacity { room_on_breaker }
 import ./cascade { current, is_no_hotter, ma_through, played_out }
 import ./loads { Load, load_of }
 import ./machine { Machine }
@@ -66,7 +66,7 @@ pub proof fn only_trips_its_own(rack: Rack, index: Int, at: Int) {
   spec breaker = rack.supply.breakers[at]
   spec machine = rack.machines[index]
   spec is_elsewhere =
-    is_steady(rack) and machine.steady_ma() > 0 and load_on_breaker(machine, breaker.id) == 0
+    is_steady(rack) and machine.steady_ma() > 0 and room_on_breaker(machine, breaker.id) == 0
   claim if is_elsewhere {
     played_out_from_start(rack, index)[at].is_tripped == breaker.is_tripped
   }
@@ -75,14 +75,14 @@ pub proof fn only_trips_its_own(rack: Rack, index: Int, at: Int) {
     loads = loads_once_started(rack, index)
     prove every breakers: List<Breaker> { current(loads, breakers, at) <= breaker.rating_ma } by {
       prove every i, each in rack.machines {
-        ma_through(loads[i], breakers, at) <= load_on_breaker(each, breaker.id)
+        ma_through(loads[i], breakers, at) <= room_on_breaker(each, breaker.id)
       } by {
         now = if i == index { each.started(rack.supply) } else { each }
         draws_within_its_room(now, rack.supply.breakers, breakers, at)
       }
 
       prove current(loads, breakers, at)
-        <= rack.machines.sum(each => load_on_breaker(each, breaker.id))
+        <= rack.machines.sum(each => room_on_breaker(each, breaker.id))
     }
 
     holds_within_rating(rack.supply.breakers, loads, at, machine.started(rack.supply).surge_left)
@@ -94,7 +94,7 @@ proof fn draws_within_its_room(machine: Machine, breakers: [Breaker], later: [Br
   require 0 <= at < breakers.size, has_real_outlets(machine, breakers)
   require not (machine.is_surging() and machine.is_live_under(breakers[at].id))
   claim ma_through(load_of(machine, breakers), later, at)
-    <= load_on_breaker(machine, breakers[at].id)
+    <= room_on_breaker(machine, breakers[at].id)
 }
 
 proof fn holds_within_rating(breakers: [Breaker], loads: [Load], at: Int, ticks: Int) {
