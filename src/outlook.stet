@@ -29,70 +29,100 @@ pub fn Outlook.new(rack: Rack) -> Outlook {
   Outlook { rack, loads, totals: merged(loads) }
 }
 
-// The breakers at the end of its surge, if the waiting machine at this index started now.
-pub fn Outlook.breakers_after_start(self, index: Size) -> List<Breaker> {
+// What would follow if the waiting machine at this index started now.
+pub fn Outlook.after_start(self, index: Size) -> Outcome {
   proved require index < @rack.machines.size and not @rack.machines[index].has_started()
   claim never panics
-  claim result == played_out_from_start(@rack, index)
+  claim result.breakers == played_out_from_start(@rack, index)
+  claim result.stops_protected() == is_held(@rack, index)
 
   started = @rack.machines[index].started(@rack.supply)
   load = load_of(started, @rack.supply.breakers)
+  (totals, ticks) = (@totals + [load], started.surge_left)
   proof cascade.one_more_load(@totals, @loads, index, load)
   proof cascade.totals_play_out_alike(
     @rack.supply.breakers,
-    @totals + [load],
+    totals,
     @loads.with_item_at(index, load),
-    started.surge_left,
+    ticks,
   )
-  breakers_after(@rack.supply.breakers, @totals + [load], started.surge_left)
+  breakers = breakers_after(@rack.supply.breakers, totals, ticks)
+  Outcome { outlook: self, step: :start(index, load), totals, ticks, breakers }
 }
 
-// The protected machine that such a start would stop, given what it would do to the breakers.
-pub fn Outlook.stopped_by_start(self, index: Size, after_surge: [Breaker]) -> Name? {
-  proved require index < @rack.machines.size and after_surge == played_out_from_start(@rack, index)
-  claim never panics
-  claim (result is not none) == is_held(@rack, index)
-
-  started = @rack.machines[index].started(@rack.supply)
-  @first_stopped(index, [load_of(started, @rack.supply.breakers)], after_surge, started.surge_left)
-}
-
-// The protected machine that the surge under way would stop, if the machines became these.
-pub fn Outlook.stopped_by_change(self, changed: [Machine]) -> Name? {
+// What would follow from the surge that's under way, if the machines became these.
+pub fn Outlook.after_change(self, changed: [Machine]) -> Outcome {
   proved require keeps_machines(@rack.machines, changed)
-  claim (result is not none) == would_stop(@rack, loads_with(@rack, changed), @rack.surge_left())
+  claim result.stops_protected()
+    == would_stop(@rack, loads_with(@rack, changed), @rack.surge_left())
 
   proof protection.loads_are_limited(@rack, changed)
   loads = changed.map(machine => load_of(machine, @rack.supply.breakers))
   (totals, ticks) = (merged(loads), @rack.surge_left())
   proof cascade.totals_play_out_alike(@rack.supply.breakers, totals, loads, ticks)
-  @first_stopped(0, loads, breakers_after(@rack.supply.breakers, totals, ticks), ticks)
+  breakers = breakers_after(@rack.supply.breakers, totals, ticks)
+  Outcome { outlook: self, step: :change(loads), totals, ticks, breakers }
 }
 
-// A step gives new loads to some machines, from one index on, and so leaves the breakers as in
-// `with_step`. Only the stops that wouldn't have come anyway count against it.
-fn Outlook.first_stopped(
-  self,
-  from: Size,
-  changed: [Load],
-  with_step: [Breaker],
+// ## Steps
+
+// A start gives one machine a load, and a change of switches gives a new one to each.
+type Step = start(index: Size, load: Load) | change(loads: List<Load>)
+
+fn Step.load_at(self, at: Size, was: Load) -> Load {
+  proved require if self is :change(loads) { at < loads.size }
+
+  match self {
+    :start(index, load) => if at == index { load } else { was }
+    :change(loads) => loads[at]
+  }
+}
+
+spec fn Step.applied_to(self, before: [Load]) -> [Load] {
+  match self {
+    :start(index, load) => if index < before.size {
+      before.with_item_at(index, load)
+    } else {
+      before
+    }
+    :change(loads) => loads
+  }
+}
+
+// ## Outcomes
+
+// How a step would leave the rack at the end of the surge, which is `ticks` from now.
+pub type Outcome {
+  outlook: read Outlook,
+  step: Step,
+  totals: List<Load>,  // The loads after the step, merged.
   ticks: Ticks,
-) -> Name? {
-  proved require from + changed.size <= @loads.size
-  spec loads = @loads[..from] + changed + @loads[from + changed.size..]
-  proved require every load in changed { is_under(load, @rack.supply.breakers.size) }
-  proved require with_step == played_out(@rack.supply.breakers, loads, ticks)
+  pub readonly breakers: List<Breaker>,
+}
+  claim @step.applied_to(@outlook.loads).size == @outlook.loads.size
+  claim stands_for(@totals, @step.applied_to(@outlook.loads))
+  claim every total in @totals { is_under(total, @breakers.size) }
+  claim @breakers
+    == played_out(@outlook.rack.supply.breakers, @step.applied_to(@outlook.loads), @ticks)
+
+pub spec fn Outcome.stops_protected(self) -> Bool {
+  would_stop(@outlook.rack, @step.applied_to(@outlook.loads), @ticks)
+}
+
+// The first protected machine that the step would stop. One that would stop anyway doesn't count.
+pub fn Outcome.first_stopped(self) -> Name? {
   claim never panics
-  claim (result is not none) == would_stop(@rack, loads, ticks)
+  claim (result is not none) == @stops_protected()
 
-  if not (@totals + changed).any(load => load.is_cut_off(with_step)) { return none }
+  if not @totals.any(total => total.is_cut_off(@breakers)) { return none }
 
-  proof cascade.totals_play_out_alike(@rack.supply.breakers, @totals, @loads, ticks)
-  without = breakers_after(@rack.supply.breakers, @totals, ticks)
-  for at, was in @loads {
-    now = changed.get(at - from) else was
-    listing = @rack.machines[at].listing
-    if now.is_cut_off(with_step) and listing.is_protected and not was.is_cut_off(without) {
+  rack = @outlook.rack
+  proof cascade.totals_play_out_alike(rack.supply.breakers, @outlook.totals, @outlook.loads, @ticks)
+  without_step = breakers_after(rack.supply.breakers, @outlook.totals, @ticks)
+  for at, was in @outlook.loads {
+    listing = rack.machines[at].listing
+    is_cut_off = @step.load_at(at, was).is_cut_off(@breakers)
+    if is_cut_off and listing.is_protected and not was.is_cut_off(without_step) {
       return listing.name
     }
   }

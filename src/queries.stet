@@ -71,8 +71,9 @@ pub fn machine_lines(rack: Rack, indexes: [Size]) -> Text {
       }
 
       if is_calm and machine.is_start_pending(rack.supply) {
-        stopped = outlook.stopped_by_start(index, outlook.breakers_after_start(index))
-        if stopped is some(name) { lines += " would_stop={name}" }
+        if outlook.after_start(index).first_stopped() is some(name) {
+          lines += " would_stop={name}"
+        }
       }
     }
 

@@ -470,7 +470,7 @@ fn Rack.check_surge(self, proposed: [Machine]) fails Refusal {
   proved require keeps_machines(@machines, proposed)
   claim fails == are_unsafe_loads(self, loads_with(self, proposed))
 
-  if @surge_left() > 0 and Outlook(self).stopped_by_change(proposed) is some(name) {
+  if @surge_left() > 0 and Outlook(self).after_change(proposed).first_stopped() is some(name) {
     fail Refusal.would_stop(name)
   }
 }
@@ -743,9 +743,9 @@ fn Rack.next_to_start(self) -> Size? {
       warm_starts.only_trips_its_own(self, index, at)
     }
 
-    after_surge = outlook.breakers_after_start(index)
-    match warmth(@supply.breakers, after_surge, currents) {
-      :cool_enough => if outlook.stopped_by_start(index, after_surge) is none { return index }
+    outcome = outlook.after_start(index)
+    match warmth(@supply.breakers, outcome.breakers, currents) {
+      :cool_enough => if outcome.first_stopped() is none { return index }
       :cooling => return none
       :staying_warm => {}
     }
