@@ -42,7 +42,8 @@ pub type Rack {
       and @supply.feed_b.capacity_ma == old @supply.feed_b.capacity_ma
   }
   // **Switches.** Only `on`, `off`, `start` and `stop` move one, and each outlet has just one.
-  claim every method except [switch_on, switch_off, start, stop] {
+  // `admit` is the step that `on` and `start` share.
+  claim every method except [switch_on, switch_off, start, stop, admit] {
     switches_nothing(old self, self)
   }
   claim every outlet in @empty_outlets_on {
@@ -78,7 +79,7 @@ pub type Rack {
   claim every method { @start_gap == old @start_gap }
   // **The line.** Every machine has a place, and losing a feed doesn't change it.
   claim has_every_place(@line, @machines.size)
-  claim every method except [switch_on, start, cycle, tick] { @line == old @line }
+  claim every method except [switch_on, start, admit, cycle, tick] { @line == old @line }
   // **Pauses.** A cycling machine keeps its room and draws nothing. Only time shortens its pause.
   claim every machine in @machines {
     if machine.pause_left > 0 {
@@ -115,14 +116,18 @@ spec fn uses_every_cord(machine: Machine, supply: Supply) -> Bool {
   }
 }
 
-// Whether a machine is doing what it was, though it may have gained a cord.
-spec fn carries_on(was: Machine, now: Machine, supply: Supply) -> Bool {
-  now.has_started() == was.has_started()
-    and now.surge_left <= was.surge_left
-    and now.pause_left == was.pause_left
-    and now.extra_ma == was.extra_ma
-    and live_cords_have_power(now, supply)
-    and uses_every_cord(now, supply)
+// Whether each machine would be doing what it is now, though it may have gained a cord.
+spec fn only_adds_cords(rack: Rack, proposed: [Machine]) -> Bool {
+  keeps_machines(rack.machines, proposed) and every at, was in rack.machines {
+    now = proposed[at]
+    now.has_started() == was.has_started()
+      and now.surge_left <= was.surge_left
+      and now.pause_left == was.pause_left
+      and now.extra_ma == was.extra_ma
+      and live_cords_have_power(now, rack.supply)
+      and uses_every_cord(now, rack.supply)
+      and if was.is_switched_on() { now.is_switched_on() }
+  }
 }
 
 // Whether a cord that was live still is, unless its power has gone.
@@ -303,12 +308,7 @@ pub fn Rack.switch_on(edit self, target: Target) fails Refusal {
   spec before = self
   empty_outlets = @outlets_in(target).filter(outlet => @index_at(outlet) is none)
   if @machines.any(machine => machine.state_in(target) == :off) {
-    proposed = @machines_after_on(target)
-    @check_room(proposed)
-    @check_surge(proposed)
-    send_to_back(edit @line, @newly_on(proposed))
-    @machines = proposed
-    proof safety.checked_step_is_safe(before, self, before.surge_left())
+    @admit(@machines_after_on(target))
   }
 
   @empty_outlets_on.extend(empty_outlets)
@@ -319,7 +319,7 @@ fn Rack.machines_after_on(self, target: Target) -> List<Machine> {
   claim only_switches_cords(@machines, result, target, to_on: true)
   claim either_strip_can_carry(@supply, result) == has_room_for(@supply, @machines, target)
   claim loads_with(self, result) == loads_once_on(self, target)
-  claim every at, was in @machines { carries_on(was, result[at], @supply) }
+  claim only_adds_cords(self, result)
 
   @machines.map(machine => {
     if machine.state_in(target) != :off { return machine }
@@ -333,30 +333,39 @@ pub fn Rack.start(edit self, group: Set<Size>) fails Refusal {
   claim succeeds == may_start(old self, group)
   claim if succeeds { only_starts(old self, self, group) }
 
-  if not group.any(index => @machines[index].has_a_cord_off()) { return }
-
-  proposed = @machines_after_start(group)
-  @check_room(proposed)
-  @check_surge(proposed)
-  spec before = self
-  send_to_back(edit @line, @newly_on(proposed))
-  @machines = proposed
-  proof safety.checked_step_is_safe(before, self, before.surge_left())
+  if group.any(index => @machines[index].has_a_cord_off()) { @admit(@machines_after_start(group)) }
 }
 
 pub fn Rack.machines_after_start(self, group: Set<Size>) -> List<Machine> {
   claim never panics
-  claim keeps_machines(@machines, result)
+  claim only_adds_cords(self, result)
   claim every at, was in @machines {
-    now = result[at]
-    carries_on(was, now, @supply)
-      and if group.has(at) { not now.has_a_cord_off() } else { now == was }
+    if group.has(at) { not result[at].has_a_cord_off() } else { result[at] == was }
   }
 
   List.filled_by(@machines.size, at => {
     machine = @machines[at]
     if group.has(at) { machine.all_switched_on(@supply) } else { machine }
   })
+}
+
+// Takes on these machines, which have more cords switched on, if there's room and it's safe. Those
+// that were off join the line, in rack file order.
+fn Rack.admit(edit self, take proposed: List<Machine>) fails Refusal {
+  proved require only_adds_cords(self, proposed)
+  claim if fails { identical(self, old self) }
+  claim succeeds
+    == (either_strip_can_carry(old @supply, old proposed)
+      and not are_unsafe_loads(old self, loads_with(old self, old proposed)))
+  claim if succeeds { @machines == old proposed }
+  claim @supply == old @supply and identical(@empty_outlets_on, old @empty_outlets_on)
+
+  @check_room(proposed)
+  @check_surge(proposed)
+  spec before = self
+  send_to_back(edit @line, @newly_on(proposed))
+  @machines = proposed
+  proof safety.checked_step_is_safe(before, self, before.surge_left())
 }
 
 // The indexes of the machines that are off now, and would be switched on.
