@@ -6,9 +6,9 @@ import ./later_starts
 import ./machine { Listing, Machine }
 import ./outage {
   foresees, foresees_started_machines, foresees_stops, foresees_strip, is_fed_only_by,
-  is_listed_to_stop, steady_under, surge_left_under, will_have_power,
+  is_listed_to_stop, steady_under, will_have_power,
 }
-import ./rack { Rack, stops_no_protected, starts_nothing }
+import ./rack { Rack, Settling, stops_no_protected, starts_nothing }
 
 pub data Forecast {
   survivor: Side,
@@ -167,17 +167,7 @@ fn forecast_breaker(after: Rack, breaker: Breaker, later_trip: Int?) -> BreakerF
   claim foresees_started_machines(after, result)
   claim if later_trip is none { foresees(after, result) }
 
-  var steady_ma = 0, surge_left = 0
-  for done, machine in after.machines {
-    invariant steady_ma == steady_under(after.machines[..done], breaker.id)
-    invariant surge_left == surge_left_under(after.machines[..done], breaker.id)
-
-    if machine.is_live_under(breaker.id) {
-      steady_ma += machine.steady_ma()
-      surge_left = max(surge_left, machine.surge_left)
-    }
-  }
-
+  Settling { steady_ma, surge_left } = after.settling(breaker.id)
   trips_in = ticks_to_trip(breaker, after.breaker_ma(breaker.id), surge_left, steady_ma)
   BreakerForecast { breaker, steady_ma, trips_in: trips_in else later_trip }
 }

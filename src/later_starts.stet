@@ -6,7 +6,7 @@ import ./breaker { Breaker }
 import ./capacity
 import ./ids { BreakerId }
 import ./machine { Machine }
-import ./rack { Rack }
+import ./rack { Rack, Settling }
 
 // A breaker as it is `as_of` ticks after the loss, and what it carries from then on.
 type Circuit {
@@ -144,14 +144,10 @@ fn circuit_of(machine: Machine, after: Rack) -> Size? {
   after.supply.breakers.find_where(breaker => machine.is_live_under(breaker.id))
 }
 
-// The breakers as they'll be when the surge that's under way has ended.
+// Each breaker as it will be when any surge under it has ended.
 fn once_steady(after: Rack) -> List<Circuit> {
-  surge_left = after.surge_left()
   after.supply.breakers.map(breaker => {
-    steady_ma = after.machines.sum(machine => {
-      if machine.is_live_under(breaker.id) { Int(machine.steady_ma()) } else { 0 }
-    })
-
+    Settling { steady_ma, surge_left } = after.settling(breaker.id)
     feeds_protected = after.machines.any(machine => {
       machine.listing.is_protected and machine.is_live_under(breaker.id)
     })

@@ -4,6 +4,7 @@ import ./capacity { Shortfall, either_strip_can_carry, has_room_for }
 import ./ids { BreakerId, OutletId, Side, Target }
 import ./machine { Cord, Machine, Name }
 import ./needs { has_its_needs }
+import ./outage { steady_under, surge_left_under }
 import ./outlook { Outlook }
 import ./pauses { keeps_pauses, may_cycle, only_cycles }
 import ./progress { has_moved_on, is_owed_a_start, adds_no_pending_start, total_heat }
@@ -284,6 +285,27 @@ pub fn Rack.breaker_ma(self, id: BreakerId) -> Size {
 
   proof wiring.breaker_current_is_limited(@supply.breakers, @machines, id)
   @machines.sum(machine => machine.ma_through(id))
+}
+
+// What a breaker will carry once any surge under it has ended, and how long that is from now.
+pub data Settling { steady_ma: Int, surge_left: Int }
+
+pub fn Rack.settling(self, id: BreakerId) -> Settling {
+  claim result.steady_ma == steady_under(@machines, id)
+  claim result.surge_left == surge_left_under(@machines, id)
+
+  var steady_ma = 0, surge_left = 0
+  for done, machine in @machines {
+    invariant steady_ma == steady_under(@machines[..done], id)
+    invariant surge_left == surge_left_under(@machines[..done], id)
+
+    if machine.is_live_under(id) {
+      steady_ma += machine.steady_ma()
+      surge_left = max(surge_left, machine.surge_left)
+    }
+  }
+
+  Settling { steady_ma, surge_left }
 }
 
 pub fn Rack.strip_ma(self, side: Side) -> Int { @machines.sum(machine => machine.ma_from(side)) }
