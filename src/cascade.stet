@@ -1,6 +1,6 @@
 // The terms for claims about trips that follow from other trips, worked out a tick at a time.
 import ./breaker { Breaker, heated, max_outlets }
-import ./loads { Load }
+import ./loads { Load, max_loads }
 import ./units { max_draw_ma }
 
 pub spec fn is_closed(position: Size?, breakers: [Breaker]) -> Bool {
@@ -135,7 +135,7 @@ pub proof fn one_more_load(totals: [Load], loads: [Load], index: Int, load: Load
   require stands_for(totals, loads), loads[index].a is none, loads[index].b is none
   require is_limited(totals, max_outlets)
   claim stands_for(totals + [load], loads.with_item_at(index, load))
-  claim is_limited(totals + [load], max_outlets + 1)
+  claim is_limited(totals + [load], max_loads)
 }
 
 pub proof fn stays_tripped(breakers: [Breaker], loads: [Load], earlier: Int, later: Int) {

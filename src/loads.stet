@@ -7,6 +7,10 @@ import ./machine { Cord, Machine }
 import ./rack { max_machines }
 import ./units { Ticks, max_draw_ma }
 
+// How many machines' loads can be under one breaker. The one more is a machine that's about to
+// start: its load is put beside the merged ones, whose bound is already that of a full breaker.
+pub const max_loads = max_outlets + 1
+
 // The positions of the breakers that a machine's live cords are under, and each cord's current.
 pub data Load { a: Size?, b: Size?, a_ma: Size, b_ma: Size }
 
@@ -79,7 +83,7 @@ pub fn merged(loads: [Load]) -> List<Load> {
 // jumps from one trip to the next.
 pub fn breakers_after(breakers: [Breaker], loads: [Load], ticks: Ticks) -> List<Breaker> {
   proved require every load in loads { is_under(load, breakers.size) }
-  proved require is_limited(loads, max_outlets + 1)
+  proved require is_limited(loads, max_loads)
   claim never panics
   claim terminates
   claim result == played_out(breakers, loads, ticks)
@@ -90,7 +94,7 @@ pub fn breakers_after(breakers: [Breaker], loads: [Load], ticks: Ticks) -> List<
     decreases left
 
     currents = currents_through(after, loads)
-    prove every ma in currents { ma <= (max_outlets + 1) * max_draw_ma }
+    prove every ma in currents { ma <= max_loads * max_draw_ma }
     var until_trip = left
     for at, breaker in after {
       invariant 0 < until_trip <= left
@@ -113,9 +117,7 @@ pub fn breakers_after(breakers: [Breaker], loads: [Load], ticks: Ticks) -> List<
 // A trip moves a cord's current to the other cord.
 fn currents_through(breakers: [Breaker], loads: [Load]) -> List<Size> {
   proved require every load in loads { is_under(load, breakers.size) }
-  proved require every at, _ in breakers {
-    current(loads, breakers, at) <= (max_outlets + 1) * max_draw_ma
-  }
+  proved require every at, _ in breakers { current(loads, breakers, at) <= max_loads * max_draw_ma }
 
   claim never panics
   claim result.size == breakers.size

@@ -2,6 +2,7 @@
 import ./machine { Machine }
 import ./rack { Rack }
 import ./switches { may_stop, only_changes_one, switches_nothing }
+import ./units { promised_tick_ms }
 
 pub spec fn may_cycle(rack: Rack, index: Size) -> Bool {
   may_stop(rack, index) and rack.machines[index].has_started()
@@ -12,7 +13,9 @@ pub spec fn may_cycle(rack: Rack, index: Size) -> Bool {
 pub spec fn only_cycles(before: Rack, after: Rack, index: Size, pause_ms: Int) -> Bool {
   only_changes_one(before, after, index)
     and switches_nothing(before, after)
-    and pause_ms <= (after.machines[index].pause_left - 1) * 100 < pause_ms + 100
+    and pause_ms
+      <= (after.machines[index].pause_left - 1) * promised_tick_ms
+      < pause_ms + promised_tick_ms
 }
 
 // Each pause is shorter by just the time that has passed, unless its machine has been switched off.

@@ -16,7 +16,7 @@ import ./switches {
   may_start, may_stop, may_switch_off, may_switch_on, only_starts, only_stops, only_switches,
   switches_nothing,
 }
-import ./units { Milliamps, Pause, Ticks, max_draw_ma }
+import ./units { Milliamps, Pause, Ticks, max_draw_ma, promised_tick_ms }
 import ./warm_starts { keeps_warm_closed, spares_warm }
 import ./wiring { is_outlet, is_well_wired, keeps_breakers, keeps_machines }
 
@@ -563,7 +563,8 @@ pub fn Rack.tick(edit self) {
     if @machines[at].has_started() and not was.has_started() {
       either_strip_can_carry(@supply, @machines)
         and old @until_next_start <= 1
-        and @until_next_start * 100 >= was.listing.surge_ms + old @start_gap * 100
+        and @until_next_start * promised_tick_ms
+          >= was.listing.surge_ms + old @start_gap * promised_tick_ms
     }
   }
 
@@ -608,7 +609,8 @@ pub fn Rack.tick(edit self) {
     if now.has_started() and was.has_started() {
       now.surge_left == max(was.surge_left - 1, 0)
     } else if now.has_started() {
-      was.is_start_pending(old @supply) and now.surge_left == was.listing.surge_ms.ceil_div(100)
+      was.is_start_pending(old @supply)
+        and now.surge_left == was.listing.surge_ms.ceil_div(promised_tick_ms)
     } else {
       true
     }

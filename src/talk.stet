@@ -47,17 +47,23 @@ pub fn handle_connection(edit connection: listener.Connection, allows_drills: Bo
   }
 }
 
-// After a hold-up, the minute of silence may seem to be over though a request has arrived
-// meanwhile. So this looks once more before it gives up.
+// Fails with `:idle` after a minute of silence, which ends the connection. A hold-up can use up
+// that minute though a request has arrived meanwhile, so this looks once more before it gives up.
 fn read_request(edit connection: listener.Connection) -> List<u8> {
   loop {
     return connection.read_line(max_line_size) catch :idle {
-      connection.idle_timeout = 10ms
-      connection.fill_buffer()
-      connection.idle_timeout = options.idle_timeout
+      if not has_new_input(edit connection) { fail listener.EndReason.idle }
       continue
     }
   }
+}
+
+// It waits just long enough to see what has already arrived.
+fn has_new_input(edit connection: listener.Connection) -> Bool {
+  connection.idle_timeout = 10ms
+  connection.fill_buffer() catch :idle { return false }
+  connection.idle_timeout = options.idle_timeout
+  true
 }
 
 // The whole reply comes from one read, so its numbers are all from the same moment.

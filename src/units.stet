@@ -17,6 +17,10 @@ pub type Pause = Int where 1 <= it <= 3_600_000
 // The rack's time moves in ticks.
 pub const tick_ms = 100
 
+// The length that README.md promises. Claims use this and never `tick_ms`, on purpose, so that
+// changing the code's tick breaks their proofs.
+pub const promised_tick_ms = 100
+
 // The same hour at most, in ticks.
 pub type Ticks = Int where 0 <= it <= 3_600_000 / tick_ms
 

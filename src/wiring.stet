@@ -78,7 +78,7 @@ pub proof fn breaker_current_is_limited(breakers: [Breaker], machines: [Machine]
     under,
     machine => machine.cord_under(id)?.outlet.number else 0,
     1,
-    max_outlets + 1,
+    max_outlets + 1,  // Outlets count from 1, and the range leaves out its end.
   )
   prove machines.sum(machine => machine.ma_through(id)) <= max_draw_ma * under.size
 }
