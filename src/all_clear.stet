@@ -1,13 +1,13 @@
 // The proof that `can_carry=yes` can be trusted. The server runs none of this.
 import ./capacity
-import ./cascade { current, ma_through, played_out }
 import ./forecast
-import ./heating { heat_after }
 import ./ids { Side }
 import ./outage { is_live_under, is_on_course, profile_under, will_trip }
-import ./protection { loads_of }
 import ./rack { Rack, stops_no_protected }
 import ./safety { is_safe, outlasts }
+import ./terms/cascade { current, loads_of, ma_through, played_out }
+import ./terms/heating { heat_after }
+import ./proofs/cascade as cascade_proof
 
 // **All-clears.** After one, no protected machine stops when that feed is lost, or on any later
 // tick, even with machines waiting or overloaded.
@@ -80,7 +80,7 @@ proof fn heats_as_foreseen(loss: Rack, lost: Side, ticks: Int) {
 
   if ticks > 0 {
     heats_as_foreseen(loss, lost, ticks - 1)
-    cascade.one_more_tick(breakers, loads_of(loss), ticks - 1)
+    cascade_proof.one_more_tick(breakers, loads_of(loss), ticks - 1)
     last = played_out(breakers, loads_of(loss), ticks - 1)
     prove every at, now in played_out(breakers, loads_of(loss), ticks) {
       was = breakers[at]

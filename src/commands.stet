@@ -6,14 +6,14 @@ import ./pauses { keeps_pauses, may_cycle, only_cycles }
 import ./protocol { Command }
 import ./queries
 import ./rack {
-  Rack, Refusal, stops_no_protected, may_reset, only_closes, only_overloads, starts_nothing,
+  Rack, Refusal, may_reset, only_closes, only_overloads, starts_nothing, stops_no_protected,
 }
 import ./safety { is_safe }
 import ./switches {
   may_start, may_stop, may_switch_off, may_switch_on, only_starts, only_stops, only_switches,
   switches_nothing,
 }
-import ./wiring { keeps_breakers, keeps_machines }
+import ./terms/wiring { keeps_breakers, keeps_machines }
 
 pub fn run(edit rack: Rack, command: Command) -> Text fails Refusal {
   // Writing the reply can fail too, but never once the rack has changed.

@@ -1,6 +1,5 @@
 // What losing a feed at this moment would do to the other strip, and to the machines.
 import ./breaker { Breaker }
-import ./heating { Profile, heat_after, is_trip_time, trips_within }
 import ./ids { Side }
 import ./later_starts
 import ./machine { Listing, Machine }
@@ -8,7 +7,9 @@ import ./outage {
   foresees, foresees_started_machines, foresees_stops, foresees_strip, is_fed_only_by,
   is_listed_to_stop, steady_under, will_have_power,
 }
-import ./rack { Rack, Settling, stops_no_protected, starts_nothing }
+import ./rack { Rack, Settling, starts_nothing, stops_no_protected }
+import ./terms/heating { Profile, heat_after, is_trip_time, trips_within }
+import ./proofs/heating as heating_proof
 
 pub data Forecast {
   survivor: Side,
@@ -178,7 +179,7 @@ fn ticks_to_trip(breaker: Breaker, surge_ma: Size, surge_left: Size, steady_ma: 
   claim is_trip_time(breaker, profile, result)
 
   if breaker.is_tripped {
-    proof heating.trips_on_first_tick_at_limit(breaker, profile, 0)
+    proof heating_proof.trips_on_first_tick_at_limit(breaker, profile, 0)
     return 0
   }
 
@@ -189,7 +190,7 @@ fn ticks_to_trip(breaker: Breaker, surge_ma: Size, surge_left: Size, steady_ma: 
 
     warmed.carry(surge_ma)
     if warmed.is_tripped {
-      proof heating.trips_on_first_tick_at_limit(breaker, profile, done + 1)
+      proof heating_proof.trips_on_first_tick_at_limit(breaker, profile, done + 1)
       return done + 1
     }
   }
@@ -199,7 +200,7 @@ fn ticks_to_trip(breaker: Breaker, surge_ma: Size, surge_left: Size, steady_ma: 
     trips_within(breaker, profile, ticks)
       == (steady_ticks is some(more) and surge_left + more <= ticks)
   } by {
-    heating.trips_after_surge(breaker, profile, ticks)
+    heating_proof.trips_after_surge(breaker, profile, ticks)
   }
 
   surge_left + try steady_ticks

@@ -1,11 +1,12 @@
 // What the machines draw through the breakers, as plain numbers, and the trips that follow.
-import ./breaker { Breaker, heated, max_outlets }
-import ./cascade {
-  current, has_lost_power, is_limited, is_under, ma_through, played_out, stands_for,
-}
+import ./breaker { Breaker, max_outlets }
 import ./machine { Cord, Machine }
 import ./rack { max_machines }
 import ./units { Ticks, max_draw_ma }
+import ./terms/cascade {
+  current, has_lost_power, is_limited, is_under, ma_through, played_out, stands_for,
+}
+import ./proofs/cascade as cascade_proof
 
 // How many machines' loads can be under one breaker. The one more is a machine that's about to
 // start: its load is put beside the merged ones, whose bound is already that of a full breaker.
@@ -106,7 +107,7 @@ pub fn breakers_after(breakers: [Breaker], loads: [Load], ticks: Ticks) -> List<
       until_trip = min(until_trip, breaker.ticks_to_trip(currents[at]) else left)
     }
 
-    proof cascade.jumps_ahead(breakers, loads, ticks - left, until_trip)
+    proof cascade_proof.jumps_ahead(breakers, loads, ticks - left, until_trip)
     for at, edit breaker in after { breaker.carry_for(currents[at], until_trip) }
     left -= until_trip
   }

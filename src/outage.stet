@@ -2,13 +2,13 @@
 import ./breaker { Breaker }
 import ./capacity { either_strip_can_carry }
 import ./forecast { Forecast, Stop }
-import ./heating { Profile, heat_after, is_trip_time, trips_within }
 import ./ids { BreakerId, Side }
 import ./machine { Cord, Listing, Machine }
 import ./rack { Rack }
 import ./supply { Supply }
 import ./switches { switches_nothing }
-import ./wiring { keeps_breakers, keeps_machines }
+import ./terms/heating { Profile, heat_after, is_trip_time, trips_within }
+import ./terms/wiring { keeps_breakers, keeps_machines }
 
 // **Forecasts.** Unless a machine is waiting to start, `whatif` says exactly which breakers will
 // have tripped and which machines will have stopped, any number of ticks after the feed fails.

@@ -1,13 +1,17 @@
 // Looks ahead to the end of a surge, to see what a step would trip, and whether that would stop a
 // protected machine.
 import ./breaker { Breaker, max_outlets }
-import ./cascade { is_limited, is_under, played_out, stands_for }
 import ./loads { Load, breakers_after, load_of, merged }
 import ./machine { Machine, Name }
-import ./protection { is_held, loads_of, loads_with, played_out_from_start, would_stop }
 import ./rack { Rack }
 import ./units { Ticks }
-import ./wiring { keeps_machines }
+import ./terms/cascade {
+  is_limited, is_under, loads_of, loads_with, played_out, played_out_from_start, stands_for,
+}
+import ./terms/protection { is_held, would_stop }
+import ./terms/wiring { keeps_machines }
+import ./proofs/cascade as cascade_proof
+import ./proofs/wiring as wiring_proof
 
 // Each tick may ask about every waiting machine, so this holds the work that they have in common.
 pub type Outlook {
@@ -24,7 +28,7 @@ pub fn Outlook.new(rack: Rack) -> Outlook {
   claim never panics
   claim identical(result.rack, rack)
 
-  proof protection.loads_are_limited(rack, rack.machines)
+  proof wiring_proof.loads_are_limited(rack, rack.machines)
   loads = rack.machines.map(machine => load_of(machine, rack.supply.breakers))
   Outlook { rack, loads, totals: merged(loads) }
 }
@@ -39,8 +43,8 @@ pub fn Outlook.after_start(self, index: Size) -> Outcome {
   started = @rack.machines[index].started(@rack.supply)
   load = load_of(started, @rack.supply.breakers)
   (totals, ticks) = (@totals + [load], started.surge_left)
-  proof cascade.one_more_load(@totals, @loads, index, load)
-  proof cascade.totals_play_out_alike(
+  proof cascade_proof.one_more_load(@totals, @loads, index, load)
+  proof cascade_proof.totals_play_out_alike(
     @rack.supply.breakers,
     totals,
     @loads.with_item_at(index, load),
@@ -56,10 +60,10 @@ pub fn Outlook.after_change(self, changed: [Machine]) -> Outcome {
   claim result.stops_protected()
     == would_stop(@rack, loads_with(@rack, changed), @rack.surge_left())
 
-  proof protection.loads_are_limited(@rack, changed)
+  proof wiring_proof.loads_are_limited(@rack, changed)
   loads = changed.map(machine => load_of(machine, @rack.supply.breakers))
   (totals, ticks) = (merged(loads), @rack.surge_left())
-  proof cascade.totals_play_out_alike(@rack.supply.breakers, totals, loads, ticks)
+  proof cascade_proof.totals_play_out_alike(@rack.supply.breakers, totals, loads, ticks)
   breakers = breakers_after(@rack.supply.breakers, totals, ticks)
   Outcome { outlook: self, step: :change(loads), totals, ticks, breakers }
 }
@@ -117,7 +121,9 @@ pub fn Outcome.first_stopped(self) -> Name? {
   if not @totals.any(total => total.is_cut_off(@breakers)) { return none }
 
   rack = @outlook.rack
-  proof cascade.totals_play_out_alike(rack.supply.breakers, @outlook.totals, @outlook.loads, @ticks)
+  proof cascade_proof.totals_play_out_alike(
+    rack.supply.breakers, @outlook.totals, @outlook.loads, @ticks,
+  )
   without_step = breakers_after(rack.supply.breakers, @outlook.totals, @ticks)
   for at, was in @outlook.loads {
     listing = rack.machines[at].listing

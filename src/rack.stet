@@ -7,18 +7,20 @@ import ./needs { has_its_needs }
 import ./outage { steady_under, surge_left_under }
 import ./outlook { Outlook }
 import ./pauses { keeps_pauses, may_cycle, only_cycles }
-import ./progress { has_moved_on, is_owed_a_start, adds_no_pending_start, total_heat }
-import ./protection { are_unsafe_loads, is_held, loads_with, played_out_from_start }
+import ./progress { adds_no_pending_start, has_moved_on, is_owed_a_start, total_heat }
 import ./safety { is_safe, only_follows, outlasts }
 import ./supply { Supply, max_breakers_per_strip }
 import ./switches {
-  loads_once_on, loads_once_off, only_switches_cords, cuts_protected, has_same_switches, has_target,
-  may_start, may_stop, may_switch_off, may_switch_on, only_starts, only_stops, only_switches,
+  cuts_protected, has_same_switches, has_target, loads_once_off, loads_once_on, may_start, may_stop,
+  may_switch_off, may_switch_on, only_starts, only_stops, only_switches, only_switches_cords,
   switches_nothing,
 }
 import ./units { Milliamps, Pause, Ticks, max_draw_ma, promised_tick_ms }
 import ./warm_starts { keeps_warm_closed, spares_warm }
-import ./wiring { is_outlet, is_well_wired, keeps_breakers, keeps_machines }
+import ./terms/cascade { loads_with, played_out_from_start }
+import ./terms/protection { are_unsafe_loads, is_held }
+import ./terms/wiring { is_outlet, is_well_wired, keeps_breakers, keeps_machines }
+import ./proofs/wiring as wiring_proof
 
 // One for each outlet of the largest rack.
 pub const max_machines = 2 * max_breakers_per_strip * max_outlets
@@ -283,7 +285,7 @@ pub fn Rack.breaker_ma(self, id: BreakerId) -> Size {
   claim never panics
   claim result <= max_outlets * max_draw_ma
 
-  proof wiring.breaker_current_is_limited(@supply.breakers, @machines, id)
+  proof wiring_proof.breaker_current_is_limited(@supply.breakers, @machines, id)
   @machines.sum(machine => machine.ma_through(id))
 }
 

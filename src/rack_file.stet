@@ -8,7 +8,7 @@ import ./rack { Rack }
 import ./safety { is_safe }
 import ./supply { Feed, Supply, max_breakers_per_strip }
 import ./units { Milliamps, Milliseconds, Rating }
-import ./wiring { has_real_outlets, is_outlet, share_an_outlet }
+import ./terms/wiring { has_real_outlets, is_outlet, share_an_outlet }
 
 const max_needs = 16
 

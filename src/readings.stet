@@ -4,7 +4,7 @@ import ./ids { OutletId }
 import ./machine { CordState, Machine, Name }
 import ./rack { Rack, Refusal }
 import ./switches { is_on }
-import ./wiring { is_outlet }
+import ./terms/wiring { is_outlet }
 
 pub type OutletState = off | waiting | on | unpowered
 

@@ -1,15 +1,12 @@
 // The proof that, without a drill, a protected machine never stops. The server runs none of this.
-import ./breaker { Breaker, has_heated, heated }
+import ./breaker { Breaker, has_heated }
 import ./capacity { either_strip_can_carry }
-import ./cascade {
-  current, has_lost_power, is_closed, is_no_heavier, is_no_hotter, ma_through, played_out,
-}
-import ./loads { load_of }
-import ./machine
-import ./protection { loads_of, would_stop }
-import ./rack { Rack, is_steady, stops_no_protected, stays_live_with_power }
+import ./rack { Rack, is_steady, stays_live_with_power, stops_no_protected }
 import ./switches { has_same_switches, only_changes_one }
-import ./wiring { keeps_breakers, keeps_machines }
+import ./terms/cascade { current, has_lost_power, is_closed, loads_of, played_out }
+import ./terms/protection { would_stop }
+import ./terms/wiring { keeps_breakers, keeps_machines }
+import ./proofs/cascade as cascade_proof { is_no_heavier, is_no_hotter }
 
 // The load fits, and any surge that's under way will end without stopping a protected machine. A
 // new rack is safe, and only a drill can change that.
@@ -69,7 +66,7 @@ proof fn outlasts_less(rack: Rack, shorter: Int, longer: Int) {
   require 0 <= shorter <= longer, outlasts(rack, longer)
   claim outlasts(rack, shorter)
 
-  cascade.stays_tripped(rack.supply.breakers, loads_of(rack), shorter, longer)
+  cascade_proof.stays_tripped(rack.supply.breakers, loads_of(rack), shorter, longer)
 }
 
 pub proof fn steady_load_outlasts(rack: Rack, ticks: Int) {
@@ -83,7 +80,7 @@ pub proof fn steady_load_outlasts(rack: Rack, ticks: Int) {
     capacity.current_is_within_room(rack.machines, breaker.id)
   }
 
-  cascade.jumps_ahead(breakers, loads, 0, ticks)
+  cascade_proof.jumps_ahead(breakers, loads, 0, ticks)
   prove every at, breaker in played_out(breakers, loads, ticks) {
     breaker.is_tripped == breakers[at].is_tripped
   }
@@ -113,7 +110,7 @@ pub proof fn stopping_is_safe(before: Rack, after: Rack, index: Size) {
     (breakers, ticks) = (before.supply.breakers, after.surge_left())
     outlasts_less(before, ticks, before.surge_left())
     live_cords_are_closed(after, index)
-    cascade.stays_no_hotter(breakers, loads_of(after), breakers, loads_of(before), 0, ticks)
+    cascade_proof.stays_no_hotter(breakers, loads_of(after), breakers, loads_of(before), 0, ticks)
   }
 }
 
@@ -148,8 +145,8 @@ proof fn following_is_safe(before: Rack, after: Rack, elapsed: Int) {
 
   ticks = after.surge_left()
   breakers = before.supply.breakers
-  cascade.stays_tripped(breakers, loads_of(before), 0, elapsed)
-  cascade.stays_tripped(breakers, loads_of(before), elapsed, elapsed + ticks)
+  cascade_proof.stays_tripped(breakers, loads_of(before), 0, elapsed)
+  cascade_proof.stays_tripped(breakers, loads_of(before), elapsed, elapsed + ticks)
   follower_stays_no_hotter(before, after, elapsed, ticks)
   end = played_out(breakers, loads_of(before), elapsed + ticks)
   prove every index, was in before.machines {
@@ -181,14 +178,14 @@ pub proof fn follower_stays_no_hotter(before: Rack, after: Rack, elapsed: Int, t
     played_out(breakers, loads_of(before), elapsed + ticks),
   )
 
-  cascade.stays_tripped(breakers, loads_of(before), 0, elapsed)
+  cascade_proof.stays_tripped(breakers, loads_of(before), 0, elapsed)
   prove every index, load in loads_of(after) {
     is_no_heavier(load, loads_of(before)[index], start)
   } by {
     follower_is_no_heavier(before, after, start, index)
   }
 
-  cascade.stays_no_hotter(
+  cascade_proof.stays_no_hotter(
     after.supply.breakers,
     loads_of(after),
     breakers,

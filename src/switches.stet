@@ -3,9 +3,10 @@ import ./capacity { either_strip_can_carry, has_room_for }
 import ./ids { OutletId, Target }
 import ./loads { Load, load_of }
 import ./machine { Cord, Machine }
-import ./protection { are_unsafe_loads, loads_with }
 import ./rack { Rack }
-import ./wiring { is_outlet, keeps_machines }
+import ./terms/cascade { loads_with }
+import ./terms/protection { are_unsafe_loads }
+import ./terms/wiring { is_outlet, keeps_machines }
 
 pub spec fn is_on(rack: Rack, outlet: OutletId) -> Bool {
   rack.empty_outlets_on.has(outlet)

@@ -1,13 +1,15 @@
 // The proof that a surge never trips a warm breaker. The server runs none of this.
 import ./breaker { Breaker, has_heated }
 import ./capacity { room_on_breaker }
-import ./cascade { current, is_no_hotter, ma_through, played_out }
 import ./loads { Load, load_of }
 import ./machine { Machine }
-import ./protection { loads_of, loads_once_started, played_out_from_start }
 import ./rack { Rack, is_steady, starts_nothing }
 import ./safety { only_follows }
-import ./wiring { has_real_outlets }
+import ./terms/cascade {
+  current, loads_of, loads_once_started, ma_through, played_out, played_out_from_start,
+}
+import ./terms/wiring { has_real_outlets }
+import ./proofs/cascade as cascade_proof { is_no_hotter }
 
 // **Warm breakers.** If a machine starts on this tick, and no command follows, every breaker that's
 // warm as it starts is still closed when its surge is due to end.
@@ -106,7 +108,7 @@ proof fn holds_within_rating(breakers: [Breaker], loads: [Load], at: Int, ticks:
 
   if ticks > 0 {
     holds_within_rating(breakers, loads, at, ticks - 1)
-    cascade.one_more_tick(breakers, loads, ticks - 1)
+    cascade_proof.one_more_tick(breakers, loads, ticks - 1)
   }
 }
 

@@ -1,8 +1,8 @@
-// What's plugged in where. The rack file settles this, and nothing changes it afterward.
-import ./breaker { Breaker, max_outlets }
-import ./ids { BreakerId, OutletId, Side }
-import ./machine { Cord, Machine }
-import ./units { max_draw_ma }
+// **Wiring.** What's plugged in where. The rack file settles this, and nothing changes it
+// afterward.
+import ../breaker { Breaker }
+import ../ids { OutletId, Side }
+import ../machine { Cord, Machine }
 
 // Each breaker and machine has a name of its own, each cord is in an outlet of its own strip, no
 // outlet has two machines, and each machine that's needed is in the rack.
@@ -63,22 +63,4 @@ pub spec fn keeps_breakers(before: [Breaker], after: [Breaker]) -> Bool {
       and after[at].rating_ma == was.rating_ma
       and after[at].outlet_count == was.outlet_count
   }
-}
-
-// A breaker has no more machines than outlets, so its current is far from overflowing when it's
-// squared.
-pub proof fn breaker_current_is_limited(breakers: [Breaker], machines: [Machine], id: BreakerId) {
-  require is_well_wired(breakers, machines)
-  claim machines.sum(machine => machine.ma_through(id)) <= max_outlets * max_draw_ma
-  claim machines.sum(machine => if machine.cord_under(id) is none { 0 } else { max_draw_ma })
-    <= max_outlets * max_draw_ma
-
-  under = machines.filter(machine => machine.cord_under(id) is not none)
-  pigeonhole_in_range(
-    under,
-    machine => machine.cord_under(id)?.outlet.number else 0,
-    1,
-    max_outlets + 1,  // Outlets count from 1, and the range leaves out its end.
-  )
-  prove machines.sum(machine => machine.ma_through(id)) <= max_draw_ma * under.size
 }

@@ -1,69 +1,8 @@
-// The terms for claims about trips that follow from other trips, worked out a tick at a time.
-import ./breaker { Breaker, heated, max_outlets }
-import ./loads { Load, max_loads }
-import ./units { max_draw_ma }
-
-pub spec fn is_closed(position: Size?, breakers: [Breaker]) -> Bool {
-  position is some(at) and at < breakers.size and not breakers[at].is_tripped
-}
-
-pub spec fn has_power(load: Load, breakers: [Breaker]) -> Bool {
-  is_closed(load.a, breakers) or is_closed(load.b, breakers)
-}
-
-pub spec fn has_lost_power(load: Load, breakers: [Breaker]) -> Bool {
-  (load.a is not none or load.b is not none) and not has_power(load, breakers)
-}
-
-// What one load draws through the breaker at this position.
-pub spec fn ma_through(load: Load, breakers: [Breaker], at: Int) -> Int {
-  (has_a, has_b) = (is_closed(load.a, breakers), is_closed(load.b, breakers))
-  a_ma = if has_b { load.a_ma } else { load.a_ma + load.b_ma }
-  b_ma = if has_a { load.b_ma } else { load.a_ma + load.b_ma }
-  (if has_a and load.a is some(a) and a == at { a_ma } else { 0 })
-    + (if has_b and load.b is some(b) and b == at { b_ma } else { 0 })
-}
-
-pub spec fn current(loads: [Load], breakers: [Breaker], at: Int) -> Int {
-  claim result >= 0
-
-  loads.sum(load => ma_through(load, breakers, at))
-}
-
-// The breakers after they've carried these loads for some ticks.
-pub spec fn played_out(breakers: [Breaker], loads: [Load], ticks: Int) -> [Breaker] {
-  claim result.size == breakers.size
-
-  if ticks <= 0 { return breakers }
-  last = played_out(breakers, loads, ticks - 1)
-  range_list(0, last.size).map(at => heated(last[at], current(loads, last, at), 1))
-}
-
-// Whether the totals put the same current through each breaker as the loads, whichever have
-// tripped.
-pub spec fn stands_for(totals: [Load], loads: [Load]) -> Bool {
-  (every breakers: List<Breaker> {
-    every at: Int {
-      current(totals, breakers, at) == current(loads, breakers, at)
-    }
-  })
-    and every load in loads {
-      any total in totals { total.a == load.a and total.b == load.b }
-    }
-}
-
-pub spec fn is_under(load: Load, breaker_count: Int) -> Bool {
-  (if load.a is some(a) { a < breaker_count }) and (if load.b is some(b) { b < breaker_count })
-}
-
-// A current this small can be squared.
-pub spec fn is_limited(loads: [Load], machine_count: Int) -> Bool {
-  every breakers: List<Breaker> {
-    every at: Int { current(loads, breakers, at) <= machine_count * max_draw_ma }
-  }
-}
-
-// ## Lemmas
+// Merging loads and jumping from trip to trip give the same breakers as playing every tick.
+import ../breaker { Breaker, heated, max_outlets }
+import ../loads { Load, max_loads }
+import ../units { max_draw_ma }
+import ../terms/cascade { current, is_closed, is_limited, ma_through, played_out, stands_for }
 
 pub proof fn one_more_tick(breakers: [Breaker], loads: [Load], ticks: Int) {
   require ticks >= 0
