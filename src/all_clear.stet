@@ -3,11 +3,12 @@ import ./capacity
 import ./forecast
 import ./ids { Side }
 import ./outage { is_live_under, is_on_course, profile_under, will_trip }
-import ./rack { Rack, stops_no_protected }
-import ./safety { is_safe, outlasts }
+import ./rack { Rack }
 import ./terms/cascade { current, loads_of, ma_through, played_out }
 import ./terms/heating { heat_after }
+import ./terms/protection { is_safe, outlasts, stops_no_protected }
 import ./proofs/cascade as cascade_proof
+import ./proofs/protection as protection_proof
 
 // **All-clears.** After one, no protected machine stops when that feed is lost, or on any later
 // tick, even with machines waiting or overloaded.
@@ -95,7 +96,7 @@ proof fn heats_as_foreseen(loss: Rack, lost: Side, ticks: Int) {
       }
 
       prove current(loads_of(loss), last, at) == current(loads_of(loss), breakers, at)
-      safety.current_is_metered(loss, at)
+      protection_proof.current_is_metered(loss, at)
       current_is_foreseen(loss, lost, at, ticks)
     }
   }

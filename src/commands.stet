@@ -5,14 +5,12 @@ import ./needs
 import ./pauses { keeps_pauses, may_cycle, only_cycles }
 import ./protocol { Command }
 import ./queries
-import ./rack {
-  Rack, Refusal, may_reset, only_closes, only_overloads, starts_nothing, stops_no_protected,
-}
-import ./safety { is_safe }
+import ./rack { Rack, Refusal, may_reset, only_closes, only_overloads, starts_nothing }
 import ./switches {
   may_start, may_stop, may_switch_off, may_switch_on, only_starts, only_stops, only_switches,
   switches_nothing,
 }
+import ./terms/protection { is_safe, stops_no_protected }
 import ./terms/wiring { keeps_breakers, keeps_machines }
 
 pub fn run(edit rack: Rack, command: Command) -> Text fails Refusal {

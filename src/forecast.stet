@@ -7,8 +7,9 @@ import ./outage {
   foresees, foresees_started_machines, foresees_stops, foresees_strip, is_fed_only_by,
   is_listed_to_stop, steady_under, will_have_power,
 }
-import ./rack { Rack, Settling, starts_nothing, stops_no_protected }
+import ./rack { Rack, Settling, starts_nothing }
 import ./terms/heating { Profile, heat_after, is_trip_time, trips_within }
+import ./terms/protection { stops_no_protected }
 import ./proofs/heating as heating_proof
 
 pub data Forecast {

@@ -2,13 +2,11 @@
 import ./breaker { Breaker, has_carried, has_heated, max_outlets }
 import ./capacity { Shortfall, either_strip_can_carry, has_room_for }
 import ./ids { BreakerId, OutletId, Side, Target }
-import ./machine { Cord, Machine, Name }
+import ./machine { Machine, Name }
 import ./needs { has_its_needs }
 import ./outage { steady_under, surge_left_under }
 import ./outlook { Outlook }
 import ./pauses { keeps_pauses, may_cycle, only_cycles }
-import ./progress { adds_no_pending_start, has_moved_on, is_owed_a_start, total_heat }
-import ./safety { is_safe, only_follows, outlasts }
 import ./supply { Supply, max_breakers_per_strip }
 import ./switches {
   cuts_protected, has_same_switches, has_target, loads_once_off, loads_once_on, may_start, may_stop,
@@ -16,10 +14,20 @@ import ./switches {
   switches_nothing,
 }
 import ./units { Milliamps, Pause, Ticks, max_draw_ma, promised_tick_ms }
-import ./warm_starts { keeps_warm_closed, spares_warm }
 import ./terms/cascade { loads_with, played_out_from_start }
-import ./terms/protection { are_unsafe_loads, is_held }
+import ./terms/power {
+  live_cords_have_power, only_adds_cords, only_follows, stays_live_with_power, uses_every_cord,
+}
+import ./terms/protection { are_unsafe_loads, is_held, is_safe, outlasts, stops_no_protected }
+import ./terms/starts {
+  adds_no_pending_start, has_every_place, has_moved_on, is_any_owed_a_start, is_cooling,
+  is_only_holding, is_owed_a_start, is_pausing, total_heat,
+}
+import ./terms/warm_breakers { keeps_warm_closed, spares_warm }
 import ./terms/wiring { is_outlet, is_well_wired, keeps_breakers, keeps_machines }
+import ./proofs/protection as protection_proof
+import ./proofs/starts as starts_proof
+import ./proofs/warm_breakers as warm_breakers_proof
 import ./proofs/wiring as wiring_proof
 
 // One for each outlet of the largest rack.
@@ -100,46 +108,6 @@ pub type Rack {
     every at, was in old @machines { @machines[at].extra_ma == was.extra_ma }
   }
 
-spec fn has_every_place(line: [Size], machine_count: Int) -> Bool {
-  (every index in line { index < machine_count })
-    and every index in 0..machine_count { line.has(index) }
-}
-
-spec fn live_cords_have_power(machine: Machine, supply: Supply) -> Bool {
-  (if machine.a is some(a) and a.state is :live { supply.has_power(a.outlet.breaker) })
-    and (if machine.b is some(b) and b.state is :live { supply.has_power(b.outlet.breaker) })
-}
-
-spec fn uses_every_cord(machine: Machine, supply: Supply) -> Bool {
-  if machine.has_started() {
-    (if machine.a is some(a) and a.state is :waiting { not supply.has_power(a.outlet.breaker) })
-      and (if machine.b is some(b) and b.state is :waiting {
-        not supply.has_power(b.outlet.breaker)
-      })
-  }
-}
-
-// Whether each machine would be doing what it is now, though it may have gained a cord.
-spec fn only_adds_cords(rack: Rack, proposed: [Machine]) -> Bool {
-  keeps_machines(rack.machines, proposed) and every at, was in rack.machines {
-    now = proposed[at]
-    now.has_started() == was.has_started()
-      and now.surge_left <= was.surge_left
-      and now.pause_left == was.pause_left
-      and now.extra_ma == was.extra_ma
-      and live_cords_have_power(now, rack.supply)
-      and uses_every_cord(now, rack.supply)
-      and if was.is_switched_on() { now.is_switched_on() }
-  }
-}
-
-// Whether a cord that was live still is, unless its power has gone.
-pub spec fn stays_live_with_power(was: Cord?, now: Cord?, supply: Supply) -> Bool {
-  if was is some(cord) and cord.state is :live and supply.has_power(cord.outlet.breaker) {
-    now == was
-  }
-}
-
 pub spec fn starts_nothing(before: [Machine], after: [Machine]) -> Bool {
   after.size == before.size and every at, was in before {
     if after[at].has_started() { was.has_started() }
@@ -151,13 +119,6 @@ spec fn heats_nothing(before: [Breaker], after: [Breaker]) -> Bool {
     after[at].heat == was.heat
       and after[at].rating_ma == was.rating_ma
       and if after[at].is_tripped { was.is_tripped }
-  }
-}
-
-pub spec fn stops_no_protected(before: [Machine], after: [Machine]) -> Bool {
-  after.size == before.size and every at, was in before {
-    after[at].listing == was.listing
-      and if was.listing.is_protected and was.has_started() { after[at].has_started() }
   }
 }
 
@@ -187,33 +148,6 @@ pub spec fn only_overloads(before: Rack, after: Rack, name: Str, extra_ma: Int) 
 pub spec fn is_steady(rack: Rack) -> Bool {
   either_strip_can_carry(rack.supply, rack.machines)
     and every machine in rack.machines { not machine.is_surging() }
-}
-
-spec fn is_any_owed_a_start(rack: Rack) -> Bool {
-  any machine in rack.machines { is_owed_a_start(machine, rack.supply) }
-}
-
-spec fn is_pausing(rack: Rack) -> Bool {
-  any machine in rack.machines { machine.is_cycling() }
-}
-
-spec fn is_cooling(rack: Rack) -> Bool {
-  any breaker in rack.supply.breakers {
-    breaker.heat > 0 and rack.machines.sum(each => each.ma_through(breaker.id)) < breaker.rating_ma
-  }
-}
-
-// Whether all that's left in line is held or lacks a machine that it needs, and no surge, pause
-// or cooling is under way to change that.
-pub spec fn is_only_holding(rack: Rack) -> Bool {
-  is_steady(rack)
-    and not is_pausing(rack)
-    and not is_cooling(rack)
-    and every at, machine in rack.machines {
-      if is_owed_a_start(machine, rack.supply) and has_its_needs(machine, rack.machines) {
-        is_held(rack, at)
-      }
-    }
 }
 
 proof fn steady_load_is_within_ratings(rack: Rack) {
@@ -389,7 +323,7 @@ fn Rack.admit(edit self, take proposed: List<Machine>) fails Refusal {
   spec before = self
   send_to_back(edit @line, @newly_on(proposed))
   @machines = proposed
-  proof safety.checked_step_is_safe(before, self, before.surge_left())
+  proof protection_proof.checked_step_is_safe(before, self, before.surge_left())
 }
 
 // The indexes of the machines that are off now, and would be switched on.
@@ -414,7 +348,7 @@ pub fn Rack.switch_off(edit self, target: Target) fails Refusal {
     proposed = @machines_after_off(target)
     @check_surge(proposed)
     @machines = proposed
-    proof safety.checked_step_is_safe(before, self, before.surge_left())
+    proof protection_proof.checked_step_is_safe(before, self, before.surge_left())
   }
 
   for outlet in outlets { @empty_outlets_on.swap_remove(outlet) }
@@ -449,7 +383,7 @@ pub fn Rack.stop(edit self, index: Size) fails Refusal {
   @check_can_stop(index)
   spec before = self
   @machines[index] = @machines[index].switched_off(:a).switched_off(:b)
-  proof safety.stopping_is_safe(before, self, index)
+  proof protection_proof.stopping_is_safe(before, self, index)
 }
 
 // Stops a machine for a pause, and sends it to the back of the line.
@@ -464,7 +398,7 @@ pub fn Rack.cycle(edit self, index: Size, pause_ms: Pause) fails Refusal {
   spec before = self
   @machines[index].cycle(pause_ms)
   send_to_back(edit @line, [index])
-  proof safety.stopping_is_safe(before, self, index)
+  proof protection_proof.stopping_is_safe(before, self, index)
 }
 
 fn Rack.check_last_live_cords(self, target: Target) fails Refusal {
@@ -520,7 +454,7 @@ pub fn Rack.reset(edit self, id: BreakerId) fails Refusal {
   if breaker.is_too_hot_to_reset() { fail Refusal.too_hot(breaker.heat_percent()) }
   breaker.reset()
   update_machines(edit @machines, @supply, elapsed: 0)
-  proof safety.reset_is_safe(before, self)
+  proof protection_proof.reset_is_safe(before, self)
 }
 
 // ## Drills
@@ -661,24 +595,27 @@ pub fn Rack.tick(edit self) {
   prove if is_steady(before) and not is_pausing(before) and is_cooling(self) {
     total_heat(self) < total_heat(before)
   } by {
-    progress.breakers_cool(before, self)
+    starts_proof.breakers_cool(before, self)
   }
 
-  proof safety.heating_is_safe(before, self)
+  proof protection_proof.heating_is_safe(before, self)
   if @until_next_start == 0 and @next_to_start() is some(index) {
     spec calm = self
-    proof safety.steady_load_outlasts(calm, calm.machines[index].started(calm.supply).surge_left)
+    proof protection_proof.steady_load_outlasts(
+      calm,
+      calm.machines[index].started(calm.supply).surge_left,
+    )
     @machines[index].connect(@supply)
     @until_next_start = @machines[index].surge_left + @start_gap
-    proof safety.checked_step_is_safe(calm, self, @machines[index].surge_left)
-    proof warm_starts.start_spares_warm(calm, self, index)
+    proof protection_proof.checked_step_is_safe(calm, self, @machines[index].surge_left)
+    proof warm_breakers_proof.start_spares_warm(calm, self, index)
     prove outlasts(self, @surge_left())
     prove @machines[index].has_started() and before.machines[index].is_start_pending(before.supply)
     prove adds_no_pending_start(before, self)
   }
 
-  proof progress.no_more_are_pending(before, self)
-  proof progress.pauses_shorten(before, self)
+  proof starts_proof.no_more_are_pending(before, self)
+  proof starts_proof.pauses_shorten(before, self)
 }
 
 // Brings the machines up to date with the time and the supply. It starts none of them.
@@ -775,7 +712,7 @@ fn Rack.next_to_start(self) -> Size? {
         played_out_from_start(self, index)[at].is_tripped == breaker.is_tripped
       }
     } by {
-      warm_starts.only_trips_its_own(self, index, at)
+      warm_breakers_proof.only_trips_its_own(self, index, at)
     }
 
     outcome = outlook.after_start(index)

@@ -5,9 +5,9 @@ import ./breaker { Breaker, OutletCount }
 import ./ids { BreakerId, OutletId, Side }
 import ./machine { Listing, Machine, Name }
 import ./rack { Rack }
-import ./safety { is_safe }
 import ./supply { Feed, Supply, max_breakers_per_strip }
 import ./units { Milliamps, Milliseconds, Rating }
+import ./terms/protection { is_safe }
 import ./terms/wiring { has_real_outlets, is_outlet, share_an_outlet }
 
 const max_needs = 16

@@ -1,7 +1,16 @@
 // **Protection.** What it means for a step to stop a protected machine, and for a rack to be safe.
+import ../capacity { either_strip_can_carry }
 import ../loads { Load }
+import ../machine { Machine }
 import ../rack { Rack }
 import ./cascade { has_lost_power, loads_of, loads_once_started, played_out }
+
+pub spec fn stops_no_protected(before: [Machine], after: [Machine]) -> Bool {
+  after.size == before.size and every at, was in before {
+    after[at].listing == was.listing
+      and if was.listing.is_protected and was.has_started() { after[at].has_started() }
+  }
+}
 
 // Whether giving the machines new loads would make a protected one lose its last live cord within
 // some ticks, when it wouldn't otherwise.
@@ -28,4 +37,22 @@ pub spec fn is_held(rack: Rack, index: Int) -> Bool {
 // Whether a surge is under way, and would stop a protected machine if the loads became these.
 pub spec fn are_unsafe_loads(rack: Rack, loads: [Load]) -> Bool {
   rack.surge_left() > 0 and would_stop(rack, loads, rack.surge_left())
+}
+
+// The load fits, and any surge that's under way will end without stopping a protected machine. A
+// new rack is safe, and only a drill can change that.
+pub spec fn is_safe(rack: Rack) -> Bool {
+  either_strip_can_carry(rack.supply, rack.machines) and outlasts(rack, rack.surge_left())
+}
+
+// Whether every protected machine would keep its power for some ticks, at the present draws.
+pub spec fn outlasts(rack: Rack, ticks: Int) -> Bool {
+  opaque
+
+  loads = loads_of(rack)
+  every at, machine in rack.machines {
+    if machine.listing.is_protected {
+      not has_lost_power(loads[at], played_out(rack.supply.breakers, loads, ticks))
+    }
+  }
 }

@@ -1,15 +1,17 @@
-// The proof that a surge never trips a warm breaker. The server runs none of this.
-import ./breaker { Breaker, has_heated }
-import ./capacity { room_on_breaker }
-import ./loads { Load, load_of }
-import ./machine { Machine }
-import ./rack { Rack, is_steady, starts_nothing }
-import ./safety { only_follows }
-import ./terms/cascade {
+// The proof that a surge never trips a warm breaker.
+import ../breaker { Breaker, has_heated }
+import ../capacity { room_on_breaker }
+import ../loads { Load, load_of }
+import ../machine { Machine }
+import ../rack { Rack, is_steady, starts_nothing }
+import ../terms/cascade {
   current, loads_of, loads_once_started, ma_through, played_out, played_out_from_start,
 }
-import ./terms/wiring { has_real_outlets }
-import ./proofs/cascade as cascade_proof { is_no_hotter }
+import ../terms/power { only_follows }
+import ../terms/warm_breakers { keeps_warm_closed, spares_warm }
+import ../terms/wiring { has_real_outlets }
+import ./cascade as cascade_proof { is_no_hotter }
+import ./protection as protection_proof
 
 // **Warm breakers.** If a machine starts on this tick, and no command follows, every breaker that's
 // warm as it starts is still closed when its surge is due to end.
@@ -42,21 +44,6 @@ fn starts_none(before: Rack, after: Rack) -> Bool {
   }
 
   true
-}
-
-// Whether each breaker that was closed and had any heat is still closed.
-pub spec fn keeps_warm_closed(before: [Breaker], after: [Breaker]) -> Bool {
-  after.size == before.size and every at, was in before {
-    if was.heat > 0 and not was.is_tripped { not after[at].is_tripped }
-  }
-}
-
-// Whether those that were warm at the beginning would stand the rack's present draws for some
-// ticks.
-pub spec fn spares_warm(began: [Breaker], rack: Rack, ticks: Int) -> Bool {
-  opaque
-
-  keeps_warm_closed(began, played_out(rack.supply.breakers, loads_of(rack), ticks))
 }
 
 // ## Lemmas
@@ -145,9 +132,11 @@ proof fn still_spares_warm(began: [Breaker], before: Rack, after: Rack, ticks: I
     breaker.heat == after.supply.breakers[at].heat
       and breaker.is_tripped == after.supply.breakers[at].is_tripped
   } by {
-    safety.current_is_metered(before, at)
+    protection_proof.current_is_metered(before, at)
   }
 
   prove is_no_hotter(after.supply.breakers, start)
-  if ticks > 0 { safety.follower_stays_no_hotter(before, after, 1, ticks) }
+  if ticks > 0 {
+    protection_proof.follower_stays_no_hotter(before, after, 1, ticks)
+  }
 }

@@ -1,16 +1,8 @@
-// The proof that a waiting machine gets its turn. The server runs none of this.
-import ./capacity { either_strip_can_carry }
-import ./machine { Machine }
-import ./rack { Rack, is_only_holding }
-import ./supply { Supply }
-
-// Whether a machine is switched on and has power, but hasn't started. It leaves out a machine with
-// no steady load, which may be waiting for a breaker that never cools.
-pub fn is_owed_a_start(machine: Machine, supply: Supply) -> Bool {
-  not machine.has_started()
-    and machine.steady_ma() > 0
-    and ((machine.a is some(a) and a.state is not :off and supply.has_power(a.outlet.breaker))
-      or (machine.b is some(b) and b.state is not :off and supply.has_power(b.outlet.breaker)))
+// The proof that a waiting machine gets its turn.
+import ../capacity { either_strip_can_carry }
+import ../rack { Rack }
+import ../terms/starts {
+  adds_no_pending_start, is_only_holding, is_owed_a_start, pending_count, total_heat, total_pause,
 }
 
 // **Starts.** If the rack has room and is left alone, every machine that's owed a start gets it,
@@ -45,44 +37,7 @@ fn distance_left(rack: Rack) -> (Int, Int, Int, Int) {
   (pending, pauses, rack.until_next_start, rack.supply.breakers.sum(breaker => breaker.heat))
 }
 
-pub spec fn pending_count(rack: Rack) -> Int {
-  claim result >= 0
-
-  rack.machines.sum(machine => if machine.is_start_pending(rack.supply) { 1 } else { 0 })
-}
-
-pub spec fn total_pause(rack: Rack) -> Int {
-  claim result >= 0
-
-  rack.machines.sum(machine => machine.pause_left)
-}
-
-pub spec fn total_heat(rack: Rack) -> Int {
-  claim result >= 0
-
-  rack.supply.breakers.sum(breaker => breaker.heat)
-}
-
-// Fewer machines are waiting, or else the pauses are shorter, or else the wait is, or else the
-// breakers are cooler.
-pub spec fn has_moved_on(before: Rack, after: Rack) -> Bool {
-  if pending_count(after) != pending_count(before) {
-    return pending_count(after) < pending_count(before)
-  }
-
-  if total_pause(after) != total_pause(before) { return total_pause(after) < total_pause(before) }
-  after.until_next_start < before.until_next_start
-    or (after.until_next_start == before.until_next_start
-      and total_heat(after) < total_heat(before))
-}
-
 // ## Lemmas
-
-pub spec fn adds_no_pending_start(before: Rack, after: Rack) -> Bool {
-  after.machines.size == before.machines.size and every at, was in before.machines {
-    if after.machines[at].is_start_pending(after.supply) { was.is_start_pending(before.supply) }
-  }
-}
 
 pub proof fn no_more_are_pending(before: Rack, after: Rack) {
   require adds_no_pending_start(before, after)

@@ -1,30 +1,14 @@
-// The proof that, without a drill, a protected machine never stops. The server runs none of this.
-import ./breaker { Breaker, has_heated }
-import ./capacity { either_strip_can_carry }
-import ./rack { Rack, is_steady, stays_live_with_power, stops_no_protected }
-import ./switches { has_same_switches, only_changes_one }
-import ./terms/cascade { current, has_lost_power, is_closed, loads_of, played_out }
-import ./terms/protection { would_stop }
-import ./terms/wiring { keeps_breakers, keeps_machines }
-import ./proofs/cascade as cascade_proof { is_no_heavier, is_no_hotter }
-
-// The load fits, and any surge that's under way will end without stopping a protected machine. A
-// new rack is safe, and only a drill can change that.
-pub spec fn is_safe(rack: Rack) -> Bool {
-  either_strip_can_carry(rack.supply, rack.machines) and outlasts(rack, rack.surge_left())
-}
-
-// Whether every protected machine would keep its power for some ticks, at the present draws.
-pub spec fn outlasts(rack: Rack, ticks: Int) -> Bool {
-  opaque
-
-  loads = loads_of(rack)
-  every at, machine in rack.machines {
-    if machine.listing.is_protected {
-      not has_lost_power(loads[at], played_out(rack.supply.breakers, loads, ticks))
-    }
-  }
-}
+// **Protection.** Without a drill, a protected machine never stops. Each lemma here shows that one
+// of the rack's steps keeps it safe.
+import ../breaker { Breaker, has_heated }
+import ../capacity
+import ../rack { Rack, is_steady }
+import ../switches { only_changes_one }
+import ../terms/cascade { current, has_lost_power, is_closed, loads_of, played_out }
+import ../terms/power { only_follows }
+import ../terms/protection { is_safe, outlasts, stops_no_protected, would_stop }
+import ../terms/wiring { keeps_machines }
+import ./cascade as cascade_proof { is_no_heavier, is_no_hotter }
 
 // ## Loads match the rack
 
@@ -112,23 +96,6 @@ pub proof fn stopping_is_safe(before: Rack, after: Rack, index: Size) {
     live_cords_are_closed(after, index)
     cascade_proof.stays_no_hotter(breakers, loads_of(after), breakers, loads_of(before), 0, ticks)
   }
-}
-
-// Whether the machines have only followed the supply, for no time or for one tick.
-pub spec fn only_follows(before: Rack, after: Rack, elapsed: Int) -> Bool {
-  keeps_machines(before.machines, after.machines)
-    and keeps_breakers(before.supply.breakers, after.supply.breakers)
-    and after.supply.feed_a == before.supply.feed_a
-    and after.supply.feed_b == before.supply.feed_b
-    and every at, was in before.machines {
-      now = after.machines[at]
-      now.extra_ma == was.extra_ma
-        and now.surge_left <= max(was.surge_left - elapsed, 0)
-        and has_same_switches(was, now)
-        and stays_live_with_power(was.a, now.a, after.supply)
-        and stays_live_with_power(was.b, now.b, after.supply)
-        and if now.has_started() { was.has_started() }
-    }
 }
 
 // A reset or a tick leaves the rack no worse off than the look-ahead supposed.
