@@ -4,6 +4,7 @@
 // warms above its rating and cools below it.
 import ./ids { BreakerId, OutletId }
 import ./units { Rating, Ticks }
+import ./terms/trips { has_carried, has_heated }
 
 // From cold, this trips it after 10 s at twice its rating. With no load it then cools in 30 s.
 const trip_heat_factor = 300
@@ -40,31 +41,6 @@ pub fn Breaker.heat_percent(self) -> Int { @heat * 100 / trip_heat(@rating_ma) }
 
 fn Breaker.heat_per_tick(self, ma: Size) -> Int { ma * ma - @rating_ma * @rating_ma }
 
-pub spec fn next_heat(heat: Int, rating_ma: Rating, ma: Int) -> Int {
-  min(max(heat + ma * ma - rating_ma * rating_ma, 0), trip_heat(rating_ma))
-}
-
-// It follows the formula, and trips exactly when its heat reaches the limit.
-pub spec fn has_heated(was: Breaker, now: Breaker, ma: Int) -> Bool {
-  now.heat == next_heat(was.heat, was.rating_ma, ma)
-    and now.is_tripped == (was.is_tripped or now.heat == trip_heat(was.rating_ma))
-}
-
-// Within its rating a breaker never trips, and below it, it cools. Above it, it gets hotter until
-// it trips.
-pub spec fn has_carried(was: Breaker, now: Breaker, ma: Int) -> Bool {
-  now.id == was.id
-    and now.rating_ma == was.rating_ma
-    and now.outlet_count == was.outlet_count
-    and if ma <= was.rating_ma {
-      now.heat <= was.heat
-        and now.is_tripped == was.is_tripped
-        and if ma < was.rating_ma and was.heat > 0 { now.heat < was.heat }
-    } else {
-      now.is_tripped or (now.heat > was.heat and not was.is_tripped)
-    }
-}
-
 // Carries a current for one tick.
 pub fn Breaker.carry(edit self, ma: Size) {
   claim has_heated(old self, self, ma)
@@ -74,7 +50,8 @@ pub fn Breaker.carry(edit self, ma: Size) {
   if @heat == trip_heat(@rating_ma) { @is_tripped = true }
 }
 
-// The breaker after it has carried one current for some ticks.
+// The breaker after it has carried one current for some ticks. This term isn't in terms/trips.stet,
+// because only this module can build a Breaker.
 pub spec fn heated(was: Breaker, ma: Int, ticks: Int) -> Breaker {
   limit = trip_heat(was.rating_ma)
   heat = min(max(was.heat + ticks * (ma * ma - was.rating_ma * was.rating_ma), 0), limit)

@@ -1,5 +1,4 @@
 // The commands that change the rack. Each returns the lines that come before its `OK`.
-import ./capacity { either_strip_can_carry }
 import ./forecast
 import ./needs
 import ./pauses { keeps_pauses, may_cycle, only_cycles }
@@ -10,6 +9,7 @@ import ./switches {
   may_start, may_stop, may_switch_off, may_switch_on, only_starts, only_stops, only_switches,
   switches_nothing,
 }
+import ./terms/capacity { either_strip_can_carry }
 import ./terms/protection { is_safe, stops_no_protected }
 import ./terms/wiring { keeps_breakers, keeps_machines }
 

@@ -199,11 +199,6 @@ pub fn Machine.ma_from(self, side: Side) -> Draw {
   if side is :a { @draw_ma() - half } else { half }
 }
 
-// No milliamp is lost or counted twice in sharing a machine between its cords.
-pub proof fn cords_add_up(machine: Machine) {
-  claim machine.ma_from(:a) + machine.ma_from(:b) == machine.draw_ma()
-}
-
 pub fn Machine.ma_through(self, breaker: BreakerId) -> Draw {
   if @cord_under(breaker) is none { 0 } else { @ma_from(breaker.side) }
 }

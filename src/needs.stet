@@ -1,12 +1,6 @@
 // Which machines need which others.
 import ./machine { Machine }
-
-// Whether all in a machine's list are running, so past their surges.
-pub spec fn has_its_needs(machine: Machine, machines: [Machine]) -> Bool {
-  every need in machine.listing.needs {
-    need < machines.size and machines[need].has_started() and machines[need].surge_left == 0
-  }
-}
+import ./terms/needs as needs_terms { has_its_needs }
 
 // The index of the first in a machine's list that has stopped, or has yet to finish starting.
 pub fn first_missing(machine: Machine, machines: [Machine]) -> Size? {

@@ -1,10 +1,9 @@
 // The rack, and the rules for changing it. Nothing here waits or reads a clock.
-import ./breaker { Breaker, has_carried, has_heated, max_outlets }
-import ./capacity { Shortfall, either_strip_can_carry, has_room_for }
+import ./breaker { Breaker, max_outlets }
+import ./capacity { Shortfall }
 import ./ids { BreakerId, OutletId, Side, Target }
 import ./machine { Machine, Name }
-import ./needs { has_its_needs }
-import ./outage { steady_under, surge_left_under }
+import ./needs
 import ./outlook { Outlook }
 import ./pauses { keeps_pauses, may_cycle, only_cycles }
 import ./supply { Supply, max_breakers_per_strip }
@@ -14,7 +13,12 @@ import ./switches {
   switches_nothing,
 }
 import ./units { Milliamps, Pause, Ticks, max_draw_ma, promised_tick_ms }
+import ./terms/capacity as capacity_terms {
+  either_strip_can_carry, has_room_for, is_steady, room_on_breaker,
+}
 import ./terms/cascade { loads_with, played_out_from_start }
+import ./terms/forecasts { steady_under, surge_left_under }
+import ./terms/needs as needs_terms { has_its_needs }
 import ./terms/power {
   live_cords_have_power, only_adds_cords, only_follows, stays_live_with_power, uses_every_cord,
 }
@@ -23,8 +27,10 @@ import ./terms/starts {
   adds_no_pending_start, has_every_place, has_moved_on, is_any_owed_a_start, is_cooling,
   is_only_holding, is_owed_a_start, is_pausing, total_heat,
 }
+import ./terms/trips { has_carried, has_heated, heats_nothing }
 import ./terms/warm_breakers { keeps_warm_closed, spares_warm }
 import ./terms/wiring { is_outlet, is_well_wired, keeps_breakers, keeps_machines }
+import ./proofs/capacity as capacity_proof
 import ./proofs/protection as protection_proof
 import ./proofs/starts as starts_proof
 import ./proofs/warm_breakers as warm_breakers_proof
@@ -114,14 +120,6 @@ pub spec fn starts_nothing(before: [Machine], after: [Machine]) -> Bool {
   }
 }
 
-spec fn heats_nothing(before: [Breaker], after: [Breaker]) -> Bool {
-  after.size == before.size and every at, was in before {
-    after[at].heat == was.heat
-      and after[at].rating_ma == was.rating_ma
-      and if after[at].is_tripped { was.is_tripped }
-  }
-}
-
 pub spec fn may_reset(rack: Rack, id: BreakerId) -> Bool {
   any breaker in rack.supply.breakers { breaker.id == id and not breaker.is_too_hot_to_reset() }
 }
@@ -142,22 +140,6 @@ pub spec fn only_overloads(before: Rack, after: Rack, name: Str, extra_ma: Int) 
       now = after.machines[at]
       if was.listing.name == name { now.extra_ma == extra_ma } else { now == was }
     }
-}
-
-// Whether the load fits and no machine is surging.
-pub spec fn is_steady(rack: Rack) -> Bool {
-  either_strip_can_carry(rack.supply, rack.machines)
-    and every machine in rack.machines { not machine.is_surging() }
-}
-
-proof fn steady_load_is_within_ratings(rack: Rack) {
-  claim every breaker in rack.supply.breakers {
-    if is_steady(rack) {
-      rack.machines.sum(each => each.ma_through(breaker.id)) <= breaker.rating_ma
-    }
-  } by {
-    capacity.current_is_within_room(rack.machines, breaker.id)
-  }
 }
 
 // Why a command was refused.
@@ -577,7 +559,7 @@ pub fn Rack.tick(edit self) {
   }
 
   spec before = self
-  proof steady_load_is_within_ratings(self)
+  proof capacity_proof.steady_load_is_within_ratings(self)
   currents = @supply.breakers.map(breaker => @breaker_ma(breaker.id))
   surging = @machines.find_where(machine => machine.is_surging())
   @supply.carry(currents)
@@ -675,7 +657,7 @@ fn Rack.next_to_start(self) -> Size? {
     is_pausing(self) or is_cooling(self) or is_only_holding(self)
   }
 
-  proof steady_load_is_within_ratings(self)
+  proof capacity_proof.steady_load_is_within_ratings(self)
   pending = @pending_starts()
 
   // A drill may have taken the room that a machine had when it was switched on.
@@ -699,10 +681,10 @@ fn Rack.next_to_start(self) -> Size? {
     // A breaker that carries exactly its rating has no room kept for a machine that's waiting.
     prove every at, breaker in @supply.breakers {
       if is_steady(self) and currents[at] == breaker.rating_ma {
-        capacity.room_on_breaker(@machines[index], breaker.id) == 0
+        room_on_breaker(@machines[index], breaker.id) == 0
       }
     } by {
-      if is_steady(self) { capacity.current_is_within_room(@machines, breaker.id) }
+      if is_steady(self) { capacity_proof.current_is_within_room(@machines, breaker.id) }
     }
 
     prove every at, breaker in @supply.breakers {

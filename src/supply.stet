@@ -1,7 +1,8 @@
 // The two strips, as far as their outlets: the feed of each, and the breakers under it.
-import ./breaker { Breaker, has_carried, has_heated }
+import ./breaker { Breaker }
 import ./ids { BreakerId, OutletId, Side }
 import ./units { Rating }
+import ./terms/trips { has_carried, has_heated }
 
 pub const max_breakers_per_strip = 16
 

@@ -1,9 +1,9 @@
 // The terms for claims about which outlets are switched on.
-import ./capacity { either_strip_can_carry, has_room_for }
 import ./ids { OutletId, Target }
 import ./loads { Load, load_of }
 import ./machine { Cord, Machine }
 import ./rack { Rack }
+import ./terms/capacity { either_strip_can_carry, has_room_for }
 import ./terms/cascade { loads_with }
 import ./terms/protection { are_unsafe_loads }
 import ./terms/wiring { is_outlet, keeps_machines }

@@ -1,13 +1,15 @@
 // **Protection.** Without a drill, a protected machine never stops. Each lemma here shows that one
 // of the rack's steps keeps it safe.
-import ../breaker { Breaker, has_heated }
-import ../capacity
-import ../rack { Rack, is_steady }
+import ../breaker { Breaker }
+import ../rack { Rack }
 import ../switches { only_changes_one }
+import ../terms/capacity { is_steady }
 import ../terms/cascade { current, has_lost_power, is_closed, loads_of, played_out }
 import ../terms/power { only_follows }
 import ../terms/protection { is_safe, outlasts, stops_no_protected, would_stop }
+import ../terms/trips { has_heated }
 import ../terms/wiring { keeps_machines }
+import ./capacity as capacity_proof
 import ./cascade as cascade_proof { is_no_heavier, is_no_hotter }
 
 // ## Loads match the rack
@@ -61,7 +63,7 @@ pub proof fn steady_load_outlasts(rack: Rack, ticks: Int) {
   loads = loads_of(rack)
   prove every at, breaker in breakers { current(loads, breakers, at) <= breaker.rating_ma } by {
     current_is_metered(rack, at)
-    capacity.current_is_within_room(rack.machines, breaker.id)
+    capacity_proof.current_is_within_room(rack.machines, breaker.id)
   }
 
   cascade_proof.jumps_ahead(breakers, loads, 0, ticks)

@@ -1,6 +1,6 @@
 // The proof that a waiting machine gets its turn.
-import ../capacity { either_strip_can_carry }
 import ../rack { Rack }
+import ../terms/capacity { either_strip_can_carry }
 import ../terms/starts {
   adds_no_pending_start, is_only_holding, is_owed_a_start, pending_count, total_heat, total_pause,
 }

@@ -1,13 +1,14 @@
 // The proof that a surge never trips a warm breaker.
-import ../breaker { Breaker, has_heated }
-import ../capacity { room_on_breaker }
+import ../breaker { Breaker }
 import ../loads { Load, load_of }
 import ../machine { Machine }
-import ../rack { Rack, is_steady, starts_nothing }
+import ../rack { Rack, starts_nothing }
+import ../terms/capacity { is_steady, room_on_breaker }
 import ../terms/cascade {
   current, loads_of, loads_once_started, ma_through, played_out, played_out_from_start,
 }
 import ../terms/power { only_follows }
+import ../terms/trips { has_heated }
 import ../terms/warm_breakers { keeps_warm_closed, spares_warm }
 import ../terms/wiring { has_real_outlets }
 import ./cascade as cascade_proof { is_no_hotter }

@@ -1,5 +1,6 @@
 // When one breaker trips, worked out a tick at a time. **Forecasts** rest on this.
-import ../breaker { Breaker, next_heat, trip_heat }
+import ../breaker { Breaker, trip_heat }
+import ./trips { next_heat }
 
 // A breaker's current over time: one until a surge ends, and then another.
 pub spec data Profile { surge_ma: Int, surge_left: Int, steady_ma: Int }

@@ -1,8 +1,8 @@
 // **Protection.** What it means for a step to stop a protected machine, and for a rack to be safe.
-import ../capacity { either_strip_can_carry }
 import ../loads { Load }
 import ../machine { Machine }
 import ../rack { Rack }
+import ./capacity { either_strip_can_carry }
 import ./cascade { has_lost_power, loads_of, loads_once_started, played_out }
 
 pub spec fn stops_no_protected(before: [Machine], after: [Machine]) -> Bool {

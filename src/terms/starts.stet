@@ -1,8 +1,9 @@
 // **Starts.** The line, and what it means for it to move.
 import ../machine { Machine }
-import ../needs { has_its_needs }
-import ../rack { Rack, is_steady }
+import ../rack { Rack }
 import ../supply { Supply }
+import ./capacity { is_steady }
+import ./needs { has_its_needs }
 import ./protection { is_held }
 
 pub spec fn has_every_place(line: [Size], machine_count: Int) -> Bool {

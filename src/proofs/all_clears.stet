@@ -1,14 +1,15 @@
-// The proof that `can_carry=yes` can be trusted. The server runs none of this.
-import ./capacity
-import ./forecast
-import ./ids { Side }
-import ./outage { is_live_under, is_on_course, profile_under, will_trip }
-import ./rack { Rack }
-import ./terms/cascade { current, loads_of, ma_through, played_out }
-import ./terms/heating { heat_after }
-import ./terms/protection { is_safe, outlasts, stops_no_protected }
-import ./proofs/cascade as cascade_proof
-import ./proofs/protection as protection_proof
+// The proof that `can_carry=yes` can be trusted.
+import ../capacity
+import ../forecast
+import ../ids { Side }
+import ../rack { Rack }
+import ../terms/cascade { current, loads_of, ma_through, played_out }
+import ../terms/forecasts { is_live_under, profile_under, will_trip }
+import ../terms/heating { heat_after }
+import ../terms/protection { is_safe, outlasts, stops_no_protected }
+import ./cascade as cascade_proof
+import ./forecasts as forecasts_proof { is_on_course }
+import ./protection as protection_proof
 
 // **All-clears.** After one, no protected machine stops when that feed is lost, or on any later
 // tick, even with machines waiting or overloaded.
@@ -21,7 +22,7 @@ pub fn all_clear_comes_true(rack: Rack, lost: Side, ticks: Size) -> ProofOnly<Bo
   has_room = capacity.find_shortfall(loss.supply, loss.machines) is none
   proof outlasts_its_surge(loss, lost)
   if not has_room {
-    proof outage.starts_on_course(loss, lost)
+    proof forecasts_proof.starts_on_course(loss, lost)
   }
 
   var before = copy rack, now = copy loss
@@ -36,7 +37,7 @@ pub fn all_clear_comes_true(rack: Rack, lost: Side, ticks: Size) -> ProofOnly<Bo
     if has_room {
       now.tick()
     } else {
-      outage.tick_on_course(edit now, loss, lost, done)
+      forecasts_proof.tick_on_course(edit now, loss, lost, done)
       proof stops_nothing(loss, lost, done + 1, now)
     }
   }
