@@ -1,16 +1,18 @@
 // The commands that change the rack. Each returns the lines that come before its `OK`.
 import ./forecast
 import ./needs
-import ./pauses { keeps_pauses, may_cycle, only_cycles }
 import ./protocol { Command }
 import ./queries
-import ./rack { Rack, Refusal, may_reset, only_closes, only_overloads, starts_nothing }
-import ./switches {
-  may_start, may_stop, may_switch_off, may_switch_on, only_starts, only_stops, only_switches,
-  switches_nothing,
-}
+import ./rack { Rack, Refusal }
 import ./terms/capacity { either_strip_can_carry }
+import ./terms/commands as commands_terms {
+  may_cycle, may_reset, may_start, may_stop, may_switch_off, may_switch_on, only_closes,
+  only_cycles, only_overloads, only_starts, only_stops, only_switches,
+}
+import ./terms/pauses { keeps_pauses }
 import ./terms/protection { is_safe, stops_no_protected }
+import ./terms/surges { starts_nothing }
+import ./terms/switches { switches_nothing }
 import ./terms/wiring { keeps_breakers, keeps_machines }
 
 pub fn run(edit rack: Rack, command: Command) -> Text fails Refusal {

@@ -3,13 +3,14 @@ import ./breaker { Breaker }
 import ./ids { Side }
 import ./later_starts
 import ./machine { Listing, Machine }
-import ./rack { Rack, Settling, starts_nothing }
+import ./rack { Rack, Settling }
 import ./terms/forecasts {
   foresees, foresees_started_machines, foresees_stops, foresees_strip, is_fed_only_by,
   is_listed_to_stop, steady_under, will_have_power,
 }
 import ./terms/heating { Profile, heat_after, is_trip_time, trips_within }
 import ./terms/protection { stops_no_protected }
+import ./terms/surges { starts_nothing }
 import ./proofs/heating as heating_proof
 
 pub data Forecast {

@@ -5,20 +5,20 @@ import ./ids { BreakerId, OutletId, Side, Target }
 import ./machine { Machine, Name }
 import ./needs
 import ./outlook { Outlook }
-import ./pauses { keeps_pauses, may_cycle, only_cycles }
 import ./supply { Supply, max_breakers_per_strip }
-import ./switches {
-  cuts_protected, has_same_switches, has_target, loads_once_off, loads_once_on, may_start, may_stop,
-  may_switch_off, may_switch_on, only_starts, only_stops, only_switches, only_switches_cords,
-  switches_nothing,
-}
 import ./units { Milliamps, Pause, Ticks, max_draw_ma, promised_tick_ms }
 import ./terms/capacity as capacity_terms {
   either_strip_can_carry, has_room_for, is_steady, room_on_breaker,
 }
 import ./terms/cascade { loads_with, played_out_from_start }
+import ./terms/commands {
+  cuts_protected, has_target, loads_once_off, loads_once_on, may_cycle, may_reset, may_start,
+  may_stop, may_switch_off, may_switch_on, only_closes, only_cycles, only_overloads, only_starts,
+  only_stops, only_switches,
+}
 import ./terms/forecasts { steady_under, surge_left_under }
 import ./terms/needs as needs_terms { has_its_needs }
+import ./terms/pauses { keeps_pauses }
 import ./terms/power {
   live_cords_have_power, only_adds_cords, only_follows, stays_live_with_power, uses_every_cord,
 }
@@ -27,12 +27,15 @@ import ./terms/starts {
   adds_no_pending_start, has_every_place, has_moved_on, is_any_owed_a_start, is_cooling,
   is_only_holding, is_owed_a_start, is_pausing, total_heat,
 }
+import ./terms/surges { starts_nothing }
+import ./terms/switches { has_same_switches, only_switches_cords, switches_nothing }
 import ./terms/trips { has_carried, has_heated, heats_nothing }
 import ./terms/warm_breakers { keeps_warm_closed, spares_warm }
 import ./terms/wiring { is_outlet, is_well_wired, keeps_breakers, keeps_machines }
 import ./proofs/capacity as capacity_proof
 import ./proofs/protection as protection_proof
 import ./proofs/starts as starts_proof
+import ./proofs/switches as switches_proof
 import ./proofs/warm_breakers as warm_breakers_proof
 import ./proofs/wiring as wiring_proof
 
@@ -113,34 +116,6 @@ pub type Rack {
   claim every method except [overload] {
     every at, was in old @machines { @machines[at].extra_ma == was.extra_ma }
   }
-
-pub spec fn starts_nothing(before: [Machine], after: [Machine]) -> Bool {
-  after.size == before.size and every at, was in before {
-    if after[at].has_started() { was.has_started() }
-  }
-}
-
-pub spec fn may_reset(rack: Rack, id: BreakerId) -> Bool {
-  any breaker in rack.supply.breakers { breaker.id == id and not breaker.is_too_hot_to_reset() }
-}
-
-// Whether this breaker is closed, and every other is as tripped or as closed as it was.
-pub spec fn only_closes(before: Rack, after: Rack, id: BreakerId) -> Bool {
-  after.supply.breakers.size == before.supply.breakers.size
-    and every at, was in before.supply.breakers {
-      after.supply.breakers[at].is_tripped == (was.is_tripped and was.id != id)
-    }
-}
-
-// Whether the named machine draws this much extra, and every other is just as it was.
-pub spec fn only_overloads(before: Rack, after: Rack, name: Str, extra_ma: Int) -> Bool {
-  after.supply == before.supply
-    and after.machines.size == before.machines.size
-    and every at, was in before.machines {
-      now = after.machines[at]
-      if was.listing.name == name { now.extra_ma == extra_ma } else { now == was }
-    }
-}
 
 // Why a command was refused.
 pub type Refusal =
@@ -252,7 +227,7 @@ pub fn Rack.switch_on(edit self, target: Target) fails Refusal {
   }
 
   @empty_outlets_on.extend(empty_outlets)
-  proof switches.switches_every_outlet(before, self, target, to_on: true)
+  proof switches_proof.switches_every_outlet(before, self, target, to_on: true)
 }
 
 fn Rack.machines_after_on(self, target: Target) -> List<Machine> {
@@ -334,7 +309,7 @@ pub fn Rack.switch_off(edit self, target: Target) fails Refusal {
   }
 
   for outlet in outlets { @empty_outlets_on.swap_remove(outlet) }
-  proof switches.switches_every_outlet(before, self, target, to_on: false)
+  proof switches_proof.switches_every_outlet(before, self, target, to_on: false)
 }
 
 fn Rack.machines_after_off(self, target: Target) -> List<Machine> {

@@ -3,7 +3,7 @@ import ./breaker { Breaker }
 import ./ids { OutletId }
 import ./machine { CordState, Machine, Name }
 import ./rack { Rack, Refusal }
-import ./switches { is_on }
+import ./terms/switches { is_on }
 import ./terms/wiring { is_outlet }
 
 pub type OutletState = off | waiting | on | unpowered

@@ -2,13 +2,13 @@
 import ../forecast { Forecast }
 import ../ids { Side }
 import ../rack { Rack }
-import ../switches { switches_nothing }
 import ../terms/capacity { either_strip_can_carry }
 import ../terms/forecasts {
   foresees_stops, foresees_strip, is_listed_to_stop, is_live_under, profile_under, will_have_power,
   will_trip,
 }
 import ../terms/heating { heat_after }
+import ../terms/switches { switches_nothing }
 import ../terms/wiring { keeps_breakers, keeps_machines }
 
 // **Forecasts.** Unless a machine is waiting to start, `whatif` says exactly which breakers will

@@ -2,9 +2,9 @@
 // of the rack's steps keeps it safe.
 import ../breaker { Breaker }
 import ../rack { Rack }
-import ../switches { only_changes_one }
 import ../terms/capacity { is_steady }
 import ../terms/cascade { current, has_lost_power, is_closed, loads_of, played_out }
+import ../terms/commands { only_changes_one }
 import ../terms/power { only_follows }
 import ../terms/protection { is_safe, outlasts, stops_no_protected, would_stop }
 import ../terms/trips { has_heated }

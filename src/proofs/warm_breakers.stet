@@ -2,12 +2,13 @@
 import ../breaker { Breaker }
 import ../loads { Load, load_of }
 import ../machine { Machine }
-import ../rack { Rack, starts_nothing }
+import ../rack { Rack }
 import ../terms/capacity { is_steady, room_on_breaker }
 import ../terms/cascade {
   current, loads_of, loads_once_started, ma_through, played_out, played_out_from_start,
 }
 import ../terms/power { only_follows }
+import ../terms/surges { starts_nothing }
 import ../terms/trips { has_heated }
 import ../terms/warm_breakers { keeps_warm_closed, spares_warm }
 import ../terms/wiring { has_real_outlets }

@@ -2,7 +2,7 @@
 import ../machine { Cord, Machine }
 import ../rack { Rack }
 import ../supply { Supply }
-import ../switches { has_same_switches }
+import ./switches { has_same_switches }
 import ./wiring { keeps_breakers, keeps_machines }
 
 pub spec fn live_cords_have_power(machine: Machine, supply: Supply) -> Bool {

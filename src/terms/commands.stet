@@ -1,29 +1,16 @@
-// The terms for claims about which outlets are switched on.
-import ./ids { OutletId, Target }
-import ./loads { Load, load_of }
-import ./machine { Cord, Machine }
-import ./rack { Rack }
-import ./terms/capacity { either_strip_can_carry, has_room_for }
-import ./terms/cascade { loads_with }
-import ./terms/protection { are_unsafe_loads }
-import ./terms/wiring { is_outlet, keeps_machines }
+// For each command, `may_…` says when it's accepted, and `only_…` says all that it then does.
+import ../ids { BreakerId, OutletId, Target }
+import ../loads { Load, load_of }
+import ../machine { Machine }
+import ../rack { Rack }
+import ../units { promised_tick_ms }
+import ./capacity { either_strip_can_carry, has_room_for }
+import ./cascade { loads_with }
+import ./protection { are_unsafe_loads }
+import ./switches { is_on, only_switches_cords, switches_nothing }
+import ./wiring { is_outlet }
 
-pub spec fn is_on(rack: Rack, outlet: OutletId) -> Bool {
-  rack.empty_outlets_on.has(outlet)
-    or any machine in rack.machines { is_on_at(machine.a, outlet) or is_on_at(machine.b, outlet) }
-}
-
-spec fn is_on_at(slot: Cord?, outlet: OutletId) -> Bool {
-  slot is some(cord) and cord.outlet == outlet and cord.state is not :off
-}
-
-pub spec fn has_target(rack: Rack, target: Target) -> Bool {
-  match target {
-    :strip(_) => true
-    :breaker(id) => any breaker in rack.supply.breakers { breaker.id == id }
-    :outlet(id) => is_outlet(id, rack.supply.breakers)
-  }
-}
+// ## on and off
 
 // Even in a drill, machines' outlets are switched on exactly when there's room for them all, and
 // the surge under way wouldn't then stop a protected machine.
@@ -67,15 +54,12 @@ pub spec fn cuts_protected(rack: Rack, target: Target) -> Bool {
   }
 }
 
-pub spec fn has_same_switches(was: Machine, now: Machine) -> Bool {
-  (now.state(:a) is :off) == (was.state(:a) is :off)
-    and (now.state(:b) is :off) == (was.state(:b) is :off)
-}
-
-pub spec fn switches_nothing(before: Rack, after: Rack) -> Bool {
-  identical(after.empty_outlets_on, before.empty_outlets_on)
-    and after.machines.size == before.machines.size
-    and every at, was in before.machines { has_same_switches(was, after.machines[at]) }
+pub spec fn has_target(rack: Rack, target: Target) -> Bool {
+  match target {
+    :strip(_) => true
+    :breaker(id) => any breaker in rack.supply.breakers { breaker.id == id }
+    :outlet(id) => is_outlet(id, rack.supply.breakers)
+  }
 }
 
 // Every outlet in the target is switched as asked, and every other keeps its switch and its power.
@@ -95,50 +79,7 @@ pub spec fn only_switches(before: Rack, after: Rack, target: Target, to_on: Bool
     and only_switches_cords(before.machines, after.machines, target, to_on)
 }
 
-// Each cord in the target is switched as asked, and its twin is left alone. A machine with no
-// switch to move is just as it was.
-pub spec fn only_switches_cords(
-  before: [Machine],
-  after: [Machine],
-  target: Target,
-  to_on: Bool,
-) -> Bool {
-  side = target.side()
-  keeps_machines(before, after) and every at, was in before {
-    now = after[at]
-    if was.state_in(target) is some(state) and (state is not :off) != to_on {
-      (now.state(side) is not :off) == to_on
-        and now.cord(side.twin()) == was.cord(side.twin())
-        and now.extra_ma == was.extra_ma
-    } else {
-      now == was
-    }
-  }
-}
-
-// An outlet's switch is kept either with its cord or among the empty outlets.
-pub proof fn switches_every_outlet(before: Rack, after: Rack, target: Target, to_on: Bool) {
-  require after.supply == before.supply
-  require only_switches_cords(before.machines, after.machines, target, to_on)
-  require every outlet: OutletId {
-    is_named = target.covers(outlet) and is_outlet(outlet, before.supply.breakers)
-    after.empty_outlets_on.has(outlet)
-      == if is_named {
-        to_on and before.index_at(outlet) is none
-      } else {
-        before.empty_outlets_on.has(outlet)
-      }
-  }
-
-  claim only_switches(before, after, target, to_on)
-}
-
-// ## Machines by name
-
-spec fn has_every_cord_on(machine: Machine) -> Bool {
-  (if machine.a is some(a) { a.state is not :off })
-    and (if machine.b is some(b) { b.state is not :off })
-}
+// ## start
 
 // Machines can be started together if that moves no switch, or else if there's room for them all
 // and the surge under way wouldn't then stop a protected machine.
@@ -158,6 +99,13 @@ pub spec fn only_starts(before: Rack, after: Rack, group: Set<Size>) -> Bool {
   }
 }
 
+spec fn has_every_cord_on(machine: Machine) -> Bool {
+  (if machine.a is some(a) { a.state is not :off })
+    and (if machine.b is some(b) { b.state is not :off })
+}
+
+// ## stop
+
 // Any machine can be stopped, unless it has started and is protected or listed by one that has.
 pub spec fn may_stop(rack: Rack, index: Size) -> Bool {
   index < rack.machines.size
@@ -172,6 +120,50 @@ pub spec fn may_stop(rack: Rack, index: Size) -> Bool {
 pub spec fn only_stops(before: Rack, after: Rack, index: Size) -> Bool {
   only_changes_one(before, after, index) and not after.machines[index].is_switched_on()
 }
+
+// ## cycle
+
+pub spec fn may_cycle(rack: Rack, index: Size) -> Bool {
+  may_stop(rack, index) and rack.machines[index].has_started()
+}
+
+// Not counting the next tick, this machine has the fewest ticks to wait that cover its pause. No
+// switch has moved, so it keeps its room.
+pub spec fn only_cycles(before: Rack, after: Rack, index: Size, pause_ms: Int) -> Bool {
+  only_changes_one(before, after, index)
+    and switches_nothing(before, after)
+    and pause_ms
+      <= (after.machines[index].pause_left - 1) * promised_tick_ms
+      < pause_ms + promised_tick_ms
+}
+
+// ## reset
+
+pub spec fn may_reset(rack: Rack, id: BreakerId) -> Bool {
+  any breaker in rack.supply.breakers { breaker.id == id and not breaker.is_too_hot_to_reset() }
+}
+
+// Whether this breaker is closed, and every other is as tripped or as closed as it was.
+pub spec fn only_closes(before: Rack, after: Rack, id: BreakerId) -> Bool {
+  after.supply.breakers.size == before.supply.breakers.size
+    and every at, was in before.supply.breakers {
+      after.supply.breakers[at].is_tripped == (was.is_tripped and was.id != id)
+    }
+}
+
+// ## overload
+
+// Whether the named machine draws this much extra, and every other is just as it was.
+pub spec fn only_overloads(before: Rack, after: Rack, name: Str, extra_ma: Int) -> Bool {
+  after.supply == before.supply
+    and after.machines.size == before.machines.size
+    and every at, was in before.machines {
+      now = after.machines[at]
+      if was.listing.name == name { now.extra_ma == extra_ma } else { now == was }
+    }
+}
+
+// ## What several commands leave alone
 
 pub spec fn only_changes_one(before: Rack, after: Rack, index: Size) -> Bool {
   index < before.machines.size
