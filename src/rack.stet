@@ -32,7 +32,7 @@ pub type Rack {
   pub readonly start_gap: Ticks,  // From the end of one surge to the next start.
   pub readonly until_next_start: Size = 0,
   // Every machine's index, whatever its state. Of those that can start, the earliest here does.
-  line: List<Size>,
+  pub readonly line: List<Size>,
 }
   // **Wiring.** It's sound, and neither it nor a limit ever changes.
   claim is_well_wired(@supply.breakers, @machines)
@@ -57,7 +57,7 @@ pub type Rack {
       either_strip_can_carry(@supply, @machines)
     }
   }
-  // A cord that counts as live really has power.
+  // **Power.** A cord that counts as live really has power.
   claim every machine in @machines { live_cords_have_power(machine, @supply) }
   // A machine that has started uses every cord that's switched on and has power.
   claim every machine in @machines { uses_every_cord(machine, @supply) }
@@ -79,7 +79,7 @@ pub type Rack {
     @until_next_start == old @until_next_start and starts_nothing(old @machines, @machines)
   }
   claim every method { @start_gap == old @start_gap }
-  // **The line.** Every machine has a place, and losing a feed doesn't change it.
+  // **Starts.** Every machine has a place in line, and losing a feed doesn't change it.
   claim has_every_place(@line, @machines.size)
   claim every method except [switch_on, start, admit, cycle, tick] { @line == old @line }
   // **Pauses.** A cycling machine keeps its room and draws nothing. Only time shortens its pause.
@@ -89,7 +89,7 @@ pub type Rack {
     }
   }
   claim every method except [tick, cycle] { keeps_pauses(old @machines, @machines, 0) }
-  // No command trips a breaker, or changes its heat or its rating.
+  // **Trips.** No command trips a breaker, or changes its heat or its rating.
   claim every method except [tick] { heats_nothing(old @supply.breakers, @supply.breakers) }
   // **Drills.** Nothing else fails a feed, or changes what a machine draws beyond its listing.
   claim every method except [set_feed] {

@@ -7,7 +7,9 @@ import ../supply { Supply }
 import ../units { Milliamps, Ticks }
 import ../terms/capacity as capacity_terms { either_strip_can_carry }
 import ../terms/commands { may_reset, only_closes, only_overloads }
-import ../terms/power { live_cords_have_power, stays_live_with_power, uses_every_cord }
+import ../terms/power {
+  live_cords_have_power, only_cuts_unpowered, stays_live_with_power, uses_every_cord,
+}
 import ../terms/switches { has_same_switches }
 import ../terms/wiring { keeps_machines }
 import ../proofs/protection as protection_proof
@@ -67,12 +69,7 @@ pub fn Rack.set_feed(edit self, side: Side, is_up: Bool) {
   claim @supply.feed(side).is_up == is_up
   claim @supply.feed(side.twin()) == old @supply.feed(side.twin())
   claim @supply.breakers == old @supply.breakers
-
-  // It only cuts the cords that it leaves without power.
-  claim every at, was in old @machines {
-    stays_live_with_power(was.a, @machines[at].a, @supply)
-      and stays_live_with_power(was.b, @machines[at].b, @supply)
-  }
+  claim only_cuts_unpowered(old @machines, self)
 
   edit feed = if side is :a { @supply.feed_a } else { @supply.feed_b }
   feed.is_up = is_up

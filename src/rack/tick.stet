@@ -1,111 +1,59 @@
 // The passing of time, which heats the breakers and starts the machines.
 part of rack
 
-import ../units { promised_tick_ms }
-import ../terms/capacity as capacity_terms { either_strip_can_carry, is_steady }
-import ../terms/needs as needs_terms { has_its_needs }
+import ../terms/capacity as capacity_terms {
+  is_steady, only_starts_with_room, steady_load_trips_nothing,
+}
+import ../terms/needs as needs_terms { only_starts_with_its_needs }
 import ../terms/pauses { keeps_pauses }
-import ../terms/power { only_follows, stays_live_with_power }
+import ../terms/power { only_cuts_unpowered, only_follows }
 import ../terms/protection { outlasts }
 import ../terms/starts {
-  adds_no_pending_start, has_moved_on, is_any_owed_a_start, is_cooling, is_only_holding, is_pausing,
-  total_heat,
+  adds_no_pending_start, is_cooling, is_pausing, only_moves_stopped_surge, total_heat,
+  wastes_no_tick,
 }
-import ../terms/surges { starts_nothing }
-import ../terms/trips { has_carried, has_heated }
-import ../terms/warm_breakers { spares_warm }
+import ../terms/surges { starts_one_at_most, times_each_surge, waits_between_starts }
+import ../terms/trips { heats_as_metered }
+import ../terms/warm_breakers { only_starts_sparing_warm }
 import ../proofs/capacity as capacity_proof
 import ../proofs/protection as protection_proof
 import ../proofs/starts as starts_proof
 import ../proofs/warm_breakers as warm_breakers_proof
 
-// Moves the rack on by one tick.
+// Moves the rack on by one tick. Each claim is spelled out in the file of terms/ that has its
+// rule's name. The claims on Rack hold of it too, including those for **Protection**.
 pub fn Rack.tick(edit self) {
   claim never panics  // That would end the server.
 
-  // A machine only starts if there's room and the wait is over. The next then waits for its surge
-  // and the gap.
-  claim @until_next_start >= old @until_next_start - 1
-  claim every at, was in old @machines {
-    if @machines[at].has_started() and not was.has_started() {
-      either_strip_can_carry(@supply, @machines)
-        and old @until_next_start <= 1
-        and @until_next_start * promised_tick_ms
-          >= was.listing.surge_ms + old @start_gap * promised_tick_ms
-    }
-  }
+  // **Capacity.**
+  claim only_starts_with_room(old self, self)
+  claim steady_load_trips_nothing(old self, self)
 
-  // **Needs.** A machine never starts unless all in its list are running.
-  claim every at, was in old @machines {
-    if @machines[at].has_started() and not was.has_started() { has_its_needs(was, @machines) }
-  }
+  // **Surges.**
+  claim starts_one_at_most(old @machines, @machines)
+  claim waits_between_starts(old self, self)
+  claim times_each_surge(old self, self)
 
-  // **Warm breakers.** Nor does it start if its surge would trip one, by any chain of trips.
-  claim if not starts_nothing(old @machines, @machines) {
-    spares_warm(@supply.breakers, self, @surge_left())
-  }
+  // **Needs.**
+  claim only_starts_with_its_needs(old @machines, @machines)
 
-  claim if old @until_next_start > 1 { only_follows(old self, self, 1) }
+  // **Warm breakers.**
+  claim only_starts_sparing_warm(old self, self)
+
+  // **Starts.**
+  claim only_moves_stopped_surge(old self, self)
+  claim adds_no_pending_start(old self, self)
+  claim wastes_no_tick(old self, self)
+
+  // **Pauses.**
   claim keeps_pauses(old @machines, @machines, 1)
 
-  // **The line.** A machine that stops in its surge goes to the back. No other ever moves.
-  claim every at, was in old @machines {
-    if was.is_surging() and not @machines[at].has_started() {
-      @line == (old @line).filter(index => index != at) + [at]
-    }
-  }
+  // **Trips.**
+  claim heats_as_metered(old self, self)
 
-  claim @line == old @line or any at, was in old @machines {
-    was.is_surging() and not (was.has_started() and @machines[at].has_started())
-  }
-
-  // Even a machine with no surge doesn't start together with another.
-  claim every at, was in old @machines {
-    if @machines[at].has_started() and not was.has_started() {
-      every other, other_was in old @machines {
-        if other != at and @machines[other].has_started() { other_was.has_started() }
-      }
-    }
-  }
-
-  // Only a machine that was waiting with power starts, and its surge lasts as long as it's listed
-  // for.
-  claim adds_no_pending_start(old self, self)
-  claim every at, was in old @machines {
-    now = @machines[at]
-    if now.has_started() and was.has_started() {
-      now.surge_left == max(was.surge_left - 1, 0)
-    } else if now.has_started() {
-      was.is_start_pending(old @supply)
-        and now.surge_left == was.listing.surge_ms.ceil_div(promised_tick_ms)
-    } else {
-      true
-    }
-  }
-
-  // While a machine is waiting and there's room, no tick is wasted, until only holds are left.
-  claim if either_strip_can_carry(old @supply, old @machines) and is_any_owed_a_start(old self) {
-    has_moved_on(old self, self) or is_only_holding(self)
-  }
-
-  // **Trips.** Each breaker is heated by the current that its meter shows.
-  claim every at, was in old @supply.breakers {
-    has_carried(was, @supply.breakers[at], old @breaker_ma(was.id))
-      and has_heated(was, @supply.breakers[at], old @breaker_ma(was.id))
-  }
-
-  // This is what the capacity rule is for. Even with a feed down, a steady load trips nothing.
-  claim if is_steady(old self) {
-    every at, was in old @supply.breakers {
-      old @breaker_ma(was.id) <= was.rating_ma and @supply.breakers[at].is_tripped == was.is_tripped
-    }
-  }
-
-  // Time only cuts a cord whose breaker has tripped.
-  claim every at, was in old @machines {
-    stays_live_with_power(was.a, @machines[at].a, @supply)
-      and stays_live_with_power(was.b, @machines[at].b, @supply)
-  }
+  // **Power.**
+  claim only_cuts_unpowered(old @machines, self)
+  claim if old @until_next_start > 1 { only_follows(old self, self, 1) }
 
   spec before = self
   proof capacity_proof.steady_load_is_within_ratings(self)

@@ -3,6 +3,7 @@ import ../ids { BreakerId, Target }
 import ../machine { Machine }
 import ../rack { Rack }
 import ../supply { Supply }
+import ./surges { starts_nothing }
 
 // Each feed covers every machine that's switched on, and each breaker covers the whole draw of
 // every machine that's switched on under it.
@@ -52,4 +53,23 @@ spec fn room_once_on(machine: Machine, breaker: BreakerId, target: Target) -> In
 pub spec fn is_steady(rack: Rack) -> Bool {
   either_strip_can_carry(rack.supply, rack.machines)
     and every machine in rack.machines { not machine.is_surging() }
+}
+
+// ## A tick
+
+pub spec fn only_starts_with_room(before: Rack, after: Rack) -> Bool {
+  if not starts_nothing(before.machines, after.machines) {
+    either_strip_can_carry(after.supply, after.machines)
+  }
+}
+
+// This is what the capacity rule is for. It holds even with a feed down.
+pub spec fn steady_load_trips_nothing(before: Rack, after: Rack) -> Bool {
+  after.supply.breakers.size == before.supply.breakers.size
+    and if is_steady(before) {
+      every at, was in before.supply.breakers {
+        before.breaker_ma(was.id) <= was.rating_ma
+          and after.supply.breakers[at].is_tripped == was.is_tripped
+      }
+    }
 }

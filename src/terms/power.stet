@@ -26,6 +26,14 @@ pub spec fn stays_live_with_power(was: Cord?, now: Cord?, supply: Supply) -> Boo
   }
 }
 
+// The same, for every cord in the rack.
+pub spec fn only_cuts_unpowered(before: [Machine], after: Rack) -> Bool {
+  after.machines.size == before.size and every at, was in before {
+    stays_live_with_power(was.a, after.machines[at].a, after.supply)
+      and stays_live_with_power(was.b, after.machines[at].b, after.supply)
+  }
+}
+
 // Whether each machine would be doing what it is now, though it may have gained a cord.
 pub spec fn only_adds_cords(rack: Rack, proposed: [Machine]) -> Bool {
   keeps_machines(rack.machines, proposed) and every at, was in rack.machines {

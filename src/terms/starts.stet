@@ -2,13 +2,26 @@
 import ../machine { Machine }
 import ../rack { Rack }
 import ../supply { Supply }
-import ./capacity { is_steady }
+import ./capacity { either_strip_can_carry, is_steady }
 import ./needs { has_its_needs }
 import ./protection { is_held }
 
 pub spec fn has_every_place(line: [Size], machine_count: Int) -> Bool {
   (every index in line { index < machine_count })
     and every index in 0..machine_count { line.has(index) }
+}
+
+// A tick sends a machine that stops in its surge to the back of the line, and moves no other.
+pub spec fn only_moves_stopped_surge(before: Rack, after: Rack) -> Bool {
+  after.machines.size == before.machines.size
+    and (every at, was in before.machines {
+      if was.is_surging() and not after.machines[at].has_started() {
+        after.line == before.line.filter(index => index != at) + [at]
+      }
+    })
+    and (after.line == before.line or any at, was in before.machines {
+      was.is_surging() and not (was.has_started() and after.machines[at].has_started())
+    })
 }
 
 // ## Waiting
@@ -22,7 +35,7 @@ pub fn is_owed_a_start(machine: Machine, supply: Supply) -> Bool {
       or (machine.b is some(b) and b.state is not :off and supply.has_power(b.outlet.breaker)))
 }
 
-pub spec fn is_any_owed_a_start(rack: Rack) -> Bool {
+spec fn is_any_owed_a_start(rack: Rack) -> Bool {
   any machine in rack.machines { is_owed_a_start(machine, rack.supply) }
 }
 
@@ -50,6 +63,13 @@ pub spec fn is_only_holding(rack: Rack) -> Bool {
 }
 
 // ## Progress
+
+// While a machine is waiting and there's room, every tick helps, until only holds are left.
+pub spec fn wastes_no_tick(before: Rack, after: Rack) -> Bool {
+  if either_strip_can_carry(before.supply, before.machines) and is_any_owed_a_start(before) {
+    has_moved_on(before, after) or is_only_holding(after)
+  }
+}
 
 // Fewer machines are waiting, or else the pauses are shorter, or else the wait is, or else the
 // breakers are cooler.

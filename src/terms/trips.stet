@@ -1,5 +1,6 @@
 // **Trips.** How a breaker heats, and when it trips.
 import ../breaker { Breaker, trip_heat }
+import ../rack { Rack }
 import ../units { Rating }
 
 pub spec fn next_heat(heat: Int, rating_ma: Rating, ma: Int) -> Int {
@@ -33,4 +34,13 @@ pub spec fn heats_nothing(before: [Breaker], after: [Breaker]) -> Bool {
       and after[at].rating_ma == was.rating_ma
       and if after[at].is_tripped { was.is_tripped }
   }
+}
+
+// A tick heats each breaker by the current that its meter shows.
+pub spec fn heats_as_metered(before: Rack, after: Rack) -> Bool {
+  after.supply.breakers.size == before.supply.breakers.size
+    and every at, was in before.supply.breakers {
+      has_carried(was, after.supply.breakers[at], before.breaker_ma(was.id))
+        and has_heated(was, after.supply.breakers[at], before.breaker_ma(was.id))
+    }
 }
