@@ -126,11 +126,9 @@ pub fn Outcome.first_stopped(self) -> Name? {
   )
   without_step = breakers_after(rack.supply.breakers, @outlook.totals, @ticks)
   for at, was in @outlook.loads {
+    if not @step.load_at(at, was).is_cut_off(@breakers) { continue }
     listing = rack.machines[at].listing
-    is_cut_off = @step.load_at(at, was).is_cut_off(@breakers)
-    if is_cut_off and listing.is_protected and not was.is_cut_off(without_step) {
-      return listing.name
-    }
+    if listing.is_protected and not was.is_cut_off(without_step) { return listing.name }
   }
 
   none
