@@ -1,5 +1,5 @@
 // Starting and stopping the server. The tests of each rule are in tests/.
-import server/scenarios { checkpoint, run_command, send_sigterm }
+import server/scenarios { checkpoint, run_command, send_sigterm, wait }
 import ./tests/helpers { arguments, run, send, with_server }
 import ./tests/plans
 import ./tests/racks { needs_rack, small_rack }
@@ -74,7 +74,7 @@ test "a shutdown doesn't wait for an idle client" {
 
 const sample_file: [u8] = embed "../rack.json"
 
-test "the sample rack answers as README.md shows" {
+test "the sample rack can be switched an outlet at a time" {
   with_server(plans.read(sample_file), () => {
     run(["on a1.1"])
     expect send("off a1.1") == "ERR last_live_cord machine=db"
@@ -90,5 +90,30 @@ test "the sample rack answers as README.md shows" {
       machine console stops_in_ms=0 protected=no
       OK
       """
+  })
+}
+
+const readme: Str = embed "../README.md"
+
+// What's inside each of README.md's fenced blocks of one kind.
+fn readme_blocks(kind: Str) -> List<Text> {
+  readme.split_text("```").filter_map(part => part.strip_prefix("{kind}\n").map(rest => Text(rest)))
+}
+
+test "the example in README.md runs as shown" {
+  session = readme_blocks("console").join("")
+  expect session.contains("> whatif a\n")
+  with_server(plans.read(readme_blocks("json")[0]), () => {
+    var seen = ""
+    for line in session.lines() {
+      if line.strip_prefix("> ") is some(request) {
+        seen += "{line}\n{send(request)}\n"
+      } else if line.strip_prefix("(wait ")?.strip_suffix(" s)")?.to_int() is some(seconds) {
+        seen += "{line}\n"
+        wait(Duration.from_seconds(seconds))
+      }
+    }
+
+    expect seen == session
   })
 }
