@@ -1,4 +1,4 @@
-// A thermal circuit breaker, which a group of outlets shares.
+// **Trips.** A thermal circuit breaker, which a group of outlets shares.
 //
 // In each tick its heat changes by the square of its current, less the square of its rating. So it
 // warms above its rating and cools below it.

@@ -1,4 +1,4 @@
-// Whether each strip could carry the steady load alone.
+// **Capacity.** Whether each strip could carry the steady load alone.
 //
 // A machine's *room* is its whole steady draw. That's kept for it on both feeds, and on each
 // breaker where it's switched on, whether or not it has started.

@@ -21,8 +21,9 @@ fn TimedRack.tick_if_due(edit self, now: MonotonicTime) -> Bool {
   true
 }
 
-// Runs every tick that's due. Each request does this first, since after the server has been held
-// up, a connection may wake before `keep_time` does. It returns false if a shutdown cuts it short.
+// **Hold-ups.** Runs every tick that's due. Each request does this first, since after the server
+// has been held up, a connection may wake before `keep_time` does. It returns false if a shutdown
+// cuts it short.
 pub fn catch_up() -> Bool {
   now = Clock.monotonic()
   while shared_state.change(SharedRack, (timed, _) => timed.tick_if_due(now)) {

@@ -16,7 +16,8 @@ import ./terms/switches { switches_nothing }
 import ./terms/wiring { keeps_breakers, keeps_machines }
 
 pub fn run(edit rack: Rack, command: Command) -> Text fails Refusal {
-  // Writing the reply can fail too, but never once the rack has changed.
+  // **Switches.** A refusal changes nothing. Writing the reply can fail too, but never once the
+  // rack has changed.
   claim if fails { identical(rack, old rack) }
 
   claim match command {

@@ -1,4 +1,5 @@
-// What losing a feed at this moment would do to the other strip, and to the machines.
+// **Forecasts.** What losing a feed at this moment would do to the other strip, and to the
+// machines.
 import ./breaker { Breaker }
 import ./ids { Side }
 import ./later_starts

@@ -1,4 +1,4 @@
-// Which breakers the machines that are waiting would trip, once one feed is gone.
+// **Forecasts.** Which breakers the machines that are waiting would trip, once one feed is gone.
 //
 // A line can take days to start, so this jumps to each tick on which it might move. It has to agree
 // with `Rack.tick`, and commands.tests checks that it does.

@@ -1,4 +1,4 @@
-// Which machines need which others.
+// **Needs.** Which machines need which others.
 import ./machine { Machine }
 import ./terms/needs as needs_terms { has_its_needs }
 

@@ -1,5 +1,5 @@
-// Looks ahead to the end of a surge, to see what a step would trip, and whether that would stop a
-// protected machine.
+// **Protection** and **Warm breakers.** Looks ahead to the end of a surge, to see what a step would
+// trip, and whether that would stop a protected machine.
 import ./breaker { Breaker, max_outlets }
 import ./loads { Load, breakers_after, load_of, merged }
 import ./machine { Machine, Name }

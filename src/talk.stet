@@ -47,8 +47,9 @@ pub fn handle_connection(edit connection: listener.Connection, allows_drills: Bo
   }
 }
 
-// Fails with `:idle` after a minute of silence, which ends the connection. A hold-up can use up
-// that minute though a request has arrived meanwhile, so this looks once more before it gives up.
+// **Hold-ups.** Fails with `:idle` after a minute of silence, which ends the connection. A hold-up
+// can use up that minute though a request has arrived meanwhile, so this looks once more before it
+// gives up.
 fn read_request(edit connection: listener.Connection) -> List<u8> {
   loop {
     return connection.read_line(max_line_size) catch :idle {

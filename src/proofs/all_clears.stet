@@ -11,8 +11,8 @@ import ./cascade as cascade_proof
 import ./forecasts as forecasts_proof { is_on_course }
 import ./protection as protection_proof
 
-// **All-clears.** After one, no protected machine stops when that feed is lost, or on any later
-// tick, even with machines waiting or overloaded.
+// **Forecasts.** After an all-clear, no protected machine stops when that feed is lost, or on any
+// later tick, even with machines waiting or overloaded.
 pub fn all_clear_comes_true(rack: Rack, lost: Side, ticks: Size) -> ProofOnly<Bool> {
   claim result
 

@@ -1,5 +1,5 @@
-// **Protection.** Without a drill, a protected machine never stops. Each lemma here shows that one
-// of the rack's steps keeps it safe.
+// **Protection.** Without a drill, a protected machine never stops. That's a claim on Rack, and
+// these lemmas show that each command and tick keeps the rack safe.
 import ../breaker { Breaker }
 import ../rack { Rack }
 import ../terms/capacity { is_steady }

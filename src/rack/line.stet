@@ -1,4 +1,4 @@
-// The line, and which machine in it starts next.
+// **Starts.** The line, and which machine in it starts next.
 //
 // later_starts.stet plays the line out for `whatif`, so a change to these rules goes there too.
 part of rack
@@ -115,10 +115,9 @@ fn Rack.next_to_start(self) -> Size? {
   none
 }
 
-// ## Warm breakers
-
-// A start waits while its surge would trip a breaker that's still warm, even by way of another
-// trip. Otherwise a run of starts could trip a breaker that would stand any one of them.
+// **Warm breakers.** A start waits while its surge would trip a breaker that's still warm, even by
+// way of another trip. Otherwise a run of starts could trip a breaker that would stand any one of
+// them.
 type Warmth = cool_enough | cooling | staying_warm
 
 fn warmth(breakers: [Breaker], after_surge: [Breaker], currents: [Size]) -> Warmth {

@@ -18,7 +18,7 @@ import ../terms/switches { only_switches_cords }
 import ../proofs/protection as protection_proof
 import ../proofs/switches as switches_proof
 
-// Switches off every outlet in a target, or else none.
+// **Switches.** Switches off every outlet in a target, or else none.
 pub fn Rack.switch_off(edit self, target: Target) fails Refusal {
   claim if fails { identical(self, old self) }
   claim succeeds == may_switch_off(old self, target)
@@ -56,6 +56,7 @@ fn Rack.machines_after_off(self, target: Target) -> List<Machine> {
   })
 }
 
+// **Protection.** Refuses to cut a protected machine's last live cord.
 fn Rack.check_last_live_cords(self, target: Target) fails Refusal {
   claim fails == cuts_protected(self, target)
 
@@ -78,7 +79,7 @@ pub fn Rack.stop(edit self, index: Size) fails Refusal {
   proof protection_proof.stopping_is_safe(before, self, index)
 }
 
-// Stops a machine for a pause, and sends it to the back of the line.
+// **Pauses.** Stops a machine for a pause, and sends it to the back of the line.
 pub fn Rack.cycle(edit self, index: Size, pause_ms: Pause) fails Refusal {
   proved require index < @machines.size
   claim if fails { identical(self, old self) }
@@ -93,6 +94,7 @@ pub fn Rack.cycle(edit self, index: Size, pause_ms: Pause) fails Refusal {
   proof protection_proof.stopping_is_safe(before, self, index)
 }
 
+// **Protection** and **Needs.** Refuses to stop a machine that's protected, or still needed.
 fn Rack.check_can_stop(self, index: Size) fails Refusal {
   proved require index < @machines.size
   claim succeeds == may_stop(self, index)

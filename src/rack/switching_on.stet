@@ -15,7 +15,7 @@ import ../terms/wiring { keeps_machines }
 import ../proofs/protection as protection_proof
 import ../proofs/switches as switches_proof
 
-// Switches on every outlet in a target, or else none.
+// **Switches.** Switches on every outlet in a target, or else none.
 pub fn Rack.switch_on(edit self, target: Target) fails Refusal {
   claim if fails { identical(self, old self) }
   claim succeeds == may_switch_on(old self, target)
@@ -93,6 +93,7 @@ fn Rack.newly_on(self, proposed: [Machine]) -> List<Size> {
   indexes.filter(at => proposed[at].is_switched_on() and not @machines[at].is_switched_on())
 }
 
+// **Capacity.** Refuses to change the machines if they wouldn't fit.
 fn Rack.check_room(self, proposed: [Machine]) fails Refusal {
   claim succeeds == either_strip_can_carry(@supply, proposed)
 
@@ -101,7 +102,8 @@ fn Rack.check_room(self, proposed: [Machine]) fails Refusal {
   }
 }
 
-// Refuses to change the machines if the surge that's under way would then stop a protected one.
+// **Protection.** Refuses to change the machines if the surge that's under way would then stop a
+// protected one.
 fn Rack.check_surge(self, proposed: [Machine]) fails Refusal {
   proved require keeps_machines(@machines, proposed)
   claim fails == are_unsafe_loads(self, loads_with(self, proposed))
