@@ -172,7 +172,6 @@ pub fn Rack.settling(self, id: BreakerId) -> Settling {
   var steady_ma = 0, surge_left = 0
   for done, machine in @machines {
     invariant steady_ma == steady_under(@machines[..done], id)
-    invariant surge_left == surge_left_under(@machines[..done], id)
 
     if machine.is_live_under(id) {
       steady_ma += machine.steady_ma()

@@ -22,6 +22,7 @@ pub fn all_clear_comes_true(rack: Rack, lost: Side, ticks: Size) -> ProofOnly<Bo
   has_room = capacity.find_shortfall(loss.supply, loss.machines) is none
   proof outlasts_its_surge(loss, lost)
   if not has_room {
+    // With no room nothing can start, so the rack keeps to the course that was forecast.
     proof forecasts_proof.starts_on_course(loss, lost)
   }
 
